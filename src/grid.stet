@@ -1,0 +1,30 @@
+// Cells, and rectangles of 16-bit samples.
+
+// x counts columns from the west edge, and y counts rows from the north edge. Both start at 0.
+pub data Cell { x: Int, y: Int }
+
+pub type Side = Size where it >= 1
+
+pub data Extent { columns: Side, rows: Side }
+
+pub Extent is Shown {
+  fn text(self) -> Text { "{@columns} x {@rows}" }
+}
+
+pub fn Extent.has(self, cell: Cell) -> Bool { 0 <= cell.x < @columns and 0 <= cell.y < @rows }
+
+// The samples are stored row by row, from the north.
+pub data Grid { extent: Extent, samples: List<u16> }
+  where samples.size == extent.columns * extent.rows
+
+pub fn Grid.at(self, x: Int, y: Int) -> u16 {
+  require @extent.has(Cell { x, y })
+
+  @samples[y * @extent.columns + x]
+}
+
+pub fn Grid.row(self, y: Int) -> [u16] {
+  require 0 <= y < @extent.rows
+
+  @samples[y * @extent.columns..(y + 1) * @extent.columns]
+}

@@ -1,0 +1,105 @@
+// Reads a Netpbm gray map, either text (P2) or binary (P5). Samples are taken as they are, and
+// aren't scaled by the file's maximum, so an 8-bit floor can go with a 16-bit ceiling.
+must not panic
+
+import ./grid { Extent, Grid, Side }
+
+pub table Error | message: Str {
+  not_pgm       | "expected a PGM file, which starts with P2 or P5"
+  bad_size      | "the width and height have to be whole numbers from 1 up"
+  bad_maximum   | "the maximum value has to be from 1 to 65535"
+  bad_sample    | "a sample isn't a whole number from 0 to the file's maximum value"
+  too_short     | "the file has fewer samples than its header says"
+  too_long      | "the file has more samples than its header says"
+}
+
+const blanks = ascii_set_where(c => c == ' ' or 9 <= c <= 13)
+const digits = ascii_set("0123456789")
+
+pub fn decode(file: [u8]) -> Grid {
+  is_text = file.starts_with("P2")
+  if not is_text and not file.starts_with("P5") { fail Error.not_pgm }
+
+  var tokens = Tokens { rest: file[2..] }
+  columns = tokens.side() else fail Error.bad_size
+  rows = tokens.side() else fail Error.bad_size
+  maximum = tokens.sample() else fail Error.bad_maximum
+  if maximum == 0 { fail Error.bad_maximum }
+
+  // Every sample takes at least a byte, so a false header can't make us allocate much.
+  count = columns.checked_mul(rows) else fail Error.too_short
+  if count >= tokens.rest.size { fail Error.too_short }
+
+  samples = if is_text { tokens.text_samples(count) } else { tokens.binary_samples(count, maximum) }
+  if largest(samples) > maximum { fail Error.bad_sample }
+  Grid { extent: Extent { columns, rows }, samples }
+}
+
+type Tokens { rest: [u8] }
+
+fn Tokens.skip_blanks_and_comments(edit self) {
+  var is_in_comment = false, skipped: Size = 0
+  while skipped < @rest.size {
+    byte = @rest[skipped]
+    is_in_comment = byte == '#' or (is_in_comment and byte is not '\n' | '\r')
+    if not is_in_comment and not blanks.has(byte) { break }
+    skipped += 1
+  }
+
+  @rest = @rest[skipped..]
+}
+
+fn Tokens.number(edit self) -> Int? {
+  @skip_blanks_and_comments()
+  end = @rest.skip(0, digits)
+  number = @rest[..end].to_int()
+  @rest = @rest[end..]
+  number
+}
+
+fn Tokens.side(edit self) -> Side? { Side.of(try @number()) }
+
+fn Tokens.sample(edit self) -> u16? { u16.of(try @number()) }
+
+fn Tokens.text_samples(edit self, count: Size) -> List<u16> {
+  claim if succeeds { result.size == count }
+
+  var samples = List.filled(count, u16(0))
+  for edit sample in samples {
+    @skip_blanks_and_comments()
+    if @rest.is_empty() { fail Error.too_short }
+    sample = @sample() else fail Error.bad_sample
+  }
+
+  @skip_blanks_and_comments()
+  if not @rest.is_empty() { fail Error.too_long }
+  samples
+}
+
+fn Tokens.binary_samples(self, count: Size, maximum: u16) -> List<u16> {
+  claim if succeeds { result.size == count }
+
+  // Exactly one blank follows the header, since a sample's bytes may look like more of them.
+  if @rest.is_empty() or not blanks.has(@rest[0]) { fail Error.bad_maximum }
+  body = @rest[1..]
+
+  is_wide = maximum > 255
+  expected_size = if is_wide { 2 * count } else { count }
+  if body.size < expected_size { fail Error.too_short }
+  if body.size > expected_size { fail Error.too_long }
+  if is_wide { big_endian_samples(body) } else { body.map(byte => u16(byte)) }
+}
+
+simd fn big_endian_samples(body: [u8]) -> List<u16> {
+  claim result.size == body.size / 2
+
+  var samples = List.filled(body.size / 2, u16(0))
+  for i in 0..samples.size { samples[i] = body.load_be16(2 * i) }
+  samples
+}
+
+simd fn largest(samples: [u16]) -> u16 {
+  var most: u16 = 0
+  for sample in samples { most = max(most, sample) }
+  most
+}

@@ -1,0 +1,34 @@
+test "a text file, with comments" {
+  read = decode("P2 # a ramp\r\n3 2\n900\n0 1 2 # north\n300 400 900\n")
+  expect read.extent == Extent { columns: 3, rows: 2 }
+  expect read.row(1) == [300, 400, 900]
+  expect read.at(2, 0) == 2
+}
+
+test "binary samples may look like blanks or comments" {
+  expect decode("P5 3 1 255\n\n# ").samples == [10, 35, 32]
+  expect decode("P5 1 1 65535\n #").samples == [0x2023]
+}
+
+test "both forms read back what was written" (first: u16, others: List<u16>) {
+  samples = [first] + others
+  var text = "P2 1 {samples.size} 65535", binary = concat(["P5 1 {samples.size} 65535\n"])
+  for sample in samples {
+    text.add("\n{sample}")
+    binary.put_be16(sample)
+  }
+
+  expect decode(text).samples == samples
+  expect decode(binary).samples == samples
+}
+
+test "a damaged file is refused with its reason" {
+  expect decode(each("", "P", "P6 1 1 255 abc")) fails :not_pgm
+  expect decode(each("P2", "P2 0 1 9 ", "P2 1 -1 9 0", "P2 99999999999999999999 1")) fails :bad_size
+  expect decode(each("P2 1 1 0 0", "P2 1 1 65536 0", "P5 1 1 255ab")) fails :bad_maximum
+  expect decode(each("P2 1 1 9 10", "P2 2 1 9 1.5", "P2 1 1 9 -1", "P5 1 1 9 a")) fails :bad_sample
+  expect decode(
+    each("P2 2 1 9 1    ", "P5 1 1 256 a", "P5 4294967296 4294967296 9 a")
+  ) fails :too_short
+  expect decode(each("P2 1 1 9 1 2", "P5 1 1 255 ab")) fails :too_long
+}

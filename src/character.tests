@@ -1,0 +1,25 @@
+const scout = `{"name": "scout", "width": 2, "height": 71, "step": 18, "jump": 45}`
+
+fn complaint(file: Str) -> Text {
+  _ = decode_all(file) catch e { return e.message }
+  "accepted"
+}
+
+fn scout_with(before: Str, after: Str) -> Text { "[{scout.replace(before, after)}]" }
+
+test "a crouch is half the height unless it's given" {
+  expect decode_all("[{scout}]")
+    == [Character { name: "scout", width: 2, height: 71, crouch: 36, step: 18, jump: 45 }]
+  expect decode_all(scout_with("71", `71, "crouch": 71`))[0].crouch == 71
+}
+
+test "a mistake is refused with its reason" {
+  expect complaint("[]") == "there are no characters to check"
+  expect complaint("[{scout}, {scout.replace("sc", "Sc")}]") == "two characters are named Scout"
+  expect complaint(scout_with("71", `71, "crouch": 72`)).contains("crouch can't be more")
+  expect complaint(scout_with("71", `71, "cruoch": 30`)).contains("cruoch")
+  expect complaint(scout_with("scout", each("", "../x"))).contains("must be letters")
+  expect complaint(scout_with("2", "0")).contains("width")
+  expect complaint(scout_with("71", each("0", "65536"))).contains("height")
+  expect complaint(scout_with("18", "-1")).contains("step")
+}

@@ -1,0 +1,76 @@
+// A level's geometry, and the plain way to measure the space over one footprint.
+import ./grid { Cell, Extent, Grid, Side }
+import ./movement { Gap }
+import ./character { Character }
+
+// A cell is solid if its ceiling isn't above its floor.
+pub data Level { floor: Grid, ceiling: Grid } where ceiling.extent == floor.extent
+
+pub fn Level.extent(self) -> Extent { @floor.extent }
+
+// A footprint is a square that's centered on its cell. This is how far it reaches to the west and
+// to the north. With an even width, it reaches one cell further to the east and the south.
+pub fn overhang(width: Side) -> Size { (width - 1) / 2 }
+
+// Returns the space for a body that's centered on a cell, by looking at each cell under it.
+pub fn Level.gap_at(self, center: Cell, width: Side) -> Gap {
+  require @extent().has(center)
+
+  spec left = center.x - (width - 1) / 2
+  spec top = center.y - (width - 1) / 2
+  claim result == movement.solid or every y in top..top + width {
+    every x in left..left + width { @leaves_free(x, y, result) }
+  }
+
+  west = center.x - overhang(width)
+  north = center.y - overhang(width)
+  if west < 0 or north < 0 or west + width > @extent().columns or north + width > @extent().rows {
+    return movement.solid
+  }
+
+  var gap = Gap { ground: 0, roof: u16.max_value() }
+  for y in north..north + width {
+    invariant every row in north..y {
+      every x in west..west + width { @leaves_free(x, row, gap) }
+    }
+
+    for x in west..west + width {
+      invariant every row in north..y {
+        every column in west..west + width { @leaves_free(column, row, gap) }
+      }
+
+      invariant every column in west..x { @leaves_free(column, y, gap) }
+
+      gap.ground = max(gap.ground, @floor.at(x, y))
+      gap.roof = min(gap.roof, @ceiling.at(x, y))
+    }
+  }
+
+  gap
+}
+
+spec fn Level.leaves_free(self, x: Int, y: Int, gap: Gap) -> Bool {
+  0 <= x < @floor.extent.columns
+    and 0 <= y < @floor.extent.rows
+    and @floor.at(x, y) <= gap.ground
+    and gap.roof <= @ceiling.at(x, y)
+}
+
+// Where a character is said to stand, every cell of its footprint is in the level, has no floor
+// above its feet, and has no ceiling below its head.
+pub proof fn standing_takes_headroom(level: Level, who: Character, center: Cell) {
+  require level.extent().has(center)
+
+  spec gap = level.gap_at(center, who.width)
+  spec left = center.x - (who.width - 1) / 2
+  spec top = center.y - (who.width - 1) / 2
+  claim if movement.can_stand(who, gap) {
+    every y in top..top + who.width {
+      every x in left..left + who.width {
+        level.extent().has(Cell { x, y })
+          and level.floor.at(x, y) <= gap.ground
+          and gap.ground + who.height <= level.ceiling.at(x, y)
+      }
+    }
+  }
+}

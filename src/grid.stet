@@ -3,6 +3,26 @@
 // x counts columns from the west edge, and y counts rows from the north edge. Both start at 0.
 pub data Cell { x: Int, y: Int }
 
+pub table Direction | dx: Int | dy: Int {
+  north             | 0       | -1
+  east              | 1       | 0
+  south             | 0       | 1
+  west              | -1      | 0
+}
+
+pub fn Direction.opposite(self) -> Direction {
+  match self {
+    :north => :south
+    :east => :west
+    :south => :north
+    :west => :east
+  }
+}
+
+pub fn Cell.toward(self, direction: Direction) -> Cell {
+  Cell { x: @x + direction.dx, y: @y + direction.dy }
+}
+
 pub type Side = Size where it >= 1
 
 pub data Extent { columns: Side, rows: Side }

@@ -1,0 +1,85 @@
+// A set of cells, as one bit for each.
+import ./grid { Cell, Direction, Extent }
+
+pub const cells_per_word = 64
+
+pub fn words_per_row(extent: Extent) -> Size { extent.columns.ceil_div(cells_per_word) }
+
+// Each row begins a new word, and bit 0 is a word's westmost cell. Bits past a row's end are clear.
+pub data Mask { extent: Extent, words: List<u64> }
+
+pub fn Mask.empty(extent: Extent) -> Mask {
+  Mask { extent, words: List.filled(words_per_row(extent) * extent.rows, u64(0)) }
+}
+
+// Some of the cells of one word.
+pub data Bits { index: Size, bits: u64 }
+
+pub fn locate(extent: Extent, cell: Cell) -> Bits {
+  require extent.has(cell)
+
+  Bits {
+    index: cell.y * words_per_row(extent) + cell.x / cells_per_word,
+    bits: u64(1) << (cell.x % cells_per_word),
+  }
+}
+
+pub fn Mask.has(self, cell: Cell) -> Bool {
+  place = locate(@extent, cell)
+  (@words[place.index] & place.bits) != 0
+}
+
+pub fn Mask.count(self) -> Int { count_bits(@words) }
+
+simd fn count_bits(words: [u64]) -> Int {
+  var total = 0
+  for word in words { total += word.count_ones() }
+  total
+}
+
+pub fn Mask.union(take self, other: Mask) -> Mask { @merged(other, (a, b) => a | b) }
+
+pub fn Mask.intersection(take self, other: Mask) -> Mask { @merged(other, (a, b) => a & b) }
+
+pub fn Mask.difference(take self, other: Mask) -> Mask { @merged(other, (a, b) => a & ~b) }
+
+inline fn Mask.merged(take self, other: Mask, merge: fn(u64, u64) -> u64) -> Mask {
+  require other.words.size == @words.size
+
+  for i in 0..@words.size { @words[i] = merge(@words[i], other.words[i]) }
+  self
+}
+
+// Moves every cell by one. Those that would leave the level are dropped.
+pub fn Mask.shifted(self, direction: Direction) -> Mask {
+  stride = words_per_row(@extent)
+  size = @words.size
+  var moved = Mask.empty(@extent)
+  match direction {
+    :north => moved.words[..size - stride].copy_from(@words[stride..])
+    :south => moved.words[stride..].copy_from(@words[..size - stride])
+    :east => for at in 0..size by stride {
+      shift_east(@words[at..at + stride], edit moved.words[at..at + stride], @extent.columns)
+    }
+    :west => for at in 0..size by stride {
+      shift_west(@words[at..at + stride], edit moved.words[at..at + stride])
+    }
+  }
+
+  moved
+}
+
+fn shift_east(row: [u64], edit out: [u64], columns: Size) {
+  require out.size == row.size
+
+  out[0] = row[0] <<% 1
+  for i in 1..row.size { out[i] = (row[i] <<% 1) | (row[i - 1] >> 63) }
+  out[row.size - 1] &= u64.max_value() >> (row.size * cells_per_word - columns)
+}
+
+fn shift_west(row: [u64], edit out: [u64]) {
+  require out.size == row.size
+
+  for i in 1..row.size { out[i - 1] = (row[i - 1] >> 1) | (row[i] <<% 63) }
+  out[row.size - 1] = row[row.size - 1] >> 1
+}

@@ -18,12 +18,14 @@ expect_text() {
   grep -qF -- "$2" "$1" || { echo "expected '$2' in $1, but got: $(cat "$1")"; exit 1; }
 }
 
-echo 'P2 2 1 9 0 0' > in
-echo '2 x 1' > expected
-expect_exit 0 "$PROGRAM" in
+echo 'P2 2 1 999 100 0' > floor
+echo 'P2 2 1 999 300 300' > ceiling
+echo '[{"name": "scout", "width": 1, "height": 72, "step": 18, "jump": 45}]' > cast
+echo 'scout can stand on 2 cells' > expected
+expect_exit 0 "$PROGRAM" floor ceiling cast
 diff expected out
 
-expect_exit 2 "$PROGRAM" missing
+expect_exit 2 "$PROGRAM" missing ceiling cast
 expect_text err 'no such file or folder'
 
 expect_exit 0 "$PROGRAM" --help

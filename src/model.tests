@@ -1,0 +1,64 @@
+// The plain cell-by-cell check, written from the rules in README.md. It shares only types with the
+// code that it's compared with.
+import ./character { Character }
+import ./grid { Cell }
+
+// A level as its designer gives it. Each grid is a list of rows.
+pub data World { floor: List<List<Int>>, ceiling: List<List<Int>>, who: Character }
+
+// North, east, south and west.
+pub const offsets = [(0, -1), (1, 0), (0, 1), (-1, 0)]
+
+pub fn moved(cell: Cell, offset: (Int, Int), times: Int = 1) -> Cell {
+  Cell { x: cell.x + times * offset.0, y: cell.y + times * offset.1 }
+}
+
+// Returns none if part of the footprint is outside the level.
+fn World.footprint(self, center: Cell) -> List<Cell>? {
+  var cells = List<Cell>()
+  for y in center.y - (@who.width - 1) / 2..=center.y + @who.width / 2 {
+    for x in center.x - (@who.width - 1) / 2..=center.x + @who.width / 2 {
+      if not (0 <= y < @floor.size and 0 <= x < @floor[0].size) { return none }
+      cells.push(Cell { x, y })
+    }
+  }
+
+  cells
+}
+
+data Body { feet: Int, roof: Int }
+
+// `bodies` has each cell where the character fits.
+pub type Model { who: Character, bodies: Map<Cell, Body> }
+
+pub fn Model.new(world: World) -> Model {
+  var bodies = Map<Cell, Body>()
+  for y in 0..world.floor.size {
+    for x in 0..world.floor[0].size {
+      under = world.footprint(Cell { x, y }) else continue
+      var body = Body { feet: Int.min_value(), roof: Int.max_value() }
+      for cell in under {
+        body.feet = max(body.feet, world.floor[cell.y][cell.x])
+        body.roof = min(body.roof, world.ceiling[cell.y][cell.x])
+      }
+
+      if body.feet + world.who.crouch <= body.roof { bodies[Cell { x, y }] = body }
+    }
+  }
+
+  Model { who: world.who, bodies }
+}
+
+pub fn Model.fits(self, cell: Cell) -> Bool { @bodies.has(cell) }
+
+pub fn Model.stands(self, cell: Cell) -> Bool {
+  @bodies.get(cell) is some(body) and body.feet + @who.height <= body.roof
+}
+
+pub fn Model.can_move(self, from: Cell, to: Cell) -> Bool {
+  before = @bodies.get(from) else return false
+  after = @bodies.get(to) else return false
+  head = max(before.feet, after.feet) + @who.crouch
+  if head > before.roof or head > after.roof { return false }
+  after.feet - before.feet <= if @stands(from) { max(@who.step, @who.jump) } else { @who.step }
+}

@@ -1,0 +1,65 @@
+// Random levels for the tests.
+import random { Rng }
+import ./character { Character }
+import ./grid { Extent, Grid }
+import ./level { Level }
+import ./model { World }
+
+// Heights are close together, so that ties and near misses are common. Some levels span several
+// words or several bands, and some lie across the middle or at the top of the 16-bit range.
+pub fn random_world(seed: Int) -> World {
+  var rng = random.new(seed)
+  (columns, rows) = match rng.below(8) {
+    0 => (1 + rng.below(4), 1 + rng.below(4))
+    1 => (63 + rng.below(3), 8)
+    2 => (127 + rng.below(9), 6)
+    3 => (6, 127 + rng.below(9))
+    else => (8 + rng.below(16), 8 + rng.below(16))
+  }
+
+  base = [0, 0, 32_760, 65_535 - 24][rng.below(4)]
+  height = 1 + rng.below(12)
+  World {
+    floor: patchwork(edit rng, columns, rows, base + 3 * rng.below(2), base, 10, sparseness: 15),
+    ceiling: patchwork(edit rng, columns, rows, base + 24, base, 20, sparseness: 40),
+    who: Character {
+      name: "anyone",
+      width: [1, 1, 2, 2, 3, 4, 5][rng.below(7)],
+      height: u16(height),
+      crouch: u16(1 + rng.below(height)),
+      step: u16(rng.below(3)),
+      jump: u16(rng.below(6)),
+    },
+  }
+}
+
+// Scatters small rectangles over a background, one for every `sparseness` cells.
+fn patchwork(
+  edit rng: Rng,
+  columns: Size,
+  rows: Size,
+  background: Int,
+  lowest: Int,
+  spread: Int,
+  sparseness: Int,
+) -> List<List<Int>> {
+  var heights = List.filled(rows, List.filled(columns, background))
+  for _ in 0..1 + columns * rows / sparseness {
+    (west, north, height) = (rng.below(columns), rng.below(rows), lowest + rng.below(spread))
+    east = min(west + 1 + rng.below(7), columns)
+    for y in north..min(north + 1 + rng.below(7), rows) { heights[y][west..east].fill(height) }
+  }
+
+  heights
+}
+
+fn grid_of(rows: [List<Int>]) -> Grid {
+  Grid {
+    extent: Extent { columns: rows[0].size, rows: rows.size },
+    samples: rows.flat_map(row => row.map(height => u16(height))),
+  }
+}
+
+pub fn level_of(world: World) -> Level {
+  Level { floor: grid_of(world.floor), ceiling: grid_of(world.ceiling) }
+}

@@ -20,6 +20,8 @@ pub fn Direction.opposite(self) -> Direction {
 }
 
 pub fn Cell.toward(self, direction: Direction) -> Cell {
+  require Int.min_value() < @x < Int.max_value(), Int.min_value() < @y < Int.max_value()
+
   Cell { x: @x + direction.dx, y: @y + direction.dy }
 }
 

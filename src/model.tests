@@ -4,7 +4,12 @@ import ./character { Character }
 import ./grid { Cell }
 
 // A level as its designer gives it. Each grid is a list of rows.
-pub data World { floor: List<List<Int>>, ceiling: List<List<Int>>, who: Character }
+pub data World {
+  floor: List<List<Int>>,
+  ceiling: List<List<Int>>,
+  who: Character,
+  starts: List<Cell>,
+}
 
 // North, east, south and west.
 pub const offsets = [(0, -1), (1, 0), (0, 1), (-1, 0)]
@@ -56,9 +61,33 @@ pub fn Model.stands(self, cell: Cell) -> Bool {
 }
 
 pub fn Model.can_move(self, from: Cell, to: Cell) -> Bool {
+  if (from.x - to.x).abs() + (from.y - to.y).abs() != 1 { return false }
   before = @bodies.get(from) else return false
   after = @bodies.get(to) else return false
   head = max(before.feet, after.feet) + @who.crouch
   if head > before.roof or head > after.roof { return false }
   after.feet - before.feet <= if @stands(from) { max(@who.step, @who.jump) } else { @who.step }
+}
+
+// Returns the seeds, and all that can be got to by going between touching cells that are linked.
+pub fn search(seeds: [Cell], is_linked: fn(Cell, Cell) -> Bool) -> Set<Cell> {
+  var found = Set.of(seeds), waiting = copy seeds
+  while waiting.pop() is some(from) {
+    for dy in -1..=1 {
+      for dx in -1..=1 {
+        to = moved(from, (dx, dy))
+        if is_linked(from, to) and found.add(to) { waiting.push(to) }
+      }
+    }
+  }
+
+  found
+}
+
+pub fn Model.reached_from(self, starts: [Cell]) -> Set<Cell> {
+  search(starts.filter(start => @fits(start)), (from, to) => @can_move(from, to))
+}
+
+pub fn Model.leading_to(self, starts: [Cell]) -> Set<Cell> {
+  search(starts.filter(start => @fits(start)), (to, from) => @can_move(from, to))
 }

@@ -6,6 +6,7 @@ import masks { bitmask_x64 }
 import ./character { Character }
 import ./grid { Direction, Extent, Side }
 import ./level { Level, overhang }
+import ./links { Links }
 import ./mask { Mask, cells_per_word, words_per_row }
 import ./movement { Gap, solid }
 import ./sliding { Slider }
@@ -22,6 +23,8 @@ pub data Survey { extent: Extent, strips: List<Strip> }
 pub fn Survey.mask(self, pick: fn(Strip) -> u64) -> Mask {
   Mask { extent: @extent, words: @strips.map(pick) }
 }
+
+pub fn Survey.links(self) -> Links { Links(way => @mask(strip => strip.exits[Int(way)])) }
 
 pub fn Survey.of(place: Level, who: Character) -> Survey {
   extent = place.extent()

@@ -1,7 +1,7 @@
 // Random levels for the tests.
 import random { Rng }
 import ./character { Character }
-import ./grid { Extent, Grid }
+import ./grid { Cell, Extent, Grid }
 import ./level { Level }
 import ./model { World }
 
@@ -30,6 +30,10 @@ pub fn random_world(seed: Int) -> World {
       step: u16(rng.below(3)),
       jump: u16(rng.below(6)),
     },
+    starts: List.filled_by(1 + rng.below(4), _ => Cell {
+      x: rng.below(columns),
+      y: rng.below(rows),
+    }),
   }
 }
 

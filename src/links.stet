@@ -1,0 +1,23 @@
+// The moves that join a level's cells.
+import ./grid { Cell, Direction }
+import ./mask { Mask }
+
+// For each direction, the cells that have a move that way. No move leaves the level.
+pub type Links { by_direction: [Mask; 4] }
+
+pub fn Links.new(exits: fn(Direction) -> Mask) -> Links {
+  Links { by_direction: [exits(:north), exits(:east), exits(:south), exits(:west)] }
+}
+
+pub fn Links.exits(self, way: Direction) -> read Mask { @by_direction[Int(way)] }
+
+pub fn Links.allows(self, from: Cell, way: Direction) -> Bool { @exits(way).has(from) }
+
+// The same moves, run backward.
+pub fn Links.reversed(self) -> Links {
+  Links(way => @exits(way.opposite()).shifted(way.opposite()))
+}
+
+pub fn Links.union(self, other: Links) -> Links {
+  Links(way => @exits(way).union(other.exits(way)))
+}

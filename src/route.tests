@@ -1,0 +1,29 @@
+import ./grid { Extent, Grid }
+
+const scout = Character { name: "scout", width: 1, height: 72, crouch: 36, step: 18, jump: 45 }
+const extent = Extent { columns: 7, rows: 1 }
+
+const corridor = Level {
+  floor: Grid { extent, samples: [100, 100, 110, 140, 140, 140, 0] },
+  ceiling: Grid { extent, samples: [300, 300, 300, 300, 180, 300, 300] },
+}
+
+fn legs_along(columns: [Int], start: Int) -> List<Leg>? {
+  path = columns.map(x => Cell { x, y: 0 })
+  Route.along(path, corridor, scout, [Cell { x: start, y: 0 }])?.legs
+}
+
+test "moves that repeat are joined into legs" {
+  expect legs_along([0, 1, 2, 3, 4, 5, 6], start: 0) == [
+    Leg { action: :walk, direction: :east, cells: 2 },
+    Leg { action: :jump, direction: :east, cells: 1 },
+    Leg { action: :crawl, direction: :east, cells: 2 },
+    Leg { action: :drop, direction: :east, cells: 1 },
+  ]
+}
+
+test "a path that begins elsewhere, skips a cell or climbs too high isn't a route" {
+  expect legs_along([1, 2], start: 0) is none
+  expect legs_along([0, 2], start: 0) is none
+  expect legs_along([6, 5], start: 6) is none
+}

@@ -24,6 +24,11 @@ pub fn locate(extent: Extent, cell: Cell) -> Bits {
   }
 }
 
+pub fn cell_at(extent: Extent, index: Size, bit: Int) -> Cell {
+  stride = words_per_row(extent)
+  Cell { x: index % stride * cells_per_word + bit, y: index / stride }
+}
+
 pub fn Mask.has(self, cell: Cell) -> Bool {
   place = locate(@extent, cell)
   (@words[place.index] & place.bits) != 0

@@ -84,6 +84,18 @@ pub fn search(seeds: [Cell], is_linked: fn(Cell, Cell) -> Bool) -> Set<Cell> {
   found
 }
 
+// Splits cells into the groups that links join, in the order of each group's first cell.
+pub fn groups(cells: [Cell], is_linked: fn(Cell, Cell) -> Bool) -> List<Set<Cell>> {
+  members = Set.of(cells)
+  var found = List<Set<Cell>>()
+  for cell in cells {
+    if found.any(group => group.has(cell)) { continue }
+    found.push(search([cell], (from, to) => members.has(to) and is_linked(from, to)))
+  }
+
+  found
+}
+
 pub fn Model.reached_from(self, starts: [Cell]) -> Set<Cell> {
   search(starts.filter(start => @fits(start)), (from, to) => @can_move(from, to))
 }

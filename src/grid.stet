@@ -3,6 +3,19 @@
 // x counts columns from the west edge, and y counts rows from the north edge. Both start at 0.
 pub data Cell { x: Int, y: Int }
 
+pub Cell is Shown {
+  fn text(self) -> Text { "{@x},{@y}" }
+}
+
+pub Cell is FromText {
+  misfit = "must be a column and a row, as in 12,7"
+
+  fn read(text: Str) -> Cell? {
+    (x, y) = text.cut(',')
+    Cell { x: try x.to_int(), y: try (try y).to_int() }
+  }
+}
+
 pub table Direction | dx: Int | dy: Int {
   north             | 0       | -1
   east              | 1       | 0

@@ -3,20 +3,23 @@ import cli
 import io
 import system
 import ./character { Character }
-import ./grid { Grid }
+import ./findings { Findings, Inspection }
+import ./grid { Cell, Grid }
 import ./level { Level }
 import ./pgm
-import ./survey { Survey }
+import ./report
 
 // Finds where characters can stand in a level, and where they get stuck.
 data Options {
   floor: cli.File,       // a PGM file of floor heights
   ceiling: cli.File,     // a PGM file of ceiling heights
   characters: cli.File,  // a JSON list of characters
-}
+  starts: List<Cell>,    // a cell where players begin
+  limit: Size = 10,      // list the N largest of each kind of hazard
+} where starts.size > 0, "give at least one --start"
 
 Options is cli.Cli {
-  floor as "FLOOR", ceiling as "CEILING", characters as "CHARACTERS"
+  floor as "FLOOR", ceiling as "CEILING", characters as "CHARACTERS", starts as "--start X,Y"
 }
 
 type Failure = bad_input(Text) | output_lost(Text)
@@ -57,12 +60,20 @@ fn print(text: Str) {
 fn run(options: Options) -> u8 {
   characters = read_characters(options.characters)
   place = read_level(options)
-  for who in characters {
-    standable = Survey.of(place, who).mask(strip => strip.stands)
-    print("{who.name} can stand on {standable.count().with_noun("cell")}\n")
+  for start in options.starts {
+    if not place.extent().has(start) {
+      fail Failure.bad_input("the start {start} is outside the level, which is {place.extent()}")
+    }
   }
 
-  0
+  var results = List<Findings>()
+  for who in characters {
+    inspection = Inspection(place, who, options.starts)
+    results.push(inspection.findings(options.limit))
+  }
+
+  print(results.map(report.text).join("\n"))
+  if results.any(found => found.has_errors()) { 1 } else { 0 }
 }
 
 fn main() -> u8 {

@@ -17,10 +17,50 @@ fn refusal(message: Str) -> CommandResult {
   CommandResult { exit_code: 2, stderr: "walkmap: {message}\n" }
 }
 
-test "the report on a corridor" with scenarios {
+test "a trap is reported with its route, and fails the check" with scenarios {
+  expected = """
+    scout: can stand on 4 cells, only crouch on 1, and reach 5
+      error: 1 trap
+        1 cell at 0,0
+          route from 2,0 to 0,0:
+            walk west 1, drop west 1
+
+    """
   with_tool(() => {
-    expect run_command("floor ceiling cast")
-      == CommandResult { stdout: "scout can stand on 4 cells\n" }
+    expect run_command("floor ceiling cast --start 2,0")
+      == CommandResult { exit_code: 1, stdout: expected }
+  })
+}
+
+test "a trap that isn't listed still fails the check" with scenarios {
+  with_tool(() => {
+    ran = run_command("floor ceiling cast --start 2,0 --limit 0")
+    expect ran.exit_code == 1 and ran.stdout.contains("1 trap\n    1 not listed")
+  })
+}
+
+test "a start in a pit gets a warning, and the check passes" with scenarios {
+  with_tool(() => {
+    ran = run_command("floor ceiling cast --start 2,0 --start 0,0")
+    expect ran.exit_code == 0
+    expect ran.stdout.contains("warning: no way from the start 0,0 to the start 2,0")
+  })
+}
+
+test "a character that doesn't fit at a start fails the check" with scenarios {
+  with_tool(() => {
+    write_file("cast", scout.replace(`"width": 1`, `"width": 2`))
+    ran = run_command("floor ceiling cast --start 2,0")
+    expect ran.exit_code == 1 and ran.stdout.contains("error: doesn't fit at the start 2,0")
+  })
+}
+
+test "starts have to be given, and be in the level" with scenarios {
+  with_tool(() => {
+    expect run_command("floor ceiling cast").stderr.contains("give at least one --start")
+    expect run_command("floor ceiling cast --start 2").stderr.contains("a column and a row")
+    expect run_command("floor ceiling cast --start 5,0")
+      == refusal("the start 5,0 is outside the level, which is 5 x 1")
   })
 }
 
@@ -29,11 +69,12 @@ test "bad input is refused with a reason" with scenarios {
     write_file("short", "P2 5 1 9 0")
     write_file("turned", "P2 1 5 9 0 0 0 0 0")
     write_file("nobody", "[]")
-    expect run_command("x ceiling cast") == refusal("x: no such file or folder")
-    expect run_command("floor short cast")
+    expect run_command("x ceiling cast --start 2,0") == refusal("x: no such file or folder")
+    expect run_command("floor short cast --start 2,0")
       == refusal("short: the file has fewer samples than its header says")
-    expect run_command("floor turned cast") == refusal("turned: it's 1 x 5, but the floor is 5 x 1")
-    expect run_command("floor ceiling nobody")
+    expect run_command("floor turned cast --start 2,0")
+      == refusal("turned: it's 1 x 5, but the floor is 5 x 1")
+    expect run_command("floor ceiling nobody --start 2,0")
       == refusal("nobody: there are no characters to check")
   })
 }

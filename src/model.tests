@@ -103,3 +103,14 @@ pub fn Model.reached_from(self, starts: [Cell]) -> Set<Cell> {
 pub fn Model.leading_to(self, starts: [Cell]) -> Set<Cell> {
   search(starts.filter(start => @fits(start)), (to, from) => @can_move(from, to))
 }
+
+// What a player does to make a legal move.
+pub fn Model.verb(self, from: Cell, to: Cell) -> Text {
+  (before, after) = (@body(from), @body(to))
+  if after.feet > before.feet + @who.step { return "jump" }
+  if after.feet < before.feet - @who.step { return "drop" }
+  head = max(before.feet, after.feet) + @who.height
+  if head > before.roof or head > after.roof { "crawl" } else { "walk" }
+}
+
+fn Model.body(self, cell: Cell) -> Body { @bodies.get(cell) else panic("the character fits here") }

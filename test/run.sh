@@ -21,11 +21,10 @@ expect_text() {
 echo 'P2 2 1 999 100 0' > floor
 echo 'P2 2 1 999 300 300' > ceiling
 echo '[{"name": "scout", "width": 1, "height": 72, "step": 18, "jump": 45}]' > cast
-echo 'scout can stand on 2 cells' > expected
-expect_exit 0 "$PROGRAM" floor ceiling cast
-diff expected out
+expect_exit 1 "$PROGRAM" floor ceiling cast --start 0,0
+expect_text out 'drop east 1'
 
-expect_exit 2 "$PROGRAM" missing ceiling cast
+expect_exit 2 "$PROGRAM" missing ceiling cast --start 0,0
 expect_text err 'no such file or folder'
 
 expect_exit 0 "$PROGRAM" --help

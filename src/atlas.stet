@@ -1,0 +1,32 @@
+// All the masks of a level, for one character.
+import ./character { Character }
+import ./grid { Cell }
+import ./level { Level }
+import ./links { Links }
+import ./mask { Mask }
+import ./reach { Reach }
+import ./survey { Survey }
+
+// An error fails the check, and comes with a route. The others are warnings.
+pub table Hazard | is_error: Bool | singular: Str | plural: Str {
+  trap           | true           | "trap"        | "traps"
+}
+
+pub data Atlas { fits: Mask, stands: Mask, moves: Links, reach: Reach, traps: Mask }
+
+pub fn Atlas.of(place: Level, who: Character, starts: [Cell]) -> Atlas {
+  found = Survey.of(place, who)
+  fits = found.mask(strip => strip.fits)
+  moves = found.links()
+  reach = Reach.of(fits, moves, starts)
+  traps = reach.cells.difference(Reach.of(reach.cells, moves.reversed(), starts).cells)
+
+  Atlas { stands: found.mask(strip => strip.stands), fits, moves, reach, traps }
+}
+
+// Only cells that the character can reach have hazards.
+pub fn Atlas.cells_with(self, hazard: Hazard) -> read Mask {
+  match hazard {
+    :trap => @traps
+  }
+}

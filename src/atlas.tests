@@ -1,0 +1,35 @@
+import ./helpers { mask_where }
+import ./model { Model }
+import ./worlds { level_of, random_world }
+
+// Returns the kinds of hazard that the level has.
+fn expect_plain_hazards(seed: Int) -> List<Hazard> {
+  world = random_world(seed)
+  found = Atlas.of(level_of(world), world.who, world.starts)
+
+  plain = Model(world)
+  reached = plain.reached_from(world.starts)
+  trapped = reached.difference(plain.leading_to(world.starts))
+  for hazard in Hazard.all {
+    expected = mask_where(found.fits.extent, cell => {
+      if not reached.has(cell) { return false }
+      match hazard {
+        :trap => trapped.has(cell)
+      }
+    })
+
+    expect found.cells_with(hazard) == expected
+  }
+
+  Hazard.all.filter(hazard => found.cells_with(hazard).count() > 0)
+}
+
+test "each hazard's mask matches the cell-by-cell check" (seed: Int) {
+  _ = expect_plain_hazards(seed)
+}
+
+test "random levels often have each kind of hazard" {
+  set_time_limit(120s)
+  seen = List.filled_by(60, seed => expect_plain_hazards(seed))
+  for hazard in Hazard.all { expect seen.count(kinds => kinds.has(hazard)) >= 3 }
+}

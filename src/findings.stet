@@ -1,0 +1,97 @@
+// Sums up an atlas as the things that a designer should go and look at.
+import ./areas { Area }
+import ./atlas { Atlas, Hazard }
+import ./character { Character }
+import ./grid { Cell }
+import ./level { Level }
+import ./mask { Mask }
+import ./reach { Reach }
+import ./route { Route }
+
+pub data Findings {
+  character: Text,
+  standing_cells: Int,
+  crouching_cells: Int,  // These have room to crouch, but not to stand.
+  reachable_cells: Int,
+  blocked_starts: List<Cell>,
+  missing_ways: List<MissingWay>,
+  hazards: List<Listing>,
+}
+
+// One start can't be reached from another.
+pub data MissingWay { from: Cell, to: Cell }
+
+pub data Listing { kind: Hazard, total: Int, largest: List<Spot> }
+
+pub data Spot { area: Area, route: Route? = none }
+
+pub fn Findings.has_errors(self) -> Bool {
+  not @blocked_starts.is_empty() or @hazards.any(each => each.kind.is_error and each.total > 0)
+}
+
+// An atlas, with what it was made from.
+pub data Inspection { place: read Level, who: read Character, starts: [Cell], atlas: Atlas }
+
+pub fn Inspection.new(place: read Level, who: read Character, starts: [Cell]) -> Inspection {
+  Inspection { place, who, starts, atlas: Atlas.of(place, who, starts) }
+}
+
+// Counts every hazard, and lists up to `limit` of each kind.
+pub fn Inspection.findings(self, limit: Size) -> Findings {
+  standing_cells = @atlas.stands.count()
+  Findings {
+    character: @who.name,
+    standing_cells,
+    crouching_cells: @atlas.fits.count() - standing_cells,
+    reachable_cells: @atlas.reach.cells.count(),
+    blocked_starts: @starts.filter(start => not @atlas.fits.has(start)),
+    missing_ways: @missing_ways(),
+    hazards: Hazard.all.map(kind => @listing(kind, limit)),
+  }
+}
+
+// All starts can reach each other if each has a way to the first and back, so that's all we try.
+fn Inspection.missing_ways(self) -> List<MissingWay> {
+  usable = @starts.filter(start => @atlas.fits.has(start))
+  if usable.size < 2 { return [] }
+
+  first = usable[0]
+  outward = Reach.of(@atlas.reach.cells, @atlas.moves, [first])
+  inward = Reach.of(@atlas.reach.cells, @atlas.moves.reversed(), [first])
+  var missing = List<MissingWay>()
+  for other in usable[1..] {
+    if not outward.cells.has(other) { missing.push(MissingWay { from: first, to: other }) }
+    if not inward.cells.has(other) { missing.push(MissingWay { from: other, to: first }) }
+  }
+
+  missing
+}
+
+fn Inspection.listing(self, kind: Hazard, limit: Size) -> Listing {
+  cells = @atlas.cells_with(kind)
+
+  // Two pits may touch and have no way between them, and then each needs its own route.
+  var found = if kind is :trap { areas.linked(cells, @atlas.moves) } else { areas.touching(cells) }
+  found.sort_by_int(area => -area.cells)
+  Listing {
+    kind,
+    total: found.size,
+    largest: found.first_items(limit).map(area => @spot(kind, area)),
+  }
+}
+
+fn Inspection.spot(self, kind: Hazard, area: Area) -> Spot {
+  claim if kind.is_error { result.route is some(route) and @starts.has(route.start) }
+
+  Spot { area, route: @route_into(@atlas.cells_with(kind), area) }
+}
+
+fn Inspection.route_into(self, cells: Mask, area: Area) -> Route {
+  claim @starts.has(result.start)
+
+  // The route can stop as soon as it's inside.
+  var path = @atlas.reach.path_to(area.first)
+  while path.size > 1 and cells.has(path[path.size - 2]) { _ = path.pop() }
+
+  Route.along(path, @place, @who, @starts) else panic("the flood only makes legal moves")
+}

@@ -6,6 +6,7 @@ fn replay(plain: Model, route: Route) -> Cell {
   var here = route.start
   expect plain.fits(here)
   for leg in route.legs {
+    expect leg.from == here
     for _ in 0..leg.cells {
       next = moved(here, offsets[Int(leg.direction)])
       expect plain.can_move(here, next)

@@ -23,7 +23,7 @@ test "a trap is reported with its route, and fails the check" with scenarios {
       error: 1 trap
         1 cell at 0,0
           route from 2,0 to 0,0:
-            walk west 1, drop west 1
+            at 2,0: walk west 1, drop west 1
 
     """
   with_tool(() => {

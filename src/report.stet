@@ -3,7 +3,7 @@ import ./areas { Area }
 import ./findings { Findings, Listing }
 import ./route { Leg, Route }
 
-const legs_per_line = 5
+const legs_per_line = 4
 
 pub fn text(found: Findings) -> Text {
   var out = "{found.character}: can stand on {found.standing_cells.with_noun("cell")}, "
@@ -43,7 +43,7 @@ fn area_text(area: Area) -> Text {
 fn add_route(edit out: Text, route: Route) {
   out.add("      route from {route.start} to {route.end}:\n")
   for line in route.legs.chunks(legs_per_line) {
-    out.add("        {line.map(leg_text).join(", ")}\n")
+    out.add("        at {line[0].from}: {line.map(leg_text).join(", ")}\n")
   }
 }
 

@@ -5,7 +5,7 @@ import ./level { Level }
 import ./movement { Action }
 
 // The same move, made for some number of cells.
-pub data Leg { action: Action, direction: Direction, cells: Int }
+pub data Leg { from: Cell, action: Action, direction: Direction, cells: Int }
 
 // `along` is the only way to make one, so every Route has been checked.
 pub type Route { pub readonly start: Cell, pub readonly legs: List<Leg>, pub readonly end: Cell }
@@ -31,7 +31,8 @@ pub fn Route.along(path: [Cell], place: Level, who: Character, starts: [Cell]) -
 
     ahead = place.gap_at(path[i], who.width)
     direction = try direction_between(path[i - 1], path[i])
-    add_move(edit legs, try movement.action(who, behind, ahead), direction)
+    action = try movement.action(who, behind, ahead)
+    add_leg(edit legs, Leg { from: path[i - 1], action, direction, cells: 1 })
     behind = ahead
   }
 
@@ -53,10 +54,10 @@ fn direction_between(from: Cell, to: Cell) -> Direction? {
   none
 }
 
-fn add_move(edit legs: List<Leg>, action: Action, direction: Direction) {
-  if legs.last() is some(last) and last.action == action and last.direction == direction {
-    legs[legs.size - 1].cells += 1
+fn add_leg(edit legs: List<Leg>, leg: Leg) {
+  if legs.last() is some(last) and last.action == leg.action and last.direction == leg.direction {
+    legs[legs.size - 1].cells += leg.cells
   } else {
-    legs.push(Leg { action, direction, cells: 1 })
+    legs.push(leg)
   }
 }

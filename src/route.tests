@@ -15,10 +15,10 @@ fn legs_along(columns: [Int], start: Int) -> List<Leg>? {
 
 test "moves that repeat are joined into legs" {
   expect legs_along([0, 1, 2, 3, 4, 5, 6], start: 0) == [
-    Leg { action: :walk, direction: :east, cells: 2 },
-    Leg { action: :jump, direction: :east, cells: 1 },
-    Leg { action: :crawl, direction: :east, cells: 2 },
-    Leg { action: :drop, direction: :east, cells: 1 },
+    Leg { from: Cell { x: 0, y: 0 }, action: :walk, direction: :east, cells: 2 },
+    Leg { from: Cell { x: 2, y: 0 }, action: :jump, direction: :east, cells: 1 },
+    Leg { from: Cell { x: 3, y: 0 }, action: :crawl, direction: :east, cells: 2 },
+    Leg { from: Cell { x: 5, y: 0 }, action: :drop, direction: :east, cells: 1 },
   ]
 }
 

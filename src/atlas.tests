@@ -15,6 +15,7 @@ fn expect_plain_hazards(seed: Int) -> List<Hazard> {
       if not reached.has(cell) { return false }
       match hazard {
         :trap => trapped.has(cell)
+        :perch => plain.trespasses(cell)
       }
     })
 

@@ -15,6 +15,7 @@ data Options {
   ceiling: cli.File,     // a PGM file of ceiling heights
   characters: cli.File,  // a JSON list of characters
   starts: List<Cell>,    // a cell where players begin
+  forbidden: cli.File?,  // a PGM file that's nonzero where nobody should stand
   limit: Size = 10,      // list the N largest of each kind of hazard
 } where starts.size > 0, "give at least one --start"
 
@@ -45,7 +46,9 @@ fn read_grid_over(floor: Grid, file: cli.File) -> Grid {
 fn read_level(options: Options) -> Level {
   floor = read_grid(options.floor)
   ceiling = read_grid_over(floor, options.ceiling)
-  Level { floor, ceiling }
+  var place = Level { floor, ceiling }
+  if options.forbidden is some(file) { place.forbid(read_grid_over(place.floor, file)) }
+  place
 }
 
 fn read_characters(file: cli.File) -> List<Character> {

@@ -39,6 +39,19 @@ test "a trap that isn't listed still fails the check" with scenarios {
   })
 }
 
+test "a forbidden shelf fails the check only for those who can get onto it" with scenarios {
+  with_tool(() => {
+    write_file("shelf", "P2 5 1 1  0 0 0 0 1")
+    command = "floor ceiling cast --start 2,0 --start 0,0 --forbidden shelf"
+    ran = run_command(command)
+    expect ran.exit_code == 1 and ran.stdout.contains("error: 1 forbidden perch\n    1 cell at 4,0")
+    expect ran.stdout.contains("at 2,0: jump east 2")
+
+    write_file("cast", scout.replace("45", "39"))
+    expect run_command(command).exit_code == 0
+  })
+}
+
 test "a start in a pit gets a warning, and the check passes" with scenarios {
   with_tool(() => {
     ran = run_command("floor ceiling cast --start 2,0 --start 0,0")

@@ -7,6 +7,7 @@ import ./grid { Cell }
 pub data World {
   floor: List<List<Int>>,
   ceiling: List<List<Int>>,
+  forbidden: List<List<Int>>,
   who: Character,
   starts: List<Cell>,
 }
@@ -31,7 +32,7 @@ fn World.footprint(self, center: Cell) -> List<Cell>? {
   cells
 }
 
-data Body { feet: Int, roof: Int }
+data Body { feet: Int, roof: Int, trespasses: Bool = false }
 
 // `bodies` has each cell where the character fits.
 pub type Model { who: Character, bodies: Map<Cell, Body> }
@@ -47,6 +48,10 @@ pub fn Model.new(world: World) -> Model {
         body.roof = min(body.roof, world.ceiling[cell.y][cell.x])
       }
 
+      body.trespasses = under.any(cell => {
+        world.forbidden[cell.y][cell.x] != 0 and world.floor[cell.y][cell.x] == body.feet
+      })
+
       if body.feet + world.who.crouch <= body.roof { bodies[Cell { x, y }] = body }
     }
   }
@@ -59,6 +64,8 @@ pub fn Model.fits(self, cell: Cell) -> Bool { @bodies.has(cell) }
 pub fn Model.stands(self, cell: Cell) -> Bool {
   @bodies.get(cell) is some(body) and body.feet + @who.height <= body.roof
 }
+
+pub fn Model.trespasses(self, cell: Cell) -> Bool { @body(cell).trespasses }
 
 pub fn Model.can_move(self, from: Cell, to: Cell) -> Bool {
   if (from.x - to.x).abs() + (from.y - to.y).abs() != 1 { return false }

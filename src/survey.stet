@@ -15,6 +15,7 @@ import ./sliding { Slider }
 pub data Strip {
   fits: u64 = 0,
   stands: u64 = 0,
+  trespasses: u64 = 0,       // The body fits, and rests on a forbidden cell.
   exits: [u64; 4] = [0; 4],  // For each direction, the cells from which that move is legal.
 }
 
@@ -47,11 +48,15 @@ pub fn Survey.of(place: Level, who: Character) -> Survey {
 
 // The gaps along one row. Column x is at index x + 1, and solid cells pad both ends, so that whole
 // strips and their neighbors can be read with no special cases.
-type GapRow { ground: List<u16>, roof: List<u16> }
+type GapRow { ground: List<u16>, roof: List<u16>, forbidden_top: List<u16> }
 
 fn GapRow.new(extent: Extent) -> GapRow {
   size = words_per_row(extent) * cells_per_word + 2
-  GapRow { ground: List.filled(size, solid.ground), roof: List.filled(size, solid.roof) }
+  GapRow {
+    ground: List.filled(size, solid.ground),
+    roof: List.filled(size, solid.roof),
+    forbidden_top: List.filled(size, u16(0)),
+  }
 }
 
 // The gaps of one strip.
@@ -72,6 +77,7 @@ type Sweep {
   width: Side,
   floors: Slider,
   ceilings: Slider,
+  forbidden_tops: Slider?,
   next_top: Int,  // The northmost row under the footprints that will be measured next.
   north: GapRow,
   middle: GapRow,
@@ -88,6 +94,11 @@ fn Sweep.new(place: read Level, width: Side, first_row: Size) -> Sweep {
     width,
     floors: Slider(place.floor, :highest, width, first_top),
     ceilings: Slider(place.ceiling, :lowest, width, first_top),
+    forbidden_tops: if place.forbidden_tops is some(tops) {
+      Slider(tops, :highest, width, first_top)
+    } else {
+      none
+    },
     next_top,
     north: GapRow(extent),
     middle: GapRow(extent),
@@ -108,6 +119,7 @@ fn Sweep.advance(edit self) {
     to = from + @extent.columns - @width + 1
     @floors.next_row(edit @south.ground[from..to])
     @ceilings.next_row(edit @south.roof[from..to])
+    if edit @forbidden_tops is some(tops) { tops.next_row(edit @south.forbidden_top[from..to]) }
   } else {
     @south = GapRow(@extent)
   }
@@ -123,6 +135,8 @@ simd fn Sweep.survey_row(self, who: Character, edit strips: [Strip]) {
     if strip.fits == 0 { continue }
 
     strip.stands = bitmask_x64(lane => movement.can_stand(who, here.gap(lane)))
+    tops = @middle.forbidden_top[column + 1..][..cells_per_word]
+    strip.trespasses = strip.fits & bitmask_x64(lane => tops[lane] > here.ground[lane])
     strip.survey_moves(who, :north, here, @north.lanes_from(column))
     strip.survey_moves(who, :east, here, @middle.lanes_from(column + 1))
     strip.survey_moves(who, :south, here, @south.lanes_from(column))

@@ -22,6 +22,7 @@ pub fn random_world(seed: Int) -> World {
   World {
     floor: patchwork(edit rng, columns, rows, base + 3 * rng.below(2), base, 10, sparseness: 15),
     ceiling: patchwork(edit rng, columns, rows, base + 24, base, 20, sparseness: 40),
+    forbidden: patchwork(edit rng, columns, rows, 0, 0, 3, sparseness: 60),
     who: Character {
       name: "anyone",
       width: [1, 1, 2, 2, 3, 4, 5][rng.below(7)],
@@ -65,5 +66,7 @@ fn grid_of(rows: [List<Int>]) -> Grid {
 }
 
 pub fn level_of(world: World) -> Level {
-  Level { floor: grid_of(world.floor), ceiling: grid_of(world.ceiling) }
+  var place = Level { floor: grid_of(world.floor), ceiling: grid_of(world.ceiling) }
+  place.forbid(grid_of(world.forbidden))
+  place
 }

@@ -8,28 +8,53 @@ import ./reach { Reach }
 import ./survey { Survey }
 
 // An error fails the check, and comes with a route. The others are warnings.
-pub table Hazard | is_error: Bool | singular: Str     | plural: Str {
-  trap           | true           | "trap"            | "traps"
-  perch          | true           | "forbidden perch" | "forbidden perches"
+pub table Hazard | is_error: Bool | singular: Str                  | plural: Str {
+  trap           | true           | "trap"                         | "traps"
+  perch          | true           | "forbidden perch"              | "forbidden perches"
+  trap_drop      | false          | "drop into a trap"             | "drops into traps"
+  safe_drop      | false          | "one-way drop with a way back" | "one-way drops with a way back"
 }
 
-pub data Atlas { fits: Mask, stands: Mask, moves: Links, reach: Reach, traps: Mask, perches: Mask }
+pub data Atlas {
+  fits: Mask,
+  stands: Mask,
+  moves: Links,
+  reach: Reach,
+  traps: Mask,
+  perches: Mask,
+  trap_drops: Mask,
+  safe_drops: Mask,
+}
 
 pub fn Atlas.of(place: Level, who: Character, starts: [Cell]) -> Atlas {
   found = Survey.of(place, who)
   fits = found.mask(strip => strip.fits)
   moves = found.links()
   reach = Reach.of(fits, moves, starts)
-  traps = reach.cells.difference(Reach.of(reach.cells, moves.reversed(), starts).cells)
-  perches = found.mask(strip => strip.trespasses).intersection(reach.cells)
+  backward = moves.reversed()
+  safe = Reach.of(reach.cells, backward, starts).cells
+  traps = reach.cells.difference(safe)
+  one_way = moves.difference(backward)
 
-  Atlas { stands: found.mask(strip => strip.stands), fits, moves, reach, traps, perches }
+  Atlas {
+    stands: found.mask(strip => strip.stands),
+    perches: found.mask(strip => strip.trespasses).intersection(reach.cells),
+    trap_drops: one_way.leading_to(traps).intersection(reach.cells),
+    safe_drops: one_way.leading_to(safe).intersection(reach.cells),
+    fits,
+    moves,
+    reach,
+    traps,
+  }
 }
 
-// Only cells that the character can reach have hazards.
+// Only cells that the character can reach have hazards. A warning is about a move, and marks the
+// cell where that begins.
 pub fn Atlas.cells_with(self, hazard: Hazard) -> read Mask {
   match hazard {
     :trap => @traps
     :perch => @perches
+    :trap_drop => @trap_drops
+    :safe_drop => @safe_drops
   }
 }

@@ -1,5 +1,5 @@
 import ./helpers { mask_where }
-import ./model { Model }
+import ./model { Model, moved, offsets }
 import ./worlds { level_of, random_world }
 
 // Returns the kinds of hazard that the level has.
@@ -13,9 +13,12 @@ fn expect_plain_hazards(seed: Int) -> List<Hazard> {
   for hazard in Hazard.all {
     expected = mask_where(found.fits.extent, cell => {
       if not reached.has(cell) { return false }
+      neighbors = offsets.map(offset => moved(cell, offset))
       match hazard {
         :trap => trapped.has(cell)
         :perch => plain.trespasses(cell)
+        :trap_drop => neighbors.any(to => plain.is_one_way(cell, to) and trapped.has(to))
+        :safe_drop => neighbors.any(to => plain.is_one_way(cell, to) and not trapped.has(to))
       }
     })
 

@@ -2,7 +2,7 @@
 import ./areas { Area }
 import ./atlas { Atlas, Hazard }
 import ./character { Character }
-import ./grid { Cell }
+import ./grid { Cell, Direction }
 import ./level { Level }
 import ./mask { Mask }
 import ./reach { Reach }
@@ -23,7 +23,11 @@ pub data MissingWay { from: Cell, to: Cell }
 
 pub data Listing { kind: Hazard, total: Int, largest: List<Spot> }
 
-pub data Spot { area: Area, route: Route? = none }
+// An error has a route, and a warning has an example.
+pub data Spot { area: Area, route: Route? = none, example: Example? = none }
+
+// One of the moves that a warning is about. A drop's rise is negative.
+pub data Example { from: Cell, direction: Direction, rise: Int }
 
 pub fn Findings.has_errors(self) -> Bool {
   not @blocked_starts.is_empty() or @hazards.any(each => each.kind.is_error and each.total > 0)
@@ -83,7 +87,30 @@ fn Inspection.listing(self, kind: Hazard, limit: Size) -> Listing {
 fn Inspection.spot(self, kind: Hazard, area: Area) -> Spot {
   claim if kind.is_error { result.route is some(route) and @starts.has(route.start) }
 
-  Spot { area, route: @route_into(@atlas.cells_with(kind), area) }
+  if kind.is_error {
+    return Spot { area, route: @route_into(@atlas.cells_with(kind), area) }
+  }
+
+  examples = Direction.all.filter_map(way => @example(kind, area.first, way))
+  Spot { area, example: examples.first() else panic("a warning's cell has a move that shows it") }
+}
+
+// Describes a move, if it shows this kind of hazard.
+fn Inspection.example(self, kind: Hazard, from: Cell, direction: Direction) -> Example? {
+  to = from.toward(direction)
+  if not @place.extent().has(to) { return none }
+
+  (behind, ahead) = (@place.gap_at(from, @who.width), @place.gap_at(to, @who.width))
+  is_one_way =
+    @atlas.moves.allows(from, direction) and not @atlas.moves.allows(to, direction.opposite())
+  shows_it = match kind {
+    :trap | :perch => false
+    :trap_drop => is_one_way and @atlas.traps.has(to)
+    :safe_drop => is_one_way and not @atlas.traps.has(to)
+  }
+
+  if not shows_it { return none }
+  Example { from, direction, rise: Int(ahead.ground) - behind.ground }
 }
 
 fn Inspection.route_into(self, cells: Mask, area: Area) -> Route {

@@ -21,3 +21,17 @@ pub fn Links.reversed(self) -> Links {
 pub fn Links.union(self, other: Links) -> Links {
   Links(way => @exits(way).union(other.exits(way)))
 }
+
+pub fn Links.difference(self, other: Links) -> Links {
+  Links(way => @exits(way).difference(other.exits(way)))
+}
+
+// Returns the cells that have a move to one of `targets`.
+pub fn Links.leading_to(self, targets: Mask) -> Mask {
+  var origins = Mask.empty(targets.extent)
+  for way in Direction.all {
+    origins = origins.union(targets.shifted(way.opposite()).intersection(@exits(way)))
+  }
+
+  origins
+}

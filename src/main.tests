@@ -24,6 +24,8 @@ test "a trap is reported with its route, and fails the check" with scenarios {
         1 cell at 0,0
           route from 2,0 to 0,0:
             at 2,0: walk west 1, drop west 1
+      warning: 1 drop into a trap
+        1 cell at 1,0: going west from 1,0, the floor falls 100
 
     """
   with_tool(() => {

@@ -121,3 +121,7 @@ pub fn Model.verb(self, from: Cell, to: Cell) -> Text {
 }
 
 fn Model.body(self, cell: Cell) -> Body { @bodies.get(cell) else panic("the character fits here") }
+
+pub fn Model.is_one_way(self, from: Cell, to: Cell) -> Bool {
+  @can_move(from, to) and not @can_move(to, from)
+}

@@ -1,6 +1,6 @@
 // Findings as text for people.
 import ./areas { Area }
-import ./findings { Findings, Listing }
+import ./findings { Example, Findings, Listing }
 import ./route { Leg, Route }
 
 const legs_per_line = 4
@@ -25,7 +25,9 @@ fn add_listing(edit out: Text, listing: Listing) {
   severity = if listing.kind.is_error { "error" } else { "warning" }
   out.add("  {severity}: {listing.total.with_noun(listing.kind.singular, listing.kind.plural)}\n")
   for spot in listing.largest {
-    out.add("    {area_text(spot.area)}\n")
+    out.add("    {area_text(spot.area)}")
+    if spot.example is some(example) { out.add(": {example_text(example)}") }
+    out.add("\n")
     if spot.route is some(route) { add_route(edit out, route) }
   }
 
@@ -38,6 +40,10 @@ fn add_listing(edit out: Text, listing: Listing) {
 fn area_text(area: Area) -> Text {
   if area.cells == 1 { return "1 cell at {area.first}" }
   "{area.cells.with_commas()} cells from {area.northwest} to {area.southeast}"
+}
+
+fn example_text(example: Example) -> Text {
+  "going {example.direction.name} from {example.from}, the floor falls {-example.rise}"
 }
 
 fn add_route(edit out: Text, route: Route) {

@@ -13,6 +13,8 @@ pub table Hazard | is_error: Bool | singular: Str                  | plural: Str
   perch          | true           | "forbidden perch"              | "forbidden perches"
   trap_drop      | false          | "drop into a trap"             | "drops into traps"
   safe_drop      | false          | "one-way drop with a way back" | "one-way drops with a way back"
+  lip            | false          | "snag on a lip"                | "snags on lips"
+  low_ceiling    | false          | "snag on a low ceiling"        | "snags on low ceilings"
 }
 
 pub data Atlas {
@@ -24,6 +26,8 @@ pub data Atlas {
   perches: Mask,
   trap_drops: Mask,
   safe_drops: Mask,
+  lips: Mask,
+  low_ceilings: Mask,
 }
 
 pub fn Atlas.of(place: Level, who: Character, starts: [Cell]) -> Atlas {
@@ -41,6 +45,8 @@ pub fn Atlas.of(place: Level, who: Character, starts: [Cell]) -> Atlas {
     perches: found.mask(strip => strip.trespasses).intersection(reach.cells),
     trap_drops: one_way.leading_to(traps).intersection(reach.cells),
     safe_drops: one_way.leading_to(safe).intersection(reach.cells),
+    lips: found.mask(strip => strip.lips).intersection(reach.cells),
+    low_ceilings: found.mask(strip => strip.low_ceilings).intersection(reach.cells),
     fits,
     moves,
     reach,
@@ -56,5 +62,7 @@ pub fn Atlas.cells_with(self, hazard: Hazard) -> read Mask {
     :perch => @perches
     :trap_drop => @trap_drops
     :safe_drop => @safe_drops
+    :lip => @lips
+    :low_ceiling => @low_ceilings
   }
 }

@@ -19,6 +19,8 @@ fn expect_plain_hazards(seed: Int) -> List<Hazard> {
         :perch => plain.trespasses(cell)
         :trap_drop => neighbors.any(to => plain.is_one_way(cell, to) and trapped.has(to))
         :safe_drop => neighbors.any(to => plain.is_one_way(cell, to) and not trapped.has(to))
+        :lip => neighbors.any(to => plain.stubs_toe(cell, to))
+        :low_ceiling => neighbors.any(to => plain.bumps_head(cell, to))
       }
     })
 

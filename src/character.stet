@@ -18,7 +18,8 @@ pub data Character {
   crouch: BodyHeight,
   step: u16,
   jump: u16,
-} where crouch <= height
+  snag: u16,  // A lip or a ceiling that misses by no more than this is a snag.
+} where crouch <= height and snag < height
 
 // A character as it's written in the file.
 data Entry is Json {
@@ -28,7 +29,10 @@ data Entry is Json {
   crouch: BodyHeight?,
   step: u16,
   jump: u16,
-} where (crouch else height) <= height, "crouch can't be more than height"
+  snag: u16?,
+}
+  where (crouch else height) <= height, "crouch can't be more than height",
+    (snag else 0) < height, "snag has to be less than height"
 
 pub data Error { message: Text }
 
@@ -55,5 +59,6 @@ fn Entry.with_defaults(self) -> Character {
     crouch: @crouch else @height.ceil_div(2),
     step: @step,
     jump: @jump,
+    snag: @snag else (@height / 16),
   }
 }

@@ -7,16 +7,18 @@ fn complaint(file: Str) -> Text {
 
 fn scout_with(before: Str, after: Str) -> Text { "[{scout.replace(before, after)}]" }
 
-test "a crouch is half the height unless it's given" {
+test "crouch and snag come from the height unless they're given" {
   expect decode_all("[{scout}]")
-    == [Character { name: "scout", width: 2, height: 71, crouch: 36, step: 18, jump: 45 }]
+    == [Character { name: "scout", width: 2, height: 71, crouch: 36, step: 18, jump: 45, snag: 4 }]
   expect decode_all(scout_with("71", `71, "crouch": 71`))[0].crouch == 71
+  expect decode_all(scout_with("71", `71, "snag": 0`))[0].snag == 0
 }
 
 test "a mistake is refused with its reason" {
   expect complaint("[]") == "there are no characters to check"
   expect complaint("[{scout}, {scout.replace("sc", "Sc")}]") == "two characters are named Scout"
   expect complaint(scout_with("71", `71, "crouch": 72`)).contains("crouch can't be more")
+  expect complaint(scout_with("71", `71, "snag": 71`)).contains("snag has to be less")
   expect complaint(scout_with("71", `71, "cruoch": 30`)).contains("cruoch")
   expect complaint(scout_with("scout", each("", "../x"))).contains("must be letters")
   expect complaint(scout_with("2", "0")).contains("width")

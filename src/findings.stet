@@ -5,6 +5,7 @@ import ./character { Character }
 import ./grid { Cell, Direction }
 import ./level { Level }
 import ./mask { Mask }
+import ./movement
 import ./reach { Reach }
 import ./route { Route }
 
@@ -27,7 +28,7 @@ pub data Listing { kind: Hazard, total: Int, largest: List<Spot> }
 pub data Spot { area: Area, route: Route? = none, example: Example? = none }
 
 // One of the moves that a warning is about. A drop's rise is negative.
-pub data Example { from: Cell, direction: Direction, rise: Int }
+pub data Example { from: Cell, direction: Direction, rise: Int, headroom: Int }
 
 pub fn Findings.has_errors(self) -> Bool {
   not @blocked_starts.is_empty() or @hazards.any(each => each.kind.is_error and each.total > 0)
@@ -107,10 +108,17 @@ fn Inspection.example(self, kind: Hazard, from: Cell, direction: Direction) -> E
     :trap | :perch => false
     :trap_drop => is_one_way and @atlas.traps.has(to)
     :safe_drop => is_one_way and not @atlas.traps.has(to)
+    :lip => movement.is_lip(@who, behind, ahead)
+    :low_ceiling => movement.is_low_ceiling(@who, behind, ahead)
   }
 
   if not shows_it { return none }
-  Example { from, direction, rise: Int(ahead.ground) - behind.ground }
+  Example {
+    from,
+    direction,
+    rise: Int(ahead.ground) - behind.ground,
+    headroom: movement.opening(behind, ahead).headroom(),
+  }
 }
 
 fn Inspection.route_into(self, cells: Mask, area: Area) -> Route {

@@ -26,6 +26,8 @@ test "a trap is reported with its route, and fails the check" with scenarios {
             at 2,0: walk west 1, drop west 1
       warning: 1 drop into a trap
         1 cell at 1,0: going west from 1,0, the floor falls 100
+      warning: 1 snag on a lip
+        1 cell at 2,0: going east from 2,0, the floor rises 20
 
     """
   with_tool(() => {
@@ -51,6 +53,15 @@ test "a forbidden shelf fails the check only for those who can get onto it" with
 
     write_file("cast", scout.replace("45", "39"))
     expect run_command(command).exit_code == 0
+  })
+}
+
+test "a ceiling that's just too low is a snag" with scenarios {
+  with_tool(() => {
+    write_file("floor", "P2 2 1 9  0 0")
+    write_file("ceiling", "P2 2 1 99  99 68")
+    ran = run_command("floor ceiling cast --start 0,0")
+    expect ran.exit_code == 0 and ran.stdout.contains("going east from 0,0, the headroom is 68")
   })
 }
 

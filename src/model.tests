@@ -34,11 +34,12 @@ fn World.footprint(self, center: Cell) -> List<Cell>? {
 
 data Body { feet: Int, roof: Int, trespasses: Bool = false }
 
-// `bodies` has each cell where the character fits.
-pub type Model { who: Character, bodies: Map<Cell, Body> }
+// `spaces` has each cell whose footprint is in the level, and `bodies` those where the character
+// fits.
+pub type Model { who: Character, spaces: Map<Cell, Body>, bodies: Map<Cell, Body> }
 
 pub fn Model.new(world: World) -> Model {
-  var bodies = Map<Cell, Body>()
+  var spaces = Map<Cell, Body>(), bodies = Map<Cell, Body>()
   for y in 0..world.floor.size {
     for x in 0..world.floor[0].size {
       under = world.footprint(Cell { x, y }) else continue
@@ -52,11 +53,12 @@ pub fn Model.new(world: World) -> Model {
         world.forbidden[cell.y][cell.x] != 0 and world.floor[cell.y][cell.x] == body.feet
       })
 
+      spaces[Cell { x, y }] = body
       if body.feet + world.who.crouch <= body.roof { bodies[Cell { x, y }] = body }
     }
   }
 
-  Model { who: world.who, bodies }
+  Model { who: world.who, spaces, bodies }
 }
 
 pub fn Model.fits(self, cell: Cell) -> Bool { @bodies.has(cell) }
@@ -124,4 +126,18 @@ fn Model.body(self, cell: Cell) -> Body { @bodies.get(cell) else panic("the char
 
 pub fn Model.is_one_way(self, from: Cell, to: Cell) -> Bool {
   @can_move(from, to) and not @can_move(to, from)
+}
+
+pub fn Model.stubs_toe(self, from: Cell, to: Cell) -> Bool {
+  before = @body(from)
+  after = @bodies.get(to) else return false
+  1 <= after.feet - before.feet - @who.step <= @who.snag and after.feet + @who.crouch <= before.roof
+}
+
+pub fn Model.bumps_head(self, from: Cell, to: Cell) -> Bool {
+  before = @body(from)
+  after = @spaces.get(to) else return false
+  if not @stands(from) or after.feet > before.feet + @who.step { return false }
+  head = max(before.feet, after.feet) + @who.height
+  1 <= head - min(before.roof, after.roof) <= @who.snag
 }

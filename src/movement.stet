@@ -12,10 +12,10 @@ pub data Gap { ground: u16, roof: u16 }
 // Everything outside the level is solid.
 pub const solid = Gap { ground: u16.max_value(), roof: 0 }
 
-inline fn Gap.headroom(self) -> u16 { @roof.saturating_sub(@ground) }
+pub inline fn Gap.headroom(self) -> u16 { @roof.saturating_sub(@ground) }
 
 // The space that a body has to pass through to get from one gap to its neighbor.
-inline fn opening(from: Gap, to: Gap) -> Gap {
+pub inline fn opening(from: Gap, to: Gap) -> Gap {
   Gap { ground: max(from.ground, to.ground), roof: min(from.roof, to.roof) }
 }
 
@@ -47,6 +47,29 @@ pub inline fn can_move(who: Character, from: Gap, to: Gap) -> Bool {
   climb = rise(from, to)
   fits(who, opening(from, to))
     & ((climb <= who.step) | ((climb <= who.jump) & can_stand(who, from)))
+}
+
+// A rise that a player would expect to walk over, but that's just too high.
+pub inline fn is_lip(who: Character, from: Gap, to: Gap) -> Bool {
+  claim result
+    == (who.step < to.ground - from.ground <= who.step + who.snag
+      and min(from.roof, to.roof) - to.ground >= who.crouch)
+
+  excess = rise(from, to).saturating_sub(who.step)
+  (excess > 0) & (excess <= who.snag) & fits(who, opening(from, to))
+}
+
+// A ceiling that a standing player would expect to walk under, but that's just too low.
+pub inline fn is_low_ceiling(who: Character, from: Gap, to: Gap) -> Bool {
+  claim result
+    == (from.roof - from.ground >= who.height
+      and to.ground - from.ground <= who.step
+      and who.height - who.snag
+        <= min(from.roof, to.roof) - max(from.ground, to.ground)
+        < who.height)
+
+  shortfall = who.height.saturating_sub(opening(from, to).headroom())
+  (shortfall > 0) & (shortfall <= who.snag) & can_stand(who, from) & (rise(from, to) <= who.step)
 }
 
 pub type Action = walk | crawl | jump | drop

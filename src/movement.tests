@@ -1,4 +1,12 @@
-const soldier = Character { name: "soldier", width: 1, height: 72, crouch: 36, step: 18, jump: 45 }
+const soldier = Character {
+  name: "soldier",
+  width: 1,
+  height: 72,
+  crouch: 36,
+  step: 18,
+  jump: 45,
+  snag: 4,
+}
 
 fn soldier_action(from: (u16, u16), to: (u16, u16)) -> Action? {
   action(soldier, Gap { ground: from.0, roof: from.1 }, Gap { ground: to.0, roof: to.1 })

@@ -1,5 +1,6 @@
 // Findings as text for people.
 import ./areas { Area }
+import ./atlas { Hazard }
 import ./findings { Example, Findings, Listing }
 import ./route { Leg, Route }
 
@@ -26,7 +27,7 @@ fn add_listing(edit out: Text, listing: Listing) {
   out.add("  {severity}: {listing.total.with_noun(listing.kind.singular, listing.kind.plural)}\n")
   for spot in listing.largest {
     out.add("    {area_text(spot.area)}")
-    if spot.example is some(example) { out.add(": {example_text(example)}") }
+    if spot.example is some(example) { out.add(": {example_text(listing.kind, example)}") }
     out.add("\n")
     if spot.route is some(route) { add_route(edit out, route) }
   }
@@ -42,8 +43,15 @@ fn area_text(area: Area) -> Text {
   "{area.cells.with_commas()} cells from {area.northwest} to {area.southeast}"
 }
 
-fn example_text(example: Example) -> Text {
-  "going {example.direction.name} from {example.from}, the floor falls {-example.rise}"
+fn example_text(kind: Hazard, example: Example) -> Text {
+  obstacle = match kind {
+    :trap_drop | :safe_drop => "the floor falls {-example.rise}"
+    :lip => "the floor rises {example.rise}"
+    :low_ceiling => "the headroom is {example.headroom}"
+    :trap | :perch => panic("an error has no example")
+  }
+
+  "going {example.direction.name} from {example.from}, {obstacle}"
 }
 
 fn add_route(edit out: Text, route: Route) {

@@ -1,6 +1,15 @@
 import ./grid { Extent, Grid }
 
-const scout = Character { name: "scout", width: 1, height: 72, crouch: 36, step: 18, jump: 45 }
+const scout = Character {
+  name: "scout",
+  width: 1,
+  height: 72,
+  crouch: 36,
+  step: 18,
+  jump: 45,
+  snag: 4,
+}
+
 const extent = Extent { columns: 7, rows: 1 }
 
 const corridor = Level {

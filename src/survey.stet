@@ -15,7 +15,9 @@ import ./sliding { Slider }
 pub data Strip {
   fits: u64 = 0,
   stands: u64 = 0,
-  trespasses: u64 = 0,       // The body fits, and rests on a forbidden cell.
+  trespasses: u64 = 0,  // The body fits, and rests on a forbidden cell.
+  lips: u64 = 0,
+  low_ceilings: u64 = 0,
   exits: [u64; 4] = [0; 4],  // For each direction, the cells from which that move is legal.
 }
 
@@ -152,4 +154,6 @@ inline fn Strip.survey_moves(
   to: GapLanes,
 ) {
   @exits[Int(way)] = bitmask_x64(lane => movement.can_move(who, from.gap(lane), to.gap(lane)))
+  @lips |= bitmask_x64(lane => movement.is_lip(who, from.gap(lane), to.gap(lane)))
+  @low_ceilings |= bitmask_x64(lane => movement.is_low_ceiling(who, from.gap(lane), to.gap(lane)))
 }

@@ -30,6 +30,7 @@ pub fn random_world(seed: Int) -> World {
       crouch: u16(1 + rng.below(height)),
       step: u16(rng.below(3)),
       jump: u16(rng.below(6)),
+      snag: u16(rng.below(min(height, 4))),
     },
     starts: List.filled_by(1 + rng.below(4), _ => Cell {
       x: rng.below(columns),

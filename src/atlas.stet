@@ -1,6 +1,7 @@
 // All the masks of a level, for one character.
 import ./character { Character }
 import ./grid { Cell }
+import ./juts
 import ./level { Level }
 import ./links { Links }
 import ./mask { Mask }
@@ -15,6 +16,7 @@ pub table Hazard | is_error: Bool | singular: Str                  | plural: Str
   safe_drop      | false          | "one-way drop with a way back" | "one-way drops with a way back"
   lip            | false          | "snag on a lip"                | "snags on lips"
   low_ceiling    | false          | "snag on a low ceiling"        | "snags on low ceilings"
+  jut            | false          | "snag on a jutting wall"       | "snags on jutting walls"
 }
 
 pub data Atlas {
@@ -28,6 +30,7 @@ pub data Atlas {
   safe_drops: Mask,
   lips: Mask,
   low_ceilings: Mask,
+  juts: Mask,
 }
 
 pub fn Atlas.of(place: Level, who: Character, starts: [Cell]) -> Atlas {
@@ -47,6 +50,7 @@ pub fn Atlas.of(place: Level, who: Character, starts: [Cell]) -> Atlas {
     safe_drops: one_way.leading_to(safe).intersection(reach.cells),
     lips: found.mask(strip => strip.lips).intersection(reach.cells),
     low_ceilings: found.mask(strip => strip.low_ceilings).intersection(reach.cells),
+    juts: juts.find(reach.cells, moves, who.width),
     fits,
     moves,
     reach,
@@ -64,5 +68,6 @@ pub fn Atlas.cells_with(self, hazard: Hazard) -> read Mask {
     :safe_drop => @safe_drops
     :lip => @lips
     :low_ceiling => @low_ceilings
+    :jut => @juts
   }
 }

@@ -21,6 +21,7 @@ fn expect_plain_hazards(seed: Int) -> List<Hazard> {
         :safe_drop => neighbors.any(to => plain.is_one_way(cell, to) and not trapped.has(to))
         :lip => neighbors.any(to => plain.stubs_toe(cell, to))
         :low_ceiling => neighbors.any(to => plain.bumps_head(cell, to))
+        :jut => offsets.any(ahead => offsets.any(wall => plain.catches(cell, ahead, wall)))
       }
     })
 

@@ -3,6 +3,7 @@ import ./areas { Area }
 import ./atlas { Atlas, Hazard }
 import ./character { Character }
 import ./grid { Cell, Direction }
+import ./juts
 import ./level { Level }
 import ./mask { Mask }
 import ./movement
@@ -110,6 +111,7 @@ fn Inspection.example(self, kind: Hazard, from: Cell, direction: Direction) -> E
     :safe_drop => is_one_way and not @atlas.traps.has(to)
     :lip => movement.is_lip(@who, behind, ahead)
     :low_ceiling => movement.is_low_ceiling(@who, behind, ahead)
+    :jut => juts.is_caught(@atlas.moves, @who.width, from, direction)
   }
 
   if not shows_it { return none }

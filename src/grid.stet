@@ -32,6 +32,10 @@ pub fn Direction.opposite(self) -> Direction {
   }
 }
 
+pub fn Direction.sides(self) -> [Direction; 2] {
+  if self is :north | :south { [:east, :west] } else { [:north, :south] }
+}
+
 pub fn Cell.toward(self, direction: Direction) -> Cell {
   require Int.min_value() < @x < Int.max_value(), Int.min_value() < @y < Int.max_value()
 

@@ -42,6 +42,17 @@ simd fn count_bits(words: [u64]) -> Int {
   total
 }
 
+pub fn Mask.retain(edit self, should_keep: fn(Cell) -> Bool) {
+  for index, edit word in @words {
+    var left = word
+    while left != 0 {
+      bit = left.trailing_zeros()
+      if not should_keep(cell_at(@extent, index, bit)) { word ^= u64(1) << bit }
+      left &= left - 1
+    }
+  }
+}
+
 pub fn Mask.union(take self, other: Mask) -> Mask { @merged(other, (a, b) => a | b) }
 
 pub fn Mask.intersection(take self, other: Mask) -> Mask { @merged(other, (a, b) => a & b) }

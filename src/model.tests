@@ -141,3 +141,28 @@ pub fn Model.bumps_head(self, from: Cell, to: Cell) -> Bool {
   head = max(before.feet, after.feet) + @who.height
   1 <= head - min(before.roof, after.roof) <= @who.snag
 }
+
+fn Model.can_go(self, from: Cell, offset: (Int, Int)) -> Bool {
+  @can_move(from, moved(from, offset))
+}
+
+// Whether a jut stops a player who is going ahead with a wall on one side.
+pub fn Model.catches(self, cell: Cell, ahead: (Int, Int), wall: (Int, Int)) -> Bool {
+  if ahead.0 * wall.0 + ahead.1 * wall.1 != 0 { return false }
+  aside = moved(cell, wall, -1)
+  if @can_go(cell, ahead) or @can_go(cell, wall) or not @can_move(cell, aside) { return false }
+
+  for distance in 2..=2 * @who.width {
+    detour = List.filled_by(distance, i => moved(aside, ahead, i))
+    beyond = moved(cell, ahead, distance)
+    gets_past =
+      detour.all(at => @can_go(at, ahead)) and detour[1..].all(at => not @can_go(at, wall))
+    if gets_past
+        and @can_move(moved(aside, ahead, distance), beyond)
+        and not @can_go(beyond, wall) {
+      return true
+    }
+  }
+
+  false
+}

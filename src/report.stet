@@ -48,6 +48,7 @@ fn example_text(kind: Hazard, example: Example) -> Text {
     :trap_drop | :safe_drop => "the floor falls {-example.rise}"
     :lip => "the floor rises {example.rise}"
     :low_ceiling => "the headroom is {example.headroom}"
+    :jut => "the wall juts out by a cell"
     :trap | :perch => panic("an error has no example")
   }
 

@@ -1,4 +1,5 @@
 // Sums up an atlas as the things that a designer should go and look at.
+import json { Json }
 import ./areas { Area }
 import ./atlas { Atlas, Hazard }
 import ./character { Character }
@@ -19,6 +20,8 @@ pub data Findings {
   missing_ways: List<MissingWay>,
   hazards: List<Listing>,
 }
+
+pub Findings is Json
 
 // One start can't be reached from another.
 pub data MissingWay { from: Cell, to: Cell }

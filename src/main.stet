@@ -1,6 +1,7 @@
 // The walkmap command. Only this module touches files and the terminal.
 import cli
 import io
+import json
 import system
 import ./character { Character }
 import ./findings { Findings, Inspection }
@@ -17,6 +18,7 @@ data Options {
   starts: List<Cell>,    // a cell where players begin
   forbidden: cli.File?,  // a PGM file that's nonzero where nobody should stand
   limit: Size = 10,      // list the N largest of each kind of hazard
+  json: Bool,            // print the report as JSON
 } where starts.size > 0, "give at least one --start"
 
 Options is cli.Cli {
@@ -75,7 +77,9 @@ fn run(options: Options) -> u8 {
     results.push(inspection.findings(options.limit))
   }
 
-  print(results.map(report.text).join("\n"))
+  print(
+    if options.json { json.encode(results) + "\n" } else { results.map(report.text).join("\n") }
+  )
   if results.any(found => found.has_errors()) { 1 } else { 0 }
 }
 

@@ -65,6 +65,19 @@ test "a ceiling that's just too low is a snag" with scenarios {
   })
 }
 
+test "the report as JSON" with scenarios {
+  with_tool(() => {
+    ran = run_command("floor ceiling cast --start 1,0 --json")
+    traps = json.parse(ran.stdout).root().item(0).at("hazards").item(0).json()
+    expect ran.exit_code == 1
+    expect traps
+      == `{"kind":"trap","total":1,"largest":[{`
+        + `"area":{"first":"0,0","cells":1,"northwest":"0,0","southeast":"0,0"},`
+        + `"route":{"start":"1,0",`
+        + `"legs":[{"from":"1,0","action":"drop","direction":"west","cells":1}],"end":"0,0"}}]}`
+  })
+}
+
 test "a start in a pit gets a warning, and the check passes" with scenarios {
   with_tool(() => {
     ran = run_command("floor ceiling cast --start 2,0 --start 0,0")

@@ -1,4 +1,5 @@
 // Directions that a designer can follow in the game.
+import json { Json }
 import ./character { Character }
 import ./grid { Cell, Direction }
 import ./level { Level }
@@ -7,8 +8,10 @@ import ./movement { Action }
 // The same move, made for some number of cells.
 pub data Leg { from: Cell, action: Action, direction: Direction, cells: Int }
 
-// `along` is the only way to make one, so every Route has been checked.
+// Other modules make one by `along`, which checks it.
 pub type Route { pub readonly start: Cell, pub readonly legs: List<Leg>, pub readonly end: Cell }
+
+pub Route is Json
 
 // Describes a path, or returns none if it doesn't begin at a start or has an illegal move. This
 // goes back to the level's heights, so it doesn't depend on the vector code or the flood.

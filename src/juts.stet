@@ -15,8 +15,7 @@ pub fn find(ground: Mask, moves: Links, width: Side) -> Mask {
     word &= ~(moves.exits(:east).words[i] & moves.exits(:west).words[i])
   }
 
-  corners.retain(cell => Direction.all.any(ahead => is_caught(moves, width, cell, ahead)))
-  corners
+  corners.filter(cell => Direction.all.any(ahead => is_caught(moves, width, cell, ahead)))
 }
 
 pub fn is_caught(moves: Links, width: Side, cell: Cell, ahead: Direction) -> Bool {

@@ -8,6 +8,7 @@ import ./findings { Findings, Inspection }
 import ./grid { Cell, Grid }
 import ./level { Level }
 import ./pgm
+import ./picture
 import ./report
 
 // Finds where characters can stand in a level, and where they get stuck.
@@ -18,11 +19,16 @@ data Options {
   starts: List<Cell>,    // a cell where players begin
   forbidden: cli.File?,  // a PGM file that's nonzero where nobody should stand
   limit: Size = 10,      // list the N largest of each kind of hazard
+  out: cli.File?,        // save a picture of each character's map in this folder
   json: Bool,            // print the report as JSON
 } where starts.size > 0, "give at least one --start"
 
 Options is cli.Cli {
-  floor as "FLOOR", ceiling as "CEILING", characters as "CHARACTERS", starts as "--start X,Y"
+  floor as "FLOOR",
+  ceiling as "CEILING",
+  characters as "CHARACTERS",
+  starts as "--start X,Y",
+  out as "--out FOLDER"
 }
 
 type Failure = bad_input(Text) | output_lost(Text)
@@ -62,6 +68,12 @@ fn print(text: Str) {
   io.with_stdout(add => add(text)) catch e { fail Failure.output_lost("{e.unquoted()}") }
 }
 
+// The files can be made again, so they aren't synced.
+fn save_maps(folder: Path, inspection: Inspection, found: Findings) {
+  io.make_folders(folder, durable: false)
+  io.save("{folder}/{found.character}.png", picture.draw(inspection, found), durable: false)
+}
+
 fn run(options: Options) -> u8 {
   characters = read_characters(options.characters)
   place = read_level(options)
@@ -74,7 +86,14 @@ fn run(options: Options) -> u8 {
   var results = List<Findings>()
   for who in characters {
     inspection = Inspection(place, who, options.starts)
-    results.push(inspection.findings(options.limit))
+    found = inspection.findings(options.limit)
+    if options.out is some(folder) {
+      save_maps(folder.path(), inspection, found) catch e {
+        fail Failure.output_lost("{e.unquoted()}")
+      }
+    }
+
+    results.push(found)
   }
 
   print(

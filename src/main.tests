@@ -1,5 +1,5 @@
 // These tests run the real main on a simulated machine.
-import server/scenarios { CommandResult, run_command, write_file }
+import server/scenarios { CommandResult, read_file_bytes, run_command, write_file }
 
 const scout = `[{"name": "scout", "width": 1, "height": 72, "step": 18, "jump": 45}]`
 
@@ -75,6 +75,14 @@ test "the report as JSON" with scenarios {
         + `"area":{"first":"0,0","cells":1,"northwest":"0,0","southeast":"0,0"},`
         + `"route":{"start":"1,0",`
         + `"legs":[{"from":"1,0","action":"drop","direction":"west","cells":1}],"end":"0,0"}}]}`
+  })
+}
+
+test "a picture is saved, or else the exit code says that it wasn't" with scenarios {
+  with_tool(() => {
+    expect run_command("floor ceiling cast --start 2,0 --out maps").exit_code == 1
+    expect read_file_bytes("maps/scout.png") is some(file) and file[1..].starts_with("PNG")
+    expect run_command("floor ceiling cast --start 2,0 --out floor").exit_code == 3
   })
 }
 

@@ -42,15 +42,28 @@ simd fn count_bits(words: [u64]) -> Int {
   total
 }
 
-pub fn Mask.retain(edit self, should_keep: fn(Cell) -> Bool) {
-  for index, edit word in @words {
+pub fn Mask.each_cell(self, visit: fn(Cell)) {
+  for index, word in @words {
+    if word == 0 { continue }
+
+    origin = cell_at(@extent, index, 0)
     var left = word
     while left != 0 {
-      bit = left.trailing_zeros()
-      if not should_keep(cell_at(@extent, index, bit)) { word ^= u64(1) << bit }
+      visit(Cell { x: origin.x + left.trailing_zeros(), y: origin.y })
       left &= left - 1
     }
   }
+}
+
+pub fn Mask.filter(self, should_keep: fn(Cell) -> Bool) -> Mask {
+  var kept = Mask.empty(@extent)
+  @each_cell(cell => {
+    if not should_keep(cell) { return }
+    place = locate(@extent, cell)
+    kept.words[place.index] |= place.bits
+  })
+
+  kept
 }
 
 pub fn Mask.union(take self, other: Mask) -> Mask { @merged(other, (a, b) => a | b) }

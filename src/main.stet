@@ -3,10 +3,13 @@ import cli
 import io
 import json
 import system
+import ./atlas { Hazard }
 import ./character { Character }
 import ./findings { Findings, Inspection }
 import ./grid { Cell, Grid }
 import ./level { Level }
+import ./mask { Mask }
+import ./pbm
 import ./pgm
 import ./picture
 import ./report
@@ -19,7 +22,7 @@ data Options {
   starts: List<Cell>,    // a cell where players begin
   forbidden: cli.File?,  // a PGM file that's nonzero where nobody should stand
   limit: Size = 10,      // list the N largest of each kind of hazard
-  out: cli.File?,        // save a picture of each character's map in this folder
+  out: cli.File?,        // save each character's picture and masks in this folder
   json: Bool,            // print the report as JSON
 } where starts.size > 0, "give at least one --start"
 
@@ -72,6 +75,18 @@ fn print(text: Str) {
 fn save_maps(folder: Path, inspection: Inspection, found: Findings) {
   io.make_folders(folder, durable: false)
   io.save("{folder}/{found.character}.png", picture.draw(inspection, found), durable: false)
+
+  maps = inspection.atlas
+  save_mask(folder, found.character, "fits", maps.fits)
+  save_mask(folder, found.character, "stands", maps.stands)
+  save_mask(folder, found.character, "reachable", maps.reach.cells)
+  for hazard in Hazard.all {
+    save_mask(folder, found.character, hazard.name, maps.cells_with(hazard))
+  }
+}
+
+fn save_mask(folder: Path, owner: Str, name: Str, cells: Mask) {
+  io.save("{folder}/{owner}.{name}.pbm", pbm.encode(cells), durable: false)
 }
 
 fn run(options: Options) -> u8 {

@@ -50,3 +50,19 @@ assert (len(picture[0]), len(picture)) == (COLUMNS * ZOOM, ROWS * ZOOM)
 for y, row in enumerate(picture):
     for x, color in enumerate(row):
         assert (max(color) <= 40) == (ceiling[y // ZOOM][x // ZOOM] == WALL), (x, y)
+
+
+def read_pbm(path):
+    """Returns rows of Booleans."""
+    magic, size, body = open(path, "rb").read().split(b"\n", 2)
+    stride = (COLUMNS + 7) // 8
+    assert (magic, size, len(body)) == (b"P4", b"%d %d" % (COLUMNS, ROWS), stride * ROWS)
+    return [
+        [body[y * stride + x // 8] & (0x80 >> x % 8) != 0 for x in range(COLUMNS)]
+        for y in range(ROWS)
+    ]
+
+
+assert read_pbm("maps/scout.fits.pbm") == [[cell != WALL for cell in row] for row in ceiling]
+assert read_pbm("maps/scout.stands.pbm") == [[cell == OPEN for cell in row] for row in ceiling]
+assert read_pbm("maps/scout.trap.pbm") == [[False] * COLUMNS] * ROWS

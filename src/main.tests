@@ -1,5 +1,5 @@
 // These tests run the real main on a simulated machine.
-import server/scenarios { CommandResult, read_file_bytes, run_command, write_file }
+import server/scenarios { CommandResult, read_file, read_file_bytes, run_command, write_file }
 
 const scout = `[{"name": "scout", "width": 1, "height": 72, "step": 18, "jump": 45}]`
 
@@ -123,5 +123,17 @@ test "bad input is refused with a reason" with scenarios {
       == refusal("turned: it's 1 x 5, but the floor is 5 x 1")
     expect run_command("floor ceiling nobody --start 2,0")
       == refusal("nobody: there are no characters to check")
+  })
+}
+
+const demo = embed "../demo/"
+
+test "the demo level gives the report that's kept beside it" with scenarios {
+  with_tool(() => {
+    for (name, contents) in demo { write_file(name, contents) }
+    ran = run_command(
+      "floor.pgm ceiling.pgm characters.json --forbidden forbidden.pgm --start 6,19"
+    )
+    expect ran.exit_code == 1 and ran.stdout == read_file("report.txt")
   })
 }

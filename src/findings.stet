@@ -1,5 +1,6 @@
 // Sums up an atlas as the things that a designer should go and look at.
 import json { Json }
+import parallel
 import ./areas { Area }
 import ./atlas { Atlas, Hazard }
 import ./character { Character }
@@ -55,7 +56,7 @@ pub fn Inspection.findings(self, limit: Size) -> Findings {
     reachable_cells: @atlas.reach.cells.count(),
     blocked_starts: @starts.filter(start => not @atlas.fits.has(start)),
     missing_ways: @missing_ways(),
-    hazards: Hazard.all.map(kind => @listing(kind, limit)),
+    hazards: parallel.map(Hazard.all, kind => @listing(kind, limit)),
   }
 }
 
@@ -85,7 +86,7 @@ fn Inspection.listing(self, kind: Hazard, limit: Size) -> Listing {
   Listing {
     kind,
     total: found.size,
-    largest: found.first_items(limit).map(area => @spot(kind, area)),
+    largest: parallel.map(found.first_items(limit), area => @spot(kind, area)),
   }
 }
 

@@ -1,5 +1,6 @@
 // The walkmap command. Only this module touches files and the terminal.
 import cli
+import cores
 import io
 import json
 import system
@@ -45,20 +46,22 @@ fn read_grid(file: cli.File) -> Grid {
   pgm.decode(bytes) catch e { fail Failure.bad_input("{file.text()}: {e.message}") }
 }
 
-fn read_grid_over(floor: Grid, file: cli.File) -> Grid {
-  found = read_grid(file)
-  if found.extent != floor.extent {
-    fail Failure.bad_input("{file.text()}: it's {found.extent}, but the floor is {floor.extent}")
+fn read_level(options: Options) -> Level {
+  var files: List<cli.File> = [options.floor, options.ceiling]
+  if options.forbidden is some(file) { files.push(file) }
+
+  var grids = cores.map(files, file => read_grid(file))
+  extent = grids[0].extent
+  for i, found in grids {
+    if found.extent != extent {
+      fail Failure.bad_input("{files[i].text()}: it's {found.extent}, but the floor is {extent}")
+    }
   }
 
-  found
-}
-
-fn read_level(options: Options) -> Level {
-  floor = read_grid(options.floor)
-  ceiling = read_grid_over(floor, options.ceiling)
+  floor = grids.remove(0)
+  ceiling = grids.remove(0)
   var place = Level { floor, ceiling }
-  if options.forbidden is some(file) { place.forbid(read_grid_over(place.floor, file)) }
+  if grids.pop() is some(marks) { place.forbid(marks) }
   place
 }
 
@@ -89,6 +92,18 @@ fn save_mask(folder: Path, owner: Str, name: Str, cells: Mask) {
   io.save("{folder}/{owner}.{name}.pbm", pbm.encode(cells), durable: false)
 }
 
+fn inspect(place: Level, who: Character, options: Options) -> Findings {
+  inspection = Inspection(place, who, options.starts)
+  found = inspection.findings(options.limit)
+  if options.out is some(folder) {
+    save_maps(folder.path(), inspection, found) catch e {
+      fail Failure.output_lost("{e.unquoted()}")
+    }
+  }
+
+  found
+}
+
 fn run(options: Options) -> u8 {
   characters = read_characters(options.characters)
   place = read_level(options)
@@ -98,19 +113,7 @@ fn run(options: Options) -> u8 {
     }
   }
 
-  var results = List<Findings>()
-  for who in characters {
-    inspection = Inspection(place, who, options.starts)
-    found = inspection.findings(options.limit)
-    if options.out is some(folder) {
-      save_maps(folder.path(), inspection, found) catch e {
-        fail Failure.output_lost("{e.unquoted()}")
-      }
-    }
-
-    results.push(found)
-  }
-
+  results = cores.map(characters, who => inspect(place, who, options))
   print(
     if options.json { json.encode(results) + "\n" } else { results.map(report.text).join("\n") }
   )
@@ -118,6 +121,7 @@ fn run(options: Options) -> u8 {
 }
 
 fn main() -> u8 {
+  cores.use_huge_pages()
   options = cli.read<Options>("walkmap") catch e { return cli.report(e) }
   run(options) catch failure {
     match failure {

@@ -86,6 +86,21 @@ test "a picture is saved, or else the exit code says that it wasn't" with scenar
   })
 }
 
+test "characters that are checked at once save what each would alone" with scenarios {
+  with_tool(() => {
+    climber = scout.replace("scout", "climber").replace("45", "100")
+    write_file("climber", climber)
+    write_file("both", scout.trim_suffix("]") + "," + climber.trim_prefix("["))
+    _ = run_command("floor ceiling cast --start 2,0 --out alone")
+    _ = run_command("floor ceiling climber --start 2,0 --out alone")
+    _ = run_command("floor ceiling both --start 2,0 --out together")
+    for name in ["scout.png", "scout.trap.pbm", "climber.png", "climber.trap.pbm"] {
+      expect read_file_bytes("alone/{name}") is some(file)
+        and read_file_bytes("together/{name}") == file
+    }
+  })
+}
+
 test "a start in a pit gets a warning, and the check passes" with scenarios {
   with_tool(() => {
     ran = run_command("floor ceiling cast --start 2,0 --start 0,0")

@@ -3,6 +3,7 @@
 // Each core sweeps down a band of rows. It keeps only three rows of gaps, and turns them into bits
 // as it goes, so no grid of heights is ever written back to memory.
 import masks { bitmask_x64 }
+import parallel
 import ./character { Character }
 import ./grid { Direction, Extent, Side }
 import ./level { Level, overhang }
@@ -23,8 +24,8 @@ pub data Strip {
 
 pub data Survey { extent: Extent, strips: List<Strip> }
 
-pub fn Survey.mask(self, pick: fn(Strip) -> u64) -> Mask {
-  Mask { extent: @extent, words: @strips.map(pick) }
+pub fn Survey.mask(self, pick: pure fn(Strip) -> u64) -> Mask {
+  Mask { extent: @extent, words: parallel.map(@strips, pick) }
 }
 
 pub fn Survey.links(self) -> Links { Links(way => @mask(strip => strip.exits[Int(way)])) }

@@ -38,8 +38,12 @@ pub fn Level.gap_at(self, center: Cell, width: Side) -> Gap {
 
   spec left = center.x - (width - 1) / 2
   spec top = center.y - (width - 1) / 2
-  claim result == movement.solid or every y in top..top + width {
-    every x in left..left + width { @leaves_free(x, y, result) }
+  claim if @has_cell(left, top) and @has_cell(left + width - 1, top + width - 1) {
+    @is_snug(left, top, width, result) and every y in top..top + width {
+      every x in left..left + width { @leaves_free(x, y, result) }
+    }
+  } else {
+    result == movement.solid
   }
 
   west = center.x - overhang(width)
@@ -48,13 +52,15 @@ pub fn Level.gap_at(self, center: Cell, width: Side) -> Gap {
     return movement.solid
   }
 
-  var gap = Gap { ground: 0, roof: u16.max_value() }
+  var gap = Gap { ground: @floor.at(west, north), roof: @ceiling.at(west, north) }
   for y in north..north + width {
+    invariant @is_snug(west, north, width, gap)
     invariant every row in north..y {
       every x in west..west + width { @leaves_free(x, row, gap) }
     }
 
     for x in west..west + width {
+      invariant @is_snug(west, north, width, gap)
       invariant every row in north..y {
         every column in west..west + width { @leaves_free(column, row, gap) }
       }
@@ -69,11 +75,28 @@ pub fn Level.gap_at(self, center: Cell, width: Side) -> Gap {
   gap
 }
 
+spec fn Level.has_cell(self, x: Int, y: Int) -> Bool {
+  0 <= x < @floor.extent.columns and 0 <= y < @floor.extent.rows
+}
+
 spec fn Level.leaves_free(self, x: Int, y: Int, gap: Gap) -> Bool {
-  0 <= x < @floor.extent.columns
-    and 0 <= y < @floor.extent.rows
-    and @floor.at(x, y) <= gap.ground
-    and gap.roof <= @ceiling.at(x, y)
+  @has_cell(x, y) and @floor.at(x, y) <= gap.ground and gap.roof <= @ceiling.at(x, y)
+}
+
+// The gap touches a floor and a ceiling of the footprint, so it's no smaller than it has to be.
+spec fn Level.is_snug(self, left: Int, top: Int, width: Int, gap: Gap) -> Bool {
+  square_has(@floor, left, top, width, gap.ground)
+    and square_has(@ceiling, left, top, width, gap.roof)
+}
+
+spec fn square_has(heights: Grid, left: Int, top: Int, width: Int, height: Int) -> Bool {
+  any y in top..top + width {
+    any x in left..left + width { cell_has(heights, x, y, height) }
+  }
+}
+
+spec fn cell_has(heights: Grid, x: Int, y: Int, height: Int) -> Bool {
+  0 <= x < heights.extent.columns and 0 <= y < heights.extent.rows and heights.at(x, y) == height
 }
 
 // Where a character is said to stand, every cell of its footprint is in the level, has no floor

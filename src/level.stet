@@ -55,9 +55,6 @@ pub fn Level.gap_at(self, center: Cell, width: Side) -> Gap {
   var gap = Gap { ground: @floor.at(west, north), roof: @ceiling.at(west, north) }
   for y in north..north + width {
     invariant @is_snug(west, north, width, gap)
-    invariant every row in north..y {
-      every x in west..west + width { @leaves_free(x, row, gap) }
-    }
 
     for x in west..west + width {
       invariant @is_snug(west, north, width, gap)

@@ -13,3 +13,15 @@
 4. No place where a player can get stuck is missed, and no place with a way back is called a trap.
 5. No forbidden ledge that a player can get a foot on is missed.
 6. A damaged or mismatched input is refused with a reason. It never crashes the checker or passes as a clean level.
+
+## Other rules that a user would notice
+- A cell has one floor and one ceiling, so a level with rooms above rooms has to be checked a story at a time.
+- If every start is above a one-way drop, the whole level below is one trap. Add a start down there to check it.
+- Starts are only compared with the first one where the character fits. That gives a warning whenever any two can't reach each other, without naming every pair.
+- A route is fairly direct, but needn't be the shortest. It has no moves if a start is itself on a forbidden perch.
+- Trapped cells are one trap if moves join them in either direction, so a pit inside a pit isn't listed apart. Other hazards are grouped by touching, at a side or a corner.
+- Areas are listed largest first, and ties in reading order. Only listed routes are drawn, but the masks and the picture have every hazard.
+- The default `snag` is rounded down, so a character under 16 units tall has no lips or low ceilings unless it gives its own.
+- Heights aren't scaled by a PGM file's maximum value, and anything but blanks or comments after a text file's samples, or anything at all after a binary one's, is refused.
+- Names are letters, digits, `-` and `_`, and must differ by more than case, because they name files. An unknown field in a character is refused.
+- `--out` makes its folder, and replaces files of the same names there.

@@ -1,0 +1,27 @@
+#!/usr/bin/env python3
+"""Checks that a small copy of the outdoor level gives the same bytes as it did before tuning."""
+import glob
+import hashlib
+import os
+import subprocess
+import sys
+
+sys.dont_write_bytecode = True
+import outdoors
+
+EXPECTED = {
+    "*.pgm": "e7b0d54b3a74ed1a",
+    "report.txt": "df7db35ba5def42c",
+    "maps/*.pbm": "a42c2421edf6ede3",
+    "maps/*.png": "ac99dfe32c18f7e4",
+}
+
+outdoors.write(".", side=2100)
+arguments = open("arguments").read().split() + ["--limit", "1000", "--out", "maps"]
+with open("report.txt", "wb") as report:
+    assert subprocess.run([os.environ["PROGRAM"], *arguments], stdout=report).returncode == 1
+
+for pattern, expected in EXPECTED.items():
+    contents = b"".join(open(path, "rb").read() for path in sorted(glob.glob(pattern)))
+    found = hashlib.sha256(contents).hexdigest()[:16]
+    assert found == expected, f"{pattern} has the digest {found}"

@@ -1,4 +1,4 @@
-// The walkmap command. Only this module touches files and the terminal.
+// The walkmap command. Only this module writes files, and uses the terminal.
 import cli
 import cores
 import io
@@ -7,13 +7,14 @@ import system
 import ./atlas { Hazard }
 import ./character { Character }
 import ./findings { Findings, Inspection }
-import ./grid { Cell, Grid }
+import ./grid { Cell }
+import ./layer
 import ./level { Level }
 import ./mask { Mask }
 import ./pbm
-import ./pgm
 import ./picture
 import ./report
+import ./terrain { Terrain }
 
 // Finds where characters can stand in a level, and where they get stuck.
 data Options {
@@ -39,30 +40,6 @@ type Failure = bad_input(Text) | output_lost(Text)
 
 fn read_bytes(file: cli.File) -> List<u8> {
   io.read(file.path()) catch e { fail Failure.bad_input("{e.unquoted()}") }
-}
-
-fn read_grid(file: cli.File) -> Grid {
-  bytes = read_bytes(file)
-  pgm.decode(bytes) catch e { fail Failure.bad_input("{file.text()}: {e.message}") }
-}
-
-fn read_level(options: Options) -> Level {
-  var files: List<cli.File> = [options.floor, options.ceiling]
-  if options.forbidden is some(file) { files.push(file) }
-
-  var grids = cores.map(files, file => read_grid(file))
-  extent = grids[0].extent
-  for i, found in grids {
-    if found.extent != extent {
-      fail Failure.bad_input("{files[i].text()}: it's {found.extent}, but the floor is {extent}")
-    }
-  }
-
-  floor = grids.remove(0)
-  ceiling = grids.remove(0)
-  var place = Level { floor, ceiling }
-  if grids.pop() is some(marks) { place.forbid(marks) }
-  place
 }
 
 fn read_characters(file: cli.File) -> List<Character> {
@@ -104,16 +81,27 @@ fn inspect(place: Level, who: Character, options: Options) -> Findings {
   found
 }
 
-fn run(options: Options) -> u8 {
-  characters = read_characters(options.characters)
-  place = read_level(options)
+fn check_level(characters: [Character], options: Options) -> List<Findings> {
+  site = Terrain.open(options.floor, options.ceiling, options.forbidden)
   for start in options.starts {
-    if not place.extent().has(start) {
-      fail Failure.bad_input("the start {start} is outside the level, which is {place.extent()}")
+    if not site.extent().has(start) {
+      site.check_samples()
+      fail Failure.bad_input("the start {start} is outside the level, which is {site.extent()}")
     }
   }
 
+  site.check_samples()
+  place = site.whole()
   results = cores.map(characters, who => inspect(place, who, options))
+  site.check_unchanged()
+  results
+}
+
+fn run(options: Options) -> u8 {
+  results = check_level(read_characters(options.characters), options) catch layer.Error(e) {
+    fail Failure.bad_input(e.message)
+  }
+
   print(
     if options.json { json.encode(results) + "\n" } else { results.map(report.text).join("\n") }
   )

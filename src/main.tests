@@ -1,5 +1,6 @@
 // These tests run the real main on a simulated machine.
 import server/scenarios { CommandResult, read_file, read_file_bytes, run_command, write_file }
+import ./pgm
 
 const scout = `[{"name": "scout", "width": 1, "height": 72, "step": 18, "jump": 45}]`
 
@@ -138,6 +139,35 @@ test "bad input is refused with a reason" with scenarios {
       == refusal("turned: it's 1 x 5, but the floor is 5 x 1")
     expect run_command("floor ceiling nobody --start 2,0")
       == refusal("nobody: there are no characters to check")
+  })
+}
+
+test "binary files give the report that text ones do" with scenarios {
+  with_tool(() => {
+    write_file("narrow", concat(["P5 5 1 200\n", [0, 100, 100, 120, 160]]))
+    write_file("wide", concat(["P5 5 1 300\n", [1, 44, 1, 44, 1, 44, 1, 44, 0, 200]]))
+    write_file("wordy", concat(["P5 #{"!".repeat(5000)}\n5 1 200\n", [0, 100, 100, 120, 160]]))
+    expect run_command("{each("narrow", "wordy")} wide cast --start 2,0")
+      == run_command("floor ceiling cast --start 2,0")
+  })
+}
+
+test "a binary sample that's too large is refused, ahead of any later mistake" with scenarios {
+  with_tool(() => {
+    write_file("early", "P5 5 1 100 abcde")
+    write_file("late", "P5 5 1 100 edcba")
+    write_file("turned", "P2 1 5 9 0 0 0 0 0")
+    write_file("giant", scout.replace(`"width": 1`, `"width": 9`))
+    files = each(
+      "early ceiling cast",
+      "floor early giant",
+      "floor ceiling cast --forbidden early",
+      "early late cast",
+      "early missing cast",
+      "floor turned cast --forbidden early",
+      "floor early cast --start 9,9",
+    )
+    expect run_command("{files} --start 2,0") == refusal("early: {pgm.Error.bad_sample.message}")
   })
 }
 

@@ -16,23 +16,72 @@ pub table Error | message: Str {
 const blanks = ascii_set_where(c => c == ' ' or 9 <= c <= 13)
 const digits = ascii_set("0123456789")
 
+// A binary file's samples begin at the byte `start`, and go row by row from the north.
+pub data Layout { extent: Extent, maximum: u16, start: Size }
+
+pub fn Layout.sample_size(self) -> Int {
+  claim 1 <= result <= 2
+
+  if @maximum > 255 { 2 } else { 1 }
+}
+
+// Returns the layout of a binary file from its first bytes, if they hold the whole header and the
+// file is the right size. Otherwise `decode` can read it, or say what's wrong.
+pub fn layout(head: [u8], file_size: Size) -> Layout? {
+  var tokens = Tokens { rest: try head.strip_prefix("P5") }
+  (extent, maximum) = tokens.header() catch _ { return none }
+  if not blanks.has(try tokens.rest.first()) { return none }
+
+  found = Layout { extent, maximum, start: try Size.of(head.size - tokens.rest.size + 1) }
+  count = try extent.columns.checked_mul(extent.rows)
+  if count.checked_mul(found.sample_size()) != file_size - found.start { return none }
+  found
+}
+
+// Whether the samples can be too large, since the maximum is less than their bytes can hold.
+pub fn Layout.is_capped(self) -> Bool { @maximum is not 255 | 65_535 }
+
+// Checks some of the file's samples.
+pub simd fn Layout.check(self, bytes: [u8]) {
+  if not @is_capped() { return }
+
+  var most: u16 = 0
+  if @sample_size() == 2 {
+    for i in 0..bytes.size / 2 { most = max(most, bytes.load_be16(2 * i)) }
+  } else {
+    var most_byte: u8 = 0
+    for byte in bytes { most_byte = max(most_byte, byte) }
+    most = most_byte
+  }
+
+  if most > @maximum { fail Error.bad_sample }
+}
+
+// Converts some of the file's samples.
+pub inline fn Layout.unpack(self, bytes: [u8], edit samples: [u16]) {
+  require samples.size * @sample_size() <= bytes.size
+
+  if @sample_size() == 2 {
+    for i in 0..samples.size { samples[i] = bytes.load_be16(2 * i) }
+  } else {
+    for i in 0..samples.size { samples[i] = bytes[i] }
+  }
+}
+
 pub fn decode(file: [u8]) -> Grid {
   is_text = file.starts_with("P2")
   if not is_text and not file.starts_with("P5") { fail Error.not_pgm }
 
   var tokens = Tokens { rest: file[2..] }
-  columns = tokens.side() else fail Error.bad_size
-  rows = tokens.side() else fail Error.bad_size
-  maximum = tokens.sample() else fail Error.bad_maximum
-  if maximum == 0 { fail Error.bad_maximum }
+  (extent, maximum) = tokens.header()
 
   // Every sample takes at least a byte, so a false header can't make us allocate much.
-  count = columns.checked_mul(rows) else fail Error.too_short
+  count = extent.columns.checked_mul(extent.rows) else fail Error.too_short
   if count >= tokens.rest.size { fail Error.too_short }
 
   samples = if is_text { tokens.text_samples(count) } else { tokens.binary_samples(count, maximum) }
   if largest(samples) > maximum { fail Error.bad_sample }
-  Grid { extent: Extent { columns, rows }, samples }
+  Grid { extent, samples }
 }
 
 type Tokens { rest: [u8] }
@@ -60,6 +109,14 @@ fn Tokens.number(edit self) -> Int? {
 fn Tokens.side(edit self) -> Side? { Side.of(try @number()) }
 
 fn Tokens.sample(edit self) -> u16? { u16.of(try @number()) }
+
+fn Tokens.header(edit self) -> (Extent, u16) {
+  columns = @side() else fail Error.bad_size
+  rows = @side() else fail Error.bad_size
+  maximum = @sample() else fail Error.bad_maximum
+  if maximum == 0 { fail Error.bad_maximum }
+  (Extent { columns, rows }, maximum)
+}
 
 fn Tokens.text_samples(edit self, count: Size) -> List<u16> {
   claim if succeeds { result.size == count }

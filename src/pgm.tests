@@ -32,3 +32,32 @@ test "a damaged file is refused with its reason" {
   ) fails :too_short
   expect decode(each("P2 1 1 9 1 2", "P5 1 1 255 ab")) fails :too_long
 }
+
+test "a file that can be read in place has the samples that decode gives" (
+  maximum: u16,
+  body: List<u8>,
+  columns: u8,
+) {
+  count = body.size / if maximum > 255 { 2 } else { 1 }
+  file = concat(["P5 {count + columns % 2} # one row\n1 {maximum}\n", body])
+  decoded: Grid? = decode(file) catch _ { none }
+  found = layout(file, file.size) else {
+    expect decoded is none
+    return
+  }
+
+  var samples = List.filled(found.extent.columns, u16(0))
+  found.unpack(file[found.start..], edit samples)
+  found.check(file[found.start..]) catch _ {
+    expect decoded is none
+    return
+  }
+
+  expect decoded == Grid { extent: found.extent, samples }
+}
+
+test "a header that's cut short isn't taken for a whole one" {
+  file = "P5 2 1 255\nab"
+  expect layout(file.bytes[..each(0..=10)], each(10..=15)) is none
+  expect layout(file.bytes[..11], 13)?.start == 11
+}

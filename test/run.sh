@@ -24,6 +24,12 @@ echo '[{"name": "scout", "width": 1, "height": 72, "step": 18, "jump": 45}]' > c
 expect_exit 1 "$PROGRAM" floor ceiling cast --start 0,0
 expect_text out 'drop east 1'
 
+# A pipe can only be read once, from start to end.
+mkfifo pipe
+printf 'P5 2 1 255\n\144\000' > pipe &
+expect_exit 1 "$PROGRAM" pipe ceiling cast --start 0,0
+expect_text out 'drop east 1'
+
 expect_exit 2 "$PROGRAM" missing ceiling cast --start 0,0
 expect_text err 'no such file or folder'
 

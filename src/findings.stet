@@ -1,6 +1,5 @@
 // Sums up an atlas as the things that a designer should go and look at.
 import json { Json }
-import parallel
 import ./areas { Area }
 import ./atlas { Atlas, Hazard }
 import ./character { Character }
@@ -11,6 +10,7 @@ import ./mask { Mask }
 import ./movement
 import ./reach { Reach }
 import ./route { Route }
+import ./terrain { Terrain }
 
 pub data Findings {
   character: Text,
@@ -40,10 +40,21 @@ pub fn Findings.has_errors(self) -> Bool {
 }
 
 // An atlas, with what it was made from.
-pub data Inspection { place: read Level, who: read Character, starts: [Cell], atlas: Atlas }
+pub data Inspection {
+  site: read Terrain,
+  place: read Level,
+  who: read Character,
+  starts: [Cell],
+  atlas: Atlas,
+}
 
-pub fn Inspection.new(place: read Level, who: read Character, starts: [Cell]) -> Inspection {
-  Inspection { place, who, starts, atlas: Atlas.of(place, who, starts) }
+pub fn Inspection.new(
+  site: read Terrain,
+  place: read Level,
+  who: read Character,
+  starts: [Cell],
+) -> Inspection {
+  Inspection { site, place, who, starts, atlas: Atlas.of(place, who, starts) }
 }
 
 // Counts every hazard, and lists up to `limit` of each kind.
@@ -56,7 +67,7 @@ pub fn Inspection.findings(self, limit: Size) -> Findings {
     reachable_cells: @atlas.reach.cells.count(),
     blocked_starts: @starts.filter(start => not @atlas.fits.has(start)),
     missing_ways: @missing_ways(),
-    hazards: parallel.map(Hazard.all, kind => @listing(kind, limit)),
+    hazards: Hazard.all.map(kind => @listing(kind, limit)),
   }
 }
 
@@ -86,12 +97,12 @@ fn Inspection.listing(self, kind: Hazard, limit: Size) -> Listing {
   Listing {
     kind,
     total: found.size,
-    largest: parallel.map(found.first_items(limit), area => @spot(kind, area)),
+    largest: found.first_items(limit).map(area => @spot(kind, area)),
   }
 }
 
 fn Inspection.spot(self, kind: Hazard, area: Area) -> Spot {
-  claim if kind.is_error { result.route is some(route) and @starts.has(route.start) }
+  claim if succeeds and kind.is_error { result.route is some(route) and @starts.has(route.start) }
 
   if kind.is_error {
     return Spot { area, route: @route_into(@atlas.cells_with(kind), area) }
@@ -104,9 +115,9 @@ fn Inspection.spot(self, kind: Hazard, area: Area) -> Spot {
 // Describes a move, if it shows this kind of hazard.
 fn Inspection.example(self, kind: Hazard, from: Cell, direction: Direction) -> Example? {
   to = from.toward(direction)
-  if not @place.extent().has(to) { return none }
+  if not @site.extent().has(to) { return none }
 
-  (behind, ahead) = (@place.gap_at(from, @who.width), @place.gap_at(to, @who.width))
+  (behind, ahead) = (@site.gap_at(from, @who.width), @site.gap_at(to, @who.width))
   is_one_way =
     @atlas.moves.allows(from, direction) and not @atlas.moves.allows(to, direction.opposite())
   shows_it = match kind {
@@ -128,11 +139,15 @@ fn Inspection.example(self, kind: Hazard, from: Cell, direction: Direction) -> E
 }
 
 fn Inspection.route_into(self, cells: Mask, area: Area) -> Route {
-  claim @starts.has(result.start)
+  claim if succeeds { @starts.has(result.start) }
 
   // The route can stop as soon as it's inside.
   var path = @atlas.reach.path_to(area.first)
   while path.size > 1 and cells.has(path[path.size - 2]) { _ = path.pop() }
 
-  Route.along(path, @place, @who, @starts) else panic("the flood only makes legal moves")
+  // This goes back to the level's heights, so it doesn't depend on the survey or the flood.
+  Route.along(path, @site.gaps_along(path, @who.width), @who, @starts) else {
+    @site.check_unchanged()
+    panic("the flood only makes legal moves")
+  }
 }

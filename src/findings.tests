@@ -1,5 +1,5 @@
 import ./model { Model, moved, offsets, search }
-import ./worlds { level_of, random_world }
+import ./worlds { level_of, random_world, terrain_of }
 
 // Follows the directions as a player would, and returns where they lead.
 fn replay(plain: Model, route: Route) -> Cell {
@@ -22,7 +22,8 @@ test "every error has a legal route from a start into its own area" (seed: Int) 
   world = random_world(seed)
   plain = Model(world)
   place = level_of(world)
-  inspection = Inspection(place, world.who, world.starts)
+  site = terrain_of(world)
+  inspection = Inspection(site, place, world.who, world.starts)
 
   for listing in inspection.findings(limit: 10_000).hazards {
     expect listing.largest.size == listing.total
@@ -43,7 +44,8 @@ test "there's a warning just when some start can't reach another" (seed: Int) {
   world = random_world(seed)
   plain = Model(world)
   place = level_of(world)
-  missing = Inspection(place, world.who, world.starts).missing_ways()
+  site = terrain_of(world)
+  missing = Inspection(site, place, world.who, world.starts).missing_ways()
 
   usable = world.starts.filter(start => plain.fits(start))
   expect missing.is_empty()

@@ -72,6 +72,45 @@ pub fn Level.gap_at(self, center: Cell, width: Side) -> Gap {
   gap
 }
 
+// For a level that's just `width` rows or columns across, returns the gap of each footprint in it,
+// from the west or the north.
+pub fn Level.gaps_in_line(self, width: Side) -> List<Gap> {
+  require min(@extent().columns, @extent().rows) == width
+
+  grounds = extremes_in_line(@floor, width, is_highest: true)
+  roofs = extremes_in_line(@ceiling, width, is_highest: false)
+  List.filled_by(grounds.size, i => Gap { ground: grounds[i], roof: roofs[i] })
+}
+
+simd fn extremes_in_line(heights: Grid, width: Side, is_highest: Bool) -> List<u16> {
+  if is_highest { picks_in_line(heights, width, max) } else { picks_in_line(heights, width, min) }
+}
+
+// Picks across the line first, and then along it.
+inline fn picks_in_line(heights: Grid, width: Side, pick: fn(u16, u16) -> u16) -> List<u16> {
+  var across = List<u16>()
+  if heights.extent.rows == width {
+    across.extend(heights.row(0))
+    for y in 1..width { absorb(edit across, heights.row(y), pick) }
+  } else {
+    for row in heights.samples.chunks(width) {
+      var picked = row[0]
+      for height in row { picked = pick(picked, height) }
+      across.push(picked)
+    }
+  }
+
+  var along = copy across[..across.size - width + 1]
+  for i in 1..width { absorb(edit along, across[i..], pick) }
+  along
+}
+
+inline fn absorb(edit into: [u16], more: [u16], pick: fn(u16, u16) -> u16) {
+  require into.size <= more.size
+
+  for i in 0..into.size { into[i] = pick(into[i], more[i]) }
+}
+
 spec fn Level.has_cell(self, x: Int, y: Int) -> Bool {
   0 <= x < @floor.extent.columns and 0 <= y < @floor.extent.rows
 }

@@ -69,8 +69,8 @@ fn save_mask(folder: Path, owner: Str, name: Str, cells: Mask) {
   io.save("{folder}/{owner}.{name}.pbm", pbm.encode(cells), durable: false)
 }
 
-fn inspect(place: Level, who: Character, options: Options) -> Findings {
-  inspection = Inspection(place, who, options.starts)
+fn inspect(site: Terrain, place: Level, who: Character, options: Options) -> Findings {
+  inspection = Inspection(site, place, who, options.starts)
   found = inspection.findings(options.limit)
   if options.out is some(folder) {
     save_maps(folder.path(), inspection, found) catch e {
@@ -92,7 +92,7 @@ fn check_level(characters: [Character], options: Options) -> List<Findings> {
 
   site.check_samples()
   place = site.whole()
-  results = cores.map(characters, who => inspect(place, who, options))
+  results = cores.map(characters, who => inspect(site, place, who, options))
   site.check_unchanged()
   results
 }

@@ -2,8 +2,7 @@
 import json { Json }
 import ./character { Character }
 import ./grid { Cell, Direction }
-import ./level { Level }
-import ./movement { Action }
+import ./movement { Action, Gap }
 
 // The same move, made for some number of cells.
 pub data Leg { from: Cell, action: Action, direction: Direction, cells: Int }
@@ -13,51 +12,39 @@ pub type Route { pub readonly start: Cell, pub readonly legs: List<Leg>, pub rea
 
 pub Route is Json
 
-// Describes a path, or returns none if it doesn't begin at a start or has an illegal move. This
-// goes back to the level's heights, so it doesn't depend on the vector code or the flood.
-pub fn Route.along(path: [Cell], place: Level, who: Character, starts: [Cell]) -> Route? {
-  require path.size > 0
+// Describes a path, or returns none if it doesn't begin at a start or has an illegal move. `gaps`
+// has the space at each of its cells.
+pub fn Route.along(path: [Cell], gaps: [Gap], who: Character, starts: [Cell]) -> Route? {
+  require path.size > 0, gaps.size == path.size
   claim if result is some(route) {
     route.start == path[0] and route.end == path[path.size - 1] and starts.has(route.start)
   }
 
   claim if result is not none {
-    every i in 1..path.size { is_legal(place, who, path[i - 1], path[i]) }
+    every i in 1..path.size { is_legal_move(path, gaps, who, i) }
   }
 
   if not starts.has(path[0]) { return none }
 
-  var legs = List<Leg>(), behind = place.gap_at(path[0], who.width)
+  var legs = List<Leg>()
   for i in 1..path.size {
-    invariant behind == place.gap_at(path[i - 1], who.width)
-    invariant every j in 1..i { is_legal(place, who, path[j - 1], path[j]) }
+    invariant every j in 1..i { is_legal_move(path, gaps, who, j) }
 
-    ahead = place.gap_at(path[i], who.width)
-    direction = try direction_between(path[i - 1], path[i])
-    action = try movement.action(who, behind, ahead)
+    direction = try path[i - 1].direction_to(path[i])
+    action = try movement.action(who, gaps[i - 1], gaps[i])
     add_leg(edit legs, Leg { from: path[i - 1], action, direction, cells: 1 })
-    behind = ahead
   }
 
   Route { start: path[0], legs, end: path[path.size - 1] }
 }
 
-spec fn is_legal(place: Level, who: Character, from: Cell, to: Cell) -> Bool {
-  (to.x - from.x).abs() + (to.y - from.y).abs() == 1
-    and movement.can_move(who, place.gap_at(from, who.width), place.gap_at(to, who.width))
+spec fn is_legal_move(path: [Cell], gaps: [Gap], who: Character, i: Int) -> Bool {
+  1 <= i < min(path.size, gaps.size)
+    and (path[i].x - path[i - 1].x).abs() + (path[i].y - path[i - 1].y).abs() == 1
+    and movement.can_move(who, gaps[i - 1], gaps[i])
 }
 
-fn direction_between(from: Cell, to: Cell) -> Direction? {
-  claim if result is not none { (to.x - from.x).abs() + (to.y - from.y).abs() == 1 }
-
-  for way in Direction.all {
-    if from.toward(way) == to { return way }
-  }
-
-  none
-}
-
-fn add_leg(edit legs: List<Leg>, leg: Leg) {
+inline fn add_leg(edit legs: List<Leg>, leg: Leg) {
   if legs.last() is some(last) and last.action == leg.action and last.direction == leg.direction {
     legs[legs.size - 1].cells += leg.cells
   } else {

@@ -1,4 +1,5 @@
 import ./grid { Extent, Grid }
+import ./level { Level }
 
 const scout = Character {
   name: "scout",
@@ -19,7 +20,8 @@ const corridor = Level {
 
 fn legs_along(columns: [Int], start: Int) -> List<Leg>? {
   path = columns.map(x => Cell { x, y: 0 })
-  Route.along(path, corridor, scout, [Cell { x: start, y: 0 }])?.legs
+  gaps = path.map(cell => corridor.gap_at(cell, scout.width))
+  Route.along(path, gaps, scout, [Cell { x: start, y: 0 }])?.legs
 }
 
 test "moves that repeat are joined into legs" {

@@ -4,6 +4,7 @@ import ./character { Character }
 import ./grid { Cell, Extent, Grid }
 import ./level { Level }
 import ./model { World }
+import ./terrain { Terrain }
 
 // Heights are close together, so that ties and near misses are common. Some levels span several
 // words or several bands, and some lie across the middle or at the top of the 16-bit range.
@@ -70,4 +71,8 @@ pub fn level_of(world: World) -> Level {
   var place = Level { floor: grid_of(world.floor), ceiling: grid_of(world.ceiling) }
   place.forbid(grid_of(world.forbidden))
   place
+}
+
+pub fn terrain_of(world: World) -> Terrain {
+  Terrain.of(grid_of(world.floor), grid_of(world.ceiling), grid_of(world.forbidden))
 }

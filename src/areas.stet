@@ -2,18 +2,18 @@
 import ./flood { Flood }
 import ./grid { Cell, Extent }
 import ./links { Links }
-import ./mask { Bits, Mask, cell_at }
+import ./bitmap { Bits, Bitmap, cell_at }
 
 // `first` is the area's first cell in reading order. The corners are those of the box around it.
 pub data Area { first: Cell, cells: Int, northwest: Cell, southeast: Cell }
 
 // Joins cells that touch at a side or a corner.
-pub fn touching(cells: Mask) -> List<Area> {
+pub fn touching(cells: Bitmap) -> List<Area> {
   split(cells, (edit water, _, edit area) => water.soak(wet => area.add(cells.extent, wet)))
 }
 
 // Joins cells that have a move between them, in either direction.
-pub fn linked(cells: Mask, moves: Links) -> List<Area> {
+pub fn linked(cells: Bitmap, moves: Links) -> List<Area> {
   either_way = moves.union(moves.reversed())
   split(cells, (edit water, seed, edit area) => {
     area.add(cells.extent, seed)
@@ -22,7 +22,7 @@ pub fn linked(cells: Mask, moves: Links) -> List<Area> {
 }
 
 // Pours on the first dry cell, and has `spread` measure its area, until no cell is dry.
-fn split(cells: Mask, spread: fn(edit Flood, Bits, edit Area)) -> List<Area> {
+fn split(cells: Bitmap, spread: fn(edit Flood, Bits, edit Area)) -> List<Area> {
   var water = Flood.over(cells), found = List<Area>()
   for index in 0..cells.words.size {
     while water.dry.words[index] != 0 {

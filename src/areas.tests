@@ -1,5 +1,5 @@
 import random
-import ./helpers { all_cells, mask_where }
+import ./helpers { all_cells, bitmap_where }
 import ./model { Model, groups }
 import ./survey { Survey }
 import ./worlds { level_of, random_world }
@@ -20,7 +20,7 @@ test "touching areas match a plain search" (seed: Int) {
   var rng = random.new(seed)
   extent = Extent { columns: [1, 64, 128, 131][rng.below(4)], rows: 1 + rng.below(8) }
   density = rng.float()
-  cells = mask_where(extent, _ => rng.chance(density))
+  cells = bitmap_where(extent, _ => rng.chance(density))
   members = all_cells(extent).filter(cell => cells.has(cell))
   expect touching(cells) == groups(members, (_, _) => true).map(area_of)
 }

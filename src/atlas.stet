@@ -4,7 +4,7 @@ import ./grid { Cell }
 import ./juts
 import ./level { Level }
 import ./links { Links }
-import ./mask { Mask }
+import ./bitmap { Bitmap }
 import ./reach { Reach }
 import ./survey { Survey }
 
@@ -20,17 +20,17 @@ pub table Hazard | is_error: Bool | singular: Str                  | plural: Str
 }
 
 pub data Atlas {
-  fits: Mask,
-  stands: Mask,
+  fits: Bitmap,
+  stands: Bitmap,
   moves: Links,
   reach: Reach,
-  traps: Mask,
-  perches: Mask,
-  trap_drops: Mask,
-  safe_drops: Mask,
-  lips: Mask,
-  low_ceilings: Mask,
-  juts: Mask,
+  traps: Bitmap,
+  perches: Bitmap,
+  trap_drops: Bitmap,
+  safe_drops: Bitmap,
+  lips: Bitmap,
+  low_ceilings: Bitmap,
+  juts: Bitmap,
 }
 
 pub fn Atlas.of(place: Level, who: Character, starts: [Cell]) -> Atlas {
@@ -60,7 +60,7 @@ pub fn Atlas.of(place: Level, who: Character, starts: [Cell]) -> Atlas {
 
 // Only cells that the character can reach have hazards. A warning is about a move, and marks the
 // cell where that begins.
-pub fn Atlas.cells_with(self, hazard: Hazard) -> read Mask {
+pub fn Atlas.cells_with(self, hazard: Hazard) -> read Bitmap {
   match hazard {
     :trap => @traps
     :perch => @perches

@@ -1,4 +1,4 @@
-import ./helpers { mask_where }
+import ./helpers { bitmap_where }
 import ./model { Model, moved, offsets }
 import ./worlds { level_of, random_world }
 
@@ -11,7 +11,7 @@ fn expect_plain_hazards(seed: Int) -> List<Hazard> {
   reached = plain.reached_from(world.starts)
   trapped = reached.difference(plain.leading_to(world.starts))
   for hazard in Hazard.all {
-    expected = mask_where(found.fits.extent, cell => {
+    expected = bitmap_where(found.fits.extent, cell => {
       if not reached.has(cell) { return false }
       neighbors = offsets.map(offset => moved(cell, offset))
       match hazard {

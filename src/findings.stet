@@ -6,7 +6,7 @@ import ./character { Character }
 import ./grid { Cell, Direction }
 import ./juts
 import ./level { Level }
-import ./mask { Mask }
+import ./bitmap { Bitmap }
 import ./movement
 import ./reach { Reach }
 import ./route { Route }
@@ -138,7 +138,7 @@ fn Inspection.example(self, kind: Hazard, from: Cell, direction: Direction) -> E
   }
 }
 
-fn Inspection.route_into(self, cells: Mask, area: Area) -> Route {
+fn Inspection.route_into(self, cells: Bitmap, area: Area) -> Route {
   claim if succeeds { @starts.has(result.start) }
 
   // The route can stop as soon as it's inside.

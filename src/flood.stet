@@ -1,16 +1,16 @@
 // A flood fill that moves 64 cells at a time.
 import ./grid { Direction }
 import ./links { Links }
-import ./mask { Bits, Mask, words_per_row }
+import ./bitmap { Bits, Bitmap, words_per_row }
 
 pub type Flood {
-  pub readonly dry: Mask,  // The cells that the flood may still take.
+  pub readonly dry: Bitmap,  // The cells that the flood may still take.
   stride: Size,
   fresh: List<u64>,    // The cells that it has taken, but not yet spread from.
   queue: Deque<Size>,  // Each word that has fresh cells is here once.
 }
 
-pub fn Flood.over(take ground: Mask) -> Flood {
+pub fn Flood.over(take ground: Bitmap) -> Flood {
   fresh = List.filled(ground.words.size, u64(0))
   Flood { stride: words_per_row(ground.extent), fresh, queue: Deque(), dry: ground }
 }

@@ -1,13 +1,13 @@
 import ./grid { Cell, Extent }
-import ./mask { Mask }
+import ./bitmap { Bitmap }
 
 pub fn all_cells(extent: Extent) -> List<Cell> {
   columns = extent.columns
   List.filled_by(columns * extent.rows, i => Cell { x: i % columns, y: i / columns })
 }
 
-pub fn mask_where(extent: Extent, is_in: fn(Cell) -> Bool) -> Mask {
-  var found = Mask.empty(extent)
+pub fn bitmap_where(extent: Extent, is_in: fn(Cell) -> Bool) -> Bitmap {
+  var found = Bitmap.empty(extent)
   stride = found.words.size / extent.rows
   for cell in all_cells(extent) {
     if is_in(cell) {

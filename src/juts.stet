@@ -4,10 +4,10 @@
 // the same line behind it, or else every step of a diagonal wall would be one.
 import ./grid { Cell, Direction, Side }
 import ./links { Links }
-import ./mask { Mask }
+import ./bitmap { Bitmap }
 
 // Returns the cells of `ground` where a jut stops the character.
-pub fn find(ground: Mask, moves: Links, width: Side) -> Mask {
+pub fn find(ground: Bitmap, moves: Links, width: Side) -> Bitmap {
   // Few cells are in a corner, and only those need a closer look.
   var corners = copy ground
   for i, edit word in corners.words {

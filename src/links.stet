@@ -1,15 +1,15 @@
 // The moves that join a level's cells.
 import ./grid { Cell, Direction }
-import ./mask { Mask }
+import ./bitmap { Bitmap }
 
 // For each direction, the cells that have a move that way. No move leaves the level.
-pub type Links { by_direction: [Mask; 4] }
+pub type Links { by_direction: [Bitmap; 4] }
 
-pub fn Links.new(exits: fn(Direction) -> Mask) -> Links {
+pub fn Links.new(exits: fn(Direction) -> Bitmap) -> Links {
   Links { by_direction: [exits(:north), exits(:east), exits(:south), exits(:west)] }
 }
 
-pub fn Links.exits(self, way: Direction) -> read Mask { @by_direction[Int(way)] }
+pub fn Links.exits(self, way: Direction) -> read Bitmap { @by_direction[Int(way)] }
 
 pub fn Links.allows(self, from: Cell, way: Direction) -> Bool { @exits(way).has(from) }
 
@@ -27,8 +27,8 @@ pub fn Links.difference(self, other: Links) -> Links {
 }
 
 // Returns the cells that have a move to one of `targets`.
-pub fn Links.leading_to(self, targets: Mask) -> Mask {
-  var origins = Mask.empty(targets.extent)
+pub fn Links.leading_to(self, targets: Bitmap) -> Bitmap {
+  var origins = Bitmap.empty(targets.extent)
   for way in Direction.all {
     origins = origins.union(targets.shifted(way.opposite()).intersection(@exits(way)))
   }

@@ -10,7 +10,7 @@ import ./findings { Findings, Inspection }
 import ./grid { Cell }
 import ./layer
 import ./level { Level }
-import ./mask { Mask }
+import ./bitmap { Bitmap }
 import ./pbm
 import ./picture
 import ./report
@@ -65,7 +65,7 @@ fn save_maps(folder: Path, inspection: Inspection, found: Findings) {
   }
 }
 
-fn save_mask(folder: Path, owner: Str, name: Str, cells: Mask) {
+fn save_mask(folder: Path, owner: Str, name: Str, cells: Bitmap) {
   io.save("{folder}/{owner}.{name}.pbm", pbm.encode(cells), durable: false)
 }
 

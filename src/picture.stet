@@ -2,7 +2,7 @@
 import ./atlas { Hazard }
 import ./findings { Findings, Inspection }
 import ./grid { Cell, Extent }
-import ./mask { Mask }
+import ./bitmap { Bitmap }
 import ./png { Color }
 import ./route { Route }
 
@@ -96,7 +96,7 @@ type Sheet { extent: Extent, inks: List<Ink> }
 
 fn Sheet.dot(edit self, cell: Cell, ink: Ink) { @inks[cell.y * @extent.columns + cell.x] = ink }
 
-fn Sheet.fill(edit self, cells: Mask, ink: Ink) { cells.each_cell(cell => @dot(cell, ink)) }
+fn Sheet.fill(edit self, cells: Bitmap, ink: Ink) { cells.each_cell(cell => @dot(cell, ink)) }
 
 // The last cell is left as it is, since it may be all there is of the hazard.
 fn Sheet.trace_route(edit self, route: Route) {

@@ -2,16 +2,16 @@
 import ./flood { Flood }
 import ./grid { Cell, Direction }
 import ./links { Links }
-import ./mask { Mask, locate }
+import ./bitmap { Bitmap, locate }
 
 pub type Reach {
-  pub readonly cells: Mask,
+  pub readonly cells: Bitmap,
   starts: Set<Cell>,
   arrivals: List<[u64; 2]>,  // The two bits of the direction in which each cell was first entered.
 }
 
 // Only cells of `ground` are reached, so a start that's elsewhere leads nowhere.
-pub fn Reach.of(ground: Mask, moves: Links, starts: [Cell]) -> Reach {
+pub fn Reach.of(ground: Bitmap, moves: Links, starts: [Cell]) -> Reach {
   var water = Flood.over(ground)
   for start in starts {
     place = locate(ground.extent, start)

@@ -1,4 +1,4 @@
-import ./helpers { mask_where }
+import ./helpers { bitmap_where }
 import ./model { Model }
 import ./survey { Survey }
 import ./worlds { level_of, random_world }
@@ -12,9 +12,9 @@ test "the ground that's reached, forward and backward, matches a plain search" (
   reached = plain.reached_from(world.starts)
   returning = plain.leading_to(world.starts)
   expect Reach.of(ground, found.links(), world.starts).cells
-    == mask_where(found.extent, cell => reached.has(cell))
+    == bitmap_where(found.extent, cell => reached.has(cell))
   expect Reach.of(ground, found.links().reversed(), world.starts).cells
-    == mask_where(found.extent, cell => returning.has(cell))
+    == bitmap_where(found.extent, cell => returning.has(cell))
 }
 
 test "every cell that's reached has a legal path from a start" (seed: Int) {

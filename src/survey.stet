@@ -8,7 +8,7 @@ import ./character { Character }
 import ./grid { Direction, Extent, Side }
 import ./level { Level, overhang }
 import ./links { Links }
-import ./mask { Mask, cells_per_word, words_per_row }
+import ./bitmap { Bitmap, cells_per_word, words_per_row }
 import ./movement { Gap, solid }
 import ./sliding { Slider }
 
@@ -24,8 +24,8 @@ pub data Strip {
 
 pub data Survey { extent: Extent, strips: List<Strip> }
 
-pub fn Survey.mask(self, pick: pure fn(Strip) -> u64) -> Mask {
-  Mask { extent: @extent, words: parallel.map(@strips, pick) }
+pub fn Survey.mask(self, pick: pure fn(Strip) -> u64) -> Bitmap {
+  Bitmap { extent: @extent, words: parallel.map(@strips, pick) }
 }
 
 pub fn Survey.links(self) -> Links { Links(way => @mask(strip => strip.exits[Int(way)])) }

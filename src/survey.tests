@@ -1,4 +1,4 @@
-import ./helpers { mask_where }
+import ./helpers { bitmap_where }
 import ./model { Model, moved, offsets }
 import ./worlds { level_of, random_world }
 
@@ -7,11 +7,11 @@ test "where a body fits and moves matches the cell-by-cell check" (seed: Int) {
   plain = Model(world)
   found = Survey.of(level_of(world), world.who)
 
-  expect found.mask(strip => strip.fits) == mask_where(found.extent, cell => plain.fits(cell))
-  expect found.mask(strip => strip.stands) == mask_where(found.extent, cell => plain.stands(cell))
+  expect found.mask(strip => strip.fits) == bitmap_where(found.extent, cell => plain.fits(cell))
+  expect found.mask(strip => strip.stands) == bitmap_where(found.extent, cell => plain.stands(cell))
   for way, offset in offsets {
     expect found.mask(strip => strip.exits[way])
-      == mask_where(found.extent, cell => plain.can_move(cell, moved(cell, offset)))
+      == bitmap_where(found.extent, cell => plain.can_move(cell, moved(cell, offset)))
   }
 }
 

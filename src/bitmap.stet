@@ -6,10 +6,10 @@ pub const cells_per_word = 64
 pub fn words_per_row(extent: Extent) -> Size { extent.columns.ceil_div(cells_per_word) }
 
 // Each row begins a new word, and bit 0 is a word's westmost cell. Bits past a row's end are clear.
-pub data Mask { extent: Extent, words: List<u64> }
+pub data Bitmap { extent: Extent, words: List<u64> }
 
-pub fn Mask.empty(extent: Extent) -> Mask {
-  Mask { extent, words: List.filled(words_per_row(extent) * extent.rows, u64(0)) }
+pub fn Bitmap.empty(extent: Extent) -> Bitmap {
+  Bitmap { extent, words: List.filled(words_per_row(extent) * extent.rows, u64(0)) }
 }
 
 // Some of the cells of one word.
@@ -29,12 +29,12 @@ pub fn cell_at(extent: Extent, index: Size, bit: Int) -> Cell {
   Cell { x: index % stride * cells_per_word + bit, y: index / stride }
 }
 
-pub fn Mask.has(self, cell: Cell) -> Bool {
+pub fn Bitmap.has(self, cell: Cell) -> Bool {
   place = locate(@extent, cell)
   (@words[place.index] & place.bits) != 0
 }
 
-pub fn Mask.count(self) -> Int { count_bits(@words) }
+pub fn Bitmap.count(self) -> Int { count_bits(@words) }
 
 simd fn count_bits(words: [u64]) -> Int {
   var total = 0
@@ -42,7 +42,7 @@ simd fn count_bits(words: [u64]) -> Int {
   total
 }
 
-pub fn Mask.each_cell(self, visit: fn(Cell)) {
+pub fn Bitmap.each_cell(self, visit: fn(Cell)) {
   for index, word in @words {
     if word == 0 { continue }
 
@@ -55,8 +55,8 @@ pub fn Mask.each_cell(self, visit: fn(Cell)) {
   }
 }
 
-pub fn Mask.filter(self, should_keep: fn(Cell) -> Bool) -> Mask {
-  var kept = Mask.empty(@extent)
+pub fn Bitmap.filter(self, should_keep: fn(Cell) -> Bool) -> Bitmap {
+  var kept = Bitmap.empty(@extent)
   @each_cell(cell => {
     if not should_keep(cell) { return }
     place = locate(@extent, cell)
@@ -66,13 +66,13 @@ pub fn Mask.filter(self, should_keep: fn(Cell) -> Bool) -> Mask {
   kept
 }
 
-pub fn Mask.union(take self, other: Mask) -> Mask { @merged(other, (a, b) => a | b) }
+pub fn Bitmap.union(take self, other: Bitmap) -> Bitmap { @merged(other, (a, b) => a | b) }
 
-pub fn Mask.intersection(take self, other: Mask) -> Mask { @merged(other, (a, b) => a & b) }
+pub fn Bitmap.intersection(take self, other: Bitmap) -> Bitmap { @merged(other, (a, b) => a & b) }
 
-pub fn Mask.difference(take self, other: Mask) -> Mask { @merged(other, (a, b) => a & ~b) }
+pub fn Bitmap.difference(take self, other: Bitmap) -> Bitmap { @merged(other, (a, b) => a & ~b) }
 
-inline fn Mask.merged(take self, other: Mask, merge: fn(u64, u64) -> u64) -> Mask {
+inline fn Bitmap.merged(take self, other: Bitmap, merge: fn(u64, u64) -> u64) -> Bitmap {
   require other.words.size == @words.size
 
   for i in 0..@words.size { @words[i] = merge(@words[i], other.words[i]) }
@@ -80,10 +80,10 @@ inline fn Mask.merged(take self, other: Mask, merge: fn(u64, u64) -> u64) -> Mas
 }
 
 // Moves every cell by one. Those that would leave the level are dropped.
-pub fn Mask.shifted(self, direction: Direction) -> Mask {
+pub fn Bitmap.shifted(self, direction: Direction) -> Bitmap {
   stride = words_per_row(@extent)
   size = @words.size
-  var moved = Mask.empty(@extent)
+  var moved = Bitmap.empty(@extent)
   match direction {
     :north => moved.words[..size - stride].copy_from(@words[stride..])
     :south => moved.words[stride..].copy_from(@words[..size - stride])

@@ -1,0 +1,86 @@
+// A set of cells, which takes little room if it's mostly empty or mostly upright edges.
+//
+// A level is cut into tiles of 64 x 64 cells. A row of tiles is a band, and a column of them is a
+// stack. Each row of a tile is one word, whose bit 0 is the westmost cell.
+import masks { Lane64, bitmask_x64 }
+import ./grid { Cell, Extent }
+
+pub const tile_side = 64
+
+pub type Words = [u64; tile_side]
+
+pub fn stack_count(extent: Extent) -> Size { extent.columns.ceil_div(tile_side) }
+
+pub fn band_count(extent: Extent) -> Size { extent.rows.ceil_div(tile_side) }
+
+// The same word, in a tile's rows from `top` up to but not including `bottom`.
+pub data Run { bits: u64, stack: u32, top: u8, bottom: u8 }
+
+pub inline fn Run.new(bits: u64, stack: Int, top: Int, bottom: Int) -> Run {
+  Run { bits, stack: u32(stack), top: u8(top), bottom: u8(bottom) }
+}
+
+pub inline fn Run.cells(self) -> Int { @bits.count_ones() * (Int(@bottom) - @top) }
+
+// A band's runs are in order of stack and then of row. None is empty, and none overlaps another.
+pub data Mask { extent: Extent, bands: List<List<Run>> }
+
+pub fn Mask.empty(extent: Extent) -> Mask {
+  Mask { extent, bands: List.filled(band_count(extent), []) }
+}
+
+// Adds a run after all the others in a band.
+pub inline fn add_run(edit runs: List<Run>, run: Run) {
+  if run.bits == 0 { return }
+
+  if edit runs.last() is some(last)
+      and (last.bits == run.bits) & (last.stack == run.stack) & (last.bottom == run.top) {
+    last.bottom = run.bottom
+  } else {
+    runs.push(run)
+  }
+}
+
+// Adds a tile after all the others in a band.
+pub inline fn add_tile(edit runs: List<Run>, stack: Int, words: Words) {
+  var any: u64 = 0
+  for word in words { any |= word }
+  if any == 0 { return }
+
+  var changes: u64 = 0
+  for y in 1..tile_side { changes |= u64(words[y] != words[y - 1]) << y }
+  each_span(changes, (top, bottom) => {
+    if words[top] != 0 { runs.push(Run(words[top], stack, top, bottom)) }
+  })
+}
+
+// Cuts a tile's rows above each one that has a bit in `cuts`, and visits the pieces in order.
+pub inline fn each_span(cuts: u64, visit: fn(Int, Int)) {
+  var top = 0, left = cuts & ~1
+  while top < tile_side {
+    bottom = masks.first_set_bit(left)
+    visit(top, bottom)
+    (top, left) = (bottom, masks.clear_first_set_bit(left))
+  }
+}
+
+pub fn Mask.has(self, cell: Cell) -> Bool {
+  require @extent.has(cell)
+
+  (stack, row) = (cell.x / tile_side, cell.y % tile_side)
+  runs = @bands[cell.y / tile_side][..]
+  at = runs.partition_point(run => (Int(run.stack), Int(run.bottom)) <= (stack, row))
+  runs.get(at) is some(run)
+    and run.stack == stack
+    and run.top <= row
+    and ((run.bits >> (cell.x % tile_side)) & 1) == 1
+}
+
+pub simd fn Mask.count(self) -> Int {
+  var total = 0
+  for runs in @bands {
+    for run in runs { total += run.cells() }
+  }
+
+  total
+}

@@ -1,0 +1,25 @@
+import random
+import ./helpers { all_cells, mask_where }
+
+test "a mask has just the cells that it was given, on either side of a tile's edge" {
+  extent = Extent { columns: each(1, 64, 65, 130), rows: each(1, 64, 67) }
+  var rng = random.new(extent.columns)
+  members = Set.of(all_cells(extent).filter(cell => cell.y % 7 < 3 or rng.chance(0.01)))
+  cells = mask_where(extent, cell => members.has(cell))
+
+  expect cells.count() == members.size
+  expect all_cells(extent).all(cell => cells.has(cell) == members.has(cell))
+}
+
+test "a tile has the same runs whether it's added whole or a row at a time" (seed: Int) {
+  var rng = random.new(seed), words: Words = [0; tile_side]
+  for edit word in words { word = u64(rng.below(3)) }
+
+  var whole = List<Run>(), by_rows = List<Run>()
+  for stack in 0..2 {
+    add_tile(edit whole, stack, words)
+    for y, word in words { add_run(edit by_rows, Run(word, stack, y, y + 1)) }
+  }
+
+  expect whole == by_rows
+}

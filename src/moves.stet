@@ -1,0 +1,134 @@
+// The legal moves of one character, everywhere in a level.
+//
+// A slab is some rows of a tile that all have the same moves east and west, and in which every cell
+// that the body fits on has a move to the next row and back. Whoever can reach one row of a slab
+// can reach the same cells in the others, so a search only needs a word for each slab. Open ground
+// has one slab to a tile.
+import ./grid { Cell, Direction, Extent }
+import ./mask { Words, band_count, each_span, stack_count, tile_side }
+
+// The cells that have a move each way. `north` is for the top row, and `south` for the bottom one.
+pub data Slab { north: u64 = 0, east: u64 = 0, south: u64 = 0, west: u64 = 0 }
+
+// For each row of a tile, the cells where the body fits, and those that have a move each way.
+pub data TileMoves {
+  fits: Words = [0; tile_side],
+  north: Words = [0; tile_side],
+  east: Words = [0; tile_side],
+  south: Words = [0; tile_side],
+  west: Words = [0; tile_side],
+}
+
+// The slabs of a band's tiles, from the west. Each tile has a bit for each row that begins a slab.
+pub data Band { tops: List<u64> = [], slabs: List<Slab> = [] }
+
+pub inline fn Band.add_tile(edit self, tile: TileMoves) {
+  var tops: u64 = 1
+  for y in 1..tile_side {
+    sideways = (tile.east[y] ^ tile.east[y - 1]) | (tile.west[y] ^ tile.west[y - 1])
+    unlinked = (tile.south[y - 1] ^ tile.fits[y - 1]) | (tile.north[y] ^ tile.fits[y])
+    tops |= u64((sideways | unlinked) != 0) << y
+  }
+
+  @tops.push(tops)
+  each_span(tops, (top, bottom) => {
+    @slabs.push(Slab {
+      north: tile.north[top],
+      east: tile.east[top],
+      south: tile.south[bottom - 1],
+      west: tile.west[top],
+    })
+  })
+}
+
+// `first` is the number of the tile's first slab.
+data Tile { tops: u64, first: Size }
+
+// Words are numbered down each stack in turn, and so are slabs. So a word's neighbors are 1 and
+// `pitch` away. No move leaves the level, and a border of tiles with no moves surrounds it.
+pub type Moves {
+  pub readonly extent: Extent,
+  pub readonly pitch: Size,
+  pub readonly slabs: List<Slab>,
+  first_words: List<Size>,  // One for each slab, and then the number of words.
+  tiles: List<Tile>,
+}
+
+// `bands` is empty for a character that fits nowhere.
+pub simd fn Moves.of(extent: Extent, bands: [Band]) -> Moves {
+  // With an odd number of tiles in a stack, the words in a row don't all share a cache set.
+  (stacks, tiles_down) = (stack_count(extent) + 2, (band_count(extent) + 1) | 1)
+  var moves = Moves { extent, pitch: tiles_down * tile_side, slabs: [], first_words: [], tiles: [] }
+  most_slabs = bands.sum(band => band.slabs.size - band.tops.size) + stacks * tiles_down
+  moves.slabs.reserve_exact(most_slabs)
+  moves.first_words.reserve_exact(most_slabs + 1)
+  moves.tiles.reserve_exact(stacks * tiles_down)
+
+  var used = List.filled(bands.size, 0)
+  for stack in -1..stacks - 1 {
+    for i in 0..tiles_down {
+      if bands.get(i) is some(band) and band.tops.get(stack) is some(tops) {
+        moves.add_tile(tops, band.slabs[used[i]..][..tops.count_ones()])
+        used[i] += tops.count_ones()
+      } else {
+        moves.add_tile(1, [Slab {}])
+      }
+    }
+  }
+
+  moves.first_words.push(moves.word_count())
+  moves
+}
+
+inline fn Moves.add_tile(edit self, tops: u64, slabs: [Slab]) {
+  first_word = @word_count()
+  @tiles.push(Tile { tops, first: @slabs.size })
+  for slab in slabs { @slabs.push(slab) }
+  each_span(tops, (top, _) => @first_words.push(first_word + top))
+}
+
+pub inline fn Moves.word_count(self) -> Size { @tiles.size * tile_side }
+
+pub inline fn Moves.word_at(self, stack: Int, y: Int) -> Size { (stack + 1) * @pitch + y }
+
+pub inline fn Moves.word_of(self, cell: Cell) -> Size { @word_at(cell.x / tile_side, cell.y) }
+
+pub inline fn bit_of(cell: Cell) -> u64 { u64(1) << (cell.x % tile_side) }
+
+// Returns the number of the slab that has a word.
+pub inline fn Moves.slab_at(self, word: Size) -> Size {
+  tile = @tiles[word / tile_side]
+  tile.first + (tile.tops <<% (tile_side - 1 - word % tile_side)).count_ones() - 1
+}
+
+// Returns a slab's first word, and the one after its last.
+pub inline fn Moves.words_in(self, slab: Size) -> (Size, Size) {
+  (@first_words[slab], @first_words[slab + 1])
+}
+
+// Returns the moves from one row of a slab. Between its rows, that's also true of cells that the
+// body doesn't fit on, so only ask about the others.
+pub inline fn Moves.exits(self, word: Size) -> Slab {
+  number = @slab_at(word)
+  slab = @slabs[number]
+  (top, end) = @words_in(number)
+  Slab {
+    ..slab,
+    north: slab.north | (u64(0) -% u64(word != top)),
+    south: slab.south | (u64(0) -% u64(word + 1 != end)),
+  }
+}
+
+pub inline fn Slab.toward(self, way: Direction) -> u64 {
+  match way {
+    :north => @north
+    :east => @east
+    :south => @south
+    :west => @west
+  }
+}
+
+// The body has to fit at `from`.
+pub inline fn Moves.allows(self, from: Cell, way: Direction) -> Bool {
+  (@exits(@word_of(from)).toward(way) & bit_of(from)) != 0
+}

@@ -1,8 +1,7 @@
 import random
 import ./helpers { all_cells, bitmap_where }
 import ./model { Model, groups }
-import ./survey { Survey }
-import ./worlds { level_of, random_world }
+import ./worlds { random_world, survey_of }
 
 fn area_of(group: Set<Cell>) -> Area {
   by_row = group.keys().sorted_by(cell => (cell.y, cell.x))
@@ -28,8 +27,8 @@ test "touching areas match a plain search" (seed: Int) {
 test "linked areas match a plain search" (seed: Int) {
   world = random_world(seed)
   plain = Model(world)
-  found = Survey.of(level_of(world), world.who)
-  members = all_cells(found.extent).filter(cell => plain.fits(cell))
-  expect linked(found.mask(strip => strip.fits), found.links())
+  found = survey_of(world)
+  members = all_cells(found.fits.extent).filter(cell => plain.fits(cell))
+  expect linked(Bitmap.of(found.fits), Links.of(found.moves, Bitmap.of(found.fits)))
     == groups(members, (a, b) => plain.can_move(a, b) or plain.can_move(b, a)).map(area_of)
 }

@@ -2,7 +2,6 @@
 import ./character { Character }
 import ./grid { Cell }
 import ./juts
-import ./level { Level }
 import ./links { Links }
 import ./bitmap { Bitmap }
 import ./reach { Reach }
@@ -33,10 +32,9 @@ pub data Atlas {
   juts: Bitmap,
 }
 
-pub fn Atlas.of(place: Level, who: Character, starts: [Cell]) -> Atlas {
-  found = Survey.of(place, who)
-  fits = found.mask(strip => strip.fits)
-  moves = found.links()
+pub fn Atlas.of(found: Survey, who: Character, starts: [Cell]) -> Atlas {
+  fits = Bitmap.of(found.fits)
+  moves = Links.of(found.moves, fits)
   reach = Reach.of(fits, moves, starts)
   backward = moves.reversed()
   safe = Reach.of(reach.cells, backward, starts).cells
@@ -44,12 +42,12 @@ pub fn Atlas.of(place: Level, who: Character, starts: [Cell]) -> Atlas {
   one_way = moves.difference(backward)
 
   Atlas {
-    stands: found.mask(strip => strip.stands),
-    perches: found.mask(strip => strip.trespasses).intersection(reach.cells),
+    stands: fits.difference(Bitmap.of(found.crouches)),
+    perches: Bitmap.of(found.trespasses).intersection(reach.cells),
     trap_drops: one_way.leading_to(traps).intersection(reach.cells),
     safe_drops: one_way.leading_to(safe).intersection(reach.cells),
-    lips: found.mask(strip => strip.lips).intersection(reach.cells),
-    low_ceilings: found.mask(strip => strip.low_ceilings).intersection(reach.cells),
+    lips: Bitmap.of(found.lips).intersection(reach.cells),
+    low_ceilings: Bitmap.of(found.low_ceilings).intersection(reach.cells),
     juts: juts.find(reach.cells, moves, who.width),
     fits,
     moves,

@@ -1,11 +1,11 @@
 import ./helpers { bitmap_where }
 import ./model { Model, moved, offsets }
-import ./worlds { level_of, random_world }
+import ./worlds { random_world, survey_of }
 
 // Returns the kinds of hazard that the level has.
 fn expect_plain_hazards(seed: Int) -> List<Hazard> {
   world = random_world(seed)
-  found = Atlas.of(level_of(world), world.who, world.starts)
+  found = Atlas.of(survey_of(world), world.who, world.starts)
 
   plain = Model(world)
   reached = plain.reached_from(world.starts)

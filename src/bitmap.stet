@@ -1,5 +1,6 @@
 // A set of cells, as one bit for each.
 import ./grid { Cell, Direction, Extent }
+import ./mask
 
 pub const cells_per_word = 64
 
@@ -111,4 +112,18 @@ fn shift_west(row: [u64], edit out: [u64]) {
 
   for i in 1..row.size { out[i - 1] = (row[i - 1] >> 1) | (row[i] <<% 63) }
   out[row.size - 1] = row[row.size - 1] >> 1
+}
+
+pub fn Bitmap.of(cells: mask.Mask) -> Bitmap {
+  var dense = Bitmap.empty(cells.extent)
+  stride = words_per_row(cells.extent)
+  for band, runs in cells.bands {
+    for run in runs {
+      for y in band * mask.tile_side + run.top..band * mask.tile_side + run.bottom {
+        dense.words[y * stride + run.stack] = run.bits
+      }
+    }
+  }
+
+  dense
 }

@@ -8,6 +8,42 @@ import ./grid { Cell, Extent, Side }
 import ./layer { Layer }
 
 const lanes = 32
+const strip_vectors = 5
+const strip_columns = strip_vectors * lanes
+
+// Part of a row, which is kept in registers.
+type Strip = [[u16; lanes]; strip_vectors]
+
+inline fn strip_of(sample: fn(Int) -> u16) -> Strip {
+  var strip: Strip = [[0; lanes]; strip_vectors]
+  for v in 0..strip_vectors {
+    for k in 0..lanes { strip[v][k] = sample(v * lanes + k) }
+  }
+
+  strip
+}
+
+inline fn absorb(edit into: Strip, more: Strip, pick: fn(u16, u16) -> u16) {
+  for v in 0..strip_vectors {
+    for k in 0..lanes { into[v][k] = pick(into[v][k], more[v][k]) }
+  }
+}
+
+inline fn reduced(strip: Strip, pick: fn(u16, u16) -> u16) -> u16 {
+  var picked = strip[0][0]
+  for v in 0..strip_vectors {
+    for k in 0..lanes { picked = pick(picked, strip[v][k]) }
+  }
+
+  picked
+}
+
+inline fn store(strip: Strip, edit samples: [u16]) {
+  edit out = samples[..strip_columns]
+  for v in 0..strip_vectors {
+    for k in 0..lanes { out[v * lanes + k] = strip[v][k] }
+  }
+}
 
 // The last few rows that were read from a layer, as its file stores them.
 pub type Ring { layer: read Layer, stride: Size, slots: Side, next_row: Size = 0, bytes: List<u8> }
@@ -50,51 +86,52 @@ fn Ring.has(self, corner: Cell, size: Extent) -> Bool {
     and extent.has(Cell { x: corner.x + size.columns - 1, y: corner.y + size.rows - 1 })
 }
 
-// Everything outside the level counts as 0.
-pub simd fn Ring.lowest(self, corner: Cell, size: Extent) -> u16 {
-  require size.columns % lanes == 0
-
-  simd512.enable()
-
-  if not @has(corner, size) { return 0 }
-
-  var least = [u16.max_value(); lanes]
+// Visits each strip of a rectangle that's in the level, with how many samples come before it.
+inline fn Ring.each_strip(self, corner: Cell, size: Extent, visit: fn(Size, Strip)) {
   if @layer.layout.sample_size() == 2 {
-    @each_row(corner, size, (_, bytes) => {
-      for i in 0..bytes.size / (2 * lanes) {
-        piece = bytes[2 * lanes * i..][..2 * lanes]
-        for k in 0..lanes { least[k] = min(least[k], piece.load_be16(2 * k)) }
+    @each_row(corner, size, (at, bytes) => {
+      for west in 0..size.columns by strip_columns {
+        piece = bytes[2 * west..][..2 * strip_columns]
+        visit(at.y * size.columns + west, strip_of(i => piece.load_be16(2 * i)))
       }
     })
   } else {
-    @each_row(corner, size, (_, bytes) => {
-      for i in 0..bytes.size / lanes {
-        piece = bytes[lanes * i..][..lanes]
-        for k in 0..lanes { least[k] = min(least[k], u16(piece[k])) }
+    @each_row(corner, size, (at, bytes) => {
+      for west in 0..size.columns by strip_columns {
+        piece = bytes[west..][..strip_columns]
+        visit(at.y * size.columns + west, strip_of(i => u16(piece[i])))
       }
     })
   }
-
-  var found = u16.max_value()
-  for k in 0..lanes { found = min(found, least[k]) }
-  found
 }
 
-pub simd fn Ring.is_all_zero(self, corner: Cell, size: Extent) -> Bool {
+// Everything outside the level counts as 0.
+pub simd fn Ring.lowest(self, corner: Cell, size: Extent) -> u16 {
   simd512.enable()
+  if not @has(corner, size) { return 0 }
 
-  var any = [u8(0); lanes], rest: u8 = 0
-  @each_row(corner, size, (_, bytes) => {
-    for i in 0..bytes.size / lanes {
-      piece = bytes[lanes * i..][..lanes]
-      for k in 0..lanes { any[k] |= piece[k] }
-    }
+  var least = strip_of(_ => u16.max_value())
+  @each_strip(corner, size, (_, strip) => absorb(edit least, strip, min))
+  reduced(least, min)
+}
 
-    for byte in bytes[bytes.size / lanes * lanes..] { rest |= byte }
-  })
+// Returns the highest of a rectangle's samples that are in the level.
+pub simd fn Ring.highest(self, corner: Cell, size: Extent) -> u16 {
+  simd512.enable()
+  if not @has(corner, size) {
+    var row = List.filled(size.columns, u16(0)), most: u16 = 0
+    @each_row(corner, size, (_, bytes) => {
+      row.truncate(bytes.size / @layer.layout.sample_size())
+      @layer.layout.unpack(bytes, edit row)
+      for sample in row { most = max(most, sample) }
+    })
 
-  for k in 0..lanes { rest |= any[k] }
-  rest == 0
+    return most
+  }
+
+  var most = strip_of(_ => 0)
+  @each_strip(corner, size, (_, strip) => absorb(edit most, strip, max))
+  reduced(most, max)
 }
 
 pub type Extreme = lowest | highest
@@ -108,30 +145,37 @@ pub type Block {
   width: Side = 1,
 }
 
-// A block has whole vectors in each row, so it may have more columns than were asked for.
+// A block has whole strips in each row, so it may have more columns than were asked for.
 pub fn Block.new(least: Extent, extreme: Extreme) -> Block {
-  size = Extent { ..least, columns: least.columns.round_up(lanes) }
+  size = Extent { ..least, columns: least.columns.round_up(strip_columns) }
   Block { size, samples: List.filled(size.columns * (size.rows + 1), u16(0)), extreme }
 }
 
-// Begins again with windows of one cell, and returns the highest sample in the level.
+// Begins again with windows of one cell, and returns the highest sample.
 pub simd fn Block.load(edit self, ring: Ring, corner: Cell, outside: u16) -> u16 {
   simd512.enable()
 
   @width = 1
-  pitch = @size.columns
   edit samples = @samples[..]
+  if ring.has(corner, @size) {
+    var most = strip_of(_ => 0)
+    ring.each_strip(corner, @size, (at, strip) => {
+      store(strip, edit samples[at..])
+      absorb(edit most, strip, max)
+    })
+
+    return reduced(most, max)
+  }
+
+  samples.fill(outside)
   layout = ring.layer.layout
-  if not ring.has(corner, @size) { samples.fill(outside) }
   ring.each_row(corner, @size, (at, bytes) => {
-    layout.unpack(
-      bytes,
-      edit samples[at.y * pitch + at.x..][..bytes.size >> (layout.sample_size() - 1)],
-    )
+    edit row = samples[at.y * @size.columns + at.x..][..bytes.size / layout.sample_size()]
+    layout.unpack(bytes, edit row)
   })
 
   var most: u16 = 0
-  for sample in samples[..pitch * @size.rows] { most = max(most, sample) }
+  for sample in samples { most = max(most, sample) }
   most
 }
 
@@ -143,33 +187,38 @@ pub simd fn Block.widen(edit self, width: Side) {
   while @width < width {
     step = min(width - @width, @width)
     @width += step
-    count = (@size.rows - @width + 1) * @size.columns
+    rows = @size.rows - @width + 1
     match @extreme {
-      :lowest => merge(edit @samples, count, step, step * @size.columns, min)
-      :highest => merge(edit @samples, count, step, step * @size.columns, max)
+      :lowest => merge(edit @samples, @size.columns, rows, step, min)
+      :highest => merge(edit @samples, @size.columns, rows, step, max)
     }
   }
 }
 
+// Goes down a strip `step` rows at a time, so each row's pairs serve twice and stay in registers.
 inline fn merge(
   edit samples: [u16],
-  count: Size,
-  east: Size,
-  south: Size,
+  pitch: Size,
+  rows: Size,
+  step: Side,
   pick: fn(u16, u16) -> u16,
 ) {
-  require count % lanes == 0, count + east + south <= samples.size
-
-  for i in 0..count / lanes {
-    at = i * lanes
-    var picked = [u16(0); lanes]
-    for k in 0..lanes {
-      picked[k] = pick(
-        pick(samples[at + k], samples[at + east + k]),
-        pick(samples[at + south + k], samples[at + south + east + k]),
-      )
+  for west in 0..pitch by strip_columns {
+    for first_row in 0..min(step, rows) {
+      var at = first_row * pitch + west
+      var upper = pairs(samples[at..], step, pick)
+      while at < rows * pitch {
+        lower = pairs(samples[at + step * pitch..], step, pick)
+        absorb(edit upper, lower, pick)
+        store(upper, edit samples[at..])
+        upper = copy lower
+        at += step * pitch
+      }
     }
-
-    for k in 0..lanes { samples[at + k] = picked[k] }
   }
+}
+
+inline fn pairs(samples: [u16], step: Side, pick: fn(u16, u16) -> u16) -> Strip {
+  (near, far) = (samples[..strip_columns], samples[step..][..strip_columns])
+  strip_of(i => pick(near[i], far[i]))
 }

@@ -30,6 +30,7 @@ fn expect_plain_answers(
   for north in 0..=corner.y { ring.cover(north, size.rows) }
   ring.cover(corner.y, size.rows)
   expect ring.lowest(corner, block.size) == plain_window(heights, corner, block.size, 0).min()
+  expect ring.highest(corner, block.size) == plain_window(heights, corner, block.size, 0).max()
   expect block.load(ring, corner, outside)
     == plain_window(heights, corner, block.size, outside).max()
 
@@ -55,20 +56,9 @@ test "every width up to the block's own matches a plain search" {
 
 test "a block may begin anywhere, and widen in steps" (seed: Int, extreme: Extreme) {
   var rng = random.new(seed)
-  extent = Extent { columns: 1 + rng.below(200), rows: 1 + rng.below(40) }
+  extent = Extent { columns: 1 + rng.below(400), rows: 1 + rng.below(40) }
   corner = Cell { x: rng.below(extent.columns + 5) - 5, y: rng.below(extent.rows + 5) - 5 }
   size = Extent { columns: 9 + rng.below(70), rows: 9 + rng.below(4) }
   widths = List.filled_by(3, _ => Side(1 + rng.below(9))).sorted()
   expect_plain_answers(random_grid(seed, extent), extreme, corner, size, widths)
-}
-
-test "one mark anywhere in a rectangle is seen, and none outside it" {
-  var marks = Grid { extent: Extent { columns: 40, rows: 3 }, samples: List.filled(120, u16(0)) }
-  at = each(0..120)
-  marks.samples[at] = each(1, 256)
-  source = Layer.of("marks", marks)
-  var ring = Ring(source, 3)
-  ring.cover(0, 3)
-  expect ring.is_all_zero(Cell { x: 2, y: -1 }, Extent { columns: 35, rows: 3 })
-    != (at < 80 and 2 <= at % 40 < 37)
 }

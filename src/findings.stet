@@ -10,6 +10,7 @@ import ./bitmap { Bitmap }
 import ./movement
 import ./reach { Reach }
 import ./route { Route }
+import ./survey { Survey }
 import ./terrain { Terrain }
 
 pub data Findings {
@@ -52,9 +53,10 @@ pub fn Inspection.new(
   site: read Terrain,
   place: read Level,
   who: read Character,
+  found: Survey,
   starts: [Cell],
 ) -> Inspection {
-  Inspection { site, place, who, starts, atlas: Atlas.of(place, who, starts) }
+  Inspection { site, place, who, starts, atlas: Atlas.of(found, who, starts) }
 }
 
 // Counts every hazard, and lists up to `limit` of each kind.

@@ -1,5 +1,5 @@
 import ./model { Model, moved, offsets, search }
-import ./worlds { level_of, random_world, terrain_of }
+import ./worlds { level_of, random_world, survey_of, terrain_of }
 
 // Follows the directions as a player would, and returns where they lead.
 fn replay(plain: Model, route: Route) -> Cell {
@@ -23,7 +23,7 @@ test "every error has a legal route from a start into its own area" (seed: Int) 
   plain = Model(world)
   place = level_of(world)
   site = terrain_of(world)
-  inspection = Inspection(site, place, world.who, world.starts)
+  inspection = Inspection(site, place, world.who, survey_of(world), world.starts)
 
   for listing in inspection.findings(limit: 10_000).hazards {
     expect listing.largest.size == listing.total
@@ -45,7 +45,7 @@ test "there's a warning just when some start can't reach another" (seed: Int) {
   plain = Model(world)
   place = level_of(world)
   site = terrain_of(world)
-  missing = Inspection(site, place, world.who, world.starts).missing_ways()
+  missing = Inspection(site, place, world.who, survey_of(world), world.starts).missing_ways()
 
   usable = world.starts.filter(start => plain.fits(start))
   expect missing.is_empty()

@@ -2,7 +2,8 @@ import ./character { Character }
 import ./grid { Extent, Grid }
 import ./helpers { all_cells }
 import ./level { Level }
-import ./survey { Survey }
+import ./survey
+import ./terrain { Terrain }
 
 // Lists the cells where a body is caught in a room. Its rows end at slashes, and # is a wall.
 fn caught_in(room: Str, width: Side) -> Text {
@@ -18,8 +19,9 @@ fn caught_in(room: Str, width: Side) -> Text {
   }
 
   who = Character { name: "box", width, height: 1, crouch: 1, step: 0, jump: 0, snag: 0 }
-  found = Survey.of(place, who)
-  caught = find(found.mask(strip => strip.fits), found.links(), width)
+  found = survey.of_all(Terrain.of(place.floor, place.ceiling), [who])[0]
+  fits = Bitmap.of(found.fits)
+  caught = find(fits, Links.of(found.moves, fits), width)
   all_cells(extent).filter(cell => caught.has(cell)).map(cell => "{cell}").join(" ")
 }
 

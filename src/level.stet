@@ -4,27 +4,7 @@ import ./movement { Gap }
 import ./character { Character }
 
 // A cell is solid if its ceiling isn't above its floor.
-pub data Level {
-  floor: Grid,
-  ceiling: Grid,
-
-  // One more than the floor's height where that floor is forbidden, and otherwise 0. So a body
-  // rests on a forbidden cell just when the highest of these in its footprint is above its ground.
-  forbidden_tops: Grid? = none,
-} where ceiling.extent == floor.extent
-
-// Forbids the floor wherever `marks` isn't 0.
-pub simd fn Level.forbid(edit self, take marks: Grid) {
-  require marks.extent == @extent()
-
-  for i in 0..marks.samples.size {
-    floor = @floor.samples[i]
-    is_open = floor < @ceiling.samples[i]
-    marks.samples[i] = if is_open and marks.samples[i] != 0 { floor + 1 } else { 0 }
-  }
-
-  @forbidden_tops = marks
-}
+pub data Level { floor: Grid, ceiling: Grid } where ceiling.extent == floor.extent
 
 pub fn Level.extent(self) -> Extent { @floor.extent }
 

@@ -1,6 +1,7 @@
 // The moves that join a level's cells.
 import ./grid { Cell, Direction }
-import ./bitmap { Bitmap }
+import ./bitmap { Bitmap, words_per_row }
+import ./moves { Moves }
 
 // For each direction, the cells that have a move that way. No move leaves the level.
 pub type Links { by_direction: [Bitmap; 4] }
@@ -34,4 +35,18 @@ pub fn Links.leading_to(self, targets: Bitmap) -> Bitmap {
   }
 
   origins
+}
+
+pub fn Links.of(legal: Moves, fits: Bitmap) -> Links {
+  stride = words_per_row(fits.extent)
+  Links(way => {
+    var exits = copy fits
+    for y in 0..fits.extent.rows {
+      for stack in 0..stride {
+        exits.words[y * stride + stack] &= legal.exits(legal.word_at(stack, y)).toward(way)
+      }
+    }
+
+    exits
+  })
 }

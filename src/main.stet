@@ -14,6 +14,7 @@ import ./bitmap { Bitmap }
 import ./pbm
 import ./picture
 import ./report
+import ./survey { Survey }
 import ./terrain { Terrain }
 
 // Finds where characters can stand in a level, and where they get stuck.
@@ -69,8 +70,14 @@ fn save_mask(folder: Path, owner: Str, name: Str, cells: Bitmap) {
   io.save("{folder}/{owner}.{name}.pbm", pbm.encode(cells), durable: false)
 }
 
-fn inspect(site: Terrain, place: Level, who: Character, options: Options) -> Findings {
-  inspection = Inspection(site, place, who, options.starts)
+fn inspect(
+  site: Terrain,
+  place: Level,
+  who: Character,
+  surveyed: Survey,
+  options: Options,
+) -> Findings {
+  inspection = Inspection(site, place, who, surveyed, options.starts)
   found = inspection.findings(options.limit)
   if options.out is some(folder) {
     save_maps(folder.path(), inspection, found) catch e {
@@ -90,9 +97,12 @@ fn check_level(characters: [Character], options: Options) -> List<Findings> {
     }
   }
 
-  site.check_samples()
+  surveys = survey.of_all(site, characters)
   place = site.whole()
-  results = cores.map(characters, who => inspect(site, place, who, options))
+  results = cores.map(
+    List.filled_by(characters.size, i => i),
+    i => inspect(site, place, characters[i], surveys[i], options),
+  )
   site.check_unchanged()
   results
 }

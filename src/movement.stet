@@ -44,10 +44,14 @@ pub inline fn can_move(who: Character, from: Gap, to: Gap) -> Bool {
   // Nobody moves into a wall or out of one.
   claim if result { fits(who, from) and fits(who, to) }
 
-  climb = rise(from, to)
-  fits(who, opening(from, to))
-    & ((climb <= who.step) | ((climb <= who.jump) & can_stand(who, from)))
+  // Feet have to be below all of these. Only the last depends on the neighbor.
+  climb = if can_stand(who, from) { max(who.step, who.jump) } else { who.step }
+  out_of_reach = from.ground.saturating_add(climb).saturating_add(1)
+  max(from.ground, to.ground) < min(min(out_of_reach, too_high(who, from)), too_high(who, to))
 }
+
+// The lowest that feet can be, and leave no room to crouch under this roof.
+inline fn too_high(who: Character, gap: Gap) -> u16 { gap.roof.saturating_sub(who.crouch - 1) }
 
 // A rise that a player would expect to walk over, but that's just too high.
 pub inline fn is_lip(who: Character, from: Gap, to: Gap) -> Bool {
@@ -70,6 +74,85 @@ pub inline fn is_low_ceiling(who: Character, from: Gap, to: Gap) -> Bool {
 
   shortfall = who.height.saturating_sub(opening(from, to).headroom())
   (shortfall > 0) & (shortfall <= who.snag) & can_stand(who, from) & (rise(from, to) <= who.step)
+}
+
+// Whether it may be anything but a walk to one of a cell's neighbors.
+pub inline fn is_tight(who: Character, from: Gap, neighbors: [Gap; 4]) -> Bool {
+  claim result or every to in neighbors { is_plain_walk(who, from, to) }
+
+  [a, b, c, d] = neighbors
+  all = opening(opening(opening(a, b), opening(c, d)), from)
+  (rise(from, all).saturating_sub(who.step) | who.height.saturating_sub(all.headroom())) != 0
+}
+
+spec fn is_plain_walk(who: Character, from: Gap, to: Gap) -> Bool {
+  can_stand(who, from) and can_move(who, from, to) and not is_snag(who, from, to)
+}
+
+spec fn is_snag(who: Character, from: Gap, to: Gap) -> Bool {
+  is_lip(who, from, to) or is_low_ceiling(who, from, to)
+}
+
+// Whether there may be a lip or a low ceiling on the way to one of a cell's neighbors.
+pub inline fn may_snag(who: Character, from: Gap, neighbors: [Gap; 4]) -> Bool {
+  claim result or every to in neighbors { not is_snag(who, from, to) }
+
+  [a, b, c, d] = neighbors
+  min(min(miss(who, from, a), miss(who, from, b)), min(miss(who, from, c), miss(who, from, d)))
+    < who.snag
+}
+
+inline fn miss(who: Character, from: Gap, to: Gap) -> u16 {
+  min(
+    overshoot(to.ground, from.ground.saturating_add(who.step)),
+    overshoot(who.height, opening(from, to).headroom()),
+  )
+}
+
+// One less than how far a height is above a limit. If it isn't above it, this wraps around to the
+// largest number, so a single comparison finds a near miss.
+inline fn overshoot(height: u16, limit: u16) -> u16 { height.saturating_sub(limit) -% 1 }
+
+// The rules for where there's room to stand in every opening, so that only the ground matters.
+pub data Climber { step: u16, reach: u16, snag: u16 }
+
+pub inline fn Climber.of(who: Character) -> Climber {
+  Climber { step: who.step, reach: max(who.step, who.jump), snag: who.snag }
+}
+
+pub inline fn Climber.can_move(self, from: u16, to: u16) -> Bool {
+  to <= from.saturating_add(@reach)
+}
+
+pub inline fn Climber.is_steep(self, from: u16, neighbors: [u16; 4]) -> Bool {
+  [a, b, c, d] = neighbors
+  max(max(a, b), max(c, d)) > from.saturating_add(@step)
+}
+
+pub inline fn Climber.has_lip(self, from: u16, neighbors: [u16; 4]) -> Bool {
+  [a, b, c, d] = neighbors
+  top = from.saturating_add(@step)
+  min(min(overshoot(a, top), overshoot(b, top)), min(overshoot(c, top), overshoot(d, top))) < @snag
+}
+
+pub proof fn climbers_keep_the_rules(who: Character, from: Gap, neighbors: [Gap; 4]) {
+  require every to in neighbors { can_stand(who, opening(from, to)) }
+
+  spec climber = Climber.of(who)
+  spec grounds = [
+    neighbors[0].ground,
+    neighbors[1].ground,
+    neighbors[2].ground,
+    neighbors[3].ground,
+  ]
+  claim every to in neighbors {
+    climber.can_move(from.ground, to.ground) == can_move(who, from, to)
+      and not is_low_ceiling(who, from, to)
+  }
+
+  claim climber.has_lip(from.ground, grounds) == any to in neighbors { is_lip(who, from, to) }
+  claim climber.is_steep(from.ground, grounds)
+    or every to in neighbors { is_plain_walk(who, from, to) }
 }
 
 pub type Action = walk | crawl | jump | drop

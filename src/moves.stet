@@ -41,6 +41,13 @@ pub inline fn Band.add_tile(edit self, tile: TileMoves) {
   })
 }
 
+// Adds a tile that has every move.
+pub inline fn Band.add_open_tile(edit self) {
+  all = u64.max_value()
+  @tops.push(1)
+  @slabs.push(Slab { north: all, east: all, south: all, west: all })
+}
+
 // `first` is the number of the tile's first slab.
 data Tile { tops: u64, first: Size }
 
@@ -70,6 +77,7 @@ pub simd fn Moves.of(extent: Extent, bands: [Band]) -> Moves {
       if bands.get(i) is some(band) and band.tops.get(stack) is some(tops) {
         moves.add_tile(tops, band.slabs[used[i]..][..tops.count_ones()])
         used[i] += tops.count_ones()
+        for ahead in 0..8 by 2 { band.slabs.prefetch(used[i] + ahead) }
       } else {
         moves.add_tile(1, [Slab {}])
       }

@@ -1,27 +1,30 @@
 import ./helpers { bitmap_where }
 import ./model { Model }
-import ./survey { Survey }
-import ./worlds { level_of, random_world }
+import ./worlds { random_world, survey_of }
 
 test "the ground that's reached, forward and backward, matches a plain search" (seed: Int) {
   world = random_world(seed)
   plain = Model(world)
-  found = Survey.of(level_of(world), world.who)
-  ground = found.mask(strip => strip.fits)
+  found = survey_of(world)
+  ground = Bitmap.of(found.fits)
 
   reached = plain.reached_from(world.starts)
   returning = plain.leading_to(world.starts)
-  expect Reach.of(ground, found.links(), world.starts).cells
-    == bitmap_where(found.extent, cell => reached.has(cell))
-  expect Reach.of(ground, found.links().reversed(), world.starts).cells
-    == bitmap_where(found.extent, cell => returning.has(cell))
+  expect Reach.of(ground, Links.of(found.moves, Bitmap.of(found.fits)), world.starts).cells
+    == bitmap_where(found.fits.extent, cell => reached.has(cell))
+  expect Reach.of(
+    ground,
+    Links.of(found.moves, Bitmap.of(found.fits)).reversed(),
+    world.starts,
+  ).cells == bitmap_where(found.fits.extent, cell => returning.has(cell))
 }
 
 test "every cell that's reached has a legal path from a start" (seed: Int) {
   world = random_world(seed)
   plain = Model(world)
-  found = Survey.of(level_of(world), world.who)
-  reach = Reach.of(found.mask(strip => strip.fits), found.links(), world.starts)
+  found = survey_of(world)
+  reach =
+    Reach.of(Bitmap.of(found.fits), Links.of(found.moves, Bitmap.of(found.fits)), world.starts)
 
   for goal in plain.reached_from(world.starts) {
     path = reach.path_to(goal)

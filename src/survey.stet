@@ -1,160 +1,245 @@
-// Works out where one character fits, and which moves it can make, for every cell of a level.
+// Works out where each character fits, and which moves it can make, for every cell of a level.
 //
-// Each core sweeps down a band of rows. It keeps only three rows of gaps, and turns them into bits
-// as it goes, so no grid of heights is ever written back to memory.
-import masks { bitmask_x64 }
+// Each core reads down a stripe of the files, and surveys it a block at a time for all the
+// characters. The heights are dropped as it goes.
+import cores
 import parallel
+import cpu/simd512
+import ./block { Block, Ring }
 import ./character { Character }
-import ./grid { Direction, Extent, Side }
-import ./level { Level, overhang }
-import ./links { Links }
-import ./bitmap { Bitmap, cells_per_word, words_per_row }
-import ./movement { Gap, solid }
-import ./sliding { Slider }
+import ./grid { Cell, Extent, Side }
+import ./level { overhang }
+import ./mask { Mask, Run, add_tile, band_count, stack_count, tile_side }
+import ./movement
+import ./moves { Band, Moves }
+import ./sketch { Field, Sketch }
+import ./terrain { Terrain }
 
-// What's known of 64 cells side by side, laid out as in a mask's word.
-pub data Strip {
-  fits: u64 = 0,
-  stands: u64 = 0,
-  trespasses: u64 = 0,  // The body fits, and rests on a forbidden cell.
-  lips: u64 = 0,
-  low_ceilings: u64 = 0,
-  exits: [u64; 4] = [0; 4],  // For each direction, the cells from which that move is legal.
+pub data Survey {
+  fits: Mask,
+  crouches: Mask,    // The body fits, but can't stand.
+  trespasses: Mask,  // The body rests on a forbidden cell. It means nothing where it doesn't fit.
+  lips: Mask,
+  low_ceilings: Mask,
+  moves: Moves,
 }
 
-pub data Survey { extent: Extent, strips: List<Strip> }
-
-pub fn Survey.mask(self, pick: pure fn(Strip) -> u64) -> Bitmap {
-  Bitmap { extent: @extent, words: parallel.map(@strips, pick) }
+// One character's survey of one band.
+data Notes {
+  fits: List<Run> = [],
+  crouches: List<Run> = [],
+  trespasses: List<Run> = [],
+  lips: List<Run> = [],
+  low_ceilings: List<Run> = [],
+  moves: Band = Band {},
 }
 
-pub fn Survey.links(self) -> Links { Links(way => @mask(strip => strip.exits[Int(way)])) }
+const stripes_wanted = 32
 
-pub fn Survey.of(place: Level, who: Character) -> Survey {
-  extent = place.extent()
-  stride = words_per_row(extent)
-  var strips = List.filled(stride * extent.rows, Strip {})
-  if who.width > min(extent.columns, extent.rows) { return Survey { extent, strips } }
+// Returns a survey for each character. It checks every sample, too.
+pub fn of_all(site: Terrain, cast: [Character]) -> List<Survey> {
+  extent = site.extent()
+  var order = List.filled_by(cast.size, i => i)
+  order.retain(i => cast[i].width <= min(extent.columns, extent.rows))
+  order.sort_by_int(i => cast[i].width)
 
-  // A band reads a footprint's worth of extra rows, so it should be a good deal taller than that.
-  band_rows = max(64, 4 * who.width)
-  strips.parallel_chunks(band_rows * stride, (first, edit band) => {
-    var sweep = Sweep(place, who.width, first / stride)
-    for at in 0..band.size by stride {
-      sweep.advance()
-      sweep.survey_row(who, edit band[at..at + stride])
-    }
-  })
-
-  Survey { extent, strips }
-}
-
-// The gaps along one row. Column x is at index x + 1, and solid cells pad both ends, so that whole
-// strips and their neighbors can be read with no special cases.
-type GapRow { ground: List<u16>, roof: List<u16>, forbidden_top: List<u16> }
-
-fn GapRow.new(extent: Extent) -> GapRow {
-  size = words_per_row(extent) * cells_per_word + 2
-  GapRow {
-    ground: List.filled(size, solid.ground),
-    roof: List.filled(size, solid.roof),
-    forbidden_top: List.filled(size, u16(0)),
-  }
-}
-
-// The gaps of one strip.
-type GapLanes { ground: [u16], roof: [u16] }
-  where ground.size == cells_per_word and roof.size == cells_per_word
-
-inline fn GapRow.lanes_from(self, column: Int) -> GapLanes {
-  at = column + 1
-  GapLanes { ground: @ground[at..at + cells_per_word], roof: @roof[at..at + cells_per_word] }
-}
-
-inline fn GapLanes.gap(self, lane: masks.Lane64) -> Gap {
-  Gap { ground: @ground[lane], roof: @roof[lane] }
-}
-
-type Sweep {
-  extent: Extent,
-  width: Side,
-  floors: Slider,
-  ceilings: Slider,
-  forbidden_tops: Slider?,
-  next_top: Int,  // The northmost row under the footprints that will be measured next.
-  north: GapRow,
-  middle: GapRow,
-  south: GapRow,
-}
-
-// The first `advance` puts `first_row` in the middle.
-fn Sweep.new(place: read Level, width: Side, first_row: Size) -> Sweep {
-  extent = place.extent()
-  next_top = first_row - 1 - overhang(width)
-  first_top = max(next_top, 0)
-  var sweep = Sweep {
-    extent,
-    width,
-    floors: Slider(place.floor, :highest, width, first_top),
-    ceilings: Slider(place.ceiling, :lowest, width, first_top),
-    forbidden_tops: if place.forbidden_tops is some(tops) {
-      Slider(tops, :highest, width, first_top)
-    } else {
-      none
-    },
-    next_top,
-    north: GapRow(extent),
-    middle: GapRow(extent),
-    south: GapRow(extent),
-  }
-
-  sweep.advance()
-  sweep.advance()
-  sweep
-}
-
-fn Sweep.advance(edit self) {
-  swap(edit @north, edit @middle)
-  swap(edit @middle, edit @south)
-
-  if 0 <= @next_top <= @extent.rows - @width {
-    from = 1 + overhang(@width)
-    to = from + @extent.columns - @width + 1
-    @floors.next_row(edit @south.ground[from..to])
-    @ceilings.next_row(edit @south.roof[from..to])
-    if edit @forbidden_tops is some(tops) { tops.next_row(edit @south.forbidden_top[from..to]) }
+  var notes = List.filled(cast.size, List<Notes>())
+  if order.is_empty() {
+    site.check_samples()
   } else {
-    @south = GapRow(@extent)
+    plan = Plan(order.map(i => cast[i]))
+    stripe_rows = extent.rows.ceil_div(stripes_wanted).round_up(plan.inner.rows)
+    stripes = cores.map(
+      List.filled_by(extent.rows.ceil_div(stripe_rows), i => i * stripe_rows),
+      north => {
+        survey_stripe(site, plan, north, min(north + stripe_rows, extent.rows))
+      },
+    ) catch e {
+      site.check_samples()
+      fail e
+    }
+
+    for stripe in take stripes {
+      for i, bands in take stripe { notes[order[i]].append(bands) }
+    }
   }
 
-  @next_top += 1
+  var surveys = List<Survey?>.filled(cast.size, none)
+  parallel.each_index(cast.size, i => { surveys[i] = Survey.of(extent, notes[i].take()) })
+  List.filled_by(cast.size, i => surveys[i].take() else panic("each was just made"))
 }
 
-simd fn Sweep.survey_row(self, who: Character, edit strips: [Strip]) {
-  for i, edit strip in strips {
-    column = i * cells_per_word
-    here = @middle.lanes_from(column)
-    strip.fits = bitmask_x64(lane => movement.fits(who, here.gap(lane)))
-    if strip.fits == 0 { continue }
-
-    strip.stands = bitmask_x64(lane => movement.can_stand(who, here.gap(lane)))
-    tops = @middle.forbidden_top[column + 1..][..cells_per_word]
-    strip.trespasses = strip.fits & bitmask_x64(lane => tops[lane] > here.ground[lane])
-    strip.survey_moves(who, :north, here, @north.lanes_from(column))
-    strip.survey_moves(who, :east, here, @middle.lanes_from(column + 1))
-    strip.survey_moves(who, :south, here, @south.lanes_from(column))
-    strip.survey_moves(who, :west, here, @middle.lanes_from(column - 1))
+fn Survey.of(extent: Extent, take bands: List<Notes>) -> Survey {
+  bands.grow_to(band_count(extent), Notes {})
+  Survey {
+    fits: gathered(extent, i => bands[i].fits.take()),
+    crouches: gathered(extent, i => bands[i].crouches.take()),
+    trespasses: gathered(extent, i => bands[i].trespasses.take()),
+    lips: gathered(extent, i => bands[i].lips.take()),
+    low_ceilings: gathered(extent, i => bands[i].low_ceilings.take()),
+    moves: Moves.of(extent, List.filled_by(bands.size, i => replace(edit bands[i].moves, Band {}))),
   }
 }
 
-inline fn Strip.survey_moves(
-  edit self,
-  who: Character,
-  way: Direction,
-  from: GapLanes,
-  to: GapLanes,
-) {
-  @exits[Int(way)] = bitmask_x64(lane => movement.can_move(who, from.gap(lane), to.gap(lane)))
-  @lips |= bitmask_x64(lane => movement.is_lip(who, from.gap(lane), to.gap(lane)))
-  @low_ceilings |= bitmask_x64(lane => movement.is_low_ceiling(who, from.gap(lane), to.gap(lane)))
+fn gathered(extent: Extent, runs_in: fn(Int) -> List<Run>) -> Mask {
+  Mask { extent, bands: List.filled_by(band_count(extent), runs_in) }
+}
+
+// A block is surveyed for the cells in `inner`. It holds their footprints and their neighbors',
+// so it begins `margin` cells further west and north.
+type Plan { cast: List<Character>, tallest: Int, inner: Extent, outer: Extent, margin: Size }
+
+// The narrowest character comes first.
+fn Plan.new(take cast: List<Character>) -> Plan {
+  widest = cast[cast.size - 1].width
+  side = widest.round_up(tile_side)
+  inner = Extent { columns: 2 * side, rows: side }
+  Plan {
+    tallest: cast.map(who => Int(who.height)).max() else 0,
+    inner,
+    outer: Extent { columns: inner.columns + widest + 1, rows: inner.rows + widest + 1 },
+    margin: overhang(widest) + 1,
+    cast,
+  }
+}
+
+// Returns each character's notes on each band.
+fn survey_stripe(site: Terrain, plan: Plan, north: Size, south: Size) -> List<List<Notes>> {
+  var notes = List.filled(plan.cast.size, List<Notes>())
+  var drafts = List.filled(plan.cast.size, List.filled(plan.inner.rows / tile_side, Notes {}))
+  var sweep = Sweep(site, plan)
+  for y in north..south by plan.inner.rows {
+    sweep.read_rows(y)
+    bands = min(south - y, plan.inner.rows).ceil_div(tile_side)
+    for x in 0..site.extent().columns by plan.inner.columns {
+      sweep.load_block(Cell { x, y })
+      stacks = min(site.extent().columns - x, plan.inner.columns).ceil_div(tile_side)
+      for i, who in plan.cast {
+        sweep.widen(who.width)
+        for band in 0..bands {
+          for stack in 0..stacks { sweep.survey_tile(who, stack, band, edit drafts[i][band]) }
+        }
+      }
+    }
+
+    for i in 0..plan.cast.size {
+      for band in 0..bands { notes[i].push(drafts[i][band].fair_copy()) }
+    }
+  }
+
+  notes
+}
+
+// The copy has no spare room, and the draft keeps its own for the next band.
+fn Notes.fair_copy(edit self) -> Notes {
+  Notes {
+    fits: drained(edit @fits),
+    crouches: drained(edit @crouches),
+    trespasses: drained(edit @trespasses),
+    lips: drained(edit @lips),
+    low_ceilings: drained(edit @low_ceilings),
+    moves: Band { tops: drained(edit @moves.tops), slabs: drained(edit @moves.slabs) },
+  }
+}
+
+fn drained<T: Copy>(edit items: List<T>) -> List<T> {
+  exact = copy items[..]
+  items.clear()
+  exact
+}
+
+// Most blocks have no ceiling that's low enough to matter, and no forbidden cell.
+type Sweep {
+  plan: read Plan,
+  floors: Ring,
+  ceilings: Ring,
+  marks: Ring?,
+  first_stack: Size = 0,
+  grounds: Block,
+  roofs: Block,
+  has_roofs: Bool = false,
+
+  // One more than the floor's height where that floor is forbidden, and otherwise 0. So a body
+  // rests on a forbidden cell just when the highest of these in its footprint is above its ground.
+  forbidden_tops: Block,
+  has_forbidden: Bool = false,
+
+  sketch: Sketch = Sketch {},
+}
+
+fn Sweep.new(site: read Terrain, plan: read Plan) -> Sweep {
+  Sweep {
+    plan,
+    floors: Ring(site.floor(), plan.outer.rows),
+    ceilings: Ring(site.ceiling(), plan.outer.rows),
+    marks: if site.forbidden() is some(marks) { Ring(marks, plan.outer.rows) } else { none },
+    grounds: Block(plan.outer, :highest),
+    roofs: Block(plan.outer, :lowest),
+    forbidden_tops: Block(plan.outer, :highest),
+  }
+}
+
+fn Sweep.read_rows(edit self, north: Size) {
+  @floors.cover(north - @plan.margin, @plan.outer.rows)
+  @ceilings.cover(north - @plan.margin, @plan.outer.rows)
+  if edit @marks is some(marks) { marks.cover(north - @plan.margin, @plan.outer.rows) }
+}
+
+simd fn Sweep.load_block(edit self, northwest: Cell) {
+  simd512.enable()
+
+  @first_stack = northwest.x / tile_side
+  corner = Cell { x: northwest.x - @plan.margin, y: northwest.y - @plan.margin }
+  highest_floor = @grounds.load(@floors, corner, movement.solid.ground)
+  @has_roofs = @ceilings.lowest(corner, @roofs.size) < highest_floor + @plan.tallest
+  if @has_roofs { _ = @roofs.load(@ceilings, corner, movement.solid.roof) }
+
+  marks = @marks else return
+  @has_forbidden = marks.highest(corner, @forbidden_tops.size) > 0
+  if not @has_forbidden { return }
+
+  // A floor that's too high to add one to is solid, so nobody rests on it.
+  _ = @forbidden_tops.load(marks, corner, 0)
+  edit tops = @forbidden_tops.samples[..]
+  floors = @grounds.samples[..tops.size]
+  for i in 0..tops.size {
+    tops[i] = if tops[i] != 0 { floors[i].saturating_add(1) } else { 0 }
+  }
+}
+
+fn Sweep.widen(edit self, width: Side) {
+  @grounds.widen(width)
+  if @has_roofs { @roofs.widen(width) }
+  if @has_forbidden { @forbidden_tops.widen(width) }
+}
+
+// `stack` and `band` count tiles from the block's corner.
+simd fn Sweep.survey_tile(edit self, who: Character, stack: Size, band: Size, edit notes: Notes) {
+  simd512.enable()
+
+  pitch = @grounds.size.columns
+  inset = @plan.margin - overhang(who.width)
+  first = (band * tile_side + inset) * pitch + stack * tile_side + inset
+  grounds = Field { samples: @grounds.samples, first, pitch }
+  level_stack = @first_stack + stack
+  if @has_roofs {
+    @sketch.draw_under_roofs(who, grounds, Field { samples: @roofs.samples, first, pitch })
+    add_tile(edit notes.fits, level_stack, @sketch.moves.fits)
+    add_tile(edit notes.crouches, level_stack, @sketch.crouches)
+    add_tile(edit notes.low_ceilings, level_stack, @sketch.low_ceilings)
+  } else {
+    notes.fits.push(Run(u64.max_value(), level_stack, 0, tile_side))
+  }
+
+  if @has_roofs or @sketch.draw_in_the_open(who, grounds) {
+    add_tile(edit notes.lips, level_stack, @sketch.lips)
+    notes.moves.add_tile(@sketch.moves)
+  } else {
+    notes.moves.add_open_tile()
+  }
+
+  if @has_forbidden {
+    @sketch.draw_trespasses(grounds, Field { samples: @forbidden_tops.samples, first, pitch })
+    add_tile(edit notes.trespasses, level_stack, @sketch.trespasses)
+  }
 }

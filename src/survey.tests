@@ -1,22 +1,67 @@
-import ./helpers { bitmap_where }
-import ./model { Model, moved, offsets }
-import ./worlds { level_of, random_world }
+import ./grid { Direction }
+import ./helpers { all_cells, mask_where }
+import ./model { Model, World }
+import ./worlds { outdoor_world, random_world, survey_of, terrain_of }
+
+fn expect_plain_survey(found: Survey, world: World) {
+  plain = Model(world)
+  extent = found.fits.extent
+  expect found.fits == mask_where(extent, cell => plain.fits(cell))
+  expect found.crouches == mask_where(extent, cell => plain.fits(cell) and not plain.stands(cell))
+  expect found.lips == mask_where(extent, cell => {
+    plain.fits(cell) and Direction.all.any(way => plain.stubs_toe(cell, cell.toward(way)))
+  })
+
+  expect found.low_ceilings == mask_where(extent, cell => {
+    plain.fits(cell) and Direction.all.any(way => plain.bumps_head(cell, cell.toward(way)))
+  })
+
+  for cell in all_cells(extent).filter(cell => plain.fits(cell)) {
+    expect found.trespasses.has(cell) == plain.trespasses(cell)
+    for way in Direction.all {
+      expect found.moves.allows(cell, way) == plain.can_move(cell, cell.toward(way))
+    }
+  }
+}
 
 test "where a body fits and moves matches the cell-by-cell check" (seed: Int) {
   world = random_world(seed)
-  plain = Model(world)
-  found = Survey.of(level_of(world), world.who)
+  expect_plain_survey(survey_of(world), world)
+}
 
-  expect found.mask(strip => strip.fits) == bitmap_where(found.extent, cell => plain.fits(cell))
-  expect found.mask(strip => strip.stands) == bitmap_where(found.extent, cell => plain.stands(cell))
-  for way, offset in offsets {
-    expect found.mask(strip => strip.exits[way])
-      == bitmap_where(found.extent, cell => plain.can_move(cell, moved(cell, offset)))
+test "so does a level that has blocks with no ceiling to speak of" {
+  set_time_limit(120s)
+  world = outdoor_world(each(0..3))
+  expect_plain_survey(survey_of(world), world)
+}
+
+test "a character that's wider than a tile gets the gaps of the plain measure" {
+  set_time_limit(120s)
+  world = outdoor_world(0)
+  who = Character { ..world.who, width: each(40, 70) }
+  found = of_all(terrain_of(world), [who, world.who])[0]
+  for y in 1..world.floor.size - 1 by 9 {
+    path = List.filled_by(world.floor[0].size, x => Cell { x, y })
+    gaps = terrain_of(world).gaps_along(path, who.width)
+    for x, gap in gaps {
+      expect found.fits.has(path[x]) == movement.fits(who, gap)
+      expect not movement.fits(who, gap)
+        or found.moves.allows(path[x], :east) == movement.can_move(who, gap, gaps[x + 1])
+    }
+  }
+}
+
+test "characters that are surveyed together get what each would alone" (seed: Int) {
+  world = random_world(seed)
+  cast = List.filled_by(4, i => random_world(seed ^ i).who)
+  for i, found in of_all(terrain_of(world), cast) {
+    expect found == survey_of(World { ..world, who: cast[i] })
   }
 }
 
 test "a character that's far wider than the level fits nowhere" {
   world = random_world(1)
-  found = Survey.of(level_of(world), Character { ..world.who, width: 1 << 56 })
-  expect found.strips.all(strip => strip == Strip {})
+  giant = Character { ..world.who, width: 1 << 56 }
+  found = of_all(terrain_of(world), each([giant][..], [giant, world.who][..]))[0]
+  expect found.fits.count() == 0 and found.moves.slabs.all(slab => slab == moves.Slab {})
 }

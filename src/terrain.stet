@@ -126,8 +126,6 @@ fn straight_start(path: [Cell]) -> [Cell] {
 }
 
 pub fn Terrain.whole(self) -> Level {
-  var grids = cores.map(@layers, each => each.window(Cell { x: 0, y: 0 }, @extent()))
-  var place = Level { floor: grids.remove(0), ceiling: grids.remove(0) }
-  if grids.pop() is some(marks) { place.forbid(marks) }
-  place
+  var grids = cores.map(@layers[..2], each => each.window(Cell { x: 0, y: 0 }, @extent()))
+  Level { floor: grids.remove(0), ceiling: grids.remove(0) }
 }

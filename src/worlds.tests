@@ -4,6 +4,7 @@ import ./character { Character }
 import ./grid { Cell, Extent, Grid }
 import ./level { Level }
 import ./model { World }
+import ./survey { Survey }
 import ./terrain { Terrain }
 
 // Heights are close together, so that ties and near misses are common. Some levels span several
@@ -40,6 +41,30 @@ pub fn random_world(seed: Int) -> World {
   }
 }
 
+// This is large enough to have blocks that are clear of its edges, and it's only roofed in the
+// west.
+pub fn outdoor_world(seed: Int) -> World {
+  var rng = random.new(seed)
+  (columns, rows, base) = (420, 136, [0, 32_760, 65_535 - 40][seed % 3])
+  var ceiling = patchwork(edit rng, columns, rows, base + 40, base, 20, sparseness: 900)
+  for edit row in ceiling { row[200..].fill(base + 40) }
+  World {
+    floor: patchwork(edit rng, columns, rows, base + 3, base, 10, sparseness: 200),
+    ceiling,
+    forbidden: patchwork(edit rng, columns, rows, 0, 0, 3, sparseness: 2000),
+    who: Character {
+      name: "anyone",
+      width: 1 + seed % 3,
+      height: 8,
+      crouch: 4,
+      step: 1,
+      jump: 2,
+      snag: 2,
+    },
+    starts: List.filled_by(3, _ => Cell { x: rng.below(columns), y: rng.below(rows) }),
+  }
+}
+
 // Scatters small rectangles over a background, one for every `sparseness` cells.
 fn patchwork(
   edit rng: Rng,
@@ -68,10 +93,10 @@ fn grid_of(rows: [List<Int>]) -> Grid {
 }
 
 pub fn level_of(world: World) -> Level {
-  var place = Level { floor: grid_of(world.floor), ceiling: grid_of(world.ceiling) }
-  place.forbid(grid_of(world.forbidden))
-  place
+  Level { floor: grid_of(world.floor), ceiling: grid_of(world.ceiling) }
 }
+
+pub fn survey_of(world: World) -> Survey { survey.of_all(terrain_of(world), [world.who])[0] }
 
 pub fn terrain_of(world: World) -> Terrain {
   Terrain.of(grid_of(world.floor), grid_of(world.ceiling), grid_of(world.forbidden))

@@ -1,5 +1,5 @@
 // Splits a mask into connected areas, so that each is reported once.
-import ./flood { Flood }
+import ./word_flood { Flood }
 import ./grid { Cell, Extent }
 import ./links { Links }
 import ./bitmap { Bits, Bitmap, cell_at }

@@ -4,7 +4,8 @@ import ./grid { Cell }
 import ./juts
 import ./links { Links }
 import ./bitmap { Bitmap }
-import ./reach { Reach }
+import ./word_reach { WordReach }
+import ./reach { MissingWay, Reach }
 import ./survey { Survey }
 
 // An error fails the check, and comes with a route. The others are warnings.
@@ -22,7 +23,8 @@ pub data Atlas {
   fits: Bitmap,
   stands: Bitmap,
   moves: Links,
-  reach: Reach,
+  reach: WordReach,
+  missing_ways: List<MissingWay>,
   traps: Bitmap,
   perches: Bitmap,
   trap_drops: Bitmap,
@@ -35,10 +37,11 @@ pub data Atlas {
 pub fn Atlas.of(found: Survey, who: Character, starts: [Cell]) -> Atlas {
   fits = Bitmap.of(found.fits)
   moves = Links.of(found.moves, fits)
-  reach = Reach.of(fits, moves, starts)
+  reach = WordReach.of(fits, moves, starts)
+  slab_reach = Reach.of(found.moves, starts.filter(start => found.fits.has(start)))
   backward = moves.reversed()
-  safe = Reach.of(reach.cells, backward, starts).cells
-  traps = reach.cells.difference(safe)
+  traps = Bitmap.of(found.moves.mask_of(slab_reach.trapped))
+  safe = reach.cells.difference(traps)
   one_way = moves.difference(backward)
 
   Atlas {
@@ -52,6 +55,7 @@ pub fn Atlas.of(found: Survey, who: Character, starts: [Cell]) -> Atlas {
     fits,
     moves,
     reach,
+    missing_ways: slab_reach.missing_ways,
     traps,
   }
 }

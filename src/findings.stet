@@ -8,7 +8,7 @@ import ./juts
 import ./level { Level }
 import ./bitmap { Bitmap }
 import ./movement
-import ./reach { Reach }
+import ./reach { MissingWay }
 import ./route { Route }
 import ./survey { Survey }
 import ./terrain { Terrain }
@@ -24,9 +24,6 @@ pub data Findings {
 }
 
 pub Findings is Json
-
-// One start can't be reached from another.
-pub data MissingWay { from: Cell, to: Cell }
 
 pub data Listing { kind: Hazard, total: Int, largest: List<Spot> }
 
@@ -68,26 +65,9 @@ pub fn Inspection.findings(self, limit: Size) -> Findings {
     crouching_cells: @atlas.fits.count() - standing_cells,
     reachable_cells: @atlas.reach.cells.count(),
     blocked_starts: @starts.filter(start => not @atlas.fits.has(start)),
-    missing_ways: @missing_ways(),
+    missing_ways: @atlas.missing_ways,
     hazards: Hazard.all.map(kind => @listing(kind, limit)),
   }
-}
-
-// All starts can reach each other if each has a way to the first and back, so that's all we try.
-fn Inspection.missing_ways(self) -> List<MissingWay> {
-  usable = @starts.filter(start => @atlas.fits.has(start))
-  if usable.size < 2 { return [] }
-
-  first = usable[0]
-  outward = Reach.of(@atlas.reach.cells, @atlas.moves, [first])
-  inward = Reach.of(@atlas.reach.cells, @atlas.moves.reversed(), [first])
-  var missing = List<MissingWay>()
-  for other in usable[1..] {
-    if not outward.cells.has(other) { missing.push(MissingWay { from: first, to: other }) }
-    if not inward.cells.has(other) { missing.push(MissingWay { from: other, to: first }) }
-  }
-
-  missing
 }
 
 fn Inspection.listing(self, kind: Hazard, limit: Size) -> Listing {

@@ -39,16 +39,3 @@ test "every error has a legal route from a start into its own area" (seed: Int) 
     }
   }
 }
-
-test "there's a warning just when some start can't reach another" (seed: Int) {
-  world = random_world(seed)
-  plain = Model(world)
-  place = level_of(world)
-  site = terrain_of(world)
-  missing = Inspection(site, place, world.who, survey_of(world), world.starts).missing_ways()
-
-  usable = world.starts.filter(start => plain.fits(start))
-  expect missing.is_empty()
-    == usable.all(from => plain.reached_from([from]).has_all(Set.of(usable)))
-  expect missing.all(way => not plain.reached_from([way.from]).has(way.to))
-}

@@ -1,97 +1,107 @@
-// A flood fill that moves 64 cells at a time.
-import ./grid { Direction }
-import ./links { Links }
-import ./bitmap { Bits, Bitmap, words_per_row }
+// A flood fill that moves a slab at a time.
+import ./grid { Cell }
+import ./moves { Moves, bit_of }
+
+// Whether a flood goes the way that moves do, or against them.
+pub type Course = forward | backward | either_way
+
+// Some cells of a slab, in each of its rows.
+pub data Patch { slab: Size, bits: u64 }
 
 pub type Flood {
-  pub readonly dry: Bitmap,  // The cells that the flood may still take.
-  stride: Size,
-  fresh: List<u64>,    // The cells that it has taken, but not yet spread from.
-  queue: Deque<Size>,  // Each word that has fresh cells is here once.
+  legal: read Moves,
+  course: Course,
+  pub dry: List<u64>,  // For each slab, the cells that the flood may still take.
+  fresh: List<Patch>,  // It has taken these, but not yet spread from them.
 }
 
-pub fn Flood.over(take ground: Bitmap) -> Flood {
-  fresh = List.filled(ground.words.size, u64(0))
-  Flood { stride: words_per_row(ground.extent), fresh, queue: Deque(), dry: ground }
+pub fn Flood.over(take ground: List<u64>, legal: read Moves, course: Course) -> Flood {
+  Flood { legal, course, dry: ground, fresh: [] }
 }
 
-// Takes those of the cells that are still dry, and returns them.
-pub inline fn Flood.pour(edit self, index: Size, bits: u64) -> Bits {
-  taken = bits & @dry.words[index]
-  if taken != 0 {
-    if @fresh[index] == 0 { @queue.push_back(index) }
-    @fresh[index] |= taken
-    @dry.words[index] ^= taken
-  }
-
-  Bits { index, bits: taken }
+pub fn Flood.everywhere(legal: read Moves, course: Course) -> Flood {
+  Flood.over(List.filled(legal.slabs.size, u64.max_value()), legal, course)
 }
 
-// Spreads as far as the links lead. Each cell that's taken is passed to `arrive` once, with the
-// move that led to it from a cell that was taken earlier.
-pub fn Flood.follow(edit self, moves: Links, arrive: fn(Bits, Direction)) {
-  while @queue.pop_front() is some(index) {
-    var wet = replace(edit @fresh[index], 0)
-
-    east_exits = moves.exits(:east).words[index]
-    to_east = run_east(wet, (east_exits <<% 1) & @dry.words[index]) ^ wet
-    @dry.words[index] ^= to_east
-    arrive(Bits { index, bits: to_east }, :east)
-
-    west_exits = moves.exits(:west).words[index]
-    to_west = run_west(wet, (west_exits >> 1) & @dry.words[index]) ^ wet
-    @dry.words[index] ^= to_west
-    arrive(Bits { index, bits: to_west }, :west)
-
-    wet |= to_east | to_west
-    northward = wet & moves.exits(:north).words[index]
-    southward = wet & moves.exits(:south).words[index]
-    eastward = (wet & east_exits) >> 63
-    westward = (wet & west_exits) <<% 63
-    if northward != 0 { arrive(@pour(index - @stride, northward), :north) }
-    if southward != 0 { arrive(@pour(index + @stride, southward), :south) }
-    if eastward != 0 { arrive(@pour(index + 1, eastward), :east) }
-    if westward != 0 { arrive(@pour(index - 1, westward), :west) }
-  }
+pub fn Flood.has(self, cell: Cell) -> Bool {
+  (@dry[@legal.slab_at(@legal.word_of(cell))] & bit_of(cell)) == 0
 }
 
-// Spreads between cells that touch at a side or a corner. Each cell that's been taken since the
-// last spread is passed to `visit` once.
-pub fn Flood.soak(edit self, visit: fn(Bits)) {
-  while @queue.pop_front() is some(index) {
-    seeds = replace(edit @fresh[index], 0)
-    wet = run_east(seeds, @dry.words[index]) | run_west(seeds, @dry.words[index])
-    @dry.words[index] &= ~wet
-    visit(Bits { index, bits: wet })
-
-    column = index % @stride
-    for row_offset in [-@stride, 0, @stride] {
-      at = index + row_offset
-      if not (0 <= at < @fresh.size) { continue }
-      _ = @pour(at, wet | (wet <<% 1) | (wet >> 1))
-      if column > 0 { _ = @pour(at - 1, wet <<% 63) }
-      if column < @stride - 1 { _ = @pour(at + 1, wet >> 63) }
+// The body has to fit at each of the cells.
+pub simd fn Flood.spread_from(edit self, cells: [Cell]) {
+  for cell in cells {
+    seed = Patch { slab: @legal.slab_at(@legal.word_of(cell)), bits: bit_of(cell) }
+    match @course {
+      :forward => @spread(seed, :forward, _ => {})
+      :backward => @spread(seed, :backward, _ => {})
+      :either_way => @spread(seed, :either_way, _ => {})
     }
   }
 }
 
-// Extends each seed eastward for as long as the cells are open. Each round doubles the distance
-// that's covered, as in a Kogge-Stone adder.
-inline fn run_east(seeds: u64, open: u64) -> u64 {
+// Spreads as far as the moves lead. Each cell that's taken is passed to `visit` once.
+pub inline fn Flood.spread(edit self, seed: Patch, course: Course, visit: fn(Patch)) {
+  legal = @legal
+  slabs = legal.slabs[..]
+  @pour(seed.slab, seed.bits, course)
+  while @fresh.pop() is some(wet) {
+    visit(wet)
+
+    here = slabs[wet.slab]
+    (above, below) = (wet.slab - 1, wet.slab + 1)
+    @pour(above, wet.bits & course.gate(here.north, slabs[above].south), course)
+    if (wet.bits & 1) != 0 {
+      legal.each_beside(wet.slab, :west, (other, _, _) => {
+        @pour(other, course.gate(here.west <<% 63, slabs[other].east) & (u64(1) << 63), course)
+      })
+    }
+
+    if (wet.bits >> 63) != 0 {
+      legal.each_beside(wet.slab, :east, (other, _, _) => {
+        @pour(other, course.gate(here.east >> 63, slabs[other].west) & 1, course)
+      })
+    }
+
+    // This comes last so that it's taken first, since it's next in memory.
+    @pour(below, wet.bits & course.gate(here.south, slabs[below].north), course)
+  }
+}
+
+// The cells that the flood may cross at, given those with a move there and those with one back.
+inline fn Course.gate(self, there: u64, back: u64) -> u64 {
+  match self {
+    :forward => there
+    :backward => back
+    :either_way => there | back
+  }
+}
+
+// Takes those of the cells that are still dry, and all that they lead to in the same slab.
+inline fn Flood.pour(edit self, slab: Size, bits: u64, course: Course) {
+  dry = @dry[slab]
+  seeds = bits & dry
+  if seeds == 0 { return }
+
+  here = @legal.slabs[slab]
+  wet = run_east(seeds, course.gate(here.east <<% 1, here.west) & dry)
+    | run_west(seeds, course.gate(here.west >> 1, here.east) & dry)
+  @dry[slab] = dry ^ wet
+  @fresh.push(Patch { slab, bits: wet })
+}
+
+// Extends each seed eastward for as long as the cells are open. Adding a bit to a run of ones
+// carries along all of it.
+pub inline fn run_east(seeds: u64, open: u64) -> u64 {
   claim every i in 0..64 {
     has(result, i) == (has(seeds, i) or (has(open, i) and has(result, i - 1)))
   } by bits
 
-  var filled = seeds, clear = open
-  for round in 0..6 {
-    filled |= clear & (filled <<% (1 << round))
-    clear &= clear <<% (1 << round)
-  }
-
-  filled
+  next = (seeds <<% 1) & open
+  seeds | next | (((open +% next) ^ open) & open)
 }
 
-inline fn run_west(seeds: u64, open: u64) -> u64 {
+// Each round doubles the distance that's covered, as in a Kogge-Stone adder.
+pub inline fn run_west(seeds: u64, open: u64) -> u64 {
   claim every i in 0..64 {
     has(result, i) == (has(seeds, i) or (has(open, i) and has(result, i + 1)))
   } by bits

@@ -5,7 +5,7 @@
 // can reach the same cells in the others, so a search only needs a word for each slab. Open ground
 // has one slab to a tile.
 import ./grid { Cell, Direction, Extent }
-import ./mask { Words, band_count, each_span, stack_count, tile_side }
+import ./mask { Mask, Run, Words, add_run, band_count, each_span, stack_count, tile_side }
 
 // The cells that have a move each way. `north` is for the top row, and `south` for the bottom one.
 pub data Slab { north: u64 = 0, east: u64 = 0, south: u64 = 0, west: u64 = 0 }
@@ -112,6 +112,52 @@ pub inline fn Moves.slab_at(self, word: Size) -> Size {
 // Returns a slab's first word, and the one after its last.
 pub inline fn Moves.words_in(self, slab: Size) -> (Size, Size) {
   (@first_words[slab], @first_words[slab + 1])
+}
+
+// Visits each slab that's next to one, with the first of this one's words that it's beside, and the
+// one after the last.
+pub inline fn Moves.each_beside(self, slab: Size, way: Direction, visit: fn(Size, Size, Size)) {
+  require way is :east | :west
+
+  shift = way.dx * @pitch
+  (top, end) = @words_in(slab)
+  var other = @slab_at(top + shift), from = top
+  while from < end {
+    to = min(@first_words[other + 1] - shift, end)
+    visit(other, from, to)
+    (other, from) = (other + 1, to)
+  }
+}
+
+// Visits each of the level's tiles with its stack, its band, its first slab and the one after its
+// last. They come in the order of their slabs.
+pub inline fn Moves.each_tile(self, visit: fn(Size, Size, Size, Size)) {
+  for stack in 0..stack_count(@extent) {
+    first_tile = @word_at(stack, 0) / tile_side
+    for band in 0..band_count(@extent) {
+      visit(stack, band, @tiles[first_tile + band].first, @tiles[first_tile + band + 1].first)
+    }
+  }
+}
+
+// Returns a slab's top row in its tile, and the row after its last.
+pub inline fn Moves.rows_in(self, slab: Size) -> (Size, Size) {
+  (top, end) = @words_in(slab)
+  (top % tile_side, top % tile_side + end - top)
+}
+
+// `words` has some cells of each slab.
+pub fn Moves.mask_of(self, words: [u64]) -> Mask {
+  var cells = Mask.empty(@extent)
+  @each_tile((stack, band, first, end) => {
+    for slab in first..end {
+      if words[slab] == 0 { continue }
+      (top, bottom) = @rows_in(slab)
+      add_run(edit cells.bands[band], Run(words[slab], stack, top, bottom))
+    }
+  })
+
+  cells
 }
 
 // Returns the moves from one row of a slab. Between its rows, that's also true of cells that the

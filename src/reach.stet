@@ -1,49 +1,43 @@
-// Where a character can get to from the starting points.
+// Where a character can get to from the starting points, and where it can't get back from.
+import parallel
 import ./flood { Flood }
-import ./grid { Cell, Direction }
-import ./links { Links }
-import ./bitmap { Bitmap, locate }
+import ./grid { Cell }
+import ./moves { Moves }
 
-pub type Reach {
-  pub readonly cells: Bitmap,
-  starts: Set<Cell>,
-  arrivals: List<[u64; 2]>,  // The two bits of the direction in which each cell was first entered.
-}
+// One start can't be reached from another.
+pub data MissingWay { from: Cell, to: Cell }
 
-// Only cells of `ground` are reached, so a start that's elsewhere leads nowhere.
-pub fn Reach.of(ground: Bitmap, moves: Links, starts: [Cell]) -> Reach {
-  var water = Flood.over(ground)
-  for start in starts {
-    place = locate(ground.extent, start)
-    _ = water.pour(place.index, place.bits)
+// The lists have a word for each slab.
+pub data Reach { reached: List<u64>, trapped: List<u64>, missing_ways: List<MissingWay> }
+
+// The body has to fit at each start.
+pub fn Reach.of(legal: Moves, starts: [Cell]) -> Reach {
+  var outward = Flood.everywhere(legal, :forward), inward = Flood.everywhere(legal, :backward)
+  (is_reached, leads_back) = parallel.both_complete(
+    () => spread_from_all(edit outward, starts),
+    () => spread_from_all(edit inward, starts),
+  )
+
+  // All starts can reach each other if each has a way to the first and back, so that's all we try.
+  var missing_ways = List<MissingWay>()
+  for i, other in starts {
+    if not is_reached[i] { missing_ways.push(MissingWay { from: starts[0], to: other }) }
+    if not leads_back[i] { missing_ways.push(MissingWay { from: other, to: starts[0] }) }
   }
 
-  var arrivals = List.filled(ground.words.size, [u64(0); 2])
-  water.follow(moves, (entered, way) => {
-    if (Int(way) & 1) != 0 { arrivals[entered.index][0] |= entered.bits }
-    if (Int(way) & 2) != 0 { arrivals[entered.index][1] |= entered.bits }
-  })
-
-  Reach { cells: ground.difference(water.dry), starts: Set.of(starts), arrivals }
-}
-
-// Returns each cell on a way from a start to `goal`. It's fairly direct, but may not be the
-// shortest.
-pub fn Reach.path_to(self, goal: Cell) -> List<Cell> {
-  require @cells.has(goal)
-
-  var path: List<Cell> = [goal], cell = goal
-  while not @starts.has(cell) {
-    cell = cell.toward(@arrival(cell).opposite())
-    path.push(cell)
+  var reached = outward.dry.take(), trapped = inward.dry.take()
+  for i in 0..reached.size {
+    reached[i] = ~reached[i]
+    trapped[i] &= reached[i]
   }
 
-  path.reverse()
-  path
+  Reach { reached, trapped, missing_ways }
 }
 
-fn Reach.arrival(self, cell: Cell) -> Direction {
-  place = locate(@cells.extent, cell)
-  [low, high] = @arrivals[place.index]
-  Direction.all[Int((low & place.bits) != 0) + 2 * Int((high & place.bits) != 0)]
+// Returns which of the starts the flood took from the first one alone.
+fn spread_from_all(edit water: Flood, starts: [Cell]) -> List<Bool> {
+  water.spread_from(starts.first_items(1))
+  taken = starts.map(start => water.has(start))
+  water.spread_from(starts)
+  taken
 }

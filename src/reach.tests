@@ -1,34 +1,35 @@
-import ./helpers { bitmap_where }
-import ./model { Model }
-import ./worlds { random_world, survey_of }
+import ./helpers { mask_where }
+import ./model { Model, World }
+import ./worlds { outdoor_world, random_world, survey_of }
 
-test "the ground that's reached, forward and backward, matches a plain search" (seed: Int) {
-  world = random_world(seed)
+fn expect_plain_reach(world: World) {
   plain = Model(world)
-  found = survey_of(world)
-  ground = Bitmap.of(found.fits)
+  legal = survey_of(world).moves
+  usable = world.starts.filter(start => plain.fits(start))
+  found = Reach.of(legal, usable)
 
   reached = plain.reached_from(world.starts)
-  returning = plain.leading_to(world.starts)
-  expect Reach.of(ground, Links.of(found.moves, Bitmap.of(found.fits)), world.starts).cells
-    == bitmap_where(found.fits.extent, cell => reached.has(cell))
-  expect Reach.of(
-    ground,
-    Links.of(found.moves, Bitmap.of(found.fits)).reversed(),
-    world.starts,
-  ).cells == bitmap_where(found.fits.extent, cell => returning.has(cell))
+  trapped = reached.difference(plain.leading_to(world.starts))
+  expect legal.mask_of(found.reached) == mask_where(legal.extent, cell => reached.has(cell))
+  expect legal.mask_of(found.trapped) == mask_where(legal.extent, cell => trapped.has(cell))
 }
 
-test "every cell that's reached has a legal path from a start" (seed: Int) {
+test "the ground that's reached, forward and backward, matches a plain search" (seed: Int) {
+  expect_plain_reach(random_world(seed))
+}
+
+test "so does a level of many tiles" {
+  set_time_limit(120s)
+  expect_plain_reach(outdoor_world(0))
+}
+
+test "there's a warning just when some start can't reach another" (seed: Int) {
   world = random_world(seed)
   plain = Model(world)
-  found = survey_of(world)
-  reach =
-    Reach.of(Bitmap.of(found.fits), Links.of(found.moves, Bitmap.of(found.fits)), world.starts)
+  usable = world.starts.filter(start => plain.fits(start))
+  missing = Reach.of(survey_of(world).moves, usable).missing_ways
 
-  for goal in plain.reached_from(world.starts) {
-    path = reach.path_to(goal)
-    expect world.starts.has(path[0]) and path.last() == goal
-    for i in 1..path.size { expect plain.can_move(path[i - 1], path[i]) }
-  }
+  expect missing.is_empty()
+    == usable.all(from => plain.reached_from([from]).has_all(Set.of(usable)))
+  expect missing.all(way => not plain.reached_from([way.from]).has(way.to))
 }

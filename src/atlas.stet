@@ -1,11 +1,12 @@
 // All the masks of a level, for one character.
+import parallel
 import ./character { Character }
+import ./drops
 import ./grid { Cell }
 import ./juts
-import ./links { Links }
-import ./bitmap { Bitmap }
-import ./word_reach { WordReach }
-import ./reach { MissingWay, Reach }
+import ./mask { Mask }
+import ./moves { Moves }
+import ./reach { Reach }
 import ./survey { Survey }
 
 // An error fails the check, and comes with a route. The others are warnings.
@@ -20,49 +21,47 @@ pub table Hazard | is_error: Bool | singular: Str                  | plural: Str
 }
 
 pub data Atlas {
-  fits: Bitmap,
-  stands: Bitmap,
-  moves: Links,
-  reach: WordReach,
-  missing_ways: List<MissingWay>,
-  traps: Bitmap,
-  perches: Bitmap,
-  trap_drops: Bitmap,
-  safe_drops: Bitmap,
-  lips: Bitmap,
-  low_ceilings: Bitmap,
-  juts: Bitmap,
+  fits: Mask,
+  crouches: Mask,
+  moves: Moves,
+  reach: Reach,
+  traps: Mask,
+  perches: Mask,
+  trap_drops: Mask,
+  safe_drops: Mask,
+  lips: Mask,
+  low_ceilings: Mask,
+  juts: Mask,
 }
 
-pub fn Atlas.of(found: Survey, who: Character, starts: [Cell]) -> Atlas {
-  fits = Bitmap.of(found.fits)
-  moves = Links.of(found.moves, fits)
-  reach = WordReach.of(fits, moves, starts)
-  slab_reach = Reach.of(found.moves, starts.filter(start => found.fits.has(start)))
-  backward = moves.reversed()
-  traps = Bitmap.of(found.moves.mask_of(slab_reach.trapped))
-  safe = reach.cells.difference(traps)
-  one_way = moves.difference(backward)
+pub fn Atlas.of(take found: Survey, who: Character, starts: [Cell]) -> Atlas {
+  Survey { fits, crouches, trespasses, lips, low_ceilings, moves } = take found
+  reach = Reach.of(moves, starts.filter(start => fits.has(start)))
+  (falls, caught) = parallel.both_complete(
+    () => drops.find(moves, reach),
+    () => juts.find(reach.reached, moves, who.width),
+  )
 
   Atlas {
-    stands: fits.difference(Bitmap.of(found.crouches)),
-    perches: Bitmap.of(found.trespasses).intersection(reach.cells),
-    trap_drops: one_way.leading_to(traps).intersection(reach.cells),
-    safe_drops: one_way.leading_to(safe).intersection(reach.cells),
-    lips: Bitmap.of(found.lips).intersection(reach.cells),
-    low_ceilings: Bitmap.of(found.low_ceilings).intersection(reach.cells),
-    juts: juts.find(reach.cells, moves, who.width),
+    traps: moves.mask_of(reach.trapped),
+    perches: moves.overlap(trespasses, reach.reached),
+    trap_drops: take falls.into_traps,
+    safe_drops: take falls.safe,
+    lips: moves.overlap(lips, reach.reached),
+    low_ceilings: moves.overlap(low_ceilings, reach.reached),
+    juts: caught,
     fits,
+    crouches,
     moves,
     reach,
-    missing_ways: slab_reach.missing_ways,
-    traps,
   }
 }
 
+pub fn Atlas.reachable(self) -> Mask { @moves.mask_of(@reach.reached) }
+
 // Only cells that the character can reach have hazards. A warning is about a move, and marks the
 // cell where that begins.
-pub fn Atlas.cells_with(self, hazard: Hazard) -> read Bitmap {
+pub fn Atlas.cells_with(self, hazard: Hazard) -> read Mask {
   match hazard {
     :trap => @traps
     :perch => @perches

@@ -1,17 +1,17 @@
-import ./helpers { bitmap_where }
-import ./model { Model, moved, offsets }
-import ./worlds { random_world, survey_of }
+import ./helpers { mask_where }
+import ./model { Model, World, moved, offsets }
+import ./worlds { outdoor_world, random_world, survey_of }
 
 // Returns the kinds of hazard that the level has.
-fn expect_plain_hazards(seed: Int) -> List<Hazard> {
-  world = random_world(seed)
+fn expect_plain_hazards(world: World) -> List<Hazard> {
   found = Atlas.of(survey_of(world), world.who, world.starts)
 
   plain = Model(world)
   reached = plain.reached_from(world.starts)
   trapped = reached.difference(plain.leading_to(world.starts))
+  expect found.moves.count(found.reach.reached) == reached.size
   for hazard in Hazard.all {
-    expected = bitmap_where(found.fits.extent, cell => {
+    expected = mask_where(found.fits.extent, cell => {
       if not reached.has(cell) { return false }
       neighbors = offsets.map(offset => moved(cell, offset))
       match hazard {
@@ -32,11 +32,16 @@ fn expect_plain_hazards(seed: Int) -> List<Hazard> {
 }
 
 test "each hazard's mask matches the cell-by-cell check" (seed: Int) {
-  _ = expect_plain_hazards(seed)
+  _ = expect_plain_hazards(random_world(seed))
+}
+
+test "so does each in a level of many tiles" {
+  set_time_limit(120s)
+  expect expect_plain_hazards(outdoor_world(each(0, 1))).size >= 5
 }
 
 test "random levels often have each kind of hazard" {
   set_time_limit(120s)
-  seen = List.filled_by(60, seed => expect_plain_hazards(seed))
+  seen = List.filled_by(60, seed => expect_plain_hazards(random_world(seed)))
   for hazard in Hazard.all { expect seen.count(kinds => kinds.has(hazard)) >= 3 }
 }

@@ -7,6 +7,9 @@ import ./grid { Cell, Direction }
 import ./juts
 import ./level { Level }
 import ./bitmap { Bitmap }
+import ./links { Links }
+import ./mask { Mask }
+import ./word_reach { WordReach }
 import ./movement
 import ./reach { MissingWay }
 import ./route { Route }
@@ -44,6 +47,8 @@ pub data Inspection {
   who: read Character,
   starts: [Cell],
   atlas: Atlas,
+  links: Links,
+  paths: WordReach,
 }
 
 pub fn Inspection.new(
@@ -53,28 +58,31 @@ pub fn Inspection.new(
   found: Survey,
   starts: [Cell],
 ) -> Inspection {
-  Inspection { site, place, who, starts, atlas: Atlas.of(found, who, starts) }
+  atlas = Atlas.of(found, who, starts)
+  fits = Bitmap.of(atlas.fits)
+  links = Links.of(atlas.moves, fits)
+  Inspection { site, place, who, starts, atlas, paths: WordReach.of(fits, links, starts), links }
 }
 
 // Counts every hazard, and lists up to `limit` of each kind.
 pub fn Inspection.findings(self, limit: Size) -> Findings {
-  standing_cells = @atlas.stands.count()
+  crouching_cells = @atlas.crouches.count()
   Findings {
     character: @who.name,
-    standing_cells,
-    crouching_cells: @atlas.fits.count() - standing_cells,
-    reachable_cells: @atlas.reach.cells.count(),
+    standing_cells: @atlas.fits.count() - crouching_cells,
+    crouching_cells,
+    reachable_cells: @atlas.moves.count(@atlas.reach.reached),
     blocked_starts: @starts.filter(start => not @atlas.fits.has(start)),
-    missing_ways: @atlas.missing_ways,
+    missing_ways: @atlas.reach.missing_ways,
     hazards: Hazard.all.map(kind => @listing(kind, limit)),
   }
 }
 
 fn Inspection.listing(self, kind: Hazard, limit: Size) -> Listing {
-  cells = @atlas.cells_with(kind)
+  cells = Bitmap.of(@atlas.cells_with(kind))
 
   // Two pits may touch and have no way between them, and then each needs its own route.
-  var found = if kind is :trap { areas.linked(cells, @atlas.moves) } else { areas.touching(cells) }
+  var found = if kind is :trap { areas.linked(cells, @links) } else { areas.touching(cells) }
   found.sort_by_int(area => -area.cells)
   Listing {
     kind,
@@ -120,11 +128,11 @@ fn Inspection.example(self, kind: Hazard, from: Cell, direction: Direction) -> E
   }
 }
 
-fn Inspection.route_into(self, cells: Bitmap, area: Area) -> Route {
+fn Inspection.route_into(self, cells: Mask, area: Area) -> Route {
   claim if succeeds { @starts.has(result.start) }
 
   // The route can stop as soon as it's inside.
-  var path = @atlas.reach.path_to(area.first)
+  var path = @paths.path_to(area.first)
   while path.size > 1 and cells.has(path[path.size - 2]) { _ = path.pop() }
 
   // This goes back to the level's heights, so it doesn't depend on the survey or the flood.

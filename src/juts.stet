@@ -2,39 +2,69 @@
 //
 // A jut is one cell deep, and no longer than the character is wide. The wall has to carry on in
 // the same line behind it, or else every step of a diagonal wall would be one.
+import masks
 import ./grid { Cell, Direction, Side }
-import ./links { Links }
-import ./bitmap { Bitmap }
+import ./mask { Mask, Run, add_run, tile_side }
+import ./moves { Moves }
 
-// Returns the cells of `ground` where a jut stops the character.
-pub fn find(ground: Bitmap, moves: Links, width: Side) -> Bitmap {
-  // Few cells are in a corner, and only those need a closer look.
-  var corners = copy ground
-  for i, edit word in corners.words {
-    word &= ~(moves.exits(:north).words[i] & moves.exits(:south).words[i])
-    word &= ~(moves.exits(:east).words[i] & moves.exits(:west).words[i])
-  }
+// Returns the cells where a jut stops the character. `ground` has those to try in each slab.
+pub simd fn find(ground: [u64], legal: Moves, width: Side) -> Mask {
+  var caught = Mask.empty(legal.extent)
+  legal.each_tile((stack, band, first, end) => {
+    for slab in first..end {
+      // Only a cell in a corner needs a closer look, and that's on a slab's top or bottom row.
+      here = legal.slabs[slab]
+      by_a_wall = ground[slab] & ~(here.east & here.west)
+      if (by_a_wall & ~(here.north & here.south)) == 0 { continue }
 
-  corners.filter(cell => Direction.all.any(ahead => is_caught(moves, width, cell, ahead)))
+      (top, bottom) = legal.rows_in(slab)
+      for row in top..bottom by max(bottom - 1 - top, 1) {
+        origin = Cell { x: stack * tile_side, y: band * tile_side + row }
+        exits = legal.exits(legal.word_of(origin))
+        bits = caught_among(by_a_wall & ~(exits.north & exits.south), origin, legal, width)
+        add_run(edit caught.bands[band], Run(bits, stack, row, row + 1))
+      }
+    }
+  })
+
+  caught
 }
 
-pub fn is_caught(moves: Links, width: Side, cell: Cell, ahead: Direction) -> Bool {
-  not moves.allows(cell, ahead)
+inline fn caught_among(corners: u64, origin: Cell, legal: Moves, width: Side) -> u64 {
+  var left = corners, caught: u64 = 0
+  while left != 0 {
+    x = masks.first_set_bit(left)
+    cell = Cell { ..origin, x: origin.x + x }
+    for ahead in Direction.all { caught |= u64(is_caught(legal, width, cell, ahead)) << x }
+    left = masks.clear_first_set_bit(left)
+  }
+
+  caught
+}
+
+pub inline fn is_caught(legal: Moves, width: Side, cell: Cell, ahead: Direction) -> Bool {
+  not legal.allows(cell, ahead)
     and ahead.sides()
-      .any(wall => not moves.allows(cell, wall) and rejoins_wall(moves, width, cell, ahead, wall))
+      .any(wall => not legal.allows(cell, wall) and rejoins_wall(legal, width, cell, ahead, wall))
 }
 
 // Steps one cell away from the wall, goes past what's in the way, and steps back.
-fn rejoins_wall(moves: Links, width: Side, cell: Cell, ahead: Direction, wall: Direction) -> Bool {
-  if not moves.allows(cell, wall.opposite()) { return false }
+inline fn rejoins_wall(
+  legal: Moves,
+  width: Side,
+  cell: Cell,
+  ahead: Direction,
+  wall: Direction,
+) -> Bool {
+  if not legal.allows(cell, wall.opposite()) { return false }
 
   // A jut that's n cells long is in the body's way for n + width - 1 cells.
   var here = cell.toward(wall.opposite())
   for passed in 0..2 * width {
-    if not moves.allows(here, ahead) { return false }
+    if not legal.allows(here, ahead) { return false }
     here = here.toward(ahead)
-    if moves.allows(here, wall) {
-      return passed > 0 and not moves.allows(here.toward(wall), wall)
+    if legal.allows(here, wall) {
+      return passed > 0 and not legal.allows(here.toward(wall), wall)
     }
   }
 

@@ -2,6 +2,7 @@ import ./character { Character }
 import ./grid { Extent, Grid }
 import ./helpers { all_cells }
 import ./level { Level }
+import ./reach { Reach }
 import ./survey
 import ./terrain { Terrain }
 
@@ -20,8 +21,8 @@ fn caught_in(room: Str, width: Side) -> Text {
 
   who = Character { name: "box", width, height: 1, crouch: 1, step: 0, jump: 0, snag: 0 }
   found = survey.of_all(Terrain.of(place.floor, place.ceiling), [who])[0]
-  fits = Bitmap.of(found.fits)
-  caught = find(fits, Links.of(found.moves, fits), width)
+  every_cell = all_cells(extent).filter(cell => found.fits.has(cell))
+  caught = find(Reach.of(found.moves, every_cell).reached, found.moves, width)
   all_cells(extent).filter(cell => caught.has(cell)).map(cell => "{cell}").join(" ")
 }
 

@@ -23,20 +23,6 @@ pub fn Links.union(self, other: Links) -> Links {
   Links(way => @exits(way).union(other.exits(way)))
 }
 
-pub fn Links.difference(self, other: Links) -> Links {
-  Links(way => @exits(way).difference(other.exits(way)))
-}
-
-// Returns the cells that have a move to one of `targets`.
-pub fn Links.leading_to(self, targets: Bitmap) -> Bitmap {
-  var origins = Bitmap.empty(targets.extent)
-  for way in Direction.all {
-    origins = origins.union(targets.shifted(way.opposite()).intersection(@exits(way)))
-  }
-
-  origins
-}
-
 pub fn Links.of(legal: Moves, fits: Bitmap) -> Links {
   stride = words_per_row(fits.extent)
   Links(way => {

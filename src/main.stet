@@ -58,11 +58,16 @@ fn save_maps(folder: Path, inspection: Inspection, found: Findings) {
   io.save("{folder}/{found.character}.png", picture.draw(inspection, found), durable: false)
 
   maps = inspection.atlas
-  save_mask(folder, found.character, "fits", maps.fits)
-  save_mask(folder, found.character, "stands", maps.stands)
-  save_mask(folder, found.character, "reachable", maps.reach.cells)
+  save_mask(folder, found.character, "fits", Bitmap.of(maps.fits))
+  save_mask(
+    folder,
+    found.character,
+    "stands",
+    Bitmap.of(maps.fits).difference(Bitmap.of(maps.crouches)),
+  )
+  save_mask(folder, found.character, "reachable", Bitmap.of(maps.reachable()))
   for hazard in Hazard.all {
-    save_mask(folder, found.character, hazard.name, maps.cells_with(hazard))
+    save_mask(folder, found.character, hazard.name, Bitmap.of(maps.cells_with(hazard)))
   }
 }
 

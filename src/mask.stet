@@ -54,6 +54,13 @@ pub inline fn add_tile(edit runs: List<Run>, stack: Int, words: Words) {
   })
 }
 
+// Adds cells to some of a tile's rows. It goes over all of them, which takes no branches.
+pub inline fn mark_rows(edit words: Words, top: Int, bottom: Int, bits: u64) {
+  for y in 0..tile_side {
+    words[y] |= if (top <= y) & (y < bottom) { bits } else { 0 }
+  }
+}
+
 // Cuts a tile's rows above each one that has a bit in `cuts`, and visits the pieces in order.
 pub inline fn each_span(cuts: u64, visit: fn(Int, Int)) {
   var top = 0, left = cuts & ~1

@@ -160,6 +160,34 @@ pub fn Moves.mask_of(self, words: [u64]) -> Mask {
   cells
 }
 
+// `words` has some cells of each slab.
+pub simd fn Moves.count(self, words: [u64]) -> Int {
+  var total = 0
+  for slab, word in words {
+    total += word.count_ones() * (@first_words[slab + 1] - @first_words[slab])
+  }
+
+  total
+}
+
+// Returns those of a mask's cells that are also in `words`, which has some cells of each slab.
+pub simd fn Moves.overlap(self, cells: Mask, words: [u64]) -> Mask {
+  var shared = Mask.empty(@extent)
+  for band, runs in cells.bands {
+    for run in runs {
+      corner = @word_at(run.stack, band * tile_side)
+      var slab = @slab_at(corner + run.top), top = Int(run.top)
+      while top < run.bottom {
+        bottom = min(@first_words[slab + 1] - corner, run.bottom)
+        add_run(edit shared.bands[band], Run(run.bits & words[slab], run.stack, top, bottom))
+        (slab, top) = (slab + 1, bottom)
+      }
+    }
+  }
+
+  shared
+}
+
 // Returns the moves from one row of a slab. Between its rows, that's also true of cells that the
 // body doesn't fit on, so only ask about the others.
 pub inline fn Moves.exits(self, word: Size) -> Slab {

@@ -78,10 +78,14 @@ fn inked(inspection: Inspection, found: Findings) -> Sheet {
     }),
   }
 
-  sheet.fill(maps.fits.difference(maps.reach.cells), :unreached)
-  sheet.fill(maps.reach.cells.intersection(maps.stands), :standing)
-  sheet.fill(maps.reach.cells.difference(maps.stands), :crouching)
-  for hazard in reverse Hazard.all { sheet.fill(maps.cells_with(hazard), ink_for(hazard)) }
+  reached = Bitmap.of(maps.reachable())
+  sheet.fill(Bitmap.of(maps.fits).difference(reached), :unreached)
+  sheet.fill(reached, :standing)
+  sheet.fill(reached.intersection(Bitmap.of(maps.crouches)), :crouching)
+  for hazard in reverse Hazard.all {
+    sheet.fill(Bitmap.of(maps.cells_with(hazard)), ink_for(hazard))
+  }
+
   for listing in found.hazards {
     for spot in listing.largest {
       if spot.route is some(route) { sheet.trace_route(route) }

@@ -47,7 +47,6 @@ pub data Inspection {
   who: read Character,
   starts: [Cell],
   atlas: Atlas,
-  links: Links,
   paths: WordReach,
 }
 
@@ -61,7 +60,7 @@ pub fn Inspection.new(
   atlas = Atlas.of(found, who, starts)
   fits = Bitmap.of(atlas.fits)
   links = Links.of(atlas.moves, fits)
-  Inspection { site, place, who, starts, atlas, paths: WordReach.of(fits, links, starts), links }
+  Inspection { site, place, who, starts, atlas, paths: WordReach.of(fits, links, starts) }
 }
 
 // Counts every hazard, and lists up to `limit` of each kind.
@@ -79,16 +78,14 @@ pub fn Inspection.findings(self, limit: Size) -> Findings {
 }
 
 fn Inspection.listing(self, kind: Hazard, limit: Size) -> Listing {
-  cells = Bitmap.of(@atlas.cells_with(kind))
-
   // Two pits may touch and have no way between them, and then each needs its own route.
-  var found = if kind is :trap { areas.linked(cells, @links) } else { areas.touching(cells) }
-  found.sort_by_int(area => -area.cells)
-  Listing {
-    kind,
-    total: found.size,
-    largest: found.first_items(limit).map(area => @spot(kind, area)),
+  found = if kind is :trap {
+    areas.linked(@atlas.reach.trapped, @atlas.moves, limit)
+  } else {
+    areas.touching(@atlas.cells_with(kind), limit)
   }
+
+  Listing { kind, total: found.total, largest: found.largest.map(area => @spot(kind, area)) }
 }
 
 fn Inspection.spot(self, kind: Hazard, area: Area) -> Spot {

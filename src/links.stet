@@ -12,17 +12,6 @@ pub fn Links.new(exits: fn(Direction) -> Bitmap) -> Links {
 
 pub fn Links.exits(self, way: Direction) -> read Bitmap { @by_direction[Int(way)] }
 
-pub fn Links.allows(self, from: Cell, way: Direction) -> Bool { @exits(way).has(from) }
-
-// The same moves, run backward.
-pub fn Links.reversed(self) -> Links {
-  Links(way => @exits(way.opposite()).shifted(way.opposite()))
-}
-
-pub fn Links.union(self, other: Links) -> Links {
-  Links(way => @exits(way).union(other.exits(way)))
-}
-
 pub fn Links.of(legal: Moves, fits: Bitmap) -> Links {
   stride = words_per_row(fits.extent)
   Links(way => {

@@ -101,6 +101,11 @@ pub inline fn Moves.word_at(self, stack: Int, y: Int) -> Size { (stack + 1) * @p
 
 pub inline fn Moves.word_of(self, cell: Cell) -> Size { @word_at(cell.x / tile_side, cell.y) }
 
+// Returns the cell at a word's bit 0.
+pub inline fn Moves.origin_of(self, word: Size) -> Cell {
+  Cell { x: (word / @pitch - 1) * tile_side, y: word % @pitch }
+}
+
 pub inline fn bit_of(cell: Cell) -> u64 { u64(1) << (cell.x % tile_side) }
 
 // Returns the number of the slab that has a word.

@@ -55,23 +55,3 @@ pub fn Flood.follow(edit self, moves: Links, arrive: fn(Bits, Direction)) {
     if westward != 0 { arrive(@pour(index - 1, westward), :west) }
   }
 }
-
-// Spreads between cells that touch at a side or a corner. Each cell that's been taken since the
-// last spread is passed to `visit` once.
-pub fn Flood.soak(edit self, visit: fn(Bits)) {
-  while @queue.pop_front() is some(index) {
-    seeds = replace(edit @fresh[index], 0)
-    wet = run_east(seeds, @dry.words[index]) | run_west(seeds, @dry.words[index])
-    @dry.words[index] &= ~wet
-    visit(Bits { index, bits: wet })
-
-    column = index % @stride
-    for row_offset in [-@stride, 0, @stride] {
-      at = index + row_offset
-      if not (0 <= at < @fresh.size) { continue }
-      _ = @pour(at, wet | (wet <<% 1) | (wet >> 1))
-      if column > 0 { _ = @pour(at - 1, wet <<% 63) }
-      if column < @stride - 1 { _ = @pour(at + 1, wet >> 63) }
-    }
-  }
-}

@@ -1,5 +1,5 @@
 import ./model { Model, moved, offsets, search }
-import ./worlds { level_of, random_world, survey_of, terrain_of }
+import ./worlds { random_world, survey_of, terrain_of }
 
 // Follows the directions as a player would, and returns where they lead.
 fn replay(plain: Model, route: Route) -> Cell {
@@ -21,11 +21,10 @@ fn replay(plain: Model, route: Route) -> Cell {
 test "every error has a legal route from a start into its own area" (seed: Int) {
   world = random_world(seed)
   plain = Model(world)
-  place = level_of(world)
   site = terrain_of(world)
-  inspection = Inspection(site, place, world.who, survey_of(world), world.starts)
+  inspection = Inspection(survey_of(world), world.who, world.starts, limit: 10_000)
 
-  for listing in inspection.findings(limit: 10_000).hazards {
+  for listing in inspection.findings(site).hazards {
     expect listing.largest.size == listing.total
     expect listing.largest.map(spot => -spot.area.cells).is_sorted()
     if not listing.kind.is_error { continue }

@@ -3,8 +3,8 @@ import ./grid { Extent, Grid }
 import ./helpers { all_cells }
 import ./level { Level }
 import ./reach { Reach }
-import ./survey
 import ./terrain { Terrain }
+import ./worlds { surveys_of }
 
 // Lists the cells where a body is caught in a room. Its rows end at slashes, and # is a wall.
 fn caught_in(room: Str, width: Side) -> Text {
@@ -20,7 +20,7 @@ fn caught_in(room: Str, width: Side) -> Text {
   }
 
   who = Character { name: "box", width, height: 1, crouch: 1, step: 0, jump: 0, snag: 0 }
-  found = survey.of_all(Terrain.of(place.floor, place.ceiling), [who])[0]
+  found = surveys_of(Terrain.of(place.floor, place.ceiling), [who])[0]
   every_cell = all_cells(extent).filter(cell => found.fits.has(cell))
   caught = find(Reach.of(found.moves, every_cell).reached, found.moves, width)
   all_cells(extent).filter(cell => caught.has(cell)).map(cell => "{cell}").join(" ")

@@ -14,7 +14,7 @@ import ./bitmap { Bitmap }
 import ./pbm
 import ./picture
 import ./report
-import ./survey { Survey }
+import ./survey
 import ./terrain { Terrain }
 
 // Finds where characters can stand in a level, and where they get stuck.
@@ -53,9 +53,9 @@ fn print(text: Str) {
 }
 
 // The files can be made again, so they aren't synced.
-fn save_maps(folder: Path, inspection: Inspection, found: Findings) {
+fn save_maps(folder: Path, place: Level, inspection: Inspection, found: Findings) {
   io.make_folders(folder, durable: false)
-  io.save("{folder}/{found.character}.png", picture.draw(inspection, found), durable: false)
+  io.save("{folder}/{found.character}.png", picture.draw(place, inspection, found), durable: false)
 
   maps = inspection.atlas
   save_mask(folder, found.character, "fits", Bitmap.of(maps.fits))
@@ -75,24 +75,6 @@ fn save_mask(folder: Path, owner: Str, name: Str, cells: Bitmap) {
   io.save("{folder}/{owner}.{name}.pbm", pbm.encode(cells), durable: false)
 }
 
-fn inspect(
-  site: Terrain,
-  place: Level,
-  who: Character,
-  surveyed: Survey,
-  options: Options,
-) -> Findings {
-  inspection = Inspection(site, place, who, surveyed, options.starts)
-  found = inspection.findings(options.limit)
-  if options.out is some(folder) {
-    save_maps(folder.path(), inspection, found) catch e {
-      fail Failure.output_lost("{e.unquoted()}")
-    }
-  }
-
-  found
-}
-
 fn check_level(characters: [Character], options: Options) -> List<Findings> {
   site = Terrain.open(options.floor, options.ceiling, options.forbidden)
   for start in options.starts {
@@ -102,12 +84,20 @@ fn check_level(characters: [Character], options: Options) -> List<Findings> {
     }
   }
 
-  surveys = survey.of_all(site, characters)
-  place = site.whole()
-  results = cores.map(
-    List.filled_by(characters.size, i => i),
-    i => inspect(site, place, characters[i], surveys[i], options),
-  )
+  inspections = survey.map_all(site, characters, (who, take found) => {
+    Inspection(found, who, options.starts, options.limit)
+  })
+
+  results = inspections.map(inspection => inspection.findings(site))
+  if options.out is some(folder) {
+    place = site.whole()
+    _ = cores.map(List.filled_by(results.size, i => i), i => {
+      save_maps(folder.path(), place, inspections[i], results[i]) catch e {
+        fail Failure.output_lost("{e.unquoted()}")
+      }
+    })
+  }
+
   site.check_unchanged()
   results
 }

@@ -196,14 +196,9 @@ pub simd fn Moves.overlap(self, cells: Mask, words: [u64]) -> Mask {
 // Returns the moves from one row of a slab. Between its rows, that's also true of cells that the
 // body doesn't fit on, so only ask about the others.
 pub inline fn Moves.exits(self, word: Size) -> Slab {
-  number = @slab_at(word)
-  slab = @slabs[number]
-  (top, end) = @words_in(number)
-  Slab {
-    ..slab,
-    north: slab.north | (u64(0) -% u64(word != top)),
-    south: slab.south | (u64(0) -% u64(word + 1 != end)),
-  }
+  (slab, tops, row) = (@slabs[@slab_at(word)], @tiles[word / tile_side].tops, word % tile_side)
+  (is_top, is_bottom) = ((tops >> row) & 1, (tops.rotate_right(1) >> row) & 1)
+  Slab { ..slab, north: slab.north | (is_top -% 1), south: slab.south | (is_bottom -% 1) }
 }
 
 pub inline fn Slab.toward(self, way: Direction) -> u64 {

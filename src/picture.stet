@@ -3,6 +3,7 @@ import ./atlas { Hazard }
 import ./findings { Findings, Inspection }
 import ./grid { Cell, Extent }
 import ./bitmap { Bitmap }
+import ./level { Level }
 import ./png { Color }
 import ./route { Route }
 
@@ -47,9 +48,9 @@ fn shaded(color: Color, shade: Int) -> Color {
   dimmed
 }
 
-pub fn draw(inspection: Inspection, found: Findings) -> List<u8> {
-  sheet = inked(inspection, found)
-  floor = inspection.place.floor
+pub fn draw(place: Level, inspection: Inspection, found: Findings) -> List<u8> {
+  sheet = inked(place, inspection, found)
+  floor = place.floor
   (lowest, highest) = sheet.open_range(floor.samples)
   shade_by_height = List.filled_by(1 << 16, height => {
     u8(((height - lowest) * shades / (highest - lowest + 1)).clamp(0, shades - 1))
@@ -68,8 +69,7 @@ pub fn draw(inspection: Inspection, found: Findings) -> List<u8> {
 }
 
 // Later inks cover earlier ones, so the most important go on last.
-fn inked(inspection: Inspection, found: Findings) -> Sheet {
-  place = inspection.place
+fn inked(place: Level, inspection: Inspection, found: Findings) -> Sheet {
   maps = inspection.atlas
   var sheet = Sheet {
     extent: place.extent(),

@@ -36,8 +36,12 @@ data Notes {
 
 const stripes_wanted = 32
 
-// Returns a survey for each character. It checks every sample, too.
-pub fn of_all(site: Terrain, cast: [Character]) -> List<Survey> {
+// Returns what `digest` makes of each character's survey. It checks every sample, too.
+pub fn map_all<T: Owned>(
+  site: Terrain,
+  cast: [Character],
+  digest: pure fn(Character, take Survey) -> T,
+) -> List<T> {
   extent = site.extent()
   var order = List.filled_by(cast.size, i => i)
   order.retain(i => cast[i].width <= min(extent.columns, extent.rows))
@@ -64,9 +68,9 @@ pub fn of_all(site: Terrain, cast: [Character]) -> List<Survey> {
     }
   }
 
-  var surveys = List<Survey?>.filled(cast.size, none)
-  parallel.each_index(cast.size, i => { surveys[i] = Survey.of(extent, notes[i].take()) })
-  List.filled_by(cast.size, i => surveys[i].take() else panic("each was just made"))
+  parallel.map_parts(edit notes, List.filled_by(cast.size + 1, i => i), (i, edit own) => {
+    digest(cast[i], Survey.of(extent, own[0].take()))
+  })
 }
 
 fn Survey.of(extent: Extent, take bands: List<Notes>) -> Survey {

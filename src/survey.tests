@@ -1,7 +1,7 @@
 import ./grid { Direction }
 import ./helpers { all_cells, mask_where }
 import ./model { Model, World }
-import ./worlds { outdoor_world, random_world, survey_of, terrain_of }
+import ./worlds { outdoor_world, random_world, survey_of, surveys_of, terrain_of }
 
 fn expect_plain_survey(found: Survey, world: World) {
   plain = Model(world)
@@ -39,7 +39,7 @@ test "a character that's wider than a tile gets the gaps of the plain measure" {
   set_time_limit(120s)
   world = outdoor_world(0)
   who = Character { ..world.who, width: each(40, 70) }
-  found = of_all(terrain_of(world), [who, world.who])[0]
+  found = surveys_of(terrain_of(world), [who, world.who])[0]
   for y in 1..world.floor.size - 1 by 9 {
     path = List.filled_by(world.floor[0].size, x => Cell { x, y })
     gaps = terrain_of(world).gaps_along(path, who.width)
@@ -54,7 +54,7 @@ test "a character that's wider than a tile gets the gaps of the plain measure" {
 test "characters that are surveyed together get what each would alone" (seed: Int) {
   world = random_world(seed)
   cast = List.filled_by(4, i => random_world(seed ^ i).who)
-  for i, found in of_all(terrain_of(world), cast) {
+  for i, found in surveys_of(terrain_of(world), cast) {
     expect found == survey_of(World { ..world, who: cast[i] })
   }
 }
@@ -62,6 +62,6 @@ test "characters that are surveyed together get what each would alone" (seed: In
 test "a character that's far wider than the level fits nowhere" {
   world = random_world(1)
   giant = Character { ..world.who, width: 1 << 56 }
-  found = of_all(terrain_of(world), each([giant][..], [giant, world.who][..]))[0]
+  found = surveys_of(terrain_of(world), each([giant][..], [giant, world.who][..]))[0]
   expect found.fits.count() == 0 and found.moves.slabs.all(slab => slab == moves.Slab {})
 }

@@ -96,7 +96,11 @@ pub fn level_of(world: World) -> Level {
   Level { floor: grid_of(world.floor), ceiling: grid_of(world.ceiling) }
 }
 
-pub fn survey_of(world: World) -> Survey { survey.of_all(terrain_of(world), [world.who])[0] }
+pub fn surveys_of(site: Terrain, cast: [Character]) -> List<Survey> {
+  survey.map_all(site, cast, (_, take found) => found)
+}
+
+pub fn survey_of(world: World) -> Survey { surveys_of(terrain_of(world), [world.who])[0] }
 
 pub fn terrain_of(world: World) -> Terrain {
   Terrain.of(grid_of(world.floor), grid_of(world.ceiling), grid_of(world.forbidden))

@@ -1,0 +1,77 @@
+import ./grid { Direction }
+import ./model { Model, World }
+import ./worlds { random_world, survey_of }
+
+// The plain search, a cell at a time. It has the move by which each cell was first entered.
+type Search {
+  arrivals: Map<Cell, Direction?>,
+  queue: Deque<(Int, Int)>,
+  fresh: Map<(Int, Int), List<Cell>>,
+}
+
+fn word_of(cell: Cell) -> (Int, Int) { (cell.x / 64, cell.y) }
+
+fn Search.pour(edit self, cell: Cell, way: Direction?) {
+  if @arrivals.has(cell) { return }
+
+  @arrivals[cell] = way
+  if not @fresh.has(word_of(cell)) { @queue.push_back(word_of(cell)) }
+  @fresh.get_or_insert(word_of(cell), []).push(cell)
+}
+
+fn plain_search(can_move: fn(Cell, Direction) -> Bool, starts: [Cell]) -> Search {
+  var found = Search { arrivals: Map(), queue: Deque(), fresh: Map() }
+  for start in starts { found.pour(start, none) }
+  while found.queue.pop_front() is some(word) {
+    seeds = found.fresh.swap_remove(word) else panic("a queued word has fresh cells")
+    var wet = copy seeds
+    for way in [Direction.east, Direction.west] {
+      for seed in seeds {
+        var cell = seed
+        while can_move(cell, way)
+            and word_of(cell.toward(way)) == word
+            and not found.arrivals.has(cell.toward(way)) {
+          cell = cell.toward(way)
+          found.arrivals[cell] = way
+          wet.push(cell)
+        }
+      }
+    }
+
+    for way in [Direction.north, Direction.south, Direction.east, Direction.west] {
+      for cell in wet {
+        if can_move(cell, way) and word_of(cell.toward(way)) != word {
+          found.pour(cell.toward(way), way)
+        }
+      }
+    }
+  }
+
+  found
+}
+
+fn Search.path_to(self, goal: Cell) -> List<Cell> {
+  var path: List<Cell> = [goal]
+  while (@arrivals.get(path[path.size - 1]) else panic("it was reached")) is some(way) {
+    path.push(path[path.size - 1].toward(way.opposite()))
+  }
+
+  path.reversed()
+}
+
+test "every cell that's reached has a legal path from a start, which is the plain search's" (
+  seed: Int,
+) {
+  world = random_world(seed)
+  plain = Model(world)
+  starts = world.starts.filter(start => plain.fits(start))
+  goals = plain.reached_from(starts).keys()
+  expected = plain_search((cell, way) => plain.can_move(cell, cell.toward(way)), starts)
+
+  for i, trail in find(survey_of(world).moves, starts, goals) {
+    path = trail.cells()
+    expect world.starts.has(path[0]) and path.last() == goals[i]
+    for j in 1..path.size { expect plain.can_move(path[j - 1], path[j]) }
+    expect path == expected.path_to(goals[i])
+  }
+}

@@ -1,6 +1,8 @@
+import random
 import ./grid { Direction }
-import ./model { Model, World }
-import ./worlds { random_world, survey_of }
+import ./model { Model }
+import ./reach { Reach }
+import ./worlds { maze_world, random_world, survey_of }
 
 // The plain search, a cell at a time. It has the move by which each cell was first entered.
 type Search {
@@ -73,5 +75,23 @@ test "every cell that's reached has a legal path from a start, which is the plai
     expect world.starts.has(path[0]) and path.last() == goals[i]
     for j in 1..path.size { expect plain.can_move(path[j - 1], path[j]) }
     expect path == expected.path_to(goals[i])
+  }
+}
+
+// Many starts, and ground that's broken enough for waves to split and meet again.
+test "a wave in a zone gives the trail that one in the whole level does" (seed: Int) {
+  world = maze_world(seed)
+  found = survey_of(world)
+  starts = world.starts.filter(start => found.fits.has(start))
+  reached = found.moves.mask_of(Reach.of(found.moves, starts).reached)
+
+  var rng = random.new(seed)
+  extent = reached.extent
+  cells = List.filled_by(40, _ => Cell { x: rng.below(extent.columns), y: rng.below(extent.rows) })
+  goals = cells.filter(cell => reached.has(cell))
+  expected = find_within(0, found.moves, starts, goals)
+  expect find(found.moves, starts, goals) == expected
+  for i, goal in goals {
+    expect find_within(1 << 40, found.moves, starts, [goal]) == [expected[i]]
   }
 }

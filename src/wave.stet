@@ -27,6 +27,25 @@ pub fn Zone.hull(self, other: Zone) -> Zone {
   }
 }
 
+// The zones have to overlap.
+pub fn Zone.overlap(self, other: Zone) -> Zone {
+  Zone {
+    west: max(@west, other.west),
+    north: max(@north, other.north),
+    east: min(@east, other.east),
+    south: min(@south, other.south),
+  }
+}
+
+pub fn Zone.grown(self, margin: Int) -> Zone {
+  Zone {
+    west: @west - margin,
+    north: @north - margin,
+    east: @east + margin,
+    south: @south + margin,
+  }
+}
+
 // Returns how many steps from word to word it takes to get from a cell to the zone.
 pub fn Zone.distance_from(self, cell: Cell) -> Int {
   stack = cell.x / tile_side

@@ -65,6 +65,22 @@ pub fn outdoor_world(seed: Int) -> World {
   }
 }
 
+// This is several words wide, and has walls and ledges everywhere.
+pub fn maze_world(seed: Int) -> World {
+  var rng = random.new(seed)
+  (columns, rows) = [(640, 40), (250, 100), (130, 200)][rng.below(3)]
+  World {
+    floor: patchwork(edit rng, columns, rows, 3, 0, 10, sparseness: 15 + rng.below(60)),
+    ceiling: List.filled(rows, List.filled(columns, 99)),
+    forbidden: List.filled(rows, List.filled(columns, 0)),
+    who: Character { name: "anyone", width: 1, height: 8, crouch: 4, step: 1, jump: 1, snag: 0 },
+    starts: List.filled_by(1 + rng.below(12), _ => Cell {
+      x: rng.below(columns),
+      y: rng.below(rows),
+    }),
+  }
+}
+
 // Scatters small rectangles over a background, one for every `sparseness` cells.
 fn patchwork(
   edit rng: Rng,

@@ -4,13 +4,12 @@ import cores
 import io
 import json
 import system
-import ./atlas { Hazard }
+import ./atlas { Atlas, Hazard }
 import ./character { Character }
 import ./findings { Findings, Inspection }
 import ./grid { Cell }
 import ./layer
-import ./level { Level }
-import ./bitmap { Bitmap }
+import ./mask { Mask }
 import ./pbm
 import ./picture
 import ./report
@@ -53,26 +52,37 @@ fn print(text: Str) {
 }
 
 // The files can be made again, so they aren't synced.
-fn save_maps(folder: Path, place: Level, inspection: Inspection, found: Findings) {
+fn save_maps(folder: Path, site: Terrain, inspections: [Inspection], results: [Findings]) {
   io.make_folders(folder, durable: false)
-  io.save("{folder}/{found.character}.png", picture.draw(place, inspection, found), durable: false)
+  place = site.whole()
+  _ = cores.map(List.filled_by(results.size, i => i), i => {
+    io.save(
+      "{folder}/{results[i].character}.png",
+      picture.draw(place, inspections[i], results[i]),
+      durable: false,
+    )
+  })
 
-  maps = inspection.atlas
-  save_mask(folder, found.character, "fits", Bitmap.of(maps.fits))
-  save_mask(
-    folder,
-    found.character,
-    "stands",
-    Bitmap.of(maps.fits).difference(Bitmap.of(maps.crouches)),
-  )
-  save_mask(folder, found.character, "reachable", Bitmap.of(maps.reachable()))
-  for hazard in Hazard.all {
-    save_mask(folder, found.character, hazard.name, Bitmap.of(maps.cells_with(hazard)))
-  }
+  _ = cores.map(List.filled_by(inspections.size * mask_names.size, i => i), i => {
+    inspection = inspections[i / mask_names.size]
+    name = mask_names[i % mask_names.size]
+    io.save_with("{folder}/{inspection.who.name}.{name}.pbm", durable: false, add => {
+      encode_mask(inspection.atlas, name, add)
+    })
+  })
 }
 
-fn save_mask(folder: Path, owner: Str, name: Str, cells: Bitmap) {
-  io.save("{folder}/{owner}.{name}.pbm", pbm.encode(cells), durable: false)
+const mask_names: List<Text> =
+  ["fits", "stands", "reachable"] + Hazard.all.map(kind => "{kind.name}")
+
+fn encode_mask(maps: Atlas, name: Str, add: fn([u8]) fails io.Error) {
+  nothing = Mask.empty(maps.fits.extent)
+  if Hazard.from_name(name) is some(kind) { return pbm.encode(maps.cells_with(kind), nothing, add) }
+  match name {
+    "fits" => pbm.encode(maps.fits, nothing, add)
+    "stands" => pbm.encode(maps.fits, maps.crouches, add)
+    else => pbm.encode(maps.reachable(), nothing, add)
+  }
 }
 
 fn check_level(characters: [Character], options: Options) -> List<Findings> {
@@ -90,12 +100,9 @@ fn check_level(characters: [Character], options: Options) -> List<Findings> {
 
   results = inspections.map(inspection => inspection.findings(site))
   if options.out is some(folder) {
-    place = site.whole()
-    _ = cores.map(List.filled_by(results.size, i => i), i => {
-      save_maps(folder.path(), place, inspections[i], results[i]) catch e {
-        fail Failure.output_lost("{e.unquoted()}")
-      }
-    })
+    save_maps(folder.path(), site, inspections, results) catch io.Error(e) {
+      fail Failure.output_lost("{e.unquoted()}")
+    }
   }
 
   site.check_unchanged()

@@ -58,14 +58,26 @@ pub fn draw(place: Level, inspection: Inspection, found: Findings) -> List<u8> {
 
   Extent { columns, rows } = sheet.extent
   zoom = max(comfortable_size / max(columns, rows), 1)
-  png.encode(Extent { columns: columns * zoom, rows: rows * zoom }, palette, (y, edit pixels) => {
-    if y % zoom != 0 { return }
-    inks = sheet.inks[y / zoom * columns..]
-    for x, height in floor.row(y / zoom) {
+  var encoder = png.Encoder(columns * zoom)
+  var pixels = List.filled((columns * zoom).round_up(64), u8(0))
+  for y in 0..rows {
+    inks = sheet.inks[y * columns..]
+    for x, height in floor.row(y) {
       index = u8(Int(inks[x]) * shades) + shade_by_height[height]
       for i in 0..zoom { pixels[x * zoom + i] = index }
     }
-  })
+
+    for _ in 0..zoom { encoder.add_row(pixels) }
+  }
+
+  var file = List<u8>()
+  png.write(
+    Extent { columns: columns * zoom, rows: rows * zoom },
+    palette,
+    [encoder.finish()],
+    piece => file.extend(piece),
+  )
+  file
 }
 
 // Later inks cover earlier ones, so the most important go on last.

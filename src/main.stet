@@ -12,6 +12,7 @@ import ./layer
 import ./mask { Mask }
 import ./pbm
 import ./picture
+import ./relief { Relief }
 import ./report
 import ./survey
 import ./terrain { Terrain }
@@ -52,14 +53,20 @@ fn print(text: Str) {
 }
 
 // The files can be made again, so they aren't synced.
-fn save_maps(folder: Path, site: Terrain, inspections: [Inspection], results: [Findings]) {
+fn save_maps(
+  folder: Path,
+  site: Terrain,
+  shape: Relief,
+  inspections: [Inspection],
+  results: [Findings],
+) {
   io.make_folders(folder, durable: false)
-  place = site.whole()
+  pictures = picture.draw(site, shape, inspections, results)
   _ = cores.map(List.filled_by(results.size, i => i), i => {
-    io.save(
+    io.save_with(
       "{folder}/{results[i].character}.png",
-      picture.draw(place, inspections[i], results[i]),
       durable: false,
+      add => pictures.write(i, add),
     )
   })
 
@@ -94,13 +101,16 @@ fn check_level(characters: [Character], options: Options) -> List<Findings> {
     }
   }
 
-  inspections = survey.map_all(site, characters, (who, take found) => {
-    Inspection(found, who, options.starts, options.limit)
-  })
+  (inspections, shape) = survey.map_all(
+    site,
+    characters,
+    options.out is not none,
+    (who, take found) => { Inspection(found, who, options.starts, options.limit) },
+  )
 
   results = inspections.map(inspection => inspection.findings(site))
-  if options.out is some(folder) {
-    save_maps(folder.path(), site, inspections, results) catch io.Error(e) {
+  if options.out is some(folder) and shape is some(found) {
+    save_maps(folder.path(), site, found, inspections, results) catch io.Error(e) {
       fail Failure.output_lost("{e.unquoted()}")
     }
   }

@@ -13,6 +13,12 @@ pub fn stack_count(extent: Extent) -> Size { extent.columns.ceil_div(tile_side) 
 
 pub fn band_count(extent: Extent) -> Size { extent.rows.ceil_div(tile_side) }
 
+// Returns the columns of a tile that are in the level, and how many of its rows are.
+pub inline fn cells_in_level(extent: Extent, stack: Int, band: Int) -> (u64, Int) {
+  columns = min(extent.columns - stack * tile_side, tile_side)
+  (u64.max_value() >> (tile_side - columns), min(extent.rows - band * tile_side, tile_side))
+}
+
 // The same word, in a tile's rows from `top` up to but not including `bottom`.
 pub data Run { bits: u64, stack: u32, top: u8, bottom: u8 }
 
@@ -90,4 +96,25 @@ pub simd fn Mask.count(self) -> Int {
   }
 
   total
+}
+
+pub fn Mask.complement(self) -> Mask {
+  var others = Mask.empty(@extent)
+  for band, runs in @bands {
+    edit out = others.bands[band]
+    var next = 0
+    for stack in 0..stack_count(@extent) {
+      (columns, rows) = cells_in_level(@extent, stack, band)
+      var y = 0
+      while runs.get(next) is some(run) and run.stack == stack {
+        if y < run.top { add_run(edit out, Run(columns, stack, y, run.top)) }
+        add_run(edit out, Run { ..run, bits: columns & ~run.bits })
+        (y, next) = (run.bottom, next + 1)
+      }
+
+      if y < rows { add_run(edit out, Run(columns, stack, y, rows)) }
+    }
+  }
+
+  others
 }

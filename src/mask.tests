@@ -9,6 +9,7 @@ test "a mask has just the cells that it was given, on either side of a tile's ed
 
   expect cells.count() == members.size
   expect all_cells(extent).all(cell => cells.has(cell) == members.has(cell))
+  expect cells.complement() == mask_where(extent, cell => not members.has(cell))
 }
 
 test "a tile has the same runs whether it's added whole or a row at a time" (seed: Int) {

@@ -1,11 +1,16 @@
-// Draws one character's map, with the routes that were listed.
-import ./atlas { Hazard }
+// Draws each character's map, with the routes that were listed.
+import cores
+import parallel
+import cpu/simd512
+import ./atlas { Atlas, Hazard }
 import ./findings { Findings, Inspection }
-import ./grid { Cell, Extent }
-import ./bitmap { Bitmap }
-import ./level { Level }
-import ./png { Color }
-import ./route { Route }
+import ./grid { Cell, Extent, Side }
+import ./layer { Layer }
+import ./mask { Mask, stack_count, tile_side }
+import ./png { Color, Stripe }
+import ./relief { Relief }
+import ./route { Leg }
+import ./terrain { Terrain }
 
 table Ink   | color: Color {
   solid     | [30, 32, 40]
@@ -48,91 +53,225 @@ fn shaded(color: Color, shade: Int) -> Color {
   dimmed
 }
 
-pub fn draw(place: Level, inspection: Inspection, found: Findings) -> List<u8> {
-  sheet = inked(place, inspection, found)
-  floor = place.floor
-  (lowest, highest) = sheet.open_range(floor.samples)
-  shade_by_height = List.filled_by(1 << 16, height => {
-    u8(((height - lowest) * shades / (highest - lowest + 1)).clamp(0, shades - 1))
+// The pictures of some characters, with the compressed rows of each.
+pub data Pictures { extent: Extent, stripes: List<List<Stripe>> }
+
+// Rows are painted this many at a time, so that they stay in the cache.
+const sheet_rows = 16
+
+const stripes_wanted = 64
+
+// Each core reads a stripe of the floor, shades it once, and paints it for every character.
+pub fn draw(
+  site: Terrain,
+  shape: Relief,
+  inspections: [Inspection],
+  results: [Findings],
+) -> Pictures {
+  Extent { columns, rows } = site.extent()
+  zoom = max(comfortable_size / max(columns, rows), 1)
+  overlays = parallel.filled_by(results.size, i => Overlay(shape, inspections[i], results[i]))
+  stripe_rows = rows.ceil_div(stripes_wanted).round_up(sheet_rows)
+  painted = cores.map(List.filled_by(rows.ceil_div(stripe_rows), i => i * stripe_rows), north => {
+    draw_stripe(site, shape, overlays, zoom, north, min(north + stripe_rows, rows))
   })
 
-  Extent { columns, rows } = sheet.extent
-  zoom = max(comfortable_size / max(columns, rows), 1)
-  var encoder = png.Encoder(columns * zoom)
-  var pixels = List.filled((columns * zoom).round_up(64), u8(0))
-  for y in 0..rows {
-    inks = sheet.inks[y * columns..]
-    for x, height in floor.row(y) {
-      index = u8(Int(inks[x]) * shades) + shade_by_height[height]
-      for i in 0..zoom { pixels[x * zoom + i] = index }
-    }
-
-    for _ in 0..zoom { encoder.add_row(pixels) }
+  var stripes = List.filled(results.size, List<Stripe>())
+  for each in take painted {
+    for i, stripe in take each { stripes[i].push(stripe) }
   }
 
-  var file = List<u8>()
-  png.write(
-    Extent { columns: columns * zoom, rows: rows * zoom },
-    palette,
-    [encoder.finish()],
-    piece => file.extend(piece),
-  )
-  file
+  Pictures { extent: Extent { columns: columns * zoom, rows: rows * zoom }, stripes }
 }
 
-// Later inks cover earlier ones, so the most important go on last.
-fn inked(place: Level, inspection: Inspection, found: Findings) -> Sheet {
+pub fn Pictures.file_size(self, number: Int) -> Size { png.file_size(palette, @stripes[number]) }
+
+pub fn Pictures.write<E>(self, number: Int, add: fn([u8]) fails E) {
+  png.write(@extent, palette, @stripes[number], add)
+}
+
+fn draw_stripe(
+  site: Terrain,
+  shape: Relief,
+  overlays: [Overlay],
+  zoom: Int,
+  north: Size,
+  south: Size,
+) -> List<Stripe> {
+  columns = site.extent().columns
+  var encoders = overlays.map(_ => png.Encoder(columns * zoom))
+  var ground = Sheet(site.extent()), sheet = Sheet(site.extent())
+  var zoomed = List.filled(if zoom > 1 { (columns * zoom).round_up(tile_side) } else { 0 }, u8(0))
+
+  // The row above the stripe is painted too, since each row is stored as its change from the last.
+  var top = max(north - 1, 0)
+  while top < south {
+    bottom = if top < north { north } else { min(top + sheet_rows, south) }
+    ground.shade(site.floor(), shape, top, bottom)
+    for i, overlay in overlays {
+      sheet.paint(ground, overlay)
+      for y in top..bottom {
+        if zoom > 1 { enlarge(sheet.row(y)[..columns], zoom, edit zoomed) }
+        row = if zoom > 1 { zoomed[..] } else { sheet.row(y) }
+        if y < north {
+          encoders[i].begin_below(row)
+        } else {
+          for _ in 0..zoom { encoders[i].add_row(row) }
+        }
+      }
+    }
+
+    top = bottom
+  }
+
+  List.filled_by(encoders.size, i => encoders[i].finish())
+}
+
+fn enlarge(row: [u8], zoom: Int, edit out: [u8]) {
+  for x, pixel in row { out.chunk(x, zoom).fill(pixel) }
+}
+
+// All that isn't ground where the character can get to and stand. Later inks cover earlier ones, so
+// the most important go on last.
+type Overlay {
+  coats: List<Coat>,
+  solid: read Mask,
+  maps: read Atlas,
+  legs: List<Leg>,
+  starts: [Cell],
+}
+
+data Coat { cells: Mask, ink: Ink }
+
+fn Overlay.new(shape: read Relief, inspection: read Inspection, found: Findings) -> Overlay {
   maps = inspection.atlas
-  var sheet = Sheet {
-    extent: place.extent(),
-    inks: List.filled_by(place.floor.samples.size, i => {
-      if place.floor.samples[i] < place.ceiling.samples[i] { Ink.no_room } else { Ink.solid }
-    }),
-  }
-
-  reached = Bitmap.of(maps.reachable())
-  sheet.fill(Bitmap.of(maps.fits).difference(reached), :unreached)
-  sheet.fill(reached, :standing)
-  sheet.fill(reached.intersection(Bitmap.of(maps.crouches)), :crouching)
-  for hazard in reverse Hazard.all {
-    sheet.fill(Bitmap.of(maps.cells_with(hazard)), ink_for(hazard))
-  }
-
+  var legs = List<Leg>()
   for listing in found.hazards {
     for spot in listing.largest {
-      if spot.route is some(route) { sheet.trace_route(route) }
+      if spot.route is some(route) { legs.extend(route.legs) }
     }
   }
 
-  for start in inspection.starts { sheet.dot(start, :start) }
-  sheet
+  coats: List<Coat> = [
+    Coat { cells: maps.fits.complement(), ink: :no_room },
+    Coat {
+      cells: maps.moves.overlap(maps.fits, maps.reach.reached.map(word => ~word)),
+      ink: :unreached,
+    },
+    Coat { cells: maps.moves.overlap(maps.crouches, maps.reach.reached), ink: :crouching },
+  ]
+
+  Overlay { coats, solid: shape.solid, maps: inspection.atlas, legs, starts: inspection.starts }
 }
 
-type Sheet { extent: Extent, inks: List<Ink> }
+// Some rows of one band. Each pixel is its ink's number times `shades`, plus its shade.
+type Sheet { columns: Side, pitch: Size, top: Size = 0, bottom: Size = 0, pixels: List<u8> }
 
-fn Sheet.dot(edit self, cell: Cell, ink: Ink) { @inks[cell.y * @extent.columns + cell.x] = ink }
+fn Sheet.new(extent: Extent) -> Sheet {
+  // With an odd number of cache lines in a row, those of a column don't all share a cache set.
+  pitch = (stack_count(extent) | 1) * tile_side
+  Sheet {
+    columns: extent.columns,
+    pitch,
+    pixels: List.filled(pitch * min(extent.rows, sheet_rows), u8(0)),
+  }
+}
 
-fn Sheet.fill(edit self, cells: Bitmap, ink: Ink) { cells.each_cell(cell => @dot(cell, ink)) }
+fn Sheet.row(self, y: Int) -> [u8] { @pixels.chunk(y - @top, @pitch) }
+
+// Paints some rows as if the character could stand on all of them.
+fn Sheet.shade(edit self, floor: Layer, shape: Relief, top: Size, bottom: Size) {
+  (@top, @bottom) = (top, bottom)
+  limits = shade_limits(min(shape.lowest, shape.highest), shape.highest)
+  var bytes = List.filled(floor.row_size(), u8(0)), heights = List.filled(@pitch, u16(0))
+  for y in top..bottom {
+    floor.read(Cell { x: 0, y }, edit bytes)
+    floor.unpack(bytes, edit heights[..@columns])
+    shade_row(heights, limits, edit @pixels.chunk(y - top, @pitch))
+  }
+}
+
+// Returns the highest floor in each shade. They divide the range into equal parts.
+fn shade_limits(lowest: u16, highest: u16) -> [u16; shades] {
+  var limits = [u16(0); shades]
+  for i, edit limit in limits {
+    limit = u16(lowest + ((i + 1) * (Int(highest) - lowest + 1)).ceil_div(shades) - 1)
+  }
+
+  limits
+}
+
+simd fn shade_row(heights: [u16], limits: [u16; shades], edit pixels: [u8]) {
+  require pixels.size == heights.size
+
+  simd512.enable()
+
+  local = copy limits
+  for x in 0..pixels.size {
+    height = heights[x]
+    var shade: u16 = if height > local[7] { 8 } else { 0 }
+    shade |= if height > local[shade | 3] { 4 } else { 0 }
+    shade |= if height > local[shade | 1] { 2 } else { 0 }
+    shade |= if height > local[shade] { 1 } else { 0 }
+    pixels[x] = inked(u8(shade), :standing)
+  }
+}
+
+inline fn inked(pixel: u8, ink: Ink) -> u8 { u8(Int(ink) * shades) | (pixel % shades) }
+
+fn Sheet.paint(edit self, ground: Sheet, overlay: Overlay) {
+  (@top, @bottom) = (ground.top, ground.bottom)
+  size = (@bottom - @top) * @pitch
+  @pixels[..size].copy_from(ground.pixels[..size])
+
+  for coat in overlay.coats { @fill(coat.cells, coat.ink) }
+  @fill(overlay.solid, :solid)
+  for hazard in reverse Hazard.all { @fill(overlay.maps.cells_with(hazard), ink_for(hazard)) }
+  for leg in overlay.legs { @trace(leg) }
+  for start in overlay.starts { @fill_box(start, start, :start) }
+}
+
+simd fn Sheet.fill(edit self, cells: Mask, ink: Ink) {
+  simd512.enable()
+
+  (band, first, end) = (@top / tile_side, @top % tile_side, @top % tile_side + @bottom - @top)
+  pitch = @pitch
+  edit pixels = @pixels[..]
+  for run in cells.bands[band] {
+    var y = max(first, run.top)
+    last = min(end, run.bottom)
+    if y >= last { continue }
+
+    // These have the ink's bits where the run has a cell.
+    var covered = [u8(0); tile_side]
+    bytes = run.bits.le_bytes()
+    for x in 0..tile_side {
+      covered[x] = if (bytes[x / 8] & (u8(1) << (x % 8))) != 0 { 0xf0 } else { 0 }
+    }
+
+    while y < last {
+      edit row = pixels[(y - first) * pitch + Int(run.stack) * tile_side..][..tile_side]
+      for x in 0..tile_side { row[x] ^= (row[x] ^ inked(0, ink)) & covered[x] }
+      y += 1
+    }
+  }
+}
 
 // The last cell is left as it is, since it may be all there is of the hazard.
-fn Sheet.trace_route(edit self, route: Route) {
-  for leg in route.legs {
-    var cell = leg.from
-    for _ in 0..leg.cells {
-      @dot(cell, :trail)
-      cell = cell.toward(leg.direction)
-    }
-  }
+inline fn Sheet.trace(edit self, leg: Leg) {
+  (way, steps) = (leg.direction, leg.cells - 1)
+  @fill_box(
+    leg.from,
+    Cell { x: leg.from.x + way.dx * steps, y: leg.from.y + way.dy * steps },
+    :trail,
+  )
 }
 
-// Returns the lowest and highest floors that aren't inside a wall.
-fn Sheet.open_range(self, floors: [u16]) -> (Int, Int) {
-  var lowest = u16.max_value(), highest = u16(0)
-  for i, floor in floors {
-    if @inks[i] != :solid {
-      (lowest, highest) = (min(lowest, floor), max(highest, floor))
+inline fn Sheet.fill_box(edit self, corner: Cell, opposite: Cell, ink: Ink) {
+  for y in max(min(corner.y, opposite.y), @top)..min(max(corner.y, opposite.y) + 1, @bottom) {
+    edit row = @pixels.chunk(y - @top, @pitch)
+    for edit pixel in row[min(corner.x, opposite.x)..max(corner.x, opposite.x) + 1] {
+      pixel = inked(pixel, ink)
     }
   }
-
-  (min(lowest, highest), highest)  // They've crossed if the whole level is solid.
 }

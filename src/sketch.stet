@@ -31,6 +31,10 @@ inline fn Field.at(self, spot: Spot) -> [u16] {
   @samples[@first + spot.y * @pitch + spot.west..][..half]
 }
 
+pub inline fn Field.whole_row(self, y: Int) -> [u16] {
+  @samples[@first + y * @pitch..][..tile_side]
+}
+
 inline fn Field.around(self, spot: Spot) -> Around {
   at = @first + spot.y * @pitch + spot.west
   row = @samples[at - 1..][..half + 2]

@@ -12,6 +12,7 @@ import ./level { overhang }
 import ./mask { Mask, Run, add_tile, band_count, stack_count, tile_side }
 import ./movement
 import ./moves { Band, Moves }
+import ./relief { Relief }
 import ./sketch { Field, Sketch }
 import ./terrain { Terrain }
 
@@ -36,41 +37,41 @@ data Notes {
 
 const stripes_wanted = 32
 
-// Returns what `digest` makes of each character's survey. It checks every sample, too.
+// Returns what `digest` makes of each character's survey, and the level's relief if that's wanted.
+// It checks every sample, too.
 pub fn map_all<T: Owned>(
   site: Terrain,
   cast: [Character],
+  wants_relief: Bool,
   digest: pure fn(Character, take Survey) -> T,
-) -> List<T> {
+) -> (List<T>, Relief?) {
   extent = site.extent()
   var order = List.filled_by(cast.size, i => i)
   order.retain(i => cast[i].width <= min(extent.columns, extent.rows))
   order.sort_by_int(i => cast[i].width)
 
-  var notes = List.filled(cast.size, List<Notes>())
-  if order.is_empty() {
+  plan = Plan(order.map(i => cast[i]), wants_relief)
+  stripe_rows = extent.rows.ceil_div(stripes_wanted).round_up(plan.inner.rows)
+  norths = List.filled_by(extent.rows.ceil_div(stripe_rows), i => i * stripe_rows)
+  stripes = cores.map(norths, north => {
+    survey_stripe(site, plan, north, min(north + stripe_rows, extent.rows))
+  }) catch e {
     site.check_samples()
-  } else {
-    plan = Plan(order.map(i => cast[i]))
-    stripe_rows = extent.rows.ceil_div(stripes_wanted).round_up(plan.inner.rows)
-    stripes = cores.map(
-      List.filled_by(extent.rows.ceil_div(stripe_rows), i => i * stripe_rows),
-      north => {
-        survey_stripe(site, plan, north, min(north + stripe_rows, extent.rows))
-      },
-    ) catch e {
-      site.check_samples()
-      fail e
-    }
-
-    for stripe in take stripes {
-      for i, bands in take stripe { notes[order[i]].append(bands) }
-    }
+    fail e
   }
 
-  parallel.map_parts(edit notes, List.filled_by(cast.size + 1, i => i), (i, edit own) => {
+  var notes = List.filled(cast.size, List<Notes>())
+  var shape = Relief { solid: Mask { extent, bands: [] } }
+  for (stripe, stripe_shape) in take stripes {
+    for i, bands in take stripe { notes[order[i]].append(bands) }
+    shape.append(stripe_shape)
+  }
+
+  digests = parallel.map_parts(edit notes, List.filled_by(cast.size + 1, i => i), (i, edit own) => {
     digest(cast[i], Survey.of(extent, own[0].take()))
   })
+
+  (digests, if wants_relief { shape } else { none })
 }
 
 fn Survey.of(extent: Extent, take bands: List<Notes>) -> Survey {
@@ -91,15 +92,23 @@ fn gathered(extent: Extent, runs_in: fn(Int) -> List<Run>) -> Mask {
 
 // A block is surveyed for the cells in `inner`. It holds their footprints and their neighbors',
 // so it begins `margin` cells further west and north.
-type Plan { cast: List<Character>, tallest: Int, inner: Extent, outer: Extent, margin: Size }
+type Plan {
+  cast: List<Character>,
+  wants_relief: Bool,
+  tallest: Int,
+  inner: Extent,
+  outer: Extent,
+  margin: Size,
+}
 
 // The narrowest character comes first.
-fn Plan.new(take cast: List<Character>) -> Plan {
-  widest = cast[cast.size - 1].width
+fn Plan.new(take cast: List<Character>, wants_relief: Bool) -> Plan {
+  widest = cast.last()?.width else 1
   side = widest.round_up(tile_side)
   inner = Extent { columns: 2 * side, rows: side }
   Plan {
-    tallest: cast.map(who => Int(who.height)).max() else 0,
+    tallest: cast.map(who => Int(who.height)).max() else 1,
+    wants_relief,
     inner,
     outer: Extent { columns: inner.columns + widest + 1, rows: inner.rows + widest + 1 },
     margin: overhang(widest) + 1,
@@ -107,17 +116,34 @@ fn Plan.new(take cast: List<Character>) -> Plan {
   }
 }
 
-// Returns each character's notes on each band.
-fn survey_stripe(site: Terrain, plan: Plan, north: Size, south: Size) -> List<List<Notes>> {
+// Returns each character's notes on each band, and the stripe's relief.
+fn survey_stripe(
+  site: Terrain,
+  plan: Plan,
+  north: Size,
+  south: Size,
+) -> (List<List<Notes>>, Relief) {
   var notes = List.filled(plan.cast.size, List<Notes>())
   var drafts = List.filled(plan.cast.size, List.filled(plan.inner.rows / tile_side, Notes {}))
   var sweep = Sweep(site, plan)
+  solid = Mask {
+    extent: site.extent(),
+    bands: List.filled((south - north).ceil_div(tile_side), []),
+  }
+
+  var shape = Relief { solid }
   for y in north..south by plan.inner.rows {
     sweep.read_rows(y)
     bands = min(south - y, plan.inner.rows).ceil_div(tile_side)
     for x in 0..site.extent().columns by plan.inner.columns {
       sweep.load_block(Cell { x, y })
       stacks = min(site.extent().columns - x, plan.inner.columns).ceil_div(tile_side)
+      if plan.wants_relief {
+        for band in 0..bands {
+          for stack in 0..stacks { sweep.add_relief(stack, band, y, north, edit shape) }
+        }
+      }
+
       for i, who in plan.cast {
         sweep.widen(who.width)
         for band in 0..bands {
@@ -131,7 +157,7 @@ fn survey_stripe(site: Terrain, plan: Plan, north: Size, south: Size) -> List<Li
     }
   }
 
-  notes
+  (notes, shape)
 }
 
 // The copy has no spare room, and the draft keeps its own for the next band.
@@ -217,17 +243,32 @@ fn Sweep.widen(edit self, width: Side) {
   if @has_forbidden { @forbidden_tops.widen(width) }
 }
 
-// `stack` and `band` count tiles from the block's corner.
+// Returns a tile's samples in a block whose windows are `width` wide. `stack` and `band` count
+// tiles from the block's corner.
+inline fn Plan.field(self, heights: read Block, width: Side, stack: Size, band: Size) -> Field {
+  from heights
+
+  (pitch, inset) = (heights.size.columns, @margin - overhang(width))
+  first = (band * tile_side + inset) * pitch + stack * tile_side + inset
+  Field { samples: heights.samples, first, pitch }
+}
+
+// The block's first row is `y`, and the relief's is `north`.
+fn Sweep.add_relief(self, stack: Size, band: Size, y: Size, north: Size, edit shape: Relief) {
+  floors = @plan.field(@grounds, 1, stack, band)
+  if not @has_roofs { return shape.add_open_tile(floors) }
+
+  ceilings = @plan.field(@roofs, 1, stack, band)
+  shape.add_tile(floors, ceilings, @first_stack + stack, y / tile_side + band, north / tile_side)
+}
+
 simd fn Sweep.survey_tile(edit self, who: Character, stack: Size, band: Size, edit notes: Notes) {
   simd512.enable()
 
-  pitch = @grounds.size.columns
-  inset = @plan.margin - overhang(who.width)
-  first = (band * tile_side + inset) * pitch + stack * tile_side + inset
-  grounds = Field { samples: @grounds.samples, first, pitch }
+  grounds = @plan.field(@grounds, who.width, stack, band)
   level_stack = @first_stack + stack
   if @has_roofs {
-    @sketch.draw_under_roofs(who, grounds, Field { samples: @roofs.samples, first, pitch })
+    @sketch.draw_under_roofs(who, grounds, @plan.field(@roofs, who.width, stack, band))
     add_tile(edit notes.fits, level_stack, @sketch.moves.fits)
     add_tile(edit notes.crouches, level_stack, @sketch.crouches)
     add_tile(edit notes.low_ceilings, level_stack, @sketch.low_ceilings)
@@ -243,7 +284,7 @@ simd fn Sweep.survey_tile(edit self, who: Character, stack: Size, band: Size, ed
   }
 
   if @has_forbidden {
-    @sketch.draw_trespasses(grounds, Field { samples: @forbidden_tops.samples, first, pitch })
+    @sketch.draw_trespasses(grounds, @plan.field(@forbidden_tops, who.width, stack, band))
     add_tile(edit notes.trespasses, level_stack, @sketch.trespasses)
   }
 }

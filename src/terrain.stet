@@ -124,8 +124,3 @@ fn straight_start(path: [Cell]) -> [Cell] {
   while size < path.size and path[size] == path[size - 1].toward(way) { size += 1 }
   path[..size]
 }
-
-pub fn Terrain.whole(self) -> Level {
-  var grids = cores.map(@layers[..2], each => each.window(Cell { x: 0, y: 0 }, @extent()))
-  Level { floor: grids.remove(0), ceiling: grids.remove(0) }
-}

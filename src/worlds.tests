@@ -113,7 +113,7 @@ pub fn level_of(world: World) -> Level {
 }
 
 pub fn surveys_of(site: Terrain, cast: [Character]) -> List<Survey> {
-  survey.map_all(site, cast, (_, take found) => found)
+  survey.map_all(site, cast, wants_relief: false, (_, take found) => found).0
 }
 
 pub fn survey_of(world: World) -> Survey { surveys_of(terrain_of(world), [world.who])[0] }

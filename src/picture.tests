@@ -1,0 +1,85 @@
+import ./helpers { all_cells }
+import ./model { World }
+import ./plain_png { plain_encode }
+import ./survey
+import ./worlds { outdoor_world, random_world, terrain_of }
+
+// The plain picture, a cell at a time.
+fn plain_picture(world: World, inspection: Inspection, found: Findings) -> List<u8> {
+  maps = inspection.atlas
+  (extent, reached) = (maps.fits.extent, maps.reachable())
+  var inks = Map<Cell, Ink>(), open_floors = List<Int>()
+  for cell in all_cells(extent) {
+    is_open = world.floor[cell.y][cell.x] < world.ceiling[cell.y][cell.x]
+    if is_open { open_floors.push(world.floor[cell.y][cell.x]) }
+
+    inks[cell] = if is_open { :no_room } else { :solid }
+    if maps.fits.has(cell) { inks[cell] = :unreached }
+    if reached.has(cell) {
+      inks[cell] = if maps.crouches.has(cell) { :crouching } else { :standing }
+    }
+
+    if Hazard.all.first_where(kind => maps.cells_with(kind).has(cell)) is some(kind) {
+      inks[cell] = ink_for(kind)
+    }
+  }
+
+  for spot in found.hazards.flat_map(listing => listing.largest) {
+    for leg in spot.route?.legs else [] {
+      for i in 0..leg.cells {
+        inks[Cell { x: leg.from.x + i * leg.direction.dx, y: leg.from.y + i * leg.direction.dy }] =
+          :trail
+      }
+    }
+  }
+
+  for start in world.starts { inks[start] = :start }
+
+  (lowest, highest) = (open_floors.min() else 0, open_floors.max() else 0)
+  zoom = max(1024 / max(extent.columns, extent.rows), 1)
+  plain_encode(
+    Extent { columns: extent.columns * zoom, rows: extent.rows * zoom },
+    palette,
+    (row, edit pixels) => {
+      if row % zoom != 0 { return }
+      for x, floor in world.floor[row / zoom] {
+        ink = inks.get(Cell { x, y: row / zoom }) else panic("every cell has an ink")
+        shade = ((floor - lowest) * 16 / (highest - lowest + 1)).clamp(0, 15)
+        pixels.chunk(x, zoom).fill(u8(Int(ink) * 16 + shade))
+      }
+    },
+  )
+}
+
+fn expect_plain_picture(world: World) {
+  site = terrain_of(world)
+  (inspections, shape) = survey.map_all(
+    site,
+    [world.who],
+    wants_relief: true,
+    (who, take found) => { Inspection(found, who, world.starts, limit: 3) },
+  )
+
+  found = inspections[0].findings(site)
+  var file = List<u8>()
+  draw(site, shape else panic("it was asked for"), inspections, [found])
+    .write(0, piece => file.extend(piece))
+  expect file == plain_picture(world, inspections[0], found)
+}
+
+test "a picture is the one that's painted a cell at a time" {
+  set_time_limit(120s)
+  expect_plain_picture(random_world(each(0..16)))
+}
+
+test "so is one of many tiles" {
+  set_time_limit(120s)
+  expect_plain_picture(outdoor_world(0))
+}
+
+test "shades divide the range of floors evenly" (one: u16, other: u16, height: u16) {
+  (lowest, highest) = (min(one, other), max(one, other))
+  var pixels = [u8(0)]
+  shade_row([height], shade_limits(lowest, highest), edit pixels)
+  expect pixels[0] % 16 == ((Int(height) - lowest) * 16 / (Int(highest) - lowest + 1)).clamp(0, 15)
+}

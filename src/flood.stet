@@ -12,11 +12,16 @@ pub type Flood {
   legal: read Moves,
   course: Course,
   pub dry: List<u64>,  // For each slab, the cells that the flood may still take.
-  fresh: List<Patch>,  // It has taken these, but not yet spread from them.
+
+  // It has taken these, but not yet spread from them. It finishes a stack before it goes on to the
+  // next, and keeps going one way for as long as it can, so that it reads memory nearly in order.
+  fresh: List<Patch> = [],
+  to_east: List<Patch> = [],
+  to_west: List<Patch> = [],
 }
 
 pub fn Flood.over(take ground: List<u64>, legal: read Moves, course: Course) -> Flood {
-  Flood { legal, course, dry: ground, fresh: [] }
+  Flood { legal, course, dry: ground }
 }
 
 pub fn Flood.everywhere(legal: read Moves, course: Course) -> Flood {
@@ -41,29 +46,41 @@ pub simd fn Flood.spread_from(edit self, cells: [Cell]) {
 
 // Spreads as far as the moves lead. Each cell that's taken is passed to `visit` once.
 pub inline fn Flood.spread(edit self, seed: Patch, course: Course, visit: fn(Patch)) {
+  pour(@legal, course, seed, edit @dry, edit @fresh)
+  var is_going_east = true
+  while not @fresh.is_empty() {
+    while @fresh.pop() is some(wet) {
+      visit(wet)
+      @spill(wet, course)
+    }
+
+    is_going_east = if is_going_east { not @to_east.is_empty() } else { @to_west.is_empty() }
+    if is_going_east { swap(edit @fresh, edit @to_east) } else { swap(edit @fresh, edit @to_west) }
+  }
+}
+
+inline fn Flood.spill(edit self, wet: Patch, course: Course) {
   legal = @legal
   slabs = legal.slabs[..]
-  @pour(seed.slab, seed.bits, course)
-  while @fresh.pop() is some(wet) {
-    visit(wet)
+  here = slabs[wet.slab]
+  (above, below) = (wet.slab - 1, wet.slab + 1)
+  northward = wet.bits & course.gate(here.north, slabs[above].south)
+  southward = wet.bits & course.gate(here.south, slabs[below].north)
+  pour(legal, course, Patch { slab: above, bits: northward }, edit @dry, edit @fresh)
+  pour(legal, course, Patch { slab: below, bits: southward }, edit @dry, edit @fresh)
 
-    here = slabs[wet.slab]
-    (above, below) = (wet.slab - 1, wet.slab + 1)
-    @pour(above, wet.bits & course.gate(here.north, slabs[above].south), course)
-    if (wet.bits & 1) != 0 {
-      legal.each_beside(wet.slab, :west, (other, _, _) => {
-        @pour(other, course.gate(here.west <<% 63, slabs[other].east) & (u64(1) << 63), course)
-      })
-    }
+  if (wet.bits & 1) != 0 {
+    legal.each_beside(wet.slab, :west, (slab, _, _) => {
+      bits = course.gate(here.west <<% 63, slabs[slab].east) & (u64(1) << 63)
+      pour(legal, course, Patch { slab, bits }, edit @dry, edit @to_west)
+    })
+  }
 
-    if (wet.bits >> 63) != 0 {
-      legal.each_beside(wet.slab, :east, (other, _, _) => {
-        @pour(other, course.gate(here.east >> 63, slabs[other].west) & 1, course)
-      })
-    }
-
-    // This comes last so that it's taken first, since it's next in memory.
-    @pour(below, wet.bits & course.gate(here.south, slabs[below].north), course)
+  if (wet.bits >> 63) != 0 {
+    legal.each_beside(wet.slab, :east, (slab, _, _) => {
+      bits = course.gate(here.east >> 63, slabs[slab].west) & 1
+      pour(legal, course, Patch { slab, bits }, edit @dry, edit @to_east)
+    })
   }
 }
 
@@ -77,16 +94,22 @@ inline fn Course.gate(self, there: u64, back: u64) -> u64 {
 }
 
 // Takes those of the cells that are still dry, and all that they lead to in the same slab.
-inline fn Flood.pour(edit self, slab: Size, bits: u64, course: Course) {
-  dry = @dry[slab]
-  seeds = bits & dry
+inline fn pour(
+  legal: Moves,
+  course: Course,
+  onto: Patch,
+  edit dry: [u64],
+  edit fresh: List<Patch>,
+) {
+  open = dry[onto.slab]
+  seeds = onto.bits & open
   if seeds == 0 { return }
 
-  here = @legal.slabs[slab]
-  wet = run_east(seeds, course.gate(here.east <<% 1, here.west) & dry)
-    | run_west(seeds, course.gate(here.west >> 1, here.east) & dry)
-  @dry[slab] = dry ^ wet
-  @fresh.push(Patch { slab, bits: wet })
+  here = legal.slabs[onto.slab]
+  wet = run_east(seeds, course.gate(here.east <<% 1, here.west) & open)
+    | run_west(seeds, course.gate(here.west >> 1, here.east) & open)
+  dry[onto.slab] = open ^ wet
+  fresh.push(Patch { ..onto, bits: wet })
 }
 
 // Extends each seed eastward for as long as the cells are open. Adding a bit to a run of ones

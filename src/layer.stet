@@ -10,7 +10,7 @@ pub data Error { message: Text }
 pub type Layer { pub readonly name: Text, pub readonly layout: Layout, source: Source }
 
 // A file is kept with how it looked when it was opened.
-type Source = on_disk(io.File, io.Stat) | in_memory(List<u8>)
+type Source = on_disk(io.File, io.Stat, cli.File) | in_memory(List<u8>)
 
 // A file with a longer header than this is read whole.
 const header_bytes = 4096
@@ -30,11 +30,19 @@ pub fn Layer.open_in_place(file: cli.File) -> Layer? {
     Layer {
       name: file.text(),
       layout: try pgm.layout(head, stat.size),
-      source: :on_disk(opened, stat),
+      source: :on_disk(opened, stat, file),
     }
   } catch _ {
     none
   }
+}
+
+// Cores that make many small reads through one handle spend most of their time contending for it.
+// This returns the layer with a handle of its own, if the same file still has its name.
+pub fn Layer.reopened(self) -> Layer? {
+  :on_disk(_, was, file) = @source else return none
+  again = try Layer.open_in_place(file)
+  if again.source is :on_disk(_, now, _) and now == was { again } else { none }
 }
 
 pub fn decode(file: cli.File) -> Grid {
@@ -58,7 +66,7 @@ pub fn Layer.read(self, from: Cell, edit bytes: [u8]) {
   at = @layout.start + from.y * @row_size() + from.x * @layout.sample_size()
   match @source {
     :in_memory(all) => bytes.copy_from(all[at..at + bytes.size])
-    :on_disk(file, _) => {
+    :on_disk(file, _, _) => {
       count = file.read_at(at, edit bytes) catch e { fail Error { message: "{e.unquoted()}" } }
       if count < bytes.size { fail @refusal(changed) }
     }
@@ -84,7 +92,7 @@ pub fn Layer.check_samples(self) {
 const changed = "the file changed while it was being read"
 
 pub fn Layer.check_unchanged(self) {
-  :on_disk(file, opened) = @source else return
+  :on_disk(file, opened, _) = @source else return
   now = file.stat() catch e { fail Error { message: "{e.unquoted()}" } }
   if now != opened { fail @refusal(changed) }
 }

@@ -99,6 +99,14 @@ const longest_stretch = 2048
 
 // Returns the gap at each cell of a path.
 pub fn Terrain.gaps_along(self, path: [Cell], width: Side) -> List<Gap> {
+  if @floor().reopened() is some(floor) and @ceiling().reopened() is some(ceiling) {
+    return Terrain { layers: [floor, ceiling] }.read_gaps(path, width)
+  }
+
+  @read_gaps(path, width)
+}
+
+fn Terrain.read_gaps(self, path: [Cell], width: Side) -> List<Gap> {
   var gaps = List<Gap>()
   while gaps.size < path.size {
     stretch = straight_start(path[gaps.size..].first_items(longest_stretch))

@@ -136,6 +136,8 @@ pub simd fn Wave.advance(edit self) {
   @rounds += 1
 }
 
+const look_ahead = 6
+
 // Which neighbors are dry is too hard to predict, so pouring takes no branches.
 inline fn run_round(
   legal: Moves,
@@ -148,7 +150,16 @@ inline fn run_round(
   require is_queued.size == words.size
 
   var count: Size = 0
-  for Visit { at, word } in queue {
+  for k, Visit { at, word } in queue {
+    // Each word of a round is in a cache line of its own, and the processor can't guess which.
+    if queue.get(k + look_ahead) is some(later) {
+      legal.slabs.prefetch(legal.slab_at(later.word))
+      words.prefetch(later.at - pitch)
+      words.prefetch(later.at - 1)
+      words.prefetch(later.at + 1)
+      words.prefetch(later.at + pitch)
+    }
+
     exits = legal.exits(word)
     is_queued[at] = false
     var wet = words[at].taken

@@ -1,18 +1,14 @@
-// The walkmap command. Only this module writes files, and uses the terminal.
+// The walkmap command. Only this module uses the terminal.
 import cli
 import cores
 import io
 import json
 import system
-import ./atlas { Atlas, Hazard }
 import ./character { Character }
 import ./findings { Findings, Inspection }
 import ./grid { Cell }
 import ./layer
-import ./mask { Mask }
-import ./pbm
-import ./picture
-import ./relief { Relief }
+import ./outputs
 import ./report
 import ./survey
 import ./terrain { Terrain }
@@ -52,46 +48,6 @@ fn print(text: Str) {
   io.with_stdout(add => add(text)) catch e { fail Failure.output_lost("{e.unquoted()}") }
 }
 
-// The files can be made again, so they aren't synced.
-fn save_maps(
-  folder: Path,
-  site: Terrain,
-  shape: Relief,
-  inspections: [Inspection],
-  results: [Findings],
-) {
-  io.make_folders(folder, durable: false)
-  pictures = picture.draw(site, shape, inspections, results)
-  _ = cores.map(List.filled_by(results.size, i => i), i => {
-    io.save_with(
-      "{folder}/{results[i].character}.png",
-      durable: false,
-      add => pictures.write(i, add),
-    )
-  })
-
-  _ = cores.map(List.filled_by(inspections.size * mask_names.size, i => i), i => {
-    inspection = inspections[i / mask_names.size]
-    name = mask_names[i % mask_names.size]
-    io.save_with("{folder}/{inspection.who.name}.{name}.pbm", durable: false, add => {
-      encode_mask(inspection.atlas, name, add)
-    })
-  })
-}
-
-const mask_names: List<Text> =
-  ["fits", "stands", "reachable"] + Hazard.all.map(kind => "{kind.name}")
-
-fn encode_mask(maps: Atlas, name: Str, add: fn([u8]) fails io.Error) {
-  nothing = Mask.empty(maps.fits.extent)
-  if Hazard.from_name(name) is some(kind) { return pbm.encode(maps.cells_with(kind), nothing, add) }
-  match name {
-    "fits" => pbm.encode(maps.fits, nothing, add)
-    "stands" => pbm.encode(maps.fits, maps.crouches, add)
-    else => pbm.encode(maps.reachable(), nothing, add)
-  }
-}
-
 fn check_level(characters: [Character], options: Options) -> List<Findings> {
   site = Terrain.open(options.floor, options.ceiling, options.forbidden)
   for start in options.starts {
@@ -110,7 +66,7 @@ fn check_level(characters: [Character], options: Options) -> List<Findings> {
 
   results = inspections.map(inspection => inspection.findings(site))
   if options.out is some(folder) and shape is some(found) {
-    save_maps(folder.path(), site, found, inspections, results) catch io.Error(e) {
+    outputs.save_all(folder.path(), site, found, inspections, results) catch io.Error(e) {
       fail Failure.output_lost("{e.unquoted()}")
     }
   }

@@ -87,6 +87,16 @@ test "a picture is saved, or else the exit code says that it wasn't" with scenar
   })
 }
 
+test "a disk that fills up is reported, and leaves the old files whole" with scenarios {
+  with_tool(() => {
+    _ = run_command("floor ceiling cast --start 2,0 --out maps")
+    before = read_file_bytes("maps/scout.png")
+    scenarios.main_host().edit_disk(disk => { disk.free_bytes = 0 })
+    expect run_command("floor ceiling cast --start 1,0 --out maps").exit_code == 3
+    expect before is not none and read_file_bytes("maps/scout.png") == before
+  })
+}
+
 test "characters that are checked at once save what each would alone" with scenarios {
   with_tool(() => {
     climber = scout.replace("scout", "climber").replace("45", "100")

@@ -1,5 +1,4 @@
 import random
-import ./grid { Extent }
 import ./helpers { all_cells, mask_where }
 
 test "a file has a bit for each cell, with each row padded to a whole byte" {
@@ -17,5 +16,18 @@ test "a file has a bit for each cell, with each row padded to a whole byte" {
   }
 
   encode(cells, holes, piece => file.extend(piece))
+  expect file == expected and file.size == file_size(extent)
+}
+
+test "a file of several pieces" {
+  extent = Extent { columns: 30_000, rows: 400 }
+  var cells = Mask.empty(extent), expected = concat(["P4\n30000 400\n"]), file = List<u8>()
+  for edit runs in cells.bands { runs.push(Run(1, 0, 0, 16)) }
+  for y in 0..400 {
+    expected.push(if y % 64 < 16 { 0x80 } else { 0 })
+    expected.grow_by(3749, 0)
+  }
+
+  encode(cells, none, piece => file.extend(piece))
   expect file == expected
 }

@@ -100,7 +100,8 @@ const longest_stretch = 2048
 // Returns the gap at each cell of a path.
 pub fn Terrain.gaps_along(self, path: [Cell], width: Side) -> List<Gap> {
   if @floor().reopened() is some(floor) and @ceiling().reopened() is some(ceiling) {
-    return Terrain { layers: [floor, ceiling] }.read_gaps(path, width)
+    own = Terrain { layers: [floor, ceiling] }
+    return own.read_gaps(path, width)
   }
 
   @read_gaps(path, width)

@@ -1,0 +1,106 @@
+// Saves the pictures and the masks. They can be made again, so they aren't synced.
+import cores
+import file_changes { SaveOptions }
+import io
+import system { Disk }
+import ./atlas { Atlas, Hazard }
+import ./findings { Findings, Inspection }
+import ./mask { Mask }
+import ./pbm
+import ./picture
+import ./relief { Relief }
+import ./terrain { Terrain }
+
+type Content = picture | fits | stands | reachable | hazard(Hazard)
+
+const contents: List<Content> = [Content.picture, :fits, :stands, :reachable].list()
+  + Hazard.all.map(kind => Content.hazard(kind))
+
+fn Content.suffix(self) -> Text {
+  match self {
+    :picture => "png"
+    :fits => "fits.pbm"
+    :stands => "stands.pbm"
+    :reachable => "reachable.pbm"
+    :hazard(kind) => "{kind.name}.pbm"
+  }
+}
+
+pub fn save_all(
+  folder: Path,
+  site: Terrain,
+  shape: Relief,
+  inspections: [Inspection],
+  results: [Findings],
+) {
+  io.make_folders(folder, durable: false)
+  pictures = picture.draw(site, shape, inspections, results)
+  _ = cores.map(List.filled_by(inspections.size * contents.size, i => i), i => {
+    (number, content) = (i % inspections.size, contents[i / inspections.size])
+    maps = inspections[number].atlas
+    name = "{inspections[number].who.name}.{content.suffix()}"
+    match content {
+      :picture => save(folder, name, pictures.file_size(number), add => pictures.write(number, add))
+      :fits => save_mask(folder, name, maps.fits)
+      :stands => save_mask(folder, name, maps.fits, maps.crouches)
+      :reachable => save_mask(folder, name, maps.reachable())
+      :hazard(kind) => save_mask(folder, name, maps.cells_with(kind))
+    }
+  })
+}
+
+fn save_mask(folder: Path, name: Str, cells: Mask, holes: read Mask? = none) {
+  save(folder, name, pbm.file_size(cells.extent), add => pbm.encode(cells, holes, add))
+}
+
+// Replaces a file all at once, as `io.save_with` does. It's faster, because the file's room is
+// reserved first, and then long stretches of zeros needn't be written.
+fn save(folder: Path, name: Str, size: Size, fill: fn(fn([u8]) fails io.Error) fails io.Error) {
+  place = io.Folder.open_to_edit(folder)
+  file_changes.with_uncommitted_file_in(place, name, SaveOptions { mode: 0o666 }, draft => {
+    if Disk.reserve(draft.file, 0, size) is :failed(_)
+        and Disk.resize(draft.file, size) is :failed(reason) {
+      fail place.error(name, reason)
+    }
+
+    var at = 0
+    fill(piece => {
+      each_used_part(piece, (offset, part) => {
+        if Disk.write_at(draft.file, at + offset, part) is :failed(reason) {
+          fail place.error(name, reason)
+        }
+      })
+
+      at += piece.size
+    })
+
+    if at != size { panic("a file is the size that was reserved") }
+    draft.commit_unsynced()
+  })
+}
+
+// Leaving out less than this isn't worth another call.
+const least_gap = 1 << 15
+
+// Visits what's between the long stretches of zeros, with where each part begins.
+fn each_used_part<E>(bytes: [u8], visit: fn(Size, [u8]) fails E) {
+  var start = 0
+  for at in 0..bytes.size by least_gap {
+    end = min(at + least_gap, bytes.size)
+    if not is_all_zero(bytes[at..end]) { continue }
+    if start < at { visit(start, bytes[start..at]) }
+    start = end
+  }
+
+  if start < bytes.size { visit(start, bytes[start..]) }
+}
+
+simd fn is_all_zero(bytes: [u8]) -> Bool {
+  for some_bytes in bytes.chunks(2048) {
+    var bits: u8 = 0
+    for byte in some_bytes { bits |= byte }
+    if bits != 0 { return false }
+  }
+
+  true
+}

@@ -193,6 +193,13 @@ pub simd fn Moves.overlap(self, cells: Mask, words: [u64]) -> Mask {
   shared
 }
 
+// Begins to fetch the slabs that are a little north and south of a word.
+pub inline fn Moves.prefetch_near(self, word: Size) {
+  slab = @slab_at(word)
+  @slabs.prefetch(slab - 2)
+  @slabs.prefetch(slab + 2)
+}
+
 // Returns the moves from one row of a slab. Between its rows, that's also true of cells that the
 // body doesn't fit on, so only ask about the others.
 pub inline fn Moves.exits(self, word: Size) -> Slab {

@@ -136,9 +136,7 @@ pub simd fn Wave.advance(edit self) {
   @rounds += 1
 }
 
-const look_ahead = 6
-
-// Which neighbors are dry is too hard to predict, so pouring takes no branches.
+// Returns how many words it put in `next`.
 inline fn run_round(
   legal: Moves,
   pitch: Size,
@@ -150,15 +148,11 @@ inline fn run_round(
   require is_queued.size == words.size
 
   var count: Size = 0
-  for k, Visit { at, word } in queue {
-    // Each word of a round is in a cache line of its own, and the processor can't guess which.
-    if queue.get(k + look_ahead) is some(later) {
-      legal.slabs.prefetch(legal.slab_at(later.word))
-      words.prefetch(later.at - pitch)
-      words.prefetch(later.at - 1)
-      words.prefetch(later.at + 1)
-      words.prefetch(later.at + pitch)
-    }
+  for Visit { at, word } in queue {
+    // The words of a round are far apart, and the processor can't guess where each is heading.
+    legal.prefetch_near(word)
+    words.prefetch(at - 4)
+    words.prefetch(at + 4)
 
     exits = legal.exits(word)
     is_queued[at] = false
@@ -184,14 +178,15 @@ inline fn run_round(
       (way, to, to_word, bits) = pours[i]
       edit target = words[to]
       entered = bits & ~target.taken
+      if entered == 0 { continue }
+
       target.taken |= bits
       if (Int(way) & 1) != 0 { target.low |= entered }
       if (Int(way) & 2) != 0 { target.high |= entered }
-
-      is_new = (entered != 0) & (not is_queued[to])
-      is_queued[to] = is_queued[to] | is_new
-      next[count] = Visit { at: to, word: to_word }
-      count += Int(is_new)
+      if not replace(edit is_queued[to], true) {
+        next[count] = Visit { at: to, word: to_word }
+        count += 1
+      }
     }
   }
 

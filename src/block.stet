@@ -80,11 +80,7 @@ inline fn Ring.each_row(self, corner: Cell, size: Extent, visit: fn(Cell, [u8]))
   }
 }
 
-fn Ring.has(self, corner: Cell, size: Extent) -> Bool {
-  extent = @layer.layout.extent
-  extent.has(corner)
-    and extent.has(Cell { x: corner.x + size.columns - 1, y: corner.y + size.rows - 1 })
-}
+fn Ring.has(self, corner: Cell, size: Extent) -> Bool { @layer.layout.extent.has_all(corner, size) }
 
 // Visits each strip of a rectangle that's in the level, with how many samples come before it.
 inline fn Ring.each_strip(self, corner: Cell, size: Extent, visit: fn(Size, Strip)) {

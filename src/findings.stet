@@ -8,7 +8,8 @@ import ./character { Character }
 import ./grid { Cell, Direction }
 import ./juts
 import ./mask { Mask }
-import ./movement
+import ./measure { Walk }
+import ./movement { Gap }
 import ./reach { MissingWay }
 import ./route { Route }
 import ./survey { Survey }
@@ -49,8 +50,9 @@ pub data Inspection {
   subjects: List<Subject>,
 }
 
-// An error has a trail to its area's first cell.
-pub data Subject { kind: Hazard, area: Area, trail: Trail? = none }
+// The trail ends at the area's first cell. An error's begins at a start, and a warning's has no
+// moves.
+pub data Subject { kind: Hazard, area: Area, trail: Trail }
 
 // Counts every hazard, and picks up to `limit` of each kind.
 pub fn Inspection.new(
@@ -62,12 +64,18 @@ pub fn Inspection.new(
   atlas = Atlas.of(found, who, starts)
   rankings = parallel.map(Hazard.all, kind => ranking(atlas, kind, limit))
 
-  var subjects =
-    Hazard.all.flat_map(kind => rankings[Int(kind)].largest.map(area => Subject { kind, area }))
+  var subjects = Hazard.all.flat_map(kind => rankings[Int(kind)].largest.map(area => Subject {
+    kind,
+    area,
+    trail: Trail { start: area.first, strides: [] },
+  }))
+
   goals = subjects.filter(each => each.kind.is_error).map(each => each.area.first)
   var ways_in = trails.find(atlas.moves, starts.filter(start => atlas.fits.has(start)), goals)
   for edit subject in reverse subjects {
-    if subject.kind.is_error { subject.trail = ways_in.pop() }
+    if subject.kind.is_error {
+      subject.trail = ways_in.pop() else panic("each goal has a trail")
+    }
   }
 
   Inspection { who, starts, atlas, rankings, subjects }
@@ -79,13 +87,36 @@ fn ranking(maps: Atlas, kind: Hazard, limit: Size) -> Ranking {
   areas.touching(maps.cells_with(kind), limit)
 }
 
-pub fn Inspection.findings(self, site: Terrain) -> Findings {
-  var hazards =
-    Hazard.all.map(kind => Listing { kind, total: @rankings[Int(kind)].total, largest: [] })
-  for i, spot in take cores.map(@subjects, subject => @spot(site, subject)) {
-    hazards[Int(@subjects[i].kind)].largest.push(spot)
+// The trails of this many hazards are measured at once.
+const batch_size = 512
+
+pub fn of_all(site: Terrain, inspections: [Inspection]) -> List<Findings> {
+  var results = inspections.map(inspection => inspection.summary()), places = List<(Size, Size)>()
+  for i, inspection in inspections {
+    for k in 0..inspection.subjects.size { places.push((i, k)) }
   }
 
+  for batch in places.chunks(batch_size) {
+    gaps = measure.gaps_along(site, batch.map(((i, k)) => {
+      Walk { trail: inspections[i].subjects[k].trail, width: inspections[i].who.width }
+    }))
+
+    spots = cores.map(List.filled_by(batch.size, n => n), n => {
+      (i, k) = batch[n]
+      inspections[i].spot(site, inspections[i].subjects[k], gaps[n])
+    })
+
+    for n, spot in take spots {
+      (i, k) = batch[n]
+      results[i].hazards[Int(inspections[i].subjects[k].kind)].largest.push(spot)
+    }
+  }
+
+  results
+}
+
+// This has the totals, but lists nothing yet.
+fn Inspection.summary(self) -> Findings {
   crouching_cells = @atlas.crouches.count()
   Findings {
     character: @who.name,
@@ -94,37 +125,41 @@ pub fn Inspection.findings(self, site: Terrain) -> Findings {
     reachable_cells: @atlas.moves.count(@atlas.reach.reached),
     blocked_starts: @starts.filter(start => not @atlas.fits.has(start)),
     missing_ways: @atlas.reach.missing_ways,
-    hazards,
+    hazards: Hazard.all.map(kind => Listing {
+      kind,
+      total: @rankings[Int(kind)].total,
+      largest: [],
+    }),
   }
 }
 
-fn Inspection.spot(self, site: Terrain, subject: Subject) -> Spot {
+// `gaps` has those along the subject's trail.
+fn Inspection.spot(self, site: Terrain, subject: Subject, gaps: [Gap]) -> Spot {
   claim if succeeds and subject.kind.is_error {
     result.route is some(route) and @starts.has(route.start)
   }
 
   Subject { kind, area, trail } = subject
   if kind.is_error {
-    way_in = trail else panic("an error has a trail")
-    return Spot { area, route: @route_into(site, @atlas.cells_with(kind), way_in) }
+    return Spot { area, route: @route_into(site, @atlas.cells_with(kind), trail, gaps) }
   }
 
-  examples = Direction.all.filter_map(way => @example(site, kind, area.first, way))
+  (behind, neighbors) = site.gaps_around(area.first, @who.width)
+  examples =
+    Direction.all.filter_map(way => @example(kind, area.first, way, behind, neighbors[Int(way)]))
   Spot { area, example: examples.first() else panic("a warning's cell has a move that shows it") }
 }
 
 // Describes a move, if it shows this kind of hazard.
 fn Inspection.example(
   self,
-  site: Terrain,
   kind: Hazard,
   from: Cell,
   direction: Direction,
+  behind: Gap,
+  ahead: Gap,
 ) -> Example? {
   to = from.toward(direction)
-  if not site.extent().has(to) { return none }
-
-  (behind, ahead) = (site.gap_at(from, @who.width), site.gap_at(to, @who.width))
   is_one_way =
     @atlas.moves.allows(from, direction) and not @atlas.moves.allows(to, direction.opposite())
   shows_it = match kind {
@@ -136,7 +171,7 @@ fn Inspection.example(
     :jut => juts.is_caught(@atlas.moves, @who.width, from, direction)
   }
 
-  if not shows_it { return none }
+  if not shows_it or not @atlas.fits.extent.has(to) { return none }
   Example {
     from,
     direction,
@@ -145,16 +180,16 @@ fn Inspection.example(
   }
 }
 
-fn Inspection.route_into(self, site: Terrain, cells: Mask, trail: Trail) -> Route {
+fn Inspection.route_into(self, site: Terrain, cells: Mask, trail: Trail, gaps: [Gap]) -> Route {
   claim if succeeds { @starts.has(result.start) }
 
   // The route can stop as soon as it's inside.
   var path = trail.cells()
   while path.size > 1 and cells.has(path[path.size - 2]) { _ = path.pop() }
 
-  // This goes back to the level's heights, so it doesn't depend on the survey or the flood.
-  Route.along(path, site.gaps_along(path, @who.width), @who, @starts) else {
+  // The gaps come from the level's heights, so this doesn't depend on the survey or the wave.
+  Route.along(path, gaps[..path.size], @who, @starts) else {
     site.check_unchanged()
-    panic("the flood only makes legal moves")
+    panic("a wave only makes legal moves")
   }
 }

@@ -24,7 +24,7 @@ test "every error has a legal route from a start into its own area" (seed: Int) 
   site = terrain_of(world)
   inspection = Inspection(survey_of(world), world.who, world.starts, limit: 10_000)
 
-  for listing in inspection.findings(site).hazards {
+  for listing in of_all(site, [inspection])[0].hazards {
     expect listing.largest.size == listing.total
     expect listing.largest.map(spot => -spot.area.cells).is_sorted()
     if not listing.kind.is_error { continue }

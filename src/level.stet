@@ -52,31 +52,35 @@ pub fn Level.gap_at(self, center: Cell, width: Side) -> Gap {
   gap
 }
 
-// For a level that's just `width` rows or columns across, returns the gap of each footprint in it,
-// from the west or the north.
-pub fn Level.gaps_in_line(self, width: Side) -> List<Gap> {
-  require min(@extent().columns, @extent().rows) == width
+// Returns the gap of each footprint that's as wide as a rectangle's shorter side, from the west or
+// the north.
+pub simd fn Level.gaps_in_line(self, corner: Cell, size: Extent) -> List<Gap> {
+  require @extent().has_all(corner, size)
 
-  grounds = extremes_in_line(@floor, width, is_highest: true)
-  roofs = extremes_in_line(@ceiling, width, is_highest: false)
+  grounds = picks_in_line(@floor, corner, size, max)
+  roofs = picks_in_line(@ceiling, corner, size, min)
   List.filled_by(grounds.size, i => Gap { ground: grounds[i], roof: roofs[i] })
 }
 
-simd fn extremes_in_line(heights: Grid, width: Side, is_highest: Bool) -> List<u16> {
-  if is_highest { picks_in_line(heights, width, max) } else { picks_in_line(heights, width, min) }
-}
-
 // Picks across the line first, and then along it.
-inline fn picks_in_line(heights: Grid, width: Side, pick: fn(u16, u16) -> u16) -> List<u16> {
+inline fn picks_in_line(
+  heights: Grid,
+  corner: Cell,
+  size: Extent,
+  pick: fn(u16, u16) -> u16,
+) -> List<u16> {
+  width = min(size.columns, size.rows)
   var across = List<u16>()
-  if heights.extent.rows == width {
-    across.extend(heights.row(0))
-    for y in 1..width { absorb(edit across, heights.row(y), pick) }
-  } else {
-    for row in heights.samples.chunks(width) {
+  for y in corner.y..corner.y + size.rows {
+    row = heights.row(y)[corner.x..corner.x + size.columns]
+    if size.rows > width {
       var picked = row[0]
       for height in row { picked = pick(picked, height) }
       across.push(picked)
+    } else if across.is_empty() {
+      across.extend(row)
+    } else {
+      absorb(edit across, row, pick)
     }
   }
 

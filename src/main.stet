@@ -64,7 +64,7 @@ fn check_level(characters: [Character], options: Options) -> List<Findings> {
     (who, take found) => { Inspection(found, who, options.starts, options.limit) },
   )
 
-  results = inspections.map(inspection => inspection.findings(site))
+  results = findings.of_all(site, inspections)
   if options.out is some(folder) and shape is some(found) {
     outputs.save_all(folder.path(), site, found, inspections, results) catch io.Error(e) {
       fail Failure.output_lost("{e.unquoted()}")

@@ -60,7 +60,7 @@ fn expect_plain_picture(world: World) {
     (who, take found) => { Inspection(found, who, world.starts, limit: 3) },
   )
 
-  found = inspections[0].findings(site)
+  found = findings.of_all(site, inspections)[0]
   var file = List<u8>()
   draw(site, shape else panic("it was asked for"), inspections, [found])
     .write(0, piece => file.extend(piece))

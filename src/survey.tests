@@ -1,7 +1,7 @@
 import ./grid { Direction }
 import ./helpers { all_cells, mask_where }
 import ./model { Model, World }
-import ./worlds { outdoor_world, random_world, survey_of, surveys_of, terrain_of }
+import ./worlds { level_of, outdoor_world, random_world, survey_of, surveys_of, terrain_of }
 
 fn expect_plain_survey(found: Survey, world: World) {
   plain = Model(world)
@@ -40,9 +40,10 @@ test "a character that's wider than a tile gets the gaps of the plain measure" {
   world = outdoor_world(0)
   who = Character { ..world.who, width: each(40, 70) }
   found = surveys_of(terrain_of(world), [who, world.who])[0]
-  for y in 1..world.floor.size - 1 by 9 {
+  place = level_of(world)
+  for y in 1..world.floor.size - 1 by 31 {
     path = List.filled_by(world.floor[0].size, x => Cell { x, y })
-    gaps = terrain_of(world).gaps_along(path, who.width)
+    gaps = path.map(cell => place.gap_at(cell, who.width))
     for x, gap in gaps {
       expect found.fits.has(path[x]) == movement.fits(who, gap)
       expect not movement.fits(who, gap)

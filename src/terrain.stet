@@ -4,7 +4,7 @@
 // samples are checked first, and a level with several mistakes always gets the same message.
 import cli
 import cores
-import ./grid { Cell, Extent, Grid, Side }
+import ./grid { Cell, Direction, Extent, Grid, Side }
 import ./layer { Layer }
 import ./level { Level, overhang }
 import ./movement { Gap }
@@ -74,62 +74,39 @@ pub fn Terrain.check_unchanged(self) {
   for each in @layers { each.check_unchanged() }
 }
 
-// Reads the heights under a body's footprints, all the way from one center to another. Returns
-// none if one of them overhangs the level's edge.
-fn Terrain.under(self, from: Cell, to: Cell, width: Side) -> Level? {
-  northwest = Cell {
-    x: min(from.x, to.x) - overhang(width),
-    y: min(from.y, to.y) - overhang(width),
-  }
-
-  extent = Extent { columns: (to.x - from.x).abs() + width, rows: (to.y - from.y).abs() + width }
-  southeast = Cell { x: northwest.x + extent.columns - 1, y: northwest.y + extent.rows - 1 }
-  if not @extent().has(northwest) or not @extent().has(southeast) { return none }
-
-  Level { floor: @floor().window(northwest, extent), ceiling: @ceiling().window(northwest, extent) }
+// Returns a floor and a ceiling that one core can read without contending with the others.
+pub fn Terrain.reopened(self) -> Terrain? {
+  Terrain { layers: [try @floor().reopened(), try @ceiling().reopened()] }
 }
 
-pub fn Terrain.gap_at(self, center: Cell, width: Side) -> Gap {
-  footprint = @under(center, center, width) else return movement.solid
-  footprint.gap_at(Cell { x: overhang(width), y: overhang(width) }, width)
+pub fn Terrain.has(self, northwest: Cell, size: Extent) -> Bool {
+  @extent().has_all(northwest, size)
 }
 
-// A path is read in straight stretches of at most this many cells.
-const longest_stretch = 2048
+// Reads a rectangle of cells.
+pub fn Terrain.window(self, northwest: Cell, size: Extent) -> Level {
+  require @has(northwest, size)
 
-// Returns the gap at each cell of a path.
-pub fn Terrain.gaps_along(self, path: [Cell], width: Side) -> List<Gap> {
-  if @floor().reopened() is some(floor) and @ceiling().reopened() is some(ceiling) {
-    own = Terrain { layers: [floor, ceiling] }
-    return own.read_gaps(path, width)
-  }
-
-  @read_gaps(path, width)
+  Level { floor: @floor().window(northwest, size), ceiling: @ceiling().window(northwest, size) }
 }
 
-fn Terrain.read_gaps(self, path: [Cell], width: Side) -> List<Gap> {
-  var gaps = List<Gap>()
-  while gaps.size < path.size {
-    stretch = straight_start(path[gaps.size..].first_items(longest_stretch))
-    (from, to) = (stretch[0], stretch[stretch.size - 1])
-    var more = @under(from, to, width)?.gaps_in_line(width) else {
-      gaps.append(stretch.map(cell => @gap_at(cell, width)))
-      continue
+// Returns the gap at a cell, and the one next to it in each direction.
+pub fn Terrain.gaps_around(self, center: Cell, width: Side) -> (Gap, List<Gap>) {
+  (west, north) = (center.x - overhang(width) - 1, center.y - overhang(width) - 1)
+  corner = Cell { x: max(west, 0), y: max(north, 0) }
+  place = @window(corner, Extent {
+    columns: min(west + width + 2, @extent().columns) - corner.x,
+    rows: min(north + width + 2, @extent().rows) - corner.y,
+  })
+
+  here = Cell { x: center.x - corner.x, y: center.y - corner.y }
+  neighbors = Direction.all.map(way => {
+    if place.extent().has(here.toward(way)) {
+      place.gap_at(here.toward(way), width)
+    } else {
+      movement.solid
     }
+  })
 
-    if to.x < from.x or to.y < from.y { more.reverse() }
-    gaps.append(more)
-  }
-
-  gaps
-}
-
-// Returns as much of the path as goes a cell at a time in one direction.
-fn straight_start(path: [Cell]) -> [Cell] {
-  if path.size < 2 { return path }
-
-  way = path[0].direction_to(path[1]) else return path[..1]
-  var size = 2
-  while size < path.size and path[size] == path[size - 1].toward(way) { size += 1 }
-  path[..size]
+  (place.gap_at(here, width), neighbors)
 }

@@ -57,6 +57,8 @@ pub data Stride { way: Direction, cells: Int }
 
 pub data Trail { start: Cell, strides: List<Stride> }
 
+pub fn Trail.cell_count(self) -> Size { 1 + @strides.sum(stride => stride.cells) }
+
 pub fn Trail.cells(self) -> List<Cell> {
   var cells: List<Cell> = [@start], cell = @start
   for stride in @strides {

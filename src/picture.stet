@@ -70,10 +70,11 @@ pub fn draw(
 ) -> Pictures {
   Extent { columns, rows } = site.extent()
   zoom = max(comfortable_size / max(columns, rows), 1)
+  limits = shade_limits(shaded_range(site, shape, inspections))
   overlays = parallel.filled_by(results.size, i => Overlay(shape, inspections[i], results[i]))
   stripe_rows = rows.ceil_div(stripes_wanted).round_up(sheet_rows)
   painted = cores.map(List.filled_by(rows.ceil_div(stripe_rows), i => i * stripe_rows), north => {
-    draw_stripe(site, shape, overlays, zoom, north, min(north + stripe_rows, rows))
+    draw_stripe(site, limits, overlays, zoom, north, min(north + stripe_rows, rows))
   })
 
   var stripes = List.filled(results.size, List<Stripe>())
@@ -90,9 +91,20 @@ pub fn Pictures.write<E>(self, number: Int, add: fn([u8]) fails E) {
   png.write(@extent, palette, @stripes[number], add)
 }
 
+// Returns the lowest and highest floors that aren't drawn as a wall. A start never is, even in one.
+fn shaded_range(site: Terrain, shape: Relief, inspections: [Inspection]) -> (u16, u16) {
+  var lowest = shape.lowest, highest = shape.highest
+  for start in inspections.first_items(1).flat_map(inspection => inspection.starts) {
+    floor = site.floor().window(start, Extent { columns: 1, rows: 1 }).samples[0]
+    (lowest, highest) = (min(lowest, floor), max(highest, floor))
+  }
+
+  (min(lowest, highest), highest)
+}
+
 fn draw_stripe(
   site: Terrain,
-  shape: Relief,
+  limits: Limits,
   overlays: [Overlay],
   zoom: Int,
   north: Size,
@@ -107,7 +119,7 @@ fn draw_stripe(
   var top = max(north - 1, 0)
   while top < south {
     bottom = if top < north { north } else { min(top + sheet_rows, south) }
-    ground.shade(site.floor(), shape, top, bottom)
+    ground.shade(site.floor(), limits, top, bottom)
     for i, overlay in overlays {
       sheet.paint(ground, overlay)
       for y in top..bottom {
@@ -180,9 +192,8 @@ fn Sheet.new(extent: Extent) -> Sheet {
 fn Sheet.row(self, y: Int) -> [u8] { @pixels.chunk(y - @top, @pitch) }
 
 // Paints some rows as if the character could stand on all of them.
-fn Sheet.shade(edit self, floor: Layer, shape: Relief, top: Size, bottom: Size) {
+fn Sheet.shade(edit self, floor: Layer, limits: Limits, top: Size, bottom: Size) {
   (@top, @bottom) = (top, bottom)
-  limits = shade_limits(min(shape.lowest, shape.highest), shape.highest)
   var bytes = List.filled(floor.row_size(), u8(0)), heights = List.filled(@pitch, u16(0))
   for y in top..bottom {
     floor.read(Cell { x: 0, y }, edit bytes)
@@ -191,8 +202,12 @@ fn Sheet.shade(edit self, floor: Layer, shape: Relief, top: Size, bottom: Size) 
   }
 }
 
-// Returns the highest floor in each shade. They divide the range into equal parts.
-fn shade_limits(lowest: u16, highest: u16) -> [u16; shades] {
+// The highest floor in each shade.
+type Limits = [u16; shades]
+
+// Divides a range of floors into equal parts.
+fn shade_limits(range: (u16, u16)) -> Limits {
+  (lowest, highest) = range
   var limits = [u16(0); shades]
   for i, edit limit in limits {
     limit = u16(lowest + ((i + 1) * (Int(highest) - lowest + 1)).ceil_div(shades) - 1)
@@ -201,7 +216,7 @@ fn shade_limits(lowest: u16, highest: u16) -> [u16; shades] {
   limits
 }
 
-simd fn shade_row(heights: [u16], limits: [u16; shades], edit pixels: [u8]) {
+simd fn shade_row(heights: [u16], limits: Limits, edit pixels: [u8]) {
   require pixels.size == heights.size
 
   simd512.enable()

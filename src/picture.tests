@@ -11,7 +11,7 @@ fn plain_picture(world: World, inspection: Inspection, found: Findings) -> List<
   var inks = Map<Cell, Ink>(), open_floors = List<Int>()
   for cell in all_cells(extent) {
     is_open = world.floor[cell.y][cell.x] < world.ceiling[cell.y][cell.x]
-    if is_open { open_floors.push(world.floor[cell.y][cell.x]) }
+    if is_open or world.starts.has(cell) { open_floors.push(world.floor[cell.y][cell.x]) }
 
     inks[cell] = if is_open { :no_room } else { :solid }
     if maps.fits.has(cell) { inks[cell] = :unreached }
@@ -72,7 +72,17 @@ test "a picture is the one that's painted a cell at a time" {
   expect_plain_picture(random_world(each(0..16)))
 }
 
-test "so is one of many tiles" {
+test "a start inside a wall counts toward the range of shades" {
+  expect_plain_picture(World {
+    ..random_world(0),
+    floor: [[5, 6, 10]],
+    ceiling: [[50, 50, 0]],
+    forbidden: [[0, 0, 0]],
+    starts: [Cell { x: 2, y: 0 }],
+  })
+}
+
+test "a picture of many tiles is the plain one too" {
   set_time_limit(120s)
   expect_plain_picture(outdoor_world(0))
 }
@@ -80,6 +90,6 @@ test "so is one of many tiles" {
 test "shades divide the range of floors evenly" (one: u16, other: u16, height: u16) {
   (lowest, highest) = (min(one, other), max(one, other))
   var pixels = [u8(0)]
-  shade_row([height], shade_limits(lowest, highest), edit pixels)
+  shade_row([height], shade_limits((lowest, highest)), edit pixels)
   expect pixels[0] % 16 == ((Int(height) - lowest) * 16 / (Int(highest) - lowest + 1)).clamp(0, 15)
 }

@@ -57,13 +57,25 @@ pub fn Ring.new(layer: read Layer, rows: Side) -> Ring {
 
 // Reads and checks those of the rows that are in the level. It only moves south.
 pub fn Ring.cover(edit self, north: Int, rows: Side) {
-  for y in max(north, @next_row)..min(north + rows, @layer.layout.extent.rows) {
-    edit row = @bytes[y % @slots * @stride..][..@layer.row_size()]
-    @layer.read(Cell { x: 0, y }, edit row)
-    @layer.check(row)
-    @next_row = y + 1
+  (source, size) = (@layer, @layer.layout.extent)
+  (first, end) = (max(north, @next_row), min(north + rows, size.rows))
+  if first >= end { return }
+
+  @next_row = end
+  if source.has_short_rows() {
+    source.each_row(Cell { x: 0, y: first }, Extent { ..size, rows: end - first }, (y, bytes) => {
+      @slot(first + y).copy_from(bytes)
+      source.check(bytes)
+    })
+  } else {
+    for y in first..end {
+      source.read(Cell { x: 0, y }, edit @slot(y))
+      source.check(@slot(y))
+    }
   }
 }
+
+fn Ring.slot(self, y: Int) -> edit [u8] { @bytes[y % @slots * @stride..][..@layer.row_size()] }
 
 // Visits the part of each of a rectangle's rows that's in the level, and says where that begins.
 inline fn Ring.each_row(self, corner: Cell, size: Extent, visit: fn(Cell, [u8])) {
@@ -191,7 +203,6 @@ pub simd fn Block.widen(edit self, width: Side) {
   }
 }
 
-// Goes down a strip `step` rows at a time, so each row's pairs serve twice and stay in registers.
 inline fn merge(
   edit samples: [u16],
   pitch: Size,
@@ -199,17 +210,26 @@ inline fn merge(
   step: Side,
   pick: fn(u16, u16) -> u16,
 ) {
-  for west in 0..pitch by strip_columns {
-    for first_row in 0..min(step, rows) {
-      var at = first_row * pitch + west
+  // A wide block doesn't fit in the cache, so it's best read in order.
+  if pitch > strip_columns {
+    for at in 0..rows * pitch by strip_columns {
       var upper = pairs(samples[at..], step, pick)
-      while at < rows * pitch {
-        lower = pairs(samples[at + step * pitch..], step, pick)
-        absorb(edit upper, lower, pick)
-        store(upper, edit samples[at..])
-        upper = copy lower
-        at += step * pitch
-      }
+      absorb(edit upper, pairs(samples[at + step * pitch..], step, pick), pick)
+      store(upper, edit samples[at..])
+    }
+
+    return
+  }
+
+  // This goes down `step` rows at a time, so each row's pairs serve twice and stay in registers.
+  stride = step * strip_columns
+  for first_row in 0..min(step, rows) {
+    var upper = pairs(samples[first_row * strip_columns..], step, pick)
+    for at in first_row * strip_columns..rows * strip_columns by stride {
+      lower = pairs(samples[at + stride..], step, pick)
+      absorb(edit upper, lower, pick)
+      store(upper, edit samples[at..])
+      upper = copy lower
     }
   }
 }

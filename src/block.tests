@@ -58,7 +58,7 @@ test "a block may begin anywhere, and widen in steps" (seed: Int, extreme: Extre
   var rng = random.new(seed)
   extent = Extent { columns: 1 + rng.below(400), rows: 1 + rng.below(40) }
   corner = Cell { x: rng.below(extent.columns + 5) - 5, y: rng.below(extent.rows + 5) - 5 }
-  size = Extent { columns: 9 + rng.below(70), rows: 9 + rng.below(4) }
+  size = Extent { columns: 9 + rng.below(170), rows: 9 + rng.below(2) }
   widths = List.filled_by(3, _ => Side(1 + rng.below(9))).sorted()
   expect_plain_answers(random_grid(seed, extent), extreme, corner, size, widths)
 }

@@ -15,8 +15,8 @@ type Source = on_disk(io.File, io.Stat, cli.File) | in_memory(List<u8>)
 // A file with a longer header than this is read whole.
 const header_bytes = 4096
 
-// A file's samples are checked in pieces of about this many bytes.
-const check_bytes = 1 << 18
+// Short rows are read in pieces of about this many bytes.
+const piece_size = 1 << 16
 
 // Returns none unless the file is a binary one that can be read in place. `decode` then says why.
 pub fn Layer.open_in_place(file: cli.File) -> Layer? {
@@ -78,14 +78,8 @@ pub fn Layer.check(self, bytes: [u8]) {
 }
 
 pub fn Layer.check_samples(self) {
-  if not @layout.is_capped() { return }
-
-  rows_at_once = min(check_bytes.ceil_div(@row_size()), @layout.extent.rows)
-  var bytes = List.filled(rows_at_once * @row_size(), u8(0))
-  for y in 0..@layout.extent.rows by rows_at_once {
-    bytes.truncate((@layout.extent.rows - y) * @row_size())
-    @read(Cell { x: 0, y }, edit bytes)
-    @check(bytes)
+  if @layout.is_capped() {
+    @each_row(Cell { x: 0, y: 0 }, @layout.extent, (_, bytes) => @check(bytes))
   }
 }
 
@@ -97,15 +91,35 @@ pub fn Layer.check_unchanged(self) {
   if now != opened { fail @refusal(changed) }
 }
 
+// Reading past this many bytes that aren't wanted costs less than another call.
+const short_row = 2048
+
+pub fn Layer.has_short_rows(self) -> Bool { @row_size() <= short_row }
+
+// Visits each row of a rectangle with its number there, and its samples as they're stored.
+pub fn Layer.each_row<E>(
+  self,
+  northwest: Cell,
+  extent: Extent,
+  visit: fn(Int, [u8]) fails E | Error,
+) {
+  length = extent.columns * @layout.sample_size()
+  rows_at_once = if @has_short_rows() { min(piece_size / @row_size(), extent.rows) } else { 1 }
+  var bytes = List.filled((rows_at_once - 1) * @row_size() + length, u8(0))
+  for top in 0..extent.rows by rows_at_once {
+    rows = min(extent.rows - top, rows_at_once)
+    @read(
+      Cell { ..northwest, y: northwest.y + top },
+      edit bytes[..(rows - 1) * @row_size() + length],
+    )
+    for y in 0..rows { visit(top + y, bytes[y * @row_size()..][..length]) }
+  }
+}
+
 // Reads a rectangle of cells.
 pub fn Layer.window(self, northwest: Cell, extent: Extent) -> Grid {
   var samples = List.filled(extent.columns * extent.rows, u16(0))
-  var bytes = List.filled(extent.columns * @layout.sample_size(), u8(0))
-  for y in 0..extent.rows {
-    @read(Cell { x: northwest.x, y: northwest.y + y }, edit bytes)
-    @unpack(bytes, edit samples.chunk(y, extent.columns))
-  }
-
+  @each_row(northwest, extent, (y, bytes) => @unpack(bytes, edit samples.chunk(y, extent.columns)))
   Grid { extent, samples }
 }
 

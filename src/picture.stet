@@ -194,12 +194,15 @@ fn Sheet.row(self, y: Int) -> [u8] { @pixels.chunk(y - @top, @pitch) }
 // Paints some rows as if the character could stand on all of them.
 fn Sheet.shade(edit self, floor: Layer, limits: Limits, top: Size, bottom: Size) {
   (@top, @bottom) = (top, bottom)
-  var bytes = List.filled(floor.row_size(), u8(0)), heights = List.filled(@pitch, u16(0))
-  for y in top..bottom {
-    floor.read(Cell { x: 0, y }, edit bytes)
-    floor.unpack(bytes, edit heights[..@columns])
-    shade_row(heights, limits, edit @pixels.chunk(y - top, @pitch))
-  }
+  var heights = List.filled(@pitch, u16(0))
+  floor.each_row(
+    Cell { x: 0, y: top },
+    Extent { columns: @columns, rows: bottom - top },
+    (y, bytes) => {
+      floor.unpack(bytes, edit heights[..@columns])
+      shade_row(heights, limits, edit @pixels.chunk(y, @pitch))
+    },
+  )
 }
 
 // The highest floor in each shade.

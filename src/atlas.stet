@@ -57,7 +57,26 @@ pub fn Atlas.of(take found: Survey, who: Character, starts: [Cell]) -> Atlas {
   }
 }
 
-pub fn Atlas.reachable(self) -> Mask { @moves.mask_of(@reach.reached) }
+// What's saved of an atlas. It takes much less room, since it has no moves.
+pub data Maps {
+  fits: Mask,
+  crouches: Mask,
+  reachable: Mask,
+  unreached: Mask,  // The body fits, but can't get there.
+  reached_crouching: Mask,
+  hazards: List<Mask>,  // There's one for each kind.
+}
+
+pub fn Atlas.maps(self) -> Maps {
+  Maps {
+    fits: @fits,
+    crouches: @crouches,
+    reachable: @moves.mask_of(@reach.reached),
+    unreached: @moves.overlap(@fits, @reach.reached.map(word => ~word)),
+    reached_crouching: @moves.overlap(@crouches, @reach.reached),
+    hazards: Hazard.all.map(kind => @cells_with(kind)),
+  }
+}
 
 // Only cells that the character can reach have hazards. A warning is about a move, and marks the
 // cell where that begins.

@@ -66,7 +66,14 @@ fn check_level(characters: [Character], options: Options) -> List<Findings> {
 
   results = findings.of_all(site, inspections)
   if options.out is some(folder) and shape is some(found) {
-    outputs.save_all(folder.path(), site, found, inspections, results) catch io.Error(e) {
+    outputs.save_all(
+      folder.path(),
+      site,
+      found,
+      options.starts,
+      inspections,
+      results,
+    ) catch io.Error(e) {
       fail Failure.output_lost("{e.unquoted()}")
     }
   }

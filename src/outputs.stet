@@ -2,9 +2,11 @@
 import cores
 import file_changes { SaveOptions }
 import io
+import parallel
 import system { Disk }
-import ./atlas { Atlas, Hazard }
+import ./atlas { Hazard, Maps }
 import ./findings { Findings, Inspection }
+import ./grid { Cell }
 import ./mask { Mask }
 import ./pbm
 import ./picture
@@ -30,22 +32,34 @@ pub fn save_all(
   folder: Path,
   site: Terrain,
   shape: Relief,
-  inspections: [Inspection],
+  starts: [Cell],
+  take inspections: List<Inspection>,
   results: [Findings],
 ) {
   io.make_folders(folder, durable: false)
-  pictures = picture.draw(site, shape, inspections, results)
-  _ = cores.map(List.filled_by(inspections.size * contents.size, i => i), i => {
-    (number, content) = (i % inspections.size, contents[i / inspections.size])
-    maps = inspections[number].atlas
-    name = "{inspections[number].who.name}.{content.suffix()}"
+  all_maps = into_maps(inspections)
+  pictures = picture.draw(site, shape, starts, all_maps, results)
+  _ = cores.map(List.filled_by(results.size * contents.size, i => i), i => {
+    (number, content) = (i % results.size, contents[i / results.size])
+    maps = all_maps[number]
+    name = "{results[number].character}.{content.suffix()}"
     match content {
       :picture => save(folder, name, pictures.file_size(number), add => pictures.write(number, add))
       :fits => save_mask(folder, name, maps.fits)
       :stands => save_mask(folder, name, maps.fits, maps.crouches)
-      :reachable => save_mask(folder, name, maps.reachable())
-      :hazard(kind) => save_mask(folder, name, maps.cells_with(kind))
+      :reachable => save_mask(folder, name, maps.reachable)
+      :hazard(kind) => save_mask(folder, name, maps.hazards[Int(kind)])
     }
+  })
+}
+
+// The pictures can then have the memory that the moves took.
+fn into_maps(take inspections: List<Inspection>) -> List<Maps> {
+  var slots = List<Inspection?>()
+  for inspection in take inspections { slots.push(inspection) }
+  parallel.map_parts(edit slots, List.filled_by(slots.size + 1, i => i), (_, edit own) => {
+    inspection = own[0].take() else panic("each is taken once")
+    inspection.atlas.maps()
   })
 }
 

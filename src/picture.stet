@@ -2,8 +2,8 @@
 import cores
 import parallel
 import cpu/simd512
-import ./atlas { Atlas, Hazard }
-import ./findings { Findings, Inspection }
+import ./atlas { Hazard, Maps }
+import ./findings { Findings }
 import ./grid { Cell, Extent, Side }
 import ./layer { Layer }
 import ./mask { Mask, stack_count, tile_side }
@@ -65,13 +65,14 @@ const stripes_wanted = 64
 pub fn draw(
   site: Terrain,
   shape: Relief,
-  inspections: [Inspection],
+  starts: [Cell],
+  maps: [Maps],
   results: [Findings],
 ) -> Pictures {
   Extent { columns, rows } = site.extent()
   zoom = max(comfortable_size / max(columns, rows), 1)
-  limits = shade_limits(shaded_range(site, shape, inspections))
-  overlays = parallel.filled_by(results.size, i => Overlay(shape, inspections[i], results[i]))
+  limits = shade_limits(shaded_range(site, shape, starts))
+  overlays = parallel.filled_by(results.size, i => Overlay(shape, maps[i], results[i], starts))
   stripe_rows = rows.ceil_div(stripes_wanted).round_up(sheet_rows)
   painted = cores.map(List.filled_by(rows.ceil_div(stripe_rows), i => i * stripe_rows), north => {
     draw_stripe(site, limits, overlays, zoom, north, min(north + stripe_rows, rows))
@@ -92,14 +93,14 @@ pub fn Pictures.write<E>(self, number: Int, add: fn([u8]) fails E) {
 }
 
 // Returns the lowest and highest floors that aren't drawn as a wall. A start never is, even in one.
-fn shaded_range(site: Terrain, shape: Relief, inspections: [Inspection]) -> (u16, u16) {
+fn shaded_range(site: Terrain, shape: Relief, starts: [Cell]) -> (u16, u16) {
   var lowest = shape.lowest, highest = shape.highest
-  for start in inspections.first_items(1).flat_map(inspection => inspection.starts) {
+  for start in starts {
     floor = site.floor().window(start, Extent { columns: 1, rows: 1 }).samples[0]
     (lowest, highest) = (min(lowest, floor), max(highest, floor))
   }
 
-  (min(lowest, highest), highest)
+  (lowest, highest)
 }
 
 fn draw_stripe(
@@ -143,20 +144,10 @@ fn enlarge(row: [u8], zoom: Int, edit out: [u8]) {
   for x, pixel in row { out.chunk(x, zoom).fill(pixel) }
 }
 
-// All that isn't ground where the character can get to and stand. Later inks cover earlier ones, so
-// the most important go on last.
-type Overlay {
-  coats: List<Coat>,
-  solid: read Mask,
-  maps: read Atlas,
-  legs: List<Leg>,
-  starts: [Cell],
-}
+// All that isn't ground where the character can get to and stand.
+type Overlay { solid: read Mask, no_room: Mask, maps: read Maps, legs: List<Leg>, starts: [Cell] }
 
-data Coat { cells: Mask, ink: Ink }
-
-fn Overlay.new(shape: read Relief, inspection: read Inspection, found: Findings) -> Overlay {
-  maps = inspection.atlas
+fn Overlay.new(shape: read Relief, maps: read Maps, found: Findings, starts: [Cell]) -> Overlay {
   var legs = List<Leg>()
   for listing in found.hazards {
     for spot in listing.largest {
@@ -164,16 +155,7 @@ fn Overlay.new(shape: read Relief, inspection: read Inspection, found: Findings)
     }
   }
 
-  coats: List<Coat> = [
-    Coat { cells: maps.fits.complement(), ink: :no_room },
-    Coat {
-      cells: maps.moves.overlap(maps.fits, maps.reach.reached.map(word => ~word)),
-      ink: :unreached,
-    },
-    Coat { cells: maps.moves.overlap(maps.crouches, maps.reach.reached), ink: :crouching },
-  ]
-
-  Overlay { coats, solid: shape.solid, maps: inspection.atlas, legs, starts: inspection.starts }
+  Overlay { solid: shape.solid, no_room: maps.fits.complement(), maps, legs, starts }
 }
 
 // Some rows of one band. Each pixel is its ink's number times `shades`, plus its shade.
@@ -242,9 +224,12 @@ fn Sheet.paint(edit self, ground: Sheet, overlay: Overlay) {
   size = (@bottom - @top) * @pitch
   @pixels[..size].copy_from(ground.pixels[..size])
 
-  for coat in overlay.coats { @fill(coat.cells, coat.ink) }
+  // Later inks cover earlier ones, so the most important go on last.
+  @fill(overlay.no_room, :no_room)
   @fill(overlay.solid, :solid)
-  for hazard in reverse Hazard.all { @fill(overlay.maps.cells_with(hazard), ink_for(hazard)) }
+  @fill(overlay.maps.unreached, :unreached)
+  @fill(overlay.maps.reached_crouching, :crouching)
+  for kind in reverse Hazard.all { @fill(overlay.maps.hazards[Int(kind)], ink_for(kind)) }
   for leg in overlay.legs { @trace(leg) }
   for start in overlay.starts { @fill_box(start, start, :start) }
 }

@@ -5,9 +5,9 @@ import ./survey
 import ./worlds { outdoor_world, random_world, terrain_of }
 
 // The plain picture, a cell at a time.
-fn plain_picture(world: World, inspection: Inspection, found: Findings) -> List<u8> {
+fn plain_picture(world: World, inspection: findings.Inspection, found: Findings) -> List<u8> {
   maps = inspection.atlas
-  (extent, reached) = (maps.fits.extent, maps.reachable())
+  (extent, reached) = (maps.fits.extent, maps.maps().reachable)
   var inks = Map<Cell, Ink>(), open_floors = List<Int>()
   for cell in all_cells(extent) {
     is_open = world.floor[cell.y][cell.x] < world.ceiling[cell.y][cell.x]
@@ -57,13 +57,18 @@ fn expect_plain_picture(world: World) {
     site,
     [world.who],
     wants_relief: true,
-    (who, take found) => { Inspection(found, who, world.starts, limit: 3) },
+    (who, take found) => { findings.Inspection(found, who, world.starts, limit: 3) },
   )
 
   found = findings.of_all(site, inspections)[0]
   var file = List<u8>()
-  draw(site, shape else panic("it was asked for"), inspections, [found])
-    .write(0, piece => file.extend(piece))
+  draw(
+    site,
+    shape else panic("it was asked for"),
+    world.starts,
+    [inspections[0].atlas.maps()],
+    [found],
+  ).write(0, piece => file.extend(piece))
   expect file == plain_picture(world, inspections[0], found)
 }
 

@@ -180,13 +180,11 @@ inline fn Encoder.add_runs(edit self, count: Size) {
   var x = 0
   for end in @ends[..count] {
     byte = changes[x]
-    while end - x > longest_run {
-      row.put_run(byte, longest_run, edit out)
-      x += longest_run
+    while x < end {
+      length = min(end - x, longest_run)
+      row.put_run(byte, length, edit out)
+      x += length
     }
-
-    row.put_run(byte, end - x, edit out)
-    x = end
   }
 
   @stripe.bytes.extend(out[..row.written])

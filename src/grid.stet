@@ -42,17 +42,6 @@ pub fn Cell.toward(self, direction: Direction) -> Cell {
   Cell { x: @x + direction.dx, y: @y + direction.dy }
 }
 
-// Returns none unless the cells are side by side.
-pub inline fn Cell.direction_to(self, other: Cell) -> Direction? {
-  claim if result is not none { (other.x - @x).abs() + (other.y - @y).abs() == 1 }
-
-  for way in Direction.all {
-    if @toward(way) == other { return way }
-  }
-
-  none
-}
-
 pub type Side = Size where it >= 1
 
 pub data Extent { columns: Side, rows: Side }

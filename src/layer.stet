@@ -10,7 +10,7 @@ pub data Error { message: Text }
 pub type Layer { pub readonly name: Text, pub readonly layout: Layout, source: Source }
 
 // A file is kept with how it looked when it was opened.
-type Source = on_disk(io.File, io.Stat, cli.File) | in_memory(List<u8>)
+type Source = on_disk(io.File, io.Stat, Path) | in_memory(List<u8>)
 
 // A file with a longer header than this is read whole.
 const header_bytes = 4096
@@ -19,19 +19,15 @@ const header_bytes = 4096
 const piece_size = 1 << 16
 
 // Returns none unless the file is a binary one that can be read in place. `decode` then says why.
-pub fn Layer.open_in_place(file: cli.File) -> Layer? {
+pub fn Layer.open_in_place(name: Str, path: Path) -> Layer? {
   {
     // Opening a pipe just to look at it could end the program that fills it.
-    if io.stat(file.path())?.kind != :file { return none }
+    if io.stat(path)?.kind != :file { return none }
 
-    opened = io.open(file.path())
-    stat = opened.stat()
-    head = try opened.read_exact(0, min(stat.size, header_bytes))
-    Layer {
-      name: file.text(),
-      layout: try pgm.layout(head, stat.size),
-      source: :on_disk(opened, stat, file),
-    }
+    file = io.open(path)
+    stat = file.stat()
+    head = try file.read_exact(0, min(stat.size, header_bytes))
+    Layer { name, layout: try pgm.layout(head, stat.size), source: :on_disk(file, stat, path) }
   } catch _ {
     none
   }
@@ -40,8 +36,8 @@ pub fn Layer.open_in_place(file: cli.File) -> Layer? {
 // Cores that make many small reads through one handle spend most of their time contending for it.
 // This returns the layer with a handle of its own, if the same file still has its name.
 pub fn Layer.reopened(self) -> Layer? {
-  :on_disk(_, was, file) = @source else return none
-  again = try Layer.open_in_place(file)
+  :on_disk(_, was, path) = @source else return none
+  again = try Layer.open_in_place(@name, path)
   if again.source is :on_disk(_, now, _) and now == was { again } else { none }
 }
 

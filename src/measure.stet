@@ -39,12 +39,12 @@ fn Frame.hull(self, other: Frame) -> Frame {
 }
 
 // Some cells of a walk, which begin at its cell number `first`. `frame` has all their footprints.
-data Stretch { walk: Size, first: Size, from: Cell, to: Cell, width: Side, frame: Frame }
+data Stretch { walk: Size, first: Size, from: Cell, to: Cell, frame: Frame }
 
 fn Stretch.new(walk: Size, first: Size, from: Cell, to: Cell, width: Side) -> Stretch {
   (west, north) = (min(from.x, to.x) - overhang(width), min(from.y, to.y) - overhang(width))
   (east, south) = (west + (to.x - from.x).abs() + width, north + (to.y - from.y).abs() + width)
-  Stretch { walk, first, from, to, width, frame: Frame { west, north, east, south } }
+  Stretch { walk, first, from, to, frame: Frame { west, north, east, south } }
 }
 
 // Stretches that may share a group are next to each other in this order.

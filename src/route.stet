@@ -30,7 +30,7 @@ pub fn Route.along(path: [Cell], gaps: [Gap], who: Character, starts: [Cell]) ->
   for i in 1..path.size {
     invariant every j in 1..i { is_legal_move(path, gaps, who, j) }
 
-    direction = try path[i - 1].direction_to(path[i])
+    direction = try direction_between(path[i - 1], path[i])
     action = try movement.action(who, gaps[i - 1], gaps[i])
     add_leg(edit legs, Leg { from: path[i - 1], action, direction, cells: 1 })
   }
@@ -42,6 +42,16 @@ spec fn is_legal_move(path: [Cell], gaps: [Gap], who: Character, i: Int) -> Bool
   1 <= i < min(path.size, gaps.size)
     and (path[i].x - path[i - 1].x).abs() + (path[i].y - path[i - 1].y).abs() == 1
     and movement.can_move(who, gaps[i - 1], gaps[i])
+}
+
+inline fn direction_between(from: Cell, to: Cell) -> Direction? {
+  claim if result is not none { (to.x - from.x).abs() + (to.y - from.y).abs() == 1 }
+
+  for way in Direction.all {
+    if from.toward(way) == to { return way }
+  }
+
+  none
 }
 
 inline fn add_leg(edit legs: List<Leg>, leg: Leg) {

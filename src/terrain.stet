@@ -27,7 +27,8 @@ pub fn Terrain.open(floor: cli.File, ceiling: cli.File, forbidden: cli.File?) ->
     (edit site, take opened) => {
       file = files[site.layers.size]
       site.layers.push(match take opened {
-        :in_place => Layer.open_in_place(file) else Layer.of(file.text(), layer.decode(file))
+        :in_place => Layer.open_in_place(file.text(), file.path())
+          else Layer.of(file.text(), layer.decode(file))
         :decoded(heights) => Layer.of(file.text(), heights)
         :refused(error) => {
           site.check_samples()
@@ -48,7 +49,7 @@ pub fn Terrain.open(floor: cli.File, ceiling: cli.File, forbidden: cli.File?) ->
 }
 
 fn try_file(file: cli.File) -> Opened {
-  if Layer.open_in_place(file) is not none { return :in_place }
+  if Layer.open_in_place(file.text(), file.path()) is not none { return :in_place }
   :decoded(layer.decode(file) catch e { return :refused(e) })
 }
 

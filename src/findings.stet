@@ -147,6 +147,7 @@ fn Inspection.spot(self, site: Terrain, subject: Subject, gaps: [Gap]) -> Spot {
   (behind, neighbors) = site.gaps_around(area.first, @who.width)
   examples =
     Direction.all.filter_map(way => @example(kind, area.first, way, behind, neighbors[Int(way)]))
+  if examples.is_empty() { site.check_unchanged() }
   Spot { area, example: examples.first() else panic("a warning's cell has a move that shows it") }
 }
 

@@ -50,7 +50,7 @@ pub fn map_all<T: Owned>(
   order.retain(i => cast[i].width <= min(extent.columns, extent.rows))
   order.sort_by_int(i => cast[i].width)
 
-  plan = Plan(order.map(i => cast[i]), wants_relief)
+  plan = Plan(extent, order.map(i => cast[i]), wants_relief)
   stripe_rows = extent.rows.ceil_div(stripes_wanted).round_up(plan.inner.rows)
   norths = List.filled_by(extent.rows.ceil_div(stripe_rows), i => i * stripe_rows)
   stripes = cores.map(norths, north => {
@@ -102,10 +102,10 @@ type Plan {
 }
 
 // The narrowest character comes first.
-fn Plan.new(take cast: List<Character>, wants_relief: Bool) -> Plan {
+fn Plan.new(extent: Extent, take cast: List<Character>, wants_relief: Bool) -> Plan {
   widest = cast.last()?.width else 1
   side = widest.round_up(tile_side)
-  inner = Extent { columns: 2 * side, rows: side }
+  inner = Extent { columns: min(2 * side, extent.columns.round_up(tile_side)), rows: side }
   Plan {
     tallest: cast.map(who => Int(who.height)).max() else 1,
     wants_relief,

@@ -1,7 +1,8 @@
 // A whole level, which may be far too large to keep in memory.
 //
-// Whoever reads every row checks its samples too. So before any other complaint is made, the
-// samples are checked first, and a level with several mistakes always gets the same message.
+// Opening it doesn't check the samples of a file that's read in place, since the survey does that
+// as it goes. But they're checked before any other complaint is made, so that a level with several
+// mistakes is always refused for the first.
 import cli
 import cores
 import ./grid { Cell, Direction, Extent, Grid, Side }

@@ -79,7 +79,7 @@ test "every cell that's reached has a legal path from a start, which is the plai
 }
 
 // Many starts, and ground that's broken enough for waves to split and meet again.
-test "a wave in a zone gives the trail that one in the whole level does" (seed: Int) {
+fn expect_the_whole_levels_trails(seed: Int) {
   world = maze_world(seed)
   found = survey_of(world)
   starts = world.starts.filter(start => found.fits.has(start))
@@ -94,4 +94,13 @@ test "a wave in a zone gives the trail that one in the whole level does" (seed: 
   for i, goal in goals {
     expect find_within(1 << 40, found.moves, starts, [goal]) == [expected[i]]
   }
+}
+
+test "a wave in a zone gives the trail that one in the whole level does" (seed: Int) {
+  expect_the_whole_levels_trails(seed)
+}
+
+test "it does so where waves from starts of different colors meet" {
+  // This level gets another trail if the rows that they contest are left out of the zone.
+  expect_the_whole_levels_trails(60)
 }

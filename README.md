@@ -49,9 +49,14 @@ The characters are a JSON list, as in [demo/characters.json](demo/characters.jso
 A start where a character doesn't fit is an error too. In the picture, starts are pink, routes are dark blue, walls are black, cells with no room are dark gray, and ground that can't be reached is light gray. Lower floors are darker.
 
 ## Speed
-Vector loops slide minimums and maximums over bands of rows on all cores, and all later work is on masks of 64 cells to a word. On four cores, three characters take 0.3 s and 290 MB on 4096 x 4096 cells, and 6 s and 4.2 GB on 16384 x 16384.
+On four cores, six characters on an outdoor level of 16384 x 16384 cells take 0.25 s and 130 MB, or 0.45 s and 160 MB with `--out`. That's with AVX-512 and the files already cached, and with AVX2 each takes about 0.1 s more. `python3 slow/full_size.py tmp/walkmap` makes that level and times it.
+
+- Binary files are read in place, in stripes on all cores. Vector loops slide minimums and maximums over blocks that stay in the cache, for all the characters at once. Text files and pipes are read whole.
+- Rows that repeat are kept once, so the floods, the hazards and the saved files take time and memory by how much detail a level has.
+- Each route is searched for only in the part of the level that can bear on it. With one start or a large `--limit` that may be all of it, which takes 100 MB more for each character under way.
+- Blocks grow with the widest character, so one that's thousands of cells wide takes seconds and gigabytes.
 
 ## How far to trust it
-- **Proved:** The plain measure of a footprint gives exactly its highest floor and lowest ceiling, and where it lets a character stand, every cell of the footprint has headroom. The 16-bit rules for fitting, moving, lips and low ceilings agree with the same rules in exact arithmetic. No move enters a place where the body doesn't fit, and only a drop can be one-way. No PGM file makes the decoder panic.
-- **Checked on every run:** The path behind each listed route begins at a start, and each of its moves is legal by that plain measure. If one weren't, the program would stop rather than print it.
-- **Only tested:** The masks, which come from the vector code and the floods, match a separate cell-by-cell model on random levels. On that model, each route's directions lead into its own trap or perch. Grouping cells into areas, reading the inputs correctly, the report and the saved files are also only tested.
+- **Proved:** The plain measure of a footprint gives exactly its highest floor and lowest ceiling, and where it lets a character stand, every cell of the footprint has headroom. The 16-bit rules for fitting, moving, lips and low ceilings agree with the same rules in exact arithmetic. So do the shorter rules for ground with headroom to spare, and the quick tests that skip plain walking never pass a cell with a blocked move or a snag. No move enters a place where the body doesn't fit, and only a drop can be one-way. No PGM file makes the decoder or the reading of its header panic.
+- **Checked on every run:** The path behind each listed route begins at a start, and each of its moves is legal by heights that are read again and measured apart from the survey. If one weren't, the program would stop rather than print it. That this measure agrees with the plain one is only tested.
+- **Only tested:** The masks, which come from the vector code and the floods, match a separate cell-by-cell model on random levels. That includes deciding where there's headroom to spare. On that model, each route's directions lead into its own trap or perch, and it's the route that a plain search of the whole level picks. Grouping cells into areas, reading the inputs correctly, the report and the saved files are also only tested.

@@ -1,0 +1,42 @@
+#!/usr/bin/env python3
+"""Times a build on the full outdoor level, and checks that it gives the bytes that it did before
+tuning: python3 slow/full_size.py PROGRAM
+
+It needs 3.5 GB of disk, which is why the gate only runs a small copy, in test/same_answers.py.
+"""
+import glob
+import hashlib
+import os
+import subprocess
+import sys
+import tempfile
+import time
+
+EXPECTED = {
+    "report.txt": "983fe16a69536889",
+    "maps/*.pbm": "fa9d6a9e788153bb",
+    "maps/*.png": "4fafb864f64d9bd6",
+}
+
+program = os.path.abspath(sys.argv[1])
+generator = os.path.join(os.path.dirname(os.path.abspath(__file__)), "..", "test", "outdoors.py")
+with tempfile.TemporaryDirectory() as folder:
+    subprocess.run([sys.executable, generator, folder], check=True)
+    os.chdir(folder)
+    os.sync()
+    for options in [[], ["--out", "maps"]]:
+        times = []
+        for _ in range(5):
+            with open("report.txt", "wb") as report:
+                began = time.monotonic()
+                command = [program, *open("arguments").read().split(), *options]
+                _, status, usage = os.wait4(subprocess.Popen(command, stdout=report).pid, 0)
+                times.append(time.monotonic() - began)
+            assert os.waitstatus_to_exitcode(status) == 1
+        print(f"{sorted(times)[2]:.2f} s, {usage.ru_maxrss // 1024} MB", *options)
+
+    for pattern, expected in EXPECTED.items():
+        digest = hashlib.sha256()
+        for path in sorted(glob.glob(pattern)):
+            digest.update(open(path, "rb").read())
+        assert digest.hexdigest()[:16] == expected, pattern

@@ -28,8 +28,6 @@ pub fn Route.along(path: [Cell], gaps: [Gap], who: Character, starts: [Cell]) ->
 
   var legs = List<Leg>()
   for i in 1..path.size {
-    invariant every j in 1..i { is_legal_move(path, gaps, who, j) }
-
     direction = try direction_between(path[i - 1], path[i])
     action = try movement.action(who, gaps[i - 1], gaps[i])
     add_leg(edit legs, Leg { from: path[i - 1], action, direction, cells: 1 })

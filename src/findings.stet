@@ -147,7 +147,7 @@ fn Inspection.spot(self, site: Terrain, subject: Subject, gaps: [Gap]) -> Spot {
   (behind, neighbors) = site.gaps_around(area.first, @who.width)
   examples =
     Direction.all.filter_map(way => @example(kind, area.first, way, behind, neighbors[Int(way)]))
-  if examples.is_empty() { site.check_unchanged() }
+  if examples.is_empty() { site.refuse_if_rereadable() }
   Spot { area, example: examples.first() else panic("a warning's cell has a move that shows it") }
 }
 
@@ -190,7 +190,7 @@ fn Inspection.route_into(self, site: Terrain, cells: Mask, trail: Trail, gaps: [
 
   // The gaps come from the level's heights, so this doesn't depend on the survey or the wave.
   Route.along(path, gaps[..path.size], @who, @starts) else {
-    site.check_unchanged()
+    site.refuse_if_rereadable()
     panic("a wave only makes legal moves")
   }
 }

@@ -53,6 +53,8 @@ pub fn Layer.of(name: Str, heights: Grid) -> Layer {
   Layer { name, layout, source: :in_memory(bytes) }
 }
 
+pub fn Layer.is_on_disk(self) -> Bool { @source is :on_disk(_, _, _) }
+
 pub fn Layer.refusal(self, reason: Str) -> Error { Error { message: "{@name}: {reason}" } }
 
 pub fn Layer.row_size(self) -> Size { @layout.extent.columns * @layout.sample_size() }

@@ -76,6 +76,18 @@ pub fn Terrain.check_unchanged(self) {
   for each in @layers { each.check_unchanged() }
 }
 
+// Call this when heights that were read again disagree with the survey. A file can change and keep
+// its size and time, so that's only sure to be a bug of ours if they're all in memory.
+pub fn Terrain.refuse_if_rereadable(self) {
+  @check_unchanged()
+  names = @layers[..2].filter_map(each => if each.is_on_disk() { each.name } else { none })
+  if not names.is_empty() {
+    fail layer.Error {
+      message: "{names.join(" or ")}: the heights changed while they were being read",
+    }
+  }
+}
+
 // Returns a floor and a ceiling that one core can read without contending with the others.
 pub fn Terrain.reopened(self) -> Terrain? {
   Terrain { layers: [try @floor().reopened(), try @ceiling().reopened()] }

@@ -1,21 +1,9 @@
 import random
 import ./grid { Extent }
 import ./helpers { all_cells, mask_where }
-import ./model { Model, groups }
+import ./model { Model, groups, plain_area }
 import ./reach { Reach }
 import ./worlds { random_world, survey_of }
-
-fn plain_area(group: Set<Cell>) -> Area {
-  by_row = group.keys().sorted_by(cell => (cell.y, cell.x))
-  by_column = group.keys().sorted_by(cell => cell.x)
-  last = group.size - 1
-  Area {
-    first: by_row[0],
-    cells: group.size,
-    northwest: Cell { x: by_column[0].x, y: by_row[0].y },
-    southeast: Cell { x: by_column[last].x, y: by_row[last].y },
-  }
-}
 
 // The groups are in reading order, and the sort is stable.
 fn expect_ranking(found: Ranking, plain: [Set<Cell>], limit: Size) {

@@ -1,5 +1,5 @@
 import ./helpers { mask_where }
-import ./model { Model, World, moved, offsets }
+import ./model { Model, World }
 import ./worlds { outdoor_world, random_world, survey_of }
 
 // Returns the kinds of hazard that the level has.
@@ -7,25 +7,11 @@ fn expect_plain_hazards(world: World) -> List<Hazard> {
   found = Atlas.of(survey_of(world), world.who, world.starts)
 
   plain = Model(world)
-  reached = plain.reached_from(world.starts)
-  trapped = reached.difference(plain.leading_to(world.starts))
-  expect found.moves.count(found.reach.reached) == reached.size
+  ground = plain.ground(world.starts)
+  expect found.moves.count(found.reach.reached) == ground.reached.size
   for hazard in Hazard.all {
-    expected = mask_where(found.fits.extent, cell => {
-      if not reached.has(cell) { return false }
-      neighbors = offsets.map(offset => moved(cell, offset))
-      match hazard {
-        :trap => trapped.has(cell)
-        :perch => plain.trespasses(cell)
-        :trap_drop => neighbors.any(to => plain.is_one_way(cell, to) and trapped.has(to))
-        :safe_drop => neighbors.any(to => plain.is_one_way(cell, to) and not trapped.has(to))
-        :lip => neighbors.any(to => plain.stubs_toe(cell, to))
-        :low_ceiling => neighbors.any(to => plain.bumps_head(cell, to))
-        :jut => offsets.any(ahead => offsets.any(wall => plain.catches(cell, ahead, wall)))
-      }
-    })
-
-    expect found.cells_with(hazard) == expected
+    expect found.cells_with(hazard)
+      == mask_where(found.fits.extent, cell => plain.has_hazard(ground, hazard, cell))
   }
 
   Hazard.all.filter(hazard => found.cells_with(hazard).count() > 0)

@@ -1,5 +1,6 @@
-import ./model { Model, moved, offsets, search }
-import ./worlds { random_world, survey_of, terrain_of }
+import ./helpers { all_cells }
+import ./model { Model, World, moved, offsets, plain_area }
+import ./worlds { outdoor_world, random_world, survey_of, terrain_of }
 
 // Follows the directions as a player would, and returns where they lead.
 fn replay(plain: Model, route: Route) -> Cell {
@@ -18,23 +19,76 @@ fn replay(plain: Model, route: Route) -> Cell {
   here
 }
 
-test "every error has a legal route from a start into its own area" (seed: Int) {
-  world = random_world(seed)
-  plain = Model(world)
-  site = terrain_of(world)
+// Checks all that's reported against the model, and returns it.
+fn expect_plain_findings(world: World) -> Findings {
   inspection = Inspection(survey_of(world), world.who, world.starts, limit: 10_000)
+  found = of_all(terrain_of(world), [inspection])[0]
 
-  for listing in of_all(site, [inspection])[0].hazards {
-    expect listing.largest.size == listing.total
-    expect listing.largest.map(spot => -spot.area.cells).is_sorted()
-    if not listing.kind.is_error { continue }
+  plain = Model(world)
+  (ground, cells) = (plain.ground(world.starts), all_cells(inspection.atlas.fits.extent))
+  expect found.standing_cells == cells.count(cell => plain.stands(cell))
+  expect found.crouching_cells == cells.count(cell => plain.fits(cell) and not plain.stands(cell))
+  expect found.reachable_cells == ground.reached.size
+  expect found.blocked_starts == world.starts.filter(start => not plain.fits(start))
+  expect found.hazards.map(listing => listing.kind) == Hazard.all
 
-    cells = inspection.atlas.cells_with(listing.kind)
-    for spot in listing.largest {
-      inside = search([spot.area.first], (to, from) => plain.can_move(from, to) and cells.has(from))
-      route = spot.route else panic("an error has a route")
-      expect world.starts.has(route.start)
-      expect replay(plain, route) == route.end and inside.has(route.end)
+  for Listing { kind, total, largest } in found.hazards {
+    hazards = plain.hazards(ground, kind)
+    expect total == hazards.size
+    expect largest.map(spot => spot.area) == hazards.map(plain_area)
+    for i, spot in largest {
+      if kind.is_error {
+        route = spot.route else panic("an error has a route")
+        expect world.starts.has(route.start)
+        expect replay(plain, route) == route.end and hazards[i].has(route.end)
+      } else {
+        Example { from, direction, rise, headroom } = spot.example else panic("it's a warning")
+        ahead = offsets[Int(direction)]
+        expect hazards[i].has(from) and plain.shows(ground, kind, from, ahead)
+        expect (rise, headroom) == plain.measure(from, moved(from, ahead))
+      }
     }
   }
+
+  found
+}
+
+test "every error has a legal route into its own area, and every warning a true example" (
+  seed: Int,
+) {
+  _ = expect_plain_findings(random_world(seed))
+}
+
+test "so do those of a level of many tiles" {
+  set_time_limit(120s)
+  expect expect_plain_findings(outdoor_world(0)).has_errors()
+}
+
+// A level for a character that's 4 tall and can't climb, which starts in the northwest corner.
+fn yard(take floor: List<List<Int>>, take ceiling: List<List<Int>>) -> World {
+  World {
+    forbidden: floor.map(row => row.map(_ => 0)),
+    floor,
+    ceiling,
+    who: Character { name: "box", width: 1, height: 4, crouch: 4, step: 0, jump: 0, snag: 0 },
+    starts: [Cell { x: 0, y: 0 }],
+  }
+}
+
+test "two pits that touch, with no way between them, each get a route of their own" {
+  // The western pit's ceiling is level with the eastern one's floor, and it has a start beside it.
+  world = World {
+    ..yard([[1, 0, 6, 9]], [[6, 6, 20, 20]]),
+    starts: [Cell { x: 0, y: 0 }, Cell { x: 3, y: 0 }],
+  }
+
+  traps = expect_plain_findings(world).hazards[Int(Hazard.trap)].largest
+  expect traps.filter_map(spot => spot.route?.end.x) == [1, 2]
+}
+
+test "hazards that are measured in several batches keep their own routes" {
+  set_time_limit(120s)
+  floor = List.filled_by(48, y => List.filled_by(48, x => if x % 2 + y % 2 == 2 { 0 } else { 9 }))
+  found = expect_plain_findings(yard(floor, List.filled(48, List.filled(48, 20))))
+  expect found.hazards[Int(Hazard.trap)].total > batch_size
 }

@@ -1,5 +1,7 @@
 // The plain cell-by-cell check, written from the rules in README.md. It shares only types with the
 // code that it's compared with.
+import ./areas { Area }
+import ./atlas { Hazard }
 import ./character { Character }
 import ./grid { Cell }
 
@@ -165,4 +167,59 @@ pub fn Model.catches(self, cell: Cell, ahead: (Int, Int), wall: (Int, Int)) -> B
   }
 
   false
+}
+
+// Returns how far the feet rise in a move, and the headroom on the way.
+pub fn Model.measure(self, from: Cell, to: Cell) -> (Int, Int) {
+  before = @body(from)
+  after = @spaces.get(to) else Body { feet: 65_535, roof: 0 }
+  (after.feet - before.feet, max(min(before.roof, after.roof) - max(before.feet, after.feet), 0))
+}
+
+// Where players can get to from their starts, and where they can't get back from.
+pub data Ground { reached: Set<Cell>, trapped: Set<Cell> }
+
+pub fn Model.ground(self, starts: [Cell]) -> Ground {
+  reached = @reached_from(starts)
+  Ground { trapped: reached.difference(@leading_to(starts)), reached }
+}
+
+// Whether trying a move shows a kind of warning.
+pub fn Model.shows(self, ground: Ground, kind: Hazard, from: Cell, ahead: (Int, Int)) -> Bool {
+  to = moved(from, ahead)
+  match kind {
+    :trap | :perch => false
+    :trap_drop => @is_one_way(from, to) and ground.trapped.has(to)
+    :safe_drop => @is_one_way(from, to) and not ground.trapped.has(to)
+    :lip => @stubs_toe(from, to)
+    :low_ceiling => @bumps_head(from, to)
+    :jut => offsets.any(wall => @catches(from, ahead, wall))
+  }
+}
+
+pub fn Model.has_hazard(self, ground: Ground, kind: Hazard, cell: Cell) -> Bool {
+  ground.reached.has(cell) and match kind {
+    :trap => ground.trapped.has(cell)
+    :perch => @trespasses(cell)
+    else => offsets.any(ahead => @shows(ground, kind, cell, ahead))
+  }
+}
+
+// Returns the cells of each hazard of a kind, largest first, and ties in reading order.
+pub fn Model.hazards(self, ground: Ground, kind: Hazard) -> List<Set<Cell>> {
+  cells = @bodies.keys().filter(cell => @has_hazard(ground, kind, cell))
+  groups(cells, (a, b) => kind != :trap or @can_move(a, b) or @can_move(b, a))
+    .sorted_by(group => -group.size)
+}
+
+pub fn plain_area(group: Set<Cell>) -> Area {
+  by_row = group.keys().sorted_by(cell => (cell.y, cell.x))
+  by_column = group.keys().sorted_by(cell => cell.x)
+  last = group.size - 1
+  Area {
+    first: by_row[0],
+    cells: group.size,
+    northwest: Cell { x: by_column[0].x, y: by_row[0].y },
+    southeast: Cell { x: by_column[last].x, y: by_row[last].y },
+  }
 }

@@ -1,6 +1,6 @@
 import ./helpers { mask_where }
 import ./model { Model, World }
-import ./worlds { outdoor_world, random_world, survey_of }
+import ./worlds { outdoor_world, random_world, street_world, survey_of, wide_outdoor_world }
 
 // Returns the kinds of hazard that the level has.
 fn expect_plain_hazards(world: World) -> List<Hazard> {
@@ -24,6 +24,23 @@ test "each hazard's mask matches the cell-by-cell check" (seed: Int) {
 test "so does each in a level of many tiles" {
   set_time_limit(120s)
   expect expect_plain_hazards(outdoor_world(each(0, 1))).size >= 5
+}
+
+test "so does each for a wide character, in a street that has every kind" {
+  set_time_limit(120s)
+  width = each(6, 7, 8, 9, 10, 15, 16, 17, 24, 31, 32, 33, 64, 65)
+  expect expect_plain_hazards(street_world(width, 2 * width + each(0, 1))) == Hazard.all
+}
+
+test "so does each for a character that's wider than two tiles" {
+  set_time_limit(120s)
+  expect expect_plain_hazards(street_world(129, each(0, 1))) == Hazard.all
+}
+
+test "so does each for a wide character out of doors" {
+  set_time_limit(120s)
+  (width, seed) = each((10, 0), (16, 1), (24, 2))
+  expect expect_plain_hazards(wide_outdoor_world(width, seed)).size >= 5
 }
 
 test "random levels often have each kind of hazard" {

@@ -1,6 +1,6 @@
 import ./helpers { all_cells }
 import ./model { Model, World, moved, offsets, plain_area }
-import ./worlds { outdoor_world, random_world, survey_of, terrain_of }
+import ./worlds { outdoor_world, random_world, street_world, survey_of, terrain_of }
 
 // Follows the directions as a player would, and returns where they lead.
 fn replay(plain: Model, route: Route) -> Cell {
@@ -57,6 +57,12 @@ test "every error has a legal route into its own area, and every warning a true 
   seed: Int,
 ) {
   _ = expect_plain_findings(random_world(seed))
+}
+
+test "so do those of a wide character" (seed: Int) {
+  set_time_limit(120s)
+  found = expect_plain_findings(street_world(6 + (seed / 2).floor_mod(19), seed))
+  expect found.hazards.all(listing => listing.total > 0)
 }
 
 test "so do those of a level of many tiles" {

@@ -1,7 +1,10 @@
 import ./grid { Direction }
 import ./helpers { all_cells, mask_where }
 import ./model { Model, World }
-import ./worlds { level_of, outdoor_world, random_world, survey_of, surveys_of, terrain_of }
+import ./worlds {
+  level_of, outdoor_world, random_world, street_world, survey_of, surveys_of, terrain_of,
+  wide_outdoor_world,
+}
 
 fn expect_plain_survey(found: Survey, world: World) {
   plain = Model(world)
@@ -33,6 +36,45 @@ test "so does a level that has blocks with no ceiling to speak of" {
   set_time_limit(120s)
   world = outdoor_world(each(0..3))
   expect_plain_survey(survey_of(world), world)
+}
+
+// Each character's windows are made from those of the next narrower one.
+fn expect_plain_surveys(world: World, widths: [Side]) {
+  cast = widths.map(width => Character { ..world.who, width })
+  for i, found in surveys_of(terrain_of(world), cast) {
+    expect_plain_survey(found, World { ..world, who: cast[i] })
+  }
+}
+
+test "so does each of a cast of wide characters" {
+  set_time_limit(120s)
+  match each(0..4) {
+    0 => expect_plain_surveys(wide_outdoor_world(16, 0), [24, 7, 16])
+    1 => expect_plain_surveys(wide_outdoor_world(33, 1), [33])
+    2 => expect_plain_surveys(street_world(70, 0), [40, 70, 3])
+    else => expect_plain_surveys(street_world(40, 1), [3, 5, 7, 10, 16, 24, 40])
+  }
+}
+
+test "a ceiling counts if it's just too low for the tallest character, anywhere in a block" {
+  set_time_limit(120s)
+
+  // The block for the cells from 128,64 to 255,127 is clear of the level's edges. Just one
+  // footprint has both the raised floor and the low ceiling.
+  (x, y) = each((126, 100), (255, 100), (200, 62), (200, 127), (180, 90))
+  var world = World {
+    floor: List.filled(132, List.filled(290, 0)),
+    ceiling: List.filled(132, List.filled(290, 99)),
+    forbidden: List.filled(132, List.filled(290, 0)),
+    who: Character { name: "tall", width: 3, height: 9, crouch: 4, step: 1, jump: 2, snag: 1 },
+    starts: [],
+  }
+
+  world.ceiling[y][x] = 9
+  world.floor[y + 2][x + 2] = 1
+  short = Character { ..world.who, height: 4 }
+  cast = [Character { ..short, width: 1 }, world.who, short]
+  expect_plain_survey(surveys_of(terrain_of(world), cast)[1], world)
 }
 
 test "a character that's wider than a tile gets the gaps of the plain measure" {

@@ -1,7 +1,7 @@
 // Random levels for the tests.
 import random { Rng }
 import ./character { Character }
-import ./grid { Cell, Extent, Grid }
+import ./grid { Cell, Extent, Grid, Side }
 import ./level { Level }
 import ./model { World }
 import ./survey { Survey }
@@ -79,6 +79,79 @@ pub fn maze_world(seed: Int) -> World {
       y: rng.below(rows),
     }),
   }
+}
+
+// This is built to the scale of a wide character, so that it can meet every kind of hazard. It's a
+// street that runs east or south, with a plot for each feature. The plots aren't in line with the
+// tiles.
+pub fn street_world(width: Side, seed: Int) -> World {
+  var rng = random.new(seed), features = copy Feature.all[..]
+  rng.shuffle(edit features)
+
+  (plot, base) = (2 * width + 6, [0, 32_760, 65_535 - 40][rng.below(3)])
+  (columns, rows) = ((features.size + 1) * plot, width + 7 + rng.below(6))
+  var world = World {
+    floor: List.filled(rows, List.filled(columns, base + 10)),
+    ceiling: List.filled(rows, List.filled(columns, base + 40)),
+    forbidden: List.filled(rows, List.filled(columns, 0)),
+    who: Character { name: "anyone", width, height: 8, crouch: 4, step: 1, jump: 3, snag: 2 },
+    starts: [Cell { x: width / 2, y: rows / 2 }],
+  }
+
+  for i, feature in features {
+    (x, y) = (i * plot + width + 2 + rng.below(2), 1 + rng.below(3))
+    match feature {
+      :pit => fill(edit world.floor, x, y, width + 1, width + rng.below(3), base)
+      :ledge => {
+        fill(edit world.floor, x, y, width + 2, width + 1, base + 4)
+        world.floor[y][x] = base + 7
+      }
+      :post => (world.floor[y][x], world.forbidden[y][x]) = (base + 12, 1)
+      :drain => (world.floor[y][x], world.forbidden[y][x]) = (base + 9, 1)
+      :beam => world.ceiling[rows - y][x] = base + 16 + rng.below(2)
+      :jut => fill(edit world.ceiling, x, 0, width - rng.below(2), 1, base)
+      :buttress => fill(edit world.ceiling, x, rows - 1, width + 1, 1, base)
+    }
+  }
+
+  if seed % 2 == 0 { world } else { transposed(world) }
+}
+
+// A body bridges a drain without resting on it, and a buttress is just too long to be a jut.
+type Feature = pit | ledge | post | drain | beam | jut | buttress
+
+fn transposed(world: World) -> World {
+  World {
+    floor: columns_of(world.floor),
+    ceiling: columns_of(world.ceiling),
+    forbidden: columns_of(world.forbidden),
+    who: world.who,
+    starts: world.starts.map(start => Cell { x: start.y, y: start.x }),
+  }
+}
+
+fn columns_of(rows: [List<Int>]) -> List<List<Int>> {
+  List.filled_by(rows[0].size, x => rows.map(row => row[x]))
+}
+
+// An outdoor level with pits and platforms that a wide character fits in.
+pub fn wide_outdoor_world(width: Side, seed: Int) -> World {
+  var rng = random.new(seed), world = outdoor_world(seed)
+  (columns, rows) = (world.floor[0].size, world.floor.size)
+  base = world.ceiling[0][columns - 1] - 40
+  for _ in 0..24 {
+    (across, down) = (width + rng.below(12), width + rng.below(12))
+    (x, y) = (rng.below(columns - across), rng.below(rows - down))
+    fill(edit world.floor, x, y, across, down, base + rng.below(13))
+  }
+
+  world.who.width = width
+  world.starts.push(Cell { x: 300, y: rows / 2 })
+  world
+}
+
+fn fill(edit grid: List<List<Int>>, x: Int, y: Int, columns: Int, rows: Int, height: Int) {
+  for edit row in grid[y..y + rows] { row[x..x + columns].fill(height) }
 }
 
 // Scatters small rectangles over a background, one for every `sparseness` cells.

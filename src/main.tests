@@ -1,6 +1,13 @@
 // These tests run the real main on a simulated machine.
+import random
 import server/scenarios { CommandResult, read_file, read_file_bytes, run_command, write_file }
+import ./atlas { Hazard }
+import ./model { Model, World }
 import ./pgm
+import ./plain_files { Format, pbm_file, pgm_file }
+import ./worlds {
+  outdoor_world, random_world, shifted_to, street_world, strip_world, survey_of, terrain_of,
+}
 
 const scout = `[{"name": "scout", "width": 1, "height": 72, "step": 18, "jump": 45}]`
 
@@ -178,6 +185,96 @@ test "a binary sample that's too large is refused, ahead of any later mistake" w
       "floor early cast --start 9,9",
     )
     expect run_command("{files} --start 2,0") == refusal("early: {pgm.Error.bad_sample.message}")
+  })
+}
+
+// Saves a level as files, and checks what the command makes of them. The masks are compared with
+// the model. The report is compared with that of grids in memory, which findings.tests checks.
+fn expect_plain_output(world: World, floor: Format, ceiling: Format, forbidden: Format) {
+  write_file("floor", pgm_file(world.floor, floor))
+  write_file("ceiling", pgm_file(world.ceiling, ceiling))
+  write_file("forbidden", pgm_file(world.forbidden, forbidden))
+  Character { name, width, height, crouch, step, jump, snag } = world.who
+  write_file(
+    "cast",
+    """
+      [\{"name": "{name}", "width": {width}, "height": {height}, "crouch": {crouch},
+        "step": {step}, "jump": {jump}, "snag": {snag}}]
+      """,
+  )
+
+  starts = world.starts.map(start => "--start {start}").join(" ")
+  ran = run_command("floor ceiling cast --forbidden forbidden {starts} --json --out maps")
+  inspection = Inspection(survey_of(world), world.who, world.starts, limit: 10)
+  expect ran.stdout == json.encode(findings.of_all(terrain_of(world), [inspection])) + "\n"
+
+  plain = Model(world)
+  (ground, extent) = (plain.ground(world.starts), inspection.atlas.fits.extent)
+  expect read_file_bytes("maps/{name}.fits.pbm") == pbm_file(extent, cell => plain.fits(cell))
+  expect read_file_bytes("maps/{name}.stands.pbm") == pbm_file(extent, cell => plain.stands(cell))
+  expect read_file_bytes("maps/{name}.reachable.pbm")
+    == pbm_file(extent, cell => ground.reached.has(cell))
+  for kind in Hazard.all {
+    expect read_file_bytes("maps/{name}.{kind.name}.pbm")
+      == pbm_file(extent, cell => plain.has_hazard(ground, kind, cell))
+  }
+
+  is_clean = world.starts.all(start => plain.fits(start))
+    and not ground.reached.any(cell => ground.trapped.has(cell) or plain.trespasses(cell))
+  expect ran.exit_code == if is_clean { 0 } else { 1 }
+}
+
+test "a level gives the plain check's masks, whatever the format of each file" (
+  seed: Int,
+  floor: Format,
+  ceiling: Format,
+  forbidden: Format,
+) with scenarios {
+  // These put the heights across the middle or at the top of one byte, or of two.
+  top = [24, 145, 255, 273, 32_785, 65_535][seed.floor_mod(6)]
+  with_tool(
+    () => expect_plain_output(shifted_to(random_world(seed), top), floor, ceiling, forbidden)
+  )
+}
+
+test "so does a level whose files are read in many blocks and pieces" with scenarios {
+  set_time_limit(120s)
+  (format, top) = (each(Format.binary, Format.capped), each(165, 293))
+
+  // A file with rows of up to 2048 bytes is read many rows at a time, and any other by rows.
+  world = match each(0..4) {
+    0 => outdoor_world(0)
+    1 => street_world(24, 1)
+    2 => strip_world(columns: 1024, rows: 67)
+    else => strip_world(columns: 2049, rows: 6)
+  }
+
+  with_tool(() => expect_plain_output(shifted_to(world, top), format, format, format))
+}
+
+test "a binary sample that's too large is refused wherever it is" with scenarios {
+  set_time_limit(120s)
+
+  // The tallest has several blocks in each stripe, and the widest is read a row at a time.
+  (columns, rows) = each((5, 2100), (300, 131), (2049, 3))
+  (name, maximum) = (each("floor", "ceiling", "forbidden"), each(200, 1000))
+  var rng = random.new(columns + maximum)
+  last = columns * rows - 1
+  places = [0, columns - 1, columns, last - columns + 1, last, rng.below(last), rng.below(last)]
+  with_tool(() => {
+    command = "floor ceiling cast --forbidden forbidden --start 0,0"
+    whole = pgm_file(List.filled(rows, List.filled(columns, maximum)), :capped)
+    for other in ["floor", "ceiling", "forbidden"] { write_file(other, whole) }
+    expect run_command(command).exit_code == 1
+
+    for place in places {
+      var damaged = copy whole
+      damaged[whole.size - 1 - (last - place) * if maximum > 255 { 2 } else { 1 }] += 1
+      write_file(name, damaged)
+      expect run_command(command) == refusal("{name}: {pgm.Error.bad_sample.message}")
+      expect run_command("{command} --start 0,9999")
+        == refusal("{name}: {pgm.Error.bad_sample.message}")
+    }
   })
 }
 

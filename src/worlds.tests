@@ -81,6 +81,34 @@ pub fn maze_world(seed: Int) -> World {
   }
 }
 
+// This has the character and the sort of heights that an outdoor level does, at any size.
+pub fn strip_world(columns: Size, rows: Size) -> World {
+  var rng = random.new(columns)
+  World {
+    floor: patchwork(edit rng, columns, rows, 3, 0, 10, sparseness: 200),
+    ceiling: patchwork(edit rng, columns, rows, 40, 0, 20, sparseness: 900),
+    forbidden: patchwork(edit rng, columns, rows, 0, 0, 256, sparseness: 900),
+    who: Character { name: "anyone", width: 2, height: 8, crouch: 4, step: 1, jump: 2, snag: 2 },
+    starts: List.filled_by(3, _ => Cell { x: rng.below(columns), y: rng.below(rows) }),
+  }
+}
+
+// Raises or lowers a level, so that its greatest height is `top`. If that takes two bytes, so
+// do the forbidden marks.
+pub fn shifted_to(world: World, top: Int) -> World {
+  shift = top - ((world.floor + world.ceiling).filter_map(row => row.max()).max() else 0)
+  World {
+    ..world,
+    floor: world.floor.map(row => row.map(height => height + shift)),
+    ceiling: world.ceiling.map(row => row.map(height => height + shift)),
+    forbidden: world.forbidden.map(row => row.map(mark => if top > 255 {
+      mark * 256
+    } else {
+      mark
+    })),
+  }
+}
+
 // This is built to the scale of a wide character, so that it can meet every kind of hazard. It's a
 // street that runs east or south, with a plot for each feature. The plots aren't in line with the
 // tiles.

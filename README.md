@@ -14,7 +14,7 @@ That prints [demo/report.txt](demo/report.txt), which includes:
             at 6,19: walk east 23, crawl east 5, walk east 13, walk south 7
             at 47,26: drop south 1
 
-It exits with 0 if there are no errors, 1 if there are, 2 for bad input, and 3 if its output can't be written.
+It exits with 0 if there are no errors, 1 if there are, 2 for bad input, 3 if its output can't be written, and 101 if it catches a bug of its own.
 
 ## Input
 The floor and the ceiling are PGM gray maps of one size, text or binary, whose samples are heights from 0 to 65535. A cell is solid if its ceiling isn't above its floor. `X,Y` is a column and a row, from `0,0` at the top left, and north is up.

@@ -7,6 +7,7 @@ import ./atlas { Atlas, Hazard }
 import ./character { Character }
 import ./grid { Cell, Direction }
 import ./juts
+import ./layer
 import ./mask { Mask }
 import ./measure { Walk }
 import ./movement { Gap }
@@ -87,6 +88,39 @@ fn ranking(maps: Atlas, kind: Hazard, limit: Size) -> Ranking {
   areas.touching(maps.cells_with(kind), limit)
 }
 
+// A hazard whose route or example doesn't fit the heights that were read for it.
+pub data Mismatch { character: Text, kind: Hazard, cell: Cell }
+
+pub Mismatch is Shown {
+  fn text(self) -> Text {
+    "{@character}'s {@kind.singular} at {@cell} doesn't fit the level's heights"
+  }
+}
+
+// Like `of_all`, but it only fails with a Mismatch if that's a bug of ours.
+//
+// A file can change and keep its size and time. So after a mismatch, this does all the work again,
+// and only blames the files if they then give another answer.
+pub fn confirmed(
+  site: Terrain,
+  inspections: [Inspection],
+  inspect_again: fn() -> List<Inspection> fails layer.Error,
+) -> List<Findings> {
+  of_all(site, inspections) catch Mismatch(first) {
+    site.check_unchanged()
+    if inspect_again() != inspections or not has_mismatch(site, inspections) {
+      site.refuse_if_rereadable()
+    }
+
+    fail first
+  }
+}
+
+fn has_mismatch(site: Terrain, inspections: [Inspection]) -> Bool {
+  _ = of_all(site, inspections) catch Mismatch(_) { return true }
+  false
+}
+
 // The trails of this many hazards are measured at once.
 const batch_size = 512
 
@@ -141,14 +175,19 @@ fn Inspection.spot(self, site: Terrain, subject: Subject, gaps: [Gap]) -> Spot {
 
   Subject { kind, area, trail } = subject
   if kind.is_error {
-    return Spot { area, route: @route_into(site, @atlas.cells_with(kind), trail, gaps) }
+    route = @route_into(@atlas.cells_with(kind), trail, gaps) else fail @mismatch(subject)
+    return Spot { area, route }
   }
 
   (behind, neighbors) = site.gaps_around(area.first, @who.width)
   examples =
     Direction.all.filter_map(way => @example(kind, area.first, way, behind, neighbors[Int(way)]))
-  if examples.is_empty() { site.refuse_if_rereadable() }
-  Spot { area, example: examples.first() else panic("a warning's cell has a move that shows it") }
+  example = examples.first() else fail @mismatch(subject)
+  Spot { area, example }
+}
+
+fn Inspection.mismatch(self, subject: Subject) -> Mismatch {
+  Mismatch { character: @who.name, kind: subject.kind, cell: subject.area.first }
 }
 
 // Describes a move, if it shows this kind of hazard.
@@ -161,8 +200,7 @@ fn Inspection.example(
   ahead: Gap,
 ) -> Example? {
   to = from.toward(direction)
-  is_one_way =
-    @atlas.moves.allows(from, direction) and not @atlas.moves.allows(to, direction.opposite())
+  is_one_way = movement.can_move(@who, behind, ahead) and not movement.can_move(@who, ahead, behind)
   shows_it = match kind {
     :trap | :perch => false
     :trap_drop => is_one_way and @atlas.traps.has(to)
@@ -181,16 +219,13 @@ fn Inspection.example(
   }
 }
 
-fn Inspection.route_into(self, site: Terrain, cells: Mask, trail: Trail, gaps: [Gap]) -> Route {
-  claim if succeeds { @starts.has(result.start) }
+fn Inspection.route_into(self, cells: Mask, trail: Trail, gaps: [Gap]) -> Route? {
+  claim if result is some(route) { @starts.has(route.start) }
 
   // The route can stop as soon as it's inside.
   var path = trail.cells()
   while path.size > 1 and cells.has(path[path.size - 2]) { _ = path.pop() }
 
   // The gaps come from the level's heights, so this doesn't depend on the survey or the wave.
-  Route.along(path, gaps[..path.size], @who, @starts) else {
-    site.refuse_if_rereadable()
-    panic("a wave only makes legal moves")
-  }
+  Route.along(path, gaps[..path.size], @who, @starts)
 }

@@ -9,6 +9,7 @@ import ./findings { Findings, Inspection }
 import ./grid { Cell }
 import ./layer
 import ./outputs
+import ./relief { Relief }
 import ./report
 import ./survey
 import ./terrain { Terrain }
@@ -33,7 +34,7 @@ Options is cli.Cli {
   out as "--out FOLDER"
 }
 
-type Failure = bad_input(Text) | output_lost(Text)
+type Failure = bad_input(Text) | output_lost(Text) | bug(Text)
 
 fn read_bytes(file: cli.File) -> List<u8> {
   io.read(file.path()) catch e { fail Failure.bad_input("{e.unquoted()}") }
@@ -48,6 +49,16 @@ fn print(text: Str) {
   io.with_stdout(add => add(text)) catch e { fail Failure.output_lost("{e.unquoted()}") }
 }
 
+fn inspect(
+  site: Terrain,
+  characters: [Character],
+  options: Options,
+) -> (List<Inspection>, Relief?) {
+  survey.map_all(site, characters, options.out is not none, (who, take found) => {
+    Inspection(found, who, options.starts, options.limit)
+  })
+}
+
 fn check_level(characters: [Character], options: Options) -> List<Findings> {
   site = Terrain.open(options.floor, options.ceiling, options.forbidden)
   for start in options.starts {
@@ -57,14 +68,8 @@ fn check_level(characters: [Character], options: Options) -> List<Findings> {
     }
   }
 
-  (inspections, shape) = survey.map_all(
-    site,
-    characters,
-    options.out is not none,
-    (who, take found) => { Inspection(found, who, options.starts, options.limit) },
-  )
-
-  results = findings.of_all(site, inspections)
+  (inspections, shape) = inspect(site, characters, options)
+  results = findings.confirmed(site, inspections, () => inspect(site, characters, options).0)
   if options.out is some(folder) and shape is some(found) {
     outputs.save_all(
       folder.path(),
@@ -83,8 +88,12 @@ fn check_level(characters: [Character], options: Options) -> List<Findings> {
 }
 
 fn run(options: Options) -> u8 {
-  results = check_level(read_characters(options.characters), options) catch layer.Error(e) {
-    fail Failure.bad_input(e.message)
+  results = check_level(read_characters(options.characters), options) catch e {
+    fail match e {
+      Failure(failure) => failure
+      layer.Error(refusal) => Failure.bad_input(refusal.message)
+      findings.Mismatch(mismatch) => Failure.bug("{mismatch}")
+    }
   }
 
   print(
@@ -100,6 +109,10 @@ fn main() -> u8 {
     match failure {
       :bad_input(message) => io.report(2, "walkmap: {system.unquoted_line(message)}")
       :output_lost(message) => io.report(3, "walkmap: {system.unquoted_line(message)}")
+      :bug(message) => io.report(
+        101,
+        "walkmap: a bug in walkmap, and not in your files: {system.unquoted_line(message)}",
+      )
     }
   }
 }

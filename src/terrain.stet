@@ -76,8 +76,8 @@ pub fn Terrain.check_unchanged(self) {
   for each in @layers { each.check_unchanged() }
 }
 
-// Call this when heights that were read again disagree with the survey. A file can change and keep
-// its size and time, so that's only sure to be a bug of ours if they're all in memory.
+// Call this when the same work has given two answers. Heights that are in memory can't explain
+// that.
 pub fn Terrain.refuse_if_rereadable(self) {
   @check_unchanged()
   names = @layers[..2].filter_map(each => if each.is_on_disk() { each.name } else { none })

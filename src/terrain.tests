@@ -1,7 +1,8 @@
 import io
 import system { FakeDisk }
+import ./atlas { Hazard }
 import ./character { Character }
-import ./findings { Inspection }
+import ./findings { Inspection, Mismatch }
 import ./survey
 
 with Fs, Disk, FileInfo, FileControl = FakeDisk.new()
@@ -13,18 +14,32 @@ fn corridor(floors: Str) -> Terrain {
   Terrain { layers: [floor, Layer.of("ceiling", ceiling)] }
 }
 
-// The first has a trap whose route is then blocked, and the second a lip that's then gone.
-test "heights that aren't what the survey saw are refused, even if the file looks the same" {
-  (before, after) = each(("ccA", "czA"), ("aad", "aaa"))
+fn inspect(site: Terrain) -> List<Inspection> {
   who = Character { name: "scout", width: 1, height: 9, crouch: 9, step: 2, jump: 2, snag: 1 }
-  (inspections, _) = survey.map_all(
-    corridor(before),
-    [who],
-    wants_relief: false,
-    (_, take found) => { Inspection(found, who, [Cell { x: 0, y: 0 }], limit: 1) },
-  )
+  survey.map_all(site, [who], wants_relief: false, (_, take found) => {
+    Inspection(found, who, [Cell { x: 0, y: 0 }], limit: 1)
+  }).0
+}
 
-  expect findings.of_all(corridor(after), inspections) fails layer.Error {
+// The first has a trap whose route is then blocked, the second a lip that's then gone, and the
+// third a drop that's then gone.
+test "heights that aren't what the survey saw are refused, even if the file looks the same" {
+  (before, after) = each(("ccA", "czA"), ("aad", "aaa"), ("ccA", "ccc"))
+  inspections = inspect(corridor(before))
+  site = corridor(after)
+  expect findings.confirmed(site, inspections, () => inspect(site)) fails layer.Error {
     message: "floor: the heights changed while they were being read",
   }
+}
+
+test "a survey that's wrong each time is our bug, and the file isn't blamed" {
+  (imagined, real, kind, x) = each(
+    ("ccA", "czA", Hazard.trap, 2),
+    ("aad", "aaa", Hazard.lip, 1),
+    ("ccA", "ccc", Hazard.trap_drop, 1),
+  )
+
+  wrong = inspect(corridor(imagined))
+  expect findings.confirmed(corridor(real), wrong, () => wrong) fails Mismatch(found)
+    and found == Mismatch { character: "scout", kind, cell: Cell { x, y: 0 } }
 }

@@ -60,6 +60,10 @@ pub fn Extent.has_all(self, northwest: Cell, size: Extent) -> Bool {
 pub data Grid { extent: Extent, samples: List<u16> }
   where samples.size == extent.columns * extent.rows
 
+pub spec fn Grid.has(self, x: Int, y: Int) -> Bool {
+  0 <= x < @extent.columns and 0 <= y < @extent.rows
+}
+
 pub fn Grid.at(self, x: Int, y: Int) -> u16 {
   require @extent.has(Cell { x, y })
 
@@ -68,6 +72,8 @@ pub fn Grid.at(self, x: Int, y: Int) -> u16 {
 
 pub fn Grid.row(self, y: Int) -> [u16] {
   require 0 <= y < @extent.rows
+  claim result.size == @extent.columns
+  claim every x in 0..@extent.columns { result[x] == @at(x, y) }
 
   @samples[y * @extent.columns..(y + 1) * @extent.columns]
 }

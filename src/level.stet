@@ -1,4 +1,5 @@
 // A level's geometry, and the plain way to measure the space over one footprint.
+import ./extreme { Extreme, columns_split, limits }
 import ./grid { Cell, Extent, Grid, Side }
 import ./movement { Gap }
 import ./character { Character }
@@ -11,6 +12,19 @@ pub fn Level.extent(self) -> Extent { @floor.extent }
 // A footprint is a square that's centered on its cell. This is how far it reaches to the west and
 // to the north. With an even width, it reaches one cell further to the east and the south.
 pub fn overhang(width: Side) -> Size { (width - 1) / 2 }
+
+// The space for a body that's centered on a cell, as claims speak of it. The cell can be anywhere.
+pub spec fn Level.gap(self, x: Int, y: Int, width: Int) -> Gap {
+  @gap_from(x - (width - 1) / 2, y - (width - 1) / 2, width)
+}
+
+// The same, from the footprint's northwest corner.
+pub spec fn Level.gap_from(self, west: Int, north: Int, width: Int) -> Gap {
+  Gap {
+    ground: Extreme.highest.over(@floor, west, north, width, width),
+    roof: Extreme.lowest.over(@ceiling, west, north, width, width),
+  }
+}
 
 // Returns the space for a body that's centered on a cell, by looking at each cell under it.
 pub fn Level.gap_at(self, center: Cell, width: Side) -> Gap {
@@ -57,42 +71,114 @@ pub fn Level.gap_at(self, center: Cell, width: Side) -> Gap {
 pub simd fn Level.gaps_in_line(self, corner: Cell, size: Extent) -> List<Gap> {
   require @extent().has_all(corner, size)
 
-  grounds = picks_in_line(@floor, corner, size, max)
-  roofs = picks_in_line(@ceiling, corner, size, min)
+  spec width = min(size.columns, size.rows)
+  claim result.size == max(size.columns, size.rows) - width + 1
+  claim every i in 0..result.size {
+    result[i]
+      == if size.rows > width {
+        @gap_from(corner.x, corner.y + i, width)
+      } else {
+        @gap_from(corner.x + i, corner.y, width)
+      }
+  }
+
+  grounds = picks_in_line(@floor, corner, size, :highest)
+  roofs = picks_in_line(@ceiling, corner, size, :lowest)
   List.filled_by(grounds.size, i => Gap { ground: grounds[i], roof: roofs[i] })
 }
 
-// Picks across the line first, and then along it.
-inline fn picks_in_line(
+inline fn picks_in_line(heights: Grid, corner: Cell, size: Extent, extreme: Extreme) -> List<u16> {
+  if size.rows > size.columns {
+    picks_southward(heights, corner, size, extreme)
+  } else {
+    picks_eastward(heights, corner, size, extreme)
+  }
+}
+
+// Both of these pick across the line first, and then along it.
+inline fn picks_southward(
   heights: Grid,
   corner: Cell,
   size: Extent,
-  pick: fn(u16, u16) -> u16,
+  extreme: Extreme,
 ) -> List<u16> {
-  width = min(size.columns, size.rows)
-  var across = List<u16>()
-  for y in corner.y..corner.y + size.rows {
-    row = heights.row(y)[corner.x..corner.x + size.columns]
-    if size.rows > width {
-      var picked = row[0]
-      for height in row { picked = pick(picked, height) }
-      across.push(picked)
-    } else if across.is_empty() {
-      across.extend(row)
-    } else {
-      absorb(edit across, row, pick)
-    }
+  require heights.extent.has_all(corner, size), size.columns <= size.rows
+  claim result.size == size.rows - size.columns + 1
+  claim every i in 0..result.size {
+    result[i] == extreme.over(heights, corner.x, corner.y + i, size.columns, size.columns)
   }
 
-  var along = copy across[..across.size - width + 1]
-  for i in 1..width { absorb(edit along, across[i..], pick) }
+  var across = List<u16>()
+  for y in 0..size.rows {
+    invariant across.size == y
+    invariant every i in 0..y {
+      across[i] == extreme.in_row(heights, corner.x, corner.y + i, size.columns)
+    }
+
+    row = heights.row(corner.y + y)[corner.x..corner.x + size.columns]
+    var picked = row[0]
+    for x, height in row {
+      invariant picked == extreme.in_row(heights, corner.x, corner.y + y, x)
+
+      picked = extreme.pick(picked, height)
+    }
+
+    across.push(picked)
+  }
+
+  var along = copy across[..size.rows - size.columns + 1]
+  for rows in 1..size.columns {
+    invariant along.size == size.rows - size.columns + 1
+    invariant every i in 0..along.size {
+      along[i] == extreme.over(heights, corner.x, corner.y + i, size.columns, rows)
+    }
+
+    absorb(edit along, across[rows..], extreme)
+  }
+
   along
 }
 
-inline fn absorb(edit into: [u16], more: [u16], pick: fn(u16, u16) -> u16) {
-  require into.size <= more.size
+inline fn picks_eastward(heights: Grid, corner: Cell, size: Extent, extreme: Extreme) -> List<u16> {
+  require heights.extent.has_all(corner, size), size.rows <= size.columns
+  claim result.size == size.columns - size.rows + 1
+  claim every i in 0..result.size {
+    result[i] == extreme.over(heights, corner.x + i, corner.y, size.rows, size.rows)
+  }
 
-  for i in 0..into.size { into[i] = pick(into[i], more[i]) }
+  var across = copy heights.row(corner.y)[corner.x..corner.x + size.columns]
+  for y in 1..size.rows {
+    invariant across.size == size.columns
+    invariant every i in 0..across.size {
+      across[i] == extreme.over(heights, corner.x + i, corner.y, 1, y)
+    }
+
+    absorb(edit across, heights.row(corner.y + y)[corner.x..], extreme)
+  }
+
+  var along = copy across[..size.columns - size.rows + 1]
+  for columns in 1..size.rows {
+    invariant along.size == size.columns - size.rows + 1
+    invariant every i in 0..along.size {
+      along[i] == extreme.over(heights, corner.x + i, corner.y, columns, size.rows)
+    }
+
+    absorb(edit along, across[columns..], extreme)
+    prove every i in 0..along.size {
+      along[i] == extreme.over(heights, corner.x + i, corner.y, columns + 1, size.rows)
+    } by {
+      columns_split(extreme, heights, corner.x + i, corner.y, columns, 1, size.rows)
+    }
+  }
+
+  along
+}
+
+inline fn absorb(edit into: [u16], more: [u16], extreme: Extreme) {
+  require into.size <= more.size
+  claim every i in 0..into.size { into[i] == extreme.pick((old into)[i], more[i]) }
+
+  for i in 0..into.size { into[i] = extreme.pick(into[i], more[i]) }
 }
 
 spec fn Level.has_cell(self, x: Int, y: Int) -> Bool {
@@ -117,6 +203,26 @@ spec fn square_has(heights: Grid, left: Int, top: Int, width: Int, height: Int) 
 
 spec fn cell_has(heights: Grid, x: Int, y: Int, height: Int) -> Bool {
   0 <= x < heights.extent.columns and 0 <= y < heights.extent.rows and heights.at(x, y) == height
+}
+
+// The gap that the other claims speak of is the one that the plain measure gives.
+pub proof fn gap_is_the_plain_one(level: Level, center: Cell, width: Side) {
+  require level.extent().has(center)
+  claim level.gap(center.x, center.y, width) == level.gap_at(center, width)
+
+  (west, north) = (center.x - (width - 1) / 2, center.y - (width - 1) / 2)
+  (plain, gap) = (level.gap_at(center, width), level.gap(center.x, center.y, width))
+  limits(:highest, level.floor, west, north, width, width, plain.ground)
+  limits(:highest, level.floor, west, north, width, width, gap.ground)
+  limits(:lowest, level.ceiling, west, north, width, width, plain.roof)
+  limits(:lowest, level.ceiling, west, north, width, width, gap.roof)
+  prove every y in north..north + width {
+    every x in west..west + width {
+      Extreme.highest.at(level.floor, x, y) <= gap.ground
+        and gap.roof <= Extreme.lowest.at(level.ceiling, x, y)
+        and if level.has_cell(x, y) { level.leaves_free(x, y, gap) } else { gap == movement.solid }
+    }
+  }
 }
 
 // Where a character is said to stand, every cell of its footprint is in the level, has no floor

@@ -64,6 +64,16 @@ pub spec fn Grid.has(self, x: Int, y: Int) -> Bool {
   0 <= x < @extent.columns and 0 <= y < @extent.rows
 }
 
+// Whether another grid is a rectangle of this one's cells.
+pub spec fn Grid.has_part(self, northwest: Cell, part: Grid) -> Bool {
+  every y in 0..part.extent.rows {
+    every x in 0..part.extent.columns {
+      @has(northwest.x + x, northwest.y + y)
+        and part.at(x, y) == @at(northwest.x + x, northwest.y + y)
+    }
+  }
+}
+
 pub fn Grid.at(self, x: Int, y: Int) -> u16 {
   require @extent.has(Cell { x, y })
 

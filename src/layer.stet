@@ -1,13 +1,14 @@
 // One of a level's grids. A binary file stays on the disk, and is read a piece at a time.
 import cli
 import io
-import ./grid { Cell, Extent, Grid }
+import ./grid { Cell, Extent, Grid, Side }
 import ./pgm { Layout }
 
 // The message begins with the file's name.
 pub data Error { message: Text }
 
 pub type Layer { pub readonly name: Text, pub readonly layout: Layout, source: Source }
+  claim if @source is :on_disk(file, _, path) { file.name == path.display() }
 
 // A file is kept with how it looked when it was opened.
 type Source = on_disk(io.File, io.Stat, Path) | in_memory(List<u8>)
@@ -17,6 +18,27 @@ const header_bytes = 4096
 
 // Short rows are read in pieces of about this many bytes.
 const piece_size = 1 << 16
+
+// Whether the layer has these heights. For a file, that means that everything read from it so far
+// has agreed with them, since no proof can know that a file stays as it is.
+pub spec fn Layer.holds(self, heights: Grid) -> Bool {
+  heights.extent == @layout.extent
+    and any contents: List<u8> { @layout.has_grid(contents, heights) and @has_bytes(contents) }
+}
+
+spec fn Layer.has_bytes(self, contents: [u8]) -> Bool {
+  match @source {
+    :in_memory(all) => all == contents
+    :on_disk(file, _, _) => io.holds(file.name, contents)
+  }
+}
+
+pub spec fn Layer.is_same_file(self, other: Layer) -> Bool {
+  @layout == other.layout
+    and @source is :on_disk(file, _, _)
+    and other.source is :on_disk(same, _, _)
+    and file.name == same.name
+}
 
 // Returns none unless the file is a binary one that can be read in place. `decode` then says why.
 pub fn Layer.open_in_place(name: Str, path: Path) -> Layer? {
@@ -36,9 +58,16 @@ pub fn Layer.open_in_place(name: Str, path: Path) -> Layer? {
 // Cores that make many small reads through one handle spend most of their time contending for it.
 // This returns the layer with a handle of its own, if the same file still has its name.
 pub fn Layer.reopened(self) -> Layer? {
+  claim if result is some(again) { again.is_same_file(self) }
+
   :on_disk(_, was, path) = @source else return none
-  again = try Layer.open_in_place(@name, path)
-  if again.source is :on_disk(_, now, _) and now == was { again } else { none }
+  {
+    file = io.open(path)
+    if file.stat() != was { return none }
+    Layer { name: @name, layout: @layout, source: :on_disk(file, was, path) }
+  } catch _ {
+    none
+  }
 }
 
 pub fn decode(file: cli.File) -> Grid {
@@ -47,6 +76,8 @@ pub fn decode(file: cli.File) -> Grid {
 }
 
 pub fn Layer.of(name: Str, heights: Grid) -> Layer {
+  claim result.holds(heights)
+
   var bytes = List<u8>()
   bytes.put_le16s(heights.samples, sample => sample.swap_bytes())
   layout = Layout { extent: heights.extent, maximum: u16.max_value(), start: 0 }
@@ -61,6 +92,16 @@ pub fn Layer.row_size(self) -> Size { @layout.extent.columns * @layout.sample_si
 
 // Fills `bytes` with the samples from a cell on, as they're stored. It doesn't check them.
 pub fn Layer.read(self, from: Cell, edit bytes: [u8]) {
+  require from.x >= 0, from.y >= 0
+  spec first = from.y * @layout.extent.columns + from.x
+  claim every heights: Grid {
+    if succeeds and @holds(heights) {
+      every i in first..min(first + bytes.size / @layout.sample_size(), heights.samples.size) {
+        @layout.has_sample(bytes, i - first, heights.samples[i])
+      }
+    }
+  }
+
   at = @layout.start + from.y * @row_size() + from.x * @layout.sample_size()
   match @source {
     :in_memory(all) => bytes.copy_from(all[at..at + bytes.size])
@@ -101,26 +142,150 @@ pub fn Layer.each_row<E>(
   extent: Extent,
   visit: fn(Int, [u8]) fails E | Error,
 ) {
-  length = extent.columns * @layout.sample_size()
-  rows_at_once = if @has_short_rows() { min(piece_size / @row_size(), extent.rows) } else { 1 }
-  var bytes = List.filled((rows_at_once - 1) * @row_size() + length, u8(0))
-  for top in 0..extent.rows by rows_at_once {
-    rows = min(extent.rows - top, rows_at_once)
-    @read(
-      Cell { ..northwest, y: northwest.y + top },
-      edit bytes[..(rows - 1) * @row_size() + length],
-    )
-    for y in 0..rows { visit(top + y, bytes[y * @row_size()..][..length]) }
+  var rows = Reader(self, northwest, extent)
+  for y in 0..extent.rows {
+    rows.seek(y)
+    visit(y, rows.row(y))
   }
+}
+
+// Reads the rows of a rectangle, many at a time if they're short. `bytes` has those from `top` up
+// to `bottom`, as far apart as they are in the file.
+pub type Reader {
+  pub readonly layer: read Layer,
+  pub readonly corner: Cell,
+  pub readonly size: Extent,
+  rows_at_once: Side,
+  top: Size = 0,
+  bottom: Size = 0,
+  bytes: List<u8>,
+} where layer.layout.extent.has_all(corner, size)
+
+pub fn Reader.new(layer: read Layer, corner: Cell, size: Extent) -> Reader {
+  claim identical(result.layer, layer), result.corner == corner, result.size == size
+  claim every heights: Grid { result.agrees(heights) }
+
+  rows_at_once = if layer.has_short_rows() {
+    min(piece_size / layer.row_size(), size.rows)
+  } else {
+    1
+  }
+
+  bytes = List.filled(layer.span(size.columns, rows_at_once), u8(0))
+  Reader { layer, corner, size, rows_at_once, bytes }
+}
+
+// Returns how many bytes it is from a rectangle's start to its end.
+fn Layer.span(self, columns: Side, rows: Side) -> Size {
+  ((rows - 1) * @layout.extent.columns + columns) * @layout.sample_size()
+}
+
+// Whether the rows that it has are those of these heights.
+pub spec fn Reader.agrees(self, heights: Grid) -> Bool {
+  every y in @top..@bottom { @has_row(heights, y) }
+}
+
+pub spec fn Reader.has_row(self, heights: Grid, y: Int) -> Bool {
+  every x in 0..@size.columns {
+    heights.has(@corner.x + x, @corner.y + y)
+      and @layer.layout.has_sample(
+        @bytes,
+        (y - @top) * @layer.layout.extent.columns + x,
+        heights.at(@corner.x + x, @corner.y + y),
+      )
+  }
+}
+
+// Reads a row, unless it already has it.
+pub fn Reader.seek(edit self, y: Size) {
+  require y < @size.rows
+  claim every heights: Grid {
+    if succeeds and @layer.holds(heights) and (old self).agrees(heights) {
+      @agrees(heights) and @has_row(heights, y)
+    }
+  }
+
+  if @top <= y < @bottom { return }
+
+  (@top, @bottom) = (y, min(y + @rows_at_once, @size.rows))
+  @layer.read(
+    Cell { ..@corner, y: @corner.y + y },
+    edit @bytes[..@layer.span(@size.columns, @bottom - y)],
+  )
+}
+
+pub inline fn Reader.row(self, y: Size) -> [u8] {
+  require @top <= y < @bottom
+  claim result.size == @size.columns * @layer.layout.sample_size()
+  claim every heights: Grid {
+    if @has_row(heights, y) {
+      @layer.layout.has_row(result, heights, @corner.x, @corner.y + y, @size.columns)
+    }
+  }
+
+  layout = @layer.layout
+  @bytes[(y - @top) * layout.extent.columns * layout.sample_size()..][..@size.columns
+    * layout.sample_size()]
 }
 
 // Reads a rectangle of cells.
 pub fn Layer.window(self, northwest: Cell, extent: Extent) -> Grid {
+  claim if succeeds { result.extent == extent }
+  claim every heights: Grid {
+    if succeeds and @holds(heights) { heights.has_part(northwest, result) }
+  }
+
   var samples = List.filled(extent.columns * extent.rows, u16(0))
-  @each_row(northwest, extent, (y, bytes) => @unpack(bytes, edit samples.chunk(y, extent.columns)))
+  var rows = Reader(self, northwest, extent)
+  for y in 0..extent.rows {
+    invariant samples.size == extent.columns * extent.rows
+    invariant every heights: Grid {
+      if @holds(heights) {
+        rows.agrees(heights) and has_rows(samples, heights, northwest, extent.columns, y)
+      }
+    }
+
+    spec before = samples
+    rows.seek(y)
+    @unpack(rows.row(y), edit samples.chunk(y, extent.columns))
+    prove every heights: Grid {
+      if @holds(heights) { has_rows(samples, heights, northwest, extent.columns, y + 1) }
+    } by {
+      one_more_row(before, samples, heights, northwest, extent.columns, y)
+    }
+  }
+
   Grid { extent, samples }
 }
 
 pub simd fn Layer.unpack(self, bytes: [u8], edit samples: [u16]) {
   @layout.unpack(bytes, edit samples)
+}
+
+// Whether these samples begin with the first `rows` rows of a rectangle.
+spec fn has_rows(samples: [u16], heights: Grid, corner: Cell, columns: Int, rows: Int) -> Bool {
+  every y in 0..rows {
+    every x in 0..columns {
+      heights.has(corner.x + x, corner.y + y)
+        and samples.get(y * columns + x) == heights.at(corner.x + x, corner.y + y)
+    }
+  }
+}
+
+proof fn one_more_row(
+  before: [u16],
+  after: [u16],
+  heights: Grid,
+  corner: Cell,
+  columns: Int,
+  rows: Int,
+) {
+  require rows >= 0, has_rows(before, heights, corner, columns, rows)
+  require every i in 0..rows * columns { after.get(i) == before.get(i) }
+  require every x in 0..columns {
+    heights.has(corner.x + x, corner.y + rows)
+      and after.get(rows * columns + x) == heights.at(corner.x + x, corner.y + rows)
+  }
+
+  claim has_rows(after, heights, corner, columns, rows + 1)
 }

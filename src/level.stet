@@ -26,6 +26,10 @@ pub spec fn Level.gap_from(self, west: Int, north: Int, width: Int) -> Gap {
   }
 }
 
+pub spec fn Level.has_part(self, northwest: Cell, part: Level) -> Bool {
+  @floor.has_part(northwest, part.floor) and @ceiling.has_part(northwest, part.ceiling)
+}
+
 // Returns the space for a body that's centered on a cell, by looking at each cell under it.
 pub fn Level.gap_at(self, center: Cell, width: Side) -> Gap {
   require @extent().has(center)

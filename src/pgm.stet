@@ -57,9 +57,39 @@ pub simd fn Layout.check(self, bytes: [u8]) {
   if most > @maximum { fail Error.bad_sample }
 }
 
+// Whether some of a file's samples have this height as their number `i`. A high byte comes first.
+pub spec fn Layout.has_sample(self, bytes: [u8], i: Int, height: Int) -> Bool {
+  if @maximum > 255 {
+    0 <= i < bytes.size / 2 and height == 256 * Int(bytes[2 * i]) + bytes[2 * i + 1]
+  } else {
+    0 <= i < bytes.size and height == bytes[i]
+  }
+}
+
+// Whether these bytes begin with some cells of a grid's row.
+pub spec fn Layout.has_row(
+  self,
+  bytes: [u8],
+  heights: Grid,
+  west: Int,
+  y: Int,
+  columns: Int,
+) -> Bool {
+  every x in west..west + columns {
+    heights.has(x, y) and @has_sample(bytes, x - west, heights.at(x, y))
+  }
+}
+
+// Whether a whole file has these heights.
+pub spec fn Layout.has_grid(self, file: [u8], heights: Grid) -> Bool {
+  @start <= file.size
+    and every i, height in heights.samples { @has_sample(file[@start..], i, height) }
+}
+
 // Converts some of the file's samples.
 pub inline fn Layout.unpack(self, bytes: [u8], edit samples: [u16]) {
   require samples.size * @sample_size() <= bytes.size
+  claim every i in 0..samples.size { @has_sample(bytes, i, samples[i]) }
 
   if @sample_size() == 2 {
     for i in 0..samples.size { samples[i] = bytes.load_be16(2 * i) }

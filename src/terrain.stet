@@ -68,6 +68,11 @@ pub fn Terrain.forbidden(self) -> read Layer? { @layers.get(2) }
 
 pub fn Terrain.extent(self) -> Extent { @floor().layout.extent }
 
+// Whether the floor and the ceiling have this level's heights.
+pub spec fn Terrain.holds(self, place: Level) -> Bool {
+  @layers.size >= 2 and @layers[0].holds(place.floor) and @layers[1].holds(place.ceiling)
+}
+
 pub fn Terrain.check_samples(self) {
   for each in @layers { each.check_samples() }
 }
@@ -100,6 +105,11 @@ pub fn Terrain.has(self, northwest: Cell, size: Extent) -> Bool {
 // Reads a rectangle of cells.
 pub fn Terrain.window(self, northwest: Cell, size: Extent) -> Level {
   require @has(northwest, size)
+  claim never uses files except [files.read]
+  claim if succeeds { result.extent() == size }
+  claim every place: Level {
+    if succeeds and @holds(place) { place.has_part(northwest, result) }
+  }
 
   Level { floor: @floor().window(northwest, size), ceiling: @ceiling().window(northwest, size) }
 }

@@ -1,6 +1,6 @@
 // The highest floor or the lowest ceiling in a rectangle. The fast ways to find those are all
 // proved to give what's defined here.
-import ./grid { Grid }
+import ./grid { Cell, Grid }
 
 // Everything outside a level is solid, so its floor is as high as can be, and its ceiling as low.
 pub table Extreme | outside: u16 {
@@ -103,5 +103,31 @@ pub proof fn limits(
   row_limits(extreme, heights, west, north + rows - 1, columns, limit)
   if rows > 1 {
     limits(extreme, heights, west, north, columns, rows - 1, limit)
+  }
+}
+
+// A rectangle has the same extreme in a grid as in a part of it.
+pub proof fn same_in_part(
+  extreme: Extreme,
+  whole: Grid,
+  corner: Cell,
+  part: Grid,
+  x: Int,
+  y: Int,
+  columns: Int,
+  rows: Int,
+) {
+  require whole.has_part(corner, part), columns >= 1, rows >= 1
+  require part.has(x, y), part.has(x + columns - 1, y + rows - 1)
+  claim extreme.over(part, x, y, columns, rows)
+    == extreme.over(whole, corner.x + x, corner.y + y, columns, rows)
+
+  prove every n in 1..columns + 1 {
+    extreme.in_row(part, x, y + rows - 1, n)
+      == extreme.in_row(whole, corner.x + x, corner.y + y + rows - 1, n)
+  }
+
+  if rows > 1 {
+    same_in_part(extreme, whole, corner, part, x, y, columns, rows - 1)
   }
 }

@@ -15,8 +15,8 @@ import ./reach { MissingWay }
 import ./route { Route }
 import ./survey { Survey }
 import ./terrain { Terrain }
+import ./trail { Trail }
 import ./trails
-import ./wave { Trail }
 
 pub data Findings {
   character: Text,

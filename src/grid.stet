@@ -36,6 +36,15 @@ pub fn Direction.sides(self) -> [Direction; 2] {
   if self is :north | :south { [:east, :west] } else { [:north, :south] }
 }
 
+pub spec fn Direction.ahead(self, from: (Int, Int), cells: Int) -> (Int, Int) {
+  match self {
+    :north => (from.0, from.1 - cells)
+    :east => (from.0 + cells, from.1)
+    :south => (from.0, from.1 + cells)
+    :west => (from.0 - cells, from.1)
+  }
+}
+
 pub fn Cell.toward(self, direction: Direction) -> Cell {
   require Int.min_value() < @x < Int.max_value(), Int.min_value() < @y < Int.max_value()
 

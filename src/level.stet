@@ -1,5 +1,5 @@
 // A level's geometry, and the plain way to measure the space over one footprint.
-import ./extreme { Extreme, columns_split, limits }
+import ./extreme { Extreme, columns_split, limits, same_in_part }
 import ./grid { Cell, Extent, Grid, Side }
 import ./movement { Gap }
 import ./character { Character }
@@ -227,6 +227,15 @@ pub proof fn gap_is_the_plain_one(level: Level, center: Cell, width: Side) {
         and if level.has_cell(x, y) { level.leaves_free(x, y, gap) } else { gap == movement.solid }
     }
   }
+}
+
+pub proof fn gap_in_part(whole: Level, corner: Cell, part: Level, x: Int, y: Int, width: Int) {
+  require whole.has_part(corner, part), width >= 1
+  require part.floor.has(x, y), part.floor.has(x + width - 1, y + width - 1)
+  claim part.gap_from(x, y, width) == whole.gap_from(corner.x + x, corner.y + y, width)
+
+  same_in_part(:highest, whole.floor, corner, part.floor, x, y, width, width)
+  same_in_part(:lowest, whole.ceiling, corner, part.ceiling, x, y, width, width)
 }
 
 // Where a character is said to stand, every cell of its footprint is in the level, has no floor

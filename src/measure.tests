@@ -1,6 +1,5 @@
 import random
-import ./grid { Direction, Grid }
-import ./level { Level }
+import ./grid { Grid }
 import ./worlds { level_of, random_world, terrain_of }
 
 test "the gaps along trails are those of the plain measure" (seed: Int) {

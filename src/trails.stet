@@ -14,7 +14,8 @@ import parallel
 import ./grid { Cell }
 import ./mask { stack_count }
 import ./moves { Moves }
-import ./wave { Trail, Wave, Zone }
+import ./trail { Trail }
+import ./wave { Wave, Zone }
 
 // The first guess allows this many more rounds than open ground would take.
 const first_slack = 10

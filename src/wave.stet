@@ -8,6 +8,7 @@ import ./flood { run_east, run_west }
 import ./grid { Cell, Direction }
 import ./mask { tile_side }
 import ./moves { Moves, bit_of }
+import ./trail { Stride, Trail }
 
 // A rectangle of words, which includes its edges. Its columns are stacks.
 pub data Zone { west: Int, north: Int, east: Int, south: Int }
@@ -50,25 +51,6 @@ pub fn Zone.grown(self, margin: Int) -> Zone {
 pub fn Zone.distance_from(self, cell: Cell) -> Int {
   stack = cell.x / tile_side
   max(max(@west - stack, stack - @east), 0) + max(max(@north - cell.y, cell.y - @south), 0)
-}
-
-// The same move, made for some number of cells.
-pub data Stride { way: Direction, cells: Int }
-
-pub data Trail { start: Cell, strides: List<Stride> }
-
-pub fn Trail.cell_count(self) -> Size { 1 + @strides.sum(stride => stride.cells) }
-
-pub fn Trail.cells(self) -> List<Cell> {
-  var cells: List<Cell> = [@start], cell = @start
-  for stride in @strides {
-    for _ in 0..stride.cells {
-      cell = cell.toward(stride.way)
-      cells.push(cell)
-    }
-  }
-
-  cells
 }
 
 // `low` and `high` are the two bits of the direction in which each cell was first entered.

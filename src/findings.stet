@@ -8,11 +8,12 @@ import ./character { Character }
 import ./grid { Cell, Direction }
 import ./juts
 import ./layer
+import ./level { Level }
 import ./mask { Mask }
 import ./measure { Walk }
 import ./movement { Gap }
 import ./reach { MissingWay }
-import ./route { Route }
+import ./route { Route, are_gaps_at }
 import ./survey { Survey }
 import ./terrain { Terrain }
 import ./trail { Trail }
@@ -88,6 +89,24 @@ fn ranking(maps: Atlas, kind: Hazard, limit: Size) -> Ranking {
   areas.touching(maps.cells_with(kind), limit)
 }
 
+// Each trap and perch that's listed has a route from a start, which the character can follow in
+// this level.
+pub spec fn have_routes(place: Level, inspections: [Inspection], results: [Findings]) -> Bool {
+  results.size == inspections.size and every i, found in results {
+    every listing in found.hazards {
+      every spot in listing.largest { inspections[i].has_route(place, listing.kind, spot) }
+    }
+  }
+}
+
+spec fn Inspection.has_route(self, place: Level, kind: Hazard, spot: Spot) -> Bool {
+  opaque
+
+  if kind.is_error {
+    spot.route is some(route) and @starts.has(route.start) and route.can_be_followed(place, @who)
+  }
+}
+
 // A hazard whose route or example doesn't fit the heights that were read for it.
 pub data Mismatch { character: Text, kind: Hazard, cell: Cell }
 
@@ -106,6 +125,10 @@ pub fn confirmed(
   inspections: [Inspection],
   inspect_again: fn() -> List<Inspection> fails layer.Error,
 ) -> List<Findings> {
+  claim every place: Level {
+    if succeeds and site.holds(place) { have_routes(place, inspections, result) }
+  } except [inspect_again]
+
   of_all(site, inspections) catch Mismatch(first) {
     site.check_unchanged()
     if inspect_again() != inspections or not has_mismatch(site, inspections) {
@@ -125,22 +148,28 @@ fn has_mismatch(site: Terrain, inspections: [Inspection]) -> Bool {
 const batch_size = 512
 
 pub fn of_all(site: Terrain, inspections: [Inspection]) -> List<Findings> {
+  claim never uses files except [files.read]
+  claim every place: Level {
+    if succeeds and site.holds(place) { have_routes(place, inspections, result) }
+  }
+
   var results = inspections.map(inspection => inspection.summary()), places = List<(Size, Size)>()
   for i, inspection in inspections {
     for k in 0..inspection.subjects.size { places.push((i, k)) }
   }
 
   for batch in places.chunks(batch_size) {
-    gaps = measure.gaps_along(site, batch.map(((i, k)) => {
-      Walk { trail: inspections[i].subjects[k].trail, width: inspections[i].who.width }
-    }))
+    invariant results.all(found => found.lists_each_kind())
+    invariant every place: Level {
+      if site.holds(place) { have_routes(place, inspections, results) }
+    }
 
-    spots = cores.map(List.filled_by(batch.size, n => n), n => {
-      (i, k) = batch[n]
-      inspections[i].spot(site, inspections[i].subjects[k], gaps[n])
-    })
+    for n, spot in spots_of(site, inspections, batch) {
+      invariant results.all(found => found.lists_each_kind())
+      invariant every place: Level {
+        if site.holds(place) { have_routes(place, inspections, results) }
+      }
 
-    for n, spot in take spots {
       (i, k) = batch[n]
       results[i].hazards[Int(inspections[i].subjects[k].kind)].largest.push(spot)
     }
@@ -149,8 +178,36 @@ pub fn of_all(site: Terrain, inspections: [Inspection]) -> List<Findings> {
   results
 }
 
+// Each item of `batch` is the number of an inspection, and that of one of its subjects.
+fn spots_of(site: Terrain, inspections: [Inspection], batch: [(Size, Size)]) -> List<Spot> {
+  require every (i, k) in batch { i < inspections.size and k < inspections[i].subjects.size }
+  claim if succeeds { result.size == batch.size }
+  claim every place: Level {
+    if succeeds and site.holds(place) {
+      every n, (i, k) in batch {
+        inspections[i].has_route(place, inspections[i].subjects[k].kind, result[n])
+      }
+    }
+  }
+
+  gaps = measure.gaps_along(site, batch.map(((i, k)) => {
+    Walk { trail: inspections[i].subjects[k].trail, width: inspections[i].who.width }
+  }))
+
+  cores.map(List.filled_by(batch.size, n => n), n => {
+    (i, k) = batch[n]
+    inspections[i].spot(site, inspections[i].subjects[k], gaps[n])
+  })
+}
+
+spec fn Findings.lists_each_kind(self) -> Bool {
+  every i, listing in @hazards { Int(listing.kind) == i }
+}
+
 // This has the totals, but lists nothing yet.
 fn Inspection.summary(self) -> Findings {
+  claim result.lists_each_kind(), result.hazards.all(listing => listing.largest.is_empty())
+
   crouching_cells = @atlas.crouches.count()
   Findings {
     character: @who.name,
@@ -173,9 +230,15 @@ fn Inspection.spot(self, site: Terrain, subject: Subject, gaps: [Gap]) -> Spot {
     result.route is some(route) and @starts.has(route.start)
   }
 
+  claim every place: Level {
+    if succeeds and measure.are_gaps_of(place, subject.trail, @who.width, gaps) {
+      @has_route(place, subject.kind, result)
+    }
+  }
+
   Subject { kind, area, trail } = subject
   if kind.is_error {
-    route = @route_into(@atlas.cells_with(kind), trail, gaps) else fail @mismatch(subject)
+    route = @route_into(area, @atlas.cells_with(kind), trail, gaps) else fail @mismatch(subject)
     return Spot { area, route }
   }
 
@@ -219,12 +282,29 @@ fn Inspection.example(
   }
 }
 
-fn Inspection.route_into(self, cells: Mask, trail: Trail, gaps: [Gap]) -> Route? {
+fn Inspection.route_into(self, area: Area, cells: Mask, trail: Trail, gaps: [Gap]) -> Route? {
   claim if result is some(route) { @starts.has(route.start) }
+  claim every place: Level {
+    if result is some(route) and measure.are_gaps_of(place, trail, @who.width, gaps) {
+      route.can_be_followed(place, @who)
+    }
+  }
+
+  var path = trail.cells()
+  if path.last() != area.first { return none }
 
   // The route can stop as soon as it's inside.
-  var path = trail.cells()
-  while path.size > 1 and cells.has(path[path.size - 2]) { _ = path.pop() }
+  while path.size > 1 and cells.has(path[path.size - 2]) {
+    invariant every i, cell in path { (cell.x, cell.y) == trail.position(i) }
+
+    _ = path.pop()
+  }
+
+  prove every place: Level {
+    if path.size <= gaps.size and measure.are_gaps_of(place, trail, @who.width, gaps) {
+      are_gaps_at(place, path, @who.width, gaps[..path.size])
+    }
+  }
 
   // The gaps come from the level's heights, so this doesn't depend on the survey or the wave.
   Route.along(path, gaps[..path.size], @who, @starts)

@@ -98,3 +98,10 @@ test "hazards that are measured in several batches keep their own routes" {
   found = expect_plain_findings(yard(floor, List.filled(48, List.filled(48, 20))))
   expect found.hazards[Int(Hazard.trap)].total > batch_size
 }
+
+test "a legal trail that leads into another trap is never listed" {
+  world = yard([[9, 0], [0, 9]], [[20, 20], [20, 20]])
+  var inspection = Inspection(survey_of(world), world.who, world.starts, limit: 2)
+  inspection.subjects[0].trail = inspection.subjects[1].trail
+  expect of_all(terrain_of(world), [inspection]) fails Mismatch { kind: :trap, .. }
+}

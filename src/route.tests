@@ -38,3 +38,9 @@ test "a path that begins elsewhere, skips a cell or climbs too high isn't a rout
   expect legs_along([0, 2], start: 0) is none
   expect legs_along([6, 5], start: 6) is none
 }
+
+test "a path of one cell is only a route if the character fits there" {
+  start = Cell { x: 0, y: 0 }
+  expect legs_along([0], start: 0)?.size == 0
+  expect Route.along([start], [Gap { ground: 0, roof: 35 }], scout, [start]) is none
+}

@@ -4,7 +4,8 @@
 // overlap. So one vector pass, in place, can double the width, and each character's windows are
 // made from those of the next narrower one.
 import cpu/simd512
-import ./grid { Cell, Extent, Side }
+import ./extreme { Extreme, squares_cover }
+import ./grid { Cell, Extent, Grid, Side }
 import ./layer { Layer }
 
 const lanes = 32
@@ -14,32 +15,55 @@ const strip_columns = strip_vectors * lanes
 // Part of a row, which is kept in registers.
 type Strip = [[u16; lanes]; strip_vectors]
 
-inline fn strip_of(sample: fn(Int) -> u16) -> Strip {
+spec fn lane(strip: Strip, i: Int) -> u16 {
+  if 0 <= i < strip_columns { strip[i / lanes][i % lanes] } else { 0 }
+}
+
+inline fn strip_of(height: fn(Int) -> u16) -> Strip {
+  claim every i in 0..strip_columns { lane(result, i) == height(i) }
+
   var strip: Strip = [[0; lanes]; strip_vectors]
   for v in 0..strip_vectors {
-    for k in 0..lanes { strip[v][k] = sample(v * lanes + k) }
+    for k in 0..lanes { strip[v][k] = height(v * lanes + k) }
   }
 
   strip
 }
 
-inline fn absorb(edit into: Strip, more: Strip, pick: fn(u16, u16) -> u16) {
+inline fn absorb(edit into: Strip, more: Strip, extreme: Extreme) {
+  claim every i in 0..strip_columns {
+    lane(into, i) == extreme.pick(lane(old into, i), lane(more, i))
+  }
+
   for v in 0..strip_vectors {
-    for k in 0..lanes { into[v][k] = pick(into[v][k], more[v][k]) }
+    invariant every w in 0..strip_vectors {
+      every k in 0..lanes {
+        into[w][k]
+          == if w < v { extreme.pick((old into)[w][k], more[w][k]) } else { (old into)[w][k] }
+      }
+    }
+
+    edit vector = into[v]
+    for k in 0..lanes { vector[k] = extreme.pick(vector[k], more[v][k]) }
   }
 }
 
-inline fn reduced(strip: Strip, pick: fn(u16, u16) -> u16) -> u16 {
+inline fn reduced(strip: Strip, extreme: Extreme) -> u16 {
   var picked = strip[0][0]
   for v in 0..strip_vectors {
-    for k in 0..lanes { picked = pick(picked, strip[v][k]) }
+    for k in 0..lanes { picked = extreme.pick(picked, strip[v][k]) }
   }
 
   picked
 }
 
-inline fn store(strip: Strip, edit samples: [u16]) {
-  edit out = samples[..strip_columns]
+inline fn store(strip: Strip, edit samples: [u16], at: Size) {
+  claim at + strip_columns <= samples.size
+  claim every i in 0..samples.size {
+    samples[i] == if at <= i < at + strip_columns { lane(strip, i - at) } else { (old samples)[i] }
+  }
+
+  edit out = samples[at..][..strip_columns]
   for v in 0..strip_vectors {
     for k in 0..lanes { out[v * lanes + k] = strip[v][k] }
   }
@@ -119,8 +143,8 @@ pub simd fn Ring.lowest(self, corner: Cell, size: Extent) -> u16 {
   if not @has(corner, size) { return 0 }
 
   var least = strip_of(_ => u16.max_value())
-  @each_strip(corner, size, (_, strip) => absorb(edit least, strip, min))
-  reduced(least, min)
+  @each_strip(corner, size, (_, strip) => absorb(edit least, strip, :lowest))
+  reduced(least, :lowest)
 }
 
 // Returns the highest of a rectangle's samples that are in the level.
@@ -138,20 +162,38 @@ pub simd fn Ring.highest(self, corner: Cell, size: Extent) -> u16 {
   }
 
   var most = strip_of(_ => 0)
-  @each_strip(corner, size, (_, strip) => absorb(edit most, strip, max))
-  reduced(most, max)
+  @each_strip(corner, size, (_, strip) => absorb(edit most, strip, :highest))
+  reduced(most, :highest)
 }
-
-pub type Extreme = lowest | highest
 
 // Each sample is the extreme of the window whose northwest corner is there. It's only meaningful
 // if all of the window is in the block.
 pub type Block {
   pub readonly size: Extent,
   pub samples: List<u16>,
-  extreme: Extreme,
-  width: Side = 1,
+  pub readonly extreme: Extreme,
+  pub readonly width: Side = 1,
 }
+  claim @size.columns % strip_columns == 0
+
+// Whether each window has the extreme of these heights, for a block that begins at this corner.
+pub spec fn Block.shows(self, heights: Grid, corner: Cell) -> Bool {
+  opaque
+
+  every y in 0..@size.rows - @width + 1 {
+    every x in 0..@size.columns - @width + 1 {
+      @window(x, y) == @extreme.over(heights, corner.x + x, corner.y + y, @width, @width)
+    }
+  }
+}
+
+pub spec fn Block.window(self, x: Int, y: Int) -> u16 {
+  opaque
+
+  sample(@samples, y * @size.columns + x)
+}
+
+spec fn sample(samples: [u16], i: Int) -> u16 { samples.get(i) else 0 }
 
 // A block has whole strips in each row, so it may have more columns than were asked for.
 pub fn Block.new(least: Extent, extreme: Extreme) -> Block {
@@ -168,11 +210,11 @@ pub simd fn Block.load(edit self, ring: Ring, corner: Cell, outside: u16) -> u16
   if ring.has(corner, @size) {
     var most = strip_of(_ => 0)
     ring.each_strip(corner, @size, (at, strip) => {
-      store(strip, edit samples[at..])
-      absorb(edit most, strip, max)
+      store(strip, edit samples, at)
+      absorb(edit most, strip, :highest)
     })
 
-    return reduced(most, max)
+    return reduced(most, :highest)
   }
 
   samples.fill(outside)
@@ -189,52 +231,185 @@ pub simd fn Block.load(edit self, ring: Ring, corner: Cell, outside: u16) -> u16
 
 pub simd fn Block.widen(edit self, width: Side) {
   require @width <= width <= min(@size.columns, @size.rows)
+  claim @width == width
+  claim every heights: Grid {
+    every corner: Cell {
+      if (old self).shows(heights, corner) { @shows(heights, corner) }
+    }
+  }
 
   simd512.enable()
 
   while @width < width {
+    invariant every heights: Grid {
+      every corner: Cell {
+        if (old self).shows(heights, corner) { @shows(heights, corner) }
+      }
+    }
+
+    spec narrow = self
     step = min(width - @width, @width)
     @width += step
     rows = @size.rows - @width + 1
     match @extreme {
-      :lowest => merge(edit @samples, @size.columns, rows, step, min)
-      :highest => merge(edit @samples, @size.columns, rows, step, max)
+      :lowest => merge(edit @samples, @size.columns, rows, step, :lowest)
+      :highest => merge(edit @samples, @size.columns, rows, step, :highest)
+    }
+
+    prove every heights: Grid {
+      every corner: Cell {
+        if narrow.shows(heights, corner) { @shows(heights, corner) }
+      }
+    } by {
+      merging_widens(narrow, self, heights, corner, step)
     }
   }
 }
 
-inline fn merge(
-  edit samples: [u16],
-  pitch: Size,
-  rows: Size,
-  step: Side,
-  pick: fn(u16, u16) -> u16,
-) {
-  // A wide block doesn't fit in the cache, so it's best read in order.
+proof fn merging_widens(narrow: Block, wide: Block, heights: Grid, corner: Cell, step: Int) {
+  require narrow.shows(heights, corner), 1 <= step <= narrow.width
+  require wide.size == narrow.size,
+    wide.extreme == narrow.extreme,
+    wide.width == narrow.width + step
+  require every y in 0..wide.size.rows - wide.width + 1 {
+    is_merged(wide.samples, narrow.samples, y, wide.size.columns, step, wide.extreme)
+  }
+
+  claim wide.shows(heights, corner)
+
+  extreme = wide.extreme
+  prove every y in 0..wide.size.rows - wide.width + 1 {
+    every x in 0..wide.size.columns - wide.width + 1 {
+      wide.window(x, y) == extreme.over(heights, corner.x + x, corner.y + y, wide.width, wide.width)
+    }
+  } by {
+    squares_cover(extreme, heights, corner.x + x, corner.y + y, narrow.width, step)
+    prove wide.window(x, y) == extreme.pick(
+      extreme.pick(narrow.window(x, y), narrow.window(x + step, y)),
+      extreme.pick(narrow.window(x, y + step), narrow.window(x + step, y + step)),
+    )
+  }
+}
+
+// The extreme of a sample, and of those that are `step` cells to its east, south and southeast.
+spec fn merged(samples: [u16], i: Int, pitch: Int, step: Int, extreme: Extreme) -> u16 {
+  extreme.pick(paired(samples, i, step, extreme), paired(samples, i + step * pitch, step, extreme))
+}
+
+spec fn paired(samples: [u16], i: Int, step: Int, extreme: Extreme) -> u16 {
+  extreme.pick(sample(samples, i), sample(samples, i + step))
+}
+
+// A row's last `step` samples have nothing to their east, so they're left out.
+spec fn is_merged(
+  samples: [u16],
+  before: [u16],
+  y: Int,
+  pitch: Int,
+  step: Int,
+  extreme: Extreme,
+) -> Bool {
+  every i in y * pitch..y * pitch + pitch - step {
+    sample(samples, i) == merged(before, i, pitch, step, extreme)
+  }
+}
+
+inline fn merge(edit samples: [u16], pitch: Side, rows: Size, step: Side, extreme: Extreme) {
+  proved require pitch % strip_columns == 0
+  claim every y in 0..rows { is_merged(samples, old samples, y, pitch, step, extreme) }
+
   if pitch > strip_columns {
-    for at in 0..rows * pitch by strip_columns {
-      var upper = pairs(samples[at..], step, pick)
-      absorb(edit upper, pairs(samples[at + step * pitch..], step, pick), pick)
-      store(upper, edit samples[at..])
-    }
+    merge_wide(edit samples, pitch, rows, step, extreme)
+  } else {
+    merge_narrow(edit samples, rows, step, extreme)
+  }
+}
 
-    return
+// A wide block doesn't fit in the cache, so it's best read in order.
+inline fn merge_wide(edit samples: [u16], pitch: Size, rows: Size, step: Side, extreme: Extreme) {
+  claim every i in 0..rows * pitch {
+    sample(samples, i) == merged(old samples, i, pitch, step, extreme)
   }
 
-  // This goes down `step` rows at a time, so each row's pairs serve twice and stay in registers.
-  stride = step * strip_columns
+  var at: Size = 0
+  while at < rows * pitch {
+    invariant every i in 0..at {
+      sample(samples, i) == merged(old samples, i, pitch, step, extreme)
+    }
+
+    invariant every i in at..samples.size { samples[i] == (old samples)[i] }
+
+    var upper = pairs(samples, at, step, extreme)
+    absorb(edit upper, pairs(samples, at + step * pitch, step, extreme), extreme)
+    store(upper, edit samples, at)
+    at += strip_columns
+  }
+}
+
+// Which of `merge_narrow`'s passes writes a row.
+spec fn pass_of(row: Int, step: Side) -> Int {
+  opaque
+
+  claim if row >= 0 { 0 <= result < step and result <= row }
+  claim if 0 <= row < step { result == row }
+
+  row % step
+}
+
+proof fn passes_take_turns(y: Int, step: Side) {
+  require y >= 0
+  claim pass_of(y + step, step) == pass_of(y, step)
+  claim every row in y + 1..y + step { pass_of(row, step) != pass_of(y, step) }
+}
+
+spec fn is_kept(samples: [u16], before: [u16], y: Int) -> Bool {
+  every i in y * strip_columns..(y + 1) * strip_columns { sample(samples, i) == sample(before, i) }
+}
+
+// This goes down `step` rows at a time, so each row's pairs serve twice and stay in registers.
+inline fn merge_narrow(edit samples: [u16], rows: Size, step: Side, extreme: Extreme) {
+  claim every y in 0..rows {
+    is_merged(samples, old samples, y, strip_columns, step, extreme)
+  }
+
   for first_row in 0..min(step, rows) {
-    var upper = pairs(samples[first_row * strip_columns..], step, pick)
-    for at in first_row * strip_columns..rows * strip_columns by stride {
-      lower = pairs(samples[at + stride..], step, pick)
-      absorb(edit upper, lower, pick)
-      store(upper, edit samples[at..])
+    invariant every row in 0..rows + step {
+      if row < rows and pass_of(row, step) < first_row {
+        is_merged(samples, old samples, row, strip_columns, step, extreme)
+      } else {
+        is_kept(samples, old samples, row)
+      }
+    }
+
+    var upper = pairs(samples, first_row * strip_columns, step, extreme), y = first_row
+    while y < rows {
+      invariant y >= 0 and pass_of(y, step) == first_row
+      invariant every x in 0..strip_columns - step {
+        lane(upper, x) == paired(old samples, y * strip_columns + x, step, extreme)
+      }
+
+      invariant every row in 0..rows + step {
+        if row < rows and (pass_of(row, step), row) < (first_row, y) {
+          is_merged(samples, old samples, row, strip_columns, step, extreme)
+        } else {
+          is_kept(samples, old samples, row)
+        }
+      }
+
+      proof passes_take_turns(y, step)
+      prove is_kept(samples, old samples, y + step)
+      lower = pairs(samples, (y + step) * strip_columns, step, extreme)
+      absorb(edit upper, lower, extreme)
+      store(upper, edit samples, y * strip_columns)
       upper = copy lower
+      y += step
     }
   }
 }
 
-inline fn pairs(samples: [u16], step: Side, pick: fn(u16, u16) -> u16) -> Strip {
-  (near, far) = (samples[..strip_columns], samples[step..][..strip_columns])
-  strip_of(i => pick(near[i], far[i]))
+inline fn pairs(samples: [u16], at: Size, step: Side, extreme: Extreme) -> Strip {
+  claim every i in 0..strip_columns { lane(result, i) == paired(samples, at + i, step, extreme) }
+
+  (near, far) = (samples[at..][..strip_columns], samples[at + step..][..strip_columns])
+  strip_of(i => extreme.pick(near[i], far[i]))
 }

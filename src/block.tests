@@ -1,5 +1,4 @@
 import random
-import ./grid { Grid }
 
 const outside = 30_000
 

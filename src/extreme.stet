@@ -41,34 +41,67 @@ pub spec fn Extreme.over(
   )
 }
 
-proof fn row_splits(extreme: Extreme, heights: Grid, x: Int, y: Int, first: Int, rest: Int) {
-  require first >= 1, rest >= 1
-  claim extreme.in_row(heights, x, y, first + rest) == extreme.pick(
-    extreme.in_row(heights, x, y, first),
-    extreme.in_row(heights, x + first, y, rest),
-  )
+// Two pieces of a side that's `whole` cells long, which cover it and may overlap. One is its
+// `first` cells, and the other is all from `step` on.
+pub spec data Split { whole: Int, first: Int, step: Int }
 
-  if rest > 1 { row_splits(extreme, heights, x, y, first, rest - 1) }
+pub spec fn Split.covers(self) -> Bool { 1 <= @step <= @first <= @whole and @step < @whole }
+
+spec fn Split.shortened(self) -> Split {
+  Split { whole: @whole - 1, first: min(@first, @whole - 1), step: @step }
 }
 
-// A rectangle can be cut after its `first` columns.
-pub proof fn columns_split(
-  extreme: Extreme,
-  heights: Grid,
-  x: Int,
-  y: Int,
-  first: Int,
-  rest: Int,
-  rows: Int,
-) {
-  require first >= 1, rest >= 1, rows >= 1
-  claim extreme.over(heights, x, y, first + rest, rows) == extreme.pick(
-    extreme.over(heights, x, y, first, rows),
-    extreme.over(heights, x + first, y, rest, rows),
+proof fn row_splits(extreme: Extreme, heights: Grid, x: Int, y: Int, cut: Split) {
+  require cut.covers()
+  decreases cut.whole
+  claim extreme.in_row(heights, x, y, cut.whole) == extreme.pick(
+    extreme.in_row(heights, x, y, cut.first),
+    extreme.in_row(heights, x + cut.step, y, cut.whole - cut.step),
   )
 
-  row_splits(extreme, heights, x, y + rows - 1, first, rest)
-  if rows > 1 { columns_split(extreme, heights, x, y, first, rest, rows - 1) }
+  if cut.shortened().covers() { row_splits(extreme, heights, x, y, cut.shortened()) }
+}
+
+pub proof fn columns_split(extreme: Extreme, heights: Grid, x: Int, y: Int, cut: Split, rows: Int) {
+  require cut.covers(), rows >= 1
+  claim extreme.over(heights, x, y, cut.whole, rows) == extreme.pick(
+    extreme.over(heights, x, y, cut.first, rows),
+    extreme.over(heights, x + cut.step, y, cut.whole - cut.step, rows),
+  )
+
+  row_splits(extreme, heights, x, y + rows - 1, cut)
+  if rows > 1 { columns_split(extreme, heights, x, y, cut, rows - 1) }
+}
+
+proof fn rows_split(extreme: Extreme, heights: Grid, x: Int, y: Int, columns: Int, cut: Split) {
+  require cut.covers()
+  decreases cut.whole
+  claim extreme.over(heights, x, y, columns, cut.whole) == extreme.pick(
+    extreme.over(heights, x, y, columns, cut.first),
+    extreme.over(heights, x, y + cut.step, columns, cut.whole - cut.step),
+  )
+
+  if cut.shortened().covers() { rows_split(extreme, heights, x, y, columns, cut.shortened()) }
+}
+
+// Four squares that are `step` apart cover one that's `step` wider, if they leave no gap.
+pub proof fn squares_cover(extreme: Extreme, heights: Grid, x: Int, y: Int, width: Int, step: Int) {
+  require 1 <= step <= width
+  claim extreme.over(heights, x, y, width + step, width + step) == extreme.pick(
+    extreme.pick(
+      extreme.over(heights, x, y, width, width),
+      extreme.over(heights, x + step, y, width, width),
+    ),
+    extreme.pick(
+      extreme.over(heights, x, y + step, width, width),
+      extreme.over(heights, x + step, y + step, width, width),
+    ),
+  )
+
+  cut = Split { whole: width + step, first: width, step }
+  rows_split(extreme, heights, x, y, width + step, cut)
+  columns_split(extreme, heights, x, y, cut, width)
+  columns_split(extreme, heights, x, y + step, cut, width)
 }
 
 // Whether a height goes no further than a limit.

@@ -1,5 +1,5 @@
 // A level's geometry, and the plain way to measure the space over one footprint.
-import ./extreme { Extreme, columns_split, limits, same_in_part }
+import ./extreme { Extreme, Split, columns_split, limits, same_in_part }
 import ./grid { Cell, Extent, Grid, Side }
 import ./movement { Gap }
 import ./character { Character }
@@ -171,7 +171,8 @@ inline fn picks_eastward(heights: Grid, corner: Cell, size: Extent, extreme: Ext
     prove every i in 0..along.size {
       along[i] == extreme.over(heights, corner.x + i, corner.y, columns + 1, size.rows)
     } by {
-      columns_split(extreme, heights, corner.x + i, corner.y, columns, 1, size.rows)
+      cut = Split { whole: columns + 1, first: columns, step: columns }
+      columns_split(extreme, heights, corner.x + i, corner.y, cut, size.rows)
     }
   }
 

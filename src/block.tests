@@ -1,4 +1,5 @@
 import random
+import ./layer { Layer }
 
 const outside = 30_000
 

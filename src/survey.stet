@@ -5,7 +5,7 @@
 import cores
 import parallel
 import cpu/simd512
-import ./block { Block, Ring }
+import ./block { Block }
 import ./character { Character }
 import ./grid { Cell, Extent, Side }
 import ./level { overhang }
@@ -13,6 +13,7 @@ import ./mask { Mask, Run, add_tile, band_count, stack_count, tile_side }
 import ./movement
 import ./moves { Band, Moves }
 import ./relief { Relief }
+import ./ring { Ring }
 import ./sketch { Field, Sketch }
 import ./terrain { Terrain }
 

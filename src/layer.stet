@@ -91,7 +91,7 @@ pub fn Layer.refusal(self, reason: Str) -> Error { Error { message: "{@name}: {r
 pub fn Layer.row_size(self) -> Size { @layout.extent.columns * @layout.sample_size() }
 
 // Fills `bytes` with the samples from a cell on, as they're stored. It doesn't check them.
-pub fn Layer.read(self, from: Cell, edit bytes: [u8]) {
+fn Layer.read(self, from: Cell, edit bytes: [u8]) {
   require from.x >= 0, from.y >= 0
   spec first = from.y * @layout.extent.columns + from.x
   claim every heights: Grid {
@@ -110,6 +110,19 @@ pub fn Layer.read(self, from: Cell, edit bytes: [u8]) {
       if count < bytes.size { fail @refusal(changed) }
     }
   }
+}
+
+// Reads and checks a whole row.
+pub fn Layer.read_row(self, y: Size, edit bytes: [u8]) {
+  require y < @layout.extent.rows, bytes.size == @row_size()
+  claim every heights: Grid {
+    if succeeds and @holds(heights) {
+      @layout.has_row(bytes, heights, 0, y, heights.extent.columns)
+    }
+  }
+
+  @read(Cell { x: 0, y }, edit bytes)
+  @check(bytes)
 }
 
 pub fn Layer.check(self, bytes: [u8]) {

@@ -1,18 +1,47 @@
 // The last few rows that were read from a layer, as its file stores them.
 import cpu/simd512
-import ./grid { Cell, Extent, Side }
-import ./layer { Layer }
+import ./grid { Cell, Extent, Grid, Side }
+import ./layer { Layer, Reader }
 import ./strip { Strip, absorb, reduced, strip_columns, strip_of }
 
+// It has the rows from `first_row` up to `next_row`. The row `lap` is in the first slot, and those
+// before it are in the last ones.
 pub type Ring {
   pub readonly layer: read Layer,
   stride: Size,
   slots: Side,
+  first_row: Size = 0,
   next_row: Size = 0,
+  lap: Size = 0,
   bytes: List<u8>,
+}
+  claim @first_row <= @next_row <= @first_row + @slots, @lap <= @next_row <= @lap + @slots
+  claim @stride >= @layer.layout.extent.columns * @layer.layout.sample_size()
+
+// Whether the rows that it has are those of these heights.
+pub spec fn Ring.agrees(self, heights: Grid) -> Bool {
+  opaque
+
+  heights.extent == @layer.layout.extent
+    and every y in @first_row..@next_row { @has_row(heights, y) }
+}
+
+spec fn Ring.has_row(self, heights: Grid, y: Int) -> Bool {
+  at = @slot_of(y) * @stride
+  0 <= at <= @bytes.size
+    and @layer.layout.has_row(@bytes[at..], heights, 0, y, @layer.layout.extent.columns)
+}
+
+spec fn Ring.slot_of(self, y: Int) -> Int {
+  if y < @lap { y - @lap + @slots } else { y - @lap }
 }
 
 pub fn Ring.new(layer: read Layer, rows: Side) -> Ring {
+  claim identical(result.layer, layer)
+  claim every heights: Grid {
+    if heights.extent == layer.layout.extent { result.agrees(heights) }
+  }
+
   // With an odd number of cache lines in a row, the rows of a block don't all share a cache set.
   stride = (layer.row_size().ceil_div(64) | 1) * 64
   slots = min(rows, layer.layout.extent.rows)
@@ -21,25 +50,116 @@ pub fn Ring.new(layer: read Layer, rows: Side) -> Ring {
 
 // Reads and checks those of the rows that are in the level. It only moves south.
 pub fn Ring.cover(edit self, north: Int, rows: Side) {
+  claim every heights: Grid {
+    if succeeds and @layer.holds(heights) and (old self).agrees(heights) { @agrees(heights) }
+  }
+
   (source, size) = (@layer, @layer.layout.extent)
   (first, end) = (max(north, @next_row), min(north + rows, size.rows))
   if first >= end { return }
 
-  @next_row = end
+  if first > @next_row { (@first_row, @next_row, @lap) = (first, first, first) }
   if source.has_short_rows() {
-    source.each_row(Cell { x: 0, y: first }, Extent { ..size, rows: end - first }, (y, bytes) => {
-      @slot(first + y).copy_from(bytes)
-      source.check(bytes)
-    })
+    var reader = Reader(source, Cell { x: 0, y: first }, Extent { ..size, rows: end - first })
+    for y in 0..end - first {
+      invariant @next_row == first + y
+      invariant every heights: Grid {
+        if source.holds(heights) and (old self).agrees(heights) {
+          @agrees(heights) and reader.agrees(heights)
+        }
+      }
+
+      reader.seek(y)
+      source.check(reader.row(y))
+      @copy_next(reader.row(y))
+    }
   } else {
-    for y in first..end {
-      source.read(Cell { x: 0, y }, edit @slot(y))
-      source.check(@slot(y))
+    for _ in first..end {
+      invariant every heights: Grid {
+        if source.holds(heights) and (old self).agrees(heights) { @agrees(heights) }
+      }
+
+      @read_next()
     }
   }
 }
 
-fn Ring.slot(self, y: Int) -> edit [u8] { @bytes[y % @slots * @stride..][..@layer.row_size()] }
+fn Ring.copy_next(edit self, row: [u8]) {
+  require row.size == @layer.row_size()
+  claim @next_row == old @next_row + 1
+  claim every heights: Grid {
+    if (old self).agrees(heights)
+        and @layer.layout.has_row(row, heights, 0, old @next_row, heights.extent.columns) {
+      @agrees(heights)
+    }
+  }
+
+  at = @make_room()
+  spec before = self
+  @bytes[at..][..row.size].copy_from(row)
+  @next_row += 1
+  prove every heights: Grid {
+    if before.agrees(heights) and @has_row(heights, before.next_row) { @agrees(heights) }
+  } by {
+    other_rows_stay(before, self, heights)
+  }
+}
+
+fn Ring.read_next(edit self) {
+  claim every heights: Grid {
+    if succeeds and @layer.holds(heights) and (old self).agrees(heights) { @agrees(heights) }
+  }
+
+  (source, at) = (@layer, @make_room())
+  spec before = self
+  source.read_row(@next_row, edit @bytes[at..][..source.row_size()])
+  @next_row += 1
+  prove every heights: Grid {
+    if before.agrees(heights) and @has_row(heights, before.next_row) { @agrees(heights) }
+  } by {
+    other_rows_stay(before, self, heights)
+  }
+}
+
+// Frees a slot for the next row, and returns where it begins.
+fn Ring.make_room(edit self) -> Size {
+  claim @next_row == old @next_row, @has_room(), result == @slot_of(@next_row) * @stride
+  claim every heights: Grid {
+    if (old self).agrees(heights) { @agrees(heights) }
+  }
+
+  @first_row = max(@first_row, @next_row + 1 - @slots)
+  if @next_row == @lap + @slots { @lap = @next_row }
+  @start_of(@next_row)
+}
+
+spec fn Ring.has_room(self) -> Bool { @next_row < min(@first_row, @lap) + @slots }
+
+proof fn other_rows_stay(before: Ring, after: Ring, heights: Grid) {
+  require before.agrees(heights), before.has_room(), after.has_row(heights, before.next_row)
+  require after.layer.layout == before.layer.layout, after.bytes.size == before.bytes.size
+  require (after.stride, after.slots, after.lap) == (before.stride, before.slots, before.lap)
+  require after.first_row == before.first_row, after.next_row == before.next_row + 1
+  require every i, byte in after.bytes {
+    0 <= i - before.slot_of(before.next_row) * before.stride < before.stride
+      or byte == before.bytes[i]
+  }
+
+  claim after.agrees(heights)
+
+  prove every y in before.first_row..before.next_row { after.has_row(heights, y) } by {
+    prove before.has_row(heights, y)
+    (kept, written) =
+      (before.slot_of(y) * before.stride, before.slot_of(before.next_row) * before.stride)
+    prove kept + before.stride <= written or written + before.stride <= kept
+  }
+}
+
+inline fn Ring.start_of(self, y: Int) -> Size {
+  claim result == @slot_of(y) * @stride
+
+  (y - @lap + if y < @lap { @slots } else { 0 }) * @stride
+}
 
 // Visits the part of each of a rectangle's rows that's in the level, and says where that begins.
 pub inline fn Ring.each_row(self, corner: Cell, size: Extent, visit: fn(Cell, [u8])) {
@@ -47,12 +167,11 @@ pub inline fn Ring.each_row(self, corner: Cell, size: Extent, visit: fn(Cell, [u
   (west, east) = (max(corner.x, 0), min(corner.x + size.columns, layout.extent.columns))
   (north, south) = (max(corner.y, 0), min(corner.y + size.rows, layout.extent.rows))
   (offset, length) = (west * layout.sample_size(), (east - west) * layout.sample_size())
-  var at = north % @slots * @stride
   for y in north..south {
+    at = @start_of(y)
     bytes = @bytes[at + offset..][..length]
     for ahead in 0..length by 64 { @bytes.prefetch(at + offset + length + ahead) }
     visit(Cell { x: west - corner.x, y: y - corner.y }, bytes)
-    at = if at + @stride == @bytes.size { 0 } else { at + @stride }
   }
 }
 

@@ -5,9 +5,11 @@
 // made from those of the next narrower one.
 import cpu/simd512
 import ./extreme { Extreme, squares_cover }
-import ./grid { Cell, Extent, Grid, Side }
+import ./grid { Cell, Extent, Grid, Side, one_more_row }
 import ./ring { Ring }
-import ./strip { Strip, absorb, lane, reduced, store, strip_columns, strip_of }
+import ./strip {
+  Strip, absorb, lane, lanes_are_within, reduced, stands_for, store, strip_columns, strip_of,
+}
 
 // Each sample is the extreme of the window whose northwest corner is there. It's only meaningful
 // if all of the window is in the block.
@@ -46,30 +48,132 @@ pub fn Block.new(least: Extent, extreme: Extreme) -> Block {
 
 // Begins again with windows of one cell, and returns the highest sample.
 pub simd fn Block.load(edit self, ring: Ring, corner: Cell, outside: u16) -> u16 {
+  claim @width == 1
+  claim every heights: Grid {
+    if ring.agrees(heights) and outside == @extreme.outside { @shows(heights, corner) }
+  }
+
+  claim every heights: Grid {
+    if ring.agrees(heights) and outside == Extreme.highest.outside {
+      Extreme.highest.are_within(heights, corner.x, corner.y, @size.columns, @size.rows, result)
+    }
+  }
+
   simd512.enable()
 
   @width = 1
-  edit samples = @samples[..]
-  if ring.has(corner, @size) {
-    var most = strip_of(_ => 0)
-    ring.each_strip(corner, @size, (at, strip) => {
-      store(strip, edit samples, at)
-      absorb(edit most, strip, :highest)
-    })
+  if ring.has(corner, @size) { return load_inside(edit @samples, @size, ring, corner) }
 
-    return reduced(most, :highest)
+  load_at_edge(edit @samples, @size, ring, corner, outside)
+  var most = outside
+  for height in @samples { most = max(most, height) }
+  most
+}
+
+inline fn load_inside(edit samples: [u16], size: Extent, ring: Ring, corner: Cell) -> u16 {
+  claim every heights: Grid {
+    if ring.agrees(heights) {
+      heights.has_rows(corner, size.columns, size.rows, samples)
+        and Extreme.highest.are_within(heights, corner.x, corner.y, size.columns, size.rows, result)
+    }
   }
 
-  samples.fill(outside)
-  layout = ring.layer.layout
-  ring.each_row(corner, @size, (at, bytes) => {
-    edit row = samples[at.y * @size.columns + at.x..][..bytes.size / layout.sample_size()]
-    layout.unpack(bytes, edit row)
-  })
+  var most = strip_of(_ => 0)
+  for y in 0..size.rows {
+    invariant every heights: Grid {
+      if ring.agrees(heights) {
+        heights.has_rows(corner, size.columns, y, samples)
+          and stands_for(most, :highest, heights, corner.x, corner.y, size.columns, y)
+      }
+    }
 
-  var most: u16 = 0
-  for sample in samples { most = max(most, sample) }
-  most
+    spec before = samples
+    load_row(
+      edit samples[y * size.columns..][..size.columns],
+      ring,
+      corner.x,
+      corner.y + y,
+      edit most,
+    )
+    prove every heights: Grid {
+      if ring.agrees(heights) { heights.has_rows(corner, size.columns, y + 1, samples) }
+    } by {
+      one_more_row(before, samples, heights, corner, size.columns, y)
+    }
+  }
+
+  reduced(most, :highest)
+}
+
+inline fn load_row(edit row: [u16], ring: Ring, west: Size, y: Size, edit most: Strip) {
+  claim every limit: u16 {
+    if lanes_are_within(most, :highest, limit) { lanes_are_within(old most, :highest, limit) }
+  }
+
+  claim every heights: Grid {
+    if ring.agrees(heights) {
+      is_row_of(heights, west, y, row) and stands_for(most, :highest, heights, west, y, row.size, 1)
+    }
+  }
+
+  var x: Size = 0
+  while x < row.size {
+    invariant x <= row.size
+    invariant every limit: u16 {
+      if lanes_are_within(most, :highest, limit) { lanes_are_within(old most, :highest, limit) }
+    }
+
+    invariant every heights: Grid {
+      if ring.agrees(heights) {
+        is_row_of(heights, west, y, row[..x]) and stands_for(most, :highest, heights, west, y, x, 1)
+      }
+    }
+
+    strip = ring.strip(west + x, y)
+    store(strip, edit row, x)
+    absorb(edit most, strip, :highest)
+    x += strip_columns
+  }
+}
+
+spec fn is_row_of(heights: Grid, west: Int, y: Int, row: [u16]) -> Bool {
+  every x, height in row {
+    heights.has(west + x, y) and height == heights.at(west + x, y)
+  }
+}
+
+inline fn load_at_edge(edit samples: [u16], size: Extent, ring: Ring, corner: Cell, outside: u16) {
+  claim every heights: Grid {
+    if ring.agrees(heights) {
+      is_padded(samples, heights, corner, size.columns, size.rows, outside)
+    }
+  }
+
+  for y in 0..size.rows {
+    invariant every heights: Grid {
+      if ring.agrees(heights) {
+        is_padded(samples, heights, corner, size.columns, y, outside)
+      }
+    }
+
+    prove every row in 0..y { (row + 1) * size.columns <= y * size.columns }
+    ring.unpack(corner.x, corner.y + y, outside, edit samples[y * size.columns..][..size.columns])
+  }
+}
+
+spec fn is_padded(
+  samples: [u16],
+  heights: Grid,
+  corner: Cell,
+  columns: Int,
+  rows: Int,
+  outside: u16,
+) -> Bool {
+  every y in 0..rows {
+    every x in 0..columns {
+      sample(samples, y * columns + x) == heights.at_or(corner.x + x, corner.y + y, outside)
+    }
+  }
 }
 
 pub simd fn Block.widen(edit self, width: Side) {

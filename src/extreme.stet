@@ -18,7 +18,7 @@ pub inline fn Extreme.pick(self, one: u16, other: u16) -> u16 {
 pub spec fn Extreme.at(self, heights: Grid, x: Int, y: Int) -> u16 {
   opaque
 
-  if heights.has(x, y) { heights.at(x, y) } else { @outside }
+  heights.at_or(x, y, @outside)
 }
 
 pub spec fn Extreme.in_row(self, heights: Grid, west: Int, y: Int, columns: Int) -> u16 {
@@ -109,6 +109,21 @@ pub spec fn Extreme.is_within(self, height: u16, limit: u16) -> Bool {
   @pick(height, limit) == limit
 }
 
+// The same, for every cell of a rectangle.
+pub spec fn Extreme.are_within(
+  self,
+  heights: Grid,
+  west: Int,
+  north: Int,
+  columns: Int,
+  rows: Int,
+  limit: u16,
+) -> Bool {
+  every y in north..north + rows {
+    every x in west..west + columns { @is_within(@at(heights, x, y), limit) }
+  }
+}
+
 proof fn row_limits(extreme: Extreme, heights: Grid, west: Int, y: Int, columns: Int, limit: u16) {
   require columns >= 1
   claim extreme.is_within(extreme.in_row(heights, west, y, columns), limit)
@@ -129,9 +144,7 @@ pub proof fn limits(
 ) {
   require columns >= 1, rows >= 1
   claim extreme.is_within(extreme.over(heights, west, north, columns, rows), limit)
-    == every y in north..north + rows {
-      every x in west..west + columns { extreme.is_within(extreme.at(heights, x, y), limit) }
-    }
+    == extreme.are_within(heights, west, north, columns, rows, limit)
 
   row_limits(extreme, heights, west, north + rows - 1, columns, limit)
   if rows > 1 {

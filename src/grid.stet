@@ -73,6 +73,10 @@ pub spec fn Grid.has(self, x: Int, y: Int) -> Bool {
   0 <= x < @extent.columns and 0 <= y < @extent.rows
 }
 
+pub spec fn Grid.at_or(self, x: Int, y: Int, outside: u16) -> u16 {
+  if @has(x, y) { @at(x, y) } else { outside }
+}
+
 // Whether another grid is a rectangle of this one's cells.
 pub spec fn Grid.has_part(self, northwest: Cell, part: Grid) -> Bool {
   every y in 0..part.extent.rows {
@@ -95,4 +99,32 @@ pub fn Grid.row(self, y: Int) -> [u16] {
   claim every x in 0..@extent.columns { result[x] == @at(x, y) }
 
   @samples[y * @extent.columns..(y + 1) * @extent.columns]
+}
+
+// Whether these samples begin with the first `rows` rows of a rectangle.
+pub spec fn Grid.has_rows(self, corner: Cell, columns: Int, rows: Int, samples: [u16]) -> Bool {
+  every y in 0..rows {
+    every x in 0..columns {
+      @has(corner.x + x, corner.y + y)
+        and samples.get(y * columns + x) == @at(corner.x + x, corner.y + y)
+    }
+  }
+}
+
+pub proof fn one_more_row(
+  before: [u16],
+  after: [u16],
+  heights: Grid,
+  corner: Cell,
+  columns: Int,
+  rows: Int,
+) {
+  require rows >= 0, heights.has_rows(corner, columns, rows, before)
+  require every i in 0..rows * columns { after.get(i) == before.get(i) }
+  require every x in 0..columns {
+    heights.has(corner.x + x, corner.y + rows)
+      and after.get(rows * columns + x) == heights.at(corner.x + x, corner.y + rows)
+  }
+
+  claim heights.has_rows(corner, columns, rows + 1, after)
 }

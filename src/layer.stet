@@ -1,7 +1,7 @@
 // One of a level's grids. A binary file stays on the disk, and is read a piece at a time.
 import cli
 import io
-import ./grid { Cell, Extent, Grid, Side }
+import ./grid { Cell, Extent, Grid, Side, one_more_row }
 import ./pgm { Layout }
 
 // The message begins with the file's name.
@@ -254,7 +254,7 @@ pub fn Layer.window(self, northwest: Cell, extent: Extent) -> Grid {
     invariant samples.size == extent.columns * extent.rows
     invariant every heights: Grid {
       if @holds(heights) {
-        rows.agrees(heights) and has_rows(samples, heights, northwest, extent.columns, y)
+        rows.agrees(heights) and heights.has_rows(northwest, extent.columns, y, samples)
       }
     }
 
@@ -262,7 +262,7 @@ pub fn Layer.window(self, northwest: Cell, extent: Extent) -> Grid {
     rows.seek(y)
     @unpack(rows.row(y), edit samples.chunk(y, extent.columns))
     prove every heights: Grid {
-      if @holds(heights) { has_rows(samples, heights, northwest, extent.columns, y + 1) }
+      if @holds(heights) { heights.has_rows(northwest, extent.columns, y + 1, samples) }
     } by {
       one_more_row(before, samples, heights, northwest, extent.columns, y)
     }
@@ -273,32 +273,4 @@ pub fn Layer.window(self, northwest: Cell, extent: Extent) -> Grid {
 
 pub simd fn Layer.unpack(self, bytes: [u8], edit samples: [u16]) {
   @layout.unpack(bytes, edit samples)
-}
-
-// Whether these samples begin with the first `rows` rows of a rectangle.
-spec fn has_rows(samples: [u16], heights: Grid, corner: Cell, columns: Int, rows: Int) -> Bool {
-  every y in 0..rows {
-    every x in 0..columns {
-      heights.has(corner.x + x, corner.y + y)
-        and samples.get(y * columns + x) == heights.at(corner.x + x, corner.y + y)
-    }
-  }
-}
-
-proof fn one_more_row(
-  before: [u16],
-  after: [u16],
-  heights: Grid,
-  corner: Cell,
-  columns: Int,
-  rows: Int,
-) {
-  require rows >= 0, has_rows(before, heights, corner, columns, rows)
-  require every i in 0..rows * columns { after.get(i) == before.get(i) }
-  require every x in 0..columns {
-    heights.has(corner.x + x, corner.y + rows)
-      and after.get(rows * columns + x) == heights.at(corner.x + x, corner.y + rows)
-  }
-
-  claim has_rows(after, heights, corner, columns, rows + 1)
 }

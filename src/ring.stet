@@ -1,8 +1,9 @@
 // The last few rows that were read from a layer, as its file stores them.
 import cpu/simd512
+import ./extreme { Extreme }
 import ./grid { Cell, Extent, Grid, Side }
 import ./layer { Layer, Reader }
-import ./strip { Strip, absorb, reduced, strip_columns, strip_of }
+import ./strip { Strip, absorb, lane, reduced, stands_for, strip_columns, strip_of }
 
 // It has the rows from `first_row` up to `next_row`. The row `lap` is in the first slot, and those
 // before it are in the last ones.
@@ -161,17 +162,51 @@ inline fn Ring.start_of(self, y: Int) -> Size {
   (y - @lap + if y < @lap { @slots } else { 0 }) * @stride
 }
 
-// Visits the part of each of a rectangle's rows that's in the level, and says where that begins.
-pub inline fn Ring.each_row(self, corner: Cell, size: Extent, visit: fn(Cell, [u8])) {
+// Returns part of a row that the ring has, and begins to fetch as much again to its east.
+inline fn Ring.row(self, west: Size, y: Size, columns: Size) -> [u8] {
+  require @first_row <= y < @next_row, west + columns <= @layer.layout.extent.columns
+  claim every heights: Grid {
+    if @agrees(heights) { @layer.layout.has_row(result, heights, west, y, columns) }
+  }
+
+  sample_size = @layer.layout.sample_size()
+  (at, length) = (@start_of(y) + west * sample_size, columns * sample_size)
+  for ahead in 0..length by 64 { @bytes.prefetch(at + length + ahead) }
+  @bytes[at..][..length]
+}
+
+pub inline fn Ring.strip(self, west: Size, y: Size) -> Strip {
+  claim every heights: Grid {
+    if @agrees(heights) {
+      every x in west..west + strip_columns {
+        heights.has(x, y) and heights.at(x, y) == lane(result, x - west)
+      }
+    }
+  }
+
+  bytes = @row(west, y, strip_columns)
+  if @layer.layout.sample_size() == 2 {
+    piece = bytes[..2 * strip_columns]
+    strip_of(i => piece.load_be16(2 * i))
+  } else {
+    piece = bytes[..strip_columns]
+    strip_of(i => u16(piece[i]))
+  }
+}
+
+// Converts part of a row, which needn't be in the level.
+pub inline fn Ring.unpack(self, west: Int, y: Int, outside: u16, edit row: [u16]) {
+  claim every heights: Grid {
+    if @agrees(heights) {
+      every x, height in row { height == heights.at_or(west + x, y, outside) }
+    }
+  }
+
+  row.fill(outside)
   layout = @layer.layout
-  (west, east) = (max(corner.x, 0), min(corner.x + size.columns, layout.extent.columns))
-  (north, south) = (max(corner.y, 0), min(corner.y + size.rows, layout.extent.rows))
-  (offset, length) = (west * layout.sample_size(), (east - west) * layout.sample_size())
-  for y in north..south {
-    at = @start_of(y)
-    bytes = @bytes[at + offset..][..length]
-    for ahead in 0..length by 64 { @bytes.prefetch(at + offset + length + ahead) }
-    visit(Cell { x: west - corner.x, y: y - corner.y }, bytes)
+  (first, end) = (max(west, 0), min(west + row.size, layout.extent.columns))
+  if 0 <= y < layout.extent.rows and first < end {
+    layout.unpack(@row(first, y, end - first), edit row[first - west..end - west])
   }
 }
 
@@ -179,50 +214,62 @@ pub fn Ring.has(self, corner: Cell, size: Extent) -> Bool {
   @layer.layout.extent.has_all(corner, size)
 }
 
-// Visits each strip of a rectangle that's in the level, with how many samples come before it.
-pub inline fn Ring.each_strip(self, corner: Cell, size: Extent, visit: fn(Size, Strip)) {
-  if @layer.layout.sample_size() == 2 {
-    @each_row(corner, size, (at, bytes) => {
-      for west in 0..size.columns by strip_columns {
-        piece = bytes[2 * west..][..2 * strip_columns]
-        visit(at.y * size.columns + west, strip_of(i => piece.load_be16(2 * i)))
-      }
-    })
-  } else {
-    @each_row(corner, size, (at, bytes) => {
-      for west in 0..size.columns by strip_columns {
-        piece = bytes[west..][..strip_columns]
-        visit(at.y * size.columns + west, strip_of(i => u16(piece[i])))
-      }
-    })
-  }
-}
-
-// Everything outside the level counts as 0.
+// Everything outside the level counts as 0. The rectangle has whole strips in each row.
 pub simd fn Ring.lowest(self, corner: Cell, size: Extent) -> u16 {
+  claim every heights: Grid {
+    if @agrees(heights) {
+      Extreme.lowest.are_within(heights, corner.x, corner.y, size.columns, size.rows, result)
+    }
+  }
+
   simd512.enable()
   if not @has(corner, size) { return 0 }
 
-  var least = strip_of(_ => u16.max_value())
-  @each_strip(corner, size, (_, strip) => absorb(edit least, strip, :lowest))
-  reduced(least, :lowest)
+  @extreme_of(corner, size, :lowest)
 }
 
 // Returns the highest of a rectangle's samples that are in the level.
 pub simd fn Ring.highest(self, corner: Cell, size: Extent) -> u16 {
   simd512.enable()
-  if not @has(corner, size) {
-    var row = List.filled(size.columns, u16(0)), most: u16 = 0
-    @each_row(corner, size, (_, bytes) => {
-      row.truncate(bytes.size / @layer.layout.sample_size())
-      @layer.layout.unpack(bytes, edit row)
-      for sample in row { most = max(most, sample) }
-    })
+  if @has(corner, size) { return @extreme_of(corner, size, :highest) }
 
-    return most
+  var row = List.filled(size.columns, u16(0)), most: u16 = 0
+  for y in max(corner.y, 0)..min(corner.y + size.rows, @layer.layout.extent.rows) {
+    @unpack(corner.x, y, outside: 0, edit row)
+    for sample in row { most = max(most, sample) }
   }
 
-  var most = strip_of(_ => 0)
-  @each_strip(corner, size, (_, strip) => absorb(edit most, strip, :highest))
-  reduced(most, :highest)
+  most
+}
+
+inline fn Ring.extreme_of(self, corner: Cell, size: Extent, extreme: Extreme) -> u16 {
+  claim every heights: Grid {
+    if @agrees(heights) {
+      extreme.are_within(heights, corner.x, corner.y, size.columns, size.rows, result)
+    }
+  }
+
+  var picked = @strip(corner.x, corner.y)
+  for y in 0..size.rows {
+    invariant every heights: Grid {
+      if @agrees(heights) {
+        stands_for(picked, extreme, heights, corner.x, corner.y, size.columns, y)
+      }
+    }
+
+    var x = 0
+    while x < size.columns {
+      invariant every heights: Grid {
+        if @agrees(heights) {
+          stands_for(picked, extreme, heights, corner.x, corner.y, size.columns, y)
+            and stands_for(picked, extreme, heights, corner.x, corner.y + y, x, 1)
+        }
+      }
+
+      absorb(edit picked, @strip(corner.x + x, corner.y + y), extreme)
+      x += strip_columns
+    }
+  }
+
+  reduced(picked, extreme)
 }

@@ -1,5 +1,6 @@
 // Part of a row, which is kept in registers.
 import ./extreme { Extreme }
+import ./grid { Grid }
 
 const lanes = 32
 const strip_vectors = 5
@@ -27,6 +28,12 @@ pub inline fn absorb(edit into: Strip, more: Strip, extreme: Extreme) {
     lane(into, i) == extreme.pick(lane(old into, i), lane(more, i))
   }
 
+  claim every limit: u16 {
+    if lanes_are_within(into, extreme, limit) {
+      lanes_are_within(old into, extreme, limit) and lanes_are_within(more, extreme, limit)
+    }
+  }
+
   for v in 0..strip_vectors {
     invariant every w in 0..strip_vectors {
       every k in 0..lanes {
@@ -41,8 +48,14 @@ pub inline fn absorb(edit into: Strip, more: Strip, extreme: Extreme) {
 }
 
 pub inline fn reduced(strip: Strip, extreme: Extreme) -> u16 {
+  claim lanes_are_within(strip, extreme, result)
+
   var picked = strip[0][0]
   for v in 0..strip_vectors {
+    invariant every w in 0..v {
+      every k in 0..lanes { extreme.is_within(strip[w][k], picked) }
+    }
+
     for k in 0..lanes { picked = extreme.pick(picked, strip[v][k]) }
   }
 
@@ -59,4 +72,27 @@ pub inline fn store(strip: Strip, edit samples: [u16], at: Size) {
   for v in 0..strip_vectors {
     for k in 0..lanes { out[v * lanes + k] = strip[v][k] }
   }
+}
+
+// Whether any limit on a strip's lanes is a limit on a rectangle's cells too.
+pub spec fn stands_for(
+  strip: Strip,
+  extreme: Extreme,
+  heights: Grid,
+  west: Int,
+  north: Int,
+  columns: Int,
+  rows: Int,
+) -> Bool {
+  every limit: u16 {
+    if lanes_are_within(strip, extreme, limit) {
+      extreme.are_within(heights, west, north, columns, rows, limit)
+    }
+  }
+}
+
+pub spec fn lanes_are_within(strip: Strip, extreme: Extreme, limit: u16) -> Bool {
+  opaque
+
+  every i in 0..strip_columns { extreme.is_within(lane(strip, i), limit) }
 }

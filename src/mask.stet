@@ -35,6 +35,15 @@ pub fn Mask.empty(extent: Extent) -> Mask {
   Mask { extent, bands: List.filled(band_count(extent), []) }
 }
 
+// Whether a band's runs have the cell at a column and a row of one of its tiles.
+pub spec fn covers(runs: [Run], stack: Int, x: Int, y: Int) -> Bool {
+  opaque
+
+  any run in runs {
+    run.stack == stack and run.top <= y < run.bottom and has_bit(run.bits, x)
+  }
+}
+
 // Adds a run after all the others in a band.
 pub inline fn add_run(edit runs: List<Run>, run: Run) {
   if run.bits == 0 { return }
@@ -49,15 +58,61 @@ pub inline fn add_run(edit runs: List<Run>, run: Run) {
 
 // Adds a tile after all the others in a band.
 pub inline fn add_tile(edit runs: List<Run>, stack: Int, words: Words) {
-  var any: u64 = 0
-  for word in words { any |= word }
-  if any == 0 { return }
+  claim has_gained(runs, old runs, stack, words, tile_side)
+
+  if is_blank(words) { return }
+
+  spec var done = 0
+  each_span(changes_in(words), (top, bottom) => {
+    invariant has_gained(runs, old runs, stack, words, done)
+
+    prove every y in top..bottom { words[y] == words[top] }
+    if words[top] != 0 { runs.push(Run(words[top], stack, top, bottom)) }
+    spec done = bottom
+  })
+}
+
+// Adds a tile that has every cell, after all the others in a band.
+pub inline fn add_full_tile(edit runs: List<Run>, stack: Int) {
+  claim has_gained(runs, old runs, stack, [u64.max_value(); tile_side], tile_side)
+
+  runs.push(Run(u64.max_value(), stack, 0, tile_side))
+}
+
+// Whether runs have the cells that they had before, those in a tile's first rows, and no others.
+pub spec fn has_gained(runs: [Run], before: [Run], stack: Int, words: Words, rows: Int) -> Bool {
+  every other: Int {
+    every y in 0..tile_side {
+      every x in 0..tile_side {
+        covers(runs, other, x, y)
+          == (covers(before, other, x, y) or (other == stack and y < rows and has_bit(words[y], x)))
+      }
+    }
+  }
+}
+
+inline fn is_blank(words: Words) -> Bool {
+  claim if result {
+    every word in words { word == 0 }
+  }
+
+  var all: u64 = 0
+  for word in words { all |= word }
+  all == 0
+}
+
+// Returns a bit for each row that differs from the one above.
+inline fn changes_in(words: Words) -> u64 {
+  claim every y in 1..tile_side { has_bit(result, y) or words[y] == words[y - 1] }
 
   var changes: u64 = 0
-  for y in 1..tile_side { changes |= u64(words[y] != words[y - 1]) << y }
-  each_span(changes, (top, bottom) => {
-    if words[top] != 0 { runs.push(Run(words[top], stack, top, bottom)) }
-  })
+  for y in 1..tile_side {
+    invariant every row in 1..y { has_bit(changes, row) or words[row] == words[row - 1] }
+
+    changes |= u64(words[y] != words[y - 1]) << y
+  }
+
+  changes
 }
 
 // Adds cells to some of a tile's rows. It goes over all of them, which takes no branches.
@@ -71,6 +126,8 @@ pub inline fn mark_rows(edit words: Words, top: Int, bottom: Int, bits: u64) {
 pub inline fn each_span(cuts: u64, visit: fn(Int, Int)) {
   var top = 0, left = cuts & ~1
   while top < tile_side {
+    invariant every y in 0..tile_side { has_bit(left, y) == (y > top and has_bit(cuts, y)) }
+
     bottom = masks.first_set_bit(left)
     visit(top, bottom)
     (top, left) = (bottom, masks.clear_first_set_bit(left))

@@ -34,6 +34,12 @@ pub inline fn can_stand(who: Character, gap: Gap) -> Bool {
   gap.headroom() >= who.height
 }
 
+pub inline fn must_crouch(who: Character, gap: Gap) -> Bool {
+  claim result == (who.crouch <= gap.roof - gap.ground < who.height)
+
+  fits(who, gap) & (not can_stand(who, gap))
+}
+
 // A character has to be standing to jump, but may crouch in the air. Any fall is safe.
 pub inline fn can_move(who: Character, from: Gap, to: Gap) -> Bool {
   claim result

@@ -13,6 +13,20 @@ const half = tile_side / 2
 // A height for each cell of a tile, and for those around it. `first` is its northwest cell's index.
 pub data Field { samples: [u16], first: Size, pitch: Size }
 
+pub spec fn Field.height(self, x: Int, y: Int) -> u16 {
+  opaque
+
+  @samples.get(@first + y * @pitch + x) else 0
+}
+
+spec fn Field.neighbors(self, x: Int, y: Int) -> [u16; 4] {
+  [@height(x, y - 1), @height(x + 1, y), @height(x, y + 1), @height(x - 1, y)]
+}
+
+pub spec fn gap_in(grounds: Field, roofs: Field, x: Int, y: Int) -> Gap {
+  Gap { ground: grounds.height(x, y), roof: roofs.height(x, y) }
+}
+
 pub data Sketch {
   moves: TileMoves = TileMoves {},
   crouches: Words = [0; tile_side],
@@ -21,8 +35,21 @@ pub data Sketch {
   low_ceilings: Words = [0; tile_side],
 }
 
+// Whether a cell is drawn as the rules say, for fitting and for crouching.
+pub spec fn Sketch.shows(self, who: Character, gap: Gap, x: Lane64, y: Lane64) -> Bool {
+  has_bit(@moves.fits[y], x) == movement.fits(who, gap)
+    and has_bit(@crouches[y], x) == movement.must_crouch(who, gap)
+}
+
+// Whether it's still drawn as open ground.
+spec fn Sketch.is_open(self, x: Lane64, y: Lane64) -> Bool {
+  has_bit(@moves.fits[y], x) and not has_bit(@crouches[y], x)
+}
+
 // Half of a tile's row, which begins at its column `west`.
-data Spot { west: Int, y: Lane64 }
+data Spot { west: West, y: Lane64 }
+
+type West = Int where it == 0 or it == half
 
 // The heights of a spot, and of the cells next to it. `sides` go clockwise from the north.
 type Around { here: [u16], sides: [[u16]; 4] }
@@ -36,6 +63,9 @@ pub inline fn Field.whole_row(self, y: Int) -> [u16] {
 }
 
 inline fn Field.around(self, spot: Spot) -> Around {
+  claim result.here.size == half
+  claim every x in 0..half { result.here[x] == @height(spot.west + x, spot.y) }
+
   at = @first + spot.y * @pitch + spot.west
   row = @samples[at - 1..][..half + 2]
   (north, south) = (@samples[at - @pitch..][..half], @samples[at + @pitch..][..half])
@@ -48,7 +78,15 @@ inline fn Around.neighbors(self, x: Lane32) -> [u16; 4] {
 
 type Row = [[u16; half]; 2]
 
+spec fn Field.has_row(self, row: Row, west: Int, y: Int) -> Bool {
+  every side in 0..2 {
+    every x in 0..half { row[side][x] == @height(west + side * half + x, y) }
+  }
+}
+
 inline fn Field.row(self, y: Int, west: Int = 0) -> Row {
+  claim @has_row(result, west, y)
+
   samples = @samples[@first + y * @pitch + west..][..tile_side]
   var row: Row = [[0; half]; 2]
   for side in 0..2 {
@@ -61,12 +99,22 @@ inline fn Field.row(self, y: Int, west: Int = 0) -> Row {
 // A row and its neighbors, as it moves north. Two of the five stay in registers for the next one.
 data Cross { here: Row, north: Row, east: Row, south: Row, west: Row }
 
+spec fn Cross.is_at(self, heights: Field, y: Int) -> Bool {
+  heights.has_row(@here, 0, y) and heights.has_row(@north, 0, y - 1)
+}
+
 inline fn Cross.south_of(heights: Field) -> Cross {
   (last, beyond) = (heights.row(tile_side - 1), heights.row(tile_side))
   Cross { here: beyond, north: last, east: beyond, south: beyond, west: beyond }
 }
 
 inline fn Cross.move_north(edit self, heights: Field, y: Lane64) {
+  proved require @is_at(heights, y + 1)
+  claim @is_at(heights, y)
+  claim every side in 0..2 {
+    every x in 0..half { @neighbors(side, x) == heights.neighbors(side * half + x, y) }
+  }
+
   (@south, @here, @north) = (@here, @north, heights.row(y - 1))
   (@east, @west) = (heights.row(y, west: 1), heights.row(y, west: -1))
 }
@@ -82,24 +130,83 @@ inline fn rows_where(
   roofs: Field,
   test: fn(Gap, [u16; 4], [u16; 4]) -> Bool,
 ) -> [u64; 2] {
+  claim every side in 0..2 {
+    every y in 0..tile_side {
+      has_bit(result[side], y) or every x in side * half..(side + 1) * half {
+        not test(gap_in(grounds, roofs, x, y), grounds.neighbors(x, y), roofs.neighbors(x, y))
+      }
+    }
+  }
+
   // The compiler would make a `for` into vectors that run down the columns, which is far slower.
   var rows = [u64(0); 2], y = tile_side
   var low = Cross.south_of(grounds), high = Cross.south_of(roofs)
   while y > 0 {
+    invariant low.is_at(grounds, y) and high.is_at(roofs, y)
+    invariant every side in 0..2 {
+      every row in y..tile_side {
+        has_bit(rows[side], row - y) or every x in side * half..(side + 1) * half {
+          not test(
+            gap_in(grounds, roofs, x, row),
+            grounds.neighbors(x, row),
+            roofs.neighbors(x, row),
+          )
+        }
+      }
+    }
+
     y -= 1
     low.move_north(grounds, y)
     high.move_north(roofs, y)
-    for side in 0..2 {
-      passed = bitmask_x32(x => {
-        here = Gap { ground: low.here[side][x], roof: high.here[side][x] }
-        test(here, low.neighbors(side, x), high.neighbors(side, x))
-      })
-
-      rows[side] = (rows[side] <<% 1) | u64(passed != 0)
+    passed = [any_passes(low, high, 0, test), any_passes(low, high, 1, test)]
+    prove every side in 0..2 {
+      every x in side * half..(side + 1) * half {
+        passed[side]
+          or not test(gap_in(grounds, roofs, x, y), grounds.neighbors(x, y), roofs.neighbors(x, y))
+      }
+    } by {
+      lane = x - side * half
+      prove low.here[side][lane] == grounds.height(x, y)
+        and high.here[side][lane] == roofs.height(x, y)
+      prove low.neighbors(side, lane) == grounds.neighbors(x, y)
+      prove high.neighbors(side, lane) == roofs.neighbors(x, y)
     }
+
+    rows = [shifted_in(rows[0], passed[0]), shifted_in(rows[1], passed[1])]
   }
 
   rows
+}
+
+inline fn any_passes(
+  low: Cross,
+  high: Cross,
+  side: Int,
+  test: fn(Gap, [u16; 4], [u16; 4]) -> Bool,
+) -> Bool {
+  require 0 <= side < 2
+  claim result or every x in 0..half {
+    not test(
+      Gap { ground: low.here[side][x], roof: high.here[side][x] },
+      low.neighbors(side, x),
+      high.neighbors(side, x),
+    )
+  }
+
+  passed = bitmask_x32(x => {
+    here = Gap { ground: low.here[side][x], roof: high.here[side][x] }
+    test(here, low.neighbors(side, x), high.neighbors(side, x))
+  })
+
+  passed != 0
+}
+
+inline fn shifted_in(word: u64, is_set: Bool) -> u64 {
+  claim every k in 0..64 {
+    has_bit(result, k) == if k == 0 { is_set } else { has_bit(word, k - 1) }
+  }
+
+  (word <<% 1) | u64(is_set)
 }
 
 inline fn each_spot(rows: [u64; 2], visit: fn(Spot)) {
@@ -112,15 +219,41 @@ inline fn each_spot(rows: [u64; 2], visit: fn(Spot)) {
   }
 }
 
+spec fn has_cell(rows: [u64; 2], x: Lane64, y: Lane64) -> Bool {
+  has_bit(if x < half { rows[0] } else { rows[1] }, y)
+}
+
+spec fn Spot.has(self, x: Int, y: Int) -> Bool { y == @y and @west <= x < @west + half }
+
 inline fn set_where(edit words: Words, spot: Spot, test: fn(Lane32) -> Bool) {
-  words[spot.y] |= u64(bitmask_x32(test)) << spot.west
+  words[spot.y] = with_bits(words[spot.y], bitmask_x32(test), spot.west)
 }
 
 inline fn keep_where(edit words: Words, spot: Spot, test: fn(Lane32) -> Bool) {
-  words[spot.y] ^= u64(~bitmask_x32(test)) << spot.west
+  words[spot.y] = with_only_bits(words[spot.y], bitmask_x32(test), spot.west)
+}
+
+inline fn with_bits(word: u64, bits: u32, west: West) -> u64 {
+  claim every x in 0..64 {
+    has_bit(result, x)
+      == (has_bit(word, x) or (west <= x < west + half and has_bit(bits, x - west)))
+  }
+
+  word | (u64(bits) << west)
+}
+
+inline fn with_only_bits(word: u64, bits: u32, west: West) -> u64 {
+  claim every x in 0..64 {
+    has_bit(result, x)
+      == (has_bit(word, x) and if west <= x < west + half { has_bit(bits, x - west) })
+  }
+
+  word & ~(u64(~bits) << west)
 }
 
 inline fn Sketch.allow_everything(edit self) {
+  claim every word in @moves.fits { word == u64.max_value() }
+
   all = u64.max_value()
   for y in 0..tile_side {
     (@moves.fits[y], @lips[y]) = (all, 0)
@@ -168,7 +301,11 @@ inline fn gap(grounds: [u16; 4], roofs: [u16; 4], way: Int) -> Gap {
 
 // Draws everything but the trespasses.
 pub inline fn Sketch.draw_under_roofs(edit self, who: Character, grounds: Field, roofs: Field) {
-  tight = rows_where(grounds, roofs, (here, low, high) => {
+  claim every y in 0..tile_side {
+    every x in 0..tile_side { @shows(who, gap_in(grounds, roofs, x, y), x, y) }
+  }
+
+  var tight = rows_where(grounds, roofs, (here, low, high) => {
     movement.is_tight(who, here, [
       gap(low, high, 0),
       gap(low, high, 1),
@@ -179,29 +316,68 @@ pub inline fn Sketch.draw_under_roofs(edit self, who: Character, grounds: Field,
 
   @allow_everything()
   for y in 0..tile_side { (@crouches[y], @low_ceilings[y]) = (0, 0) }
-  each_spot(tight, spot => {
-    near = Gaps { grounds: grounds.around(spot), roofs: roofs.around(spot) }
-    keep_where(edit @moves.fits, spot, x => movement.fits(who, near.here(x)))
-    set_where(
-      edit @crouches,
-      spot,
-      x => movement.fits(who, near.here(x)) & (not movement.can_stand(who, near.here(x))),
-    )
-    keep_where(edit @moves.north, spot, x => movement.can_move(who, near.here(x), near.side(0, x)))
-    keep_where(edit @moves.east, spot, x => movement.can_move(who, near.here(x), near.side(1, x)))
-    keep_where(edit @moves.south, spot, x => movement.can_move(who, near.here(x), near.side(2, x)))
-    keep_where(edit @moves.west, spot, x => movement.can_move(who, near.here(x), near.side(3, x)))
-    if bitmask_x32(x => movement.may_snag(who, near.here(x), near.neighbors(x))) != 0 {
-      for way in 0..4 {
-        set_where(edit @lips, spot, x => movement.is_lip(who, near.here(x), near.side(way, x)))
-        set_where(
-          edit @low_ceilings,
-          spot,
-          x => movement.is_low_ceiling(who, near.here(x), near.side(way, x)),
-        )
+  for side in 0..2 {
+    invariant @is_drawn_except(tight, who, grounds, roofs)
+    invariant every done in 0..side { tight[done] == 0 }
+
+    while tight[side] != 0 {
+      invariant @is_drawn_except(tight, who, grounds, roofs)
+      invariant every done in 0..side { tight[done] == 0 }
+
+      spot = Spot { west: side * half, y: masks.first_set_bit(tight[side]) }
+      @draw_spot(who, grounds, roofs, spot)
+      tight[side] = masks.clear_first_set_bit(tight[side])
+    }
+  }
+}
+
+spec fn Sketch.is_drawn_except(
+  self,
+  rows: [u64; 2],
+  who: Character,
+  grounds: Field,
+  roofs: Field,
+) -> Bool {
+  every y in 0..tile_side {
+    every x in 0..tile_side {
+      if has_cell(rows, x, y) {
+        @is_open(x, y)
+      } else {
+        @shows(who, gap_in(grounds, roofs, x, y), x, y)
       }
     }
-  })
+  }
+}
+
+inline fn Sketch.draw_spot(edit self, who: Character, grounds: Field, roofs: Field, spot: Spot) {
+  claim every y in 0..tile_side {
+    every x in 0..tile_side {
+      if spot.has(x, y) {
+        if (old self).is_open(x, y) { @shows(who, gap_in(grounds, roofs, x, y), x, y) }
+      } else {
+        has_bit(@moves.fits[y], x) == has_bit((old self).moves.fits[y], x)
+          and has_bit(@crouches[y], x) == has_bit((old self).crouches[y], x)
+      }
+    }
+  }
+
+  near = Gaps { grounds: grounds.around(spot), roofs: roofs.around(spot) }
+  keep_where(edit @moves.fits, spot, x => movement.fits(who, near.here(x)))
+  set_where(edit @crouches, spot, x => movement.must_crouch(who, near.here(x)))
+  keep_where(edit @moves.north, spot, x => movement.can_move(who, near.here(x), near.side(0, x)))
+  keep_where(edit @moves.east, spot, x => movement.can_move(who, near.here(x), near.side(1, x)))
+  keep_where(edit @moves.south, spot, x => movement.can_move(who, near.here(x), near.side(2, x)))
+  keep_where(edit @moves.west, spot, x => movement.can_move(who, near.here(x), near.side(3, x)))
+  if bitmask_x32(x => movement.may_snag(who, near.here(x), near.neighbors(x))) != 0 {
+    for way in 0..4 {
+      set_where(edit @lips, spot, x => movement.is_lip(who, near.here(x), near.side(way, x)))
+      set_where(
+        edit @low_ceilings,
+        spot,
+        x => movement.is_low_ceiling(who, near.here(x), near.side(way, x)),
+      )
+    }
+  }
 }
 
 // This doesn't ask whether the body fits.

@@ -9,7 +9,7 @@ import ./block { Block }
 import ./character { Character }
 import ./grid { Cell, Extent, Side }
 import ./level { overhang }
-import ./mask { Mask, Run, add_tile, band_count, stack_count, tile_side }
+import ./mask { Mask, Run, add_full_tile, add_tile, band_count, stack_count, tile_side }
 import ./movement
 import ./moves { Band, Moves }
 import ./relief { Relief }
@@ -274,7 +274,7 @@ simd fn Sweep.survey_tile(edit self, who: Character, stack: Size, band: Size, ed
     add_tile(edit notes.crouches, level_stack, @sketch.crouches)
     add_tile(edit notes.low_ceilings, level_stack, @sketch.low_ceilings)
   } else {
-    notes.fits.push(Run(u64.max_value(), level_stack, 0, tile_side))
+    add_full_tile(edit notes.fits, level_stack)
   }
 
   if @has_roofs or @sketch.draw_in_the_open(who, grounds) {

@@ -1,6 +1,6 @@
 // The highest floor or the lowest ceiling in a rectangle. The fast ways to find those are all
 // proved to give what's defined here.
-import ./grid { Cell, Grid }
+import ./grid { Cell, Extent, Grid, Side }
 
 // Everything outside a level is solid, so its floor is as high as can be, and its ceiling as low.
 pub table Extreme | outside: u16 {
@@ -150,6 +150,26 @@ pub proof fn limits(
   if rows > 1 {
     limits(extreme, heights, west, north, columns, rows - 1, limit)
   }
+}
+
+// A square goes no further than a rectangle that it's in.
+pub proof fn square_within(
+  extreme: Extreme,
+  heights: Grid,
+  corner: Cell,
+  size: Extent,
+  x: Int,
+  y: Int,
+  width: Side,
+) {
+  require corner.x <= x <= corner.x + size.columns - width,
+    corner.y <= y <= corner.y + size.rows - width
+
+  spec limit = extreme.over(heights, corner.x, corner.y, size.columns, size.rows)
+  claim extreme.is_within(extreme.over(heights, x, y, width, width), limit)
+
+  limits(extreme, heights, corner.x, corner.y, size.columns, size.rows, limit)
+  limits(extreme, heights, x, y, width, width, limit)
 }
 
 // A rectangle has the same extreme in a grid as in a part of it.

@@ -5,7 +5,7 @@
 import cores
 import parallel
 import ./character { Character }
-import ./grid { Cell, Extent }
+import ./grid { Extent }
 import ./mask { Mask, Run, band_count, tile_side }
 import ./moves { Band, Moves }
 import ./relief { Relief }
@@ -96,7 +96,7 @@ fn survey_stripe(
     sweep.read_rows(y)
     bands = min(south - y, plan.inner.rows).ceil_div(tile_side)
     for x in 0..site.extent().columns by plan.inner.columns {
-      sweep.load_block(Cell { x, y })
+      sweep.load_block(x / tile_side, y / tile_side)
       stacks = min(site.extent().columns - x, plan.inner.columns).ceil_div(tile_side)
       if plan.wants_relief {
         for band in 0..bands {

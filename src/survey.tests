@@ -1,4 +1,4 @@
-import ./grid { Direction, Side }
+import ./grid { Cell, Direction, Side }
 import ./helpers { all_cells, mask_where }
 import ./model { Model, World }
 import ./movement

@@ -1,11 +1,13 @@
 // Surveys one block of a level at a time, for all the characters.
+import masks { Lane64 }
 import cpu/simd512
 import ./block { Block }
 import ./character { Character }
+import ./extreme { Extreme, limits, square_within }
 import ./grid { Cell, Extent, Side }
-import ./level { overhang }
-import ./mask { Run, add_full_tile, add_tile, tile_side }
-import ./movement
+import ./level { Level, overhang }
+import ./mask { Run, add_full_tile, add_tile, covers, tile_side }
+import ./movement { Gap }
 import ./moves { Band }
 import ./relief { Relief }
 import ./ring { Ring }
@@ -20,6 +22,29 @@ pub data Notes {
   lips: List<Run> = [],
   low_ceilings: List<Run> = [],
   moves: Band = Band {},
+}
+
+// Whether these notes on a band say just where the character fits and where it has to crouch, in
+// the first `stacks` tiles, and have no cell of any other.
+pub spec fn Notes.are_right(self, place: Level, who: Character, band: Int, stacks: Int) -> Bool {
+  opaque
+
+  every stack: Int {
+    every y in 0..tile_side {
+      every x in 0..tile_side {
+        gap = gap_in_tile(place, who.width, stack, band, x, y)
+        covers(@fits, stack, x, y) == (0 <= stack < stacks and movement.fits(who, gap))
+          and covers(@crouches, stack, x, y)
+            == (0 <= stack < stacks and movement.must_crouch(who, gap))
+      }
+    }
+  }
+}
+
+pub spec fn gap_in_tile(place: Level, width: Int, stack: Int, band: Int, x: Int, y: Int) -> Gap {
+  opaque
+
+  place.gap(stack * tile_side + x, band * tile_side + y, width)
 }
 
 // The copy has no spare room, and the draft keeps its own for the next band.
@@ -46,10 +71,14 @@ pub type Plan {
   pub readonly cast: List<Character>,
   pub readonly wants_relief: Bool,
   tallest: Int,
+  widest: Side,
   pub readonly inner: Extent,
   outer: Extent,
   margin: Size,
 }
+  claim @inner.columns % tile_side == 0, @inner.rows % tile_side == 0
+  claim @outer.columns == @inner.columns + @widest + 1, @outer.rows == @inner.rows + @widest + 1
+  claim @margin == (@widest - 1) / 2 + 1
 
 // The narrowest character comes first.
 pub fn Plan.new(extent: Extent, take cast: List<Character>, wants_relief: Bool) -> Plan {
@@ -58,6 +87,7 @@ pub fn Plan.new(extent: Extent, take cast: List<Character>, wants_relief: Bool) 
   inner = Extent { columns: min(2 * side, extent.columns.round_up(tile_side)), rows: side }
   Plan {
     tallest: cast.map(who => Int(who.height)).max() else 1,
+    widest,
     wants_relief,
     inner,
     outer: Extent { columns: inner.columns + widest + 1, rows: inner.rows + widest + 1 },
@@ -68,11 +98,13 @@ pub fn Plan.new(extent: Extent, take cast: List<Character>, wants_relief: Bool) 
 
 // Most blocks have no ceiling that's low enough to matter, and no forbidden cell.
 pub type Sweep {
-  plan: read Plan,
+  pub readonly plan: read Plan,
   floors: Ring,
   ceilings: Ring,
   marks: Ring?,
-  first_stack: Size = 0,
+  pub readonly first_stack: Size = 0,
+  pub readonly first_band: Size = 0,
+  corner: Cell = Cell { x: 0, y: 0 },
   grounds: Block,
   roofs: Block,
   has_roofs: Bool = false,
@@ -83,6 +115,31 @@ pub type Sweep {
   has_forbidden: Bool = false,
 
   sketch: Sketch = Sketch {},
+}
+  claim @grounds.extreme == :highest, @roofs.extreme == :lowest, @roofs.size == @grounds.size
+  claim @grounds.size.columns >= @plan.outer.columns, @grounds.size.rows == @plan.outer.rows
+
+// Whether the rows that it has read are this level's.
+pub spec fn Sweep.agrees(self, place: Level) -> Bool {
+  @floors.agrees(place.floor) and @ceilings.agrees(place.ceiling)
+}
+
+// Whether its block has this level's windows, or may do without the ceilings'.
+pub spec fn Sweep.shows(self, place: Level) -> Bool {
+  @corner.x == @first_stack * tile_side - @plan.margin
+    and @corner.y == @first_band * tile_side - @plan.margin
+    and @grounds.shows(place.floor, @corner)
+    and if @has_roofs {
+      @roofs.width == @grounds.width and @roofs.shows(place.ceiling, @corner)
+    } else {
+      has_room_to_spare(place, @corner, @grounds.size, @plan.tallest)
+    }
+}
+
+// Whether every ceiling of a rectangle is at least this far above every floor of it.
+spec fn has_room_to_spare(place: Level, corner: Cell, size: Extent, room: Int) -> Bool {
+  Extreme.lowest.over(place.ceiling, corner.x, corner.y, size.columns, size.rows)
+    >= Extreme.highest.over(place.floor, corner.x, corner.y, size.columns, size.rows) + room
 }
 
 pub fn Sweep.new(site: read Terrain, plan: read Plan) -> Sweep {
@@ -103,14 +160,32 @@ pub fn Sweep.read_rows(edit self, north: Size) {
   if edit @marks is some(marks) { marks.cover(north - @plan.margin, @plan.outer.rows) }
 }
 
-pub simd fn Sweep.load_block(edit self, northwest: Cell) {
+pub simd fn Sweep.load_block(edit self, first_stack: Size, first_band: Size) {
+  claim @first_stack == first_stack, @first_band == first_band
+  claim every place: Level {
+    if @agrees(place) { @shows(place) }
+  }
+
   simd512.enable()
 
-  @first_stack = northwest.x / tile_side
-  corner = Cell { x: northwest.x - @plan.margin, y: northwest.y - @plan.margin }
+  corner = Cell {
+    x: first_stack * tile_side - @plan.margin,
+    y: first_band * tile_side - @plan.margin,
+  }
+
+  (@first_stack, @first_band, @corner) = (first_stack, first_band, corner)
   highest_floor = @grounds.load(@floors, corner, movement.solid.ground)
-  @has_roofs = @ceilings.lowest(corner, @roofs.size) < highest_floor + @plan.tallest
+  lowest_ceiling = @ceilings.lowest(corner, @roofs.size)
+  @has_roofs = lowest_ceiling < highest_floor + @plan.tallest
   if @has_roofs { _ = @roofs.load(@ceilings, corner, movement.solid.roof) }
+
+  spec size = @grounds.size
+  prove every place: Level {
+    if @agrees(place) and not @has_roofs { has_room_to_spare(place, corner, size, @plan.tallest) }
+  } by {
+    limits(:highest, place.floor, corner.x, corner.y, size.columns, size.rows, highest_floor)
+    limits(:lowest, place.ceiling, corner.x, corner.y, size.columns, size.rows, lowest_ceiling)
+  }
 
   marks = @marks else return
   @has_forbidden = marks.highest(corner, @forbidden_tops.size) > 0
@@ -126,6 +201,10 @@ pub simd fn Sweep.load_block(edit self, northwest: Cell) {
 }
 
 pub fn Sweep.widen(edit self, width: Side) {
+  claim every place: Level {
+    if (old self).shows(place) { @shows(place) }
+  }
+
   @grounds.widen(width)
   if @has_roofs { @roofs.widen(width) }
   if @has_forbidden { @forbidden_tops.widen(width) }
@@ -135,6 +214,13 @@ pub fn Sweep.widen(edit self, width: Side) {
 // tiles from the block's corner.
 inline fn Plan.field(self, heights: read Block, width: Side, stack: Size, band: Size) -> Field {
   from heights
+  spec offset = @margin - (width - 1) / 2
+  claim every y in 0..tile_side {
+    every x in 0..tile_side {
+      result.height(x, y)
+        == heights.window(stack * tile_side + offset + x, band * tile_side + offset + y)
+    }
+  }
 
   (pitch, inset) = (heights.size.columns, @margin - overhang(width))
   first = (band * tile_side + inset) * pitch + stack * tile_side + inset
@@ -150,6 +236,55 @@ pub fn Sweep.add_relief(self, stack: Size, band: Size, y: Size, north: Size, edi
   shape.add_tile(floors, ceilings, @first_stack + stack, y / tile_side + band, north / tile_side)
 }
 
+// Whether the block has this tile, and is ready for this character.
+pub fn Sweep.has_tile(self, who: Character, stack: Size, band: Size) -> Bool {
+  stack < @plan.inner.columns / tile_side
+    and band < @plan.inner.rows / tile_side
+    and who.width == @grounds.width
+    and who.width <= @plan.widest
+    and who.height <= @plan.tallest
+}
+
+spec fn Sweep.shows_tile(self, place: Level, who: Character, stack: Int, band: Int) -> Bool {
+  every y in 0..tile_side {
+    every x in 0..tile_side { @shows_cell(place, who, stack, band, x, y) }
+  }
+}
+
+// Either the cell's windows are its gap, or there's room to stand there.
+spec fn Sweep.shows_cell(
+  self,
+  place: Level,
+  who: Character,
+  stack: Int,
+  band: Int,
+  x: Lane64,
+  y: Lane64,
+) -> Bool {
+  gap = gap_in_tile(place, who.width, @first_stack + stack, @first_band + band, x, y)
+  offset = @plan.margin - (who.width - 1) / 2
+  (west, north) = (stack * tile_side + offset + x, band * tile_side + offset + y)
+  if not @has_roofs { return movement.can_stand(who, gap) }
+  gap == Gap { ground: @grounds.window(west, north), roof: @roofs.window(west, north) }
+}
+
+proof fn each_tile_is_shown(sweep: Sweep, place: Level, who: Character, stack: Size, band: Size) {
+  require sweep.shows(place), sweep.has_tile(who, stack, band)
+  claim sweep.shows_tile(place, who, stack, band)
+
+  (corner, offset) = (sweep.corner, sweep.plan.margin - (who.width - 1) / 2)
+  prove every y in 0..tile_side {
+    every x in 0..tile_side { sweep.shows_cell(place, who, stack, band, x, y) }
+  } by {
+    (west, north) =
+      (corner.x + stack * tile_side + offset + x, corner.y + band * tile_side + offset + y)
+    prove gap_in_tile(place, who.width, sweep.first_stack + stack, sweep.first_band + band, x, y)
+      == place.gap_from(west, north, who.width)
+    square_within(:highest, place.floor, corner, sweep.grounds.size, west, north, who.width)
+    square_within(:lowest, place.ceiling, corner, sweep.grounds.size, west, north, who.width)
+  }
+}
+
 pub simd fn Sweep.survey_tile(
   edit self,
   who: Character,
@@ -157,7 +292,20 @@ pub simd fn Sweep.survey_tile(
   band: Size,
   edit notes: Notes,
 ) {
+  require @has_tile(who, stack, band)
+  claim every place: Level {
+    if (old self).shows(place)
+        and (old notes).are_right(place, who, @first_band + band, @first_stack + stack) {
+      notes.are_right(place, who, @first_band + band, @first_stack + stack + 1)
+    }
+  }
+
   simd512.enable()
+  prove every place: Level {
+    if @shows(place) { @shows_tile(place, who, stack, band) }
+  } by {
+    each_tile_is_shown(self, place, who, stack, band)
+  }
 
   grounds = @plan.field(@grounds, who.width, stack, band)
   level_stack = @first_stack + stack

@@ -239,6 +239,17 @@ pub proof fn gap_in_part(whole: Level, corner: Cell, part: Level, x: Int, y: Int
   same_in_part(:lowest, whole.ceiling, corner, part.ceiling, x, y, width, width)
 }
 
+// A body that's wider than the level overhangs its edge wherever it is.
+pub proof fn fits_nowhere(level: Level, x: Int, y: Int, width: Int) {
+  require width > min(level.extent().columns, level.extent().rows)
+  claim level.gap(x, y, width).roof == 0
+
+  (west, north) = (x - (width - 1) / 2, y - (width - 1) / 2)
+  limits(:lowest, level.ceiling, west, north, width, width, level.gap(x, y, width).roof)
+  prove Extreme.lowest.at(level.ceiling, west, north) == 0
+    or Extreme.lowest.at(level.ceiling, west + width - 1, north + width - 1) == 0
+}
+
 // Where a character is said to stand, every cell of its footprint is in the level, has no floor
 // above its feet, and has no ceiling below its head.
 pub proof fn standing_takes_headroom(level: Level, who: Character, center: Cell) {

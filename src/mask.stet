@@ -44,6 +44,11 @@ pub spec fn covers(runs: [Run], stack: Int, x: Int, y: Int) -> Bool {
   }
 }
 
+pub spec fn Mask.covers(self, x: Int, y: Int) -> Bool {
+  @bands.get(y / tile_side) is some(runs)
+    and covers(runs, x / tile_side, x % tile_side, y % tile_side)
+}
+
 // Adds a run after all the others in a band.
 pub inline fn add_run(edit runs: List<Run>, run: Run) {
   if run.bits == 0 { return }

@@ -1,7 +1,6 @@
-import ./grid { Cell, Direction, Side }
+import ./grid { Direction, Side }
 import ./helpers { all_cells, mask_where }
 import ./model { Model, World }
-import ./movement
 import ./worlds {
   level_of, outdoor_world, random_world, street_world, survey_of, surveys_of, terrain_of,
   wide_outdoor_world,

@@ -41,28 +41,44 @@ pub spec fn Notes.are_right(self, place: Level, who: Character, band: Int, stack
   }
 }
 
+// The same, for each character's notes on the bands from `first_band` on.
+pub spec fn are_all_right(
+  place: Level,
+  cast: [Character],
+  notes: [List<Notes>],
+  first_band: Int,
+  stacks: Int,
+) -> Bool {
+  notes.size == cast.size
+    and every i, who in cast { bands_are_right(place, who, notes[i], first_band, stacks) }
+}
+
+pub spec fn bands_are_right(
+  place: Level,
+  who: Character,
+  bands: [Notes],
+  first_band: Int,
+  stacks: Int,
+) -> Bool {
+  every i, notes in bands { notes.are_right(place, who, first_band + i, stacks) }
+}
+
 pub spec fn gap_in_tile(place: Level, width: Int, stack: Int, band: Int, x: Int, y: Int) -> Gap {
   opaque
 
   place.gap(stack * tile_side + x, band * tile_side + y, width)
 }
 
-// The copy has no spare room, and the draft keeps its own for the next band.
-pub fn Notes.fair_copy(edit self) -> Notes {
-  Notes {
-    fits: drained(edit @fits),
-    crouches: drained(edit @crouches),
-    trespasses: drained(edit @trespasses),
-    lips: drained(edit @lips),
-    low_ceilings: drained(edit @low_ceilings),
-    moves: Band { tops: drained(edit @moves.tops), slabs: drained(edit @moves.slabs) },
-  }
-}
+pub fn Notes.clear(edit self) {
+  claim self == Notes {}
 
-fn drained<T: Copy>(edit items: List<T>) -> List<T> {
-  exact = copy items[..]
-  items.clear()
-  exact
+  @fits.clear()
+  @crouches.clear()
+  @trespasses.clear()
+  @lips.clear()
+  @low_ceilings.clear()
+  @moves.tops.clear()
+  @moves.slabs.clear()
 }
 
 // A block is surveyed for the cells in `inner`. It holds their footprints and their neighbors',
@@ -82,6 +98,8 @@ pub type Plan {
 
 // The narrowest character comes first.
 pub fn Plan.new(extent: Extent, take cast: List<Character>, wants_relief: Bool) -> Plan {
+  claim result.cast == old cast
+
   widest = cast.last()?.width else 1
   side = widest.round_up(tile_side)
   inner = Extent { columns: min(2 * side, extent.columns.round_up(tile_side)), rows: side }
@@ -119,6 +137,11 @@ pub type Sweep {
   claim @grounds.extreme == :highest, @roofs.extreme == :lowest, @roofs.size == @grounds.size
   claim @grounds.size.columns >= @plan.outer.columns, @grounds.size.rows == @plan.outer.rows
 
+// Whether its layers have this level's heights.
+pub spec fn Sweep.holds(self, place: Level) -> Bool {
+  @floors.layer.holds(place.floor) and @ceilings.layer.holds(place.ceiling)
+}
+
 // Whether the rows that it has read are this level's.
 pub spec fn Sweep.agrees(self, place: Level) -> Bool {
   @floors.agrees(place.floor) and @ceilings.agrees(place.ceiling)
@@ -155,6 +178,10 @@ pub fn Sweep.new(site: read Terrain, plan: read Plan) -> Sweep {
 }
 
 pub fn Sweep.read_rows(edit self, north: Size) {
+  claim every place: Level {
+    if succeeds and @holds(place) and (old self).agrees(place) { @agrees(place) }
+  }
+
   @floors.cover(north - @plan.margin, @plan.outer.rows)
   @ceilings.cover(north - @plan.margin, @plan.outer.rows)
   if edit @marks is some(marks) { marks.cover(north - @plan.margin, @plan.outer.rows) }
@@ -200,7 +227,7 @@ pub simd fn Sweep.load_block(edit self, first_stack: Size, first_band: Size) {
   }
 }
 
-pub fn Sweep.widen(edit self, width: Side) {
+fn Sweep.widen(edit self, width: Side) {
   claim every place: Level {
     if (old self).shows(place) { @shows(place) }
   }
@@ -227,17 +254,77 @@ inline fn Plan.field(self, heights: read Block, width: Side, stack: Size, band: 
   Field { samples: heights.samples, first, pitch }
 }
 
-// The block's first row is `y`, and the relief's is `north`.
-pub fn Sweep.add_relief(self, stack: Size, band: Size, y: Size, north: Size, edit shape: Relief) {
+// `top_band` is the number in the level of the relief's first.
+pub fn Sweep.add_relief(self, stack: Size, band: Size, top_band: Size, edit shape: Relief) {
   floors = @plan.field(@grounds, 1, stack, band)
   if not @has_roofs { return shape.add_open_tile(floors) }
 
   ceilings = @plan.field(@roofs, 1, stack, band)
-  shape.add_tile(floors, ceilings, @first_stack + stack, y / tile_side + band, north / tile_side)
+  shape.add_tile(floors, ceilings, @first_stack + stack, @first_band + band, top_band)
+}
+
+// Adds the block's first `stacks` tiles to each character's drafts, of which there's one for each
+// band.
+pub fn Sweep.survey_block(edit self, stacks: Size, edit drafts: [List<Notes>]) {
+  claim every i in 0..drafts.size { drafts[i].size == (old drafts)[i].size }
+  claim every place: Level {
+    if (old self).shows(place)
+        and are_all_right(place, @plan.cast, old drafts, @first_band, @first_stack) {
+      are_all_right(place, @plan.cast, drafts, @first_band, @first_stack + stacks)
+    }
+  }
+
+  plan = @plan
+  for i, who in plan.cast {
+    invariant every k in 0..drafts.size { drafts[k].size == (old drafts)[k].size }
+    invariant every k in i..drafts.size { drafts[k] == (old drafts)[k] }
+    invariant every place: Level {
+      if (old self).shows(place)
+          and are_all_right(place, plan.cast, old drafts, @first_band, @first_stack) {
+        @shows(place) and every k in 0..i {
+          bands_are_right(place, plan.cast[k], drafts[k], @first_band, @first_stack + stacks)
+        }
+      }
+    }
+
+    @widen(who.width)
+    @survey_bands(who, stacks, edit drafts[i])
+  }
+}
+
+fn Sweep.survey_bands(edit self, who: Character, stacks: Size, edit drafts: [Notes]) {
+  claim every place: Level {
+    if (old self).shows(place)
+        and bands_are_right(place, who, old drafts, @first_band, @first_stack) {
+      bands_are_right(place, who, drafts, @first_band, @first_stack + stacks)
+    }
+  }
+
+  for stack in 0..stacks {
+    invariant every place: Level {
+      if (old self).shows(place)
+          and bands_are_right(place, who, old drafts, @first_band, @first_stack) {
+        bands_are_right(place, who, drafts, @first_band, @first_stack + stack)
+      }
+    }
+
+    for band in 0..drafts.size {
+      invariant every place: Level {
+        if (old self).shows(place)
+            and bands_are_right(place, who, old drafts, @first_band, @first_stack) {
+          every i, notes in drafts {
+            notes.are_right(place, who, @first_band + i, @first_stack + stack + Int(i < band))
+          }
+        }
+      }
+
+      @survey_tile(who, stack, band, edit drafts[band])
+    }
+  }
 }
 
 // Whether the block has this tile, and is ready for this character.
-pub fn Sweep.has_tile(self, who: Character, stack: Size, band: Size) -> Bool {
+fn Sweep.has_tile(self, who: Character, stack: Size, band: Size) -> Bool {
   stack < @plan.inner.columns / tile_side
     and band < @plan.inner.rows / tile_side
     and who.width == @grounds.width
@@ -285,13 +372,7 @@ proof fn each_tile_is_shown(sweep: Sweep, place: Level, who: Character, stack: S
   }
 }
 
-pub simd fn Sweep.survey_tile(
-  edit self,
-  who: Character,
-  stack: Size,
-  band: Size,
-  edit notes: Notes,
-) {
+simd fn Sweep.survey_tile(edit self, who: Character, stack: Size, band: Size, edit notes: Notes) {
   require @has_tile(who, stack, band)
   claim every place: Level {
     if (old self).shows(place)

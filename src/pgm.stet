@@ -43,11 +43,17 @@ pub fn Layout.is_capped(self) -> Bool { @maximum is not 255 | 65_535 }
 
 // Checks some of the file's samples.
 pub simd fn Layout.check(self, bytes: [u8]) {
+  claim succeeds == @are_at_most(bytes, bytes.size / @sample_size(), @maximum)
+
   if not @is_capped() { return }
 
   var most: u16 = 0
   if @sample_size() == 2 {
-    for i in 0..bytes.size / 2 { most = max(most, bytes.load_be16(2 * i)) }
+    for i in 0..bytes.size / 2 {
+      invariant (most <= @maximum) == @are_at_most(bytes, i, @maximum)
+
+      most = max(most, bytes.load_be16(2 * i))
+    }
   } else {
     var most_byte: u8 = 0
     for byte in bytes { most_byte = max(most_byte, byte) }
@@ -57,13 +63,21 @@ pub simd fn Layout.check(self, bytes: [u8]) {
   if most > @maximum { fail Error.bad_sample }
 }
 
-// Whether some of a file's samples have this height as their number `i`. A high byte comes first.
-pub spec fn Layout.has_sample(self, bytes: [u8], i: Int, height: Int) -> Bool {
+spec fn Layout.are_at_most(self, bytes: [u8], count: Int, limit: Int) -> Bool {
+  every i in 0..count { @sample(bytes, i) is some(height) and height <= limit }
+}
+
+// One of a file's samples. If it has two bytes, the high one comes first.
+spec fn Layout.sample(self, bytes: [u8], i: Int) -> Int? {
   if @maximum > 255 {
-    0 <= i < bytes.size / 2 and height == 256 * Int(bytes[2 * i]) + bytes[2 * i + 1]
+    if 0 <= i < bytes.size / 2 { 256 * Int(bytes[2 * i]) + bytes[2 * i + 1] } else { none }
   } else {
-    0 <= i < bytes.size and height == bytes[i]
+    if 0 <= i < bytes.size { Int(bytes[i]) } else { none }
   }
+}
+
+pub spec fn Layout.has_sample(self, bytes: [u8], i: Int, height: Int) -> Bool {
+  @sample(bytes, i) == height
 }
 
 // Whether these bytes begin with some cells of a grid's row.

@@ -5,7 +5,7 @@
 // made from those of the next narrower one.
 import cpu/simd512
 import ./extreme { Extreme, squares_cover }
-import ./grid { Cell, Extent, Grid, Side, one_more_row }
+import ./grid { Cell, Extent, Grid, Side }
 import ./ring { Ring }
 import ./strip {
   Strip, absorb, lane, lanes_are_within, reduced, stands_for, store, strip_columns, strip_of,
@@ -87,7 +87,6 @@ inline fn load_inside(edit samples: [u16], size: Extent, ring: Ring, corner: Cel
       }
     }
 
-    spec before = samples
     load_row(
       edit samples[y * size.columns..][..size.columns],
       ring,
@@ -95,11 +94,6 @@ inline fn load_inside(edit samples: [u16], size: Extent, ring: Ring, corner: Cel
       corner.y + y,
       edit most,
     )
-    prove every heights: Grid {
-      if ring.agrees(heights) { heights.has_rows(corner, size.columns, y + 1, samples) }
-    } by {
-      one_more_row(before, samples, heights, corner, size.columns, y)
-    }
   }
 
   reduced(most, :highest)
@@ -118,11 +112,6 @@ inline fn load_row(edit row: [u16], ring: Ring, west: Size, y: Size, edit most: 
 
   var x: Size = 0
   while x < row.size {
-    invariant x <= row.size
-    invariant every limit: u16 {
-      if lanes_are_within(most, :highest, limit) { lanes_are_within(old most, :highest, limit) }
-    }
-
     invariant every heights: Grid {
       if ring.agrees(heights) {
         is_row_of(heights, west, y, row[..x]) and stands_for(most, :highest, heights, west, y, x, 1)
@@ -150,13 +139,6 @@ inline fn load_at_edge(edit samples: [u16], size: Extent, ring: Ring, corner: Ce
   }
 
   for y in 0..size.rows {
-    invariant every heights: Grid {
-      if ring.agrees(heights) {
-        is_padded(samples, heights, corner, size.columns, y, outside)
-      }
-    }
-
-    prove every row in 0..y { (row + 1) * size.columns <= y * size.columns }
     ring.unpack(corner.x, corner.y + y, outside, edit samples[y * size.columns..][..size.columns])
   }
 }
@@ -188,12 +170,6 @@ pub simd fn Block.widen(edit self, width: Side) {
   simd512.enable()
 
   while @width < width {
-    invariant every heights: Grid {
-      every corner: Cell {
-        if (old self).shows(heights, corner) { @shows(heights, corner) }
-      }
-    }
-
     spec narrow = self
     step = min(width - @width, @width)
     @width += step
@@ -343,8 +319,9 @@ inline fn merge_narrow(edit samples: [u16], rows: Size, step: Side, extreme: Ext
         }
       }
 
+      // The row below hasn't been written yet, by this pass or by an earlier one.
       proof passes_take_turns(y, step)
-      prove is_kept(samples, old samples, y + step)
+      prove is_kept(samples, old samples, y + step)  // So it can still be read.
       lower = pairs(samples, (y + step) * strip_columns, step, extreme)
       absorb(edit upper, lower, extreme)
       store(upper, edit samples, y * strip_columns)

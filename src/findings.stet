@@ -13,7 +13,7 @@ import ./mask { Mask }
 import ./measure { Walk }
 import ./movement { Gap }
 import ./reach { MissingWay }
-import ./route { Route, are_gaps_at }
+import ./route { Route }
 import ./survey { Survey }
 import ./terrain { Terrain }
 import ./trail { Trail }
@@ -298,12 +298,6 @@ fn Inspection.route_into(self, area: Area, cells: Mask, trail: Trail, gaps: [Gap
     invariant every i, cell in path { (cell.x, cell.y) == trail.position(i) }
 
     _ = path.pop()
-  }
-
-  prove every place: Level {
-    if path.size <= gaps.size and measure.are_gaps_of(place, trail, @who.width, gaps) {
-      are_gaps_at(place, path, @who.width, gaps[..path.size])
-    }
   }
 
   // The gaps come from the level's heights, so this doesn't depend on the survey or the wave.

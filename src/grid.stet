@@ -110,21 +110,3 @@ pub spec fn Grid.has_rows(self, corner: Cell, columns: Int, rows: Int, samples: 
     }
   }
 }
-
-pub proof fn one_more_row(
-  before: [u16],
-  after: [u16],
-  heights: Grid,
-  corner: Cell,
-  columns: Int,
-  rows: Int,
-) {
-  require rows >= 0, heights.has_rows(corner, columns, rows, before)
-  require every i in 0..rows * columns { after.get(i) == before.get(i) }
-  require every x in 0..columns {
-    heights.has(corner.x + x, corner.y + rows)
-      and after.get(rows * columns + x) == heights.at(corner.x + x, corner.y + rows)
-  }
-
-  claim heights.has_rows(corner, columns, rows + 1, after)
-}

@@ -1,7 +1,7 @@
 // One of a level's grids. A binary file stays on the disk, and is read a piece at a time.
 import cli
 import io
-import ./grid { Cell, Extent, Grid, Side, one_more_row }
+import ./grid { Cell, Extent, Grid, Side }
 import ./pgm { Layout }
 
 // The message begins with the file's name.
@@ -251,20 +251,16 @@ pub fn Layer.window(self, northwest: Cell, extent: Extent) -> Grid {
   var samples = List.filled(extent.columns * extent.rows, u16(0))
   var rows = Reader(self, northwest, extent)
   for y in 0..extent.rows {
-    invariant samples.size == extent.columns * extent.rows
     invariant every heights: Grid {
       if @holds(heights) {
         rows.agrees(heights) and heights.has_rows(northwest, extent.columns, y, samples)
       }
     }
 
-    spec before = samples
     rows.seek(y)
     @unpack(rows.row(y), edit samples.chunk(y, extent.columns))
     prove every heights: Grid {
       if @holds(heights) { heights.has_rows(northwest, extent.columns, y + 1, samples) }
-    } by {
-      one_more_row(before, samples, heights, northwest, extent.columns, y)
     }
   }
 

@@ -132,7 +132,6 @@ inline fn picks_southward(
 
   var along = copy across[..size.rows - size.columns + 1]
   for rows in 1..size.columns {
-    invariant along.size == size.rows - size.columns + 1
     invariant every i in 0..along.size {
       along[i] == extreme.over(heights, corner.x, corner.y + i, size.columns, rows)
     }
@@ -152,7 +151,6 @@ inline fn picks_eastward(heights: Grid, corner: Cell, size: Extent, extreme: Ext
 
   var across = copy heights.row(corner.y)[corner.x..corner.x + size.columns]
   for y in 1..size.rows {
-    invariant across.size == size.columns
     invariant every i in 0..across.size {
       across[i] == extreme.over(heights, corner.x + i, corner.y, 1, y)
     }
@@ -162,7 +160,6 @@ inline fn picks_eastward(heights: Grid, corner: Cell, size: Extent, extreme: Ext
 
   var along = copy across[..size.columns - size.rows + 1]
   for columns in 1..size.rows {
-    invariant along.size == size.columns - size.rows + 1
     invariant every i in 0..along.size {
       along[i] == extreme.over(heights, corner.x + i, corner.y, columns, size.rows)
     }

@@ -111,11 +111,7 @@ inline fn changes_in(words: Words) -> u64 {
   claim every y in 1..tile_side { has_bit(result, y) or words[y] == words[y - 1] }
 
   var changes: u64 = 0
-  for y in 1..tile_side {
-    invariant every row in 1..y { has_bit(changes, row) or words[row] == words[row - 1] }
-
-    changes |= u64(words[y] != words[y - 1]) << y
-  }
+  for y in 1..tile_side { changes |= u64(words[y] != words[y - 1]) << y }
 
   changes
 }

@@ -301,10 +301,4 @@ proof fn jobs_add_up(place: Level, walks: [Walk], jobs: [[Group]], measured: [Li
 
   require every i, job in jobs { are_from(place, job, measured[i]) }
   claim are_right(place, walks, measured)
-
-  prove every i in 0..jobs.size {
-    are_from(place, jobs[i], measured[i]) and every each in measured[i] {
-      each.stretch.is_part_of(walks) and each.stretch.has_gaps(place, each.gaps)
-    }
-  }
 }

@@ -49,11 +49,7 @@ pub simd fn Layout.check(self, bytes: [u8]) {
 
   var most: u16 = 0
   if @sample_size() == 2 {
-    for i in 0..bytes.size / 2 {
-      invariant (most <= @maximum) == @are_at_most(bytes, i, @maximum)
-
-      most = max(most, bytes.load_be16(2 * i))
-    }
+    for i in 0..bytes.size / 2 { most = max(most, bytes.load_be16(2 * i)) }
   } else {
     var most_byte: u8 = 0
     for byte in bytes { most_byte = max(most_byte, byte) }

@@ -75,13 +75,7 @@ pub fn Ring.cover(edit self, north: Int, rows: Side) {
       @copy_next(reader.row(y))
     }
   } else {
-    for _ in first..end {
-      invariant every heights: Grid {
-        if source.holds(heights) and (old self).agrees(heights) { @agrees(heights) }
-      }
-
-      @read_next()
-    }
+    for _ in first..end { @read_next() }
   }
 }
 
@@ -96,14 +90,8 @@ fn Ring.copy_next(edit self, row: [u8]) {
   }
 
   at = @make_room()
-  spec before = self
   @bytes[at..][..row.size].copy_from(row)
   @next_row += 1
-  prove every heights: Grid {
-    if before.agrees(heights) and @has_row(heights, before.next_row) { @agrees(heights) }
-  } by {
-    other_rows_stay(before, self, heights)
-  }
 }
 
 fn Ring.read_next(edit self) {
@@ -112,14 +100,8 @@ fn Ring.read_next(edit self) {
   }
 
   (source, at) = (@layer, @make_room())
-  spec before = self
   source.read_row(@next_row, edit @bytes[at..][..source.row_size()])
   @next_row += 1
-  prove every heights: Grid {
-    if before.agrees(heights) and @has_row(heights, before.next_row) { @agrees(heights) }
-  } by {
-    other_rows_stay(before, self, heights)
-  }
 }
 
 // Frees a slot for the next row, and returns where it begins.
@@ -135,26 +117,6 @@ fn Ring.make_room(edit self) -> Size {
 }
 
 spec fn Ring.has_room(self) -> Bool { @next_row < min(@first_row, @lap) + @slots }
-
-proof fn other_rows_stay(before: Ring, after: Ring, heights: Grid) {
-  require before.agrees(heights), before.has_room(), after.has_row(heights, before.next_row)
-  require after.layer.layout == before.layer.layout, after.bytes.size == before.bytes.size
-  require (after.stride, after.slots, after.lap) == (before.stride, before.slots, before.lap)
-  require after.first_row == before.first_row, after.next_row == before.next_row + 1
-  require every i, byte in after.bytes {
-    0 <= i - before.slot_of(before.next_row) * before.stride < before.stride
-      or byte == before.bytes[i]
-  }
-
-  claim after.agrees(heights)
-
-  prove every y in before.first_row..before.next_row { after.has_row(heights, y) } by {
-    prove before.has_row(heights, y)
-    (kept, written) =
-      (before.slot_of(y) * before.stride, before.slot_of(before.next_row) * before.stride)
-    prove kept + before.stride <= written or written + before.stride <= kept
-  }
-}
 
 inline fn Ring.start_of(self, y: Int) -> Size {
   claim result == @slot_of(y) * @stride

@@ -47,7 +47,7 @@ spec fn action_between(place: Level, who: Character, from: (Int, Int), to: (Int,
 }
 
 // Each gap is the level's own at that cell of the path, or else solid, which allows no move.
-pub spec fn are_gaps_at(place: Level, path: [Cell], width: Int, gaps: [Gap]) -> Bool {
+spec fn are_gaps_at(place: Level, path: [Cell], width: Int, gaps: [Gap]) -> Bool {
   gaps.size == path.size and every i, cell in path {
     gaps[i] == movement.solid or gaps[i] == place.gap(cell.x, cell.y, width)
   }
@@ -75,7 +75,6 @@ pub fn Route.along(path: [Cell], gaps: [Gap], who: Character, starts: [Cell]) ->
 
   var legs = List<Leg>()
   for i in 1..path.size {
-    invariant every k in 1..i { is_legal_move(path, gaps, who, k) }
     invariant are_joined(path[0], legs, path[i - 1])
     invariant every place: Level {
       if are_gaps_at(place, path, who.width, gaps) {

@@ -142,7 +142,6 @@ inline fn rows_where(
   var rows = [u64(0); 2], y = tile_side
   var low = Cross.south_of(grounds), high = Cross.south_of(roofs)
   while y > 0 {
-    invariant low.is_at(grounds, y) and high.is_at(roofs, y)
     invariant every side in 0..2 {
       every row in y..tile_side {
         has_bit(rows[side], row - y) or every x in side * half..(side + 1) * half {
@@ -169,7 +168,6 @@ inline fn rows_where(
       prove low.here[side][lane] == grounds.height(x, y)
         and high.here[side][lane] == roofs.height(x, y)
       prove low.neighbors(side, lane) == grounds.neighbors(x, y)
-      prove high.neighbors(side, lane) == roofs.neighbors(x, y)
     }
 
     rows = [shifted_in(rows[0], passed[0]), shifted_in(rows[1], passed[1])]
@@ -318,12 +316,8 @@ pub inline fn Sketch.draw_under_roofs(edit self, who: Character, grounds: Field,
   for y in 0..tile_side { (@crouches[y], @low_ceilings[y]) = (0, 0) }
   for side in 0..2 {
     invariant @is_drawn_except(tight, who, grounds, roofs)
-    invariant every done in 0..side { tight[done] == 0 }
 
     while tight[side] != 0 {
-      invariant @is_drawn_except(tight, who, grounds, roofs)
-      invariant every done in 0..side { tight[done] == 0 }
-
       spot = Spot { west: side * half, y: masks.first_set_bit(tight[side]) }
       @draw_spot(who, grounds, roofs, spot)
       tight[side] = masks.clear_first_set_bit(tight[side])

@@ -101,12 +101,6 @@ fn survey_all(site: Terrain, cast: [Character], wants_relief: Bool) -> (List<Lis
     fail e
   }
 
-  prove every place: Level {
-    if site.holds(place) {
-      every k, i in order { is_survey_of(place, cast[i], found[k]) }
-    }
-  }
-
   (in_cast_order(found, cast, order, extent), shape)
 }
 
@@ -202,7 +196,6 @@ fn Survey.of(extent: Extent, take bands: List<Notes>) -> Survey {
   var fits = List<List<Run>>(), crouches = List<List<Run>>()
   for i in 0..bands.size {
     invariant fits.size == i and crouches.size == i and bands.size == (old bands).size
-    invariant every k in i..bands.size { bands[k] == (old bands)[k] }
     invariant every k in 0..i {
       fits[k] == (old bands)[k].fits and crouches[k] == (old bands)[k].crouches
     }
@@ -242,7 +235,6 @@ fn survey_stripes(site: Terrain, plan: Plan) -> Stripe {
   stripes =
     cores.map(List.filled_by(count, n => n), n => survey_stripe(site, plan, cuts[n], cuts[n + 1]))
 
-  prove every n in 0..count { stripes[n].has_size(plan.cast.size, cuts[n + 1] - cuts[n]) }
   prove every place: Level {
     if site.holds(place) {
       every n in 0..count {
@@ -252,14 +244,7 @@ fn survey_stripes(site: Terrain, plan: Plan) -> Stripe {
   }
 
   whole = joined(stripes, cuts, plan.cast, extent)
-  prove every place: Level {
-    if site.holds(place) {
-      place.extent() == extent
-        and are_all_right(place, plan.cast, whole.notes, 0, stack_count(extent))
-    }
-  }
 
-  prove whole.has_size(plan.cast.size, bands)
   whole
 }
 
@@ -290,13 +275,6 @@ fn joined(take stripes: List<Stripe>, cuts: [Int], cast: [Character], extent: Ex
 
   for done, Stripe { notes, shape } in take stripes {
     invariant whole.has_size(cast.size, cuts[done])
-    invariant every place: Level {
-      if every n, stripe in old stripes {
-        are_all_right(place, cast, stripe.notes, cuts[n], stack_count(extent))
-      } {
-        are_all_right(place, cast, whole.notes, 0, stack_count(extent))
-      }
-    }
 
     append_each(edit whole.notes, notes)
     whole.shape.append(shape)
@@ -309,13 +287,7 @@ fn append_each(edit notes: [List<Notes>], take more: List<List<Notes>>) {
   require more.size == notes.size
   claim every i in 0..notes.size { notes[i] == (old notes)[i] + (old more)[i] }
 
-  for i, bands in take more {
-    invariant every k in 0..notes.size {
-      notes[k] == if k < i { (old notes)[k] + (old more)[k] } else { (old notes)[k] }
-    }
-
-    notes[i].append(bands)
-  }
+  for i, bands in take more { notes[i].append(bands) }
 }
 
 // Surveys the bands from `top` up to `bottom`.
@@ -384,8 +356,6 @@ fn survey_across(
 
   var first_stack: Size = 0
   while first_stack < stacks {
-    invariant first_stack <= stacks
-    invariant every i in 0..drafts.size { drafts[i].size == (old drafts)[i].size }
     invariant every place: Level {
       if sweep.agrees(place) {
         are_all_right(place, sweep.plan.cast, drafts, first_band, first_stack)

@@ -276,8 +276,6 @@ pub fn Sweep.survey_block(edit self, stacks: Size, edit drafts: [List<Notes>]) {
 
   plan = @plan
   for i, who in plan.cast {
-    invariant every k in 0..drafts.size { drafts[k].size == (old drafts)[k].size }
-    invariant every k in i..drafts.size { drafts[k] == (old drafts)[k] }
     invariant every place: Level {
       if (old self).shows(place)
           and are_all_right(place, plan.cast, old drafts, @first_band, @first_stack) {
@@ -301,13 +299,6 @@ fn Sweep.survey_bands(edit self, who: Character, stacks: Size, edit drafts: [Not
   }
 
   for stack in 0..stacks {
-    invariant every place: Level {
-      if (old self).shows(place)
-          and bands_are_right(place, who, old drafts, @first_band, @first_stack) {
-        bands_are_right(place, who, drafts, @first_band, @first_stack + stack)
-      }
-    }
-
     for band in 0..drafts.size {
       invariant every place: Level {
         if (old self).shows(place)
@@ -365,8 +356,6 @@ proof fn each_tile_is_shown(sweep: Sweep, place: Level, who: Character, stack: S
   } by {
     (west, north) =
       (corner.x + stack * tile_side + offset + x, corner.y + band * tile_side + offset + y)
-    prove gap_in_tile(place, who.width, sweep.first_stack + stack, sweep.first_band + band, x, y)
-      == place.gap_from(west, north, who.width)
     square_within(:highest, place.floor, corner, sweep.grounds.size, west, north, who.width)
     square_within(:lowest, place.ceiling, corner, sweep.grounds.size, west, north, who.width)
   }

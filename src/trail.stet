@@ -38,7 +38,6 @@ pub fn Trail.cells(self) -> List<Cell> {
     for done in 0..stride.cells {
       invariant cells.size == 1 + length(@strides[..number]) + done
         and cell == cells[cells.size - 1]
-      invariant every i, each in cells { (each.x, each.y) == @position(i) }
 
       cell = cell.toward(stride.way)
       cells.push(cell)
@@ -72,7 +71,6 @@ pub proof fn goes_straight(trail: Trail, number: Int) {
   claim every moves in before..before + stride.cells + 1 {
     trail.position(moves) == stride.way.ahead(trail.position(before), moves - before)
   } by {
-    same_in_prefix(trail.start, trail.strides, number, before)
     same_in_prefix(trail.start, trail.strides, number + 1, moves)
   }
 }

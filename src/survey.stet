@@ -1,18 +1,16 @@
 // Works out where each character fits, and which moves it can make, for every cell of a level.
-//
-// Each core reads down a stripe of the files, and surveys it a block at a time for all the
-// characters. The heights are dropped as it goes.
-import cores
 import parallel
 import ./character { Character }
 import ./extreme { Extreme, limits }
 import ./grid { Cell, Extent }
-import ./level { Level, fits_nowhere }
-import ./mask { Mask, Run, band_count, stack_count, tile_side }
+import ./level { Level }
+import ./mask { Mask, Run, band_count }
 import ./movement
 import ./moves { Band, Moves }
+import ./notes { Notes, blank_suits_a_giant, is_survey_of }
 import ./relief { Relief }
-import ./sweep { Notes, Plan, Sweep, are_all_right, bands_are_right, gap_in_tile }
+import ./stripes { Stripe, survey_stripes }
+import ./sweep { Plan }
 import ./terrain { Terrain }
 
 pub data Survey {
@@ -65,8 +63,6 @@ spec fn is_under(cell: Cell, center: Cell, width: Int) -> Bool {
     and center.y - (width - 1) / 2 <= cell.y <= center.y + width / 2
 }
 
-const stripes_wanted = 32
-
 // Returns what `digest` makes of each character's survey, and the level's relief if that's wanted.
 // It checks every sample, too.
 pub fn map_all<T: Owned>(
@@ -102,15 +98,6 @@ fn survey_all(site: Terrain, cast: [Character], wants_relief: Bool) -> (List<Lis
   }
 
   (in_cast_order(found, cast, order, extent), shape)
-}
-
-// Whether these notes have all of a level's bands, and say just where the character fits and where
-// it has to crouch.
-spec fn is_survey_of(place: Level, who: Character, bands: [Notes]) -> Bool {
-  opaque
-
-  bands.size == band_count(place.extent())
-    and bands_are_right(place, who, bands, 0, stack_count(place.extent()))
 }
 
 // Returns the numbers of the characters that are no wider than the level.
@@ -170,22 +157,6 @@ fn in_cast_order(
   notes
 }
 
-proof fn blank_suits_a_giant(place: Level, who: Character, bands: [Notes]) {
-  require who.width > min(place.extent().columns, place.extent().rows)
-  require bands.size == band_count(place.extent()), every notes in bands { notes == Notes {} }
-  claim is_survey_of(place, who, bands)
-
-  prove every band in 0..bands.size {
-    every stack in 0..stack_count(place.extent()) {
-      every y in 0..tile_side {
-        every x in 0..tile_side { gap_in_tile(place, who.width, stack, band, x, y).roof == 0 }
-      }
-    }
-  } by {
-    fits_nowhere(place, stack * tile_side + x, band * tile_side + y, who.width)
-  }
-}
-
 fn Survey.of(extent: Extent, take bands: List<Notes>) -> Survey {
   claim every place: Level {
     every who: Character {
@@ -216,175 +187,4 @@ fn Survey.of(extent: Extent, take bands: List<Notes>) -> Survey {
 
 fn gathered(extent: Extent, runs_in: fn(Int) -> List<Run>) -> Mask {
   Mask { extent, bands: List.filled_by(band_count(extent), runs_in) }
-}
-
-// Surveys the whole level, for the characters in the plan.
-fn survey_stripes(site: Terrain, plan: Plan) -> Stripe {
-  claim if succeeds { result.notes.size == plan.cast.size }
-  claim every place: Level {
-    if succeeds and site.holds(place) {
-      every i, who in plan.cast { is_survey_of(place, who, result.notes[i]) }
-    }
-  }
-
-  extent = site.extent()
-  bands = band_count(extent)
-  stripe_bands = bands.ceil_div(stripes_wanted).round_up(plan.inner.rows / tile_side)
-  count = bands.ceil_div(stripe_bands)
-  cuts = List.filled_by(count + 1, n => if n < count { n * stripe_bands } else { bands })
-  stripes =
-    cores.map(List.filled_by(count, n => n), n => survey_stripe(site, plan, cuts[n], cuts[n + 1]))
-
-  prove every place: Level {
-    if site.holds(place) {
-      every n in 0..count {
-        are_all_right(place, plan.cast, stripes[n].notes, cuts[n], stack_count(extent))
-      }
-    }
-  }
-
-  whole = joined(stripes, cuts, plan.cast, extent)
-
-  whole
-}
-
-// Each character's notes on some of a level's bands, and the relief of those bands.
-data Stripe { notes: List<List<Notes>>, shape: Relief }
-
-fn Stripe.has_size(self, characters: Int, bands: Int) -> Bool {
-  @notes.size == characters and @notes.all(own => own.size == bands)
-}
-
-// `cuts` has each stripe's first band, and then the number of bands.
-fn joined(take stripes: List<Stripe>, cuts: [Int], cast: [Character], extent: Extent) -> Stripe {
-  require cuts.size == stripes.size + 1, cuts[0] == 0
-  require every n, stripe in stripes { stripe.has_size(cast.size, cuts[n + 1] - cuts[n]) }
-  claim result.has_size(cast.size, cuts[cuts.size - 1])
-  claim every place: Level {
-    if every n, stripe in old stripes {
-      are_all_right(place, cast, stripe.notes, cuts[n], stack_count(extent))
-    } {
-      are_all_right(place, cast, result.notes, 0, stack_count(extent))
-    }
-  }
-
-  var whole = Stripe {
-    notes: List.filled(cast.size, []),
-    shape: Relief { solid: Mask { extent, bands: [] } },
-  }
-
-  for done, Stripe { notes, shape } in take stripes {
-    invariant whole.has_size(cast.size, cuts[done])
-
-    append_each(edit whole.notes, notes)
-    whole.shape.append(shape)
-  }
-
-  whole
-}
-
-fn append_each(edit notes: [List<Notes>], take more: List<List<Notes>>) {
-  require more.size == notes.size
-  claim every i in 0..notes.size { notes[i] == (old notes)[i] + (old more)[i] }
-
-  for i, bands in take more { notes[i].append(bands) }
-}
-
-// Surveys the bands from `top` up to `bottom`.
-fn survey_stripe(site: Terrain, plan: Plan, top: Size, bottom: Size) -> Stripe {
-  require top < bottom
-  claim if succeeds { result.has_size(plan.cast.size, bottom - top) }
-
-  claim every place: Level {
-    if succeeds and site.holds(place) {
-      are_all_right(place, plan.cast, result.notes, top, stack_count(place.extent()))
-    }
-  }
-
-  (extent, block_bands) = (site.extent(), plan.inner.rows / tile_side)
-  var notes = List.filled(plan.cast.size, List<Notes>())
-  var drafts = List.filled(plan.cast.size, List.filled(block_bands, Notes {}))
-  var shape = Relief { solid: Mask { extent, bands: List.filled(bottom - top, []) } }
-  var sweep = Sweep(site, plan), band = top
-  while band < bottom {
-    invariant top <= band <= bottom
-      and notes.size == plan.cast.size
-      and every own in notes { own.size == band - top }
-    invariant drafts.size == plan.cast.size and are_blank(drafts)
-    invariant every own in drafts { own.size >= min(bottom - band, block_bands) }
-    invariant every place: Level {
-      if site.holds(place) {
-        sweep.agrees(place) and are_all_right(place, plan.cast, notes, top, stack_count(extent))
-      }
-    }
-
-    bands = min(bottom - band, block_bands)
-    for edit own in drafts { own.truncate(bands) }
-    sweep.read_rows(band * tile_side)
-    survey_across(edit sweep, stack_count(extent), band, bands, top, edit drafts, edit shape)
-    append_each(edit notes, copy drafts)
-    clear_all(edit drafts)
-    band += bands
-  }
-
-  Stripe { notes, shape }
-}
-
-spec fn are_blank(drafts: [List<Notes>]) -> Bool {
-  every own in drafts {
-    every notes in own { notes == Notes {} }
-  }
-}
-
-// Surveys a row of blocks, which begins at `first_band`. The relief begins at the band `top`.
-fn survey_across(
-  edit sweep: Sweep,
-  stacks: Size,
-  first_band: Size,
-  bands: Size,
-  top: Size,
-  edit drafts: [List<Notes>],
-  edit shape: Relief,
-) {
-  proved require drafts.size == sweep.plan.cast.size and are_blank(drafts)
-  claim every i in 0..drafts.size { drafts[i].size == (old drafts)[i].size }
-  claim every place: Level {
-    if sweep.agrees(place) {
-      are_all_right(place, sweep.plan.cast, drafts, first_band, stacks)
-    }
-  }
-
-  var first_stack: Size = 0
-  while first_stack < stacks {
-    invariant every place: Level {
-      if sweep.agrees(place) {
-        are_all_right(place, sweep.plan.cast, drafts, first_band, first_stack)
-      }
-    }
-
-    sweep.load_block(first_stack, first_band)
-    count = min(stacks - first_stack, sweep.plan.inner.columns / tile_side)
-    if sweep.plan.wants_relief {
-      for band in 0..bands {
-        for stack in 0..count { sweep.add_relief(stack, band, top, edit shape) }
-      }
-    }
-
-    sweep.survey_block(count, edit drafts)
-    first_stack += count
-  }
-}
-
-// The drafts keep their room for the next row of blocks.
-fn clear_all(edit drafts: [List<Notes>]) {
-  claim are_blank(drafts)
-  claim every i in 0..drafts.size { drafts[i].size == (old drafts)[i].size }
-
-  for edit own in drafts { clear_each(edit own) }
-}
-
-fn clear_each(edit bands: [Notes]) {
-  claim every notes in bands { notes == Notes {} }
-
-  for edit notes in bands { notes.clear() }
 }

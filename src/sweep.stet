@@ -6,80 +6,13 @@ import ./character { Character }
 import ./extreme { Extreme, limits, square_within }
 import ./grid { Cell, Extent, Side }
 import ./level { Level, overhang }
-import ./mask { Run, add_full_tile, add_tile, covers, tile_side }
+import ./mask { add_full_tile, add_tile, tile_side }
 import ./movement { Gap }
-import ./moves { Band }
+import ./notes { Notes, are_all_right, bands_are_right, gap_in_tile }
 import ./relief { Relief }
 import ./ring { Ring }
 import ./sketch { Field, Sketch }
 import ./terrain { Terrain }
-
-// One character's survey of one band.
-pub data Notes {
-  fits: List<Run> = [],
-  crouches: List<Run> = [],
-  trespasses: List<Run> = [],
-  lips: List<Run> = [],
-  low_ceilings: List<Run> = [],
-  moves: Band = Band {},
-}
-
-// Whether these notes on a band say just where the character fits and where it has to crouch, in
-// the first `stacks` tiles, and have no cell of any other.
-pub spec fn Notes.are_right(self, place: Level, who: Character, band: Int, stacks: Int) -> Bool {
-  opaque
-
-  every stack: Int {
-    every y in 0..tile_side {
-      every x in 0..tile_side {
-        gap = gap_in_tile(place, who.width, stack, band, x, y)
-        covers(@fits, stack, x, y) == (0 <= stack < stacks and movement.fits(who, gap))
-          and covers(@crouches, stack, x, y)
-            == (0 <= stack < stacks and movement.must_crouch(who, gap))
-      }
-    }
-  }
-}
-
-// The same, for each character's notes on the bands from `first_band` on.
-pub spec fn are_all_right(
-  place: Level,
-  cast: [Character],
-  notes: [List<Notes>],
-  first_band: Int,
-  stacks: Int,
-) -> Bool {
-  notes.size == cast.size
-    and every i, who in cast { bands_are_right(place, who, notes[i], first_band, stacks) }
-}
-
-pub spec fn bands_are_right(
-  place: Level,
-  who: Character,
-  bands: [Notes],
-  first_band: Int,
-  stacks: Int,
-) -> Bool {
-  every i, notes in bands { notes.are_right(place, who, first_band + i, stacks) }
-}
-
-pub spec fn gap_in_tile(place: Level, width: Int, stack: Int, band: Int, x: Int, y: Int) -> Gap {
-  opaque
-
-  place.gap(stack * tile_side + x, band * tile_side + y, width)
-}
-
-pub fn Notes.clear(edit self) {
-  claim self == Notes {}
-
-  @fits.clear()
-  @crouches.clear()
-  @trespasses.clear()
-  @lips.clear()
-  @low_ceilings.clear()
-  @moves.tops.clear()
-  @moves.slabs.clear()
-}
 
 // A block is surveyed for the cells in `inner`. It holds their footprints and their neighbors',
 // so it begins `margin` cells further west and north.

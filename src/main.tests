@@ -241,11 +241,13 @@ test "so does a level whose files are read in many blocks and pieces" with scena
   set_time_limit(120s)
   (format, top) = (each(Format.binary, Format.capped), each(165, 293))
 
-  // A file with rows of up to 2048 bytes is read many rows at a time, and any other by rows.
-  world = match each(0..4) {
+  // A file with rows of up to 2048 bytes is read many rows at a time, and any other by rows. Only
+  // one of more than 2048 rows has several rows of blocks in a stripe.
+  world = match each(0..5) {
     0 => outdoor_world(0)
     1 => street_world(24, 1)
     2 => strip_world(columns: 1024, rows: 67)
+    3 => strip_world(columns: 9, rows: 2200)
     else => strip_world(columns: 2049, rows: 6)
   }
 

@@ -57,6 +57,20 @@ On four cores, six characters on an outdoor level of 16384 x 16384 cells take 0.
 - Blocks grow with the widest character, so one that's thousands of cells wide takes seconds and gigabytes.
 
 ## How far to trust it
-- **Proved:** The plain measure of a footprint gives exactly its highest floor and lowest ceiling, and where it lets a character stand, every cell of the footprint has headroom. The 16-bit rules for fitting, moving, lips and low ceilings agree with the same rules in exact arithmetic. So do the shorter rules for ground with headroom to spare, and the quick tests that skip plain walking never pass a cell with a blocked move or a snag. No move enters a place where the body doesn't fit, and only a drop can be one-way. No PGM file makes the decoder or the reading of its header panic.
-- **Checked on every run:** The path behind each listed route begins at a start, and each of its moves is legal by heights that are read again and measured apart from the survey. If one weren't, the program would stop rather than print it. That this measure agrees with the plain one is only tested.
-- **Only tested:** The masks, which come from the vector code and the floods, match a separate cell-by-cell model on random levels. That includes deciding where there's headroom to spare. On that model, each route's directions lead into its own trap or perch, and it's the route that a plain search of the whole level picks. Grouping cells into areas, reading the inputs correctly, the report and the saved files are also only tested.
+The proofs are about runs that finish, on files that don't change while they're read. They begin at a binary file's samples, or at the grid that a text file was decoded to, and end before anything is printed or saved.
+
+**Proved**
+- The survey marks exactly the cells where a character fits, and exactly those where it can only crouch. So where it lets one stand, the whole footprint is in the level and has headroom. This is about the code that really runs, for any width: reading one or two bytes to a sample, the sliding minimums and maximums, skipping a block's ceilings, and joining the tiles and stripes. See `survey_all`, `Survey.of` and `standable_cells_have_headroom` in [src/survey.stet](src/survey.stet).
+- The 16-bit rules for fitting, moving, lips and low ceilings agree with the same rules in exact arithmetic. So do the shorter rules for ground with headroom to spare, and the quick tests that skip plain walking never pass a cell with a blocked move or a snag. No move enters a place where the body doesn't fit, and only a drop can be one-way.
+- No PGM file makes the decoder or the reading of its header panic. The check of a binary row refuses it just when a sample is above the maximum.
+
+**Checked on every run**
+- Each listed route is checked against heights that are read again, apart from the survey. That check is proved to be enough: a route that's listed begins at a start where the character fits, its legs join up, and each move is legal by the level's own heights and is the action that's named. See `have_routes` in [src/findings.stet](src/findings.stet).
+- The example of each listed drop, lip and low ceiling is checked against those heights too. That check is only tested, and a jut's example has none.
+- If a check fails, no report is printed, and the work is done again. If it fails again on the same survey, walkmap says that the bug is its own, and exits with 101. Otherwise it says that a binary file's heights changed, and exits with 2. So a bug that didn't happen twice running would still look like a changed file.
+
+**Only tested**
+- Applying the rules for moves and snags to each cell, and all that follows from them: the reachable ground, traps, perches, drops and snags, and their areas. These match a separate cell-by-cell model on random levels, at widths up to 129, and with files of every format. A second model, in Python, checks the built program's masks and routes on a small outdoor level. `sh slow/plain_check.sh tmp/walkmap` does that at 2100 x 2100, which takes five minutes and 10 GB. The full-size level is only compared with an earlier build's output.
+- That the route check passes on a good level, that each route ends in its own trap or perch, and that it's the route that a plain search of the whole level picks.
+- Reading headers, text grids and characters correctly, and that every row's samples are checked.
+- Handing each character its own survey, counting and looking up a mask's cells, the report, and the saved files, including `fits` and `stands`.

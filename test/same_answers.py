@@ -1,5 +1,8 @@
 #!/usr/bin/env python3
-"""Checks that a small copy of the outdoor level gives the same bytes as it did before tuning."""
+"""Checks that a small copy of the outdoor level gives the same bytes as it did before tuning.
+
+slow/plain_check.sh checks that this level's masks and routes are right.
+"""
 import glob
 import hashlib
 import os

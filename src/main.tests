@@ -64,6 +64,16 @@ test "a forbidden shelf fails the check only for those who can get onto it" with
   })
 }
 
+test "a second file of forbidden cells is refused, and doesn't hide the first" with scenarios {
+  with_tool(() => {
+    write_file("shelf", "P2 5 1 1  0 0 0 0 1")
+    write_file("blank", "P2 5 1 1  0 0 0 0 0")
+    expect run_command(
+      "floor ceiling cast --start 2,0 --start 0,0 --forbidden shelf --forbidden blank"
+    ) == refusal("--forbidden was given twice (see --help)")
+  })
+}
+
 test "a ceiling that's just too low is a snag" with scenarios {
   with_tool(() => {
     write_file("floor", "P2 2 1 9  0 0")

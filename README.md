@@ -23,7 +23,7 @@ The characters are a JSON list, as in [demo/characters.json](demo/characters.jso
 
 | Option | |
 |-|-|
-| `--start X,Y` | Where players begin. Give one or more. |
+| `--start X,Y` | Where players begin. Give one or more. No other option can be given two values. |
 | `--forbidden FILE` | A third PGM file, which is nonzero where nobody should stand. |
 | `--limit N` | Lists the N largest of each kind of hazard, 10 by default. All are counted. |
 | `--json` | Prints the report as JSON. |

@@ -104,7 +104,7 @@ fn run(options: Options) -> u8 {
 
 fn main() -> u8 {
   cores.use_huge_pages()
-  options = cli.read<Options>("walkmap") catch e { return cli.report(e) }
+  options = cli.read<Options>("walkmap", reject_repeats: true) catch e { return cli.report(e) }
   run(options) catch failure {
     match failure {
       :bad_input(message) => io.report(2, "walkmap: {system.unquoted_line(message)}")

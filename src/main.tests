@@ -1,5 +1,6 @@
 // These tests run the real main on a simulated machine.
 import random
+import sim
 import server/scenarios { CommandResult, read_file, read_file_bytes, run_command, write_file }
 import ./atlas { Hazard }
 import ./model { Model, World }
@@ -286,6 +287,57 @@ test "a binary sample that's too large is refused wherever it is" with scenarios
       expect run_command(command) == refusal("{name}: {pgm.Error.bad_sample.message}")
       expect run_command("{command} --start 0,9999")
         == refusal("{name}: {pgm.Error.bad_sample.message}")
+    }
+  })
+}
+
+// The files that `--out` saves for the scout.
+fn output_names() -> List<Text> {
+  masks = Hazard.all.map(kind => "{kind.name}") + ["fits", "stands", "reachable"]
+  masks.map(name => "scout.{name}.pbm") + ["scout.png"]
+}
+
+fn saved_in(folder: Str) -> List<List<u8>?> {
+  output_names().map(name => read_file_bytes("{folder}/{name}"))
+}
+
+// This has one more stripe than there are cores, so its south end is read after the rest.
+fn column(north: Int, south: Int) -> List<u8> {
+  pgm_file(List.filled_by(262, y => [if y < 256 { north } else { south }]), :binary)
+}
+
+test "a floor that changes during a run is refused before anything is saved" with scenarios {
+  set_time_limit(120s)
+  (before, after) = each((50, 255), (255, 50))
+  command = "floor ceiling cast --start 0,0 --limit {each(0, 1)} --out"
+  with_tool(() => {
+    write_file("ceiling", column(200, 200))
+    write_file("floor", column(50, after))
+    as_after = (run_command("{command} after"), saved_in("after"))
+    write_file("floor", column(50, before))
+    as_before = (run_command("{command} before"), saved_in("before"))
+    scenarios.wait(1s)
+
+    last = 200
+    operation = each(1..=last)
+    (ran, had_saved) = sim.pause_at_file_operation(
+      operation,
+      1m,
+      () => run_command("{command} maps"),
+      _ => {
+        write_file("floor", column(50, after))
+        saved_in("maps").any(file => file is not none)
+      },
+    )
+
+    if operation == last { expect had_saved != false }  // So no read was left out.
+
+    // A change that comes before all the reads, or after them all, does no harm.
+    if ran.exit_code == 0 {
+      expect [as_before, as_after].has((ran, saved_in("maps")))
+    } else {
+      expect ran == refusal("floor: the file changed while it was being read")
+      expect saved_in("maps").all(file => file is none)
     }
   })
 }

@@ -87,7 +87,17 @@ fn check_level(characters: [Character], options: Options) -> List<Findings> {
   results
 }
 
+// Nothing is saved or printed until each read of a grid has been followed by a check that the files
+// are as they were.
+spec fn are_reads_checked() -> Bool {
+  after layer.Layer.read returned _ { Terrain.check_unchanged returned _ }
+}
+
 fn run(options: Options) -> u8 {
+  claim before outputs.save { are_reads_checked() }
+  claim before print { are_reads_checked() }
+  claim never uses files except [files.read, io.make_folders, outputs.save]
+
   results = check_level(read_characters(options.characters), options) catch e {
     fail match e {
       Failure(failure) => failure

@@ -23,7 +23,7 @@
 - Areas are listed largest first, and ties in reading order. Only listed routes are drawn, but the masks and the picture have every hazard.
 - The default `snag` is rounded down, so a character under 16 units tall has no lips or low ceilings unless it gives its own.
 - Heights aren't scaled by a PGM file's maximum value, and anything but blanks or comments after a text file's samples, or anything at all after a binary one's, is refused.
-- A binary grid is read more than once. If its size or its time of change is different at the end, the run is refused as bad input, though `--out` may have saved its files by then.
+- A binary grid is read more than once. If its size or its time of change is different after the last read, the run is refused as bad input, and nothing is saved.
 - If a route or an example doesn't fit the heights that are read again, no report is printed, and the level is checked a second time to find out why. If that goes differently, a binary file is refused for having changed. If it goes the same way, the message says that it's a bug in walkmap, and the exit code is 101.
 - Names are letters, digits, `-` and `_`, and must differ by more than case, because they name files. An unknown field in a character is refused.
 - A picture's shades divide the range of the floors that aren't inside a wall. The floor at a start counts even if it's in one.

@@ -63,6 +63,7 @@ The proofs are about runs that finish, on files that don't change while they're 
 - The survey marks exactly the cells where a character fits, and exactly those where it can only crouch. So where it lets one stand, the whole footprint is in the level and has headroom. This is about the code that really runs, for any width: reading one or two bytes to a sample, the sliding minimums and maximums, skipping a block's ceilings, and joining the tiles and stripes. See `survey_all`, `Survey.of` and `standable_cells_have_headroom` in [src/survey.stet](src/survey.stet).
 - The 16-bit rules for fitting, moving, lips and low ceilings agree with the same rules in exact arithmetic. So do the shorter rules for ground with headroom to spare, and the quick tests that skip plain walking never pass a cell with a blocked move or a snag. No move enters a place where the body doesn't fit, and only a drop can be one-way.
 - No PGM file makes the decoder or the reading of its header panic. The check of a binary row refuses it just when a sample is above the maximum.
+- Neither the report nor any file is written until the grids' last read has been followed by a check that they haven't changed. See `run` in [src/main.stet](src/main.stet). That check is only tested, and it goes by each file's size and time of change.
 
 **Checked on every run**
 - Each listed route is checked against heights that are read again, apart from the survey. That check is proved to be enough: a route that's listed begins at a start where the character fits, its legs join up, and each move is legal by the level's own heights and is the action that's named. See `have_routes` in [src/findings.stet](src/findings.stet).

@@ -8,7 +8,7 @@ import ./character { Character }
 import ./findings { Findings, Inspection }
 import ./grid { Cell }
 import ./layer
-import ./outputs
+import ./outputs { Outputs }
 import ./relief { Relief }
 import ./report
 import ./survey
@@ -70,20 +70,17 @@ fn check_level(characters: [Character], options: Options) -> List<Findings> {
 
   (inspections, shape) = inspect(site, characters, options)
   results = findings.confirmed(site, inspections, () => inspect(site, characters, options).0)
-  if options.out is some(folder) and shape is some(found) {
-    outputs.save_all(
-      folder.path(),
-      site,
-      found,
-      options.starts,
-      inspections,
-      results,
-    ) catch io.Error(e) {
-      fail Failure.output_lost("{e.unquoted()}")
-    }
+  drawn: Outputs? = if shape is some(found) {
+    Outputs.draw(site, found, options.starts, inspections, results)
+  } else {
+    none
   }
 
   site.check_unchanged()
+  if options.out is some(folder) and drawn is some(files) {
+    files.save_in(folder.path()) catch e { fail Failure.output_lost("{e.unquoted()}") }
+  }
+
   results
 }
 

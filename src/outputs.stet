@@ -9,7 +9,7 @@ import ./findings { Findings, Inspection }
 import ./grid { Cell }
 import ./mask { Mask }
 import ./pbm
-import ./picture
+import ./picture { Pictures }
 import ./relief { Relief }
 import ./terrain { Terrain }
 
@@ -28,23 +28,31 @@ fn Content.suffix(self) -> Text {
   }
 }
 
-pub fn save_all(
-  folder: Path,
+// All that's to be saved. It has a name, maps and a picture for each character.
+pub type Outputs { names: List<Text>, maps: List<Maps>, pictures: Pictures }
+
+// This reads the floor again.
+pub fn Outputs.draw(
   site: Terrain,
   shape: Relief,
   starts: [Cell],
   take inspections: List<Inspection>,
   results: [Findings],
-) {
+) -> Outputs {
+  maps = into_maps(inspections)
+  pictures = picture.draw(site, shape, starts, maps, results)
+  Outputs { names: results.map(found => found.character), maps, pictures }
+}
+
+pub fn Outputs.save_in(self, folder: Path) {
   io.make_folders(folder, durable: false)
-  all_maps = into_maps(inspections)
-  pictures = picture.draw(site, shape, starts, all_maps, results)
-  _ = cores.map(List.filled_by(results.size * contents.size, i => i), i => {
-    (number, content) = (i % results.size, contents[i / results.size])
-    maps = all_maps[number]
-    name = "{results[number].character}.{content.suffix()}"
+  _ = cores.map(List.filled_by(@names.size * contents.size, i => i), i => {
+    (number, content) = (i % @names.size, contents[i / @names.size])
+    maps = @maps[number]
+    name = "{@names[number]}.{content.suffix()}"
     match content {
-      :picture => save(folder, name, pictures.file_size(number), add => pictures.write(number, add))
+      :picture =>
+        save(folder, name, @pictures.file_size(number), add => @pictures.write(number, add))
       :fits => save_mask(folder, name, maps.fits)
       :stands => save_mask(folder, name, maps.fits, maps.crouches)
       :reachable => save_mask(folder, name, maps.reachable)

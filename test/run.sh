@@ -33,5 +33,12 @@ expect_text out 'drop east 1'
 expect_exit 2 "$PROGRAM" missing ceiling cast --start 0,0
 expect_text err 'no such file or folder'
 
+# This file is half the size that its header says, and larger than any memory. It takes no disk.
+printf 'P5 1048576 1048576 65535\n' > cut
+truncate -s 1T cut
+expect_exit 2 timeout 10 "$PROGRAM" cut ceiling cast --start 0,0
+expect_text err 'fewer samples than its header says'
+rm cut
+
 expect_exit 0 "$PROGRAM" --help
 expect_text out usage

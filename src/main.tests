@@ -1,6 +1,7 @@
 // These tests run the real main on a simulated machine.
 import random
 import sim
+import system { Fs }
 import server/scenarios { CommandResult, read_file, read_file_bytes, run_command, write_file }
 import ./atlas { Hazard }
 import ./model { Model, World }
@@ -288,6 +289,42 @@ test "a binary sample that's too large is refused wherever it is" with scenarios
       expect run_command("{command} --start 0,9999")
         == refusal("{name}: {pgm.Error.bad_sample.message}")
     }
+  })
+}
+
+type Damage = cut(bytes: u8) | padded(bytes: u8) | header(at: u8, byte: u8)
+
+fn damaged(take file: List<u8>, damage: Damage) -> List<u8> {
+  match damage {
+    :cut(bytes) => file.truncate(file.size - 1 - bytes)
+    :padded(bytes) => file.grow_by(1 + Int(bytes), 0)
+    :header(at, byte) => file[at % 16] = byte
+  }
+
+  file
+}
+
+test "a damaged binary grid is refused for the decoder's reason, without being read whole" (
+  damage: Damage,
+  has_two_bytes: Bool,
+) with scenarios {
+  whole = pgm_file(List.filled(70, List.filled(70, if has_two_bytes { 300 } else { 200 })), :binary)
+  (name, file) = (each("floor", "ceiling", "forbidden"), damaged(whole, damage))
+  reason: pgm.Error? = {
+    _ = pgm.decode(file)
+    none
+  } catch e {
+    e
+  }
+
+  with_tool(() => {
+    for other in ["floor", "ceiling", "forbidden"] { write_file(other, whole) }
+    write_file(name, file)
+    ran = run_command("floor ceiling cast --forbidden forbidden --start 0,0")
+    if reason is some(error) { expect ran == refusal("{name}: {error.message}") }
+
+    // Only the characters are read whole, unless the damage made it a text file.
+    expect Fs.read.calls.size == if file.starts_with("P2") { 2 } else { 1 }
   })
 }
 

@@ -40,7 +40,8 @@ pub spec fn Layer.is_same_file(self, other: Layer) -> Bool {
     and file.name == same.name
 }
 
-// Returns none unless the file is a binary one that can be read in place. `decode` then says why.
+// Fails if the file's header or its size shows that it's damaged, since it may be too large to read
+// whole. Returns none for any other file that can't be read in place, which is left to `decode`.
 pub fn Layer.open_in_place(name: Str, path: Path) -> Layer? {
   {
     // Opening a pipe just to look at it could end the program that fills it.
@@ -50,8 +51,11 @@ pub fn Layer.open_in_place(name: Str, path: Path) -> Layer? {
     stat = file.stat()
     head = try file.read_exact(0, min(stat.size, header_bytes))
     Layer { name, layout: try pgm.layout(head, stat.size), source: :on_disk(file, stat, path) }
-  } catch _ {
-    none
+  } catch e {
+    match e {
+      pgm.Error(reason) => fail Error { message: "{name}: {reason.message}" }
+      io.Error(_) => none
+    }
   }
 }
 

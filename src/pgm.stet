@@ -25,17 +25,23 @@ pub fn Layout.sample_size(self) -> Int {
   if @maximum > 255 { 2 } else { 1 }
 }
 
-// Returns the layout of a binary file from its first bytes, if they hold the whole header and the
-// file is the right size. Otherwise `decode` can read it, or say what's wrong.
+// Returns the layout of a binary file from its first bytes, or fails as `decode` would if its
+// header or its size is wrong. Returns none for a text file, or if those bytes don't hold the whole
+// header.
 pub fn layout(head: [u8], file_size: Size) -> Layout? {
-  var tokens = Tokens { rest: try head.strip_prefix("P5") }
-  (extent, maximum) = tokens.header() catch _ { return none }
-  if not blanks.has(try tokens.rest.first()) { return none }
+  if head.size < 2 or head.starts_with("P2") { return none }
 
-  found = Layout { extent, maximum, start: try Size.of(head.size - tokens.rest.size + 1) }
-  count = try extent.columns.checked_mul(extent.rows)
-  if count.checked_mul(found.sample_size()) != file_size - found.start { return none }
-  found
+  var tokens = Tokens { rest: head.strip_prefix("P5") else fail Error.not_pgm }
+  (extent, maximum) = tokens.header() catch e {
+    if tokens.rest.is_empty() { return none }
+    fail e
+  }
+
+  if tokens.rest.is_empty() { return none }
+  header_size = head.size - tokens.rest.size
+  rest_size = try Size.of(file_size - header_size)
+  tokens.check_binary_size(sample_count(extent, rest_size), maximum, rest_size)
+  Layout { extent, maximum, start: try Size.of(header_size + 1) }
 }
 
 // Whether the samples can be too large, since the maximum is less than their bytes can hold.
@@ -114,14 +120,20 @@ pub fn decode(file: [u8]) -> Grid {
 
   var tokens = Tokens { rest: file[2..] }
   (extent, maximum) = tokens.header()
-
-  // Every sample takes at least a byte, so a false header can't make us allocate much.
-  count = extent.columns.checked_mul(extent.rows) else fail Error.too_short
-  if count >= tokens.rest.size { fail Error.too_short }
-
+  count = sample_count(extent, tokens.rest.size)
   samples = if is_text { tokens.text_samples(count) } else { tokens.binary_samples(count, maximum) }
   if largest(samples) > maximum { fail Error.bad_sample }
   Grid { extent, samples }
+}
+
+// `size` bytes follow the header. Every sample takes at least one, so a false header can't make us
+// allocate much.
+fn sample_count(extent: Extent, size: Size) -> Size {
+  claim if succeeds { result == extent.columns * extent.rows }
+
+  count = extent.columns.checked_mul(extent.rows) else fail Error.too_short
+  if count >= size { fail Error.too_short }
+  count
 }
 
 type Tokens { rest: [u8] }
@@ -173,18 +185,26 @@ fn Tokens.text_samples(edit self, count: Size) -> List<u16> {
   samples
 }
 
-fn Tokens.binary_samples(self, count: Size, maximum: u16) -> List<u16> {
-  claim if succeeds { result.size == count }
+// `size` bytes follow the header, and `rest` has the first of them.
+fn Tokens.check_binary_size(self, count: Size, maximum: u16, size: Size) {
+  claim if succeeds {
+    size == 1 + if maximum > 255 { 2 * count } else { count }
+  }
 
   // Exactly one blank follows the header, since a sample's bytes may look like more of them.
   if @rest.is_empty() or not blanks.has(@rest[0]) { fail Error.bad_maximum }
-  body = @rest[1..]
 
-  is_wide = maximum > 255
-  expected_size = if is_wide { 2 * count } else { count }
-  if body.size < expected_size { fail Error.too_short }
-  if body.size > expected_size { fail Error.too_long }
-  if is_wide { big_endian_samples(body) } else { body.map(byte => u16(byte)) }
+  expected_size = 1 + if maximum > 255 { 2 * count } else { count }
+  if size < expected_size { fail Error.too_short }
+  if size > expected_size { fail Error.too_long }
+}
+
+fn Tokens.binary_samples(self, count: Size, maximum: u16) -> List<u16> {
+  claim if succeeds { result.size == count }
+
+  @check_binary_size(count, maximum, @rest.size)
+  body = @rest[1..]
+  if maximum > 255 { big_endian_samples(body) } else { body.map(byte => u16(byte)) }
 }
 
 simd fn big_endian_samples(body: [u8]) -> List<u16> {

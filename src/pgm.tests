@@ -41,10 +41,12 @@ test "a file that can be read in place has the samples that decode gives" (
   count = body.size / if maximum > 255 { 2 } else { 1 }
   file = concat(["P5 {count + columns % 2} # one row\n1 {maximum}\n", body])
   decoded: Grid? = decode(file) catch _ { none }
-  found = layout(file, file.size) else {
-    expect decoded is none
+  header = layout(file, file.size) catch reason {
+    expect decode(file) fails Error(same) and same == reason
     return
   }
+
+  found = header else panic("it's a binary file, with its whole header")
 
   var samples = List.filled(found.extent.columns, u16(0))
   found.unpack(file[found.start..], edit samples)
@@ -60,4 +62,10 @@ test "a header that's cut short isn't taken for a whole one" {
   file = "P5 2 1 255\nab"
   expect layout(file.bytes[..each(0..=10)], each(10..=15)) is none
   expect layout(file.bytes[..11], 13)?.start == 11
+}
+
+test "nor is it taken for a damaged one" {
+  file = "P5 # two cells\n02 01 0255\nab"
+  expect layout(file.bytes[..each(0..file.size - 2)], file.size) is none
+  expect layout(file, file.size)?.start == file.size - 2
 }

@@ -50,8 +50,12 @@ pub fn Terrain.open(floor: cli.File, ceiling: cli.File, forbidden: cli.File?) ->
 }
 
 fn try_file(file: cli.File) -> Opened {
-  if Layer.open_in_place(file.text(), file.path()) is not none { return :in_place }
-  :decoded(layer.decode(file) catch e { return :refused(e) })
+  {
+    if Layer.open_in_place(file.text(), file.path()) is not none { return :in_place }
+    :decoded(layer.decode(file))
+  } catch e {
+    :refused(e)
+  }
 }
 
 pub fn Terrain.of(floor: Grid, ceiling: Grid, forbidden: Grid? = none) -> Terrain {

@@ -379,6 +379,16 @@ test "a floor that changes during a run is refused before anything is saved" wit
   })
 }
 
+test "a forbidden file that has a mask's name isn't saved over" with scenarios {
+  with_tool(() => {
+    shelf = "P2 5 1 1  0 0 0 0 1"
+    write_file("scout.perch.pbm", shelf)
+    ran = run_command("floor ceiling cast --forbidden scout.perch.pbm --start 2,0 --out .")
+    expect read_file("scout.perch.pbm") == shelf
+    expect ran == refusal("scout.perch.pbm: --out would replace it")
+  })
+}
+
 const demo = embed "../demo/"
 
 test "the demo level gives the report that's kept beside it" with scenarios {

@@ -1,4 +1,5 @@
 // These tests run the real main on a simulated machine.
+import file_details
 import random
 import sim
 import system { Fs }
@@ -386,6 +387,33 @@ test "a forbidden file that has a mask's name isn't saved over" with scenarios {
     ran = run_command("floor ceiling cast --forbidden scout.perch.pbm --start 2,0 --out .")
     expect read_file("scout.perch.pbm") == shelf
     expect ran == refusal("scout.perch.pbm: --out would replace it")
+  })
+}
+
+test "no input is saved over, whichever it is and however it's named" with scenarios {
+  set_time_limit(120s)
+  (input, name) = (each("floor", "ceiling", "cast", "shelf"), output_names()[each(0..11)])
+  spelling = each("maps/{name}", "./maps/../maps/{name}", "link")
+  with_tool(() => {
+    write_file(
+      "cast",
+      scout.replace("scout", "first").trim_suffix("]") + "," + scout.trim_prefix("["),
+    )
+    write_file("shelf", pgm_file([[0, 0, 0, 0, 1]], :binary))
+    contents = read_file_bytes(input) else panic("it was just written")
+    write_file("maps/{name}", contents)
+    scenarios.main_host().run_function(
+      () => file_details.make_symlink_below(io.Folder.open_to_edit("."), "link", "maps/{name}")
+    )
+
+    command = "floor ceiling cast --forbidden shelf --start 2,0".replace(input, spelling)
+    expect run_command("{command} --out maps") == refusal("{spelling}: --out would replace it")
+    expect saved_in("maps").filter_map(file => file) == [contents]
+    expect read_file_bytes("maps/first.png") is none
+
+    // An input may be in that folder under any other name.
+    write_file("maps/{input}", contents)
+    expect run_command("{command.replace(spelling, "maps/{input}")} --out maps").exit_code == 1
   })
 }
 

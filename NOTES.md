@@ -27,4 +27,4 @@
 - If a route or an example doesn't fit the heights that are read again, no report is printed, and the level is checked a second time to find out why. If that goes differently, a binary file is refused for having changed. If it goes the same way, the message says that it's a bug in walkmap, and the exit code is 101.
 - Names are letters, digits, `-` and `_`, and must differ by more than case, because they name files. An unknown field in a character is refused.
 - A picture's shades divide the range of the floors that aren't inside a wall. The floor at a start counts even if it's in one.
-- `--out` makes its folder, and replaces files of the same names there.
+- `--out` makes its folder, and replaces files of the same names there. If one of those is an input, the run is refused, and nothing is saved.

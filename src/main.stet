@@ -34,6 +34,12 @@ Options is cli.Cli {
   out as "--out FOLDER"
 }
 
+fn Options.inputs(self) -> List<cli.File> {
+  var files: List<cli.File> = [@floor, @ceiling, @characters]
+  if @forbidden is some(file) { files.push(file) }
+  files
+}
+
 type Failure = bad_input(Text) | output_lost(Text) | bug(Text)
 
 fn read_bytes(file: cli.File) -> List<u8> {
@@ -47,6 +53,16 @@ fn read_characters(file: cli.File) -> List<Character> {
 
 fn print(text: Str) {
   io.with_stdout(add => add(text)) catch e { fail Failure.output_lost("{e.unquoted()}") }
+}
+
+fn save_outputs(files: Outputs, folder: Path, inputs: [cli.File]) {
+  for input in inputs {
+    if files.would_replace(folder, input.path()) {
+      fail Failure.bad_input("{input.text()}: --out would replace it")
+    }
+  }
+
+  files.save_in(folder)
 }
 
 fn inspect(
@@ -78,7 +94,9 @@ fn check_level(characters: [Character], options: Options) -> List<Findings> {
 
   site.check_unchanged()
   if options.out is some(folder) and drawn is some(files) {
-    files.save_in(folder.path()) catch e { fail Failure.output_lost("{e.unquoted()}") }
+    save_outputs(files, folder.path(), options.inputs()) catch io.Error(e) {
+      fail Failure.output_lost("{e.unquoted()}")
+    }
   }
 
   results

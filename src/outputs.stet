@@ -18,6 +18,8 @@ type Content = picture | fits | stands | reachable | hazard(Hazard)
 const contents: List<Content> = [Content.picture, :fits, :stands, :reachable].list()
   + Hazard.all.map(kind => Content.hazard(kind))
 
+fn Content.file_name(self, character: Str) -> Text { "{character}.{@suffix()}" }
+
 fn Content.suffix(self) -> Text {
   match self {
     :picture => "png"
@@ -44,12 +46,22 @@ pub fn Outputs.draw(
   Outputs { names: results.map(found => found.character), maps, pictures }
 }
 
+pub fn Outputs.would_replace(self, folder: Path, file: Path) -> Bool {
+  for character in @names {
+    for content in contents {
+      if io.is_same_file("{folder}/{content.file_name(character)}", file) { return true }
+    }
+  }
+
+  false
+}
+
 pub fn Outputs.save_in(self, folder: Path) {
   io.make_folders(folder, durable: false)
   _ = cores.map(List.filled_by(@names.size * contents.size, i => i), i => {
     (number, content) = (i % @names.size, contents[i / @names.size])
     maps = @maps[number]
-    name = "{@names[number]}.{content.suffix()}"
+    name = content.file_name(@names[number])
     match content {
       :picture =>
         save(folder, name, @pictures.file_size(number), add => @pictures.write(number, add))

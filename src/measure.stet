@@ -106,9 +106,14 @@ spec fn are_all_gaps_of(place: Level, walks: [Walk], gaps: [List<Gap>]) -> Bool 
     and every n, walk in walks { are_gaps_of(place, walk.trail, walk.width, gaps[n]) }
 }
 
+// Each cell of a walk takes memory, so walks that are measured together have no more than this
+// many.
+pub const most_cells = 1 << 23
+
 // Returns the gap at each cell of each walk. Where the body overhangs the level's edge, that whole
 // stretch is called solid.
 pub fn gaps_along(site: Terrain, walks: [Walk]) -> List<List<Gap>> {
+  require walks.size == 1 or walks.sum(walk => walk.trail.cell_count()) <= most_cells
   claim every place: Level {
     if succeeds and site.holds(place) { are_all_gaps_of(place, walks, result) }
   }

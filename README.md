@@ -54,6 +54,7 @@ On four cores, six characters on an outdoor level of 16384 x 16384 cells take 0.
 - Binary files are read in place, in stripes on all cores. Vector loops slide minimums and maximums over blocks that stay in the cache, for all the characters at once. Text files and pipes are read whole.
 - Rows that repeat are kept once, so the floods, the hazards and the saved files take time and memory by how much detail a level has.
 - Each route is searched for only in the part of the level that can bear on it. With one start or a large `--limit` that may be all of it, which takes 100 MB more for each character under way.
+- Checking a listed route takes time for each of its cells, and only a few long ones are held at once. Sixty routes that each wind through half of a 4096 x 4096 level take 12 s and 330 MB. `python3 slow/long_routes.py tmp/walkmap` measures a smaller one.
 - Blocks grow with the widest character, so one that's thousands of cells wide takes seconds and gigabytes.
 
 ## How far to trust it

@@ -144,8 +144,15 @@ fn has_mismatch(site: Terrain, inspections: [Inspection]) -> Bool {
   false
 }
 
-// The trails of this many hazards are measured at once.
-const batch_size = 512
+const largest_batch = 512
+
+// Returns how many hazards have their trails measured at once.
+fn batch_size(inspections: [Inspection]) -> Int {
+  claim result >= 1
+
+  lengths = inspections.flat_map(each => each.subjects.map(subject => subject.trail.cell_count()))
+  (measure.most_cells / (lengths.max() else 1)).clamp(1, largest_batch)
+}
 
 pub fn of_all(site: Terrain, inspections: [Inspection]) -> List<Findings> {
   claim never uses files except [files.read]
@@ -158,7 +165,7 @@ pub fn of_all(site: Terrain, inspections: [Inspection]) -> List<Findings> {
     for k in 0..inspection.subjects.size { places.push((i, k)) }
   }
 
-  for batch in places.chunks(batch_size) {
+  for batch in places.chunks(batch_size(inspections)) {
     invariant results.all(found => found.lists_each_kind())
     invariant every place: Level {
       if site.holds(place) { have_routes(place, inspections, results) }

@@ -96,7 +96,23 @@ test "hazards that are measured in several batches keep their own routes" {
   set_time_limit(120s)
   floor = List.filled_by(48, y => List.filled_by(48, x => if x % 2 + y % 2 == 2 { 0 } else { 9 }))
   found = expect_plain_findings(yard(floor, List.filled(48, List.filled(48, 20))))
-  expect found.hazards[Int(Hazard.trap)].total > batch_size
+  expect found.hazards[Int(Hazard.trap)].total > largest_batch
+}
+
+test "so do those whose routes are too long for a full batch" {
+  set_time_limit(120s)
+
+  // A corridor has a row of pits beside its far end.
+  (columns, first_pit) = (18_000, 17_000)
+  pits = List.filled_by(columns, x => if x >= first_pit and x % 2 == 0 { 0 } else { 20 })
+  world = yard([List.filled(columns, 9), pits], List.filled(2, List.filled(columns, 20)))
+  inspection = Inspection(survey_of(world), world.who, world.starts, limit: largest_batch)
+  traps = of_all(terrain_of(world), [inspection])[0].hazards[Int(Hazard.trap)].largest
+
+  expect traps.size == 500 and traps.size * first_pit > measure.most_cells
+  for i, trap in traps {
+    expect trap.route?.end == Cell { x: first_pit + 2 * i, y: 1 }
+  }
 }
 
 test "a legal trail that leads into another trap is never listed" {

@@ -380,6 +380,30 @@ test "a floor that changes during a run is refused before anything is saved" wit
   })
 }
 
+test "a file call that fails never leads to a wrong report or a wrong map" with scenarios {
+  set_time_limit(120s)
+  with_tool(() => {
+    write_file("floor", pgm_file([[0, 100, 100, 120, 160]], :binary))
+    write_file("shelf", pgm_file([[0, 0, 0, 0, 1]], :capped))
+    command = "floor ceiling cast --forbidden shelf --start 2,0 --out"
+    (right, right_files) = (run_command("{command} right"), saved_in("right"))
+
+    last = 400
+    call = each(0..=last)
+    scenarios.main_host().edit_disk(disk => { disk.failing_calls = [call] })
+    ran = run_command("{command} maps")
+    unused = scenarios.main_host().edit_disk(disk => disk.failing_calls.take())
+    if call == last { expect not unused.is_empty() }  // So no call was left out.
+
+    if ran == right {
+      expect saved_in("maps") == right_files
+    } else {
+      expect ran.exit_code is 2 | 3 and ran.stdout == "" and ran.stderr.starts_with("walkmap: ")
+      for i, file in saved_in("maps") { expect file is none or file == right_files[i] }
+    }
+  })
+}
+
 test "a forbidden file that has a mask's name isn't saved over" with scenarios {
   with_tool(() => {
     shelf = "P2 5 1 1  0 0 0 0 1"

@@ -112,6 +112,7 @@ fn run(options: Options) -> u8 {
   claim before outputs.save { are_reads_checked() }
   claim before print { are_reads_checked() }
   claim never uses files except [files.read, io.make_folders, outputs.save]
+  claim never uses Console except [print]
 
   results = check_level(read_characters(options.characters), options) catch e {
     fail match e {

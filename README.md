@@ -14,7 +14,7 @@ That prints [demo/report.txt](demo/report.txt), which includes:
             at 6,19: walk east 23, crawl east 5, walk east 13, walk south 7
             at 47,26: drop south 1
 
-It exits with 0 if there are no errors, 1 if there are, 2 for bad input, 3 if its output can't be written, and 101 if it catches a bug of its own.
+It exits with 0 if there are no errors, 1 if there are, 2 for bad input, 3 if its output can't be written, 101 if it catches a bug of its own, and 102 if it can't get enough memory. A closed pipe, as with `| head`, ends it quietly with 141.
 
 ## Input
 The floor and the ceiling are PGM gray maps of one size, text or binary, whose samples are heights from 0 to 65535. A cell is solid if its ceiling isn't above its floor. `X,Y` is a column and a row, from `0,0` at the top left, and north is up.
@@ -69,10 +69,11 @@ The proofs are about runs that finish, on files that don't change while they're 
 **Checked on every run**
 - Each listed route is checked against heights that are read again, apart from the survey. That check is proved to be enough: a route that's listed begins at a start where the character fits, its legs join up, and each move is legal by the level's own heights and is the action that's named. See `have_routes` in [src/findings.stet](src/findings.stet).
 - The example of each listed drop, lip and low ceiling is checked against those heights too. That check is only tested, and a jut's example has none.
-- If a check fails, no report is printed, and the work is done again. If it fails again on the same survey, walkmap says that the bug is its own, and exits with 101. Otherwise it says that a binary file's heights changed, and exits with 2. So a bug that didn't happen twice running would still look like a changed file.
+- If a check fails, no report is printed, and the work is done again. If it fails again on the same survey, walkmap says that the bug is its own, and exits with 101. Otherwise it says that a binary file's heights changed, and exits with 2. So a bug that didn't happen twice running would still look like a changed file, and a file that keeps changing unseen can look like a bug.
 
 **Only tested**
 - Applying the rules for moves and snags to each cell, and all that follows from them: the reachable ground, traps, perches, drops and snags, and their areas. These match a separate cell-by-cell model on random levels, at widths up to 129, and with files of every format. A second model, in Python, checks the built program's masks and routes on a small outdoor level. `sh slow/plain_check.sh tmp/walkmap` does that at 2100 x 2100, which takes five minutes and 10 GB. The full-size level is only compared with an earlier build's output.
 - That the route check passes on a good level, that each route ends in its own trap or perch, and that it's the route that a plain search of the whole level picks.
 - Reading headers, text grids and characters correctly, and that every row's samples are checked.
+- That `--out` never replaces an input, and that a failed read or write never leads to a wrong report or a wrong map.
 - Handing each character its own survey, counting and looking up a mask's cells, the report, and the saved files, including `fits` and `stands`.

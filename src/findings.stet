@@ -201,6 +201,19 @@ fn spots_of(site: Terrain, inspections: [Inspection], batch: [(Size, Size)]) -> 
     Walk { trail: inspections[i].subjects[k].trail, width: inspections[i].who.width }
   }))
 
+  prove every place: Level {
+    if site.holds(place) {
+      every n, (i, k) in batch {
+        measure.are_gaps_of(
+          place,
+          inspections[i].subjects[k].trail,
+          inspections[i].who.width,
+          gaps[n],
+        )
+      }
+    }
+  }
+
   cores.map(List.filled_by(batch.size, n => n), n => {
     (i, k) = batch[n]
     inspections[i].spot(site, inspections[i].subjects[k], gaps[n])

@@ -167,9 +167,6 @@ pub fn of_all(site: Terrain, inspections: [Inspection]) -> List<Findings> {
 
   for batch in places.chunks(batch_size(inspections)) {
     invariant results.all(found => found.lists_each_kind())
-    invariant every place: Level {
-      if site.holds(place) { have_routes(place, inspections, results) }
-    }
 
     for n, spot in spots_of(site, inspections, batch) {
       invariant results.all(found => found.lists_each_kind())

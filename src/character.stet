@@ -10,7 +10,7 @@ pub type Name = Text
 
 pub type BodyHeight = u16 where it >= 1
 
-// The width is in cells, and all the other numbers are in the units of the level's heights.
+// The width and the leap are in cells. The other numbers are in the units of the level's heights.
 pub data Character {
   name: Name,
   width: Side,
@@ -19,6 +19,7 @@ pub data Character {
   step: u16,
   jump: u16,
   snag: u16,  // A lip or a ceiling that misses by no more than this is a snag.
+  leap: u8 = 0,
 } where crouch <= height and snag < height
 
 // A character as it's written in the file.
@@ -30,6 +31,7 @@ data Entry is Json {
   step: u16,
   jump: u16,
   snag: u16?,
+  leap: u8?,
 }
   where (crouch else height) <= height, "crouch can't be more than height",
     (snag else 0) < height, "snag has to be less than height"
@@ -60,5 +62,6 @@ fn Entry.with_defaults(self) -> Character {
     step: @step,
     jump: @jump,
     snag: @snag else (@height / 16),
+    leap: @leap else 0,
   }
 }

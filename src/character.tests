@@ -25,3 +25,14 @@ test "a mistake is refused with its reason" {
   expect complaint(scout_with("71", each("0", "65536"))).contains("height")
   expect complaint(scout_with("18", "-1")).contains("step")
 }
+
+test "a leap is a whole number of cells from 0 to 255, and 0 unless it's given" {
+  expect decode_all("[{scout}]")[0].leap == 0
+  for leap in [0, 1, 255] {
+    expect decode_all(scout_with("71", `71, "leap": ` + "{leap}"))[0].leap == leap
+  }
+
+  for leap in ["-1", "256", "2.5", "1e30"] {
+    expect complaint(scout_with("71", `71, "leap": ` + leap)).contains("leap")
+  }
+}

@@ -207,12 +207,12 @@ fn expect_plain_output(world: World, floor: Format, ceiling: Format, forbidden: 
   write_file("floor", pgm_file(world.floor, floor))
   write_file("ceiling", pgm_file(world.ceiling, ceiling))
   write_file("forbidden", pgm_file(world.forbidden, forbidden))
-  Character { name, width, height, crouch, step, jump, snag } = world.who
+  Character { name, width, height, crouch, step, jump, snag, leap } = world.who
   write_file(
     "cast",
     """
       [\{"name": "{name}", "width": {width}, "height": {height}, "crouch": {crouch},
-        "step": {step}, "jump": {jump}, "snag": {snag}}]
+        "step": {step}, "jump": {jump}, "snag": {snag}, "leap": {leap}}]
       """,
   )
 

@@ -161,6 +161,52 @@ pub proof fn climbers_keep_the_rules(who: Character, from: Gap, neighbors: [Gap;
     or every to in neighbors { is_plain_walk(who, from, to) }
 }
 
+// Whether a leap is legal, in plain arithmetic. `line` has the gap at each cell, with both ends.
+pub spec fn is_leap(who: Character, line: [Gap]) -> Bool {
+  if not (2 <= line.size - 1 <= who.leap) { return false }
+
+  (from, to) = (line[0], line[line.size - 1])
+  feet = max(from.ground, to.ground)
+  from.roof - from.ground >= who.height
+    and from.ground - line[1].ground > who.step
+    and to.ground - line[line.size - 2].ground > who.step
+    and to.ground - from.ground <= who.jump
+    and every gap in line { gap.ground <= feet and gap.roof - feet >= who.crouch }
+}
+
+// Whether the ground falls away so far that a leap can begin or end above it.
+pub inline fn is_edge(who: Character, ground: u16, beside: u16) -> Bool {
+  claim result == (ground - beside > who.step)
+
+  ground.saturating_sub(beside) > who.step
+}
+
+// Whether a leap joins two edges that face each other, and are near enough. `flight` is the opening
+// that all of its cells have in common.
+pub inline fn can_fly(who: Character, from: Gap, to: Gap, flight: Gap) -> Bool {
+  claim result
+    == (from.roof - from.ground >= who.height
+      and to.ground - from.ground <= who.jump
+      and flight.ground == max(from.ground, to.ground)
+      and flight.roof - flight.ground >= who.crouch)
+
+  is_clear = (flight.ground == max(from.ground, to.ground)) & fits(who, flight)
+  is_clear & can_stand(who, from) & (rise(from, to) <= who.jump)
+}
+
+pub fn can_leap(who: Character, line: [Gap]) -> Bool {
+  claim result == is_leap(who, line)
+
+  if not (2 <= line.size - 1 <= who.leap) { return false }
+
+  (from, to) = (line[0], line[line.size - 1])
+  var flight = from
+  for gap in line { flight = opening(flight, gap) }
+  is_edge(who, from.ground, line[1].ground)
+    and is_edge(who, to.ground, line[line.size - 2].ground)
+    and can_fly(who, from, to, flight)
+}
+
 pub type Action = walk | crawl | jump | drop
 
 // Returns what a player does to make a move, or none if it's illegal.

@@ -29,3 +29,28 @@ test soldier_action {
   (0, 200), (65535, 0)       => none
   (65000, 65535), (0, 65535) => :drop
 }
+
+fn soldier_leaps(grounds: List<u16>, roofs: List<u16>) -> Bool {
+  line = List.filled_by(grounds.size, i => Gap { ground: grounds[i], roof: roofs[i % roofs.size] })
+  can_leap(Character { ..soldier, leap: 4 }, line)
+}
+
+test soldier_leaps {
+  [50, 0], [200]              => false
+  [50, 0, 50], [200]          => true
+  [50, 0, 0, 0, 50], [200]    => true
+  [50, 0, 0, 0, 0, 50], [200] => false
+  [50, 0, 50], [122, 86, 86]  => true  // It begins standing, and may end crouching.
+  [50, 0, 50], [121, 86, 86]  => false
+  [50, 0, 50], [122, 85, 86]  => false
+  [50, 0, 20], [122, 86, 85]  => false  // The far ceiling has to clear the higher end too.
+  [50, 31, 31, 50], [200]     => true
+  [50, 32, 31, 50], [200]     => false
+  [50, 31, 32, 50], [200]     => false
+  [50, 0, 95], [200]          => true
+  [50, 0, 96], [200]          => false
+  [50, 0, 60, 0, 60], [200]   => true
+  [50, 0, 61, 0, 60], [200]   => false
+  [65000, 0, 19], [65535]     => true
+  [65460, 0, 65500], [65535]  => false
+}

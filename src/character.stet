@@ -22,6 +22,9 @@ pub data Character {
   leap: u8 = 0,
 } where crouch <= height and snag < height
 
+// No leap is shorter than two cells.
+pub fn Character.is_leaper(self) -> Bool { @leap >= 2 }
+
 // A character as it's written in the file.
 data Entry is Json {
   name: Name,

@@ -85,7 +85,7 @@ inline fn Flood.spill(edit self, wet: Patch, course: Course) {
 }
 
 // The cells that the flood may cross at, given those with a move there and those with one back.
-inline fn Course.gate(self, there: u64, back: u64) -> u64 {
+pub inline fn Course.gate(self, there: u64, back: u64) -> u64 {
   match self {
     :forward => there
     :backward => back

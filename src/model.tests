@@ -37,8 +37,14 @@ fn World.footprint(self, center: Cell) -> List<Cell>? {
 data Body { feet: Int, roof: Int, trespasses: Bool = false }
 
 // `spaces` has each cell whose footprint is in the level, and `bodies` those where the character
-// fits.
-pub type Model { who: Character, spaces: Map<Cell, Body>, bodies: Map<Cell, Body> }
+// fits. The other two have the far end of each leap from a cell, and of each one to it.
+pub type Model {
+  who: Character,
+  spaces: Map<Cell, Body>,
+  bodies: Map<Cell, Body>,
+  leaps_from: Map<Cell, List<Cell>> = Map(),
+  leaps_to: Map<Cell, List<Cell>> = Map(),
+}
 
 pub fn Model.new(world: World) -> Model {
   var spaces = Map<Cell, Body>(), bodies = Map<Cell, Body>()
@@ -60,8 +66,49 @@ pub fn Model.new(world: World) -> Model {
     }
   }
 
-  Model { who: world.who, spaces, bodies }
+  var model = Model { who: world.who, spaces, bodies }
+  for from in model.bodies.keys() {
+    for ahead in offsets {
+      for to in model.leaps_toward(from, ahead) {
+        model.leaps_from.get_or_insert(from, []).push(to)
+        model.leaps_to.get_or_insert(to, []).push(from)
+      }
+    }
+  }
+
+  model
 }
+
+fn Model.leaps_toward(self, from: Cell, ahead: (Int, Int)) -> List<Cell> {
+  var found = List<Cell>()
+  if not @stands(from) or not @falls_away(from, moved(from, ahead)) { return found }
+
+  for distance in 2..=Int(@who.leap) {
+    to = moved(from, ahead, distance)
+    after = @spaces.get(to) else break
+    if not @falls_away(to, moved(to, ahead, -1)) { continue }
+    if after.feet > @body(from).feet + @who.jump { continue }
+
+    feet = max(@body(from).feet, after.feet)
+    is_clear = List.filled_by(distance + 1, i => moved(from, ahead, i)).all(cell => {
+      @spaces.get(cell) is some(under) and under.feet <= feet and under.roof >= feet + @who.crouch
+    })
+
+    if is_clear { found.push(to) }
+  }
+
+  found
+}
+
+fn Model.falls_away(self, edge: Cell, beside: Cell) -> Bool {
+  @spaces.get(edge) is some(high)
+    and @spaces.get(beside) is some(low)
+    and low.feet < high.feet - @who.step
+}
+
+pub fn Model.landings(self, from: Cell) -> List<Cell> { @leaps_from.get(from) else [] }
+
+pub fn Model.takeoffs(self, to: Cell) -> List<Cell> { @leaps_to.get(to) else [] }
 
 pub fn Model.fits(self, cell: Cell) -> Bool { @bodies.has(cell) }
 

@@ -5,6 +5,7 @@
 // can reach the same cells in the others, so a search only needs a word for each slab. Open ground
 // has one slab to a tile.
 import ./grid { Cell, Direction, Extent }
+import ./leaps { Leaps }
 import ./mask { Mask, Run, Words, add_run, band_count, each_span, stack_count, tile_side }
 
 // The cells that have a move each way. `north` is for the top row, and `south` for the bottom one.
@@ -57,15 +58,24 @@ pub type Moves {
   pub readonly extent: Extent,
   pub readonly pitch: Size,
   pub readonly slabs: List<Slab>,
+  pub readonly leaps: Leaps?,
   first_words: List<Size>,  // One for each slab, and then the number of words.
   tiles: List<Tile>,
 }
 
 // `bands` is empty for a character that fits nowhere.
-pub simd fn Moves.of(extent: Extent, bands: [Band]) -> Moves {
+pub simd fn Moves.of(extent: Extent, bands: [Band], take leaps: Leaps? = none) -> Moves {
   // With an odd number of tiles in a stack, the words in a row don't all share a cache set.
   (stacks, tiles_down) = (stack_count(extent) + 2, (band_count(extent) + 1) | 1)
-  var moves = Moves { extent, pitch: tiles_down * tile_side, slabs: [], first_words: [], tiles: [] }
+  var moves = Moves {
+    extent,
+    pitch: tiles_down * tile_side,
+    slabs: [],
+    leaps,
+    first_words: [],
+    tiles: [],
+  }
+
   most_slabs = bands.sum(band => band.slabs.size - band.tops.size) + stacks * tiles_down
   moves.slabs.reserve_exact(most_slabs)
   moves.first_words.reserve_exact(most_slabs + 1)

@@ -1,5 +1,6 @@
 // What the survey writes down about each band, and what it means for that to be right.
 import ./character { Character }
+import ./ledges { Ledges }
 import ./level { Level, fits_nowhere }
 import ./mask { Run, band_count, covers, stack_count, tile_side }
 import ./movement { Gap }
@@ -13,6 +14,7 @@ pub data Notes {
   lips: List<Run> = [],
   low_ceilings: List<Run> = [],
   moves: Band = Band {},
+  ledges: Ledges = Ledges {},
 }
 
 // Whether these notes on a band say just where the character fits and where it has to crouch, in
@@ -79,6 +81,7 @@ pub fn Notes.clear(edit self) {
   @low_ceilings.clear()
   @moves.tops.clear()
   @moves.slabs.clear()
+  @ledges = Ledges {}
 }
 
 pub proof fn blank_suits_a_giant(place: Level, who: Character, bands: [Notes]) {

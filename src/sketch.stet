@@ -58,8 +58,8 @@ inline fn Field.at(self, spot: Spot) -> [u16] {
   @samples[@first + spot.y * @pitch + spot.west..][..half]
 }
 
-pub inline fn Field.whole_row(self, y: Int) -> [u16] {
-  @samples[@first + y * @pitch..][..tile_side]
+pub inline fn Field.whole_row(self, y: Int, west: Int = 0) -> [u16] {
+  @samples[@first + y * @pitch + west..][..tile_side]
 }
 
 inline fn Field.around(self, spot: Spot) -> Around {

@@ -3,6 +3,8 @@ import parallel
 import ./character { Character }
 import ./extreme { Extreme, limits }
 import ./grid { Cell, Extent }
+import ./leaps { Leaps }
+import ./ledges { Ledges }
 import ./level { Level }
 import ./mask { Mask, Run, band_count }
 import ./movement
@@ -74,7 +76,7 @@ pub fn map_all<T: Owned>(
   var (notes, shape) = survey_all(site, cast, wants_relief)
   extent = site.extent()
   digests = parallel.map_parts(edit notes, List.filled_by(cast.size + 1, i => i), (i, edit own) => {
-    digest(cast[i], Survey.of(extent, own[0].take()))
+    digest(cast[i], Survey.of(extent, cast[i], own[0].take()))
   })
 
   (digests, if wants_relief { shape } else { none })
@@ -157,11 +159,9 @@ fn in_cast_order(
   notes
 }
 
-fn Survey.of(extent: Extent, take bands: List<Notes>) -> Survey {
+fn Survey.of(extent: Extent, who: Character, take bands: List<Notes>) -> Survey {
   claim every place: Level {
-    every who: Character {
-      if is_survey_of(place, who, old bands) { result.has_right_room(place, who) }
-    }
+    if is_survey_of(place, who, old bands) { result.has_right_room(place, who) }
   }
 
   var fits = List<List<Run>>(), crouches = List<List<Run>>()
@@ -175,13 +175,16 @@ fn Survey.of(extent: Extent, take bands: List<Notes>) -> Survey {
     crouches.push(bands[i].crouches.take())
   }
 
+  leaps =
+    Leaps.of(extent, who, List.filled_by(bands.size, i => replace(edit bands[i].ledges, Ledges {})))
+  slabs = List.filled_by(bands.size, i => replace(edit bands[i].moves, Band {}))
   Survey {
     fits: Mask { extent, bands: fits },
     crouches: Mask { extent, bands: crouches },
     trespasses: gathered(extent, i => bands[i].trespasses.take()),
     lips: gathered(extent, i => bands[i].lips.take()),
     low_ceilings: gathered(extent, i => bands[i].low_ceilings.take()),
-    moves: Moves.of(extent, List.filled_by(bands.size, i => replace(edit bands[i].moves, Band {}))),
+    moves: Moves.of(extent, slabs, leaps),
   }
 }
 

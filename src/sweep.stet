@@ -19,6 +19,7 @@ import ./terrain { Terrain }
 pub type Plan {
   pub readonly cast: List<Character>,
   pub readonly wants_relief: Bool,
+  has_leapers: Bool,
   tallest: Int,
   widest: Side,
   pub readonly inner: Extent,
@@ -37,6 +38,7 @@ pub fn Plan.new(extent: Extent, take cast: List<Character>, wants_relief: Bool) 
   side = widest.round_up(tile_side)
   inner = Extent { columns: min(2 * side, extent.columns.round_up(tile_side)), rows: side }
   Plan {
+    has_leapers: cast.any(who => who.is_leaper()),
     tallest: cast.map(who => Int(who.height)).max() else 1,
     widest,
     wants_relief,
@@ -137,7 +139,7 @@ pub simd fn Sweep.load_block(edit self, first_stack: Size, first_band: Size) {
   highest_floor = @grounds.load(@floors, corner, movement.solid.ground)
   lowest_ceiling = @ceilings.lowest(corner, @roofs.size)
   @has_roofs = lowest_ceiling < highest_floor + @plan.tallest
-  if @has_roofs { _ = @roofs.load(@ceilings, corner, movement.solid.roof) }
+  if @needs_roofs() { _ = @roofs.load(@ceilings, corner, movement.solid.roof) }
 
   spec size = @grounds.size
   prove every place: Level {
@@ -160,13 +162,16 @@ pub simd fn Sweep.load_block(edit self, first_stack: Size, first_band: Size) {
   }
 }
 
+// A leap from higher ground can meet a ceiling that's far above all of this block's floors.
+inline fn Sweep.needs_roofs(self) -> Bool { @has_roofs or @plan.has_leapers }
+
 fn Sweep.widen(edit self, width: Side) {
   claim every place: Level {
     if (old self).shows(place) { @shows(place) }
   }
 
   @grounds.widen(width)
-  if @has_roofs { @roofs.widen(width) }
+  if @needs_roofs() { @roofs.widen(width) }
   if @has_forbidden { @forbidden_tops.widen(width) }
 }
 
@@ -326,6 +331,11 @@ simd fn Sweep.survey_tile(edit self, who: Character, stack: Size, band: Size, ed
     notes.moves.add_tile(@sketch.moves)
   } else {
     notes.moves.add_open_tile()
+  }
+
+  if who.is_leaper() {
+    roofs = @plan.field(@roofs, who.width, stack, band)
+    notes.ledges.add_tile(who, grounds, roofs, level_stack, @first_band + band)
   }
 
   if @has_forbidden {

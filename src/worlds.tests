@@ -41,6 +41,50 @@ pub fn random_world(seed: Int) -> World {
   }
 }
 
+pub fn with_leap(take world: World, leap: u8) -> World {
+  world.who.leap = leap
+  world
+}
+
+// A random level that's cut by trenches, for a character that leaps.
+pub fn leaping_world(seed: Int) -> World {
+  var rng = random.new(seed ^ 0x1ea9)
+  var world = with_leap(random_world(seed), [u8(2), 3, 4, 6, 12, 70, 255][rng.below(7)])
+  (columns, rows) = (world.floor[0].size, world.floor.size)
+  bottom = max((world.floor.filter_map(row => row.min()).min() else 0) - 4, 0)
+  for _ in 0..rng.below(6) {
+    (x, y, across) = (rng.below(columns), rng.below(rows), world.who.width + rng.below(3))
+    if rng.below(columns + rows) < columns {
+      fill(edit world.floor, x, 0, min(across, columns - x), rows, bottom)
+    } else {
+      fill(edit world.floor, 0, y, columns, min(across, rows - y), bottom)
+    }
+  }
+
+  world
+}
+
+// The longest leap just crosses this gorge, from column 100 to 355. It has a block in the middle
+// that's clear of its banks and of the level's edges, whichever way it's turned.
+pub fn gorge_world() -> World {
+  World {
+    floor: List.filled(300, List.filled_by(360, x => if 100 < x < 355 { 0 } else { 100 })),
+    ceiling: List.filled(300, List.filled(360, 999)),
+    forbidden: List.filled(300, List.filled(360, 0)),
+    who: Character {
+      name: "anyone",
+      width: 1,
+      height: 8,
+      crouch: 4,
+      step: 1,
+      jump: 2,
+      snag: 0,
+      leap: 255,
+    },
+    starts: [Cell { x: 0, y: 0 }],
+  }
+}
+
 // This is large enough to have blocks that are clear of its edges, and it's only roofed in the
 // west.
 pub fn outdoor_world(seed: Int) -> World {
@@ -148,7 +192,7 @@ pub fn street_world(width: Side, seed: Int) -> World {
 // A body bridges a drain without resting on it, and a buttress is just too long to be a jut.
 type Feature = pit | ledge | post | drain | beam | jut | buttress
 
-fn transposed(world: World) -> World {
+pub fn transposed(world: World) -> World {
   World {
     floor: columns_of(world.floor),
     ceiling: columns_of(world.ceiling),

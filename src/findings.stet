@@ -9,7 +9,6 @@ import ./grid { Cell, Direction }
 import ./juts
 import ./layer
 import ./level { Level }
-import ./mask { Mask }
 import ./measure { Walk }
 import ./movement { Gap }
 import ./reach { MissingWay }
@@ -255,7 +254,7 @@ fn Inspection.spot(self, site: Terrain, subject: Subject, gaps: [Gap]) -> Spot {
 
   Subject { kind, area, trail } = subject
   if kind.is_error {
-    route = @route_into(area, @atlas.cells_with(kind), trail, gaps) else fail @mismatch(subject)
+    route = @route_into(area, kind, trail, gaps) else fail @mismatch(subject)
     return Spot { area, route }
   }
 
@@ -299,7 +298,7 @@ fn Inspection.example(
   }
 }
 
-fn Inspection.route_into(self, area: Area, cells: Mask, trail: Trail, gaps: [Gap]) -> Route? {
+fn Inspection.route_into(self, area: Area, kind: Hazard, trail: Trail, gaps: [Gap]) -> Route? {
   claim if result is some(route) { @starts.has(route.start) }
   claim every place: Level {
     if result is some(route) and measure.are_gaps_of(place, trail, @who.width, gaps) {
@@ -307,16 +306,17 @@ fn Inspection.route_into(self, area: Area, cells: Mask, trail: Trail, gaps: [Gap
     }
   }
 
-  var path = trail.cells()
+  (path, aloft) = (trail.cells(), trail.aloft())
   if path.last() != area.first { return none }
 
-  // The route can stop as soon as it's inside.
-  while path.size > 1 and cells.has(path[path.size - 2]) {
-    invariant every i, cell in path { (cell.x, cell.y) == trail.position(i) }
-
-    _ = path.pop()
+  // The route can stop as soon as it's inside. A leap joins two traps, but not two perches.
+  var size = path.size
+  while aloft[..size - 1].find_last_where(is_aloft => not is_aloft) is some(stop)
+      and @atlas.cells_with(kind).has(path[stop])
+      and (stop == size - 2 or kind is :trap) {
+    size = stop + 1
   }
 
   // The gaps come from the level's heights, so this doesn't depend on the survey or the wave.
-  Route.along(path, gaps[..path.size], @who, @starts)
+  Route.along(path[..size], aloft[..size], gaps[..size], @who, @starts)
 }

@@ -182,7 +182,7 @@ fn cut(walks: [Walk], number: Size, edit stretches: List<Stretch>) {
   var cell = walk.trail.start, first = 1
   proof begins_at_its_start(walk.trail)
   stretches.push(Stretch(number, 0, cell, cell, walk.width))
-  for i, Stride { way, cells } in walk.trail.strides {
+  for i, Stride { way, cells, is_leap: _ } in walk.trail.strides {
     invariant every each in stretches { each.is_part_of(walks) }
     invariant first == 1 + length(walk.trail.strides[..i])
     invariant (cell.x, cell.y) == walk.trail.position(first - 1)

@@ -207,9 +207,9 @@ pub fn can_leap(who: Character, line: [Gap]) -> Bool {
     and can_fly(who, from, to, flight)
 }
 
-pub type Action = walk | crawl | jump | drop
+pub type Action = walk | crawl | jump | drop | leap
 
-// Returns what a player does to make a move, or none if it's illegal.
+// Returns what a player does to move one cell, or none if it's illegal.
 pub fn action(who: Character, from: Gap, to: Gap) -> Action? {
   claim (result is not none) == can_move(who, from, to)
 

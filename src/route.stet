@@ -5,7 +5,7 @@ import ./grid { Cell, Direction }
 import ./level { Level }
 import ./movement { Action, Gap }
 
-// The same move, made for some number of cells.
+// The same move, made for some number of cells, or else one leap of that many.
 pub data Leg { from: Cell, action: Action, direction: Direction, cells: Int }
 
 // Other modules make one by `along`, which checks it.
@@ -35,9 +35,16 @@ spec fn position_after(start: Cell, legs: [Leg], count: Int) -> (Int, Int) {
 spec fn Leg.position(self, moves: Int) -> (Int, Int) { @direction.ahead((@from.x, @from.y), moves) }
 
 spec fn Leg.is_legal(self, place: Level, who: Character) -> Bool {
+  if @action is :leap { return movement.is_leap(who, @gaps(place, who.width)) }
+
   @cells >= 1 and every i in 0..@cells {
     action_between(place, who, @position(i), @position(i + 1)) == @action
   }
+}
+
+// The level's gap at each of the leg's cells, with both ends.
+spec fn Leg.gaps(self, place: Level, width: Int) -> [Gap] {
+  range_list(0, @cells + 1).map(i => place.gap(@position(i).0, @position(i).1, width))
 }
 
 spec fn action_between(place: Level, who: Character, from: (Int, Int), to: (Int, Int)) -> Action? {
@@ -54,17 +61,25 @@ spec fn are_gaps_at(place: Level, path: [Cell], width: Int, gaps: [Gap]) -> Bool
 }
 
 // Describes a path, or returns none if it doesn't begin at a start where the character fits, or has
-// an illegal move. `gaps` has the space at each of its cells.
-pub fn Route.along(path: [Cell], gaps: [Gap], who: Character, starts: [Cell]) -> Route? {
-  require path.size > 0, gaps.size == path.size
+// an illegal move. `gaps` has the space at each of its cells, and `aloft` says which are leapt
+// over.
+pub fn Route.along(
+  path: [Cell],
+  aloft: [Bool],
+  gaps: [Gap],
+  who: Character,
+  starts: [Cell],
+) -> Route? {
+  require path.size > 0, gaps.size == path.size, aloft.size == path.size, not aloft[path.size - 1]
   claim if result is some(route) {
     route.start == path[0] and route.end == path[path.size - 1] and starts.has(route.start)
   }
 
   claim (result is not none)
-    == (starts.has(path[0])
-      and movement.fits(who, gaps[0])
-      and every i in 1..path.size { is_legal_move(path, gaps, who, i) })
+    == (starts.has(path[0]) and movement.fits(who, gaps[0]) and every i in 1..path.size {
+      aloft[i] or is_legal_move(path, gaps, who, stop_before(aloft, i), i)
+    })
+
   claim every place: Level {
     if result is some(route) and are_gaps_at(place, path, who.width, gaps) {
       route.can_be_followed(place, who)
@@ -73,27 +88,76 @@ pub fn Route.along(path: [Cell], gaps: [Gap], who: Character, starts: [Cell]) ->
 
   if not starts.has(path[0]) or not movement.fits(who, gaps[0]) { return none }
 
-  var legs = List<Leg>()
+  var legs = List<Leg>(), stop = 0
   for i in 1..path.size {
-    invariant are_joined(path[0], legs, path[i - 1])
+    invariant 0 <= stop < i and stop == stop_before(aloft, i)
+    invariant are_joined(path[0], legs, path[stop])
     invariant every place: Level {
       if are_gaps_at(place, path, who.width, gaps) {
         every leg in legs { leg.is_legal(place, who) }
       }
     }
 
-    direction = try direction_between(path[i - 1], path[i])
-    action = try movement.action(who, gaps[i - 1], gaps[i])
-    add_leg(edit legs, Leg { from: path[i - 1], action, direction, cells: 1 })
+    if aloft[i] { continue }
+    add_leg(edit legs, try leg_between(path, gaps, who, stop, i))
+    stop = i
   }
 
   Route { start: path[0], legs, end: path[path.size - 1] }
 }
 
-spec fn is_legal_move(path: [Cell], gaps: [Gap], who: Character, i: Int) -> Bool {
-  1 <= i < min(path.size, gaps.size)
-    and (path[i].x - path[i - 1].x).abs() + (path[i].y - path[i - 1].y).abs() == 1
-    and movement.can_move(who, gaps[i - 1], gaps[i])
+// The last cell before this one that isn't leapt over.
+spec fn stop_before(aloft: [Bool], i: Int) -> Int {
+  if i > 1 and aloft.get(i - 1) == true { stop_before(aloft, i - 1) } else { i - 1 }
+}
+
+// Whether the path goes straight from one of its cells to another, by one legal move or leap.
+spec fn is_legal_move(path: [Cell], gaps: [Gap], who: Character, from: Int, to: Int) -> Bool {
+  opaque
+
+  0 <= from < to < min(path.size, gaps.size)
+    and (any way: Direction { runs_straight(path, from, to, way) })
+    and if to == from + 1 {
+      movement.can_move(who, gaps[from], gaps[to])
+    } else {
+      movement.is_leap(who, gaps[from..to + 1])
+    }
+}
+
+spec fn runs_straight(path: [Cell], from: Int, to: Int, way: Direction) -> Bool {
+  0 <= from <= to < path.size and every i in from..to + 1 {
+    (path[i].x, path[i].y) == way.ahead((path[from].x, path[from].y), i - from)
+  }
+}
+
+inline fn leg_between(path: [Cell], gaps: [Gap], who: Character, from: Int, to: Int) -> Leg? {
+  require 0 <= from < to < path.size, gaps.size == path.size
+  claim (result is not none) == is_legal_move(path, gaps, who, from, to)
+  claim if result is some(leg) {
+    leg.from == path[from] and leg.position(leg.cells) == (path[to].x, path[to].y)
+  }
+
+  claim every place: Level {
+    if result is some(leg) and are_gaps_at(place, path, who.width, gaps) {
+      leg.is_legal(place, who)
+    }
+  }
+
+  direction = try direction_between(path[from], path[from + 1])
+  for i in from + 1..to {
+    invariant runs_straight(path, from, i, direction)
+
+    if path[i].toward(direction) != path[i + 1] { return none }
+  }
+
+  action = if to == from + 1 {
+    try movement.action(who, gaps[from], gaps[to])
+  } else {
+    if not movement.can_leap(who, gaps[from..to + 1]) { return none }
+    Action.leap
+  }
+
+  Leg { from: path[from], action, direction, cells: to - from }
 }
 
 inline fn direction_between(from: Cell, to: Cell) -> Direction? {
@@ -108,7 +172,10 @@ inline fn direction_between(from: Cell, to: Cell) -> Direction? {
 }
 
 inline fn add_leg(edit legs: List<Leg>, leg: Leg) {
-  if legs.last() is some(last) and last.action == leg.action and last.direction == leg.direction {
+  if legs.last() is some(last)
+      and leg.action != :leap
+      and last.action == leg.action
+      and last.direction == leg.direction {
     legs[legs.size - 1].cells += leg.cells
   } else {
     legs.push(leg)

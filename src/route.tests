@@ -21,7 +21,7 @@ const corridor = Level {
 fn legs_along(columns: [Int], start: Int) -> List<Leg>? {
   path = columns.map(x => Cell { x, y: 0 })
   gaps = path.map(cell => corridor.gap_at(cell, scout.width))
-  Route.along(path, gaps, scout, [Cell { x: start, y: 0 }])?.legs
+  Route.along(path, path.map(_ => false), gaps, scout, [Cell { x: start, y: 0 }])?.legs
 }
 
 test "moves that repeat are joined into legs" {
@@ -42,5 +42,25 @@ test "a path that begins elsewhere, skips a cell or climbs too high isn't a rout
 test "a path of one cell is only a route if the character fits there" {
   start = Cell { x: 0, y: 0 }
   expect legs_along([0], start: 0)?.size == 0
-  expect Route.along([start], [Gap { ground: 0, roof: 35 }], scout, [start]) is none
+  expect Route.along([start], [false], [Gap { ground: 0, roof: 35 }], scout, [start]) is none
+}
+
+// A path over stones that have a pit between each two. It leaps over the pits.
+fn legs_over_stones(places: [(Int, Int)], leap: u8) -> List<Leg>? {
+  path = places.map(((x, y)) => Cell { x, y })
+  aloft = List.filled_by(path.size, i => i % 2 == 1)
+  gaps = aloft.map(is_pit => Gap { ground: if is_pit { 0 } else { 100 }, roof: 300 })
+  Route.along(path, aloft, gaps, Character { ..scout, leap }, path[..1])?.legs
+}
+
+test "leaps that repeat are each a leg" {
+  expect legs_over_stones([(0, 0), (1, 0), (2, 0), (3, 0), (4, 0)], leap: 4) == [
+    Leg { from: Cell { x: 0, y: 0 }, action: :leap, direction: :east, cells: 2 },
+    Leg { from: Cell { x: 2, y: 0 }, action: :leap, direction: :east, cells: 2 },
+  ]
+}
+
+test "a leap that's too long, turns or skips a cell isn't a route" {
+  expect legs_over_stones([(0, 0), (1, 0), (2, 0)], leap: 1) is none
+  expect legs_over_stones([(0, 0), (1, 0), each((1, 1), (0, 0), (3, 0))], leap: 9) is none
 }

@@ -1,8 +1,8 @@
 // A path from cell to cell, which nothing has checked yet.
 import ./grid { Cell, Direction }
 
-// The same move, made for some number of cells.
-pub data Stride { way: Direction, cells: Size }
+// The same move, made for some number of cells, or else one leap of that many.
+pub data Stride { way: Direction, cells: Size, is_leap: Bool = false }
 
 pub data Trail { start: Cell, strides: List<Stride> }
 
@@ -45,6 +45,17 @@ pub fn Trail.cells(self) -> List<Cell> {
   }
 
   cells
+}
+
+// Returns whether each of its cells is only flown over.
+pub fn Trail.aloft(self) -> List<Bool> {
+  var flags: List<Bool> = [false]
+  for stride in @strides {
+    flags.grow_by(stride.cells, stride.is_leap)
+    flags[flags.size - 1] = false
+  }
+
+  flags
 }
 
 // Later strides don't change where the earlier ones go.

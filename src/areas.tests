@@ -30,7 +30,7 @@ test "touching areas match a plain search" (seed: Int) {
   }
 
   cells = mask_where(extent, cell => is_in[cell.y * columns + cell.x])
-  plain = groups(all_cells(extent).filter(cell => cells.has(cell)), (_, _) => true)
+  plain = groups(all_cells(extent).filter(cell => cells.has(cell)), model.touching)
   for limit in [0, 1, 3, 1 << 56] { expect_ranking(touching(cells, limit), plain, limit) }
 }
 
@@ -41,7 +41,7 @@ test "linked areas match a plain search" (seed: Int) {
   members = all_cells(legal.extent).filter(cell => plain.fits(cell))
   expect_ranking(
     linked(Reach.of(legal, members).reached, legal, limit: 10_000),
-    groups(members, (a, b) => plain.can_move(a, b) or plain.can_move(b, a)),
+    groups(members, cell => plain.after(cell) + plain.before(cell)),
     limit: 10_000,
   )
 }

@@ -1,6 +1,9 @@
 import ./helpers { mask_where }
 import ./model { Model, World }
-import ./worlds { outdoor_world, random_world, street_world, survey_of, wide_outdoor_world }
+import ./worlds {
+  leaping_world, outdoor_world, random_world, street_world, survey_of, wide_outdoor_world,
+  with_leap,
+}
 
 // Returns the kinds of hazard that the level has.
 fn expect_plain_hazards(world: World) -> List<Hazard> {
@@ -19,6 +22,16 @@ fn expect_plain_hazards(world: World) -> List<Hazard> {
 
 test "each hazard's mask matches the cell-by-cell check" (seed: Int) {
   _ = expect_plain_hazards(random_world(seed))
+}
+
+test "so does each for a character that leaps" (seed: Int) {
+  _ = expect_plain_hazards(leaping_world(seed))
+}
+
+test "so does each for one that leaps out of doors" {
+  set_time_limit(120s)
+  (width, leap) = each((1, u8(255)), (3, u8(20)), (10, u8(45)))
+  expect expect_plain_hazards(with_leap(wide_outdoor_world(width, width), leap)).size >= 5
 }
 
 test "so does each in a level of many tiles" {

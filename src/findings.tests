@@ -1,6 +1,8 @@
 import ./helpers { all_cells }
 import ./model { Model, World, moved, offsets, plain_area }
-import ./worlds { outdoor_world, random_world, street_world, survey_of, terrain_of }
+import ./worlds {
+  leaping_world, outdoor_world, random_world, street_world, survey_of, terrain_of, with_leap,
+}
 
 // Follows the directions as a player would, and returns where they lead.
 fn replay(plain: Model, route: Route) -> Cell {
@@ -8,6 +10,12 @@ fn replay(plain: Model, route: Route) -> Cell {
   expect plain.fits(here)
   for leg in route.legs {
     expect leg.from == here
+    if leg.action is :leap {
+      here = moved(here, offsets[Int(leg.direction)], leg.cells)
+      expect plain.landings(leg.from).has(here)
+      continue
+    }
+
     for _ in 0..leg.cells {
       next = moved(here, offsets[Int(leg.direction)])
       expect plain.can_move(here, next)
@@ -59,6 +67,10 @@ test "every error has a legal route into its own area, and every warning a true 
   _ = expect_plain_findings(random_world(seed))
 }
 
+test "so do those of a character that leaps" (seed: Int) {
+  _ = expect_plain_findings(leaping_world(seed))
+}
+
 test "so do those of a wide character" (seed: Int) {
   set_time_limit(120s)
   found = expect_plain_findings(street_world(6 + (seed / 2).floor_mod(19), seed))
@@ -67,7 +79,7 @@ test "so do those of a wide character" (seed: Int) {
 
 test "so do those of a level of many tiles" {
   set_time_limit(120s)
-  expect expect_plain_findings(outdoor_world(0)).has_errors()
+  expect expect_plain_findings(with_leap(outdoor_world(0), each(0, 12))).has_errors()
 }
 
 // A level for a character that's 4 tall and can't climb, which starts in the northwest corner.
@@ -90,6 +102,37 @@ test "two pits that touch, with no way between them, each get a route of their o
 
   traps = expect_plain_findings(world).hazards[Int(Hazard.trap)].largest
   expect traps.filter_map(spot => spot.route?.end.x) == [1, 2]
+}
+
+test "pits that only a leap joins are one trap, whose route stops in the nearer" {
+  // Nobody can get onto the post at 2, since there's no room to stand on either side of it.
+  world = World {
+    ..yard([[12, 0, 8, 0, 12, 0, 10, 30]], [[16, 99, 99, 99, 16, 99, 99, 99]]),
+    who: Character {
+      name: "box",
+      width: 1,
+      height: 6,
+      crouch: 4,
+      step: 0,
+      jump: 2,
+      snag: 0,
+      leap: 6,
+    },
+    starts: [Cell { x: 7, y: 0 }],
+  }
+
+  traps = expect_plain_findings(world).hazards[Int(Hazard.trap)].largest
+  expect traps.map(spot => (spot.area.cells, spot.route?.end.x)) == [(6, 6)]
+}
+
+test "a route that leaps from one perch to another ends on its own" {
+  world = World {
+    ..with_leap(yard([[9, 9, 0, 9]], [[20, 20, 20, 20]]), 2),
+    forbidden: [[0, 1, 0, 1]],
+  }
+
+  perches = expect_plain_findings(world).hazards[Int(Hazard.perch)].largest
+  expect perches.filter_map(spot => spot.route?.end.x) == [1, 3]
 }
 
 test "hazards that are measured in several batches keep their own routes" {

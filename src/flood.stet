@@ -1,5 +1,6 @@
 // A flood fill that moves a slab at a time.
 import ./grid { Cell }
+import ./leaps { Leaps }
 import ./moves { Moves, bit_of }
 
 // Whether a flood goes the way that moves do, or against them.
@@ -8,8 +9,13 @@ pub type Course = forward | backward | either_way
 // Some cells of a slab, in each of its rows.
 pub data Patch { slab: Size, bits: u64 }
 
+inline fn Patch.at(cell: Cell, legal: Moves) -> Patch {
+  Patch { slab: legal.slab_at(legal.word_of(cell)), bits: bit_of(cell) }
+}
+
 pub type Flood {
   legal: read Moves,
+  leaps: read Leaps?,
   course: Course,
   pub dry: List<u64>,  // For each slab, the cells that the flood may still take.
 
@@ -21,11 +27,15 @@ pub type Flood {
 }
 
 pub fn Flood.over(take ground: List<u64>, legal: read Moves, course: Course) -> Flood {
-  Flood { legal, course, dry: ground }
+  Flood { legal, leaps: legal.leaps, course, dry: ground }
 }
 
 pub fn Flood.everywhere(legal: read Moves, course: Course) -> Flood {
   Flood.over(List.filled(legal.slabs.size, u64.max_value()), legal, course)
+}
+
+pub fn Flood.on_foot(legal: read Moves, course: Course) -> Flood {
+  Flood { ..Flood.everywhere(legal, course), leaps: none }
 }
 
 pub fn Flood.has(self, cell: Cell) -> Bool {
@@ -35,7 +45,7 @@ pub fn Flood.has(self, cell: Cell) -> Bool {
 // The body has to fit at each of the cells.
 pub simd fn Flood.spread_from(edit self, cells: [Cell]) {
   for cell in cells {
-    seed = Patch { slab: @legal.slab_at(@legal.word_of(cell)), bits: bit_of(cell) }
+    seed = Patch.at(cell, @legal)
     match @course {
       :forward => @spread(seed, :forward, _ => {})
       :backward => @spread(seed, :backward, _ => {})
@@ -82,6 +92,16 @@ inline fn Flood.spill(edit self, wet: Patch, course: Course) {
       pour(legal, course, Patch { slab, bits }, edit @dry, edit @to_east)
     })
   }
+
+  if @leaps is some(leaps) { @leap_from(wet, leaps, course) }
+}
+
+fn Flood.leap_from(edit self, wet: Patch, leaps: Leaps, course: Course) {
+  legal = @legal
+  (top, end) = legal.words_in(wet.slab)
+  leaps.each_from(legal.origin_of(top), end - top, wet.bits, course, (_, cell) => {
+    pour(legal, course, Patch.at(cell, legal), edit @dry, edit @fresh)
+  })
 }
 
 // The cells that the flood may cross at, given those with a move there and those with one back.

@@ -79,21 +79,27 @@ inline fn each_partner(
   }
 }
 
-// Visits each of some cells of a word with each cell that a leap joins it to. `origin` is the
-// word's bit 0.
+// Visits each of some cells with each cell that a leap joins it to. They're the same bits of a word
+// in some rows of one tile, and `origin` is the first row's bit 0.
 pub inline fn Leaps.each_from(
   self,
   origin: Cell,
+  rows: Int,
   bits: u64,
   course: Course,
   visit: fn(Cell, Cell),
 ) {
-  var left = bits & @ends.word(origin)
-  while left != 0 {
-    from = Cell { ..origin, x: origin.x + masks.first_set_bit(left) }
-    @each_along(@rows[from.y], from.x, course, x => visit(from, Cell { ..from, x }))
-    @each_along(@columns[from.x], from.y, course, y => visit(from, Cell { ..from, y }))
-    left = masks.clear_first_set_bit(left)
+  words = @ends.tiles[@ends.tile_of(origin)][..]
+  if words.is_empty() { return }
+
+  for i, word in words[origin.y % tile_side..][..rows] {
+    var left = bits & word
+    while left != 0 {
+      from = Cell { x: origin.x + masks.first_set_bit(left), y: origin.y + i }
+      @each_along(@rows[from.y], from.x, course, x => visit(from, Cell { ..from, x }))
+      @each_along(@columns[from.x], from.y, course, y => visit(from, Cell { ..from, y }))
+      left = masks.clear_first_set_bit(left)
+    }
   }
 }
 
@@ -124,7 +130,7 @@ fn Ends.add(edit self, cell: Cell) {
 }
 
 // Returns the word that has a cell.
-inline fn Ends.word(self, cell: Cell) -> u64 {
+pub inline fn Ends.word(self, cell: Cell) -> u64 {
   words = @tiles[@tile_of(cell)][..]
   if words.is_empty() { 0 } else { words[cell.y % tile_side] }
 }

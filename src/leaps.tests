@@ -10,7 +10,7 @@ fn partners(found: Survey, cell: Cell, course: Course) -> Set<Cell> {
   var cells = Set<Cell>()
   if found.moves.leaps is some(leaps) {
     origin = Cell { ..cell, x: cell.x - cell.x % tile_side }
-    leaps.each_from(origin, bit_of(cell), course, (_, to) => { _ = cells.add(to) })
+    leaps.each_from(origin, 1, bit_of(cell), course, (_, to) => { _ = cells.add(to) })
   }
 
   cells

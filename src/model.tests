@@ -127,15 +127,26 @@ pub fn Model.can_move(self, from: Cell, to: Cell) -> Bool {
   after.feet - before.feet <= if @stands(from) { max(@who.step, @who.jump) } else { @who.step }
 }
 
-// Returns the seeds, and all that can be got to by going between touching cells that are linked.
-pub fn search(seeds: [Cell], is_linked: fn(Cell, Cell) -> Bool) -> Set<Cell> {
+// Returns the cells that one move or leap leads to from this one.
+pub fn Model.after(self, from: Cell) -> List<Cell> {
+  touching(from).filter(to => @can_move(from, to)) + @landings(from)
+}
+
+// Returns those that one leads here from.
+pub fn Model.before(self, to: Cell) -> List<Cell> {
+  touching(to).filter(from => @can_move(from, to)) + @takeoffs(to)
+}
+
+pub fn touching(cell: Cell) -> List<Cell> {
+  List.filled_by(9, i => moved(cell, (i % 3 - 1, i / 3 - 1)))
+}
+
+// Returns the seeds, and all that can be got to by following links.
+pub fn search(seeds: [Cell], links: fn(Cell) -> List<Cell>) -> Set<Cell> {
   var found = Set.of(seeds), waiting = copy seeds
   while waiting.pop() is some(from) {
-    for dy in -1..=1 {
-      for dx in -1..=1 {
-        to = moved(from, (dx, dy))
-        if is_linked(from, to) and found.add(to) { waiting.push(to) }
-      }
+    for to in links(from) {
+      if found.add(to) { waiting.push(to) }
     }
   }
 
@@ -143,23 +154,23 @@ pub fn search(seeds: [Cell], is_linked: fn(Cell, Cell) -> Bool) -> Set<Cell> {
 }
 
 // Splits cells into the groups that links join, in the order of each group's first cell.
-pub fn groups(cells: [Cell], is_linked: fn(Cell, Cell) -> Bool) -> List<Set<Cell>> {
+pub fn groups(cells: [Cell], links: fn(Cell) -> List<Cell>) -> List<Set<Cell>> {
   members = Set.of(cells)
   var found = List<Set<Cell>>()
   for cell in cells {
     if found.any(group => group.has(cell)) { continue }
-    found.push(search([cell], (from, to) => members.has(to) and is_linked(from, to)))
+    found.push(search([cell], from => links(from).filter(to => members.has(to))))
   }
 
   found
 }
 
 pub fn Model.reached_from(self, starts: [Cell]) -> Set<Cell> {
-  search(starts.filter(start => @fits(start)), (from, to) => @can_move(from, to))
+  search(starts.filter(start => @fits(start)), from => @after(from))
 }
 
 pub fn Model.leading_to(self, starts: [Cell]) -> Set<Cell> {
-  search(starts.filter(start => @fits(start)), (to, from) => @can_move(from, to))
+  search(starts.filter(start => @fits(start)), to => @before(to))
 }
 
 // What a player does to make a legal move.
@@ -255,7 +266,7 @@ pub fn Model.has_hazard(self, ground: Ground, kind: Hazard, cell: Cell) -> Bool 
 // Returns the cells of each hazard of a kind, largest first, and ties in reading order.
 pub fn Model.hazards(self, ground: Ground, kind: Hazard) -> List<Set<Cell>> {
   cells = @bodies.keys().filter(cell => @has_hazard(ground, kind, cell))
-  groups(cells, (a, b) => kind != :trap or @can_move(a, b) or @can_move(b, a))
+  groups(cells, cell => if kind is :trap { @after(cell) + @before(cell) } else { touching(cell) })
     .sorted_by(group => -group.size)
 }
 

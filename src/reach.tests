@@ -1,6 +1,6 @@
 import ./helpers { mask_where }
 import ./model { Model, World }
-import ./worlds { outdoor_world, random_world, survey_of }
+import ./worlds { leaping_world, outdoor_world, random_world, survey_of }
 
 fn expect_plain_reach(world: World) {
   plain = Model(world)
@@ -16,6 +16,7 @@ fn expect_plain_reach(world: World) {
 
 test "the ground that's reached, forward and backward, matches a plain search" (seed: Int) {
   expect_plain_reach(random_world(seed))
+  expect_plain_reach(leaping_world(seed))
 }
 
 test "so does a level of many tiles" {
@@ -23,8 +24,7 @@ test "so does a level of many tiles" {
   expect_plain_reach(outdoor_world(0))
 }
 
-test "there's a warning just when some start can't reach another" (seed: Int) {
-  world = random_world(seed)
+fn expect_plain_missing_ways(world: World) {
   plain = Model(world)
   usable = world.starts.filter(start => plain.fits(start))
   missing = Reach.of(survey_of(world).moves, usable).missing_ways
@@ -32,4 +32,9 @@ test "there's a warning just when some start can't reach another" (seed: Int) {
   expect missing.is_empty()
     == usable.all(from => plain.reached_from([from]).has_all(Set.of(usable)))
   expect missing.all(way => not plain.reached_from([way.from]).has(way.to))
+}
+
+test "there's a warning just when some start can't reach another" (seed: Int) {
+  expect_plain_missing_ways(random_world(seed))
+  expect_plain_missing_ways(leaping_world(seed))
 }

@@ -4,6 +4,12 @@ import ./grid { Cell, Direction }
 // The same move, made for some number of cells, or else one leap of that many.
 pub data Stride { way: Direction, cells: Size, is_leap: Bool = false }
 
+pub fn Stride.leap(from: Cell, to: Cell) -> Stride {
+  (dx, dy) = (to.x - from.x, to.y - from.y)
+  way = Direction.all.first_where(each => (each.dx, each.dy) == (dx.sign(), dy.sign()))
+  Stride { way: way else panic("a leap is straight"), cells: (dx + dy).abs(), is_leap: true }
+}
+
 pub data Trail { start: Cell, strides: List<Stride> }
 
 // Returns the column and the row that some of the trail's moves lead to.

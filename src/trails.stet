@@ -10,9 +10,12 @@
 // colors. Where two such waves meet, a change can pass along any number of words in a single round.
 // If that can happen at the goal, then all the rows around it where it can happen count as the
 // goal.
+//
+// All of that is on foot. Where a goal needs leaps, another wave finds the way from its first leap
+// on, and that leap's takeoff becomes the goal.
 import parallel
+import ./flood { Flood }
 import ./grid { Cell }
-import ./mask { stack_count }
 import ./moves { Moves }
 import ./trail { Trail }
 import ./wave { Wave, Zone }
@@ -28,12 +31,32 @@ data Job { zone: Zone, goals: List<Goal> }
 
 // The body has to fit at each start, and each goal has to be reachable.
 pub fn find(legal: Moves, starts: [Cell], cells: [Cell]) -> List<Trail> {
+  ends = from_first_leaps(legal, starts, cells)
+
   // Guesses may cost as much in all as a wave over the whole level, and then that's used instead.
-  find_within(whole_level(legal).words(), legal, starts, cells)
+  var trails =
+    find_within(Zone.whole_level(legal).words(), legal, starts, ends.map(end => end.start))
+  for i, end in ends { trails[i].strides.extend(end.strides) }
+  trails
+}
+
+// Returns the end of each goal's trail, which has no moves if the goal can be reached on foot.
+fn from_first_leaps(legal: Moves, starts: [Cell], goals: [Cell]) -> List<Trail> {
+  in_place = goals.map(start => Trail { start, strides: [] })
+  leaps = legal.leaps else return in_place
+  var walked = Flood.on_foot(legal, :forward)
+  walked.spread_from(starts)
+  if goals.all(goal => walked.has(goal)) { return in_place }
+
+  var water = Wave.beyond(walked, legal, leaps)
+  goals.map(goal => {
+    while not water.has(goal) and not water.is_over() { water.advance() }
+    water.trail_to(goal, cell => walked.has(cell))
+  })
 }
 
 fn find_within(most_words: Int, legal: Moves, starts: [Cell], cells: [Cell]) -> List<Trail> {
-  whole = whole_level(legal)
+  whole = Zone.whole_level(legal)
   var trails = List<Trail?>.filled(cells.size, none), budget = most_words, slack = first_slack
   var goals = List.filled_by(cells.size, number => Goal { number, cell: cells[number] })
   while not goals.is_empty() {
@@ -52,10 +75,6 @@ fn find_within(most_words: Int, legal: Moves, starts: [Cell], cells: [Cell]) -> 
   }
 
   trails.filter_map(trail => trail)
-}
-
-fn whole_level(legal: Moves) -> Zone {
-  Zone { west: 0, north: 0, east: stack_count(legal.extent) - 1, south: legal.extent.rows - 1 }
 }
 
 // Goals share a wave if that makes for no more words. The longest jobs come first.
@@ -136,6 +155,6 @@ fn Job.run(self, legal: Moves, starts: [Cell], is_whole: Bool) -> List<Trail?> {
       water.advance()
     }
 
-    water.trail_to(goal.cell, start_set)
+    water.trail_to(goal.cell, cell => start_set.has(cell))
   })
 }

@@ -1,8 +1,8 @@
 import random
 import ./grid { Direction }
-import ./model { Model }
+import ./model { Model, search, touching }
 import ./reach { Reach }
-import ./worlds { maze_world, random_world, survey_of }
+import ./worlds { leaping_world, maze_world, random_world, survey_of }
 
 // The plain search, a cell at a time. It has the move by which each cell was first entered.
 type Search {
@@ -76,6 +76,31 @@ test "every cell that's reached has a legal path from a start, which is the plai
     for j in 1..path.size { expect plain.can_move(path[j - 1], path[j]) }
     expect path == expected.path_to(goals[i])
   }
+}
+
+// Returns the fewest leaps that it takes to get to each cell.
+fn fewest_leaps(plain: Model, starts: [Cell]) -> Map<Cell, Int> {
+  var counts = Map<Cell, Int>(), seeds = copy starts, leaps = 0
+  while not seeds.is_empty() {
+    walked = search(
+      seeds,
+      from => touching(from).filter(to => plain.can_move(from, to) and not counts.has(to)),
+    )
+    for cell in walked { counts[cell] = leaps }
+    seeds = walked.keys().flat_map(from => plain.landings(from)).filter(to => not counts.has(to))
+    leaps += 1
+  }
+
+  counts
+}
+
+test "a path has as few leaps as it can" (seed: Int) {
+  world = leaping_world(seed)
+  plain = Model(world)
+  starts = world.starts.filter(start => plain.fits(start))
+  counts = fewest_leaps(plain, starts)
+  found = find(survey_of(world).moves, starts, counts.keys())
+  expect found.map(trail => trail.strides.count(stride => stride.is_leap)) == counts.values()
 }
 
 // Many starts, and ground that's broken enough for waves to split and meet again.

@@ -4,9 +4,13 @@
 // last, spreads along each one, and then pours into its neighbors to the north, south, east and
 // west. A route follows the moves by which its cells were first taken, so that order shows in the
 // report, and has to be kept.
-import ./flood { run_east, run_west }
+//
+// A wave that may leap only does so when it can get no further on foot, and then from every ledge
+// that it has come to. So each cell is taken with as few leaps as it can be.
+import ./flood { Flood, run_east, run_west }
 import ./grid { Cell, Direction }
-import ./mask { tile_side }
+import ./leaps { Leaps }
+import ./mask { stack_count, tile_side }
 import ./moves { Moves, bit_of }
 import ./trail { Stride, Trail }
 
@@ -15,6 +19,10 @@ pub data Zone { west: Int, north: Int, east: Int, south: Int }
 
 pub fn Zone.around(cell: Cell) -> Zone {
   Zone { west: cell.x / tile_side, north: cell.y, east: cell.x / tile_side, south: cell.y }
+}
+
+pub fn Zone.whole_level(legal: Moves) -> Zone {
+  Zone { west: 0, north: 0, east: stack_count(legal.extent) - 1, south: legal.extent.rows - 1 }
 }
 
 pub fn Zone.words(self) -> Int { (@east - @west + 1) * (@south - @north + 1) }
@@ -69,6 +77,13 @@ pub type Wave {
   queue: List<Visit> = [],
   next: List<Visit> = [],
   pub readonly rounds: Int = 0,
+
+  leaps: read Leaps? = none,
+
+  // The ledges that it has come to in each word, and those that it has yet to leap from.
+  ledges: Map<Size, u64> = Map(),
+  untried: List<(Cell, u64)> = [],
+  takeoffs: Map<Cell, Cell> = Map(),  // There's one for each cell that was first entered by a leap.
 }
 
 // The body has to fit at each start. Those outside the zone are left out.
@@ -92,16 +107,44 @@ pub fn Wave.new(legal: read Moves, zone: Zone, starts: [Cell]) -> Wave {
   }
 
   for start in starts {
-    if zone.distance_from(start) > 0 { continue }
+    if zone.distance_from(start) == 0 { wave.begin_at(start) }
+  }
 
-    at = wave.index_of(start)
-    wave.words[at].taken |= bit_of(start)
-    if not replace(edit wave.is_queued[at], true) {
-      wave.queue.push(Visit { at, word: legal.word_of(start) })
+  wave
+}
+
+// Returns a wave over the whole level that leaps, and goes on from all that a flood took on foot.
+pub fn Wave.beyond(walked: Flood, legal: read Moves, leaps: read Leaps) -> Wave {
+  var wave = Wave { ..Wave(legal, Zone.whole_level(legal), []), leaps }
+  for slab, dry in walked.dry {
+    (top, end) = legal.words_in(slab)
+    if ~dry != 0 {
+      wave.words[wave.index_of(legal.origin_of(top))..][..end - top].fill(Word { taken: ~dry })
+    }
+  }
+
+  for slab, dry in walked.dry {
+    (top, end) = legal.words_in(slab)
+    if ~dry != 0 {
+      leaps.each_from(
+        legal.origin_of(top),
+        end - top,
+        ~dry,
+        :forward,
+        (from, to) => wave.land(from, to),
+      )
     }
   }
 
   wave
+}
+
+fn Wave.begin_at(edit self, cell: Cell) {
+  at = @index_of(cell)
+  @words[at].taken |= bit_of(cell)
+  if not replace(edit @is_queued[at], true) {
+    @queue.push(Visit { at, word: @legal.word_of(cell) })
+  }
 }
 
 inline fn Wave.index_of(self, cell: Cell) -> Size {
@@ -115,9 +158,35 @@ pub fn Wave.is_over(self) -> Bool { @queue.is_empty() }
 pub simd fn Wave.advance(edit self) {
   @next.grow_to(4 * @queue.size + 1, Visit { at: 0, word: 0 })
   count = run_round(@legal, @pitch, @queue, edit @words, edit @is_queued, edit @next)
+  if @leaps is some(leaps) { @note_ledges(leaps) }
+
   @queue.clear()
   @queue.extend(@next[..count])
   @rounds += 1
+  if count == 0 and @leaps is some(leaps) {
+    for (origin, bits) in @untried.take() {
+      leaps.each_from(origin, 1, bits, :forward, (from, to) => @land(from, to))
+    }
+  }
+}
+
+fn Wave.note_ledges(edit self, leaps: Leaps) {
+  for Visit { at, word } in @queue {
+    origin = @legal.origin_of(word)
+    taken = leaps.ends.word(origin) & @words[at].taken
+    if taken == 0 { continue }
+
+    edit known = @ledges.get_or_insert(at, 0)
+    if taken != known { @untried.push((origin, taken ^ known)) }
+    known = taken
+  }
+}
+
+inline fn Wave.land(edit self, from: Cell, to: Cell) {
+  if @has(to) { return }
+
+  @takeoffs[to] = from
+  @begin_at(to)
 }
 
 // Returns how many words it put in `next`.
@@ -178,19 +247,24 @@ inline fn run_round(
 }
 
 // Returns the way that the wave came to a cell.
-pub fn Wave.trail_to(self, goal: Cell, starts: Set<Cell>) -> Trail {
+pub fn Wave.trail_to(self, goal: Cell, is_start: fn(Cell) -> Bool) -> Trail {
   require @has(goal)
 
   var strides = List<Stride>(), cell = goal
   loop {
-    // A start was never entered, so its direction reads as north.
+    // A start or a landing was never entered on foot, so its direction reads as north.
     word = @words[@index_of(cell)]
     way = Direction.all[
       Int((word.low & bit_of(cell)) != 0) + 2 * Int((word.high & bit_of(cell)) != 0)
     ]
-    if way is :north and starts.has(cell) { break }
+    if way is :north and is_start(cell) { break }
+    if way is :north and @takeoffs.get(cell) is some(from) {
+      strides.push(Stride.leap(from, cell))
+      cell = from
+      continue
+    }
 
-    if edit strides.last() is some(last) and last.way == way {
+    if edit strides.last() is some(last) and last.way == way and not last.is_leap {
       last.cells += 1
     } else {
       strides.push(Stride { way, cells: 1 })

@@ -16,7 +16,7 @@ inline fn Patch.at(cell: Cell, legal: Moves) -> Patch {
 pub type Flood {
   legal: read Moves,
   leaps: read Leaps?,
-  course: Course,
+  pub readonly course: Course,
   pub dry: List<u64>,  // For each slab, the cells that the flood may still take.
 
   // It has taken these, but not yet spread from them. It finishes a stack before it goes on to the

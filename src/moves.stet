@@ -218,6 +218,18 @@ pub inline fn Moves.exits(self, word: Size) -> Slab {
   Slab { ..slab, north: slab.north | (is_top -% 1), south: slab.south | (is_bottom -% 1) }
 }
 
+// Returns the cells of a word that have a move into them from each side. Only ask about those that
+// the body fits on.
+pub inline fn Moves.entries(self, word: Size) -> Slab {
+  here = @exits(word)
+  Slab {
+    north: @exits(word - 1).south,
+    east: (here.west >> 1) | (@exits(word + @pitch).west <<% 63),
+    south: @exits(word + 1).north,
+    west: (here.east <<% 1) | (@exits(word - @pitch).east >> 63),
+  }
+}
+
 pub inline fn Slab.toward(self, way: Direction) -> u64 {
   match way {
     :north => @north

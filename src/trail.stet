@@ -53,6 +53,16 @@ pub fn Trail.cells(self) -> List<Cell> {
   cells
 }
 
+pub fn Trail.reversed(self) -> Trail {
+  Trail {
+    start: Cell {
+      x: @start.x + @strides.sum(stride => stride.way.dx * stride.cells),
+      y: @start.y + @strides.sum(stride => stride.way.dy * stride.cells),
+    },
+    strides: @strides.reversed().map(stride => Stride { ..stride, way: stride.way.opposite() }),
+  }
+}
+
 // Returns whether each of its cells is only flown over.
 pub fn Trail.aloft(self) -> List<Bool> {
   var flags: List<Bool> = [false]

@@ -14,7 +14,7 @@
 // All of that is on foot. Where a goal needs leaps, another wave finds the way from its first leap
 // on, and that leap's takeoff becomes the goal.
 import parallel
-import ./flood { Flood }
+import ./flood { Course, Flood }
 import ./grid { Cell }
 import ./moves { Moves }
 import ./trail { Trail }
@@ -31,20 +31,29 @@ data Job { zone: Zone, goals: List<Goal> }
 
 // The body has to fit at each start, and each goal has to be reachable.
 pub fn find(legal: Moves, starts: [Cell], cells: [Cell]) -> List<Trail> {
-  ends = from_first_leaps(legal, starts, cells)
+  find_along(legal, :forward, starts, cells)
+}
+
+// Finds a way from each cell to a start, by going against the moves. Each has to have one.
+pub fn find_out(legal: Moves, starts: [Cell], cells: [Cell]) -> List<Trail> {
+  find_along(legal, :backward, starts, cells).map(trail => trail.reversed())
+}
+
+fn find_along(legal: Moves, course: Course, starts: [Cell], cells: [Cell]) -> List<Trail> {
+  ends = from_first_leaps(legal, course, starts, cells)
 
   // Guesses may cost as much in all as a wave over the whole level, and then that's used instead.
   var trails =
-    find_within(Zone.whole_level(legal).words(), legal, starts, ends.map(end => end.start))
+    find_within(Zone.whole_level(legal).words(), legal, course, starts, ends.map(end => end.start))
   for i, end in ends { trails[i].strides.extend(end.strides) }
   trails
 }
 
 // Returns the end of each goal's trail, which has no moves if the goal can be reached on foot.
-fn from_first_leaps(legal: Moves, starts: [Cell], goals: [Cell]) -> List<Trail> {
+fn from_first_leaps(legal: Moves, course: Course, starts: [Cell], goals: [Cell]) -> List<Trail> {
   in_place = goals.map(start => Trail { start, strides: [] })
   leaps = legal.leaps else return in_place
-  var walked = Flood.on_foot(legal, :forward)
+  var walked = Flood.on_foot(legal, course)
   walked.spread_from(starts)
   if goals.all(goal => walked.has(goal)) { return in_place }
 
@@ -55,7 +64,13 @@ fn from_first_leaps(legal: Moves, starts: [Cell], goals: [Cell]) -> List<Trail> 
   })
 }
 
-fn find_within(most_words: Int, legal: Moves, starts: [Cell], cells: [Cell]) -> List<Trail> {
+fn find_within(
+  most_words: Int,
+  legal: Moves,
+  course: Course,
+  starts: [Cell],
+  cells: [Cell],
+) -> List<Trail> {
   whole = Zone.whole_level(legal)
   var trails = List<Trail?>.filled(cells.size, none), budget = most_words, slack = first_slack
   var goals = List.filled_by(cells.size, number => Goal { number, cell: cells[number] })
@@ -65,7 +80,10 @@ fn find_within(most_words: Int, legal: Moves, starts: [Cell], cells: [Cell]) -> 
     budget -= jobs.sum(job => job.zone.words())
     if budget <= 0 { jobs = [Job { zone: whole, goals }] }
 
-    for i, found in take parallel.map(jobs, job => job.run(legal, starts, job.zone == whole)) {
+    for i, found in take parallel.map(
+      jobs,
+      job => job.run(legal, course, starts, job.zone == whole),
+    ) {
       for k, trail in take found { trails[jobs[i].goals[k].number] = trail }
     }
 
@@ -146,8 +164,8 @@ fn contested_rows(starts: [Cell], y: Int, reach: Int) -> (Int, Int) {
 }
 
 // Returns none for each goal that took longer than its guess. No guess matters in the whole level.
-fn Job.run(self, legal: Moves, starts: [Cell], is_whole: Bool) -> List<Trail?> {
-  var water = Wave(legal, @zone, starts)
+fn Job.run(self, legal: Moves, course: Course, starts: [Cell], is_whole: Bool) -> List<Trail?> {
+  var water = Wave(legal, course, @zone, starts)
   start_set = Set.of(starts)
   @goals.map(goal => {
     while not water.has(goal.cell) {

@@ -79,15 +79,17 @@ test "every cell that's reached has a legal path from a start, which is the plai
 }
 
 // Returns the fewest leaps that it takes to get to each cell.
-fn fewest_leaps(plain: Model, starts: [Cell]) -> Map<Cell, Int> {
+fn fewest_leaps(
+  starts: [Cell],
+  can_move: fn(Cell, Cell) -> Bool,
+  landings: fn(Cell) -> List<Cell>,
+) -> Map<Cell, Int> {
   var counts = Map<Cell, Int>(), seeds = copy starts, leaps = 0
   while not seeds.is_empty() {
-    walked = search(
-      seeds,
-      from => touching(from).filter(to => plain.can_move(from, to) and not counts.has(to)),
-    )
+    walked =
+      search(seeds, from => touching(from).filter(to => can_move(from, to) and not counts.has(to)))
     for cell in walked { counts[cell] = leaps }
-    seeds = walked.keys().flat_map(from => plain.landings(from)).filter(to => not counts.has(to))
+    seeds = walked.keys().flat_map(landings).filter(to => not counts.has(to))
     leaps += 1
   }
 
@@ -98,9 +100,28 @@ test "a path has as few leaps as it can" (seed: Int) {
   world = leaping_world(seed)
   plain = Model(world)
   starts = world.starts.filter(start => plain.fits(start))
-  counts = fewest_leaps(plain, starts)
+  counts =
+    fewest_leaps(starts, (from, to) => plain.can_move(from, to), from => plain.landings(from))
   found = find(survey_of(world).moves, starts, counts.keys())
   expect found.map(trail => trail.strides.count(stride => stride.is_leap)) == counts.values()
+}
+
+test "every cell with a way back has a legal path to a start, with as few leaps as it can" (
+  seed: Int,
+) {
+  world = leaping_world(seed)
+  plain = Model(world)
+  starts = world.starts.filter(start => plain.fits(start))
+  counts = fewest_leaps(starts, (to, from) => plain.can_move(from, to), to => plain.takeoffs(to))
+  cells = counts.keys()
+
+  for i, trail in find_out(survey_of(world).moves, starts, cells) {
+    (path, aloft) = (trail.cells(), trail.aloft())
+    stops = List.filled_by(path.size, k => k).filter(k => not aloft[k]).map(k => path[k])
+    expect stops[0] == cells[i] and stops.find_where(cell => starts.has(cell)) == stops.size - 1
+    for k in 1..stops.size { expect plain.after(stops[k - 1]).has(stops[k]) }
+    expect counts.get(cells[i]) == trail.strides.count(stride => stride.is_leap)
+  }
 }
 
 // Many starts, and ground that's broken enough for waves to split and meet again.
@@ -114,10 +135,10 @@ fn expect_the_whole_levels_trails(seed: Int) {
   extent = reached.extent
   cells = List.filled_by(40, _ => Cell { x: rng.below(extent.columns), y: rng.below(extent.rows) })
   goals = cells.filter(cell => reached.has(cell))
-  expected = find_within(0, found.moves, starts, goals)
+  expected = find_within(0, found.moves, :forward, starts, goals)
   expect find(found.moves, starts, goals) == expected
   for i, goal in goals {
-    expect find_within(1 << 40, found.moves, starts, [goal]) == [expected[i]]
+    expect find_within(1 << 40, found.moves, :forward, starts, [goal]) == [expected[i]]
   }
 }
 

@@ -7,7 +7,7 @@
 //
 // A wave that may leap only does so when it can get no further on foot, and then from every ledge
 // that it has come to. So each cell is taken with as few leaps as it can be.
-import ./flood { Flood, run_east, run_west }
+import ./flood { Course, Flood, run_east, run_west }
 import ./grid { Cell, Direction }
 import ./leaps { Leaps }
 import ./mask { stack_count, tile_side }
@@ -70,6 +70,7 @@ data Visit { at: Size, word: Size }
 // The zone's words go down each stack in turn, with a border around them that's already taken.
 pub type Wave {
   legal: read Moves,
+  course: Course,
   zone: Zone,
   pitch: Size,
   words: List<Word>,
@@ -87,11 +88,14 @@ pub type Wave {
 }
 
 // The body has to fit at each start. Those outside the zone are left out.
-pub fn Wave.new(legal: read Moves, zone: Zone, starts: [Cell]) -> Wave {
+pub fn Wave.new(legal: read Moves, course: Course, zone: Zone, starts: [Cell]) -> Wave {
+  require course != :either_way
+
   pitch = (zone.south - zone.north + 3) | 1
   size = pitch * (zone.east - zone.west + 3)
   var wave = Wave {
     legal,
+    course,
     zone,
     pitch,
     words: List.filled(size, Word {}),
@@ -115,7 +119,7 @@ pub fn Wave.new(legal: read Moves, zone: Zone, starts: [Cell]) -> Wave {
 
 // Returns a wave over the whole level that leaps, and goes on from all that a flood took on foot.
 pub fn Wave.beyond(walked: Flood, legal: read Moves, leaps: read Leaps) -> Wave {
-  var wave = Wave { ..Wave(legal, Zone.whole_level(legal), []), leaps }
+  var wave = Wave { ..Wave(legal, walked.course, Zone.whole_level(legal), []), leaps }
   for slab, dry in walked.dry {
     (top, end) = legal.words_in(slab)
     if ~dry != 0 {
@@ -130,7 +134,7 @@ pub fn Wave.beyond(walked: Flood, legal: read Moves, leaps: read Leaps) -> Wave 
         legal.origin_of(top),
         end - top,
         ~dry,
-        :forward,
+        walked.course,
         (from, to) => wave.land(from, to),
       )
     }
@@ -157,7 +161,12 @@ pub fn Wave.is_over(self) -> Bool { @queue.is_empty() }
 
 pub simd fn Wave.advance(edit self) {
   @next.grow_to(4 * @queue.size + 1, Visit { at: 0, word: 0 })
-  count = run_round(@legal, @pitch, @queue, edit @words, edit @is_queued, edit @next)
+  count = if @course is :forward {
+    run_round(@legal, :forward, @pitch, @queue, edit @words, edit @is_queued, edit @next)
+  } else {
+    run_round(@legal, :backward, @pitch, @queue, edit @words, edit @is_queued, edit @next)
+  }
+
   if @leaps is some(leaps) { @note_ledges(leaps) }
 
   @queue.clear()
@@ -165,7 +174,7 @@ pub simd fn Wave.advance(edit self) {
   @rounds += 1
   if count == 0 and @leaps is some(leaps) {
     for (origin, bits) in @untried.take() {
-      leaps.each_from(origin, 1, bits, :forward, (from, to) => @land(from, to))
+      leaps.each_from(origin, 1, bits, @course, (from, to) => @land(from, to))
     }
   }
 }
@@ -192,6 +201,7 @@ inline fn Wave.land(edit self, from: Cell, to: Cell) {
 // Returns how many words it put in `next`.
 inline fn run_round(
   legal: Moves,
+  course: Course,
   pitch: Size,
   queue: [Visit],
   edit words: [Word],
@@ -207,7 +217,7 @@ inline fn run_round(
     words.prefetch(at - 4)
     words.prefetch(at + 4)
 
-    exits = legal.exits(word)
+    exits = if course is :forward { legal.exits(word) } else { legal.entries(word) }
     is_queued[at] = false
     var wet = words[at].taken
     (from_west, from_east) = (exits.east <<% 1, exits.west >> 1)

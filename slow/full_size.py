@@ -35,6 +35,11 @@ with tempfile.TemporaryDirectory() as folder:
             assert os.waitstatus_to_exitcode(status) == 1
         print(f"{sorted(times)[2]:.2f} s, {usage.ru_maxrss // 1024} MB", *options)
 
+    # These masks are newer than the digests. Nobody here leaps, so they're blank.
+    for path in glob.glob("maps/*.leap_out.pbm"):
+        assert open(path, "rb").read() == b"P4\n16384 16384\n" + bytes(2048 * 16384), path
+        os.remove(path)
+
     for pattern, expected in EXPECTED.items():
         digest = hashlib.sha256()
         for path in sorted(glob.glob(pattern)):

@@ -9,15 +9,16 @@ import ./moves { Moves }
 import ./reach { Reach }
 import ./survey { Survey }
 
-// An error fails the check, and comes with a route. The others are warnings.
-pub table Hazard | is_error: Bool | singular: Str                  | plural: Str {
-  trap           | true           | "trap"                         | "traps"
-  perch          | true           | "forbidden perch"              | "forbidden perches"
-  trap_drop      | false          | "drop into a trap"             | "drops into traps"
-  safe_drop      | false          | "one-way drop with a way back" | "one-way drops with a way back"
-  lip            | false          | "snag on a lip"                | "snags on lips"
-  low_ceiling    | false          | "snag on a low ceiling"        | "snags on low ceilings"
-  jut            | false          | "snag on a jutting wall"       | "snags on jutting walls"
+// An error fails the check, and comes with a route into it. The others are warnings.
+pub table Hazard | is_error: Bool | singular: Str                        | plural: Str {
+  trap           | true           | "trap"                               | "traps"
+  perch          | true           | "forbidden perch"                    | "forbidden perches"
+  trap_drop      | false          | "drop into a trap"                   | "drops into traps"
+  safe_drop      | false          | "one-way drop with a way back"       | "one-way drops with a way back"
+  lip            | false          | "snag on a lip"                      | "snags on lips"
+  low_ceiling    | false          | "snag on a low ceiling"              | "snags on low ceilings"
+  jut            | false          | "snag on a jutting wall"             | "snags on jutting walls"
+  leap_out       | false          | "place that needs a leap to get out" | "places that need a leap to get out"
 }
 
 pub data Atlas {
@@ -32,11 +33,13 @@ pub data Atlas {
   lips: Mask,
   low_ceilings: Mask,
   juts: Mask,
+  leap_outs: Mask,
 }
 
 pub fn Atlas.of(take found: Survey, who: Character, starts: [Cell]) -> Atlas {
   Survey { fits, crouches, trespasses, lips, low_ceilings, moves } = take found
-  reach = Reach.of(moves, starts.filter(start => fits.has(start)))
+  usable = starts.filter(start => fits.has(start))
+  reach = Reach.of(moves, usable)
   (falls, caught) = parallel.both_complete(
     () => drops.find(moves, reach),
     () => juts.find(reach.reached, moves, who.width),
@@ -50,6 +53,7 @@ pub fn Atlas.of(take found: Survey, who: Character, starts: [Cell]) -> Atlas {
     lips: moves.overlap(lips, reach.reached),
     low_ceilings: moves.overlap(low_ceilings, reach.reached),
     juts: caught,
+    leap_outs: reach.leap_outs(moves, usable),
     fits,
     crouches,
     moves,
@@ -78,8 +82,8 @@ pub fn Atlas.maps(self) -> Maps {
   }
 }
 
-// Only cells that the character can reach have hazards. A warning is about a move, and marks the
-// cell where that begins.
+// Only cells that the character can reach have hazards. A drop or a snag is about a move, and marks
+// the cell where that begins.
 pub fn Atlas.cells_with(self, hazard: Hazard) -> read Mask {
   match hazard {
     :trap => @traps
@@ -89,5 +93,6 @@ pub fn Atlas.cells_with(self, hazard: Hazard) -> read Mask {
     :lip => @lips
     :low_ceiling => @low_ceilings
     :jut => @juts
+    :leap_out => @leap_outs
   }
 }

@@ -1,9 +1,11 @@
-import ./helpers { mask_where }
+import ./helpers { all_cells, mask_where }
 import ./model { Model, World }
 import ./worlds {
   leaping_world, outdoor_world, random_world, street_world, survey_of, wide_outdoor_world,
   with_leap,
 }
+
+const kinds_on_foot: List<Hazard> = Hazard.all.filter(kind => kind != :leap_out)
 
 // Returns the kinds of hazard that the level has.
 fn expect_plain_hazards(world: World) -> List<Hazard> {
@@ -42,12 +44,12 @@ test "so does each in a level of many tiles" {
 test "so does each for a wide character, in a street that has every kind" {
   set_time_limit(120s)
   width = each(6, 7, 8, 9, 10, 15, 16, 17, 24, 31, 32, 33, 64, 65)
-  expect expect_plain_hazards(street_world(width, 2 * width + each(0, 1))) == Hazard.all
+  expect expect_plain_hazards(street_world(width, 2 * width + each(0, 1))) == kinds_on_foot
 }
 
 test "so does each for a character that's wider than two tiles" {
   set_time_limit(120s)
-  expect expect_plain_hazards(street_world(129, each(0, 1))) == Hazard.all
+  expect expect_plain_hazards(street_world(129, each(0, 1))) == kinds_on_foot
 }
 
 test "so does each for a wide character out of doors" {
@@ -59,5 +61,22 @@ test "so does each for a wide character out of doors" {
 test "random levels often have each kind of hazard" {
   set_time_limit(120s)
   seen = List.filled_by(60, seed => expect_plain_hazards(random_world(seed)))
-  for hazard in Hazard.all { expect seen.count(kinds => kinds.has(hazard)) >= 3 }
+  for hazard in kinds_on_foot { expect seen.count(kinds => kinds.has(hazard)) >= 3 }
+}
+
+test "so do those for a character that leaps" {
+  set_time_limit(120s)
+  seen = List.filled_by(200, seed => expect_plain_hazards(leaping_world(seed)))
+  for hazard in Hazard.all { expect seen.count(kinds => kinds.has(hazard)) >= 10 }
+}
+
+test "a leap never hides a trap or a perch" (seed: Int) {
+  world = leaping_world(seed)
+  grounded = with_leap(world, 0)
+  before = Atlas.of(survey_of(grounded), grounded.who, world.starts)
+  after = Atlas.of(survey_of(world), world.who, world.starts)
+  for cell in all_cells(before.fits.extent) {
+    if before.traps.has(cell) { expect after.traps.has(cell) or after.leap_outs.has(cell) }
+    if before.perches.has(cell) { expect after.perches.has(cell) }
+  }
 }

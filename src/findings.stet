@@ -32,7 +32,7 @@ pub Findings is Json
 
 pub data Listing { kind: Hazard, total: Int, largest: List<Spot> }
 
-// An error has a route, and a warning has an example.
+// It has either a route or an example.
 pub data Spot { area: Area, route: Route? = none, example: Example? = none }
 
 // One of the moves that a warning is about. A drop's rise is negative.
@@ -51,8 +51,8 @@ pub data Inspection {
   subjects: List<Subject>,
 }
 
-// The trail ends at the area's first cell. An error's begins at a start, and a warning's has no
-// moves.
+// An error's trail leads from a start to the area's first cell, and a way out leads from that cell
+// to a start. Any other is at that cell, and has no moves.
 pub data Subject { kind: Hazard, area: Area, trail: Trail }
 
 // Counts every hazard, and picks up to `limit` of each kind.
@@ -72,10 +72,15 @@ pub fn Inspection.new(
   }))
 
   goals = subjects.filter(each => each.kind.is_error).map(each => each.area.first)
-  var ways_in = trails.find(atlas.moves, starts.filter(start => atlas.fits.has(start)), goals)
+  stranded = subjects.filter(each => each.kind is :leap_out).map(each => each.area.first)
+  usable = starts.filter(start => atlas.fits.has(start))
+  var ways_in = trails.find(atlas.moves, usable, goals)
+  var ways_out = trails.find_out(atlas.moves, usable, stranded)
   for edit subject in reverse subjects {
     if subject.kind.is_error {
       subject.trail = ways_in.pop() else panic("each goal has a trail")
+    } else if subject.kind is :leap_out {
+      subject.trail = ways_out.pop() else panic("each goal has a trail")
     }
   }
 
@@ -88,8 +93,8 @@ fn ranking(maps: Atlas, kind: Hazard, limit: Size) -> Ranking {
   areas.touching(maps.cells_with(kind), limit)
 }
 
-// Each trap and perch that's listed has a route from a start, which the character can follow in
-// this level.
+// Each trap and perch that's listed has a route from a start, and each place that needs a leap has
+// one from its first cell to a start. The character can follow them in this level.
 pub spec fn have_routes(place: Level, inspections: [Inspection], results: [Findings]) -> Bool {
   results.size == inspections.size and every i, found in results {
     every listing in found.hazards {
@@ -103,6 +108,13 @@ spec fn Inspection.has_route(self, place: Level, kind: Hazard, spot: Spot) -> Bo
 
   if kind.is_error {
     spot.route is some(route) and @starts.has(route.start) and route.can_be_followed(place, @who)
+  } else if kind is :leap_out {
+    spot.route is some(route)
+      and route.start == spot.area.first
+      and @starts.has(route.end)
+      and route.can_be_followed(place, @who)
+  } else {
+    true
   }
 }
 
@@ -258,6 +270,11 @@ fn Inspection.spot(self, site: Terrain, subject: Subject, gaps: [Gap]) -> Spot {
     return Spot { area, route }
   }
 
+  if kind is :leap_out {
+    route = @route_out_of(area, trail, gaps) else fail @mismatch(subject)
+    return Spot { area, route }
+  }
+
   (behind, neighbors) = site.gaps_around(area.first, @who.width)
   examples =
     Direction.all.filter_map(way => @example(kind, area.first, way, behind, neighbors[Int(way)]))
@@ -281,7 +298,7 @@ fn Inspection.example(
   to = from.toward(direction)
   is_one_way = movement.can_move(@who, behind, ahead) and not movement.can_move(@who, ahead, behind)
   shows_it = match kind {
-    :trap | :perch => false
+    :trap | :perch | :leap_out => false
     :trap_drop => is_one_way and @atlas.traps.has(to)
     :safe_drop => is_one_way and not @atlas.traps.has(to)
     :lip => movement.is_lip(@who, behind, ahead)
@@ -319,4 +336,16 @@ fn Inspection.route_into(self, area: Area, kind: Hazard, trail: Trail, gaps: [Ga
 
   // The gaps come from the level's heights, so this doesn't depend on the survey or the wave.
   Route.along(path[..size], aloft[..size], gaps[..size], @who, @starts)
+}
+
+fn Inspection.route_out_of(self, area: Area, trail: Trail, gaps: [Gap]) -> Route? {
+  claim if result is some(route) { route.start == area.first and @starts.has(route.end) }
+  claim every place: Level {
+    if result is some(route) and measure.are_gaps_of(place, trail, @who.width, gaps) {
+      route.can_be_followed(place, @who)
+    }
+  }
+
+  route = try Route.along(trail.cells(), trail.aloft(), gaps, @who, [area.first])
+  if @starts.has(route.end) { route } else { none }
 }

@@ -49,6 +49,10 @@ fn expect_plain_findings(world: World) -> Findings {
         route = spot.route else panic("an error has a route")
         expect world.starts.has(route.start)
         expect replay(plain, route) == route.end and hazards[i].has(route.end)
+      } else if kind is :leap_out {
+        route = spot.route else panic("it has a route out")
+        expect spot.example is none and route.start == spot.area.first
+        expect replay(plain, route) == route.end and world.starts.has(route.end)
       } else {
         Example { from, direction, rise, headroom } = spot.example else panic("it's a warning")
         ahead = offsets[Int(direction)]
@@ -74,7 +78,7 @@ test "so do those of a character that leaps" (seed: Int) {
 test "so do those of a wide character" (seed: Int) {
   set_time_limit(120s)
   found = expect_plain_findings(street_world(6 + (seed / 2).floor_mod(19), seed))
-  expect found.hazards.all(listing => listing.total > 0)
+  expect found.hazards.all(listing => (listing.total > 0) == (listing.kind != :leap_out))
 }
 
 test "so do those of a level of many tiles" {
@@ -163,4 +167,25 @@ test "a legal trail that leads into another trap is never listed" {
   var inspection = Inspection(survey_of(world), world.who, world.starts, limit: 2)
   inspection.subjects[0].trail = inspection.subjects[1].trail
   expect of_all(terrain_of(world), [inspection]) fails Mismatch { kind: :trap, .. }
+}
+
+test "nor is a legal way out that begins elsewhere, or stops short of a start" {
+  world = with_leap(yard([[9, 9, 0, 9, 9]], [[20, 20, 20, 20, 20]]), 2)
+  var inspection = Inspection(survey_of(world), world.who, world.starts, limit: 1)
+  edit subject = inspection.subjects.last() else panic("the far side needs a leap")
+  if each(true, false) {
+    _ = subject.trail.strides.pop()
+  } else {
+    subject.trail.start.x = 4
+    subject.trail.strides.insert(0, trail.Stride { way: :west, cells: 1 })
+  }
+
+  expect of_all(terrain_of(world), [inspection]) fails Mismatch { kind: :leap_out, .. }
+}
+
+test "nor is a leap through a wall that the survey didn't see" {
+  world = with_leap(yard([[9, 0, 0, 0, 9]], [[20, 20, 20, 20, 20]]), 4)
+  inspection = Inspection(survey_of(world), world.who, world.starts, limit: 1)
+  walled = World { ..world, floor: [[9, 0, 10, 0, 9]] }
+  expect of_all(terrain_of(walled), [inspection]) fails Mismatch { kind: :leap_out, .. }
 }

@@ -416,7 +416,7 @@ test "a forbidden file that has a mask's name isn't saved over" with scenarios {
 
 test "no input is saved over, whichever it is and however it's named" with scenarios {
   set_time_limit(120s)
-  (input, name) = (each("floor", "ceiling", "cast", "shelf"), output_names()[each(0..11)])
+  (input, name) = (each("floor", "ceiling", "cast", "shelf"), output_names()[each(0..12)])
   spelling = each("maps/{name}", "./maps/../maps/{name}", "link")
   with_tool(() => {
     write_file(

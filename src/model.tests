@@ -234,19 +234,24 @@ pub fn Model.measure(self, from: Cell, to: Cell) -> (Int, Int) {
   (after.feet - before.feet, max(min(before.roof, after.roof) - max(before.feet, after.feet), 0))
 }
 
-// Where players can get to from their starts, and where they can't get back from.
-pub data Ground { reached: Set<Cell>, trapped: Set<Cell> }
+// Where players can get to from their starts, where they can't get back from, and where they can
+// without leaping.
+pub data Ground { reached: Set<Cell>, trapped: Set<Cell>, walks_back: Set<Cell> }
 
 pub fn Model.ground(self, starts: [Cell]) -> Ground {
   reached = @reached_from(starts)
-  Ground { trapped: reached.difference(@leading_to(starts)), reached }
+  walks_back = search(
+    starts.filter(start => @fits(start)),
+    to => touching(to).filter(from => @can_move(from, to)),
+  )
+  Ground { trapped: reached.difference(@leading_to(starts)), reached, walks_back }
 }
 
 // Whether trying a move shows a kind of warning.
 pub fn Model.shows(self, ground: Ground, kind: Hazard, from: Cell, ahead: (Int, Int)) -> Bool {
   to = moved(from, ahead)
   match kind {
-    :trap | :perch => false
+    :trap | :perch | :leap_out => false
     :trap_drop => @is_one_way(from, to) and ground.trapped.has(to)
     :safe_drop => @is_one_way(from, to) and not ground.trapped.has(to)
     :lip => @stubs_toe(from, to)
@@ -259,6 +264,7 @@ pub fn Model.has_hazard(self, ground: Ground, kind: Hazard, cell: Cell) -> Bool 
   ground.reached.has(cell) and match kind {
     :trap => ground.trapped.has(cell)
     :perch => @trespasses(cell)
+    :leap_out => not ground.trapped.has(cell) and not ground.walks_back.has(cell)
     else => offsets.any(ahead => @shows(ground, kind, cell, ahead))
   }
 }

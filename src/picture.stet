@@ -25,6 +25,7 @@ table Ink   | color: Color {
   snag      | [255, 186, 0]
   trail     | [30, 70, 230]
   start     | [255, 60, 170]
+  leap_out  | [150, 96, 48]
 }
 
 table ink_for(hazard: Hazard) -> Ink {
@@ -33,6 +34,7 @@ table ink_for(hazard: Hazard) -> Ink {
   :trap_drop                   => :trap_drop
   :safe_drop                   => :safe_drop
   :lip or :low_ceiling or :jut => :snag
+  :leap_out                    => :leap_out
 }
 
 // Each ink comes in this many shades. Lower floors are darker.
@@ -44,6 +46,12 @@ const comfortable_size = 1024
 const palette: List<Color> =
   List.filled_by(Ink.all.size * shades, i => shaded(Ink.all[i / shades].color, i % shades))
 
+// The last ink is left out if it isn't used, so a file doesn't change unless its picture does.
+fn palette_for(maps: Maps) -> List<Color> {
+  if maps.hazards[Int(Hazard.leap_out)].count() > 0 { return palette }
+  palette[..Int(Ink.leap_out) * shades]
+}
+
 fn shaded(color: Color, shade: Int) -> Color {
   var dimmed = copy color
   for edit channel in dimmed {
@@ -53,8 +61,8 @@ fn shaded(color: Color, shade: Int) -> Color {
   dimmed
 }
 
-// The pictures of some characters, with the compressed rows of each.
-pub data Pictures { extent: Extent, stripes: List<List<Stripe>> }
+// The pictures of some characters, with the colors and the compressed rows of each.
+pub data Pictures { extent: Extent, palettes: List<List<Color>>, stripes: List<List<Stripe>> }
 
 // Rows are painted this many at a time, so that they stay in the cache.
 const sheet_rows = 16
@@ -83,13 +91,19 @@ pub fn draw(
     for i, stripe in take each { stripes[i].push(stripe) }
   }
 
-  Pictures { extent: Extent { columns: columns * zoom, rows: rows * zoom }, stripes }
+  Pictures {
+    extent: Extent { columns: columns * zoom, rows: rows * zoom },
+    palettes: maps.map(palette_for),
+    stripes,
+  }
 }
 
-pub fn Pictures.file_size(self, number: Int) -> Size { png.file_size(palette, @stripes[number]) }
+pub fn Pictures.file_size(self, number: Int) -> Size {
+  png.file_size(@palettes[number], @stripes[number])
+}
 
 pub fn Pictures.write<E>(self, number: Int, add: fn([u8]) fails E) {
-  png.write(@extent, palette, @stripes[number], add)
+  png.write(@extent, @palettes[number], @stripes[number], add)
 }
 
 // Returns the lowest and highest floors that aren't drawn as a wall. A start never is, even in one.
@@ -151,11 +165,22 @@ fn Overlay.new(shape: read Relief, maps: read Maps, found: Findings, starts: [Ce
   var legs = List<Leg>()
   for listing in found.hazards {
     for spot in listing.largest {
-      if spot.route is some(route) { legs.extend(route.legs) }
+      route = spot.route else continue
+
+      // A route out is traced from its far end, so that every route's last cell is in its hazard.
+      for leg in route.legs {
+        legs.push(if listing.kind is :leap_out { turned_back(leg) } else { leg })
+      }
     }
   }
 
   Overlay { solid: shape.solid, no_room: maps.fits.complement(), maps, legs, starts }
+}
+
+fn turned_back(leg: Leg) -> Leg {
+  way = leg.direction
+  end = Cell { x: leg.from.x + way.dx * leg.cells, y: leg.from.y + way.dy * leg.cells }
+  Leg { ..leg, from: end, direction: way.opposite() }
 }
 
 // Some rows of one band. Each pixel is its ink's number times `shades`, plus its shade.

@@ -2,7 +2,7 @@ import ./helpers { all_cells }
 import ./model { World }
 import ./plain_png { plain_encode }
 import ./survey
-import ./worlds { outdoor_world, random_world, terrain_of }
+import ./worlds { leaping_world, outdoor_world, random_world, terrain_of }
 
 // The plain picture, a cell at a time.
 fn plain_picture(world: World, inspection: findings.Inspection, found: Findings) -> List<u8> {
@@ -24,9 +24,10 @@ fn plain_picture(world: World, inspection: findings.Inspection, found: Findings)
     }
   }
 
-  for spot in found.hazards.flat_map(listing => listing.largest) {
-    for leg in spot.route?.legs else [] {
-      for i in 0..leg.cells {
+  for listing in found.hazards {
+    first = if listing.kind is :leap_out { 1 } else { 0 }
+    for leg in listing.largest.flat_map(spot => spot.route?.legs else []) {
+      for i in first..first + leg.cells {
         inks[Cell { x: leg.from.x + i * leg.direction.dx, y: leg.from.y + i * leg.direction.dy }] =
           :trail
       }
@@ -39,7 +40,7 @@ fn plain_picture(world: World, inspection: findings.Inspection, found: Findings)
   zoom = max(1024 / max(extent.columns, extent.rows), 1)
   plain_encode(
     Extent { columns: extent.columns * zoom, rows: extent.rows * zoom },
-    palette,
+    palette[..16 * if maps.leap_outs.count() > 0 { 13 } else { 12 }],
     (row, edit pixels) => {
       if row % zoom != 0 { return }
       for x, floor in world.floor[row / zoom] {
@@ -75,6 +76,11 @@ fn expect_plain_picture(world: World) {
 test "a picture is the one that's painted a cell at a time" {
   set_time_limit(120s)
   expect_plain_picture(random_world(each(0..16)))
+}
+
+test "so is one with leaps" {
+  set_time_limit(120s)
+  expect_plain_picture(leaping_world(each(0..40)))
 }
 
 test "a start inside a wall counts toward the range of shades" {

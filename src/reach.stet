@@ -2,6 +2,7 @@
 import parallel
 import ./flood { Flood }
 import ./grid { Cell }
+import ./mask { Mask }
 import ./moves { Moves }
 
 // One start can't be reached from another.
@@ -32,6 +33,16 @@ pub fn Reach.of(legal: Moves, starts: [Cell]) -> Reach {
   }
 
   Reach { reached, trapped, missing_ways }
+}
+
+// Returns the cells that are reached and have a way back to a start, but none without a leap.
+pub fn Reach.leap_outs(self, legal: Moves, starts: [Cell]) -> Mask {
+  if legal.leaps is none { return Mask.empty(legal.extent) }
+
+  var inward = Flood.on_foot(legal, :backward)
+  inward.spread_from(starts)
+  for i, edit word in inward.dry { word &= @reached[i] & ~@trapped[i] }
+  legal.mask_of(inward.dry)
 }
 
 // Returns which of the starts the flood took from the first one alone.

@@ -49,7 +49,7 @@ fn example_text(kind: Hazard, example: Example) -> Text {
     :lip => "the floor rises {example.rise}"
     :low_ceiling => "the headroom is {example.headroom}"
     :jut => "the wall juts out by a cell"
-    :trap | :perch => panic("an error has no example")
+    :trap | :perch | :leap_out => panic("a hazard with a route has no example")
   }
 
   "going {example.direction.name} from {example.from}, {obstacle}"

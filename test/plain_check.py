@@ -84,6 +84,7 @@ class Model:
             "reachable": reached,
             "trap": self.trapped,
             "perch": {cell for cell in reached if rests[cell][1]},
+            "leap_out": set(),
             **{kind: set() for kind in ["trap_drop", "safe_drop", "lip", "low_ceiling", "jut"]},
         }
         for cell in reached:

@@ -24,6 +24,12 @@ arguments = open("arguments").read().split() + ["--limit", "1000", "--out", "map
 with open("report.txt", "wb") as report:
     assert subprocess.run([os.environ["PROGRAM"], *arguments], stdout=report).returncode == 1
 
+# These masks are newer than the digests. Nobody here leaps, so they're blank.
+for who in outdoors.CAST:
+    path = f"maps/{who['name']}.leap_out.pbm"
+    assert open(path, "rb").read() == b"P4\n2100 2100\n" + bytes(263 * 2100), path
+    os.remove(path)
+
 for pattern, expected in EXPECTED.items():
     contents = b"".join(open(path, "rb").read() for path in sorted(glob.glob(pattern)))
     found = hashlib.sha256(contents).hexdigest()[:16]

@@ -2,6 +2,8 @@
 """Times a build on the full outdoor level, and checks that it gives the bytes that it did before
 tuning: python3 slow/full_size.py PROGRAM
 
+Then it times the level that has moats, with characters that leap.
+
 It needs 3.5 GB of disk, which is why the gate only runs a small copy, in test/same_answers.py.
 """
 import glob
@@ -20,8 +22,10 @@ EXPECTED = {
 
 program = os.path.abspath(sys.argv[1])
 generator = os.path.join(os.path.dirname(os.path.abspath(__file__)), "..", "test", "outdoors.py")
-with tempfile.TemporaryDirectory() as folder:
-    subprocess.run([sys.executable, generator, folder], check=True)
+
+
+def time_level(folder, *kind):
+    subprocess.run([sys.executable, generator, folder, "16384", *kind], check=True)
     os.chdir(folder)
     os.sync()
     for options in [[], ["--out", "maps"]]:
@@ -33,7 +37,11 @@ with tempfile.TemporaryDirectory() as folder:
                 _, status, usage = os.wait4(subprocess.Popen(command, stdout=report).pid, 0)
                 times.append(time.monotonic() - began)
             assert os.waitstatus_to_exitcode(status) == 1
-        print(f"{sorted(times)[2]:.2f} s, {usage.ru_maxrss // 1024} MB", *options)
+        print(f"{sorted(times)[2]:.2f} s, {usage.ru_maxrss // 1024} MB", *kind, *options)
+
+
+with tempfile.TemporaryDirectory() as folder:
+    time_level(folder)
 
     # These masks are newer than the digests. Nobody here leaps, so they're blank.
     for path in glob.glob("maps/*.leap_out.pbm"):
@@ -45,3 +53,6 @@ with tempfile.TemporaryDirectory() as folder:
         for path in sorted(glob.glob(pattern)):
             digest.update(open(path, "rb").read())
         assert digest.hexdigest()[:16] == expected, pattern
+
+    time_level(folder, "leaps")
+    assert "places that need a leap to get out" in open("report.txt").read()

@@ -1,6 +1,7 @@
-"""Writes the outdoor level that the program is timed on: python3 test/outdoors.py FOLDER [SIDE]
+"""Writes the outdoor level that the program is timed on: python3 test/outdoors.py FOLDER [SIDE [leaps]]
 
-Cells are 10 cm, and heights are in centimeters. The file `arguments` has the command line.
+Cells are 10 cm, and heights are in centimeters. The file `arguments` has the command line. With
+`leaps`, the characters leap, and some plots have an island in a moat.
 """
 import json
 import math
@@ -18,6 +19,7 @@ CAST = [
     dict(name="brute", width=16, height=280, crouch=200, step=55, jump=90),
     dict(name="mech", width=24, height=400, crouch=320, step=80, jump=150),
 ]
+LEAPERS = [dict(who, leap=leap) for who, leap in zip(CAST, [20, 45, 40, 25, 30, 35])]
 
 
 class Level:
@@ -75,6 +77,11 @@ class Level:
     def pit(self, x, y, columns, rows, base):
         self.fill(self.floor, x, y, columns - 15, rows - 15, base - self.rng.randrange(40, 300))
 
+    def moat(self, x, y, columns, rows, base):
+        gap, top = self.rng.randrange(12, 22), base + self.rng.randrange(-80, 80)
+        self.fill(self.floor, x, y, columns, rows, base - self.rng.randrange(90, 300))
+        self.fill(self.floor, x + gap, y + gap, columns - 2 * gap, rows - 2 * gap, top)
+
     def scatter(self, x, y, columns, rows, base):
         for _ in range(self.rng.randrange(5, 12)):
             west, north = x + self.rng.randrange(columns - 10), y + self.rng.randrange(rows - 10)
@@ -85,14 +92,17 @@ class Level:
                 self.fill(self.floor, west + inset, north + i, size - 2 * inset, 1, top)
 
 
-def write(folder, side):
+def write(folder, side, has_leaps=False):
     rng = random.Random(1)
     level = Level(side, rng)
+    builders = [level.house, level.platform, level.roof, level.pit, level.scatter]
+    if has_leaps:
+        builders.append(level.moat)
     for north in range(0, side - PLOT + 1, PLOT):
         for west in range(0, side - PLOT + 1, PLOT):
             columns, rows = rng.randrange(45, 80), rng.randrange(45, 80)
             x, y = west + rng.randrange(28, PLOT - columns), north + rng.randrange(28, PLOT - rows)
-            build = rng.choice([level.house, level.platform, level.roof, level.pit, level.scatter])
+            build = rng.choice(builders)
             build(x, y, columns, rows, level.floor[y + rows // 2][x + columns // 2])
 
     os.makedirs(folder, exist_ok=True)
@@ -104,7 +114,7 @@ def write(folder, side):
                     row.byteswap()
                 file.write(row)
     with open(f"{folder}/characters.json", "w") as file:
-        json.dump(CAST, file)
+        json.dump(LEAPERS if has_leaps else CAST, file)
 
     corners = [[rng.randrange(side // PLOT) * PLOT + 13 for _ in "xy"] for _ in range(16)]
     starts = " ".join(f"--start {x},{y}" for x, y in corners)
@@ -113,4 +123,4 @@ def write(folder, side):
 
 
 if __name__ == "__main__":
-    write(sys.argv[1], int(sys.argv[2]) if len(sys.argv) > 2 else 16384)
+    write(sys.argv[1], int(sys.argv[2]) if len(sys.argv) > 2 else 16384, sys.argv[3:] == ["leaps"])

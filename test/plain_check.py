@@ -52,13 +52,11 @@ def over_footprints(pick, grid, width):
     }
 
 
-def search(seeds, ways, is_linked):
+def search(seeds, links):
     found, waiting = set(seeds), list(seeds)
     while waiting:
-        here = waiting.pop()
-        for way in ways:
-            there = moved(here, way)
-            if there not in found and is_linked(here, there):
+        for there in links(waiting.pop()):
+            if there not in found:
                 found.add(there)
                 waiting.append(there)
     return found
@@ -68,6 +66,7 @@ class Model:
     def __init__(self, who, starts):
         self.width, self.height, self.crouch = who["width"], who["height"], who["crouch"]
         self.step, self.jump, self.snag = who["step"], who["jump"], who["height"] // 16
+        self.leap = who.get("leap", 0)
 
         # Of the highest floors under a body, this picks a forbidden one if there is one.
         marked = map(list, map(zip, read_pgm("floor.pgm"), read_pgm("forbidden.pgm")))
@@ -76,15 +75,23 @@ class Model:
         self.roof = over_footprints(min, read_pgm("ceiling.pgm"), self.width)
 
         fits = {cell for cell in rests if self.headroom(cell, cell) >= self.crouch}
-        reached = search(fits & starts, WAYS.values(), self.can_move)
-        self.trapped = reached - search(fits & starts, WAYS.values(), lambda a, b: self.can_move(b, a))
+        self.landings, self.takeoffs = {}, {}
+        for cell in fits if self.leap else []:
+            for way in WAYS.values():
+                for landing in self.leaps_toward(cell, way):
+                    self.landings.setdefault(cell, []).append(landing)
+                    self.takeoffs.setdefault(landing, []).append(cell)
+
+        reached = search(fits & starts, self.after)
+        walks_back = search(fits & starts, self.before_on_foot)
+        self.trapped = reached - (search(fits & starts, self.before) if self.leap else walks_back)
         self.masks = {
             "fits": fits,
             "stands": {cell for cell in fits if self.can_stand(cell)},
             "reachable": reached,
             "trap": self.trapped,
             "perch": {cell for cell in reached if rests[cell][1]},
-            "leap_out": set(),
+            "leap_out": reached - self.trapped - walks_back,
             **{kind: set() for kind in ["trap_drop", "safe_drop", "lip", "low_ceiling", "jut"]},
         }
         for cell in reached:
@@ -103,6 +110,31 @@ class Model:
             return False
         rise = self.feet[b] - self.feet[a]
         return rise <= self.step or (rise <= self.jump and self.can_stand(a))
+
+    def falls_away(self, edge, beside):
+        return edge in self.feet and beside in self.feet and self.feet[beside] < self.feet[edge] - self.step
+
+    def leaps_toward(self, a, way):
+        if not self.falls_away(a, moved(a, way)) or not self.can_stand(a):
+            return
+        for distance in range(2, self.leap + 1):
+            b = moved(a, way, distance)
+            if self.falls_away(b, moved(b, way, -1)) and self.feet[b] <= self.feet[a] + self.jump:
+                height = max(self.feet[a], self.feet[b])
+                line = (moved(a, way, i) for i in range(distance + 1))
+                if all(self.feet[cell] <= height <= self.roof[cell] - self.crouch for cell in line):
+                    yield b
+
+    def after(self, a):
+        neighbors = (moved(a, way) for way in WAYS.values())
+        return [b for b in neighbors if self.can_move(a, b)] + self.landings.get(a, [])
+
+    def before_on_foot(self, b):
+        neighbors = (moved(b, way) for way in WAYS.values())
+        return [a for a in neighbors if self.can_move(a, b)]
+
+    def before(self, b):
+        return self.before_on_foot(b) + self.takeoffs.get(b, [])
 
     def can_go(self, cell, way):
         return self.can_move(cell, moved(cell, way))
@@ -143,12 +175,13 @@ class Model:
         """Returns each one's cells, largest first, and ties in reading order."""
         cells, seen, found = self.masks[kind], set(), []
 
-        def is_linked(a, b):
-            return b in cells and (kind != "trap" or self.can_move(a, b) or self.can_move(b, a))
+        def links(a):
+            near = self.after(a) + self.before(a) if kind == "trap" else [moved(a, way) for way in AROUND]
+            return [b for b in near if b in cells]
 
         for cell in sorted(cells, key=lambda cell: cell[::-1]):
             if cell not in seen:
-                found.append(search([cell], WAYS.values() if kind == "trap" else AROUND, is_linked))
+                found.append(search([cell], links))
                 seen |= found[-1]
         return sorted(found, key=len, reverse=True)
 
@@ -156,6 +189,11 @@ class Model:
         here = read_cell(route["start"])
         for leg in route["legs"]:
             assert read_cell(leg["from"]) == here, leg
+            if leg["action"] == "leap":
+                there = moved(here, WAYS[leg["direction"]], leg["cells"])
+                assert there in self.landings[here], leg
+                here = there
+                continue
             for _ in range(leg["cells"]):
                 there = moved(here, WAYS[leg["direction"]])
                 assert self.can_move(here, there) and self.action(here, there) == leg["action"], leg
@@ -180,18 +218,26 @@ def check(who, starts, findings):
             if listing["kind"] in ("trap", "perch"):
                 route = spot["route"]
                 assert read_cell(route["start"]) in starts and model.follow(route) in cells, spot
+            if listing["kind"] == "leap_out":
+                route = spot["route"]
+                assert read_cell(route["start"]) == min(cells, key=lambda cell: cell[::-1]), spot
+                assert model.follow(route) in starts, spot
     return {listing["kind"] for listing in findings["hazards"] if listing["total"]}
 
 
-if __name__ == "__main__":
-    outdoors.write(".", SIDE)
+def check_level(has_leaps):
+    outdoors.write(".", SIDE, has_leaps)
     arguments = f"{open('arguments').read()} --limit {LIMIT} --out maps --json".split()
     ran = subprocess.run([os.environ["PROGRAM"], *arguments], stdout=subprocess.PIPE)
     assert ran.returncode == 1, ran.returncode
 
     starts = {read_cell(word) for word in arguments if "," in word}
-    reports = zip(outdoors.CAST, json.loads(ran.stdout), strict=True)
+    reports = zip(json.load(open("characters.json")), json.loads(ran.stdout), strict=True)
     jobs = [(who, starts, findings) for who, findings in reports]
     with multiprocessing.Pool(3) as pool:
         kinds = set().union(*pool.starmap(check, jobs))
-    assert len(kinds) == 7, f"the level only has {kinds}"
+    assert len(kinds) == (8 if has_leaps else 7), f"the level only has {kinds}"
+
+
+if __name__ == "__main__":
+    check_level(has_leaps=False)

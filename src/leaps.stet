@@ -30,11 +30,11 @@ pub fn Leaps.of(extent: Extent, who: Character, bands: [Ledges]) -> Leaps? {
 
   var ends = Ends(extent)
   for y, row in rows {
-    for ledge in row { ends.add(Cell { x: ledge.at, y }) }
+    for ledge in row { ends.add(Cell { x: ledge.at, y }, is_in_row: true) }
   }
 
   for x, column in columns {
-    for ledge in column { ends.add(Cell { x, y: ledge.at }) }
+    for ledge in column { ends.add(Cell { x, y: ledge.at }, is_in_row: false) }
   }
 
   Leaps { who, rows, columns, ends }
@@ -92,27 +92,34 @@ pub inline fn Leaps.each_from(
   words = @ends.tiles[@ends.tile_of(origin)][..]
   if words.is_empty() { return }
 
-  for i, word in words[origin.y % tile_side..][..rows] {
-    var left = bits & word
+  for i, (in_row, in_column) in words[origin.y % tile_side..][..rows] {
+    var left = bits & (in_row | in_column)
     while left != 0 {
       from = Cell { x: origin.x + masks.first_set_bit(left), y: origin.y + i }
-      @each_along(@rows[from.y], from.x, course, x => visit(from, Cell { ..from, x }))
-      @each_along(@columns[from.x], from.y, course, y => visit(from, Cell { ..from, y }))
+      if (in_row & bit_of(from)) != 0 {
+        @each_along(@rows[from.y], from.x, course, x => visit(from, Cell { ..from, x }))
+      }
+
+      if (in_column & bit_of(from)) != 0 {
+        @each_along(@columns[from.x], from.y, course, y => visit(from, Cell { ..from, y }))
+      }
+
       left = masks.clear_first_set_bit(left)
     }
   }
 }
 
+// The line has to have a ledge at that place.
 inline fn Leaps.each_along(self, line: [Ledge], at: Int, course: Course, visit: fn(Int)) {
   number = line.partition_point(ledge => ledge.at < at)
-  if number == line.size or line[number].at != at { return }
   for step in [-1, 1] {
     each_partner(line, number, step, @who, course, other => visit(line[other].at))
   }
 }
 
-// A set of cells that's quick to look a word up in. A tile has no words until it has a cell.
-pub type Ends { stacks: Size, tiles: List<List<u64>> }
+// The cells that end a leap along their row, and those that end one along their column, as a pair
+// of words for each row of a tile. A tile has no words until it has such a cell.
+pub type Ends { stacks: Size, tiles: List<List<(u64, u64)>> }
 
 fn Ends.new(extent: Extent) -> Ends {
   stacks = stack_count(extent)
@@ -123,14 +130,15 @@ inline fn Ends.tile_of(self, cell: Cell) -> Int {
   cell.y / tile_side * @stacks + cell.x / tile_side
 }
 
-fn Ends.add(edit self, cell: Cell) {
+fn Ends.add(edit self, cell: Cell, is_in_row: Bool) {
   edit words = @tiles[@tile_of(cell)]
-  words.grow_to(tile_side, 0)
-  words[cell.y % tile_side] |= bit_of(cell)
+  words.grow_to(tile_side, (0, 0))
+  edit pair = words[cell.y % tile_side]
+  if is_in_row { pair.0 |= bit_of(cell) } else { pair.1 |= bit_of(cell) }
 }
 
-// Returns the word that has a cell.
+// Returns those of either sort in the word that has a cell.
 pub inline fn Ends.word(self, cell: Cell) -> u64 {
   words = @tiles[@tile_of(cell)][..]
-  if words.is_empty() { 0 } else { words[cell.y % tile_side] }
+  if words.is_empty() { 0 } else { words[cell.y % tile_side].0 | words[cell.y % tile_side].1 }
 }

@@ -201,7 +201,14 @@ pub fn can_leap(who: Character, line: [Gap]) -> Bool {
 
   (from, to) = (line[0], line[line.size - 1])
   var flight = from
-  for gap in line { flight = opening(flight, gap) }
+  for i, gap in line {
+    invariant every each in line[..i] { each.ground <= flight.ground and flight.roof <= each.roof }
+    invariant line.any(each => each.ground == flight.ground)
+    invariant line.any(each => each.roof == flight.roof)
+
+    flight = opening(flight, gap)
+  }
+
   is_edge(who, from.ground, line[1].ground)
     and is_edge(who, to.ground, line[line.size - 2].ground)
     and can_fly(who, from, to, flight)

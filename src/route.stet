@@ -1,9 +1,11 @@
 // Directions that a designer can follow in the game.
 import json { Json }
 import ./character { Character }
+import ./extreme { Extreme, limits }
 import ./grid { Cell, Direction }
 import ./level { Level }
 import ./movement { Action, Gap }
+import ./survey { is_under }
 
 // The same move, made for some number of cells, or else one leap of that many.
 pub data Leg { from: Cell, action: Action, direction: Direction, cells: Int }
@@ -51,6 +53,40 @@ spec fn action_between(place: Level, who: Character, from: (Int, Int), to: (Int,
   opaque
 
   movement.action(who, place.gap(from.0, from.1, who.width), place.gap(to.0, to.1, who.width))
+}
+
+// No leap of such a route passes through a wall, a floor or a ceiling. A body that crouches at the
+// height of the higher end is clear of every cell that any part of it passes over.
+pub proof fn leaps_pass_through_nothing(
+  route: Route,
+  place: Level,
+  who: Character,
+  leg: Leg,
+  flown: Int,
+  center: Cell,
+  cell: Cell,
+) {
+  require route.can_be_followed(place, who), route.legs.has(leg), leg.action is :leap
+  require 0 <= flown <= leg.cells, (center.x, center.y) == leg.position(flown)
+  require is_under(cell, center, who.width)
+
+  spec landing = leg.position(leg.cells)
+  spec feet = max(
+    place.gap(leg.from.x, leg.from.y, who.width).ground,
+    place.gap(landing.0, landing.1, who.width).ground,
+  )
+  claim place.extent().has(cell)
+    and place.floor.at(cell.x, cell.y) <= feet
+    and feet + who.crouch <= place.ceiling.at(cell.x, cell.y)
+
+  (width, gap) = (who.width, place.gap(center.x, center.y, who.width))
+  (west, north) = (center.x - (width - 1) / 2, center.y - (width - 1) / 2)
+  prove leg.gaps(place, width)[flown] == gap
+  prove gap.ground <= feet and feet + who.crouch <= gap.roof
+  limits(:highest, place.floor, west, north, width, width, gap.ground)
+  limits(:lowest, place.ceiling, west, north, width, width, gap.roof)
+  prove Extreme.highest.at(place.floor, cell.x, cell.y) <= gap.ground
+  prove Extreme.lowest.at(place.ceiling, cell.x, cell.y) >= gap.roof
 }
 
 // Each gap is the level's own at that cell of the path, or else solid, which allows no move.

@@ -60,7 +60,7 @@ pub proof fn standable_cells_have_headroom(
   prove Extreme.lowest.at(place.ceiling, other.x, other.y) >= gap.roof
 }
 
-spec fn is_under(cell: Cell, center: Cell, width: Int) -> Bool {
+pub spec fn is_under(cell: Cell, center: Cell, width: Int) -> Bool {
   center.x - (width - 1) / 2 <= cell.x <= center.x + width / 2
     and center.y - (width - 1) / 2 <= cell.y <= center.y + width / 2
 }

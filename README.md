@@ -1,5 +1,5 @@
 # walkmap
-Works out where each size of character can stand in a game level, and finds traps, forbidden perches, one-way drops and snags.
+Works out where each size of character can stand in a game level, and finds traps, forbidden perches, one-way drops, snags and places that need a leap to get out.
 
     stet build -o tmp/walkmap
     tmp/walkmap demo/floor.pgm demo/ceiling.pgm demo/characters.json \
@@ -19,7 +19,9 @@ It exits with 0 if there are no errors, 1 if there are, 2 for bad input, 3 if it
 ## Input
 The floor and the ceiling are PGM gray maps of one size, text or binary, whose samples are heights from 0 to 65535. A cell is solid if its ceiling isn't above its floor. `X,Y` is a column and a row, from `0,0` at the top left, and north is up.
 
-The characters are a JSON list, as in [demo/characters.json](demo/characters.json). Each has a `name`, a `width` in cells, and a `height`, `step` and `jump` in the grids' units. It may also have a `crouch` (half its height by default) and a `snag` margin (a sixteenth of its height by default).
+The characters are a JSON list, as in [demo/characters.json](demo/characters.json). Each has a `name`, a `width` in cells, and a `height`, `step` and `jump` in the grids' units. It may also have a `crouch` (half its height by default, rounded up), a `snag` margin (a sixteenth of its height by default) and a `leap` (0 to 255 cells, and 0 by default).
+
+Two kinds of damage can go unnoticed. A text grid needn't end with a blank, so one that's cut off inside its very last number is accepted, with a wrong height in its southeast corner. And grids aren't checksummed, so if one changes during a run and keeps its size and time, as it can through a memory mapping, the answer may be for a mixture of two levels, or saving it may crash.
 
 | Option | |
 |-|-|
@@ -33,6 +35,12 @@ The characters are a JSON list, as in [demo/characters.json](demo/characters.jso
 - A body is a box with a square footprint, centered on its cell. An even width reaches one cell further east and south. It rests on the highest floor under it, must clear the lowest ceiling over it, and can't overhang the level's edge.
 - It moves one cell north, east, south or west, if it can crouch between the higher floor and the lower ceiling of the two places.
 - It walks up as much as `step`. It climbs as much as `jump` if it starts with room to stand. Any fall is safe.
+- It leaps straight north, east, south or west, to a cell that's 2 to `leap` cells away, and doesn't reach those that it flies over. With each cell's floor and ceiling taken over the whole footprint, all of these have to hold:
+  1. It starts with room to stand.
+  2. It goes from edge to edge. The floor just after the takeoff is more than `step` below the takeoff's, and the floor just before the landing is more than `step` below the landing's.
+  3. The landing is at most `jump` above the takeoff. Any fall is safe.
+  4. Take the higher of those two floors. No cell on the way, with both ends, has a floor above that, or a ceiling less than `crouch` above it.
+- **Diagonal leaps, and leaps from or onto gentle slopes, aren't tried.** So a perch that needs one is missed, and a trap that one escapes is still reported.
 
 ## What it finds
 | Mask | Color | |
@@ -45,16 +53,18 @@ The characters are a JSON list, as in [demo/characters.json](demo/characters.jso
 | `lip` | amber | A rise is above `step`, by no more than `snag`. |
 | `low_ceiling` | amber | A ceiling stops a standing player, by no more than `snag`. |
 | `jut` | amber | A straight wall has a bump that's one cell deep, and no longer than the character is wide. |
+| `leap_out` | brown, beneath other hazards | Players can get here and back to a start, but can't get back to any without a leap. Each one that's listed has a route out. |
 
-A start where a character doesn't fit is an error too. In the picture, starts are pink, routes are dark blue, walls are black, cells with no room are dark gray, and ground that can't be reached is light gray. Lower floors are darker.
+Leaps count as moves, except that drops and snags are only about moves of one cell. A start where a character doesn't fit is an error too. In the picture, starts are pink, routes are dark blue, walls are black, cells with no room are dark gray, and ground that can't be reached is light gray. Lower floors are darker.
 
 ## Speed
-On four cores, six characters on an outdoor level of 16384 x 16384 cells take 0.25 s and 130 MB, or 0.45 s and 160 MB with `--out`. That's with AVX-512 and the files already cached, and with AVX2 each takes about 0.1 s more. `python3 slow/full_size.py tmp/walkmap` makes that level and times it.
+On four cores, six characters on an outdoor level of 16384 x 16384 cells take 0.25 s and 130 MB, or 0.45 s and 160 MB with `--out`. That's with AVX-512 and the files already cached, and with AVX2 each takes about 0.1 s more. `python3 slow/full_size.py tmp/walkmap` makes that level and times it. It also times one with moats, where six characters that leap 20 to 45 cells take about 2 s and 1 GB.
 
 - Binary files are read in place, in stripes on all cores. Vector loops slide minimums and maximums over blocks that stay in the cache, for all the characters at once. Text files and pipes are read whole.
 - Rows that repeat are kept once, so the floods, the hazards and the saved files take time and memory by how much detail a level has.
 - Each route is searched for only in the part of the level that can bear on it. With one start or a large `--limit` that may be all of it, which takes 100 MB more for each character under way.
 - Checking a listed route takes time for each of its cells, and only a few long ones are held at once. Sixty routes that each wind through half of a 4096 x 4096 level take 12 s and 330 MB. `python3 slow/long_routes.py tmp/walkmap` measures a smaller one.
+- A character that leaps takes memory for each cell where the ground falls by more than its step, and time for each such cell within a leap of another. On 2048 x 2048 cells of pure noise, one takes 260 MB, and 6 s with a leap of 30 or 22 s with one of 255. Routes with leaps take the 100 MB above too.
 - Blocks grow with the widest character, so one that's thousands of cells wide takes seconds and gigabytes.
 
 ## How far to trust it
@@ -62,18 +72,20 @@ The proofs are about runs that finish, on files that don't change while they're 
 
 **Proved**
 - The survey marks exactly the cells where a character fits, and exactly those where it can only crouch. So where it lets one stand, the whole footprint is in the level and has headroom. This is about the code that really runs, for any width: reading one or two bytes to a sample, the sliding minimums and maximums, skipping a block's ceilings, and joining the tiles and stripes. See `survey_all`, `Survey.of` and `standable_cells_have_headroom` in [src/survey.stet](src/survey.stet).
-- The 16-bit rules for fitting, moving, lips and low ceilings agree with the same rules in exact arithmetic. So do the shorter rules for ground with headroom to spare, and the quick tests that skip plain walking never pass a cell with a blocked move or a snag. No move enters a place where the body doesn't fit, and only a drop can be one-way.
+- The 16-bit rules for fitting, moving, lips and low ceilings agree with the same rules in exact arithmetic. So do the shorter rules for ground with headroom to spare, and the quick tests that skip plain walking never pass a cell with a blocked move or a snag. No one-cell move enters a place where the body doesn't fit, and of those only a drop can be one-way.
+- The rule that a route's leaps are checked by accepts just those that Movement describes. See `can_leap` in [src/movement.stet](src/movement.stet).
 - No PGM file makes the decoder or the reading of its header panic. The check of a binary row refuses it just when a sample is above the maximum.
 - Neither the report nor any file is written until the grids' last read has been followed by a check that they haven't changed. See `run` in [src/main.stet](src/main.stet). That check is only tested, and it goes by each file's size and time of change.
 
 **Checked on every run**
-- Each listed route is checked against heights that are read again, apart from the survey. That check is proved to be enough: a route that's listed begins at a start where the character fits, its legs join up, and each move is legal by the level's own heights and is the action that's named. See `have_routes` in [src/findings.stet](src/findings.stet).
+- Each listed route is checked against heights that are read again, apart from the survey. That check is proved to be enough: a listed route in begins at a start, and a route out leads from its area's first cell to a start. The character fits where it begins, its legs join up, and each move or leap is legal by the level's own heights and is the action that's named. See `have_routes` in [src/findings.stet](src/findings.stet). So no part of a crouching body passes through a wall, a floor or a ceiling in a listed leap, at the height of its higher end. See `leaps_pass_through_nothing` in [src/route.stet](src/route.stet).
 - The example of each listed drop, lip and low ceiling is checked against those heights too. That check is only tested, and a jut's example has none.
 - If a check fails, no report is printed, and the work is done again. If it fails again on the same survey, walkmap says that the bug is its own, and exits with 101. Otherwise it says that a binary file's heights changed, and exits with 2. So a bug that didn't happen twice running would still look like a changed file, and a file that keeps changing unseen can look like a bug.
 
 **Only tested**
-- Applying the rules for moves and snags to each cell, and all that follows from them: the reachable ground, traps, perches, drops and snags, and their areas. These match a separate cell-by-cell model on random levels, at widths up to 129, and with files of every format. A second model, in Python, checks the built program's masks and routes on a small outdoor level. `sh slow/plain_check.sh tmp/walkmap` does that at 2100 x 2100, which takes five minutes and 10 GB. The full-size level is only compared with an earlier build's output.
-- That the route check passes on a good level, that each route ends in its own trap or perch, and that it's the route that a plain search of the whole level picks.
+- Applying the rules for moves, leaps and snags to each cell, and all that follows from them: the reachable ground, traps, perches, drops, snags and places that need a leap, and their areas. These match a separate cell-by-cell model on random levels, at widths up to 129 (10 with leaps), and with files of every format. A second model, in Python, checks the built program's masks and routes on small outdoor levels, with and without leaps. `sh slow/plain_check.sh tmp/walkmap` does that without them at 2100 x 2100, which takes five minutes and 10 GB. The full-size level is only compared with an earlier build's output.
+- That the route check passes on a good level, that each route ends in its own trap or perch, and that the way to or from an area's first cell has the fewest leaps. A route in that needs none is the one that a plain search of the whole level picks.
+- That a leap never hides a trap or a perch.
 - Reading headers, text grids and characters correctly, and that every row's samples are checked.
 - That `--out` never replaces an input, and that a failed read or write never leads to a wrong report or a wrong map.
 - Handing each character its own survey, counting and looking up a mask's cells, the report, and the saved files, including `fits` and `stands`.

@@ -4,6 +4,7 @@
 // stack. Each row of a tile is one word, whose bit 0 is the westmost cell.
 import masks { Lane64, bitmask_x64 }
 import ./grid { Cell, Extent }
+import ./rectangle { Rectangle }
 
 pub const tile_side = 64
 
@@ -154,6 +155,30 @@ pub simd fn Mask.count(self) -> Int {
   }
 
   total
+}
+
+// Leaves out the cells that aren't in a rectangle. The others stay where they are.
+pub fn Mask.cut_to(take self, within: Rectangle) -> Mask {
+  if within == Rectangle.whole(@extent) { return self }
+
+  Mask {
+    extent: @extent,
+    bands: List.filled_by(@bands.size, band => runs_within(@bands[band], band, within)),
+  }
+}
+
+fn runs_within(runs: [Run], band: Size, within: Rectangle) -> List<Run> {
+  var kept = List<Run>()
+  north = band * tile_side
+  for run in runs {
+    (top, bottom) = within.rows_among(north + run.top, north + run.bottom)
+    if top >= bottom { continue }
+
+    bits = run.bits & within.columns_from(Int(run.stack) * tile_side)
+    add_run(edit kept, Run(bits, run.stack, top - north, bottom - north))
+  }
+
+  kept
 }
 
 pub fn Mask.complement(self) -> Mask {

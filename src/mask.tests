@@ -1,5 +1,5 @@
-import random
-import ./helpers { all_cells, mask_where }
+import random { Rng }
+import ./helpers { all_cells, mask_where, random_rectangle }
 
 test "a mask has just the cells that it was given, on either side of a tile's edge" {
   extent = Extent { columns: each(1, 64, 65, 130), rows: each(1, 64, 67) }
@@ -23,4 +23,22 @@ test "a tile has the same runs whether it's added whole or a row at a time" (see
   }
 
   expect whole == by_rows
+}
+
+// It has rows that repeat, rows that don't, and an empty tile.
+fn random_mask(edit rng: Rng) -> Mask {
+  extent = Extent { columns: 1 + rng.below(200), rows: 1 + rng.below(200) }
+  hole = (rng.below(3), rng.below(3))
+  mask_where(extent, cell => {
+    (cell.x / tile_side, cell.y / tile_side) != hole
+      and if cell.y % 23 < 15 { cell.x % 5 < 3 } else { rng.chance(0.5) }
+  })
+}
+
+test "a mask that's cut has just its cells in the rectangle" (seed: Int) {
+  var rng = random.new(seed)
+  cells = random_mask(edit rng)
+  within = random_rectangle(edit rng, cells.extent)
+  expect cells.cut_to(within)
+    == mask_where(cells.extent, cell => cells.has(cell) and within.has(cell))
 }

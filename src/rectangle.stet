@@ -1,0 +1,52 @@
+// The part of a level that's checked.
+import ./grid { Cell, Extent }
+
+// Both corners are included.
+pub data Rectangle { northwest: Cell, southeast: Cell }
+  where northwest.x <= southeast.x and northwest.y <= southeast.y
+
+pub Rectangle is Shown {
+  fn text(self) -> Text { "{@northwest},{@southeast}" }
+}
+
+pub Rectangle is FromText {
+  misfit = "must be a northwest cell and then a southeast one, as in 12,7,40,30"
+
+  fn read(text: Str) -> Rectangle? {
+    [x1, y1, x2, y2] = text.split(',').list() else return none
+    northwest = Cell { x: try x1.to_int(), y: try y1.to_int() }
+    southeast = Cell { x: try x2.to_int(), y: try y2.to_int() }
+    if southeast.x < northwest.x or southeast.y < northwest.y { return none }
+    Rectangle { northwest, southeast }
+  }
+}
+
+pub fn Rectangle.whole(level: Extent) -> Rectangle {
+  Rectangle {
+    northwest: Cell { x: 0, y: 0 },
+    southeast: Cell { x: level.columns - 1, y: level.rows - 1 },
+  }
+}
+
+pub inline fn Rectangle.has(self, cell: Cell) -> Bool {
+  @northwest.x <= cell.x <= @southeast.x and @northwest.y <= cell.y <= @southeast.y
+}
+
+pub fn Rectangle.is_in(self, level: Extent) -> Bool {
+  level.has(@northwest) and level.has(@southeast)
+}
+
+// Returns its columns among the 64 from `west` on, as the bits of a word.
+pub inline fn Rectangle.columns_from(self, west: Int) -> u64 {
+  first_bits(@southeast.x + 1 - west) & ~first_bits(@northwest.x - west)
+}
+
+inline fn first_bits(count: Int) -> u64 {
+  if count >= 64 { u64.max_value() } else { (u64(1) << max(count, 0)) - 1 }
+}
+
+// Returns its rows among those from `top` up to but not including `bottom`, in the same form. If it
+// has none, the first number isn't less than the second.
+pub inline fn Rectangle.rows_among(self, top: Int, bottom: Int) -> (Int, Int) {
+  (max(top, @northwest.y), min(bottom, @southeast.y + 1))
+}

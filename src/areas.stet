@@ -3,6 +3,7 @@ import ./flood { Flood, Patch, run_east }
 import ./grid { Cell }
 import ./mask { Mask, Run, tile_side }
 import ./moves { Moves }
+import ./rectangle { Rectangle }
 
 // `first` is the area's first cell in reading order. The corners are those of the box around it.
 pub data Area { first: Cell, cells: Int, northwest: Cell, southeast: Cell }
@@ -47,14 +48,15 @@ fn Ranking.settle(edit self, limit: Size) {
   @largest.truncate(limit)
 }
 
-// Joins cells that have a move between them, in either direction. `cells` has a word for each slab.
-pub simd fn linked(take cells: List<u64>, legal: Moves, limit: Size) -> Ranking {
-  var water = Flood.over(cells, legal, :either_way), found = Ranking {}
+// Joins cells that have a move between them, in either direction. `cells` has a word for each slab,
+// and those that aren't in the rectangle are left out.
+pub simd fn linked(cells: [u64], within: Rectangle, legal: Moves, limit: Size) -> Ranking {
+  var water = Flood.over(cells, within, legal, :either_way), found = Ranking {}
   for slab in 0..legal.slabs.size {
     while water.dry[slab] != 0 {
       seed = Patch { slab, bits: lowest_bit(water.dry[slab]) }
-      var area = Area { ..area_of(seed, legal), cells: 0 }
-      water.spread(seed, :either_way, wet => area.absorb(area_of(wet, legal)))
+      var area = Area { ..area_of(seed, within, legal), cells: 0 }
+      water.spread(seed, :either_way, wet => area.absorb(area_of(wet, within, legal)))
       found.add(area, limit)
     }
   }
@@ -65,9 +67,9 @@ pub simd fn linked(take cells: List<u64>, legal: Moves, limit: Size) -> Ranking 
 
 inline fn lowest_bit(bits: u64) -> u64 { bits & (u64(0) -% bits) }
 
-inline fn area_of(patch: Patch, legal: Moves) -> Area {
-  (top, end) = legal.words_in(patch.slab)
-  Area(legal.origin_of(top), patch.bits, end - top)
+inline fn area_of(patch: Patch, within: Rectangle, legal: Moves) -> Area {
+  (origin, rows) = legal.part_of(patch.slab, within)
+  Area(origin, patch.bits, rows)
 }
 
 // Joins cells that touch at a side or a corner. It goes a band at a time, and only remembers the

@@ -1,9 +1,9 @@
 import random
 import ./grid { Extent }
-import ./helpers { all_cells, mask_where }
-import ./model { Model, groups, plain_area }
+import ./helpers { all_cells, mask_where, random_rectangle }
+import ./model { Model, World, groups, plain_area }
 import ./reach { Reach }
-import ./worlds { random_world, survey_of }
+import ./worlds { gorge_world, leaping_world, random_world, survey_of }
 
 // The groups are in reading order, and the sort is stable.
 fn expect_ranking(found: Ranking, plain: [Set<Cell>], limit: Size) {
@@ -34,14 +34,51 @@ test "touching areas match a plain search" (seed: Int) {
   for limit in [0, 1, 3, 1 << 56] { expect_ranking(touching(cells, limit), plain, limit) }
 }
 
-test "linked areas match a plain search" (seed: Int) {
-  world = random_world(seed)
+// Returns how many areas there are.
+fn expect_plain_links(world: World, part_of: fn(Extent) -> Rectangle) -> Int {
   plain = Model(world)
   legal = survey_of(world).moves
   members = all_cells(legal.extent).filter(cell => plain.fits(cell))
-  expect_ranking(
-    linked(Reach.of(legal, members).reached, legal, limit: 10_000),
-    groups(members, cell => plain.after(cell) + plain.before(cell)),
-    limit: 10_000,
-  )
+  (ground, within) = (Reach.of(legal, members).reached, part_of(legal.extent))
+  inside = members.filter(cell => within.has(cell))
+  found = linked(ground, within, legal, limit: 10_000)
+  expect_ranking(found, groups(inside, cell => plain.after(cell) + plain.before(cell)), 10_000)
+  expect legal.count(ground, within) == inside.size
+  found.total
+}
+
+test "linked areas match a plain search" (seed: Int) {
+  _ = expect_plain_links(random_world(seed), Rectangle.whole)
+}
+
+test "so do those in a rectangle" (seed: Int) {
+  var rng = random.new(seed)
+  for world in [random_world(seed), leaping_world(seed)] {
+    _ = expect_plain_links(world, level => random_rectangle(edit rng, level))
+  }
+}
+
+// Counts the areas that some cells' slabs make in a rectangle, for a character with a jump of 2.
+fn areas_in(within: Str, floor: [List<Int>], ceiling: [List<Int>], cells: [(Int, Int)]) -> Int {
+  forbidden = floor.map(row => row.map(_ => 0))
+  legal = survey_of(World { ..gorge_world(), floor, ceiling, forbidden }).moves
+  var ground = List.filled(legal.slabs.size, u64(0))
+  for (x, y) in cells {
+    ground[legal.slab_at(legal.word_of(Cell { x, y }))] |= u64(1) << x
+  }
+
+  linked(ground, Rectangle.read(within) else panic("it's a rectangle"), legal, limit: 0).total
+}
+
+test "a leap from a slab's rows outside the rectangle joins nothing" {
+  // Both rows have the same moves, but the second has a beam across the gap.
+  (within, total) = each(("0,0,4,1", 1), ("0,1,4,1", 2))
+  ceiling: List<List<Int>> = [[30, 30, 30, 30, 30], [30, 30, 8, 30, 30]]
+  expect areas_in(within, List.filled(2, [9, 0, 0, 0, 9]), ceiling, [(0, 0), (4, 0)]) == total
+}
+
+test "nor does one onto such rows" {
+  // The last two rows are one slab, and a leap from the first lands on the last.
+  (within, total) = each(("0,0,0,3", 1), ("0,0,0,2", 2))
+  expect areas_in(within, [[20], [6], [0], [2]], List.filled(4, [99]), [(0, 0), (0, 2)]) == total
 }

@@ -1,5 +1,6 @@
 import ./helpers { all_cells, mask_where }
 import ./model { Model, World }
+import ./rectangle { Rectangle }
 import ./worlds {
   leaping_world, outdoor_world, random_world, street_world, survey_of, wide_outdoor_world,
   with_leap,
@@ -13,7 +14,8 @@ fn expect_plain_hazards(world: World) -> List<Hazard> {
 
   plain = Model(world)
   ground = plain.ground(world.starts)
-  expect found.moves.count(found.reach.reached) == ground.reached.size
+  expect found.moves.count(found.reach.reached, Rectangle.whole(found.fits.extent))
+    == ground.reached.size
   for hazard in Hazard.all {
     expect found.cells_with(hazard)
       == mask_where(found.fits.extent, cell => plain.has_hazard(ground, hazard, cell))

@@ -12,6 +12,7 @@ import ./level { Level }
 import ./measure { Walk }
 import ./movement { Gap }
 import ./reach { MissingWay }
+import ./rectangle { Rectangle }
 import ./route { Route }
 import ./survey { Survey }
 import ./terrain { Terrain }
@@ -89,7 +90,10 @@ pub fn Inspection.new(
 
 fn ranking(maps: Atlas, kind: Hazard, limit: Size) -> Ranking {
   // Two pits may touch and have no way between them, and then each needs its own route.
-  if kind is :trap { return areas.linked(maps.reach.trapped, maps.moves, limit) }
+  if kind is :trap {
+    return areas.linked(maps.reach.trapped, Rectangle.whole(maps.fits.extent), maps.moves, limit)
+  }
+
   areas.touching(maps.cells_with(kind), limit)
 }
 
@@ -241,7 +245,7 @@ fn Inspection.summary(self) -> Findings {
     character: @who.name,
     standing_cells: @atlas.fits.count() - crouching_cells,
     crouching_cells,
-    reachable_cells: @atlas.moves.count(@atlas.reach.reached),
+    reachable_cells: @atlas.moves.count(@atlas.reach.reached, Rectangle.whole(@atlas.fits.extent)),
     blocked_starts: @starts.filter(start => not @atlas.fits.has(start)),
     missing_ways: @atlas.reach.missing_ways,
     hazards: Hazard.all.map(kind => Listing {

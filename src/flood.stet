@@ -2,6 +2,7 @@
 import ./grid { Cell }
 import ./leaps { Leaps }
 import ./moves { Moves, bit_of }
+import ./rectangle { Rectangle }
 
 // Whether a flood goes the way that moves do, or against them.
 pub type Course = forward | backward | either_way
@@ -16,6 +17,7 @@ inline fn Patch.at(cell: Cell, legal: Moves) -> Patch {
 pub type Flood {
   legal: read Moves,
   leaps: read Leaps?,
+  within: Rectangle,
   pub readonly course: Course,
   pub dry: List<u64>,  // For each slab, the cells that the flood may still take.
 
@@ -26,12 +28,19 @@ pub type Flood {
   to_west: List<Patch> = [],
 }
 
-pub fn Flood.over(take ground: List<u64>, legal: read Moves, course: Course) -> Flood {
-  Flood { legal, leaps: legal.leaps, course, dry: ground }
+// Keeps to the cells of `ground` that are in a rectangle. `ground` has a word for each slab.
+//
+// A patch may still have rows outside it. They add no way on foot, since two slabs that are side by
+// side, and both partly in the rectangle, are also side by side in it. They could add a leap.
+pub fn Flood.over(ground: [u64], within: Rectangle, legal: read Moves, course: Course) -> Flood {
+  var dry = List.filled(ground.size, u64(0))
+  legal.each_slab_in(within, (slab, columns, _) => { dry[slab] = ground[slab] & columns })
+  Flood { legal, leaps: legal.leaps, within, course, dry }
 }
 
 pub fn Flood.everywhere(legal: read Moves, course: Course) -> Flood {
-  Flood.over(List.filled(legal.slabs.size, u64.max_value()), legal, course)
+  dry = List.filled(legal.slabs.size, u64.max_value())
+  Flood { legal, leaps: legal.leaps, within: Rectangle.whole(legal.extent), course, dry }
 }
 
 pub fn Flood.on_foot(legal: read Moves, course: Course) -> Flood {
@@ -97,10 +106,12 @@ inline fn Flood.spill(edit self, wet: Patch, course: Course) {
 }
 
 fn Flood.leap_from(edit self, wet: Patch, leaps: Leaps, course: Course) {
-  legal = @legal
-  (top, end) = legal.words_in(wet.slab)
-  leaps.each_from(legal.origin_of(top), end - top, wet.bits, course, (_, cell) => {
-    pour(legal, course, Patch.at(cell, legal), edit @dry, edit @fresh)
+  (legal, within) = (@legal, @within)
+  (origin, rows) = legal.part_of(wet.slab, within)
+  leaps.each_from(origin, rows, wet.bits, course, (_, cell) => {
+    if within.has(cell) {
+      pour(legal, course, Patch.at(cell, legal), edit @dry, edit @fresh)
+    }
   })
 }
 

@@ -7,6 +7,7 @@
 import ./grid { Cell, Direction, Extent }
 import ./leaps { Leaps }
 import ./mask { Mask, Run, Words, add_run, band_count, each_span, stack_count, tile_side }
+import ./rectangle { Rectangle }
 
 // The cells that have a move each way. `north` is for the top row, and `south` for the bottom one.
 pub data Slab { north: u64 = 0, east: u64 = 0, south: u64 = 0, west: u64 = 0 }
@@ -161,6 +162,14 @@ pub inline fn Moves.rows_in(self, slab: Size) -> (Size, Size) {
   (top % tile_side, top % tile_side + end - top)
 }
 
+// Returns bit 0 of the first of a slab's rows that a rectangle has, and how many it has.
+pub inline fn Moves.part_of(self, slab: Size, within: Rectangle) -> (Cell, Int) {
+  (first, end) = @words_in(slab)
+  origin = @origin_of(first)
+  (top, bottom) = within.rows_among(origin.y, origin.y + end - first)
+  (Cell { ..origin, y: top }, bottom - top)
+}
+
 // `words` has some cells of each slab.
 pub fn Moves.mask_of(self, words: [u64]) -> Mask {
   var cells = Mask.empty(@extent)
@@ -175,12 +184,24 @@ pub fn Moves.mask_of(self, words: [u64]) -> Mask {
   cells
 }
 
-// `words` has some cells of each slab.
-pub simd fn Moves.count(self, words: [u64]) -> Int {
-  var total = 0
-  for slab, word in words {
-    total += word.count_ones() * (@first_words[slab + 1] - @first_words[slab])
+// Visits each slab that a rectangle covers some of, with those columns and the number of those
+// rows.
+pub inline fn Moves.each_slab_in(self, within: Rectangle, visit: fn(Size, u64, Int)) {
+  for stack in within.northwest.x / tile_side..=within.southeast.x / tile_side {
+    columns = within.columns_from(stack * tile_side)
+    (top, end) = (@word_at(stack, within.northwest.y), @word_at(stack, within.southeast.y) + 1)
+    for slab in @slab_at(top)..@slab_at(end - 1) + 1 {
+      visit(slab, columns, min(@first_words[slab + 1], end) - max(@first_words[slab], top))
+    }
   }
+}
+
+// `words` has some cells of each slab. This counts those in a rectangle.
+pub simd fn Moves.count(self, words: [u64], within: Rectangle) -> Int {
+  var total = 0
+  @each_slab_in(within, (slab, columns, rows) => {
+    total += (words[slab] & columns).count_ones() * rows
+  })
 
   total
 }

@@ -1,12 +1,13 @@
-// All the masks of a level, for one character.
+// All the masks of the part of a level that's checked, for one character.
 import parallel
 import ./character { Character }
 import ./drops
 import ./grid { Cell }
 import ./juts
 import ./mask { Mask }
-import ./moves { Moves }
+import ./moves { Moves, bit_of }
 import ./reach { Reach }
+import ./rectangle { Rectangle }
 import ./survey { Survey }
 
 // An error fails the check, and comes with a route into it. The others are warnings.
@@ -21,7 +22,10 @@ pub table Hazard | is_error: Bool | singular: Str                        | plura
   leap_out       | false          | "place that needs a leap to get out" | "places that need a leap to get out"
 }
 
+// The masks only have cells in the rectangle. The moves and the reach are the whole level's, since
+// a player doesn't stop at its edge.
 pub data Atlas {
+  within: Rectangle,
   fits: Mask,
   crouches: Mask,
   moves: Moves,
@@ -36,29 +40,35 @@ pub data Atlas {
   leap_outs: Mask,
 }
 
-pub fn Atlas.of(take found: Survey, who: Character, starts: [Cell]) -> Atlas {
+pub fn Atlas.of(take found: Survey, who: Character, starts: [Cell], within: Rectangle) -> Atlas {
   Survey { fits, crouches, trespasses, lips, low_ceilings, moves } = take found
   usable = starts.filter(start => fits.has(start))
-  reach = Reach.of(moves, usable)
+  reach = Reach.of(moves, usable, within)
   (falls, caught) = parallel.both_complete(
     () => drops.find(moves, reach),
     () => juts.find(reach.reached, moves, who.width),
   )
 
   Atlas {
-    traps: moves.mask_of(reach.trapped),
-    perches: moves.overlap(trespasses, reach.reached),
-    trap_drops: take falls.into_traps,
-    safe_drops: take falls.safe,
-    lips: moves.overlap(lips, reach.reached),
-    low_ceilings: moves.overlap(low_ceilings, reach.reached),
-    juts: caught,
-    leap_outs: reach.leap_outs(moves, usable),
-    fits,
-    crouches,
+    within,
+    traps: moves.mask_of(reach.trapped).cut_to(within),
+    perches: moves.overlap(trespasses, reach.reached).cut_to(within),
+    trap_drops: (take falls.into_traps).cut_to(within),
+    safe_drops: (take falls.safe).cut_to(within),
+    lips: moves.overlap(lips, reach.reached).cut_to(within),
+    low_ceilings: moves.overlap(low_ceilings, reach.reached).cut_to(within),
+    juts: caught.cut_to(within),
+    leap_outs: reach.leap_outs(moves, usable).cut_to(within),
+    fits: fits.cut_to(within),
+    crouches: crouches.cut_to(within),
     moves,
     reach,
   }
+}
+
+// The cell can be anywhere in the level.
+pub fn Atlas.is_trapped(self, cell: Cell) -> Bool {
+  (@reach.trapped[@moves.slab_at(@moves.word_of(cell))] & bit_of(cell)) != 0
 }
 
 // What's saved of an atlas. It takes much less room, since it has no moves.

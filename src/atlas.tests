@@ -1,8 +1,7 @@
 import ./helpers { all_cells, mask_where }
 import ./model { Model, World }
-import ./rectangle { Rectangle }
 import ./worlds {
-  leaping_world, outdoor_world, random_world, street_world, survey_of, wide_outdoor_world,
+  leaping_world, outdoor_world, part_of, random_world, street_world, survey_of, wide_outdoor_world,
   with_leap,
 }
 
@@ -10,12 +9,11 @@ const kinds_on_foot: List<Hazard> = Hazard.all.filter(kind => kind != :leap_out)
 
 // Returns the kinds of hazard that the level has.
 fn expect_plain_hazards(world: World) -> List<Hazard> {
-  found = Atlas.of(survey_of(world), world.who, world.starts)
+  found = Atlas.of(survey_of(world), world.who, world.starts, part_of(world))
 
   plain = Model(world)
   ground = plain.ground(world.starts)
-  expect found.moves.count(found.reach.reached, Rectangle.whole(found.fits.extent))
-    == ground.reached.size
+  expect found.moves.count(found.reach.reached, found.within) == ground.reached.size
   for hazard in Hazard.all {
     expect found.cells_with(hazard)
       == mask_where(found.fits.extent, cell => plain.has_hazard(ground, hazard, cell))
@@ -75,8 +73,8 @@ test "so do those for a character that leaps" {
 test "a leap never hides a trap or a perch" (seed: Int) {
   world = leaping_world(seed)
   grounded = with_leap(world, 0)
-  before = Atlas.of(survey_of(grounded), grounded.who, world.starts)
-  after = Atlas.of(survey_of(world), world.who, world.starts)
+  before = Atlas.of(survey_of(grounded), grounded.who, world.starts, part_of(world))
+  after = Atlas.of(survey_of(world), world.who, world.starts, part_of(world))
   for cell in all_cells(before.fits.extent) {
     if before.traps.has(cell) { expect after.traps.has(cell) or after.leap_outs.has(cell) }
     if before.perches.has(cell) { expect after.perches.has(cell) }

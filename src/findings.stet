@@ -56,14 +56,16 @@ pub data Inspection {
 // to a start. Any other is at that cell, and has no moves.
 pub data Subject { kind: Hazard, area: Area, trail: Trail }
 
-// Counts every hazard, and picks up to `limit` of each kind.
+// Counts every hazard in the rectangle, and picks up to `limit` of each kind.
 pub fn Inspection.new(
   take found: Survey,
   who: Character,
   starts: [Cell],
+  within: Rectangle,
   limit: Size,
 ) -> Inspection {
-  atlas = Atlas.of(found, who, starts)
+  usable = starts.filter(start => found.fits.has(start))
+  atlas = Atlas.of(found, who, starts, within)
   rankings = parallel.map(Hazard.all, kind => ranking(atlas, kind, limit))
 
   var subjects = Hazard.all.flat_map(kind => rankings[Int(kind)].largest.map(area => Subject {
@@ -74,7 +76,6 @@ pub fn Inspection.new(
 
   goals = subjects.filter(each => each.kind.is_error).map(each => each.area.first)
   stranded = subjects.filter(each => each.kind is :leap_out).map(each => each.area.first)
-  usable = starts.filter(start => atlas.fits.has(start))
   var ways_in = trails.find(atlas.moves, usable, goals)
   var ways_out = trails.find_out(atlas.moves, usable, stranded)
   for edit subject in reverse subjects {
@@ -91,7 +92,7 @@ pub fn Inspection.new(
 fn ranking(maps: Atlas, kind: Hazard, limit: Size) -> Ranking {
   // Two pits may touch and have no way between them, and then each needs its own route.
   if kind is :trap {
-    return areas.linked(maps.reach.trapped, Rectangle.whole(maps.fits.extent), maps.moves, limit)
+    return areas.linked(maps.reach.trapped, maps.within, maps.moves, limit)
   }
 
   areas.touching(maps.cells_with(kind), limit)
@@ -245,8 +246,10 @@ fn Inspection.summary(self) -> Findings {
     character: @who.name,
     standing_cells: @atlas.fits.count() - crouching_cells,
     crouching_cells,
-    reachable_cells: @atlas.moves.count(@atlas.reach.reached, Rectangle.whole(@atlas.fits.extent)),
-    blocked_starts: @starts.filter(start => not @atlas.fits.has(start)),
+    reachable_cells: @atlas.moves.count(@atlas.reach.reached, @atlas.within),
+    blocked_starts: @starts.filter(
+      start => @atlas.within.has(start) and not @atlas.fits.has(start)
+    ),
     missing_ways: @atlas.reach.missing_ways,
     hazards: Hazard.all.map(kind => Listing {
       kind,
@@ -303,8 +306,8 @@ fn Inspection.example(
   is_one_way = movement.can_move(@who, behind, ahead) and not movement.can_move(@who, ahead, behind)
   shows_it = match kind {
     :trap | :perch | :leap_out => false
-    :trap_drop => is_one_way and @atlas.traps.has(to)
-    :safe_drop => is_one_way and not @atlas.traps.has(to)
+    :trap_drop => is_one_way and @atlas.is_trapped(to)
+    :safe_drop => is_one_way and not @atlas.is_trapped(to)
     :lip => movement.is_lip(@who, behind, ahead)
     :low_ceiling => movement.is_low_ceiling(@who, behind, ahead)
     :jut => juts.is_caught(@atlas.moves, @who.width, from, direction)

@@ -1,7 +1,8 @@
 import ./helpers { all_cells }
 import ./model { Model, World, moved, offsets, plain_area }
 import ./worlds {
-  leaping_world, outdoor_world, random_world, street_world, survey_of, terrain_of, with_leap,
+  inspection_of, leaping_world, outdoor_world, random_world, street_world, terrain_of, with_leap,
+  with_rectangle,
 }
 
 // Follows the directions as a player would, and returns where they lead.
@@ -29,22 +30,25 @@ fn replay(plain: Model, route: Route) -> Cell {
 
 // Checks all that's reported against the model, and returns it.
 fn expect_plain_findings(world: World) -> Findings {
-  inspection = Inspection(survey_of(world), world.who, world.starts, limit: 10_000)
+  inspection = inspection_of(world, limit: 10_000)
   found = of_all(terrain_of(world), [inspection])[0]
 
   plain = Model(world)
-  (ground, cells) = (plain.ground(world.starts), all_cells(inspection.atlas.fits.extent))
+  ground = plain.ground(world.starts)
+  cells = all_cells(inspection.atlas.fits.extent).filter(cell => world.checks(cell))
   expect found.standing_cells == cells.count(cell => plain.stands(cell))
   expect found.crouching_cells == cells.count(cell => plain.fits(cell) and not plain.stands(cell))
-  expect found.reachable_cells == ground.reached.size
-  expect found.blocked_starts == world.starts.filter(start => not plain.fits(start))
+  expect found.reachable_cells == cells.count(cell => ground.reached.has(cell))
+  expect found.blocked_starts
+    == world.starts.filter(start => world.checks(start) and not plain.fits(start))
   expect found.hazards.map(listing => listing.kind) == Hazard.all
 
   for Listing { kind, total, largest } in found.hazards {
-    hazards = plain.hazards(ground, kind)
+    hazards = plain.hazards(world, ground, kind)
     expect total == hazards.size
     expect largest.map(spot => spot.area) == hazards.map(plain_area)
     for i, spot in largest {
+      expect world.checks(spot.area.northwest) and world.checks(spot.area.southeast)
       if kind.is_error {
         route = spot.route else panic("an error has a route")
         expect world.starts.has(route.start)
@@ -84,6 +88,18 @@ test "so do those of a wide character" (seed: Int) {
 test "so do those of a level of many tiles" {
   set_time_limit(120s)
   expect expect_plain_findings(with_leap(outdoor_world(0), each(0, 12))).has_errors()
+}
+
+test "so do those in a rectangle, whose routes may leave it" (seed: Int) {
+  _ = expect_plain_findings(with_rectangle(random_world(seed), seed))
+  _ = expect_plain_findings(with_rectangle(leaping_world(seed), seed))
+}
+
+test "so do those in a rectangle of a level of many tiles" {
+  set_time_limit(120s)
+  (leap, corners) = each((u8(0), "70,5,330,128"), (u8(12), "127,63,419,100"))
+  world = World { ..with_leap(outdoor_world(0), leap), within: Rectangle.read(corners) }
+  expect expect_plain_findings(world).has_errors()
 }
 
 // A level for a character that's 4 tall and can't climb, which starts in the northwest corner.
@@ -153,7 +169,7 @@ test "so do those whose routes are too long for a full batch" {
   (columns, first_pit) = (18_000, 17_000)
   pits = List.filled_by(columns, x => if x >= first_pit and x % 2 == 0 { 0 } else { 20 })
   world = yard([List.filled(columns, 9), pits], List.filled(2, List.filled(columns, 20)))
-  inspection = Inspection(survey_of(world), world.who, world.starts, limit: largest_batch)
+  inspection = inspection_of(world, limit: largest_batch)
   traps = of_all(terrain_of(world), [inspection])[0].hazards[Int(Hazard.trap)].largest
 
   expect traps.size == 500 and traps.size * first_pit > measure.most_cells
@@ -164,14 +180,14 @@ test "so do those whose routes are too long for a full batch" {
 
 test "a legal trail that leads into another trap is never listed" {
   world = yard([[9, 0], [0, 9]], [[20, 20], [20, 20]])
-  var inspection = Inspection(survey_of(world), world.who, world.starts, limit: 2)
+  var inspection = inspection_of(world, limit: 2)
   inspection.subjects[0].trail = inspection.subjects[1].trail
   expect of_all(terrain_of(world), [inspection]) fails Mismatch { kind: :trap, .. }
 }
 
 test "nor is a legal way out that begins elsewhere, or stops short of a start" {
   world = with_leap(yard([[9, 9, 0, 9, 9]], [[20, 20, 20, 20, 20]]), 2)
-  var inspection = Inspection(survey_of(world), world.who, world.starts, limit: 1)
+  var inspection = inspection_of(world, limit: 1)
   edit subject = inspection.subjects.last() else panic("the far side needs a leap")
   if each(true, false) {
     _ = subject.trail.strides.pop()
@@ -185,7 +201,7 @@ test "nor is a legal way out that begins elsewhere, or stops short of a start" {
 
 test "nor is a leap through a wall that the survey didn't see" {
   world = with_leap(yard([[9, 0, 0, 0, 9]], [[20, 20, 20, 20, 20]]), 4)
-  inspection = Inspection(survey_of(world), world.who, world.starts, limit: 1)
+  inspection = inspection_of(world, limit: 1)
   walled = World { ..world, floor: [[9, 0, 10, 0, 9]] }
   expect of_all(terrain_of(walled), [inspection]) fails Mismatch { kind: :leap_out, .. }
 }

@@ -9,6 +9,7 @@ import ./findings { Findings, Inspection }
 import ./grid { Cell }
 import ./layer
 import ./outputs { Outputs }
+import ./rectangle { Rectangle }
 import ./relief { Relief }
 import ./report
 import ./survey
@@ -68,10 +69,11 @@ fn save_outputs(files: Outputs, folder: Path, inputs: [cli.File]) {
 fn inspect(
   site: Terrain,
   characters: [Character],
+  within: Rectangle,
   options: Options,
 ) -> (List<Inspection>, Relief?) {
   survey.map_all(site, characters, options.out is not none, (who, take found) => {
-    Inspection(found, who, options.starts, options.limit)
+    Inspection(found, who, options.starts, within, options.limit)
   })
 }
 
@@ -84,8 +86,10 @@ fn check_level(characters: [Character], options: Options) -> List<Findings> {
     }
   }
 
-  (inspections, shape) = inspect(site, characters, options)
-  results = findings.confirmed(site, inspections, () => inspect(site, characters, options).0)
+  within = Rectangle.whole(site.extent())
+  (inspections, shape) = inspect(site, characters, within, options)
+  results =
+    findings.confirmed(site, inspections, () => inspect(site, characters, within, options).0)
   drawn: Outputs? = if shape is some(found) {
     Outputs.draw(site, found, options.starts, inspections, results)
   } else {

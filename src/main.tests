@@ -9,7 +9,7 @@ import ./model { Model, World }
 import ./pgm
 import ./plain_files { Format, pbm_file, pgm_file }
 import ./worlds {
-  leaping_world, outdoor_world, random_world, shifted_to, street_world, strip_world, survey_of,
+  inspection_of, leaping_world, outdoor_world, random_world, shifted_to, street_world, strip_world,
   terrain_of,
 }
 
@@ -219,7 +219,7 @@ fn expect_plain_output(world: World, floor: Format, ceiling: Format, forbidden: 
 
   starts = world.starts.map(start => "--start {start}").join(" ")
   ran = run_command("floor ceiling cast --forbidden forbidden {starts} --json --out maps")
-  inspection = Inspection(survey_of(world), world.who, world.starts, limit: 10)
+  inspection = inspection_of(world, limit: 10)
   expect ran.stdout == json.encode(findings.of_all(terrain_of(world), [inspection])) + "\n"
 
   plain = Model(world)

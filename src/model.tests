@@ -4,6 +4,7 @@ import ./areas { Area }
 import ./atlas { Hazard }
 import ./character { Character }
 import ./grid { Cell }
+import ./rectangle { Rectangle }
 
 // A level as its designer gives it. Each grid is a list of rows.
 pub data World {
@@ -12,6 +13,14 @@ pub data World {
   forbidden: List<List<Int>>,
   who: Character,
   starts: List<Cell>,
+  within: Rectangle? = none,
+}
+
+// Whether a cell is in the part that's checked.
+pub fn World.checks(self, cell: Cell) -> Bool {
+  part = @within else return true
+  (first, last) = (part.northwest, part.southeast)
+  first.x <= cell.x <= last.x and first.y <= cell.y <= last.y
 }
 
 // North, east, south and west.
@@ -269,9 +278,10 @@ pub fn Model.has_hazard(self, ground: Ground, kind: Hazard, cell: Cell) -> Bool 
   }
 }
 
-// Returns the cells of each hazard of a kind, largest first, and ties in reading order.
-pub fn Model.hazards(self, ground: Ground, kind: Hazard) -> List<Set<Cell>> {
-  cells = @bodies.keys().filter(cell => @has_hazard(ground, kind, cell))
+// Returns the cells of each hazard of a kind in the part that's checked, largest first, and ties in
+// reading order.
+pub fn Model.hazards(self, world: World, ground: Ground, kind: Hazard) -> List<Set<Cell>> {
+  cells = @bodies.keys().filter(cell => world.checks(cell) and @has_hazard(ground, kind, cell))
   groups(cells, cell => if kind is :trap { @after(cell) + @before(cell) } else { touching(cell) })
     .sorted_by(group => -group.size)
 }

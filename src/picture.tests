@@ -2,7 +2,7 @@ import ./helpers { all_cells }
 import ./model { World }
 import ./plain_png { plain_encode }
 import ./survey
-import ./worlds { leaping_world, outdoor_world, random_world, terrain_of }
+import ./worlds { leaping_world, outdoor_world, part_of, random_world, terrain_of }
 
 // The plain picture, a cell at a time.
 fn plain_picture(world: World, inspection: findings.Inspection, found: Findings) -> List<u8> {
@@ -58,7 +58,9 @@ fn expect_plain_picture(world: World) {
     site,
     [world.who],
     wants_relief: true,
-    (who, take found) => { findings.Inspection(found, who, world.starts, limit: 3) },
+    (who, take found) => {
+      findings.Inspection(found, who, world.starts, part_of(world), limit: 3)
+    },
   )
 
   found = findings.of_all(site, inspections)[0]

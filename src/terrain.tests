@@ -3,6 +3,7 @@ import system { FakeDisk }
 import ./atlas { Hazard }
 import ./character { Character }
 import ./findings { Inspection, Mismatch }
+import ./rectangle { Rectangle }
 import ./survey
 
 with Fs, Disk, FileInfo, FileControl = FakeDisk.new()
@@ -16,8 +17,9 @@ fn corridor(floors: Str) -> Terrain {
 
 fn inspect(site: Terrain) -> List<Inspection> {
   who = Character { name: "scout", width: 1, height: 9, crouch: 9, step: 2, jump: 2, snag: 1 }
+  within = Rectangle.whole(site.extent())
   survey.map_all(site, [who], wants_relief: false, (_, take found) => {
-    Inspection(found, who, [Cell { x: 0, y: 0 }], limit: 1)
+    Inspection(found, who, [Cell { x: 0, y: 0 }], within, limit: 1)
   }).0
 }
 

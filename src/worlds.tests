@@ -1,9 +1,12 @@
 // Random levels for the tests.
 import random { Rng }
 import ./character { Character }
+import ./findings { Inspection }
 import ./grid { Cell, Extent, Grid, Side }
+import ./helpers { random_rectangle }
 import ./level { Level }
 import ./model { World }
+import ./rectangle { Rectangle }
 import ./survey { Survey }
 import ./terrain { Terrain }
 
@@ -43,6 +46,13 @@ pub fn random_world(seed: Int) -> World {
 
 pub fn with_leap(take world: World, leap: u8) -> World {
   world.who.leap = leap
+  world
+}
+
+// Only some of the level is to be checked.
+pub fn with_rectangle(take world: World, seed: Int) -> World {
+  var rng = random.new(seed ^ 0x4ec7)
+  world.within = random_rectangle(edit rng, extent_of(world.floor))
   world
 }
 
@@ -246,11 +256,14 @@ fn patchwork(
   heights
 }
 
+fn extent_of(rows: [List<Int>]) -> Extent { Extent { columns: rows[0].size, rows: rows.size } }
+
+pub fn part_of(world: World) -> Rectangle {
+  world.within else Rectangle.whole(extent_of(world.floor))
+}
+
 fn grid_of(rows: [List<Int>]) -> Grid {
-  Grid {
-    extent: Extent { columns: rows[0].size, rows: rows.size },
-    samples: rows.flat_map(row => row.map(height => u16(height))),
-  }
+  Grid { extent: extent_of(rows), samples: rows.flat_map(row => row.map(height => u16(height))) }
 }
 
 pub fn level_of(world: World) -> Level {
@@ -262,6 +275,10 @@ pub fn surveys_of(site: Terrain, cast: [Character]) -> List<Survey> {
 }
 
 pub fn survey_of(world: World) -> Survey { surveys_of(terrain_of(world), [world.who])[0] }
+
+pub fn inspection_of(world: World, limit: Size) -> Inspection {
+  Inspection(survey_of(world), world.who, world.starts, part_of(world), limit)
+}
 
 pub fn terrain_of(world: World) -> Terrain {
   Terrain.of(grid_of(world.floor), grid_of(world.ceiling), grid_of(world.forbidden))

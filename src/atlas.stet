@@ -71,7 +71,8 @@ pub fn Atlas.is_trapped(self, cell: Cell) -> Bool {
   (@reach.trapped[@moves.slab_at(@moves.word_of(cell))] & bit_of(cell)) != 0
 }
 
-// What's saved of an atlas. It takes much less room, since it has no moves.
+// What's saved of an atlas. It takes much less room, since it has no moves. The masks have the
+// rectangle's size.
 pub data Maps {
   fits: Mask,
   crouches: Mask,
@@ -83,12 +84,12 @@ pub data Maps {
 
 pub fn Atlas.maps(self) -> Maps {
   Maps {
-    fits: @fits,
-    crouches: @crouches,
-    reachable: @moves.mask_of(@reach.reached),
-    unreached: @moves.overlap(@fits, @reach.reached.map(word => ~word)),
-    reached_crouching: @moves.overlap(@crouches, @reach.reached),
-    hazards: Hazard.all.map(kind => @cells_with(kind)),
+    fits: @fits.cropped(@within),
+    crouches: @crouches.cropped(@within),
+    reachable: @moves.mask_of(@reach.reached).cropped(@within),
+    unreached: @moves.overlap(@fits, @reach.reached.map(word => ~word)).cropped(@within),
+    reached_crouching: @moves.overlap(@crouches, @reach.reached).cropped(@within),
+    hazards: Hazard.all.map(kind => @cells_with(kind).cropped(@within)),
   }
 }
 

@@ -91,7 +91,7 @@ fn check_level(characters: [Character], options: Options) -> List<Findings> {
   results =
     findings.confirmed(site, inspections, () => inspect(site, characters, within, options).0)
   drawn: Outputs? = if shape is some(found) {
-    Outputs.draw(site, found, options.starts, inspections, results)
+    Outputs.draw(site, found, options.starts, within, inspections, results)
   } else {
     none
   }

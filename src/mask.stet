@@ -181,6 +181,47 @@ fn runs_within(runs: [Run], band: Size, within: Rectangle) -> List<Run> {
   kept
 }
 
+// Returns a mask of the rectangle's size, whose cell 0,0 is the rectangle's northwest one.
+pub simd fn Mask.cropped(take self, within: Rectangle) -> Mask {
+  if within == Rectangle.whole(@extent) { return self }
+
+  (old_bands, extent) = (@cut_to(within).bands, within.extent())
+  var part = Mask.empty(extent), drafts = List<Words?>.filled(stack_count(extent), none)
+  for band, edit runs in part.bands {
+    // A new band has rows of one or two old ones, and an old word is split between two new tiles.
+    north = within.northwest.y + band * tile_side
+    for old_band in north / tile_side..min(north.ceil_div(tile_side) + 1, old_bands.size) {
+      down = old_band * tile_side - north
+      for run in old_bands[old_band] {
+        (top, bottom) = (max(down + run.top, 0), min(down + run.bottom, tile_side))
+        if top >= bottom { continue }
+
+        west = Int(run.stack) * tile_side - within.northwest.x
+        (stack, shift) = (west.floor_div(tile_side), west.floor_mod(tile_side))
+        mark_draft(edit drafts, stack, top, bottom, run.bits <<% shift)
+        mark_draft(edit drafts, stack + 1, top, bottom, run.bits >> 1 >> (tile_side - 1 - shift))
+      }
+    }
+
+    for stack, edit draft in drafts {
+      if draft is some(words) {
+        add_tile(edit runs, stack, words)
+        draft = none
+      }
+    }
+  }
+
+  part
+}
+
+// There needn't be such a stack if there are no bits.
+inline fn mark_draft(edit drafts: [Words?], stack: Int, top: Int, bottom: Int, bits: u64) {
+  if bits == 0 { return }
+
+  if drafts[stack] is none { drafts[stack] = [0; tile_side] }
+  if edit drafts[stack] is some(words) { mark_rows(edit words, top, bottom, bits) }
+}
+
 pub fn Mask.complement(self) -> Mask {
   var others = Mask.empty(@extent)
   for band, runs in @bands {

@@ -42,3 +42,15 @@ test "a mask that's cut has just its cells in the rectangle" (seed: Int) {
   expect cells.cut_to(within)
     == mask_where(cells.extent, cell => cells.has(cell) and within.has(cell))
 }
+
+test "one that's cropped has those cells, from its top left" (seed: Int) {
+  var rng = random.new(seed)
+  cells = random_mask(edit rng)
+  within = random_rectangle(edit rng, cells.extent)
+  (first, last) = (within.northwest, within.southeast)
+  expect cells.cropped(within)
+    == mask_where(
+      Extent { columns: last.x - first.x + 1, rows: last.y - first.y + 1 },
+      cell => cells.has(Cell { x: first.x + cell.x, y: first.y + cell.y }),
+    )
+}

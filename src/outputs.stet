@@ -10,6 +10,7 @@ import ./grid { Cell }
 import ./mask { Mask }
 import ./pbm
 import ./picture { Pictures }
+import ./rectangle { Rectangle }
 import ./relief { Relief }
 import ./terrain { Terrain }
 
@@ -38,11 +39,12 @@ pub fn Outputs.draw(
   site: Terrain,
   shape: Relief,
   starts: [Cell],
+  within: Rectangle,
   take inspections: List<Inspection>,
   results: [Findings],
 ) -> Outputs {
   maps = into_maps(inspections)
-  pictures = picture.draw(site, shape, starts, maps, results)
+  pictures = picture.draw(site, shape, starts, within, maps, results)
   Outputs { names: results.map(found => found.character), maps, pictures }
 }
 

@@ -1,4 +1,4 @@
-// Draws each character's map, with the routes that were listed.
+// Draws each character's map of the part that's checked, with the routes that were listed.
 import cores
 import parallel
 import cpu/simd512
@@ -8,6 +8,7 @@ import ./grid { Cell, Extent, Side }
 import ./layer { Layer }
 import ./mask { Mask, stack_count, tile_side }
 import ./png { Color, Stripe }
+import ./rectangle { Rectangle }
 import ./relief { Relief }
 import ./route { Leg }
 import ./terrain { Terrain }
@@ -40,7 +41,7 @@ table ink_for(hazard: Hazard) -> Ink {
 // Each ink comes in this many shades. Lower floors are darker.
 const shades = 16
 
-// A small level is enlarged until its longer side is nearly this many pixels.
+// A small picture is enlarged until its longer side is nearly this many pixels.
 const comfortable_size = 1024
 
 const palette: List<Color> =
@@ -74,16 +75,19 @@ pub fn draw(
   site: Terrain,
   shape: Relief,
   starts: [Cell],
+  within: Rectangle,
   maps: [Maps],
   results: [Findings],
 ) -> Pictures {
-  Extent { columns, rows } = site.extent()
+  Extent { columns, rows } = within.extent()
   zoom = max(comfortable_size / max(columns, rows), 1)
   limits = shade_limits(shaded_range(site, shape, starts))
-  overlays = parallel.filled_by(results.size, i => Overlay(shape, maps[i], results[i], starts))
+  solid = shape.solid.cropped(within)
+  overlays =
+    parallel.filled_by(results.size, i => Overlay(solid, maps[i], results[i], starts, within))
   stripe_rows = rows.ceil_div(stripes_wanted).round_up(sheet_rows)
   painted = cores.map(List.filled_by(rows.ceil_div(stripe_rows), i => i * stripe_rows), north => {
-    draw_stripe(site, limits, overlays, zoom, north, min(north + stripe_rows, rows))
+    draw_stripe(site, within, limits, overlays, zoom, north, min(north + stripe_rows, rows))
   })
 
   var stripes = List.filled(results.size, List<Stripe>())
@@ -119,22 +123,23 @@ fn shaded_range(site: Terrain, shape: Relief, starts: [Cell]) -> (u16, u16) {
 
 fn draw_stripe(
   site: Terrain,
+  within: Rectangle,
   limits: Limits,
   overlays: [Overlay],
   zoom: Int,
   north: Size,
   south: Size,
 ) -> List<Stripe> {
-  columns = site.extent().columns
+  columns = within.extent().columns
   var encoders = overlays.map(_ => png.Encoder(columns * zoom))
-  var ground = Sheet(site.extent()), sheet = Sheet(site.extent())
+  var ground = Sheet(within.extent()), sheet = Sheet(within.extent())
   var zoomed = List.filled(if zoom > 1 { (columns * zoom).round_up(tile_side) } else { 0 }, u8(0))
 
   // The row above the stripe is painted too, since each row is stored as its change from the last.
   var top = max(north - 1, 0)
   while top < south {
     bottom = if top < north { north } else { min(top + sheet_rows, south) }
-    ground.shade(site.floor(), limits, top, bottom)
+    ground.shade(site.floor(), within.northwest, limits, top, bottom)
     for i, overlay in overlays {
       sheet.paint(ground, overlay)
       for y in top..bottom {
@@ -158,10 +163,23 @@ fn enlarge(row: [u8], zoom: Int, edit out: [u8]) {
   for x, pixel in row { out.chunk(x, zoom).fill(pixel) }
 }
 
-// All that isn't ground where the character can get to and stand.
-type Overlay { solid: read Mask, no_room: Mask, maps: read Maps, legs: List<Leg>, starts: [Cell] }
+// All that isn't ground where the character can get to and stand. Its cells are the picture's,
+// so legs and starts may be beyond any edge.
+type Overlay {
+  solid: read Mask,
+  no_room: Mask,
+  maps: read Maps,
+  legs: List<Leg>,
+  starts: List<Cell>,
+}
 
-fn Overlay.new(shape: read Relief, maps: read Maps, found: Findings, starts: [Cell]) -> Overlay {
+fn Overlay.new(
+  solid: read Mask,
+  maps: read Maps,
+  found: Findings,
+  starts: [Cell],
+  within: Rectangle,
+) -> Overlay {
   var legs = List<Leg>()
   for listing in found.hazards {
     for spot in listing.largest {
@@ -169,12 +187,19 @@ fn Overlay.new(shape: read Relief, maps: read Maps, found: Findings, starts: [Ce
 
       // A route out is traced from its far end, so that every route's last cell is in its hazard.
       for leg in route.legs {
-        legs.push(if listing.kind is :leap_out { turned_back(leg) } else { leg })
+        drawn = Leg { ..leg, from: within.local(leg.from) }
+        legs.push(if listing.kind is :leap_out { turned_back(drawn) } else { drawn })
       }
     }
   }
 
-  Overlay { solid: shape.solid, no_room: maps.fits.complement(), maps, legs, starts }
+  Overlay {
+    solid,
+    no_room: maps.fits.complement(),
+    maps,
+    legs,
+    starts: starts.map(start => within.local(start)),
+  }
 }
 
 fn turned_back(leg: Leg) -> Leg {
@@ -198,12 +223,13 @@ fn Sheet.new(extent: Extent) -> Sheet {
 
 fn Sheet.row(self, y: Int) -> [u8] { @pixels.chunk(y - @top, @pitch) }
 
-// Paints some rows as if the character could stand on all of them.
-fn Sheet.shade(edit self, floor: Layer, limits: Limits, top: Size, bottom: Size) {
+// Paints some rows as if the character could stand on all of them. `corner` is the level's cell at
+// the picture's top left.
+fn Sheet.shade(edit self, floor: Layer, corner: Cell, limits: Limits, top: Size, bottom: Size) {
   (@top, @bottom) = (top, bottom)
   var heights = List.filled(@pitch, u16(0))
   floor.each_row(
-    Cell { x: 0, y: top },
+    Cell { ..corner, y: corner.y + top },
     Extent { columns: @columns, rows: bottom - top },
     (y, bytes) => {
       floor.unpack(bytes, edit heights[..@columns])
@@ -295,11 +321,12 @@ inline fn Sheet.trace(edit self, leg: Leg) {
   )
 }
 
+// Paints as much of a box as is on the sheet.
 inline fn Sheet.fill_box(edit self, corner: Cell, opposite: Cell, ink: Ink) {
   for y in max(min(corner.y, opposite.y), @top)..min(max(corner.y, opposite.y) + 1, @bottom) {
     edit row = @pixels.chunk(y - @top, @pitch)
-    for edit pixel in row[min(corner.x, opposite.x)..max(corner.x, opposite.x) + 1] {
-      pixel = inked(pixel, ink)
+    for x in max(min(corner.x, opposite.x), 0)..min(max(corner.x, opposite.x) + 1, @columns) {
+      row[x] = inked(row[x], ink)
     }
   }
 }

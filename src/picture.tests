@@ -1,12 +1,16 @@
+import ./atlas { Atlas }
 import ./helpers { all_cells }
 import ./model { World }
 import ./plain_png { plain_encode }
 import ./survey
-import ./worlds { leaping_world, outdoor_world, part_of, random_world, terrain_of }
+import ./worlds {
+  leaping_world, outdoor_world, part_of, random_world, survey_of, terrain_of, with_rectangle,
+}
 
-// The plain picture, a cell at a time.
-fn plain_picture(world: World, inspection: findings.Inspection, found: Findings) -> List<u8> {
-  maps = inspection.atlas
+// The plain picture, a cell at a time. The whole level is inked, and then the rectangle is shown.
+fn plain_picture(world: World, found: Findings) -> List<u8> {
+  maps =
+    Atlas.of(survey_of(world), world.who, world.starts, part_of(World { ..world, within: none }))
   (extent, reached) = (maps.fits.extent, maps.maps().reachable)
   var inks = Map<Cell, Ink>(), open_floors = List<Int>()
   for cell in all_cells(extent) {
@@ -37,14 +41,18 @@ fn plain_picture(world: World, inspection: findings.Inspection, found: Findings)
   for start in world.starts { inks[start] = :start }
 
   (lowest, highest) = (open_floors.min() else 0, open_floors.max() else 0)
-  zoom = max(1024 / max(extent.columns, extent.rows), 1)
+  (first, last) = (part_of(world).northwest, part_of(world).southeast)
+  (columns, rows) = (last.x - first.x + 1, last.y - first.y + 1)
+  zoom = max(1024 / max(columns, rows), 1)
+  has_brown = all_cells(extent).any(cell => world.checks(cell) and maps.leap_outs.has(cell))
   plain_encode(
-    Extent { columns: extent.columns * zoom, rows: extent.rows * zoom },
-    palette[..16 * if maps.leap_outs.count() > 0 { 13 } else { 12 }],
+    Extent { columns: columns * zoom, rows: rows * zoom },
+    palette[..16 * if has_brown { 13 } else { 12 }],
     (row, edit pixels) => {
       if row % zoom != 0 { return }
-      for x, floor in world.floor[row / zoom] {
-        ink = inks.get(Cell { x, y: row / zoom }) else panic("every cell has an ink")
+      y = first.y + row / zoom
+      for x, floor in world.floor[y][first.x..last.x + 1] {
+        ink = inks.get(Cell { x: first.x + x, y }) else panic("every cell has an ink")
         shade = ((floor - lowest) * 16 / (highest - lowest + 1)).clamp(0, 15)
         pixels.chunk(x, zoom).fill(u8(Int(ink) * 16 + shade))
       }
@@ -69,10 +77,11 @@ fn expect_plain_picture(world: World) {
     site,
     shape else panic("it was asked for"),
     world.starts,
+    part_of(world),
     [inspections[0].atlas.maps()],
     [found],
   ).write(0, piece => file.extend(piece))
-  expect file == plain_picture(world, inspections[0], found)
+  expect file == plain_picture(world, found)
 }
 
 test "a picture is the one that's painted a cell at a time" {
@@ -98,6 +107,17 @@ test "a start inside a wall counts toward the range of shades" {
 test "a picture of many tiles is the plain one too" {
   set_time_limit(120s)
   expect_plain_picture(outdoor_world(0))
+}
+
+test "a rectangle's picture has just its cells, and the parts of routes that cross them" {
+  set_time_limit(120s)
+  seed = each(0..40)
+  expect_plain_picture(with_rectangle(leaping_world(seed), seed))
+}
+
+test "so does one of many tiles" {
+  set_time_limit(120s)
+  expect_plain_picture(World { ..outdoor_world(0), within: Rectangle.read("70,5,330,133") })
 }
 
 test "shades divide the range of floors evenly" (one: u16, other: u16, height: u16) {

@@ -28,6 +28,15 @@ pub fn Rectangle.whole(level: Extent) -> Rectangle {
   }
 }
 
+pub fn Rectangle.extent(self) -> Extent {
+  Extent { columns: @southeast.x - @northwest.x + 1, rows: @southeast.y - @northwest.y + 1 }
+}
+
+// Returns where a cell is in a picture of the rectangle, which it may be outside.
+pub inline fn Rectangle.local(self, cell: Cell) -> Cell {
+  Cell { x: cell.x - @northwest.x, y: cell.y - @northwest.y }
+}
+
 pub inline fn Rectangle.has(self, cell: Cell) -> Bool {
   @northwest.x <= cell.x <= @southeast.x and @northwest.y <= cell.y <= @southeast.y
 }

@@ -22,6 +22,7 @@ data Options {
   characters: cli.File,  // a JSON list of characters
   starts: List<Cell>,    // a cell where players begin
   forbidden: cli.File?,  // a PGM file that's nonzero where nobody should stand
+  within: Rectangle?,    // only check the rectangle from this northwest cell to this southeast one
   limit: Size = 10,      // list the N largest of each kind of hazard
   out: cli.File?,        // save each character's picture and masks in this folder
   json: Bool,            // print the report as JSON
@@ -32,6 +33,7 @@ Options is cli.Cli {
   ceiling as "CEILING",
   characters as "CHARACTERS",
   starts as "--start X,Y",
+  within as "--within X1,Y1,X2,Y2",
   out as "--out FOLDER"
 }
 
@@ -86,7 +88,12 @@ fn check_level(characters: [Character], options: Options) -> List<Findings> {
     }
   }
 
-  within = Rectangle.whole(site.extent())
+  within = options.within else Rectangle.whole(site.extent())
+  if not within.is_in(site.extent()) {
+    site.check_samples()
+    fail Failure.bad_input("--within {within} goes outside the level, which is {site.extent()}")
+  }
+
   (inspections, shape) = inspect(site, characters, within, options)
   results =
     findings.confirmed(site, inspections, () => inspect(site, characters, within, options).0)

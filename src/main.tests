@@ -5,12 +5,13 @@ import sim
 import system { Fs }
 import server/scenarios { CommandResult, read_file, read_file_bytes, run_command, write_file }
 import ./atlas { Hazard }
+import ./grid { Extent }
 import ./model { Model, World }
 import ./pgm
 import ./plain_files { Format, pbm_file, pgm_file }
 import ./worlds {
-  inspection_of, leaping_world, outdoor_world, random_world, shifted_to, street_world, strip_world,
-  terrain_of,
+  inspection_of, leaping_world, outdoor_world, part_of, random_world, shifted_to, street_world,
+  strip_world, terrain_of, with_rectangle,
 }
 
 const scout = `[{"name": "scout", "width": 1, "height": 72, "step": 18, "jump": 45}]`
@@ -197,14 +198,15 @@ test "a binary sample that's too large is refused, ahead of any later mistake" w
       "early missing cast",
       "floor turned cast --forbidden early",
       "floor early cast --start 9,9",
+      "floor early cast --within 0,0,9,9",
+      "floor early cast --within 0,0,0,0",
     )
     expect run_command("{files} --start 2,0") == refusal("early: {pgm.Error.bad_sample.message}")
   })
 }
 
-// Saves a level as files, and checks what the command makes of them. The masks are compared with
-// the model. The report is compared with that of grids in memory, which findings.tests checks.
-fn expect_plain_output(world: World, floor: Format, ceiling: Format, forbidden: Format) {
+// Saves a level as files, and returns the arguments that check it.
+fn write_world(world: World, floor: Format, ceiling: Format, forbidden: Format) -> Text {
   write_file("floor", pgm_file(world.floor, floor))
   write_file("ceiling", pgm_file(world.ceiling, ceiling))
   write_file("forbidden", pgm_file(world.forbidden, forbidden))
@@ -218,24 +220,40 @@ fn expect_plain_output(world: World, floor: Format, ceiling: Format, forbidden: 
   )
 
   starts = world.starts.map(start => "--start {start}").join(" ")
-  ran = run_command("floor ceiling cast --forbidden forbidden {starts} --json --out maps")
+  within = if world.within is some(part) { " --within {part}" } else { "" }
+  "floor ceiling cast --forbidden forbidden {starts}{within}"
+}
+
+// Saves a level as files, and checks what the command makes of them. The masks are compared with
+// the model. The report is compared with that of grids in memory, which findings.tests checks.
+fn expect_plain_output(world: World, floor: Format, ceiling: Format, forbidden: Format) {
+  ran = run_command("{write_world(world, floor, ceiling, forbidden)} --json --out maps")
   inspection = inspection_of(world, limit: 10)
   expect ran.stdout == json.encode(findings.of_all(terrain_of(world), [inspection])) + "\n"
 
   plain = Model(world)
-  (ground, extent) = (plain.ground(world.starts), inspection.atlas.fits.extent)
-  expect read_file_bytes("maps/{name}.fits.pbm") == pbm_file(extent, cell => plain.fits(cell))
-  expect read_file_bytes("maps/{name}.stands.pbm") == pbm_file(extent, cell => plain.stands(cell))
+  (ground, name) = (plain.ground(world.starts), world.who.name)
+  expect read_file_bytes("maps/{name}.fits.pbm") == plain_mask(world, cell => plain.fits(cell))
+  expect read_file_bytes("maps/{name}.stands.pbm") == plain_mask(world, cell => plain.stands(cell))
   expect read_file_bytes("maps/{name}.reachable.pbm")
-    == pbm_file(extent, cell => ground.reached.has(cell))
+    == plain_mask(world, cell => ground.reached.has(cell))
   for kind in Hazard.all {
     expect read_file_bytes("maps/{name}.{kind.name}.pbm")
-      == pbm_file(extent, cell => plain.has_hazard(ground, kind, cell))
+      == plain_mask(world, cell => plain.has_hazard(ground, kind, cell))
   }
 
-  is_clean = world.starts.all(start => plain.fits(start))
-    and not ground.reached.any(cell => ground.trapped.has(cell) or plain.trespasses(cell))
+  is_clean = world.starts.all(start => plain.fits(start) or not world.checks(start))
+    and not ground.reached.any(
+      cell => world.checks(cell) and (ground.trapped.has(cell) or plain.trespasses(cell))
+    )
   expect ran.exit_code == if is_clean { 0 } else { 1 }
+}
+
+// The file for the part of a level that's checked.
+fn plain_mask(world: World, is_in: fn(Cell) -> Bool) -> List<u8> {
+  (first, last) = (part_of(world).northwest, part_of(world).southeast)
+  extent = Extent { columns: last.x - first.x + 1, rows: last.y - first.y + 1 }
+  pbm_file(extent, cell => is_in(Cell { x: first.x + cell.x, y: first.y + cell.y }))
 }
 
 test "a level gives the plain check's masks, whatever the format of each file" (
@@ -253,6 +271,11 @@ test "a level gives the plain check's masks, whatever the format of each file" (
 
 test "so does a level with leaps" (seed: Int, format: Format) with scenarios {
   with_tool(() => expect_plain_output(leaping_world(seed), format, format, format))
+}
+
+test "so does a rectangle of a level" (seed: Int, format: Format) with scenarios {
+  world = with_rectangle(leaping_world(seed), seed)
+  with_tool(() => expect_plain_output(world, format, format, format))
 }
 
 test "so does a level whose files are read in many blocks and pieces" with scenarios {
@@ -334,14 +357,14 @@ test "a damaged binary grid is refused for the decoder's reason, without being r
   })
 }
 
-// The files that `--out` saves for the scout.
-fn output_names() -> List<Text> {
+// The files that `--out` saves for a character.
+fn output_names(who: Str = "scout") -> List<Text> {
   masks = Hazard.all.map(kind => "{kind.name}") + ["fits", "stands", "reachable"]
-  masks.map(name => "scout.{name}.pbm") + ["scout.png"]
+  masks.map(name => "{who}.{name}.pbm") + ["{who}.png"]
 }
 
-fn saved_in(folder: Str) -> List<List<u8>?> {
-  output_names().map(name => read_file_bytes("{folder}/{name}"))
+fn saved_in(folder: Str, who: Str = "scout") -> List<List<u8>?> {
+  output_names(who).map(name => read_file_bytes("{folder}/{name}"))
 }
 
 // This has one more stripe than there are cores, so its south end is read after the rest.
@@ -730,6 +753,47 @@ test "every character's JSON ends with the places that need a leap" with scenari
         + `"route":{"start":"2,0",`
         + `"legs":[{"from":"2,0","action":"leap","direction":"west","cells":2}],"end":"0,0"}}]}`
     expect ran.stdout.ends_with(`{"kind":"leap_out","total":0,"largest":[]}]}]` + "\n")
+  })
+}
+
+test "a rectangle that covers the level changes nothing" (seed: Int, is_json: Bool) with scenarios {
+  world = leaping_world(seed)
+  (east, south) = (world.floor[0].size - 1, world.floor.size - 1)
+  with_tool(() => {
+    command = write_world(world, :binary, :text, :capped) + if is_json { " --json" } else { "" }
+    expect run_command("{command} --out part --within 0,0,{east},{south}")
+      == run_command("{command} --out whole")
+    expect saved_in("part", world.who.name) == saved_in("whole", world.who.name)
+    expect saved_in("part", world.who.name).all(file => file is not none)
+  })
+}
+
+test "a rectangle that isn't one, or isn't in the level, is refused" with scenarios {
+  with_tool(() => {
+    within = each(
+      "4,0,3,0",
+      "0,1,4,0",
+      "0,0,5,0",
+      "0,0,4,1",
+      "-1,0,4,0",
+      "0,-1,4,0",
+      "-9223372036854775808,0,9223372036854775807,0",
+      "0,0,99999999999999999999,0",
+      "0,0,4",
+      "0,0,4,0,0",
+      "0,0,1.5,0",
+      "0,0,4,0 --within 1,0,4,0",
+    )
+    ran = run_command("floor ceiling cast --start 2,0 --out maps --within {within}")
+    expect ran.exit_code == 2 and ran.stdout == "" and ran.stderr.contains("--within")
+    expect saved_in("maps").all(file => file is none)
+  })
+}
+
+test "a start outside the level is refused, even with a rectangle" with scenarios {
+  with_tool(() => {
+    expect run_command("floor ceiling cast --start 2,0 --start 5,0 --within 1,0,3,0")
+      == refusal("the start 5,0 is outside the level, which is 5 x 1")
   })
 }
 

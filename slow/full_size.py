@@ -2,9 +2,9 @@
 """Times a build on the full outdoor level, and checks that it gives the bytes that it did before
 tuning: python3 slow/full_size.py PROGRAM
 
-Then it times the level that has moats, with characters that leap.
+Then it times the level that has moats, with characters that leap. Each is also timed with --within.
 
-It needs 3.5 GB of disk, which is why the gate only runs a small copy, in test/same_answers.py.
+It needs 5.5 GB of disk, which is why the gate only runs a small copy, in test/same_answers.py.
 """
 import glob
 import hashlib
@@ -28,7 +28,8 @@ def time_level(folder, *kind):
     subprocess.run([sys.executable, generator, folder, "16384", *kind], check=True)
     os.chdir(folder)
     os.sync()
-    for options in [[], ["--out", "maps"]]:
+    parts = [["--within", part, "--out", "part"] for part in ["5000,5000,6999,6999", "1,1,16383,16383"]]
+    for options in [*parts, [], ["--out", "maps"]]:
         times = []
         for _ in range(5):
             with open("report.txt", "wb") as report:

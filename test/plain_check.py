@@ -13,6 +13,7 @@ import outdoors
 
 SIDE = int(sys.argv[1]) if len(sys.argv) > 1 else 530
 LIMIT = 1000
+WHOLE, DISTRICT = (0, 0, SIDE - 1, SIDE - 1), (70, 200, 333, 455)
 WAYS = {"north": (0, -1), "east": (1, 0), "south": (0, 1), "west": (-1, 0)}
 AROUND = [(dx, dy) for dx in (-1, 0, 1) for dy in (-1, 0, 1)]
 
@@ -25,12 +26,19 @@ def read_pgm(path):
     return [samples[at : at + SIDE] for at in range(0, len(samples), SIDE)]
 
 
-def read_pbm(path):
-    """Returns a set of cells."""
-    body = open(path, "rb").read().split(b"\n", 2)[2]
-    stride = (SIDE + 7) // 8
+def read_pbm(path, part):
+    """Returns a set of the level's cells."""
+    west, north, east, south = part
+    _, size, body = open(path, "rb").read().split(b"\n", 2)
+    assert size == b"%d %d" % (east - west + 1, south - north + 1), (path, size)
+    stride = (east - west + 8) // 8
     bits = ((at, i) for at, byte in enumerate(body) if byte for i in range(8) if byte & 0x80 >> i)
-    return {(at % stride * 8 + i, at // stride) for at, i in bits}
+    return {(west + at % stride * 8 + i, north + at // stride) for at, i in bits}
+
+
+def cut(cells, part):
+    west, north, east, south = part
+    return {(x, y) for x, y in cells if west <= x <= east and north <= y <= south}
 
 
 def read_cell(text):
@@ -171,9 +179,9 @@ class Model:
                 return distance > 1 and not self.can_go(moved(here, wall), wall)
         return False
 
-    def hazards(self, kind):
+    def hazards(self, kind, part):
         """Returns each one's cells, largest first, and ties in reading order."""
-        cells, seen, found = self.masks[kind], set(), []
+        cells, seen, found = cut(self.masks[kind], part), set(), []
 
         def links(a):
             near = self.after(a) + self.before(a) if kind == "trap" else [moved(a, way) for way in AROUND]
@@ -202,15 +210,20 @@ class Model:
         return here
 
 
-def check(who, starts, findings):
+def check(who, starts, of_whole, of_district):
     """Returns the kinds of hazard that the character meets."""
     model = Model(who, starts)
+    assert check_part(who, starts, model, DISTRICT, "district", of_district)
+    return check_part(who, starts, model, WHOLE, "maps", of_whole)
+
+
+def check_part(who, starts, model, part, folder, findings):
     for name, cells in model.masks.items():
-        wrong = read_pbm(f"maps/{who['name']}.{name}.pbm") ^ cells
+        wrong = read_pbm(f"{folder}/{who['name']}.{name}.pbm", part) ^ cut(cells, part)
         assert not wrong, (who["name"], name, min(wrong))
 
     for listing in findings["hazards"]:
-        hazards = model.hazards(listing["kind"])
+        hazards = model.hazards(listing["kind"], part)
         assert listing["total"] == len(hazards), (who["name"], listing["kind"])
         for spot, cells in zip(listing["largest"], hazards[:LIMIT], strict=True):
             assert read_cell(spot["area"]["first"]) in cells, spot
@@ -225,15 +238,21 @@ def check(who, starts, findings):
     return {listing["kind"] for listing in findings["hazards"] if listing["total"]}
 
 
-def check_level(has_leaps):
-    outdoors.write(".", SIDE, has_leaps)
-    arguments = f"{open('arguments').read()} --limit {LIMIT} --out maps --json".split()
+def report(arguments):
     ran = subprocess.run([os.environ["PROGRAM"], *arguments], stdout=subprocess.PIPE)
     assert ran.returncode == 1, ran.returncode
+    return json.loads(ran.stdout)
+
+
+def check_level(has_leaps):
+    outdoors.write(".", SIDE, has_leaps)
+    arguments = f"{open('arguments').read()} --limit {LIMIT} --json".split()
+    of_whole = report([*arguments, "--out", "maps"])
+    of_district = report([*arguments, "--out", "district", "--within", "%d,%d,%d,%d" % DISTRICT])
 
     starts = {read_cell(word) for word in arguments if "," in word}
-    reports = zip(json.load(open("characters.json")), json.loads(ran.stdout), strict=True)
-    jobs = [(who, starts, findings) for who, findings in reports]
+    reports = zip(json.load(open("characters.json")), of_whole, of_district, strict=True)
+    jobs = [(who, starts, *findings) for who, *findings in reports]
     with multiprocessing.Pool(3) as pool:
         kinds = set().union(*pool.starmap(check, jobs))
     assert len(kinds) == (8 if has_leaps else 7), f"the level only has {kinds}"

@@ -52,6 +52,10 @@ pub spec fn Mask.covers(self, x: Int, y: Int) -> Bool {
 
 // Adds a run after all the others in a band.
 pub inline fn add_run(edit runs: List<Run>, run: Run) {
+  claim if have_rows(old runs) and run.top < run.bottom {
+    have_rows(runs) and is_union(runs, old runs, run)
+  }
+
   if run.bits == 0 { return }
 
   if edit runs.last() is some(last)
@@ -59,6 +63,23 @@ pub inline fn add_run(edit runs: List<Run>, run: Run) {
     last.bottom = run.bottom
   } else {
     runs.push(run)
+  }
+}
+
+spec fn have_rows(runs: [Run]) -> Bool {
+  every run in runs { run.top < run.bottom }
+}
+
+// Whether runs have the cells that they had before, those of one more run, and no others.
+spec fn is_union(runs: [Run], before: [Run], added: Run) -> Bool {
+  every stack: Int {
+    every y in 0..tile_side {
+      every x in 0..tile_side {
+        covers(runs, stack, x, y)
+          == (covers(before, stack, x, y)
+            or (added.stack == stack and added.top <= y < added.bottom and has_bit(added.bits, x)))
+      }
+    }
   }
 }
 
@@ -159,6 +180,13 @@ pub simd fn Mask.count(self) -> Int {
 
 // Leaves out the cells that aren't in a rectangle. The others stay where they are.
 pub fn Mask.cut_to(take self, within: Rectangle) -> Mask {
+  claim result.extent == (old self).extent
+  claim every y in 0..result.extent.rows {
+    every x in 0..result.extent.columns {
+      result.covers(x, y) == ((old self).covers(x, y) and within.has(Cell { x, y }))
+    }
+  }
+
   if within == Rectangle.whole(@extent) { return self }
 
   Mask {
@@ -168,9 +196,14 @@ pub fn Mask.cut_to(take self, within: Rectangle) -> Mask {
 }
 
 fn runs_within(runs: [Run], band: Size, within: Rectangle) -> List<Run> {
+  claim are_cut(result, runs, band, within)
+
   var kept = List<Run>()
   north = band * tile_side
-  for run in runs {
+  for i, run in runs {
+    invariant have_rows(kept) and are_cut(kept, runs[..i], band, within)
+
+    prove is_union(runs[..i + 1], runs[..i], run)
     (top, bottom) = within.rows_among(north + run.top, north + run.bottom)
     if top >= bottom { continue }
 
@@ -179,6 +212,20 @@ fn runs_within(runs: [Run], band: Size, within: Rectangle) -> List<Run> {
   }
 
   kept
+}
+
+// Whether `kept` has just those cells of a band's runs that are in the rectangle.
+spec fn are_cut(kept: [Run], runs: [Run], band: Int, within: Rectangle) -> Bool {
+  every stack: Int {
+    every y in 0..tile_side {
+      every x in 0..tile_side {
+        covers(kept, stack, x, y)
+          == (covers(runs, stack, x, y)
+            and within.northwest.x <= stack * tile_side + x <= within.southeast.x
+            and within.northwest.y <= band * tile_side + y <= within.southeast.y)
+      }
+    }
+  }
 }
 
 // Returns a mask of the rectangle's size, whose cell 0,0 is the rectangle's northwest one.

@@ -47,10 +47,16 @@ pub fn Rectangle.is_in(self, level: Extent) -> Bool {
 
 // Returns its columns among the 64 from `west` on, as the bits of a word.
 pub inline fn Rectangle.columns_from(self, west: Int) -> u64 {
+  claim every x in 0..64 {
+    has_bit(result, x) == (@northwest.x <= west + x <= @southeast.x)
+  }
+
   first_bits(@southeast.x + 1 - west) & ~first_bits(@northwest.x - west)
 }
 
 inline fn first_bits(count: Int) -> u64 {
+  claim every x in 0..64 { has_bit(result, x) == (x < count) }
+
   if count >= 64 { u64.max_value() } else { (u64(1) << max(count, 0)) - 1 }
 }
 

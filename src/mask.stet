@@ -203,7 +203,6 @@ fn runs_within(runs: [Run], band: Size, within: Rectangle) -> List<Run> {
   for i, run in runs {
     invariant have_rows(kept) and are_cut(kept, runs[..i], band, within)
 
-    prove is_union(runs[..i + 1], runs[..i], run)
     (top, bottom) = within.rows_among(north + run.top, north + run.bottom)
     if top >= bottom { continue }
 

@@ -253,7 +253,8 @@ def check_level(has_leaps):
     starts = {read_cell(word) for word in arguments if "," in word}
     reports = zip(json.load(open("characters.json")), of_whole, of_district, strict=True)
     jobs = [(who, starts, *findings) for who, *findings in reports]
-    with multiprocessing.Pool(3) as pool:
+    # Only the level without leaps is ever run at a size where memory is short.
+    with multiprocessing.Pool(6 if has_leaps else 3) as pool:
         kinds = set().union(*pool.starmap(check, jobs))
     assert len(kinds) == (8 if has_leaps else 7), f"the level only has {kinds}"
 

@@ -27,9 +27,12 @@ Two kinds of damage can go unnoticed. A text grid needn't end with a blank, so o
 |-|-|
 | `--start X,Y` | Where players begin. Give one or more. No other option can be given two values. |
 | `--forbidden FILE` | A third PGM file, which is nonzero where nobody should stand. |
+| `--within X1,Y1,X2,Y2` | Only checks the rectangle from that northwest cell to that southeast one, with both. |
 | `--limit N` | Lists the N largest of each kind of hazard, 10 by default. All are counted. |
 | `--json` | Prints the report as JSON. |
 | `--out FOLDER` | Saves a picture, NAME.png, and each mask as NAME.MASK.pbm. |
+
+With `--within`, the counts, the hazards and the exit code are for the rectangle's cells alone, and an area that crosses its edge is cut there. Cells keep their coordinates in the report. The saved files show just the rectangle, with its northwest cell at the top left. Players still begin at every start and move through the whole level, so a route may leave the rectangle, and a pit whose way out is beyond it isn't a trap. But a start that's outside it gets no error or warning.
 
 ## Movement
 - A body is a box with a square footprint, centered on its cell. An even width reaches one cell further east and south. It rests on the highest floor under it, must clear the lowest ceiling over it, and can't overhang the level's edge.
@@ -63,6 +66,7 @@ On four cores, six characters on an outdoor level of 16384 x 16384 cells take 0.
 - Binary files are read in place, in stripes on all cores. Vector loops slide minimums and maximums over blocks that stay in the cache, for all the characters at once. Text files and pipes are read whole.
 - Rows that repeat are kept once, so the floods, the hazards and the saved files take time and memory by how much detail a level has.
 - Each route is searched for only in the part of the level that can bear on it. With one start or a large `--limit` that may be all of it, which takes 100 MB more for each character under way.
+- With `--within`, the whole level is still read and flooded, so a run takes about as long, and only saving a small rectangle is much quicker. It can take longer if its routes are longer. A corner of a trap that fills that level, far from the only start, took a third more than the whole.
 - Checking a listed route takes time for each of its cells, and only a few long ones are held at once. Sixty routes that each wind through half of a 4096 x 4096 level take 12 s and 330 MB. `python3 slow/long_routes.py tmp/walkmap` measures a smaller one.
 - A character that leaps takes memory for each cell where the ground falls by more than its step, and time for each such cell within a leap of another. On 2048 x 2048 cells of pure noise, one takes 260 MB, and 6 s with a leap of 30 or 22 s with one of 255. Routes with leaps take the 100 MB above too.
 - Blocks grow with the widest character, so one that's thousands of cells wide takes seconds and gigabytes.
@@ -74,6 +78,7 @@ The proofs are about runs that finish, on files that don't change while they're 
 - The survey marks exactly the cells where a character fits, and exactly those where it can only crouch. So where it lets one stand, the whole footprint is in the level and has headroom. This is about the code that really runs, for any width: reading one or two bytes to a sample, the sliding minimums and maximums, skipping a block's ceilings, and joining the tiles and stripes. See `survey_all`, `Survey.of` and `standable_cells_have_headroom` in [src/survey.stet](src/survey.stet).
 - The 16-bit rules for fitting, moving, lips and low ceilings agree with the same rules in exact arithmetic. So do the shorter rules for ground with headroom to spare, and the quick tests that skip plain walking never pass a cell with a blocked move or a snag. No one-cell move enters a place where the body doesn't fit, and of those only a drop can be one-way.
 - The rule that a route's leaps are checked by accepts just those that Movement describes. See `can_leap` in [src/movement.stet](src/movement.stet).
+- Cutting a mask to a rectangle keeps exactly those of its cells that are in it. See `Mask.cut_to` in [src/mask.stet](src/mask.stet).
 - No PGM file makes the decoder or the reading of its header panic. The check of a binary row refuses it just when a sample is above the maximum.
 - Neither the report nor any file is written until the grids' last read has been followed by a check that they haven't changed. See `run` in [src/main.stet](src/main.stet). That check is only tested, and it goes by each file's size and time of change.
 
@@ -86,6 +91,7 @@ The proofs are about runs that finish, on files that don't change while they're 
 - Applying the rules for moves, leaps and snags to each cell, and all that follows from them: the reachable ground, traps, perches, drops, snags and places that need a leap, and their areas. These match a separate cell-by-cell model on random levels, at widths up to 129 (10 with leaps), and with files of every format. A second model, in Python, checks the built program's masks and routes on small outdoor levels, with and without leaps. `sh slow/plain_check.sh tmp/walkmap` does that without them at 2100 x 2100, which takes five minutes and 10 GB. The full-size level is only compared with an earlier build's output.
 - That the route check passes on a good level, that each route ends in its own trap or perch, and that the way to or from an area's first cell has the fewest leaps. A route in that needs none is the one that a plain search of the whole level picks.
 - That a leap never hides a trap or a perch.
+- The rest of `--within`: that every area lies inside the rectangle, that its counts, areas and files are the whole level's cut there, and that one which covers the level changes nothing. Both models check rectangles too.
 - Reading headers, text grids and characters correctly, and that every row's samples are checked.
 - That `--out` never replaces an input, and that a failed read or write never leads to a wrong report or a wrong map.
 - Handing each character its own survey, counting and looking up a mask's cells, the report, and the saved files, including `fits` and `stands`.

@@ -75,21 +75,26 @@ On four cores, six characters on an outdoor level of 16384 x 16384 cells take 0.
 The proofs are about runs that finish, on files that don't change while they're read. They begin at a binary file's samples, or at the grid that a text file was decoded to, and end before anything is printed or saved.
 
 **Proved**
-- The survey marks exactly the cells where a character fits, and exactly those where it can only crouch. So where it lets one stand, the whole footprint is in the level and has headroom. This is about the code that really runs, for any width: reading one or two bytes to a sample, the sliding minimums and maximums, skipping a block's ceilings, and joining the tiles and stripes. See `survey_all`, `Survey.of` and `standable_cells_have_headroom` in [src/survey.stet](src/survey.stet).
-- The 16-bit rules for fitting, moving, lips and low ceilings agree with the same rules in exact arithmetic. So do the shorter rules for ground with headroom to spare, and the quick tests that skip plain walking never pass a cell with a blocked move or a snag. No one-cell move enters a place where the body doesn't fit, and of those only a drop can be one-way.
+- walkmap finds exactly the cells where a character of any width fits, and exactly those where it can only crouch. So where it lets one stand, the whole footprint is in the level and has headroom. This is proved of the fast code that really runs. See `survey_all`, `Survey.of` and `standable_cells_have_headroom` in [src/survey.stet](src/survey.stet).
+- The rules for one move, lip or low ceiling give the same answers as exact arithmetic, at any height, and so do their shortcuts for easy ground. No one-cell move enters a place where the body doesn't fit, and of those moves only a drop can be one-way.
 - The rule that a route's leaps are checked by accepts just those that Movement describes. See `can_leap` in [src/movement.stet](src/movement.stet).
-- Cutting a mask to a rectangle keeps exactly those of its cells that are in it. See `Mask.cut_to` in [src/mask.stet](src/mask.stet).
+- Cutting a mask to a rectangle keeps exactly those of its cells that are in it. That's just one step of `--within`, and the rest is only tested. See `Mask.cut_to` in [src/mask.stet](src/mask.stet).
 - No PGM file makes the decoder or the reading of its header panic. The check of a binary row refuses it just when a sample is above the maximum.
 - Neither the report nor any file is written until the grids' last read has been followed by a check that they haven't changed. See `run` in [src/main.stet](src/main.stet). That check is only tested, and it goes by each file's size and time of change.
 
 **Checked on every run**
-- Each listed route is checked against heights that are read again, apart from the survey. That check is proved to be enough: a listed route in begins at a start, and a route out leads from its area's first cell to a start. The character fits where it begins, its legs join up, and each move or leap is legal by the level's own heights and is the action that's named. See `have_routes` in [src/findings.stet](src/findings.stet). So no part of a crouching body passes through a wall, a floor or a ceiling in a listed leap, at the height of its higher end. See `leaps_pass_through_nothing` in [src/route.stet](src/route.stet).
+- Each listed route is checked against the level's heights, which are read again for that. Any route that passes is proved to keep these rules. See `have_routes` in [src/findings.stet](src/findings.stet), and `leaps_pass_through_nothing` in [src/route.stet](src/route.stet).
+  - A route in begins at a start, and a route out leads from its area's first cell to a start.
+  - The character fits where the route begins, the legs join up, and each move or leap is legal.
+  - No leap takes a crouching body through a wall, a floor or a ceiling, at the height of the leap's higher end.
 - The example of each listed drop, lip and low ceiling is checked against those heights too. That check is only tested, and a jut's example has none.
-- If a check fails, no report is printed, and the work is done again. If it fails again on the same survey, walkmap says that the bug is its own, and exits with 101. Otherwise it says that a binary file's heights changed, and exits with 2. So a bug that didn't happen twice running would still look like a changed file, and a file that keeps changing unseen can look like a bug.
+- If a check fails, no report is printed, and the work is done again. If that finds the same hazards and fails again, walkmap says that the bug is its own, and exits with 101. Otherwise it says that a binary file's heights changed, and exits with 2. So a bug that didn't happen twice running would still look like a changed file, and a file that keeps changing unseen can look like a bug.
 
 **Only tested**
 - Applying the rules for moves, leaps and snags to each cell, and all that follows from them: the reachable ground, traps, perches, drops, snags and places that need a leap, and their areas. These match a separate cell-by-cell model on random levels, at widths up to 129 (10 with leaps), and with files of every format. A second model, in Python, checks the built program's masks and routes on small outdoor levels, with and without leaps. `sh slow/plain_check.sh tmp/walkmap` does that without them at 2100 x 2100, which takes five minutes and 10 GB. The full-size level is only compared with an earlier build's output.
-- That the route check passes on a good level, that each route ends in its own trap or perch, and that the way to or from an area's first cell has the fewest leaps. A route in that needs none is the one that a plain search of the whole level picks.
+- That a route in ends in its own trap or perch, and that each move has the right name: `walk`, `crawl`, `jump` or `drop`.
+- That the route check passes on a good level, and that the way to or from an area's first cell has the fewest leaps.
+- That a route in with no leap is the one that a plain search of the whole level picks.
 - That a leap never hides a trap or a perch.
 - The rest of `--within`: that every area lies inside the rectangle, that its counts, areas and files are the whole level's cut there, and that one which covers the level changes nothing. Both models check rectangles too.
 - Reading headers, text grids and characters correctly, and that every row's samples are checked.

@@ -850,6 +850,27 @@ test "only the starts in the rectangle get errors and warnings" with scenarios {
   })
 }
 
+test "a character that fits at no start fails a district that has none of them" with scenarios {
+  expected = """
+    scout: can stand on 1 cell, only crouch on 0, and reach 1
+
+    brute: can stand on 1 cell, only crouch on 0, and reach 0
+      error: doesn't fit at the start 0,0
+      error: doesn't fit at the start 1,0
+
+    """
+  with_tool(() => {
+    write_level("5 1", "20 20 20 20 0", "0 28 99 99 99", [
+      `"name": "scout", "width": 1, "height": 10, "jump": 3`,
+      `"name": "brute", "width": 1, "height": 20, "jump": 3`,
+    ])
+    options = "cast --start 0,0 --start 1,0 --within 2,0,2,0"
+    expect run_command("floor ceiling {options}")
+      == CommandResult { exit_code: 1, stdout: expected }
+    expect run_command("ceiling floor cast --start 3,0 --within 2,0,2,0").exit_code == 1
+  })
+}
+
 test "a wide character that leaps is checked in a rectangle" with scenarios {
   expected = """
     brute: can stand on 7 cells, only crouch on 0, and reach 7

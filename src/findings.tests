@@ -39,8 +39,13 @@ fn expect_plain_findings(world: World) -> Findings {
   expect found.standing_cells == cells.count(cell => plain.stands(cell))
   expect found.crouching_cells == cells.count(cell => plain.fits(cell) and not plain.stands(cell))
   expect found.reachable_cells == cells.count(cell => ground.reached.has(cell))
-  expect found.blocked_starts
-    == world.starts.filter(start => world.checks(start) and not plain.fits(start))
+  if world.starts.any(start => plain.fits(start)) {
+    expect found.blocked_starts
+      == world.starts.filter(start => world.checks(start) and not plain.fits(start))
+  } else {
+    expect found.blocked_starts == world.starts
+  }
+
   expect found.hazards.map(listing => listing.kind) == Hazard.all
 
   for Listing { kind, total, largest } in found.hazards {

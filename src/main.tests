@@ -242,7 +242,8 @@ fn expect_plain_output(world: World, floor: Format, ceiling: Format, forbidden: 
       == plain_mask(world, cell => plain.has_hazard(ground, kind, cell))
   }
 
-  is_clean = world.starts.all(start => plain.fits(start) or not world.checks(start))
+  is_clean = world.starts.any(start => plain.fits(start))
+    and world.starts.all(start => plain.fits(start) or not world.checks(start))
     and not ground.reached.any(
       cell => world.checks(cell) and (ground.trapped.has(cell) or plain.trespasses(cell))
     )
@@ -946,6 +947,20 @@ test "a rectangle that covers the level changes nothing" (seed: Int, is_json: Bo
       == run_command("{command} --out whole")
     expect saved_in("part", world.who.name) == saved_in("whole", world.who.name)
     expect saved_in("part", world.who.name).all(file => file is not none)
+  })
+}
+
+test "no district passes if players can get nowhere in the whole level" (
+  seed: Int,
+  is_swapped: Bool,
+) with scenarios {
+  var world = random_world(seed)
+  if is_swapped { swap(edit world.floor, edit world.ceiling) }
+  with_tool(() => {
+    command = write_world(world, :binary, :binary, :binary)
+    if run_command(command).stdout.contains("and reach 0\n") {
+      expect run_command("{command} --within {part_of(with_rectangle(world, seed))}").exit_code == 1
+    }
   })
 }
 

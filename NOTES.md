@@ -1,7 +1,7 @@
 # Notes
 
 ## Open questions
-- **Does `--within` leave the rest of the level out of the players' reach too?** The ticket says that the rest "is left out". It's left out of the report and the files, but players still start in it and pass through it. A wall at the rectangle's edge would break rules 4 and 5: a pit whose ramp is outside would be a trap, and a roof that's climbed from outside would be missed. So a route may leave the rectangle, and a run isn't much quicker than the whole level's.
+None.
 
 ## Rules that must always hold
 1. A cell is only called standable if the character's whole footprint has headroom there.
@@ -14,13 +14,14 @@
 8. A leap never hides a problem. Each cell that's a trap without leaps is a trap or in `leap_out` with them, and each perch stays a perch.
 9. With `--within`, every area that's counted or listed lies inside the rectangle. Each cell there is what it is in a run on the whole level.
 10. A rectangle that covers the whole level gives exactly the report and the files of a run without one.
+11. A run never passes if a character fits at no start.
 
 ## Other rules that a user would notice
 - A cell has one floor and one ceiling, so a level with rooms above rooms has to be checked a story at a time.
 - A way back to any start will do, so a pit with a start in it isn't a trap. Starts that can't reach each other, even by leaping, get a warning instead.
 - If every start is above a one-way drop, the whole level below is one trap. Add a start down there to check it.
 - Starts are only compared with the first one where the character fits. That gives a warning whenever any two can't reach each other, without naming every pair. With `--within`, that's among the starts in the rectangle, by ways that may leave it.
-- With `--within`, a start outside the level is still bad input, and so is a damaged sample outside the rectangle. If every start is outside the rectangle and a character fits at none, it reaches nothing and has no error.
+- With `--within`, a start outside the level is still bad input, and so is a damaged sample outside the rectangle.
 - A route is fairly direct, but needn't be the shortest. It has no moves if a start is itself on a forbidden perch.
 - A route is picked to have the fewest leaps between a start and its area's first cell, so it takes a long way on foot before a short one by a leap.
 - A `leap` of 1 is accepted, and is the same as none.

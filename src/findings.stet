@@ -47,6 +47,7 @@ pub fn Findings.has_errors(self) -> Bool {
 pub data Inspection {
   who: Character,
   starts: List<Cell>,
+  blocked_starts: List<Cell>,
   atlas: Atlas,
   rankings: List<Ranking>,  // There's one for each kind of hazard.
   subjects: List<Subject>,
@@ -65,6 +66,11 @@ pub fn Inspection.new(
   limit: Size,
 ) -> Inspection {
   usable = starts.filter(start => found.fits.has(start))
+
+  // If the character fits at no start then nothing gets checked, so no rectangle may pass.
+  blocked_starts =
+    starts.filter(start => usable.is_empty() or (within.has(start) and not found.fits.has(start)))
+
   atlas = Atlas.of(found, who, starts, within)
   rankings = parallel.map(Hazard.all, kind => ranking(atlas, kind, limit))
 
@@ -86,7 +92,7 @@ pub fn Inspection.new(
     }
   }
 
-  Inspection { who, starts, atlas, rankings, subjects }
+  Inspection { who, starts, blocked_starts, atlas, rankings, subjects }
 }
 
 fn ranking(maps: Atlas, kind: Hazard, limit: Size) -> Ranking {
@@ -247,9 +253,7 @@ fn Inspection.summary(self) -> Findings {
     standing_cells: @atlas.fits.count() - crouching_cells,
     crouching_cells,
     reachable_cells: @atlas.moves.count(@atlas.reach.reached, @atlas.within),
-    blocked_starts: @starts.filter(
-      start => @atlas.within.has(start) and not @atlas.fits.has(start)
-    ),
+    blocked_starts: @blocked_starts,
     missing_ways: @atlas.reach.missing_ways,
     hazards: Hazard.all.map(kind => Listing {
       kind,

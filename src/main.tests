@@ -760,6 +760,8 @@ test "every character's JSON ends with the places that need a leap" with scenari
 test "a trap only fails the district that it's in" with scenarios {
   expected = """
     scout: can stand on 4 cells, only crouch on 0, and reach 4
+      warning: no way from the start 0,0 to the start 5,0
+      warning: no way from the start 5,0 to the start 0,0
       error: 1 trap
         2 cells from 7,0 to 8,0
           route from 5,0 to 7,0:
@@ -776,7 +778,12 @@ test "a trap only fails the district that it's in" with scenarios {
     expect run_command("{command} 5,0,8,0") == CommandResult { exit_code: 1, stdout: expected }
     expect run_command("{command} 0,0,3,0") == CommandResult {
       exit_code: 0,
-      stdout: "scout: can stand on 4 cells, only crouch on 0, and reach 4\n",
+      stdout: """
+        scout: can stand on 4 cells, only crouch on 0, and reach 4
+          warning: no way from the start 0,0 to the start 5,0
+          warning: no way from the start 5,0 to the start 0,0
+
+        """,
     }
 
     for wrong in ["8,0,5,0", "5,0,9,0"] {
@@ -833,12 +840,14 @@ test "areas are ordered and limited by what's left of them" with scenarios {
   })
 }
 
-test "only the starts in the rectangle get errors and warnings" with scenarios {
+test "each error and warning about starts names one that's in the rectangle" with scenarios {
   expected = """
     scout: can stand on 2 cells, only crouch on 1, and reach 3
       error: doesn't fit at the start 4,0
-      warning: no way from the start 3,0 to the start 5,0
-      warning: no way from the start 5,0 to the start 3,0
+      warning: no way from the start 1,0 to the start 3,0
+      warning: no way from the start 3,0 to the start 1,0
+      warning: no way from the start 1,0 to the start 5,0
+      warning: no way from the start 5,0 to the start 1,0
 
     """
   with_tool(() => {
@@ -848,6 +857,23 @@ test "only the starts in the rectangle get errors and warnings" with scenarios {
     expect run_command(
       "floor ceiling cast --start 0,0 --start 1,0 --start 3,0 --start 4,0 --start 5,0 --within 3,0,6,0"
     ) == CommandResult { exit_code: 1, stdout: expected }
+  })
+}
+
+test "a district shows that its start is stuck in a pit" with scenarios {
+  expected = """
+    scout: can stand on 2 cells, only crouch on 0, and reach 2
+      warning: no way from the start 2,0 to the start 0,0
+      warning: 1 one-way drop with a way back
+        1 cell at 1,0: going east from 1,0, the floor falls 20
+
+    """
+  with_tool(() => {
+    write_level("3 1", "20 20 0", "99 99 99", [
+      `"name": "scout", "width": 1, "height": 10, "jump": 3`,
+    ])
+    expect run_command("floor ceiling cast --start 0,0 --start 2,0 --within 1,0,2,0")
+      == CommandResult { exit_code: 0, stdout: expected }
   })
 }
 

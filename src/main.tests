@@ -990,6 +990,40 @@ test "no district passes if players can get nowhere in the whole level" (
   })
 }
 
+fn lines_with(words: Str, ran: CommandResult) -> List<Text> {
+  ran.stdout.lines().filter(line => line.contains(words)).map(line => "{line}")
+}
+
+test "districts that cover a level show all that it says about starts" (seed: Int) with scenarios {
+  var world = leaping_world(seed), rng = random.new(seed)
+  (columns, rows) = (world.floor[0].size, world.floor.size)
+  for _ in 0..4 {
+    world.starts.push(Cell { x: rng.below(columns), y: rng.below(rows) })
+  }
+
+  (x, y) = (rng.below(columns), rng.below(rows))
+  districts = [(0, x - 1), (x, columns - 1)].flat_map(((west, east)) => {
+    [(0, y - 1), (y, rows - 1)].filter_map(((north, south)) => {
+      Rectangle.read("{west},{north},{east},{south}")
+    })
+  })
+
+  with_tool(() => {
+    command = write_world(world, :binary, :binary, :binary)
+    whole = run_command(command)
+    var shown = Set<Text>()
+    for district in districts {
+      ran = run_command("{command} --within {district}")
+      inside = world.starts.filter(start => district.has(start))
+      expect lines_with("no way", ran) == lines_with("no way", whole)
+        .filter(line => inside.any(start => line.words().has("{start}")))
+      shown.extend(lines_with("the start", ran))
+    }
+
+    expect shown == Set.of(lines_with("the start", whole))
+  })
+}
+
 test "a rectangle that isn't one, or isn't in the level, is refused" with scenarios {
   with_tool(() => {
     within = each(

@@ -15,12 +15,13 @@ None.
 9. With `--within`, every area that's counted or listed lies inside the rectangle. Each cell there is what it is in a run on the whole level.
 10. A rectangle that covers the whole level gives exactly the report and the files of a run without one.
 11. A run never passes if a character fits at no start.
+12. Districts that cover a level show, between them, every warning that the whole level gives about starts.
 
 ## Other rules that a user would notice
 - A cell has one floor and one ceiling, so a level with rooms above rooms has to be checked a story at a time.
 - A way back to any start will do, so a pit with a start in it isn't a trap. Starts that can't reach each other, even by leaping, get a warning instead.
 - If every start is above a one-way drop, the whole level below is one trap. Add a start down there to check it.
-- Starts are only compared with the first one where the character fits. That gives a warning whenever any two can't reach each other, without naming every pair. With `--within`, that's among the starts in the rectangle, by ways that may leave it.
+- Starts are only compared with the first one where the character fits. That gives a warning whenever any two can't reach each other, without naming every pair. With `--within`, that first one may be outside the rectangle.
 - With `--within`, a start outside the level is still bad input, and so is a damaged sample outside the rectangle.
 - A route is fairly direct, but needn't be the shortest. It has no moves if a start is itself on a forbidden perch.
 - A route is picked to have the fewest leaps between a start and its area's first cell, so it takes a long way on foot before a short one by a leap.

@@ -32,7 +32,7 @@ Two kinds of damage can go unnoticed. A text grid needn't end with a blank, so o
 | `--json` | Prints the report as JSON. |
 | `--out FOLDER` | Saves a picture, NAME.png, and each mask as NAME.MASK.pbm. |
 
-With `--within`, the counts, the hazards and the exit code are for the rectangle's cells alone, and an area that crosses its edge is cut there. Cells keep their coordinates in the report. The saved files show just the rectangle, with its northwest cell at the top left. Players still begin at every start and move through the whole level, so a route may leave the rectangle, and a pit whose way out is beyond it isn't a trap. A start that's outside it gets no error, unless the character fits at no start at all, and then every start gets one.
+With `--within`, the counts, the hazards and the exit code are for the rectangle's cells alone, and an area that crosses its edge is cut there. Cells keep their coordinates in the report. The saved files show just the rectangle, with its northwest cell at the top left. Players still begin at every start and move through the whole level, so a route may leave the rectangle, and a pit whose way out is beyond it isn't a trap. A start that's outside it gets no error, unless the character fits at no start at all, and then every start gets one. The "no way" warnings are those of the whole level that name a start in the rectangle, at either end.
 
 ## Movement
 - A body is a box with a square footprint, centered on its cell. An even width reaches one cell further east and south. It rests on the highest floor under it, must clear the lowest ceiling over it, and can't overhang the level's edge.

@@ -39,8 +39,7 @@ fn expect_plain_links(world: World, part_of: fn(Extent) -> Rectangle) -> Int {
   plain = Model(world)
   legal = survey_of(world).moves
   members = all_cells(legal.extent).filter(cell => plain.fits(cell))
-  (ground, within) =
-    (Reach.of(legal, members, Rectangle.whole(legal.extent)).reached, part_of(legal.extent))
+  (ground, within) = (Reach.of(legal, members).reached, part_of(legal.extent))
   inside = members.filter(cell => within.has(cell))
   found = linked(ground, within, legal, limit: 10_000)
   expect_ranking(found, groups(inside, cell => plain.after(cell) + plain.before(cell)), 10_000)

@@ -43,7 +43,7 @@ pub data Atlas {
 pub fn Atlas.of(take found: Survey, who: Character, starts: [Cell], within: Rectangle) -> Atlas {
   Survey { fits, crouches, trespasses, lips, low_ceilings, moves } = take found
   usable = starts.filter(start => fits.has(start))
-  reach = Reach.of(moves, usable, within)
+  reach = Reach.of(moves, usable)
   (falls, caught) = parallel.both_complete(
     () => drops.find(moves, reach),
     () => juts.find(reach.reached, moves, who.width),

@@ -254,7 +254,9 @@ fn Inspection.summary(self) -> Findings {
     crouching_cells,
     reachable_cells: @atlas.moves.count(@atlas.reach.reached, @atlas.within),
     blocked_starts: @blocked_starts,
-    missing_ways: @atlas.reach.missing_ways,
+    missing_ways: @atlas.reach.missing_ways.filter(
+      way => @atlas.within.has(way.from) or @atlas.within.has(way.to)
+    ),
     hazards: Hazard.all.map(kind => Listing {
       kind,
       total: @rankings[Int(kind)].total,

@@ -3,7 +3,6 @@ import ./grid { Extent, Grid }
 import ./helpers { all_cells }
 import ./level { Level }
 import ./reach { Reach }
-import ./rectangle { Rectangle }
 import ./terrain { Terrain }
 import ./worlds { surveys_of }
 
@@ -23,8 +22,7 @@ fn caught_in(room: Str, width: Side) -> Text {
   who = Character { name: "box", width, height: 1, crouch: 1, step: 0, jump: 0, snag: 0 }
   found = surveys_of(Terrain.of(place.floor, place.ceiling), [who])[0]
   every_cell = all_cells(extent).filter(cell => found.fits.has(cell))
-  caught =
-    find(Reach.of(found.moves, every_cell, Rectangle.whole(extent)).reached, found.moves, width)
+  caught = find(Reach.of(found.moves, every_cell).reached, found.moves, width)
   all_cells(extent).filter(cell => caught.has(cell)).map(cell => "{cell}").join(" ")
 }
 

@@ -4,7 +4,6 @@ import ./flood { Flood }
 import ./grid { Cell }
 import ./mask { Mask }
 import ./moves { Moves }
-import ./rectangle { Rectangle }
 
 // One start can't be reached from another.
 pub data MissingWay { from: Cell, to: Cell }
@@ -12,26 +11,20 @@ pub data MissingWay { from: Cell, to: Cell }
 // The lists have a word for each slab.
 pub data Reach { reached: List<u64>, trapped: List<u64>, missing_ways: List<MissingWay> }
 
-// The body has to fit at each start. Players begin at all of them, but only those in the rectangle
-// are compared with each other.
-pub fn Reach.of(legal: Moves, starts: [Cell], within: Rectangle) -> Reach {
-  compared = starts.filter(start => within.has(start))
+// The body has to fit at each start.
+pub fn Reach.of(legal: Moves, starts: [Cell]) -> Reach {
   var outward = Flood.everywhere(legal, :forward), inward = Flood.everywhere(legal, :backward)
   (is_reached, leads_back) = parallel.both_complete(
-    () => spread_from_all(edit outward, starts, compared),
-    () => spread_from_all(edit inward, starts, compared),
+    () => spread_from_all(edit outward, starts),
+    () => spread_from_all(edit inward, starts),
   )
 
   // All starts can reach each other if each has a way to the first and back, so that's all we try.
   var missing_ways = List<MissingWay>()
-  for i, other in compared {
-    if not is_reached[i] {
-      missing_ways.push(MissingWay { from: compared[0], to: other })
-    }
+  for i, other in starts {
+    if not is_reached[i] { missing_ways.push(MissingWay { from: starts[0], to: other }) }
 
-    if not leads_back[i] {
-      missing_ways.push(MissingWay { from: other, to: compared[0] })
-    }
+    if not leads_back[i] { missing_ways.push(MissingWay { from: other, to: starts[0] }) }
   }
 
   var reached = outward.dry.take(), trapped = inward.dry.take()
@@ -53,10 +46,10 @@ pub fn Reach.leap_outs(self, legal: Moves, starts: [Cell]) -> Mask {
   legal.mask_of(inward.dry)
 }
 
-// Returns which of the compared starts the flood took from the first of them alone.
-fn spread_from_all(edit water: Flood, starts: [Cell], compared: [Cell]) -> List<Bool> {
-  water.spread_from(compared.first_items(1))
-  taken = compared.map(start => water.has(start))
+// Returns which of the starts the flood took from the first of them alone.
+fn spread_from_all(edit water: Flood, starts: [Cell]) -> List<Bool> {
+  water.spread_from(starts.first_items(1))
+  taken = starts.map(start => water.has(start))
   water.spread_from(starts)
   taken
 }

@@ -1,12 +1,12 @@
 import ./helpers { mask_where }
 import ./model { Model, World }
-import ./worlds { leaping_world, outdoor_world, part_of, random_world, survey_of, with_rectangle }
+import ./worlds { leaping_world, outdoor_world, random_world, survey_of }
 
 fn expect_plain_reach(world: World) {
   plain = Model(world)
   legal = survey_of(world).moves
   usable = world.starts.filter(start => plain.fits(start))
-  found = Reach.of(legal, usable, part_of(world))
+  found = Reach.of(legal, usable)
 
   reached = plain.reached_from(world.starts)
   trapped = reached.difference(plain.leading_to(world.starts))
@@ -27,21 +27,15 @@ test "so does a level of many tiles" {
 fn expect_plain_missing_ways(world: World) {
   plain = Model(world)
   usable = world.starts.filter(start => plain.fits(start))
-  missing = Reach.of(survey_of(world).moves, usable, part_of(world)).missing_ways
+  missing = Reach.of(survey_of(world).moves, usable).missing_ways
 
-  inside = usable.filter(start => world.checks(start))
   expect missing.is_empty()
-    == inside.all(from => plain.reached_from([from]).has_all(Set.of(inside)))
-  expect missing.all(way => inside.has(way.from) and inside.has(way.to))
+    == usable.all(from => plain.reached_from([from]).has_all(Set.of(usable)))
+  expect missing.all(way => usable.has(way.from) and usable.has(way.to))
   expect missing.all(way => not plain.reached_from([way.from]).has(way.to))
 }
 
 test "there's a warning just when some start can't reach another" (seed: Int) {
   expect_plain_missing_ways(random_world(seed))
   expect_plain_missing_ways(leaping_world(seed))
-}
-
-test "with a rectangle, that's only about the starts in it" (seed: Int) {
-  expect_plain_missing_ways(with_rectangle(random_world(seed), seed))
-  expect_plain_missing_ways(with_rectangle(leaping_world(seed), seed))
 }

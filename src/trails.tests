@@ -2,7 +2,7 @@ import random
 import ./grid { Direction }
 import ./model { Model, search, touching }
 import ./reach { Reach }
-import ./worlds { leaping_world, maze_world, part_of, random_world, survey_of }
+import ./worlds { leaping_world, maze_world, random_world, survey_of }
 
 // The plain search, a cell at a time. It has the move by which each cell was first entered.
 type Search {
@@ -129,7 +129,7 @@ fn expect_the_whole_levels_trails(seed: Int) {
   world = maze_world(seed)
   found = survey_of(world)
   starts = world.starts.filter(start => found.fits.has(start))
-  reached = found.moves.mask_of(Reach.of(found.moves, starts, part_of(world)).reached)
+  reached = found.moves.mask_of(Reach.of(found.moves, starts).reached)
 
   var rng = random.new(seed)
   extent = reached.extent

@@ -174,6 +174,22 @@ test "bad input is refused with a reason" with scenarios {
   })
 }
 
+test "a grid with something stuck to a field is refused for that" with scenarios {
+  (file, reason) = each(
+    ("P23 1 99\n1 2 3\n", "a blank or a comment must follow P2 or P5"),
+    ("P53 1 99 abc", "a blank or a comment must follow P2 or P5"),
+    ("P2 3 1 99 1 2 3.5", "a sample isn't a whole number from 0 to the file's maximum value"),
+    ("P5 3 1 99#hi", "a blank must follow the maximum value"),
+    ("P5 3 1 99#hi\nabc", "a blank must follow the maximum value"),
+  )
+
+  with_tool(() => {
+    write_file("floor", file)
+    write_file("ceiling", "P2 3 1 99  99 99 99")
+    expect run_command("floor ceiling cast --start 0,0") == refusal("floor: {reason}")
+  })
+}
+
 test "binary files give the report that text ones do" with scenarios {
   with_tool(() => {
     write_file("narrow", concat(["P5 5 1 200\n", [0, 100, 100, 120, 160]]))

@@ -33,6 +33,35 @@ test "a damaged file is refused with its reason" {
   expect decode(each("P2 1 1 9 1 2", "P5 1 1 255 ab")) fails :too_long
 }
 
+test "a stray byte at the end of any field is blamed on that field" (stray: u8, is_binary: Bool) {
+  if stray is 9..=13 | ' ' | '#' { return }
+
+  var fields: List<(Text, Text)> = [
+    (if is_binary { "P5" } else { "P2" }, "a blank or a comment must follow P2 or P5"),
+    ("2", Error.bad_size.message),
+    ("1", Error.bad_size.message),
+    ("99", "a blank must follow the maximum value"),
+  ]
+  if not is_binary {
+    for sample in ["7", "8"] { fields.push((sample, Error.bad_sample.message)) }
+  }
+
+  (gap, tail) = (each(" ", "\r\n", "# note\n"), each("", "5"))
+  ending = if is_binary { " \u{7}\u{8}" } else { each("", "\n") }
+  expect decode(fields.map(field => field.0).join(gap) + ending).samples == [7, 8]
+
+  // A digit just makes a number longer.
+  for i, (_, reason) in fields[..if stray.is_digit() { 1 } else { fields.size }] {
+    var parts = fields.map(field => copy field.0.bytes)
+    parts[i].extend(concat([[stray], tail]))
+    file = concat([parts.join(gap), ending])
+    expect decode(file) fails Error(e) and e.message == reason
+    if is_binary {
+      expect layout(file, file.size) fails Error(e) and e.message == reason
+    }
+  }
+}
+
 test "a file that can be read in place has the samples that decode gives" (
   maximum: u16,
   body: List<u8>,

@@ -32,7 +32,7 @@ None.
 - Areas are listed largest first, and ties in reading order. Only listed areas have routes, but the masks and the picture have every hazard.
 - A route is drawn over all that it crosses or flies over, apart from the cell at its own hazard's end, which may be all there is of that hazard. That's the last cell of a route in, and the first of a route out.
 - The default `snag` is rounded down, so a character under 16 units tall has no lips or low ceilings unless it gives its own.
-- Heights aren't scaled by a PGM file's maximum value, and anything but blanks or comments after a text file's samples, or anything at all after a binary one's, is refused. So is a comment straight after a binary file's maximum value.
+- Heights aren't scaled by a PGM file's maximum value, and anything but blanks or comments after a text file's samples, or anything at all after a binary one's, is refused. So is a comment straight after a binary file's maximum value, and anything but a blank or a comment straight after the `P2` or `P5`, or after a number.
 - A binary grid is read more than once. If its size or its time of change is different after the last read, the run is refused as bad input, and nothing is saved. A change that keeps both, as one through a memory mapping can, is only noticed if it spoils a listed route or example.
 - If a route or an example doesn't fit the heights that are read again, no report is printed, and the level is checked a second time to find out why. If that goes differently, a binary file is refused for having changed. If it goes the same way, the message says that it's a bug in walkmap, and the exit code is 101.
 - Names are letters, digits, `-` and `_`, and must differ by more than case, because they name files. An unknown field in a character is refused.

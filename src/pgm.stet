@@ -6,8 +6,10 @@ import ./grid { Extent, Grid, Side }
 
 pub table Error | message: Str {
   not_pgm       | "expected a PGM file, which starts with P2 or P5"
+  bad_start     | "a blank or a comment must follow P2 or P5"
   bad_size      | "the width and height have to be whole numbers from 1 up"
   bad_maximum   | "the maximum value has to be from 1 to 65535"
+  no_blank      | "a blank must follow the maximum value"
   bad_sample    | "a sample isn't a whole number from 0 to the file's maximum value"
   too_short     | "the file has fewer samples than its header says"
   too_long      | "the file has more samples than its header says"
@@ -32,7 +34,7 @@ pub fn layout(head: [u8], file_size: Size) -> Layout? {
   if head.size < 2 or head.starts_with("P2") { return none }
 
   var tokens = Tokens { rest: head.strip_prefix("P5") else fail Error.not_pgm }
-  (extent, maximum) = tokens.header() catch e {
+  (extent, maximum) = tokens.header(is_text: false) catch e {
     if tokens.rest.is_empty() { return none }
     fail e
   }
@@ -40,7 +42,7 @@ pub fn layout(head: [u8], file_size: Size) -> Layout? {
   if tokens.rest.is_empty() { return none }
   header_size = head.size - tokens.rest.size
   rest_size = try Size.of(file_size - header_size)
-  tokens.check_binary_size(sample_count(extent, rest_size), maximum, rest_size)
+  check_binary_size(sample_count(extent, rest_size), maximum, rest_size)
   Layout { extent, maximum, start: try Size.of(header_size + 1) }
 }
 
@@ -119,7 +121,7 @@ pub fn decode(file: [u8]) -> Grid {
   if not is_text and not file.starts_with("P5") { fail Error.not_pgm }
 
   var tokens = Tokens { rest: file[2..] }
-  (extent, maximum) = tokens.header()
+  (extent, maximum) = tokens.header(is_text)
   count = sample_count(extent, tokens.rest.size)
   samples = if is_text { tokens.text_samples(count) } else { tokens.binary_samples(count, maximum) }
   if largest(samples) > maximum { fail Error.bad_sample }
@@ -150,7 +152,10 @@ fn Tokens.skip_blanks_and_comments(edit self) {
   @rest = @rest[skipped..]
 }
 
-fn Tokens.number(edit self) -> Int? {
+// Whether a field can end here.
+fn Tokens.is_at_break(self) -> Bool { @rest.is_empty() or blanks.has(@rest[0]) or @rest[0] == '#' }
+
+fn Tokens.leading_digits(edit self) -> Int? {
   @skip_blanks_and_comments()
   end = @rest.skip(0, digits)
   number = @rest[..end].to_int()
@@ -158,15 +163,27 @@ fn Tokens.number(edit self) -> Int? {
   number
 }
 
+fn Tokens.number(edit self) -> Int? {
+  number = @leading_digits()
+  if @is_at_break() { number } else { none }
+}
+
 fn Tokens.side(edit self) -> Side? { Side.of(try @number()) }
 
 fn Tokens.sample(edit self) -> u16? { u16.of(try @number()) }
 
-fn Tokens.header(edit self) -> (Extent, u16) {
+// Reads what follows the P2 or P5.
+fn Tokens.header(edit self, is_text: Bool) -> (Extent, u16) {
+  if not @is_at_break() { fail Error.bad_start }
+
   columns = @side() else fail Error.bad_size
   rows = @side() else fail Error.bad_size
-  maximum = @sample() else fail Error.bad_maximum
+  number = @leading_digits() else fail Error.bad_maximum
+  maximum = u16.of(number) else fail Error.bad_maximum
   if maximum == 0 { fail Error.bad_maximum }
+
+  // A binary file's samples may look like a comment.
+  if not @is_at_break() or (not is_text and @rest.starts_with("#")) { fail Error.no_blank }
   (Extent { columns, rows }, maximum)
 }
 
@@ -185,15 +202,13 @@ fn Tokens.text_samples(edit self, count: Size) -> List<u16> {
   samples
 }
 
-// `size` bytes follow the header, and `rest` has the first of them.
-fn Tokens.check_binary_size(self, count: Size, maximum: u16, size: Size) {
+// `size` bytes follow the header.
+fn check_binary_size(count: Size, maximum: u16, size: Size) {
   claim if succeeds {
     size == 1 + if maximum > 255 { 2 * count } else { count }
   }
 
   // Exactly one blank follows the header, since a sample's bytes may look like more of them.
-  if @rest.is_empty() or not blanks.has(@rest[0]) { fail Error.bad_maximum }
-
   expected_size = 1 + if maximum > 255 { 2 * count } else { count }
   if size < expected_size { fail Error.too_short }
   if size > expected_size { fail Error.too_long }
@@ -202,7 +217,7 @@ fn Tokens.check_binary_size(self, count: Size, maximum: u16, size: Size) {
 fn Tokens.binary_samples(self, count: Size, maximum: u16) -> List<u16> {
   claim if succeeds { result.size == count }
 
-  @check_binary_size(count, maximum, @rest.size)
+  check_binary_size(count, maximum, @rest.size)
   body = @rest[1..]
   if maximum > 255 { big_endian_samples(body) } else { body.map(byte => u16(byte)) }
 }

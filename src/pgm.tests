@@ -25,7 +25,8 @@ test "both forms read back what was written" (first: u16, others: List<u16>) {
 test "a damaged file is refused with its reason" {
   expect decode(each("", "P", "P6 1 1 255 abc")) fails :not_pgm
   expect decode(each("P2", "P2 0 1 9 ", "P2 1 -1 9 0", "P2 99999999999999999999 1")) fails :bad_size
-  expect decode(each("P2 1 1 0 0", "P2 1 1 65536 0", "P5 1 1 255ab")) fails :bad_maximum
+  expect decode(each("P2 1 1 0 0", "P2 1 1 65536 0")) fails :bad_maximum
+  expect decode("P5 1 1 255ab") fails :no_blank
   expect decode(each("P2 1 1 9 10", "P2 2 1 9 1.5", "P2 1 1 9 -1", "P5 1 1 9 a")) fails :bad_sample
   expect decode(
     each("P2 2 1 9 1    ", "P5 1 1 256 a", "P5 4294967296 4294967296 9 a")

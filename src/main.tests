@@ -494,6 +494,24 @@ fn write_level(size: Str, floor: Str, ceiling: Str, characters: [Str]) {
   write_file("cast", "[{characters.map(fields => `{"step": 1, ` + fields + "}").join(", ")}]")
 }
 
+test "a perch with a start in it has a route with no moves" with scenarios {
+  expected = """
+    scout: can stand on 9 cells, only crouch on 0, and reach 9
+      error: 1 forbidden perch
+        7 cells from 0,0 to 2,2
+          route from 2,0 to 2,0:
+
+    """
+  with_tool(() => {
+    write_level("3 3", "0 ".repeat(9), "99 ".repeat(9), [
+      `"name": "scout", "width": 1, "height": 10, "jump": 3`,
+    ])
+    write_file("forbidden", "P2 3 3 99  1 0 1  1 0 1  1 1 1")
+    expect run_command("floor ceiling cast --start 2,0 --forbidden forbidden")
+      == CommandResult { exit_code: 1, stdout: expected }
+  })
+}
+
 test "a leap reaches a forbidden roof if it's long enough and high enough" with scenarios {
   expected = """
     long: can stand on 5 cells, only crouch on 0, and reach 5

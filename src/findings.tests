@@ -1,3 +1,4 @@
+import random
 import ./helpers { all_cells }
 import ./model { Model, World, moved, offsets, plain_area }
 import ./worlds {
@@ -58,6 +59,7 @@ fn expect_plain_findings(world: World) -> Findings {
         route = spot.route else panic("an error has a route")
         expect world.starts.has(route.start)
         expect replay(plain, route) == route.end and hazards[i].has(route.end)
+        expect route.legs.is_empty() == world.starts.any(start => hazards[i].has(start))
       } else if kind is :leap_out {
         route = spot.route else panic("it has a route out")
         expect spot.example is none and route.start == spot.area.first
@@ -105,6 +107,14 @@ test "so do those in a rectangle of a level of many tiles" {
   (leap, corners) = each((u8(0), "70,5,330,128"), (u8(12), "127,63,419,100"))
   world = World { ..with_leap(outdoor_world(0), leap), within: Rectangle.read(corners) }
   expect expect_plain_findings(world).has_errors()
+}
+
+test "so do perches that wind around each other and the starts" (seed: Int) {
+  var world = leaping_world(seed), rng = random.new(seed)
+  density = rng.float()
+  world.forbidden = world.floor.map(row => row.map(_ => Int(rng.chance(density))))
+  _ = expect_plain_findings(world)
+  _ = expect_plain_findings(with_rectangle(world, seed))
 }
 
 // A level for a character that's 4 tall and can't climb, which starts in the northwest corner.

@@ -23,7 +23,7 @@ None.
 - If every start is above a one-way drop, the whole level below is one trap. Add a start down there to check it.
 - Starts are only compared with the first one where the character fits. That gives a warning whenever any two can't reach each other, without naming every pair. With `--within`, that first one may be outside the rectangle.
 - With `--within`, a start outside the level is still bad input, and so is a damaged sample outside the rectangle.
-- A route is fairly direct, but needn't be the shortest. It has no moves if a start is itself on a forbidden perch.
+- A route is fairly direct, but needn't be the shortest. A perch with a start in it has a route from that start, with no moves. With `--within`, that start has to be in what's left of the perch.
 - A route is picked to have the fewest leaps between a start and its area's first cell, so it takes a long way on foot before a short one by a leap.
 - A `leap` of 1 is accepted, and is the same as none.
 - A leap rises at most `jump`, even where `step` is larger.

@@ -32,7 +32,11 @@ inline fn Area.absorb(edit self, other: Area) {
 }
 
 // How many areas there are, and the largest of them. Ties are in reading order.
-pub data Ranking { total: Int = 0, largest: List<Area> = [] }
+pub data Ranking {
+  total: Int = 0,
+  largest: List<Area> = [],
+  pins: Map<Cell, List<Cell>> = Map(),  // The pins in each area that has any, by its first cell.
+}
 
 fn Ranking.add(edit self, area: Area, limit: Size) {
   @total += 1
@@ -73,13 +77,18 @@ inline fn area_of(patch: Patch, within: Rectangle, legal: Moves) -> Area {
 }
 
 // Joins cells that touch at a side or a corner. It goes a band at a time, and only remembers the
-// areas that reach the bottom of the last one.
-pub simd fn touching(cells: Mask, limit: Size) -> Ranking {
+// areas that reach the bottom of the last one. It also finds which area each of the pins is in.
+pub simd fn touching(cells: Mask, limit: Size, pins: [Cell] = []) -> Ranking {
   var found = Ranking {}, forest = Forest {}, spare = Forest {}
   var above = List<Piece>(), below = List<Piece>(), pieces = List<Piece>()
   for band, runs in cells.bands {
     forest.plant(runs, band, edit pieces)
     forest.join_across(above, pieces)
+    for pin in pins {
+      if pin.y / tile_side == band and pieces.first_where(each => each.has(pin)) is some(piece) {
+        forest.pins.push((pin, piece.tree))
+      }
+    }
 
     // Areas that go on into the next band move to its forest, and the others are finished.
     below.clear()
@@ -89,11 +98,13 @@ pub simd fn touching(cells: Mask, limit: Size) -> Ranking {
       }
     }
 
+    forest.pass_pins(edit spare, edit found)
     forest.fell(area => found.add(area, limit))
     swap(edit forest, edit spare)
     swap(edit above, edit below)
   }
 
+  forest.pass_pins(edit spare, edit found)
   forest.fell(area => found.add(area, limit))
   found.settle(limit)
   found
@@ -106,8 +117,13 @@ inline fn Piece.is_near(self, other: Piece) -> Bool {
   (@west <= other.east + 1) & (other.west <= @east + 1)
 }
 
-// A union-find forest, with an area at each root.
-data Forest { trees: List<Tree> = [] }
+// The cell has to be in the piece's band.
+inline fn Piece.has(self, cell: Cell) -> Bool {
+  @west <= cell.x <= @east and @top <= cell.y % tile_side < @bottom
+}
+
+// A union-find forest, with an area at each root. Each pin comes with its tree.
+data Forest { trees: List<Tree> = [], pins: List<(Cell, Size)> = [] }
 
 data Tree { parent: Size, area: Area, moved_to: Int = -1 }
 
@@ -208,6 +224,18 @@ inline fn Forest.move(edit self, tree: Size, edit to: Forest) -> Size {
   }
 
   root.moved_to
+}
+
+// Sends each pin after its area if that was moved, and otherwise to the ranking.
+fn Forest.pass_pins(edit self, edit next: Forest, edit found: Ranking) {
+  for (pin, tree) in @pins.take() {
+    root = @trees[@root(tree)]
+    if root.moved_to >= 0 {
+      next.pins.push((pin, root.moved_to))
+    } else {
+      found.pins.get_or_insert(root.area.first, []).push(pin)
+    }
+  }
 }
 
 // Visits each area that wasn't moved, and leaves the forest empty.

@@ -53,9 +53,13 @@ pub data Inspection {
   subjects: List<Subject>,
 }
 
-// An error's trail leads from a start to the area's first cell, and a way out leads from that cell
-// to a start. Any other is at that cell, and has no moves.
-pub data Subject { kind: Hazard, area: Area, trail: Trail }
+// An error's trail leads from a start to `cell`, and a way out leads from there to a start. Any
+// other is at that cell, and has no moves. It's the area's first, unless a perch has a start in it.
+pub data Subject { kind: Hazard, area: Area, cell: Cell, trail: Trail }
+
+fn Subject.at(cell: Cell, kind: Hazard, area: Area) -> Subject {
+  Subject { kind, area, cell, trail: Trail { start: cell, strides: [] } }
+}
 
 // Counts every hazard in the rectangle, and picks up to `limit` of each kind.
 pub fn Inspection.new(
@@ -72,13 +76,11 @@ pub fn Inspection.new(
     starts.filter(start => usable.is_empty() or (within.has(start) and not found.fits.has(start)))
 
   atlas = Atlas.of(found, who, starts, within)
-  rankings = parallel.map(Hazard.all, kind => ranking(atlas, kind, limit))
+  rankings = parallel.map(Hazard.all, kind => ranking(atlas, kind, usable, limit))
 
-  var subjects = Hazard.all.flat_map(kind => rankings[Int(kind)].largest.map(area => Subject {
-    kind,
-    area,
-    trail: Trail { start: area.first, strides: [] },
-  }))
+  var subjects = Hazard.all.flat_map(kind => {
+    rankings[Int(kind)].largest.map(area => Subject.at(area.first, kind, area))
+  })
 
   goals = subjects.filter(each => each.kind.is_error).map(each => each.area.first)
   stranded = subjects.filter(each => each.kind is :leap_out).map(each => each.area.first)
@@ -90,18 +92,25 @@ pub fn Inspection.new(
     } else if subject.kind is :leap_out {
       subject.trail = ways_out.pop() else panic("each goal has a trail")
     }
+
+    // Players who begin on a perch needn't move.
+    if rankings[Int(subject.kind)].pins.get(subject.area.first) is some(inside) {
+      start = if inside.has(subject.trail.start) { subject.trail.start } else { inside[0] }
+      subject = Subject.at(start, subject.kind, subject.area)
+    }
   }
 
   Inspection { who, starts, blocked_starts, atlas, rankings, subjects }
 }
 
-fn ranking(maps: Atlas, kind: Hazard, limit: Size) -> Ranking {
+fn ranking(maps: Atlas, kind: Hazard, starts: [Cell], limit: Size) -> Ranking {
   // Two pits may touch and have no way between them, and then each needs its own route.
   if kind is :trap {
     return areas.linked(maps.reach.trapped, maps.within, maps.moves, limit)
   }
 
-  areas.touching(maps.cells_with(kind), limit)
+  cells = maps.cells_with(kind)
+  areas.touching(cells, limit, pins: starts.filter(start => kind is :perch and cells.has(start)))
 }
 
 // Each trap and perch that's listed has a route from a start, and each place that needs a leap has
@@ -277,9 +286,9 @@ fn Inspection.spot(self, site: Terrain, subject: Subject, gaps: [Gap]) -> Spot {
     }
   }
 
-  Subject { kind, area, trail } = subject
+  Subject { kind, area, cell, trail } = subject
   if kind.is_error {
-    route = @route_into(area, kind, trail, gaps) else fail @mismatch(subject)
+    route = @route_into(cell, kind, trail, gaps) else fail @mismatch(subject)
     return Spot { area, route }
   }
 
@@ -328,7 +337,7 @@ fn Inspection.example(
   }
 }
 
-fn Inspection.route_into(self, area: Area, kind: Hazard, trail: Trail, gaps: [Gap]) -> Route? {
+fn Inspection.route_into(self, goal: Cell, kind: Hazard, trail: Trail, gaps: [Gap]) -> Route? {
   claim if result is some(route) { @starts.has(route.start) }
   claim every place: Level {
     if result is some(route) and measure.are_gaps_of(place, trail, @who.width, gaps) {
@@ -337,7 +346,7 @@ fn Inspection.route_into(self, area: Area, kind: Hazard, trail: Trail, gaps: [Ga
   }
 
   (path, aloft) = (trail.cells(), trail.aloft())
-  if path.last() != area.first { return none }
+  if path.last() != goal { return none }
 
   // The route can stop as soon as it's inside. A leap joins two traps, but not two perches.
   var size = path.size

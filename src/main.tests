@@ -741,6 +741,40 @@ test "a leap can pass over a lower landing, but not over a higher wall" with sce
   })
 }
 
+test "a perch in a canyon is reached from the start's own bank" with scenarios {
+  expected = """
+    scout: can stand on 200 cells, only crouch on 0, and reach 200
+      error: 1 trap
+        116 cells from 1,0 to 3,38
+          route from 4,0 to 3,0:
+            at 4,0: drop west 1
+      error: 1 forbidden perch
+        1 cell at 2,0
+          route from 4,0 to 2,0:
+            at 4,0: leap west 2
+      warning: 2 drops into traps
+        81 cells from 0,0 to 4,39: going east from 0,0, the floor falls 20
+        1 cell at 2,0: going east from 2,0, the floor falls 20
+      warning: 2 snags on jutting walls
+        1 cell at 1,0: going east from 1,0, the wall juts out by a cell
+        1 cell at 3,0: going west from 3,0, the wall juts out by a cell
+      warning: 1 place that needs a leap to get out
+        1 cell at 2,0
+          route from 2,0 to 4,0:
+            at 2,0: leap east 2
+
+    """
+  with_tool(() => {
+    floor = "20 0 20 0 20 " + "20 0 0 0 20 ".repeat(38) + "20 20 20 20 20"
+    write_level("5 40", floor, "99 ".repeat(200), [
+      `"name": "scout", "width": 1, "height": 10, "jump": 3, "leap": 2`,
+    ])
+    write_file("forbidden", "P2 5 40 99  0 0 1 {"0 ".repeat(197)}")
+    expect run_command("floor ceiling cast --start 4,0 --forbidden forbidden")
+      == CommandResult { exit_code: 1, stdout: expected }
+  })
+}
+
 test "a leap is a way between starts" with scenarios {
   expected = """
     scout: can stand on 4 cells, only crouch on 0, and reach 4

@@ -1,8 +1,8 @@
 import random
 import ./grid { Direction }
-import ./model { Model, search, touching }
+import ./model { Model, World, search, touching }
 import ./reach { Reach }
-import ./worlds { leaping_world, maze_world, random_world, survey_of }
+import ./worlds { leaping_world, maze_world, random_world, survey_of, transposed, with_leap }
 
 // The plain search, a cell at a time. It has the move by which each cell was first entered.
 type Search {
@@ -122,6 +122,58 @@ test "every cell with a way back has a legal path to a start, with as few leaps 
     for k in 1..stops.size { expect plain.after(stops[k - 1]).has(stops[k]) }
     expect counts.get(cells[i]) == trail.strides.count(stride => stride.is_leap)
   }
+}
+
+// Returns the fewest leaps that it takes to get to each cell, and the fewest cells with that many.
+fn least_costs(starts: [Cell], links: fn(Cell) -> List<Cell>) -> Map<Cell, (Int, Int)> {
+  var costs = Map.of(starts, start => (start, (0, 0))), changed = Set.of(starts)
+  while not changed.is_empty() {
+    for from in replace(edit changed, Set()) {
+      (leaps, cells) = costs.get(from) else panic("it was reached")
+      for to in links(from) {
+        length = (to.x - from.x).abs() + (to.y - from.y).abs()
+        cost = (leaps + Int(length > 1), cells + length)
+        if costs.get(to) is some(known) and known <= cost { continue }
+        costs[to] = cost
+        changed.add(to)
+      }
+    }
+  }
+
+  costs
+}
+
+// Checks the ways to and from all the cells that need a leap, and returns how many there are.
+fn expect_direct_leaps(world: World) -> Int {
+  (plain, legal) = (Model(world), survey_of(world).moves)
+  starts = world.starts.filter(start => plain.fits(start))
+  [Course.forward, Course.backward].sum(course => {
+    costs = least_costs(starts, cell => plain.links(cell, course))
+    goals = costs.filter_map((cell, cost) => if cost.0 > 0 { cell } else { none })
+    for i, trail in find_along(legal, course, starts, goals) {
+      expect costs.get(goals[i])
+        == (trail.strides.count(stride => stride.is_leap), trail.cell_count() - 1)
+      expect starts.has(trail.start) and trail.reversed().start == goals[i]
+    }
+
+    goals.size
+  })
+}
+
+fn Model.links(self, cell: Cell, course: Course) -> List<Cell> {
+  if course is :forward { @after(cell) } else { @before(cell) }
+}
+
+test "a path with leaps is as short as any with that many, whichever way the level faces" (
+  seed: Int,
+) {
+  _ = expect_direct_leaps(leaping_world(seed))
+  _ = expect_direct_leaps(transposed(leaping_world(seed)))
+}
+
+test "so is one in a level of many tiles" {
+  set_time_limit(120s)
+  expect expect_direct_leaps(with_leap(maze_world(each(0..4)), 9)) > 100
 }
 
 // Many starts, and ground that's broken enough for waves to split and meet again.

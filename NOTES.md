@@ -24,7 +24,7 @@ None.
 - Starts are only compared with the first one where the character fits. That gives a warning whenever any two can't reach each other, without naming every pair. With `--within`, that first one may be outside the rectangle.
 - With `--within`, a start outside the level is still bad input, and so is a damaged sample outside the rectangle.
 - A route is fairly direct, but needn't be the shortest. A perch with a start in it has a route from that start, with no moves. With `--within`, that start has to be in what's left of the perch.
-- A route is picked to have the fewest leaps between a start and its area's first cell, so it takes a long way on foot before a short one by a leap.
+- A route is picked to have the fewest leaps between a start and its area's first cell, so it takes a long way on foot before a short one by a leap. If it needs any, it's the shortest way to or from that cell with that many.
 - A `leap` of 1 is accepted, and is the same as none.
 - A leap rises at most `jump`, even where `step` is larger.
 - Trapped cells are one trap if moves or leaps join them in either direction, so a pit inside a pit isn't listed apart. Other hazards are grouped by touching, at a side or a corner. With `--within`, only cells in the rectangle join others, so one that's cut may become several.

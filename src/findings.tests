@@ -2,8 +2,8 @@ import random
 import ./helpers { all_cells }
 import ./model { Model, World, moved, offsets, plain_area }
 import ./worlds {
-  inspection_of, leaping_world, outdoor_world, random_world, street_world, terrain_of, with_leap,
-  with_rectangle,
+  inspection_of, leaping_world, outdoor_world, random_world, street_world, terrain_of, transposed,
+  with_leap, with_rectangle,
 }
 
 // Follows the directions as a player would, and returns where they lead.
@@ -168,6 +168,17 @@ test "a route that leaps from one perch to another ends on its own" {
 
   perches = expect_plain_findings(world).hazards[Int(Hazard.perch)].largest
   expect perches.filter_map(spot => spot.route?.end.x) == [1, 3]
+}
+
+test "a route leaps onto a long ledge at its near end" {
+  canyon = World {
+    ..with_leap(yard(List.filled(200, [9, 0, 9, 0, 9]), List.filled(200, List.filled(5, 20))), 2),
+    forbidden: List.filled(200, [0, 0, 1, 0, 0]),
+    starts: [Cell { x: each(0, 4), y: each(128, 199) }],
+  }
+
+  found = expect_plain_findings(if each(true, false) { transposed(canyon) } else { canyon })
+  expect found.hazards[Int(Hazard.perch)].largest.filter_map(spot => spot.route?.legs.size) == [1]
 }
 
 test "hazards that are measured in several batches keep their own routes" {

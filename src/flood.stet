@@ -1,7 +1,7 @@
 // A flood fill that moves a slab at a time.
 import ./grid { Cell }
 import ./leaps { Leaps }
-import ./moves { Moves, bit_of }
+import ./moves { Moves, Slab, bit_of }
 import ./rectangle { Rectangle }
 
 // Whether a flood goes the way that moves do, or against them.
@@ -136,11 +136,15 @@ inline fn pour(
   seeds = onto.bits & open
   if seeds == 0 { return }
 
-  here = legal.slabs[onto.slab]
-  wet = run_east(seeds, course.gate(here.east <<% 1, here.west) & open)
-    | run_west(seeds, course.gate(here.west >> 1, here.east) & open)
+  wet = run_along(legal.slabs[onto.slab], course, seeds, open)
   dry[onto.slab] = open ^ wet
   fresh.push(Patch { ..onto, bits: wet })
+}
+
+// Returns the seeds, and all the open cells that they lead to in a row of a slab.
+pub inline fn run_along(slab: Slab, course: Course, seeds: u64, open: u64) -> u64 {
+  run_east(seeds, course.gate(slab.east <<% 1, slab.west) & open)
+    | run_west(seeds, course.gate(slab.west >> 1, slab.east) & open)
 }
 
 // Extends each seed eastward for as long as the cells are open. Adding a bit to a run of ones

@@ -53,6 +53,23 @@ pub fn Trail.cells(self) -> List<Cell> {
   cells
 }
 
+// Adds a walk over open ground from the trail's last cell, with as few turns as it can.
+pub fn Trail.walk(edit self, from: Cell, to: Cell) {
+  across = Stride { way: if to.x < from.x { :west } else { :east }, cells: (to.x - from.x).abs() }
+  down = Stride { way: if to.y < from.y { :north } else { :south }, cells: (to.y - from.y).abs() }
+  for stride in if @is_walking(down.way) { [down, across] } else { [across, down] } {
+    if @is_walking(stride.way) {
+      @strides[@strides.size - 1].cells += stride.cells
+    } else if stride.cells > 0 {
+      @strides.push(stride)
+    }
+  }
+}
+
+fn Trail.is_walking(self, way: Direction) -> Bool {
+  @strides.last() is some(last) and last.way == way and not last.is_leap
+}
+
 pub fn Trail.reversed(self) -> Trail {
   Trail {
     start: Cell {

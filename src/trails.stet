@@ -11,11 +11,11 @@
 // If that can happen at the goal, then all the rows around it where it can happen count as the
 // goal.
 //
-// All of that is on foot. Where a goal needs leaps, another wave finds the way from its first leap
-// on, and that leap's takeoff becomes the goal.
+// All of that is on foot. A goal that needs leaps is left to another search.
 import parallel
 import ./flood { Course, Flood }
 import ./grid { Cell }
+import ./leap_search { LeapSearch }
 import ./moves { Moves }
 import ./trail { Trail }
 import ./wave { Wave, Zone }
@@ -40,28 +40,23 @@ pub fn find_out(legal: Moves, starts: [Cell], cells: [Cell]) -> List<Trail> {
 }
 
 fn find_along(legal: Moves, course: Course, starts: [Cell], cells: [Cell]) -> List<Trail> {
-  ends = from_first_leaps(legal, course, starts, cells)
-
-  // Guesses may cost as much in all as a wave over the whole level, and then that's used instead.
-  var trails =
-    find_within(Zone.whole_level(legal).words(), legal, course, starts, ends.map(end => end.start))
-  for i, end in ends { trails[i].strides.extend(end.strides) }
-  trails
-}
-
-// Returns the end of each goal's trail, which has no moves if the goal can be reached on foot.
-fn from_first_leaps(legal: Moves, course: Course, starts: [Cell], goals: [Cell]) -> List<Trail> {
-  in_place = goals.map(start => Trail { start, strides: [] })
-  leaps = legal.leaps else return in_place
+  leaps = legal.leaps else return find_on_foot(legal, course, starts, cells)
   var walked = Flood.on_foot(legal, course)
   walked.spread_from(starts)
-  if goals.all(goal => walked.has(goal)) { return in_place }
+  var on_foot = find_on_foot(legal, course, starts, cells.filter(cell => walked.has(cell)))
+  if on_foot.size == cells.size { return on_foot }
 
-  var water = Wave.beyond(walked, legal, leaps)
-  goals.map(goal => {
-    while not water.has(goal) and not water.is_over() { water.advance() }
-    water.trail_to(goal, cell => walked.has(cell))
+  var search = LeapSearch(legal, leaps, course, starts)
+  on_foot.reverse()
+  cells.map(cell => {
+    if not walked.has(cell) { return search.trail_to(cell) }
+    on_foot.pop() else panic("each goal has a trail")
   })
+}
+
+fn find_on_foot(legal: Moves, course: Course, starts: [Cell], cells: [Cell]) -> List<Trail> {
+  // Guesses may cost as much in all as a wave over the whole level, and then that's used instead.
+  find_within(Zone.whole_level(legal).words(), legal, course, starts, cells)
 }
 
 fn find_within(

@@ -4,12 +4,8 @@
 // last, spreads along each one, and then pours into its neighbors to the north, south, east and
 // west. A route follows the moves by which its cells were first taken, so that order shows in the
 // report, and has to be kept.
-//
-// A wave that may leap only does so when it can get no further on foot, and then from every ledge
-// that it has come to. So each cell is taken with as few leaps as it can be.
-import ./flood { Course, Flood, run_east, run_west }
+import ./flood { Course, run_east, run_west }
 import ./grid { Cell, Direction }
-import ./leaps { Leaps }
 import ./mask { stack_count, tile_side }
 import ./moves { Moves, bit_of }
 import ./trail { Stride, Trail }
@@ -78,13 +74,6 @@ pub type Wave {
   queue: List<Visit> = [],
   next: List<Visit> = [],
   pub readonly rounds: Int = 0,
-
-  leaps: read Leaps? = none,
-
-  // The ledges that it has come to in each word, and those that it has yet to leap from.
-  ledges: Map<Size, u64> = Map(),
-  untried: List<(Cell, u64)> = [],
-  takeoffs: Map<Cell, Cell> = Map(),  // There's one for each cell that was first entered by a leap.
 }
 
 // The body has to fit at each start. Those outside the zone are left out.
@@ -117,32 +106,6 @@ pub fn Wave.new(legal: read Moves, course: Course, zone: Zone, starts: [Cell]) -
   wave
 }
 
-// Returns a wave over the whole level that leaps, and goes on from all that a flood took on foot.
-pub fn Wave.beyond(walked: Flood, legal: read Moves, leaps: read Leaps) -> Wave {
-  var wave = Wave { ..Wave(legal, walked.course, Zone.whole_level(legal), []), leaps }
-  for slab, dry in walked.dry {
-    (top, end) = legal.words_in(slab)
-    if ~dry != 0 {
-      wave.words[wave.index_of(legal.origin_of(top))..][..end - top].fill(Word { taken: ~dry })
-    }
-  }
-
-  for slab, dry in walked.dry {
-    (top, end) = legal.words_in(slab)
-    if ~dry != 0 {
-      leaps.each_from(
-        legal.origin_of(top),
-        end - top,
-        ~dry,
-        walked.course,
-        (from, to) => wave.land(from, to),
-      )
-    }
-  }
-
-  wave
-}
-
 fn Wave.begin_at(edit self, cell: Cell) {
   at = @index_of(cell)
   @words[at].taken |= bit_of(cell)
@@ -167,35 +130,9 @@ pub simd fn Wave.advance(edit self) {
     run_round(@legal, :backward, @pitch, @queue, edit @words, edit @is_queued, edit @next)
   }
 
-  if @leaps is some(leaps) { @note_ledges(leaps) }
-
   @queue.clear()
   @queue.extend(@next[..count])
   @rounds += 1
-  if count == 0 and @leaps is some(leaps) {
-    for (origin, bits) in @untried.take() {
-      leaps.each_from(origin, 1, bits, @course, (from, to) => @land(from, to))
-    }
-  }
-}
-
-fn Wave.note_ledges(edit self, leaps: Leaps) {
-  for Visit { at, word } in @queue {
-    origin = @legal.origin_of(word)
-    taken = leaps.ends.word(origin) & @words[at].taken
-    if taken == 0 { continue }
-
-    edit known = @ledges.get_or_insert(at, 0)
-    if taken != known { @untried.push((origin, taken ^ known)) }
-    known = taken
-  }
-}
-
-inline fn Wave.land(edit self, from: Cell, to: Cell) {
-  if @has(to) { return }
-
-  @takeoffs[to] = from
-  @begin_at(to)
 }
 
 // Returns how many words it put in `next`.
@@ -262,19 +199,14 @@ pub fn Wave.trail_to(self, goal: Cell, is_start: fn(Cell) -> Bool) -> Trail {
 
   var strides = List<Stride>(), cell = goal
   loop {
-    // A start or a landing was never entered on foot, so its direction reads as north.
+    // A start was never entered, so its direction reads as north.
     word = @words[@index_of(cell)]
     way = Direction.all[
       Int((word.low & bit_of(cell)) != 0) + 2 * Int((word.high & bit_of(cell)) != 0)
     ]
     if way is :north and is_start(cell) { break }
-    if way is :north and @takeoffs.get(cell) is some(from) {
-      strides.push(Stride.leap(from, cell))
-      cell = from
-      continue
-    }
 
-    if edit strides.last() is some(last) and last.way == way and not last.is_leap {
+    if edit strides.last() is some(last) and last.way == way {
       last.cells += 1
     } else {
       strides.push(Stride { way, cells: 1 })

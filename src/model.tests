@@ -49,6 +49,8 @@ data Body { feet: Int, roof: Int, trespasses: Bool = false }
 // fits. The other two have the far end of each leap from a cell, and of each one to it.
 pub type Model {
   who: Character,
+  floor: List<List<Int>>,
+  ceiling: List<List<Int>>,
   spaces: Map<Cell, Body>,
   bodies: Map<Cell, Body>,
   leaps_from: Map<Cell, List<Cell>> = Map(),
@@ -75,7 +77,7 @@ pub fn Model.new(world: World) -> Model {
     }
   }
 
-  var model = Model { who: world.who, spaces, bodies }
+  var model = Model { who: world.who, floor: world.floor, ceiling: world.ceiling, spaces, bodies }
   for from in model.bodies.keys() {
     for ahead in offsets {
       for to in model.leaps_toward(from, ahead) {
@@ -218,8 +220,52 @@ fn Model.can_go(self, from: Cell, offset: (Int, Int)) -> Bool {
 // Whether a jut stops a player who is going ahead with a wall on one side.
 pub fn Model.catches(self, cell: Cell, ahead: (Int, Int), wall: (Int, Int)) -> Bool {
   if ahead.0 * wall.0 + ahead.1 * wall.1 != 0 { return false }
+  if @can_go(cell, ahead) or @can_go(cell, wall) { return false }
+  @meets_bump(cell, ahead, wall) or @can_sidestep(cell, ahead, wall)
+}
+
+// Whether a single cell is wall to a body that's at `from`.
+fn Model.is_wall(self, from: Cell, cell: Cell) -> Bool {
+  if not (0 <= cell.y < @floor.size and 0 <= cell.x < @floor[0].size) { return true }
+  (feet, floor) = (@body(from).feet, @floor[cell.y][cell.x])
+  climb = if @stands(from) { max(@who.step, @who.jump) } else { @who.step }
+  floor > feet + climb or max(feet, floor) + @who.crouch > @ceiling[cell.y][cell.x]
+}
+
+// Compares the cells with a drawing of each bump, where # is wall, . isn't, and ? may be either. The
+// body comes from the left, and its front corner is at the @.
+fn Model.meets_bump(self, cell: Cell, ahead: (Int, Int), wall: (Int, Int)) -> Bool {
+  var corner = cell
+  for way in [ahead, wall] {
+    corner = moved(corner, way, if way.0 + way.1 > 0 { @who.width / 2 } else { (@who.width - 1) / 2 })
+  }
+
+  for n in 1..=@who.width {
+    for (before, after) in [("##", "#?"), ("?#", "##")] {
+      drawing = [
+        "{before}{"?".repeat(n)}{after}",
+        "?@{"#".repeat(n)}.?",
+        "?.{".".repeat(n)}.?",
+      ]
+
+      var matches = true
+      for y, row in drawing {
+        for x, symbol in row.bytes {
+          if not matches or symbol is '?' | '@' { continue }
+          matches = @is_wall(cell, moved(moved(corner, ahead, x - 1), wall, 1 - y)) == (symbol == '#')
+        }
+      }
+
+      if matches { return true }
+    }
+  }
+
+  false
+}
+
+fn Model.can_sidestep(self, cell: Cell, ahead: (Int, Int), wall: (Int, Int)) -> Bool {
   aside = moved(cell, wall, -1)
-  if @can_go(cell, ahead) or @can_go(cell, wall) or not @can_move(cell, aside) { return false }
+  if not @can_move(cell, aside) { return false }
 
   for distance in 2..=2 * @who.width {
     detour = List.filled_by(distance, i => moved(aside, ahead, i))

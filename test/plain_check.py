@@ -75,12 +75,13 @@ class Model:
         self.width, self.height, self.crouch = who["width"], who["height"], who["crouch"]
         self.step, self.jump, self.snag = who["step"], who["jump"], who["height"] // 16
         self.leap = who.get("leap", 0)
+        self.floor, self.ceiling = read_pgm("floor.pgm"), read_pgm("ceiling.pgm")
 
         # Of the highest floors under a body, this picks a forbidden one if there is one.
-        marked = map(list, map(zip, read_pgm("floor.pgm"), read_pgm("forbidden.pgm")))
+        marked = map(list, map(zip, self.floor, read_pgm("forbidden.pgm")))
         rests = over_footprints(max, marked, self.width)
         self.feet = {cell: height for cell, (height, _) in rests.items()}
-        self.roof = over_footprints(min, read_pgm("ceiling.pgm"), self.width)
+        self.roof = over_footprints(min, self.ceiling, self.width)
 
         fits = {cell for cell in rests if self.headroom(cell, cell) >= self.crouch}
         self.landings, self.takeoffs = {}, {}
@@ -168,6 +169,33 @@ class Model:
                 yield "low_ceiling"
 
     def is_caught(self, cell, ahead, wall):
+        return self.meets_bump(cell, ahead, wall) or self.can_sidestep(cell, ahead, wall)
+
+    def is_wall(self, body, x, y):
+        if not (0 <= x < SIDE and 0 <= y < SIDE):
+            return True
+        feet, floor = self.feet[body], self.floor[y][x]
+        climb = max(self.step, self.jump) if self.can_stand(body) else self.step
+        return floor > feet + climb or self.ceiling[y][x] < max(feet, floor) + self.crouch
+
+    def meets_bump(self, cell, ahead, wall):
+        corner = cell
+        for way in (ahead, wall):
+            corner = moved(corner, way, (self.width - (sum(way) < 0)) // 2)
+
+        def walls(out, *steps):
+            """Looks along a line that's some cells out from the wall, from the body's front."""
+            return [self.is_wall(cell, *moved(moved(corner, wall, 1 - out), ahead, i)) for i in steps]
+
+        return all(walls(0, 0)) and any(
+            walls(1, *range(1, n + 2)) == [True] * n + [False]
+            and not any(walls(2, *range(n + 2)))
+            and all(walls(0, n + 1))
+            and any(walls(0, -1, n + 2))
+            for n in range(1, self.width + 1)
+        )
+
+    def can_sidestep(self, cell, ahead, wall):
         here = moved(cell, wall, -1)
         if self.can_go(cell, wall) or not self.can_move(cell, here):
             return False

@@ -22,12 +22,13 @@ pub table Hazard | is_error: Bool | singular: Str                        | plura
   leap_out       | false          | "place that needs a leap to get out" | "places that need a leap to get out"
 }
 
-// The masks only have cells in the rectangle. The moves and the reach are the whole level's, since
-// a player doesn't stop at its edge.
+// The bumps, the moves and the reach are the whole level's, since a player doesn't stop at the
+// rectangle's edge. The other masks only have cells in it.
 pub data Atlas {
   within: Rectangle,
   fits: Mask,
   crouches: Mask,
+  bumps: List<Mask>,
   moves: Moves,
   reach: Reach,
   traps: Mask,
@@ -41,12 +42,12 @@ pub data Atlas {
 }
 
 pub fn Atlas.of(take found: Survey, who: Character, starts: [Cell], within: Rectangle) -> Atlas {
-  Survey { fits, crouches, trespasses, lips, low_ceilings, moves } = take found
+  Survey { fits, crouches, trespasses, lips, low_ceilings, bumps, moves } = take found
   usable = starts.filter(start => fits.has(start))
   reach = Reach.of(moves, usable)
   (falls, caught) = parallel.both_complete(
     () => drops.find(moves, reach),
-    () => juts.find(reach.reached, moves, who.width),
+    () => juts.find(reach.reached, moves, bumps, who.width),
   )
 
   Atlas {
@@ -61,6 +62,7 @@ pub fn Atlas.of(take found: Survey, who: Character, starts: [Cell], within: Rect
     leap_outs: reach.leap_outs(moves, usable).cut_to(within),
     fits: fits.cut_to(within),
     crouches: crouches.cut_to(within),
+    bumps,
     moves,
     reach,
   }

@@ -44,6 +44,10 @@ test caught_in {
   "....#/...../.....", 2                       => ""  // The wall doesn't carry on.
 }
 
+test "a rib that stands out from its neighbors catches a body that slides along their tips" {
+  expect caught_in("..#.#.#../....#..../........./.........", 2) == "0,0 7,0 2,1 5,1"
+}
+
 // A rib takes up a wall's cells from `first` up to `end`.
 data Rib { first: Int, end: Int, depth: Int }
 
@@ -79,10 +83,20 @@ test "each short, shallow rib of a straight wall stops a body that has room befo
     }
   }
 
+  // A body that slides along the tips of shallow ribs may be caught by a deep one.
+  var undecided = Set<Cell>()
+  for rib in ribs.filter(rib => rib.depth == 2) {
+    for x in [rib.first - width, rib.end] {
+      y = if is_far { across - 2 - width } else { 2 }
+      undecided.add(placed(x + (width - 1) / 2, y + (width - 1) / 2, is_upright))
+    }
+  }
+
   size = placed(length, across, is_upright)
   extent = Extent { columns: size.x, rows: size.y }
   for ceiling in [u16(9), 99] {
-    expect Set.of(caught_by(cell => walls.has(cell), extent, width, ceiling)) == expected
+    caught = Set.of(caught_by(cell => walls.has(cell), extent, width, ceiling))
+    expect caught.difference(undecided) == expected
   }
 }
 

@@ -232,27 +232,25 @@ fn Model.is_wall(self, from: Cell, cell: Cell) -> Bool {
   floor > feet + climb or max(feet, floor) + @who.crouch > @ceiling[cell.y][cell.x]
 }
 
-// Compares the cells with a drawing of each bump, where # is wall, . isn't, and ? may be either. The
-// body comes from the left, and its front corner is at the @.
+// Compares the cells with a drawing of each bump, where # is wall, . isn't, and ? may be either.
+// The body comes from the left, and its front corner is at the @.
 fn Model.meets_bump(self, cell: Cell, ahead: (Int, Int), wall: (Int, Int)) -> Bool {
   var corner = cell
   for way in [ahead, wall] {
-    corner = moved(corner, way, if way.0 + way.1 > 0 { @who.width / 2 } else { (@who.width - 1) / 2 })
+    corner =
+      moved(corner, way, if way.0 + way.1 > 0 { @who.width / 2 } else { (@who.width - 1) / 2 })
   }
 
   for n in 1..=@who.width {
     for (before, after) in [("##", "#?"), ("?#", "##")] {
-      drawing = [
-        "{before}{"?".repeat(n)}{after}",
-        "?@{"#".repeat(n)}.?",
-        "?.{".".repeat(n)}.?",
-      ]
+      drawing = ["{before}{"?".repeat(n)}{after}", "?@{"#".repeat(n)}.?", "?.{".".repeat(n)}.?"]
 
       var matches = true
       for y, row in drawing {
         for x, symbol in row.bytes {
           if not matches or symbol is '?' | '@' { continue }
-          matches = @is_wall(cell, moved(moved(corner, ahead, x - 1), wall, 1 - y)) == (symbol == '#')
+          matches =
+            @is_wall(cell, moved(moved(corner, ahead, x - 1), wall, 1 - y)) == (symbol == '#')
         }
       }
 

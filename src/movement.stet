@@ -59,6 +59,22 @@ pub inline fn can_move(who: Character, from: Gap, to: Gap) -> Bool {
 // The lowest that feet can be, and leave no room to crouch under this roof.
 inline fn too_high(who: Character, gap: Gap) -> u16 { gap.roof.saturating_sub(who.crouch - 1) }
 
+// Whether a single cell is wall to a body, by being too high to climb or too low to crouch under.
+pub inline fn is_wall(who: Character, body: Gap, cell: Gap) -> Bool {
+  claim result
+    == (cell.roof - max(body.ground, cell.ground) < who.crouch
+      or (cell.ground - body.ground > who.step
+        and (cell.ground - body.ground > who.jump or body.roof - body.ground < who.height)))
+
+  // It really does stop the body, whatever else is in the footprint with it.
+  claim every to: Gap {
+    if result and to.ground >= cell.ground and to.roof <= cell.roof { not can_move(who, body, to) }
+  }
+
+  climb = if can_stand(who, body) { max(who.step, who.jump) } else { who.step }
+  (rise(body, cell) > climb) | (max(body.ground, cell.ground) >= too_high(who, cell))
+}
+
 // A rise that a player would expect to walk over, but that's just too high.
 pub inline fn is_lip(who: Character, from: Gap, to: Gap) -> Bool {
   claim result

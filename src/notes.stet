@@ -1,4 +1,5 @@
 // What the survey writes down about each band, and what it means for that to be right.
+import ./bumps { Bumps }
 import ./character { Character }
 import ./ledges { Ledges }
 import ./level { Level, fits_nowhere }
@@ -13,6 +14,7 @@ pub data Notes {
   trespasses: List<Run> = [],
   lips: List<Run> = [],
   low_ceilings: List<Run> = [],
+  bumps: Bumps = Bumps {},
   moves: Band = Band {},
   ledges: Ledges = Ledges {},
 }
@@ -79,6 +81,7 @@ pub fn Notes.clear(edit self) {
   @trespasses.clear()
   @lips.clear()
   @low_ceilings.clear()
+  @bumps = Bumps {}
   @moves.tops.clear()
   @moves.slabs.clear()
   @ledges = Ledges {}

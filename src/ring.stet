@@ -137,6 +137,12 @@ inline fn Ring.row(self, west: Size, y: Size, columns: Size) -> [u8] {
   @bytes[at..][..length]
 }
 
+// The ring has to have the cell's row.
+pub inline fn Ring.at(self, cell: Cell) -> u16 {
+  bytes = @row(cell.x, cell.y, 1)
+  if @layer.layout.sample_size() == 2 { bytes.load_be16(0) } else { bytes[0] }
+}
+
 pub inline fn Ring.strip(self, west: Size, y: Size) -> Strip {
   claim every heights: Grid {
     if @agrees(heights) {

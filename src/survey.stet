@@ -2,7 +2,7 @@
 import parallel
 import ./character { Character }
 import ./extreme { Extreme, limits }
-import ./grid { Cell, Extent }
+import ./grid { Cell, Direction, Extent }
 import ./leaps { Leaps }
 import ./ledges { Ledges }
 import ./level { Level }
@@ -21,6 +21,7 @@ pub data Survey {
   trespasses: Mask,  // The body rests on a forbidden cell. It means nothing where it doesn't fit.
   lips: Mask,
   low_ceilings: Mask,
+  bumps: List<Mask>,  // A bump on a wall stops the body. There's one for each direction.
   moves: Moves,
 }
 
@@ -184,6 +185,10 @@ fn Survey.of(extent: Extent, who: Character, take bands: List<Notes>) -> Survey 
     trespasses: gathered(extent, i => bands[i].trespasses.take()),
     lips: gathered(extent, i => bands[i].lips.take()),
     low_ceilings: gathered(extent, i => bands[i].low_ceilings.take()),
+    bumps: List.filled_by(
+      Direction.all.size,
+      way => gathered(extent, i => bands[i].bumps.ahead[way].take()),
+    ),
     moves: Moves.of(extent, slabs, leaps),
   }
 }

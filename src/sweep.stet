@@ -2,6 +2,7 @@
 import masks { Lane64 }
 import cpu/simd512
 import ./block { Block }
+import ./bumps { Bumps, Cells }
 import ./character { Character }
 import ./extreme { Extreme, limits, square_within }
 import ./grid { Cell, Extent, Side }
@@ -48,6 +49,9 @@ pub fn Plan.new(extent: Extent, take cast: List<Character>, wants_relief: Bool) 
     cast,
   }
 }
+
+// Looking for bumps takes this many more rows of heights, both north and south of a block.
+fn Plan.lookahead(self) -> Size { bumps.lookahead(@widest) }
 
 // Most blocks have no ceiling that's low enough to matter, and no forbidden cell.
 pub type Sweep {
@@ -103,8 +107,8 @@ spec fn has_room_to_spare(place: Level, corner: Cell, size: Extent, room: Int) -
 pub fn Sweep.new(site: read Terrain, plan: read Plan) -> Sweep {
   Sweep {
     plan,
-    floors: Ring(site.floor(), plan.outer.rows),
-    ceilings: Ring(site.ceiling(), plan.outer.rows),
+    floors: Ring(site.floor(), plan.outer.rows + 2 * plan.lookahead()),
+    ceilings: Ring(site.ceiling(), plan.outer.rows + 2 * plan.lookahead()),
     marks: if site.forbidden() is some(marks) { Ring(marks, plan.outer.rows) } else { none },
     grounds: Block(plan.outer, :highest),
     roofs: Block(plan.outer, :lowest),
@@ -117,8 +121,9 @@ pub fn Sweep.read_rows(edit self, north: Size) {
     if succeeds and @holds(place) and (old self).agrees(place) { @agrees(place) }
   }
 
-  @floors.cover(north - @plan.margin, @plan.outer.rows)
-  @ceilings.cover(north - @plan.margin, @plan.outer.rows)
+  (top, rows) = (north - @plan.margin - @plan.lookahead(), @plan.outer.rows + 2 * @plan.lookahead())
+  @floors.cover(top, rows)
+  @ceilings.cover(top, rows)
   if edit @marks is some(marks) { marks.cover(north - @plan.margin, @plan.outer.rows) }
 }
 
@@ -329,6 +334,7 @@ simd fn Sweep.survey_tile(edit self, who: Character, stack: Size, band: Size, ed
   if @has_roofs or @sketch.draw_in_the_open(who, grounds) {
     add_tile(edit notes.lips, level_stack, @sketch.lips)
     notes.moves.add_tile(@sketch.moves)
+    @add_bumps(who, stack, band, edit notes.bumps)
   } else {
     notes.moves.add_open_tile()
   }
@@ -342,4 +348,24 @@ simd fn Sweep.survey_tile(edit self, who: Character, stack: Size, band: Size, ed
     @sketch.draw_trespasses(grounds, @plan.field(@forbidden_tops, who.width, stack, band))
     add_tile(edit notes.trespasses, level_stack, @sketch.trespasses)
   }
+}
+
+// The sketch has to have the tile's moves.
+simd fn Sweep.add_bumps(self, who: Character, stack: Size, band: Size, edit found: Bumps) {
+  grounds = @plan.field(@grounds, who.width, stack, band)
+  roofs = @plan.field(@roofs, who.width, stack, band)
+  cells = Cells { floors: @floors, ceilings: @ceilings }
+
+  // All that matters about the body's roof is whether there's room to stand.
+  found.add_tile(
+    who,
+    @sketch.moves,
+    @first_stack + stack,
+    @first_band + band,
+    cells,
+    (x, y) => Gap {
+      ground: grounds.whole_row(y)[x],
+      roof: if @has_roofs { roofs.whole_row(y)[x] } else { u16.max_value() },
+    },
+  )
 }

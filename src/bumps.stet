@@ -3,7 +3,7 @@
 // Where a body fits doesn't show them all, since two bumps with less than its width between them
 // keep it out just as one long one does. So at each cell where it's cornered, we look for this:
 //
-//     ##??##    # is wall, . isn't, and ? may be either. One end of the top row may be open too.
+//     ##??##    # is wall, . isn't, and ? may be either. The top row may lack one of its ends.
 //     ?@##.?    The body comes from the left, and its front corner is at the @.
 //     ?....?    The bump is no longer than the body is wide.
 import masks
@@ -39,7 +39,15 @@ pub inline fn Bumps.add_tile(
   cells: Cells,
   gap_at: fn(Int, Int) -> Gap,
 ) {
+  var corners = [u64(0); tile_side], rows: u64 = 0
   for y in 0..tile_side {
+    corners[y] = tile.fits[y] & ~(tile.north[y] & tile.south[y]) & ~(tile.east[y] & tile.west[y])
+    rows |= u64(corners[y] != 0) << y
+  }
+
+  while rows != 0 {
+    y = masks.first_set_bit(rows)
+    rows = masks.clear_first_set_bit(rows)
     exits = Slab {
       north: tile.north[y],
       east: tile.east[y],
@@ -47,13 +55,10 @@ pub inline fn Bumps.add_tile(
       west: tile.west[y],
     }
 
-    corners = tile.fits[y] & ~(exits.north & exits.south) & ~(exits.east & exits.west)
-    if corners == 0 { continue }
-
     for ahead in Direction.all {
       var caught: u64 = 0
       for wall in ahead.sides() {
-        var left = corners & ~exits.toward(ahead) & ~exits.toward(wall)
+        var left = corners[y] & ~exits.toward(ahead) & ~exits.toward(wall)
         while left != 0 {
           x = masks.first_set_bit(left)
           center = Cell { x: stack * tile_side + x, y: band * tile_side + y }

@@ -325,7 +325,8 @@ fn Inspection.example(
     :safe_drop => is_one_way and not @atlas.is_trapped(to)
     :lip => movement.is_lip(@who, behind, ahead)
     :low_ceiling => movement.is_low_ceiling(@who, behind, ahead)
-    :jut => juts.is_caught(@atlas.moves, @atlas.bumps, @who.width, from, direction)
+    :jut => @atlas.bumps[Int(direction)].has(from)
+      or juts.must_sidestep(@atlas.moves, @who.width, from, direction)
   }
 
   if not shows_it or not @atlas.fits.extent.has(to) { return none }

@@ -3,8 +3,8 @@
 // A jut is one cell deep, and no longer than the character is wide. The wall has to carry on in
 // the same line behind it, or else every step of a diagonal wall would be one.
 //
-// The survey has found those whose cells have that shape. This adds any that a player can step
-// around as if they had, such as on a slope, or beside a gap in the wall.
+// The survey has found the bumps whose cells have that shape. This adds whatever a player can step
+// around as if it had, such as on a slope, or beside a gap in the wall.
 import masks
 import ./grid { Cell, Direction, Side }
 import ./mask { Mask, Run, add_run, tile_side }
@@ -24,7 +24,10 @@ pub simd fn find(ground: [u64], legal: Moves, bumps: [Mask], width: Side) -> Mas
       for row in top..bottom by max(bottom - 1 - top, 1) {
         origin = Cell { x: stack * tile_side, y: band * tile_side + row }
         exits = legal.exits(legal.word_of(origin))
-        bits = caught_among(by_a_wall & ~(exits.north & exits.south), origin, legal, bumps, width)
+        corners = by_a_wall & ~(exits.north & exits.south)
+        var bits: u64 = 0
+        for each in bumps { bits |= corners & each.word(origin) }
+        bits |= caught_among(corners ^ bits, origin, legal, width)
         add_run(edit caught.bands[band], Run(bits, stack, row, row + 1))
       }
     }
@@ -33,39 +36,21 @@ pub simd fn find(ground: [u64], legal: Moves, bumps: [Mask], width: Side) -> Mas
   caught
 }
 
-inline fn caught_among(
-  corners: u64,
-  origin: Cell,
-  legal: Moves,
-  bumps: [Mask],
-  width: Side,
-) -> u64 {
+inline fn caught_among(corners: u64, origin: Cell, legal: Moves, width: Side) -> u64 {
   var left = corners, caught: u64 = 0
   while left != 0 {
     x = masks.first_set_bit(left)
     cell = Cell { ..origin, x: origin.x + x }
-    for ahead in Direction.all {
-      caught |= u64(is_caught(legal, bumps, width, cell, ahead)) << x
-    }
-
+    for ahead in Direction.all { caught |= u64(must_sidestep(legal, width, cell, ahead)) << x }
     left = masks.clear_first_set_bit(left)
   }
 
   caught
 }
 
-pub inline fn is_caught(
-  legal: Moves,
-  bumps: [Mask],
-  width: Side,
-  cell: Cell,
-  ahead: Direction,
-) -> Bool {
-  if legal.allows(cell, ahead) { return false }
-
-  // If a file changed during the survey, moves may lead out of the level. That's refused later.
-  (legal.extent.has(cell) and bumps[Int(ahead)].has(cell))
-    or ahead.sides()
+pub inline fn must_sidestep(legal: Moves, width: Side, cell: Cell, ahead: Direction) -> Bool {
+  not legal.allows(cell, ahead)
+    and ahead.sides()
       .any(wall => not legal.allows(cell, wall) and rejoins_wall(legal, width, cell, ahead, wall))
 }
 

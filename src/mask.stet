@@ -160,13 +160,15 @@ pub inline fn each_span(cuts: u64, visit: fn(Int, Int)) {
 pub fn Mask.has(self, cell: Cell) -> Bool {
   require @extent.has(cell)
 
+  ((@word(cell) >> (cell.x % tile_side)) & 1) == 1
+}
+
+// Returns the row of a tile that has a cell.
+pub fn Mask.word(self, cell: Cell) -> u64 {
   (stack, row) = (cell.x / tile_side, cell.y % tile_side)
   runs = @bands[cell.y / tile_side][..]
   at = runs.partition_point(run => (Int(run.stack), Int(run.bottom)) <= (stack, row))
-  runs.get(at) is some(run)
-    and run.stack == stack
-    and run.top <= row
-    and ((run.bits >> (cell.x % tile_side)) & 1) == 1
+  if runs.get(at) is some(run) and run.stack == stack and run.top <= row { run.bits } else { 0 }
 }
 
 pub simd fn Mask.count(self) -> Int {

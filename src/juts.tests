@@ -48,6 +48,19 @@ test "a rib that stands out from its neighbors catches a body that slides along 
   expect caught_in("..#.#.#../....#..../........./.........", 2) == "0,0 7,0 2,1 5,1"
 }
 
+test "the longest bump is seen from either edge of a band" {
+  // The wall begins just before the bump, so it's the two cells after it that show it's straight.
+  (y, rows) = (each(56..72), 140)
+  (first, end, expected) = each((y - 1, rows, y - 2), (0, y + 4, y + 4))
+  caught = caught_by(
+    cell => (cell.x == 0 and first <= cell.y < end) or (cell.x == 1 and y <= cell.y < y + 3),
+    Extent { columns: 4, rows },
+    width: 3,
+    ceiling: 9,
+  )
+  expect caught.has(Cell { x: 2, y: expected })
+}
+
 // A rib takes up a wall's cells from `first` up to `end`.
 data Rib { first: Int, end: Int, depth: Int }
 

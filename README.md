@@ -55,20 +55,27 @@ With `--within`, the counts, the hazards and the exit code are for the rectangle
 | `trap_drop`, `safe_drop` | dark red, teal | A move from here can't be taken straight back. It lands in a trap, or on ground that leads to a start. |
 | `lip` | amber | A rise is above `step`, by no more than `snag`. |
 | `low_ceiling` | amber | A ceiling stops a standing player, by no more than `snag`. |
-| `jut` | amber | A straight wall has a bump that's one cell deep, and no longer than the character is wide. |
+| `jut` | amber | A player who slides along a straight wall is stopped by a bump that's one cell deep, and no longer than the character is wide. |
 | `leap_out` | brown, beneath other hazards | Players can get here and back to a start, but can't get back to any without a leap. Each one that's listed has a route out. |
 
 Leaps count as moves, except that drops and snags are only about moves of one cell. A start where a character doesn't fit is an error too. In the picture, starts are pink, routes are dark blue, walls are black, cells with no room are dark gray, and ground that can't be reached is light gray. Lower floors are darker.
 
+### Juts
+A bump is reported whether or not the body fits beside it or beyond it. The wall has to be in line just before and after it, and for two cells on at least one of those sides. A bump that touches another wall, even at a corner, counts as part of that wall.
+
+A cell is wall if the player couldn't climb onto it, or crouch under its ceiling, **from the place where they're stopped**. So is everything outside the level. That's the limit on uneven ground: floor beside the bump that's too high to climb from there counts as wall, and a stretch of wall that's low enough doesn't, so a bump can be missed, or a long one taken for a short one.
+
+Whatever the cells' shape, it's also a jut if a player can step one cell aside, and be back against the wall within two widths. That includes the point where two diagonal walls meet.
+
 ## Speed
-On four cores, six characters on an outdoor level of 16384 x 16384 cells take 0.25 s and 130 MB, or 0.45 s and 160 MB with `--out`. That's with AVX-512 and the files already cached, and with AVX2 each takes about 0.1 s more. `python3 slow/full_size.py tmp/walkmap` makes that level and times it. It also times one with moats, where six characters that leap 20 to 45 cells take about 2 s and 1 GB.
+On four cores, six characters on an outdoor level of 16384 x 16384 cells take 0.25 s and 130 MB, or 0.45 s and 160 MB with `--out`. That's with AVX-512 and the files already cached, and with AVX2 each takes about 0.1 s more. Looking for bumps on walls adds about a tenth to those times. `python3 slow/full_size.py tmp/walkmap` makes that level and times it. It also times one with moats, where six characters that leap 20 to 45 cells take about 2 s and 1 GB.
 
 - Binary files are read in place, in stripes on all cores. Vector loops slide minimums and maximums over blocks that stay in the cache, for all the characters at once. Text files and pipes are read whole.
 - Rows that repeat are kept once, so the floods, the hazards and the saved files take time and memory by how much detail a level has.
 - Each route is searched for only in the part of the level that can bear on it. With one start or a large `--limit` that may be all of it, which takes 100 MB more for each character under way.
 - With `--within`, the whole level is still read and flooded, so a run takes about as long, and only saving a small rectangle is much quicker. It can take longer if its routes are longer. A corner of a trap that fills that level, far from the only start, took a third more than the whole.
 - Checking a listed route takes time for each of its cells, and only a few long ones are held at once. Sixty routes that each wind through half of a 4096 x 4096 level take 12 s and 330 MB. `python3 slow/long_routes.py tmp/walkmap` measures a smaller one.
-- A character that leaps takes memory for each cell where the ground falls by more than its step, and time for each such cell within a leap of another. On 2048 x 2048 cells of pure noise, one takes 260 MB, and 6 s with a leap of 30 or 22 s with one of 255. Routes with leaps take the 100 MB above too.
+- A character that leaps takes memory for each cell where the ground falls by more than its step, and time for each such cell within a leap of another. On 2048 x 2048 cells of pure noise, one takes 260 MB, and 6 s with a leap of 30 or 22 s with one of 255. A listed route with leaps takes a search of all the ground that can be walked to, which grows with its detail. Among four million pillars on 4096 x 4096 cells, that's about 1.5 s and 250 MB.
 - Blocks grow with the widest character, so one that's thousands of cells wide takes seconds and gigabytes.
 
 ## How far to trust it
@@ -77,6 +84,7 @@ The proofs are about runs that finish, on files that don't change while they're 
 **Proved**
 - walkmap finds exactly the cells where a character of any width fits, and exactly those where it can only crouch. So where it lets one stand, the whole footprint is in the level and has headroom. This is proved of the fast code that really runs. See `survey_all`, `Survey.of` and `standable_cells_have_headroom` in [src/survey.stet](src/survey.stet).
 - The rules for one move, lip or low ceiling give the same answers as exact arithmetic, at any height, and so do their shortcuts for easy ground. No one-cell move enters a place where the body doesn't fit, and of those moves only a drop can be one-way.
+- A cell that counts as wall for a jut really would stop the body. See `is_wall` in [src/movement.stet](src/movement.stet). Finding the bumps is only tested.
 - The rule that a route's leaps are checked by accepts just those that Movement describes. See `can_leap` in [src/movement.stet](src/movement.stet).
 - Cutting a mask to a rectangle keeps exactly those of its cells that are in it. That's just one step of `--within`, and the rest is only tested. See `Mask.cut_to` in [src/mask.stet](src/mask.stet).
 - No PGM file makes the decoder or the reading of its header panic. The check of a binary row refuses it just when a sample is above the maximum.
@@ -91,12 +99,15 @@ The proofs are about runs that finish, on files that don't change while they're 
 - If a check fails, no report is printed, and the work is done again. If that finds the same hazards and fails again, walkmap says that the bug is its own, and exits with 101. Otherwise it says that a binary file's heights changed, and exits with 2. So a bug that didn't happen twice running would still look like a changed file, and a file that keeps changing unseen can look like a bug.
 
 **Only tested**
-- Applying the rules for moves, leaps and snags to each cell, and all that follows from them: the reachable ground, traps, perches, drops, snags and places that need a leap, and their areas. These match a separate cell-by-cell model on random levels, at widths up to 129 (10 with leaps), and with files of every format. A second model, in Python, checks the built program's masks and routes on small outdoor levels, with and without leaps. `sh slow/plain_check.sh tmp/walkmap` does that without them at 2100 x 2100, which takes five minutes and 10 GB. The full-size level is only compared with an earlier build's output.
+- Applying the rules for moves, leaps and snags to each cell, and all that follows from them: the reachable ground, traps, perches, drops, snags and places that need a leap, and their areas. These match a separate cell-by-cell model on random levels, at widths up to 129 (10 with leaps), and with files of every format. A second model, in Python, checks the built program's masks and routes on small outdoor levels, with and without leaps. `sh slow/plain_check.sh tmp/walkmap` does that without them at 2100 x 2100, which takes five to twenty minutes and 10 GB. The full-size level is only compared with an earlier build's output.
 - That a route in ends in its own trap or perch, and that each move has the right name: `walk`, `crawl`, `jump` or `drop`.
-- That the route check passes on a good level, and that the way to or from an area's first cell has the fewest leaps.
+- That the route check passes on a good level, and that the way to or from an area's first cell has the fewest leaps. If it has any, it's as short as a plain search's.
+- That a perch with a start in it gets a route with no moves.
+- That each short, shallow rib of a straight wall is a snag, however they're spaced.
 - That a route in with no leap is the one that a plain search of the whole level picks.
 - That a leap never hides a trap or a perch.
 - The rest of `--within`: that every area lies inside the rectangle, that its counts, areas and files are the whole level's cut there, and that one which covers the level changes nothing. Both models check rectangles too.
+- That no district passes if a character fits at no start, and that districts which cover a level show all that it says about starts.
 - Reading headers, text grids and characters correctly, and that every row's samples are checked.
 - That `--out` never replaces an input, and that a failed read or write never leads to a wrong report or a wrong map.
 - Handing each character its own survey, counting and looking up a mask's cells, the report, and the saved files, including `fits` and `stands`.

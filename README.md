@@ -21,8 +21,6 @@ The floor and the ceiling are PGM gray maps of one size, text or binary, whose s
 
 The characters are a JSON list, as in [demo/characters.json](demo/characters.json). Each has a `name`, a `width` in cells, and a `height`, `step` and `jump` in the grids' units. It may also have a `crouch` (half its height by default, rounded up), a `snag` margin (a sixteenth of its height by default) and a `leap` (0 to 255 cells, and 0 by default).
 
-Two kinds of damage can go unnoticed. A text grid needn't end with a blank, so one that's cut off inside its very last number is accepted, with a wrong height in its southeast corner. And grids aren't checksummed, so if one changes during a run and keeps its size and time, as it can through a memory mapping, the answer may be for a mixture of two levels, or saving it may crash.
-
 | Option | |
 |-|-|
 | `--start X,Y` | Where players begin. Give one or more. No other option can be given two values. |
@@ -43,7 +41,6 @@ With `--within`, the counts, the hazards and the exit code are for the rectangle
   2. It goes from edge to edge. The floor just after the takeoff is more than `step` below the takeoff's, and the floor just before the landing is more than `step` below the landing's.
   3. The landing is at most `jump` above the takeoff. Any fall is safe.
   4. Take the higher of those two floors. No cell on the way, with both ends, has a floor above that, or a ceiling less than `crouch` above it.
-- **Diagonal leaps, and leaps from or onto gentle slopes, aren't tried.** So a perch that needs one is missed, and a trap that one escapes is still reported.
 
 ## What it finds
 | Mask | Color | |
@@ -63,9 +60,32 @@ Leaps count as moves, except that drops and snags are only about moves of one ce
 ### Juts
 A bump is reported whether or not the body fits beside it or beyond it. The wall has to be in line just before and after it, and for two cells on at least one of those sides. A bump that touches another wall, even at a corner, counts as part of that wall.
 
-A cell is wall if the player couldn't climb onto it, or crouch under its ceiling, **from the place where they're stopped**. So is everything outside the level. That's the limit on uneven ground: floor beside the bump that's too high to climb from there counts as wall, and a stretch of wall that's low enough doesn't, so a bump can be missed, or a long one taken for a short one.
+A cell is wall if the player couldn't climb onto it, or crouch under its ceiling, **from the place where they're stopped**. So is everything outside the level.
 
-Whatever the cells' shape, it's also a jut if a player can step one cell aside, and be back against the wall within two widths. That includes the point where two diagonal walls meet.
+Whatever the cells' shape, it's also a jut if a player can step one cell aside, and be back against the wall within two widths.
+
+## Limits
+**Some things in a game aren't modeled.**
+- A cell has one floor and one ceiling, so a level with rooms above rooms has to be checked a story at a time.
+- Diagonal leaps, and leaps from or onto gentle slopes, aren't tried. So a perch that needs one is missed, and a trap that one escapes is still reported.
+
+**Three kinds of damage can go unnoticed.**
+- A text grid needn't end with a blank, so one that's cut off inside its very last number is accepted, with a wrong height in its southeast corner.
+- Heights aren't scaled by a file's maximum value. So a ceiling that an editor rescaled to 16 bits, over an 8-bit floor, can pass as clean.
+- Grids aren't checksummed. If one changes during a run and keeps its size and time, as it can through a memory mapping, that's only noticed if it spoils a listed route or example. Otherwise the answer may be for a mixture of two levels, or saving it may crash.
+
+**A jut isn't always what a designer would call one.**
+- A round pillar, like the tip of a diagonal wall, can count as a jut.
+- On uneven ground, floor beside a bump counts as wall if it's too high to climb from where the player is stopped, and a stretch of wall doesn't if it's low enough. So a bump can be missed, or a long one taken for a short one.
+
+**A route is legal, but may not be the one that you'd pick.**
+- A route aims at its area's first cell in reading order, so it needn't enter at the nearest point, or come from the nearest start. One can run 1,000 cells beside a long perch that's two cells away.
+- A route can cover another small hazard in the picture. `--limit 0` draws no routes, and so shows it.
+
+**Some runs are slow.**
+- `--within` takes as long as its routes do, which in a maze can be a hundred times the whole level's run.
+- Steep hills with a long leap can take minutes.
+- A character that's thousands of cells wide takes seconds and gigabytes.
 
 ## Speed
 On four cores, six characters on an outdoor level of 16384 x 16384 cells take 0.25 s and 130 MB, or 0.45 s and 160 MB with `--out`. That's with AVX-512 and the files already cached, and with AVX2 each takes about 0.1 s more. Looking for bumps on walls adds about a tenth to those times. `python3 slow/full_size.py tmp/walkmap` makes that level and times it. It also times one with moats, where six characters that leap 20 to 45 cells take about 2 s and 1 GB.
@@ -73,10 +93,9 @@ On four cores, six characters on an outdoor level of 16384 x 16384 cells take 0.
 - Binary files are read in place, in stripes on all cores. Vector loops slide minimums and maximums over blocks that stay in the cache, for all the characters at once. Text files and pipes are read whole.
 - Rows that repeat are kept once, so the floods, the hazards and the saved files take time and memory by how much detail a level has.
 - Each route is searched for only in the part of the level that can bear on it. With one start or a large `--limit` that may be all of it, which takes 100 MB more for each character under way.
-- With `--within`, the whole level is still read and flooded, so a run takes about as long, and only saving a small rectangle is much quicker. It can take longer if its routes are longer. A corner of a trap that fills that level, far from the only start, took a third more than the whole.
+- With `--within`, the whole level is still read and flooded, so a run takes about as long, and only saving a small rectangle is much quicker.
 - Checking a listed route takes time for each of its cells, and only a few long ones are held at once. Sixty routes that each wind through half of a 4096 x 4096 level take 12 s and 330 MB. `python3 slow/long_routes.py tmp/walkmap` measures a smaller one.
 - A character that leaps takes memory for each cell where the ground falls by more than its step, and time for each such cell within a leap of another. On 2048 x 2048 cells of pure noise, one takes 260 MB, and 6 s with a leap of 30 or 22 s with one of 255. A listed route with leaps takes a search of all the ground that can be walked to, which grows with its detail. Among four million pillars on 4096 x 4096 cells, that's about 1.5 s and 250 MB.
-- Blocks grow with the widest character, so one that's thousands of cells wide takes seconds and gigabytes.
 
 ## How far to trust it
 The proofs are about runs that finish, on files that don't change while they're read. They begin at a binary file's samples, or at the grid that a text file was decoded to, and end before anything is printed or saved.

@@ -1,5 +1,6 @@
 // These tests run the real main on a simulated machine.
 import file_details
+import json { Json }
 import random
 import sim
 import system { Fs }
@@ -14,16 +15,43 @@ import ./worlds {
   strip_world, terrain_of, with_rectangle,
 }
 
-const scout = `[{"name": "scout", "width": 1, "height": 72, "step": 18, "jump": 45}]`
+// A character as a designer writes it. A field that's none is left out of the file.
+data CastMember {
+  name: Text,
+  width: Int,
+  height: Int,
+  step: Int,
+  jump: Int,
+  crouch: Int? = none,
+  snag: Int? = none,
+  leap: Int? = none,
+}
 
-// The level is a corridor. From the west, it has a pit, two cells of floor, a lip and a shelf.
-fn with_tool(scene: fn()) {
-  scenarios.run(main, autostart: false, () => {
-    write_file("floor", "P2 5 1 999  0 100 100 120 160")
-    write_file("ceiling", "P2 5 1 999  300 300 300 300 200")
-    write_file("cast", scout)
-    scene()
-  })
+CastMember is Json
+
+const scout = CastMember { name: "scout", width: 1, height: 10, step: 1, jump: 3 }
+
+// This one is to the corridor's scale, and is tall enough to have snags.
+const tall_scout = CastMember { ..scout, height: 72, step: 18, jump: 45 }
+
+// The machine's disk begins empty.
+fn with_tool(scene: fn()) { scenarios.run(main, autostart: false, scene) }
+
+fn write_cast(name: Str, cast: List<CastMember>) { write_file(name, json.encode(cast)) }
+
+// Writes the files floor, ceiling and cast, for a level whose heights go up to 99.
+fn write_level(size: Str, floor: Str, ceiling: Str, cast: List<CastMember>) {
+  write_file("floor", "P2 {size} 99 {floor}")
+  write_file("ceiling", "P2 {size} 99 {ceiling}")
+  write_cast("cast", cast)
+}
+
+// Writes those files for a corridor. From the west, it has a pit, two cells of floor, a lip and a
+// shelf.
+fn write_corridor() {
+  write_file("floor", "P2 5 1 999  0 100 100 120 160")
+  write_file("ceiling", "P2 5 1 999  300 300 300 300 200")
+  write_cast("cast", [tall_scout])
 }
 
 fn refusal(message: Str) -> CommandResult {
@@ -44,6 +72,7 @@ test "a trap is reported with its route, and fails the check" with scenarios {
 
     """
   with_tool(() => {
+    write_corridor()
     expect run_command("floor ceiling cast --start 2,0")
       == CommandResult { exit_code: 1, stdout: expected }
   })
@@ -51,6 +80,7 @@ test "a trap is reported with its route, and fails the check" with scenarios {
 
 test "a trap that isn't listed still fails the check" with scenarios {
   with_tool(() => {
+    write_corridor()
     ran = run_command("floor ceiling cast --start 2,0 --limit 0")
     expect ran.exit_code == 1 and ran.stdout.contains("1 trap\n    1 not listed")
   })
@@ -58,19 +88,21 @@ test "a trap that isn't listed still fails the check" with scenarios {
 
 test "a forbidden shelf fails the check only for those who can get onto it" with scenarios {
   with_tool(() => {
+    write_corridor()
     write_file("shelf", "P2 5 1 1  0 0 0 0 1")
     command = "floor ceiling cast --start 2,0 --start 0,0 --forbidden shelf"
     ran = run_command(command)
     expect ran.exit_code == 1 and ran.stdout.contains("error: 1 forbidden perch\n    1 cell at 4,0")
     expect ran.stdout.contains("at 2,0: jump east 2")
 
-    write_file("cast", scout.replace("45", "39"))
+    write_cast("cast", [CastMember { ..tall_scout, jump: 39 }])
     expect run_command(command).exit_code == 0
   })
 }
 
 test "a second file of forbidden cells is refused, and doesn't hide the first" with scenarios {
   with_tool(() => {
+    write_corridor()
     write_file("shelf", "P2 5 1 1  0 0 0 0 1")
     write_file("blank", "P2 5 1 1  0 0 0 0 0")
     expect run_command(
@@ -81,8 +113,7 @@ test "a second file of forbidden cells is refused, and doesn't hide the first" w
 
 test "a ceiling that's just too low is a snag" with scenarios {
   with_tool(() => {
-    write_file("floor", "P2 2 1 9  0 0")
-    write_file("ceiling", "P2 2 1 99  99 68")
+    write_level("2 1", "0 0", "99 68", [tall_scout])
     ran = run_command("floor ceiling cast --start 0,0")
     expect ran.exit_code == 0 and ran.stdout.contains("going east from 0,0, the headroom is 68")
   })
@@ -90,6 +121,7 @@ test "a ceiling that's just too low is a snag" with scenarios {
 
 test "the report as JSON" with scenarios {
   with_tool(() => {
+    write_corridor()
     ran = run_command("floor ceiling cast --start 1,0 --json")
     traps = json.parse(ran.stdout).root().item(0).at("hazards").item(0).json()
     expect ran.exit_code == 1
@@ -103,6 +135,7 @@ test "the report as JSON" with scenarios {
 
 test "a picture is saved, or else the exit code says that it wasn't" with scenarios {
   with_tool(() => {
+    write_corridor()
     expect run_command("floor ceiling cast --start 2,0 --out maps").exit_code == 1
     expect read_file_bytes("maps/scout.png") is some(file) and file[1..].starts_with("PNG")
     expect run_command("floor ceiling cast --start 2,0 --out floor").exit_code == 3
@@ -111,6 +144,7 @@ test "a picture is saved, or else the exit code says that it wasn't" with scenar
 
 test "a disk that fills up is reported, and leaves the old files whole" with scenarios {
   with_tool(() => {
+    write_corridor()
     _ = run_command("floor ceiling cast --start 2,0 --out maps")
     before = read_file_bytes("maps/scout.png")
     scenarios.main_host().edit_disk(disk => { disk.free_bytes = 0 })
@@ -121,9 +155,10 @@ test "a disk that fills up is reported, and leaves the old files whole" with sce
 
 test "characters that are checked at once save what each would alone" with scenarios {
   with_tool(() => {
-    climber = scout.replace("scout", "climber").replace("45", "100")
-    write_file("climber", climber)
-    write_file("both", scout.trim_suffix("]") + "," + climber.trim_prefix("["))
+    write_corridor()
+    climber = CastMember { ..tall_scout, name: "climber", jump: 100 }
+    write_cast("climber", [climber])
+    write_cast("both", [tall_scout, climber])
     _ = run_command("floor ceiling cast --start 2,0 --out alone")
     _ = run_command("floor ceiling climber --start 2,0 --out alone")
     _ = run_command("floor ceiling both --start 2,0 --out together")
@@ -136,6 +171,7 @@ test "characters that are checked at once save what each would alone" with scena
 
 test "a start in a pit gets a warning, and the check passes" with scenarios {
   with_tool(() => {
+    write_corridor()
     ran = run_command("floor ceiling cast --start 2,0 --start 0,0")
     expect ran.exit_code == 0
     expect ran.stdout.contains("warning: no way from the start 0,0 to the start 2,0")
@@ -144,14 +180,16 @@ test "a start in a pit gets a warning, and the check passes" with scenarios {
 
 test "a character that doesn't fit at a start fails the check" with scenarios {
   with_tool(() => {
-    write_file("cast", scout.replace(`"width": 1`, `"width": 2`))
-    ran = run_command("floor ceiling cast --start 2,0")
+    write_corridor()
+    write_cast("wide", [CastMember { ..tall_scout, width: 2 }])
+    ran = run_command("floor ceiling wide --start 2,0")
     expect ran.exit_code == 1 and ran.stdout.contains("error: doesn't fit at the start 2,0")
   })
 }
 
 test "starts have to be given, and be in the level" with scenarios {
   with_tool(() => {
+    write_corridor()
     expect run_command("floor ceiling cast").stderr.contains("give at least one --start")
     expect run_command("floor ceiling cast --start 2").stderr.contains("a column and a row")
     expect run_command("floor ceiling cast --start 5,0")
@@ -161,6 +199,7 @@ test "starts have to be given, and be in the level" with scenarios {
 
 test "bad input is refused with a reason" with scenarios {
   with_tool(() => {
+    write_corridor()
     write_file("short", "P2 5 1 9 0")
     write_file("turned", "P2 1 5 9 0 0 0 0 0")
     write_file("nobody", "[]")
@@ -186,12 +225,14 @@ test "a grid with something stuck to a field is refused for that" with scenarios
   with_tool(() => {
     write_file("floor", file)
     write_file("ceiling", "P2 3 1 99  99 99 99")
+    write_cast("cast", [tall_scout])
     expect run_command("floor ceiling cast --start 0,0") == refusal("floor: {reason}")
   })
 }
 
 test "binary files give the report that text ones do" with scenarios {
   with_tool(() => {
+    write_corridor()
     write_file("narrow", concat(["P5 5 1 200\n", [0, 100, 100, 120, 160]]))
     write_file("wide", concat(["P5 5 1 300\n", [1, 44, 1, 44, 1, 44, 1, 44, 0, 200]]))
     write_file("wordy", concat(["P5 #{"!".repeat(5000)}\n5 1 200\n", [0, 100, 100, 120, 160]]))
@@ -202,10 +243,11 @@ test "binary files give the report that text ones do" with scenarios {
 
 test "a binary sample that's too large is refused, ahead of any later mistake" with scenarios {
   with_tool(() => {
+    write_corridor()
     write_file("early", "P5 5 1 100 abcde")
     write_file("late", "P5 5 1 100 edcba")
     write_file("turned", "P2 1 5 9 0 0 0 0 0")
-    write_file("giant", scout.replace(`"width": 1`, `"width": 9`))
+    write_cast("giant", [CastMember { ..tall_scout, width: 9 }])
     files = each(
       "early ceiling cast",
       "floor early giant",
@@ -227,13 +269,7 @@ fn write_world(world: World, floor: Format, ceiling: Format, forbidden: Format) 
   write_file("ceiling", pgm_file(world.ceiling, ceiling))
   write_file("forbidden", pgm_file(world.forbidden, forbidden))
   Character { name, width, height, crouch, step, jump, snag, leap } = world.who
-  write_file(
-    "cast",
-    """
-      [\{"name": "{name}", "width": {width}, "height": {height}, "crouch": {crouch},
-        "step": {step}, "jump": {jump}, "snag": {snag}, "leap": {leap}}]
-      """,
-  )
+  write_cast("cast", [CastMember { name, width, height, step, jump, crouch, snag, leap }])
 
   starts = world.starts.map(start => "--start {start}").join(" ")
   within = if world.within is some(part) { " --within {part}" } else { "" }
@@ -325,6 +361,7 @@ test "a binary sample that's too large is refused wherever it is" with scenarios
     command = "floor ceiling cast --forbidden forbidden --start 0,0"
     whole = pgm_file(List.filled(rows, List.filled(columns, maximum)), :capped)
     for other in ["floor", "ceiling", "forbidden"] { write_file(other, whole) }
+    write_cast("cast", [tall_scout])
     expect run_command(command).exit_code == 1
 
     for place in places {
@@ -365,6 +402,7 @@ test "a damaged binary grid is refused for the decoder's reason, without being r
 
   with_tool(() => {
     for other in ["floor", "ceiling", "forbidden"] { write_file(other, whole) }
+    write_cast("cast", [tall_scout])
     write_file(name, file)
     ran = run_command("floor ceiling cast --forbidden forbidden --start 0,0")
     if reason is some(error) { expect ran == refusal("{name}: {error.message}") }
@@ -394,6 +432,7 @@ test "a floor that changes during a run is refused before anything is saved" wit
   (before, after) = each((50, 255), (255, 50))
   command = "floor ceiling cast --start 0,0 --limit {each(0, 1)} --out"
   with_tool(() => {
+    write_cast("cast", [tall_scout])
     write_file("ceiling", column(200, 200))
     write_file("floor", column(50, after))
     as_after = (run_command("{command} after"), saved_in("after"))
@@ -428,6 +467,7 @@ test "a floor that changes during a run is refused before anything is saved" wit
 test "a file call that fails never leads to a wrong report or a wrong map" with scenarios {
   set_time_limit(120s)
   with_tool(() => {
+    write_corridor()
     write_file("floor", pgm_file([[0, 100, 100, 120, 160]], :binary))
     write_file("shelf", pgm_file([[0, 0, 0, 0, 1]], :capped))
     command = "floor ceiling cast --forbidden shelf --start 2,0 --out"
@@ -451,6 +491,7 @@ test "a file call that fails never leads to a wrong report or a wrong map" with 
 
 test "a forbidden file that has a mask's name isn't saved over" with scenarios {
   with_tool(() => {
+    write_corridor()
     shelf = "P2 5 1 1  0 0 0 0 1"
     write_file("scout.perch.pbm", shelf)
     ran = run_command("floor ceiling cast --forbidden scout.perch.pbm --start 2,0 --out .")
@@ -464,10 +505,8 @@ test "no input is saved over, whichever it is and however it's named" with scena
   (input, name) = (each("floor", "ceiling", "cast", "shelf"), output_names()[each(0..12)])
   spelling = each("maps/{name}", "./maps/../maps/{name}", "link")
   with_tool(() => {
-    write_file(
-      "cast",
-      scout.replace("scout", "first").trim_suffix("]") + "," + scout.trim_prefix("["),
-    )
+    write_corridor()
+    write_cast("cast", [CastMember { ..tall_scout, name: "first" }, tall_scout])
     write_file("shelf", pgm_file([[0, 0, 0, 0, 1]], :binary))
     contents = read_file_bytes(input) else panic("it was just written")
     write_file("maps/{name}", contents)
@@ -486,14 +525,6 @@ test "no input is saved over, whichever it is and however it's named" with scena
   })
 }
 
-// Writes a level's files, whose heights go up to 99. Each character has a step of 1, and these
-// fields.
-fn write_level(size: Str, floor: Str, ceiling: Str, characters: [Str]) {
-  write_file("floor", "P2 {size} 99 {floor}")
-  write_file("ceiling", "P2 {size} 99 {ceiling}")
-  write_file("cast", "[{characters.map(fields => `{"step": 1, ` + fields + "}").join(", ")}]")
-}
-
 // Checks a room for a character of width 2. Its rows end at slashes, and # is solid.
 fn check_room(room: Str, start: Str) -> CommandResult {
   rows = room.split('/').list()
@@ -502,7 +533,7 @@ fn check_room(room: Str, start: Str) -> CommandResult {
     "{rows[0].size} {rows.size}",
     "0 ".repeat(cells.size),
     cells.replace("#", "0 ").replace(".", "99 "),
-    [`"name": "brute", "width": 2, "height": 10, "jump": 3`],
+    [CastMember { ..scout, name: "brute", width: 2 }],
   )
   run_command("floor ceiling cast --start {start}")
 }
@@ -556,9 +587,7 @@ test "a perch with a start in it has a route with no moves" with scenarios {
 
     """
   with_tool(() => {
-    write_level("3 3", "0 ".repeat(9), "99 ".repeat(9), [
-      `"name": "scout", "width": 1, "height": 10, "jump": 3`,
-    ])
+    write_level("3 3", "0 ".repeat(9), "99 ".repeat(9), [scout])
     write_file("forbidden", "P2 3 3 99  1 0 1  1 0 1  1 1 1")
     expect run_command("floor ceiling cast --start 2,0 --forbidden forbidden")
       == CommandResult { exit_code: 1, stdout: expected }
@@ -603,9 +632,9 @@ test "a leap reaches a forbidden roof if it's long enough and high enough" with 
     """
   with_tool(() => {
     write_level("5 1", "20 20 0 0 23", "99 99 99 99 99", [
-      `"name": "long", "width": 1, "height": 10, "jump": 3, "leap": 3`,
-      `"name": "short", "width": 1, "height": 10, "jump": 3, "leap": 2`,
-      `"name": "weak", "width": 1, "height": 10, "jump": 2, "leap": 3`,
+      CastMember { ..scout, name: "long", leap: 3 },
+      CastMember { ..scout, name: "short", leap: 2 },
+      CastMember { ..scout, name: "weak", jump: 2, leap: 3 },
     ])
     write_file("forbidden", "P2 5 1 99  0 0 0 0 1")
     expect run_command("floor ceiling cast --start 0,0 --forbidden forbidden")
@@ -651,9 +680,9 @@ test "a leap needs room to stand at its start, and to crouch all the way" with s
     """
   with_tool(() => {
     write_level("4 1", "20 0 0 23", "30 28 99 99", [
-      `"name": "low", "width": 1, "height": 10, "jump": 3, "crouch": 5, "leap": 3`,
-      `"name": "stiff", "width": 1, "height": 10, "jump": 3, "crouch": 6, "leap": 3`,
-      `"name": "tall", "width": 1, "height": 11, "jump": 3, "crouch": 5, "leap": 3`,
+      CastMember { ..scout, name: "low", crouch: 5, leap: 3 },
+      CastMember { ..scout, name: "stiff", crouch: 6, leap: 3 },
+      CastMember { ..scout, name: "tall", height: 11, crouch: 5, leap: 3 },
     ])
     write_file("forbidden", "P2 4 1 99  0 0 0 1")
     expect run_command("floor ceiling cast --start 0,0 --forbidden forbidden")
@@ -673,9 +702,7 @@ test "a pit that only a leap leads out of gets a warning, and the check passes" 
 
     """
   with_tool(() => {
-    write_level("4 1", "10 3 6 9", "99 99 99 99", [
-      `"name": "scout", "width": 1, "height": 10, "jump": 3, "leap": 3`,
-    ])
+    write_level("4 1", "10 3 6 9", "99 99 99 99", [CastMember { ..scout, leap: 3 }])
     expect run_command("floor ceiling cast --start 0,0")
       == CommandResult { exit_code: 0, stdout: expected }
   })
@@ -715,8 +742,8 @@ test "a wide character leaps from where its footprint leaves the edge" with scen
       "20 20  20 20  0 0  0 0  0 0  0 0  22 22  22 22",
       "99 99  99 99  99 99  99 99  99 99  99 99  99 99  99 99",
       [
-        `"name": "wide", "width": 2, "height": 10, "jump": 3, "leap": 4`,
-        `"name": "short", "width": 2, "height": 10, "jump": 3, "leap": 3`,
+        CastMember { ..scout, name: "wide", width: 2, leap: 4 },
+        CastMember { ..scout, name: "short", width: 2, leap: 3 },
       ],
     )
     write_file("forbidden", "P2 2 8 99  0 0  0 0  0 0  0 0  0 0  0 0  1 1  1 1")
@@ -753,9 +780,7 @@ test "two leaps in a row are two legs" with scenarios {
 
     """
   with_tool(() => {
-    write_level("5 1", "20 0 20 0 20", "99 99 99 99 99", [
-      `"name": "scout", "width": 1, "height": 10, "jump": 3, "leap": 3`,
-    ])
+    write_level("5 1", "20 0 20 0 20", "99 99 99 99 99", [CastMember { ..scout, leap: 3 }])
     write_file("forbidden", "P2 5 1 99  0 0 0 0 1")
     expect run_command("floor ceiling cast --start 0,0 --forbidden forbidden")
       == CommandResult { exit_code: 1, stdout: expected }
@@ -786,7 +811,7 @@ test "a leap can pass over a lower landing, but not over a higher wall" with sce
     """
   with_tool(() => {
     write_level("9 1", "20 0 27 0 20 15 18 15 23", "99 99 99 99 99 99 99 99 99", [
-      `"name": "scout", "width": 1, "height": 10, "jump": 3, "leap": 255`,
+      CastMember { ..scout, leap: 255 },
     ])
     write_file("forbidden", "P2 9 1 99  1 0 0 0 0 0 0 0 1")
     expect run_command("floor ceiling cast --start 4,0 --forbidden forbidden")
@@ -819,9 +844,7 @@ test "a perch in a canyon is reached from the start's own bank" with scenarios {
     """
   with_tool(() => {
     floor = "20 0 20 0 20 " + "20 0 0 0 20 ".repeat(38) + "20 20 20 20 20"
-    write_level("5 40", floor, "99 ".repeat(200), [
-      `"name": "scout", "width": 1, "height": 10, "jump": 3, "leap": 2`,
-    ])
+    write_level("5 40", floor, "99 ".repeat(200), [CastMember { ..scout, leap: 2 }])
     write_file("forbidden", "P2 5 40 99  0 0 1 {"0 ".repeat(197)}")
     expect run_command("floor ceiling cast --start 4,0 --forbidden forbidden")
       == CommandResult { exit_code: 1, stdout: expected }
@@ -842,8 +865,8 @@ test "a leap is a way between starts" with scenarios {
     """
   with_tool(() => {
     write_level("4 1", "10 3 6 9", "99 99 99 99", [
-      `"name": "scout", "width": 1, "height": 10, "jump": 3, "leap": 3`,
-      `"name": "plain", "width": 1, "height": 10, "jump": 3`,
+      CastMember { ..scout, leap: 3 },
+      CastMember { ..scout, name: "plain" },
     ])
     expect run_command("floor ceiling cast --start 0,0 --start 3,0")
       == CommandResult { exit_code: 0, stdout: expected }
@@ -852,9 +875,7 @@ test "a leap is a way between starts" with scenarios {
 
 test "a leap of more than 255 cells is refused" with scenarios {
   with_tool(() => {
-    write_level("2 1", "5 5", "99 99", [
-      `"name": "scout", "width": 1, "height": 10, "jump": 3, "leap": 256`,
-    ])
+    write_level("2 1", "5 5", "99 99", [CastMember { ..scout, leap: 256 }])
     ran = run_command("floor ceiling cast --start 0,0")
     expect ran.exit_code == 2 and ran.stdout == "" and ran.stderr.contains("leap")
   })
@@ -863,8 +884,8 @@ test "a leap of more than 255 cells is refused" with scenarios {
 test "every character's JSON ends with the places that need a leap" with scenarios {
   with_tool(() => {
     write_level("3 1", "9 0 9", "99 99 99", [
-      `"name": "scout", "width": 1, "height": 10, "jump": 3, "leap": 2`,
-      `"name": "plain", "width": 1, "height": 10, "jump": 3`,
+      CastMember { ..scout, leap: 2 },
+      CastMember { ..scout, name: "plain" },
     ])
 
     ran = run_command("floor ceiling cast --start 0,0 --json")
@@ -892,9 +913,7 @@ test "a trap only fails the district that it's in" with scenarios {
 
     """
   with_tool(() => {
-    write_level("9 1", "20 20 20 20 20 20 20 0 0", "99 99 99 99 0 99 99 99 99", [
-      `"name": "scout", "width": 1, "height": 10, "jump": 3`,
-    ])
+    write_level("9 1", "20 20 20 20 20 20 20 0 0", "99 99 99 99 0 99 99 99 99", [scout])
     command = "floor ceiling cast --start 0,0 --start 5,0 --within"
     expect run_command("{command} 5,0,8,0") == CommandResult { exit_code: 1, stdout: expected }
     expect run_command("{command} 0,0,3,0") == CommandResult {
@@ -930,9 +949,7 @@ test "an area is cut at the rectangle's edge" with scenarios {
 
     """
   with_tool(() => {
-    write_level("1 9", "20 20 22 20 20 0 0 0 0", "99 99 99 99 99 99 99 99 99", [
-      `"name": "scout", "width": 1, "height": 10, "jump": 3`,
-    ])
+    write_level("1 9", "20 20 22 20 20 0 0 0 0", "99 99 99 99 99 99 99 99 99", [scout])
     write_file("forbidden", "P2 1 9 99  1 0 1 0 0 0 0 0 0")
     expect run_command("floor ceiling cast --start 0,3 --forbidden forbidden --within 0,1,0,6")
       == CommandResult { exit_code: 1, stdout: expected }
@@ -953,9 +970,7 @@ test "areas are ordered and limited by what's left of them" with scenarios {
 
     """
   with_tool(() => {
-    write_level("10 1", "0 0 0 0 0 20 20 20 0 0", "99 99 99 99 99 99 99 99 99 99", [
-      `"name": "scout", "width": 1, "height": 10, "jump": 3`,
-    ])
+    write_level("10 1", "0 0 0 0 0 20 20 20 0 0", "99 99 99 99 99 99 99 99 99 99", [scout])
     expect run_command("floor ceiling cast --start 6,0 --within 4,0,9,0 --limit 1")
       == CommandResult { exit_code: 1, stdout: expected }
   })
@@ -972,9 +987,7 @@ test "each error and warning about starts names one that's in the rectangle" wit
 
     """
   with_tool(() => {
-    write_level("7 1", "20 20 20 20 20 20 20", "0 99 0 99 0 99 27", [
-      `"name": "scout", "width": 1, "height": 10, "jump": 3`,
-    ])
+    write_level("7 1", "20 20 20 20 20 20 20", "0 99 0 99 0 99 27", [scout])
     expect run_command(
       "floor ceiling cast --start 0,0 --start 1,0 --start 3,0 --start 4,0 --start 5,0 --within 3,0,6,0"
     ) == CommandResult { exit_code: 1, stdout: expected }
@@ -990,9 +1003,7 @@ test "a district shows that its start is stuck in a pit" with scenarios {
 
     """
   with_tool(() => {
-    write_level("3 1", "20 20 0", "99 99 99", [
-      `"name": "scout", "width": 1, "height": 10, "jump": 3`,
-    ])
+    write_level("3 1", "20 20 0", "99 99 99", [scout])
     expect run_command("floor ceiling cast --start 0,0 --start 2,0 --within 1,0,2,0")
       == CommandResult { exit_code: 0, stdout: expected }
   })
@@ -1009,8 +1020,8 @@ test "a character that fits at no start fails a district that has none of them" 
     """
   with_tool(() => {
     write_level("5 1", "20 20 20 20 0", "0 28 99 99 99", [
-      `"name": "scout", "width": 1, "height": 10, "jump": 3`,
-      `"name": "brute", "width": 1, "height": 20, "jump": 3`,
+      scout,
+      CastMember { ..scout, name: "brute", height: 20 },
     ])
     options = "cast --start 0,0 --start 1,0 --within 2,0,2,0"
     expect run_command("floor ceiling {options}")
@@ -1040,7 +1051,7 @@ test "a wide character that leaps is checked in a rectangle" with scenarios {
       "10 4",
       "0 0 0 0 0 0 0 0 0 0  0 0 0 0 0 0 0 0 0 0  0 0 20 20 0 0 0 20 20 20  0 0 20 20 0 0 0 20 20 20",
       "99 99 99 99 99 99 99 99 99 99  0 0 0 0 0 0 0 0 0 0  99 0 99 99 99 99 99 99 99 99  99 0 99 99 99 99 99 99 99 99",
-      [`"name": "brute", "width": 2, "height": 10, "jump": 3, "leap": 3`],
+      [CastMember { ..scout, name: "brute", width: 2, leap: 3 }],
     )
     expect run_command("floor ceiling cast --start 2,2 --within 1,1,9,3")
       == CommandResult { exit_code: 1, stdout: expected }
@@ -1049,9 +1060,7 @@ test "a wide character that leaps is checked in a rectangle" with scenarios {
 
 test "a pit whose way out is beyond the rectangle isn't a trap" with scenarios {
   with_tool(() => {
-    write_level("3 2", "9 0 0  8 6 3", "99 99 99  99 99 99", [
-      `"name": "scout", "width": 1, "height": 10, "jump": 3`,
-    ])
+    write_level("3 2", "9 0 0  8 6 3", "99 99 99  99 99 99", [scout])
     ran = run_command("floor ceiling cast --start 0,0 --within 0,0,2,0")
     expect ran.exit_code == 0 and ran.stdout.contains("1 one-way drop with a way back")
   })
@@ -1070,9 +1079,7 @@ test "a trap that's entered from beyond it is found, and may be cut in two" with
 
     """
   with_tool(() => {
-    write_level("5 2", "9 0 0 0 0  9 0 0 0 0", "99 99 99 99 99  0 99 0 0 99", [
-      `"name": "scout", "width": 1, "height": 10, "jump": 3`,
-    ])
+    write_level("5 2", "9 0 0 0 0  9 0 0 0 0", "99 99 99 99 99  0 99 0 0 99", [scout])
     expect run_command("floor ceiling cast --start 0,0 --within 1,1,4,1")
       == CommandResult { exit_code: 1, stdout: expected }
   })
@@ -1080,6 +1087,7 @@ test "a trap that's entered from beyond it is found, and may be cut in two" with
 
 test "a drop into a trap that's beyond it is still that, and is only a warning" with scenarios {
   with_tool(() => {
+    write_corridor()
     ran = run_command("floor ceiling cast --start 2,0 --within 1,0,1,0")
     expect ran.exit_code == 0 and ran.stdout.contains("warning: 1 drop into a trap")
   })
@@ -1147,6 +1155,7 @@ test "districts that cover a level show all that it says about starts" (seed: In
 
 test "a rectangle that isn't one, or isn't in the level, is refused" with scenarios {
   with_tool(() => {
+    write_corridor()
     within = each(
       "4,0,3,0",
       "0,1,4,0",
@@ -1169,6 +1178,7 @@ test "a rectangle that isn't one, or isn't in the level, is refused" with scenar
 
 test "a start outside the level is refused, even with a rectangle" with scenarios {
   with_tool(() => {
+    write_corridor()
     expect run_command("floor ceiling cast --start 2,0 --start 5,0 --within 1,0,3,0")
       == refusal("the start 5,0 is outside the level, which is 5 x 1")
   })

@@ -139,7 +139,7 @@ fn run(options: Options) -> u8 {
   if results.any(found => found.has_errors()) { 1 } else { 0 }
 }
 
-fn main() -> u8 {
+pub fn main() -> u8 {
   cores.use_huge_pages()
   options = cli.read<Options>("walkmap", reject_repeats: true) catch e { return cli.report(e) }
   run(options) catch failure {

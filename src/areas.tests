@@ -3,7 +3,7 @@ import ./grid { Extent }
 import ./helpers { all_cells, mask_where, random_rectangle }
 import ./model { Model, World, groups, plain_area }
 import ./reach { Reach }
-import ./worlds { gorge_world, leaping_world, random_world, survey_of }
+import ./worlds { leaping_world, long_leaper, random_world, survey_of, yard }
 
 // The groups are in reading order, and the sort is stable.
 fn expect_ranking(found: Ranking, plain: [Set<Cell>], limit: Size) {
@@ -66,8 +66,7 @@ test "so do those in a rectangle" (seed: Int) {
 
 // Counts the areas that some cells' slabs make in a rectangle, for a character with a jump of 2.
 fn areas_in(within: Str, floor: [List<Int>], ceiling: [List<Int>], cells: [(Int, Int)]) -> Int {
-  forbidden = floor.map(row => row.map(_ => 0))
-  legal = survey_of(World { ..gorge_world(), floor, ceiling, forbidden }).moves
+  legal = survey_of(yard(floor, ceiling, long_leaper)).moves
   var ground = List.filled(legal.slabs.size, u64(0))
   for (x, y) in cells {
     ground[legal.slab_at(legal.word_of(Cell { x, y }))] |= u64(1) << x

@@ -2,8 +2,8 @@ import random
 import ./helpers { all_cells }
 import ./model { Model, World, moved, offsets, plain_area }
 import ./worlds {
-  inspection_of, leaping_world, outdoor_world, random_world, street_world, terrain_of, transposed,
-  with_leap, with_rectangle,
+  box, inspection_of, leaping_world, outdoor_world, random_world, street_world, terrain_of,
+  transposed, with_leap, with_rectangle, yard,
 }
 
 // Follows the directions as a player would, and returns where they lead.
@@ -117,17 +117,6 @@ test "so do perches that wind around each other and the starts" (seed: Int) {
   _ = expect_plain_findings(with_rectangle(world, seed))
 }
 
-// A level for a character that's 4 tall and can't climb, which starts in the northwest corner.
-fn yard(take floor: List<List<Int>>, take ceiling: List<List<Int>>) -> World {
-  World {
-    forbidden: floor.map(row => row.map(_ => 0)),
-    floor,
-    ceiling,
-    who: Character { name: "box", width: 1, height: 4, crouch: 4, step: 0, jump: 0, snag: 0 },
-    starts: [Cell { x: 0, y: 0 }],
-  }
-}
-
 test "two pits that touch, with no way between them, each get a route of their own" {
   // The western pit's ceiling is level with the eastern one's floor, and it has a start beside it.
   world = World {
@@ -143,16 +132,7 @@ test "pits that only a leap joins are one trap, whose route stops in the nearer"
   // Nobody can get onto the post at 2, since there's no room to stand on either side of it.
   world = World {
     ..yard([[12, 0, 8, 0, 12, 0, 10, 30]], [[16, 99, 99, 99, 16, 99, 99, 99]]),
-    who: Character {
-      name: "box",
-      width: 1,
-      height: 6,
-      crouch: 4,
-      step: 0,
-      jump: 2,
-      snag: 0,
-      leap: 6,
-    },
+    who: Character { ..box, height: 6, jump: 2, leap: 6 },
     starts: [Cell { x: 7, y: 0 }],
   }
 

@@ -1,33 +1,33 @@
 import random
 import ./atlas { Atlas }
 import ./character { Character }
-import ./grid { Extent, Grid }
 import ./helpers { all_cells }
-import ./rectangle { Rectangle }
-import ./terrain { Terrain }
-import ./worlds { surveys_of }
+import ./worlds { box, drawn, flat_like, part_of, survey_of, yard }
 
-// Returns the cells where a body is caught. A wall's floor is 9, so a ceiling of 9 makes it solid.
-fn caught_by(is_wall: fn(Cell) -> Bool, extent: Extent, width: Side, ceiling: u16) -> List<Cell> {
-  cells = all_cells(extent)
-  site = Terrain.of(
-    Grid { extent, samples: cells.map(cell => u16(if is_wall(cell) { 9 } else { 0 })) },
-    Grid { extent, samples: cells.map(_ => ceiling) },
-  )
+// A wall's floor is this high, so a ceiling of the same height makes it solid.
+const wall_top = 9
 
-  who = Character { name: "box", width, height: 1, crouch: 1, step: 0, jump: 0, snag: 0 }
-  found = surveys_of(site, [who])[0]
+fn floor_with_walls(columns: Int, rows: Int, is_wall: fn(Cell) -> Bool) -> List<List<Int>> {
+  List.filled_by(rows, y => List.filled_by(columns, x => if is_wall(Cell { x, y }) {
+    wall_top
+  } else {
+    0
+  }))
+}
+
+// Returns the cells where a body is caught.
+fn caught_on(floor: List<List<Int>>, width: Side, ceiling: Int = wall_top) -> List<Cell> {
+  world = yard(floor, flat_like(floor, ceiling), Character { ..box, width })
+  found = survey_of(world)
+  cells = all_cells(found.fits.extent)
   every_cell = cells.filter(cell => found.fits.has(cell))
-  caught = Atlas.of(found, who, every_cell, Rectangle.whole(extent)).juts
+  caught = Atlas.of(found, world.who, every_cell, part_of(world)).juts
   cells.filter(cell => caught.has(cell))
 }
 
-// Lists those in a room. Its rows end at slashes, and # is a wall.
+// Lists those in a drawn room.
 fn caught_in(room: Str, width: Side) -> Text {
-  rows = room.split('/').list()
-  extent = Extent { columns: rows[0].size, rows: rows.size }
-  caught = caught_by(cell => rows[cell.y][cell.x] == '#', extent, width, ceiling: 9)
-  caught.map(cell => "{cell}").join(" ")
+  caught_on(drawn(room, wall: wall_top, open: 0), width).map(cell => "{cell}").join(" ")
 }
 
 test caught_in {
@@ -52,13 +52,11 @@ test "the longest bump is seen from either edge of a band" {
   // The wall begins just before the bump, so it's the two cells after it that show it's straight.
   (y, rows) = (each(56..72), 140)
   (first, end, expected) = each((y - 1, rows, y - 2), (0, y + 4, y + 4))
-  caught = caught_by(
-    cell => (cell.x == 0 and first <= cell.y < end) or (cell.x == 1 and y <= cell.y < y + 3),
-    Extent { columns: 4, rows },
-    width: 3,
-    ceiling: 9,
-  )
-  expect caught.has(Cell { x: 2, y: expected })
+  floor = floor_with_walls(4, rows, cell => {
+    (cell.x == 0 and first <= cell.y < end) or (cell.x == 1 and y <= cell.y < y + 3)
+  })
+
+  expect caught_on(floor, width: 3).has(Cell { x: 2, y: expected })
 }
 
 // A rib takes up a wall's cells from `first` up to `end`.
@@ -106,9 +104,9 @@ test "each short, shallow rib of a straight wall stops a body that has room befo
   }
 
   size = placed(length, across, is_upright)
-  extent = Extent { columns: size.x, rows: size.y }
-  for ceiling in [u16(9), 99] {
-    caught = Set.of(caught_by(cell => walls.has(cell), extent, width, ceiling))
+  floor = floor_with_walls(size.x, size.y, cell => walls.has(cell))
+  for ceiling in [wall_top, 99] {
+    caught = Set.of(caught_on(floor, width, ceiling))
     expect caught.difference(undecided) == expected
   }
 }

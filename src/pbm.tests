@@ -1,5 +1,6 @@
 import random
-import ./helpers { all_cells, mask_where }
+import ./helpers { mask_where }
+import ./plain_files { pbm_file }
 
 test "a file has a bit for each cell, with each row padded to a whole byte" {
   extent = Extent { columns: each(1, 8, 57, 64, 130), rows: each(1, 64, 130) }
@@ -7,14 +8,8 @@ test "a file has a bit for each cell, with each row padded to a whole byte" {
   cells = mask_where(extent, cell => cell.y / 64 != 1 and (cell.y % 9 < 4 or rng.chance(0.5)))
   holes = mask_where(extent, cell => cells.has(cell) and rng.chance(0.01))
 
-  var expected = concat(["P4\n{extent.columns} {extent.rows}\n"]), file = List<u8>()
-  for cell in all_cells(extent) {
-    if cell.x % 8 == 0 { expected.push(0) }
-    if cells.has(cell) and not holes.has(cell) {
-      expected[expected.size - 1] |= u8(0x80) >> (cell.x % 8)
-    }
-  }
-
+  expected = pbm_file(extent, cell => cells.has(cell) and not holes.has(cell))
+  var file = List<u8>()
   encode(cells, holes, piece => file.extend(piece))
   expect file == expected and file.size == file_size(extent)
 }

@@ -4,7 +4,7 @@ import ./model { World }
 import ./plain_png { plain_encode }
 import ./survey
 import ./worlds {
-  leaping_world, outdoor_world, part_of, random_world, survey_of, terrain_of, with_rectangle,
+  leaping_world, outdoor_world, part_of, random_world, survey_of, terrain_of, with_rectangle, yard,
 }
 
 // The plain picture, a cell at a time. The whole level is inked, and then the rectangle is shown.
@@ -95,13 +95,7 @@ test "so is one with leaps" {
 }
 
 test "a start inside a wall counts toward the range of shades" {
-  expect_plain_picture(World {
-    ..random_world(0),
-    floor: [[5, 6, 10]],
-    ceiling: [[50, 50, 0]],
-    forbidden: [[0, 0, 0]],
-    starts: [Cell { x: 2, y: 0 }],
-  })
+  expect_plain_picture(World { ..yard([[5, 6, 10]], [[50, 50, 0]]), starts: [Cell { x: 2, y: 0 }] })
 }
 
 test "a picture of many tiles is the plain one too" {

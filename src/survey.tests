@@ -3,7 +3,7 @@ import ./helpers { all_cells, mask_where }
 import ./model { Model, World }
 import ./worlds {
   level_of, outdoor_world, random_world, street_world, survey_of, surveys_of, terrain_of,
-  wide_outdoor_world,
+  wide_outdoor_world, yard,
 }
 
 fn expect_plain_survey(found: Survey, world: World) {
@@ -62,13 +62,11 @@ test "a ceiling counts if it's just too low for the tallest character, anywhere 
   // The block for the cells from 128,64 to 255,127 is clear of the level's edges. Just one
   // footprint has both the raised floor and the low ceiling.
   (x, y) = each((126, 100), (255, 100), (200, 62), (200, 127), (180, 90))
-  var world = World {
-    floor: List.filled(132, List.filled(290, 0)),
-    ceiling: List.filled(132, List.filled(290, 99)),
-    forbidden: List.filled(132, List.filled(290, 0)),
-    who: Character { name: "tall", width: 3, height: 9, crouch: 4, step: 1, jump: 2, snag: 1 },
-    starts: [],
-  }
+  var world = yard(
+    List.filled(132, List.filled(290, 0)),
+    List.filled(132, List.filled(290, 99)),
+    Character { name: "tall", width: 3, height: 9, crouch: 4, step: 1, jump: 2, snag: 1 },
+  )
 
   world.ceiling[y][x] = 9
   world.floor[y + 2][x + 2] = 1

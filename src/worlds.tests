@@ -1,4 +1,4 @@
-// Random levels for the tests.
+// Levels for the tests.
 import random { Rng }
 import ./character { Character }
 import ./findings { Inspection }
@@ -9,6 +9,31 @@ import ./model { World }
 import ./rectangle { Rectangle }
 import ./survey { Survey }
 import ./terrain { Terrain }
+
+// This character can't climb, crouch or leap.
+pub const box = Character { name: "box", width: 1, height: 4, crouch: 4, step: 0, jump: 0, snag: 0 }
+
+pub const long_leaper = Character { ..box, height: 8, step: 1, jump: 2, leap: 255 }
+
+// A level that a test lays out by hand. Nothing is forbidden, and the start is the northwest
+// corner.
+pub fn yard(
+  take floor: List<List<Int>>,
+  take ceiling: List<List<Int>>,
+  who: Character = box,
+) -> World {
+  World { forbidden: flat_like(floor, 0), floor, ceiling, who, starts: [Cell { x: 0, y: 0 }] }
+}
+
+// Returns a grid of the same size that has one height everywhere.
+pub fn flat_like(grid: [List<Int>], height: Int) -> List<List<Int>> {
+  grid.map(row => row.map(_ => height))
+}
+
+// Reads a drawing of a room as a grid. Its rows end at slashes, and # is a wall.
+pub fn drawn(room: Str, wall: Int, open: Int) -> List<List<Int>> {
+  room.split('/').map(row => row.bytes.map(symbol => if symbol == '#' { wall } else { open }))
+}
 
 // Heights are close together, so that ties and near misses are common. Some levels span several
 // words or several bands, and some lie across the middle or at the top of the 16-bit range.
@@ -77,22 +102,11 @@ pub fn leaping_world(seed: Int) -> World {
 // The longest leap just crosses this gorge, from column 100 to 355. It has a block in the middle
 // that's clear of its banks and of the level's edges, whichever way it's turned.
 pub fn gorge_world() -> World {
-  World {
-    floor: List.filled(300, List.filled_by(360, x => if 100 < x < 355 { 0 } else { 100 })),
-    ceiling: List.filled(300, List.filled(360, 999)),
-    forbidden: List.filled(300, List.filled(360, 0)),
-    who: Character {
-      name: "anyone",
-      width: 1,
-      height: 8,
-      crouch: 4,
-      step: 1,
-      jump: 2,
-      snag: 0,
-      leap: 255,
-    },
-    starts: [Cell { x: 0, y: 0 }],
-  }
+  yard(
+    List.filled(300, List.filled_by(360, x => if 100 < x < 355 { 0 } else { 100 })),
+    List.filled(300, List.filled(360, 999)),
+    long_leaper,
+  )
 }
 
 // This is large enough to have blocks that are clear of its edges, and it's only roofed in the

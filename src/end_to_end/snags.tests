@@ -1,6 +1,8 @@
 // Snags, as the report gives them.
-import server/scenarios { CommandResult, run_command }
-import ./tool { CastMember, scout, tall_scout, with_tool, write_level }
+import server/scenarios { CommandResult, run_command, write_file }
+import /src/plain_files { pgm_file }
+import /src/worlds { drawn, flat_like }
+import ./tool { CastMember, scout, tall_scout, with_tool, write_cast, write_level }
 
 test "a ceiling that's just too low is a snag" with scenarios {
   with_tool(() => {
@@ -10,16 +12,12 @@ test "a ceiling that's just too low is a snag" with scenarios {
   })
 }
 
-// Checks a room for a character of width 2. Its rows end at slashes, and # is solid.
+// Checks a drawn room for a character of width 2.
 fn check_room(room: Str, start: Str) -> CommandResult {
-  rows = room.split('/').list()
-  cells = rows.join("")
-  write_level(
-    "{rows[0].size} {rows.size}",
-    "0 ".repeat(cells.size),
-    cells.replace("#", "0 ").replace(".", "99 "),
-    [CastMember { ..scout, name: "brute", width: 2 }],
-  )
+  ceiling = drawn(room, wall: 0, open: 99)
+  write_file("floor", pgm_file(flat_like(ceiling, 0), :text))
+  write_file("ceiling", pgm_file(ceiling, :text))
+  write_cast("cast", [CastMember { ..scout, name: "brute", width: 2 }])
   run_command("floor ceiling cast --start {start}")
 }
 

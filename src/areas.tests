@@ -57,7 +57,7 @@ test "linked areas match a plain search" (seed: Int) {
   _ = expect_plain_links(random_world(seed), Rectangle.whole)
 }
 
-test "so do those in a rectangle" (seed: Int) {
+test "linked areas in a rectangle match a plain search" (seed: Int) {
   var rng = random.new(seed)
   for world in [random_world(seed), leaping_world(seed)] {
     _ = expect_plain_links(world, level => random_rectangle(edit rng, level))
@@ -82,7 +82,7 @@ test "a leap from a slab's rows outside the rectangle joins nothing" {
   expect areas_in(within, List.filled(2, [9, 0, 0, 0, 9]), ceiling, [(0, 0), (4, 0)]) == total
 }
 
-test "nor does one onto such rows" {
+test "a leap onto a slab's rows outside the rectangle joins nothing" {
   // The last two rows are one slab, and a leap from the first lands on the last.
   (within, total) = each(("0,0,0,3", 1), ("0,0,0,2", 2))
   expect areas_in(within, [[20], [6], [0], [2]], List.filled(4, [99]), [(0, 0), (0, 2)]) == total

@@ -26,33 +26,33 @@ test "each hazard's mask matches the cell-by-cell check" (seed: Int) {
   _ = expect_plain_hazards(random_world(seed))
 }
 
-test "so does each for a character that leaps" (seed: Int) {
+test "the hazards of a character that leaps match the cell-by-cell check" (seed: Int) {
   _ = expect_plain_hazards(leaping_world(seed))
 }
 
-test "so does each for one that leaps out of doors" {
+test "the hazards of a character that leaps out of doors match the cell-by-cell check" {
   set_time_limit(120s)
   (width, leap) = each((1, u8(255)), (3, u8(20)), (10, u8(45)))
   expect expect_plain_hazards(with_leap(wide_outdoor_world(width, width), leap)).size >= 5
 }
 
-test "so does each in a level of many tiles" {
+test "the hazards in a level of many tiles match the cell-by-cell check" {
   set_time_limit(120s)
   expect expect_plain_hazards(outdoor_world(each(0, 1))).size >= 5
 }
 
-test "so does each for a wide character, in a street that has every kind" {
+test "a wide character's hazards match the cell-by-cell check, in a street that has every kind" {
   set_time_limit(120s)
   width = each(6, 7, 8, 9, 10, 15, 16, 17, 24, 31, 32, 33, 64, 65)
   expect expect_plain_hazards(street_world(width, 2 * width + each(0, 1))) == kinds_on_foot
 }
 
-test "so does each for a character that's wider than two tiles" {
+test "the hazards of a character that's wider than two tiles match the cell-by-cell check" {
   set_time_limit(120s)
   expect expect_plain_hazards(street_world(129, each(0, 1))) == kinds_on_foot
 }
 
-test "so does each for a wide character out of doors" {
+test "a wide character's hazards out of doors match the cell-by-cell check" {
   set_time_limit(120s)
   (width, seed) = each((10, 0), (16, 1), (24, 2))
   expect expect_plain_hazards(wide_outdoor_world(width, seed)).size >= 5
@@ -64,7 +64,7 @@ test "random levels often have each kind of hazard" {
   for hazard in kinds_on_foot { expect seen.count(kinds => kinds.has(hazard)) >= 3 }
 }
 
-test "so do those for a character that leaps" {
+test "random levels for a character that leaps often have each kind of hazard" {
   set_time_limit(120s)
   seen = List.filled_by(200, seed => expect_plain_hazards(leaping_world(seed)))
   for hazard in Hazard.all { expect seen.count(kinds => kinds.has(hazard)) >= 10 }

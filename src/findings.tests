@@ -82,34 +82,34 @@ test "every error has a legal route into its own area, and every warning a true 
   _ = expect_plain_findings(random_world(seed))
 }
 
-test "so do those of a character that leaps" (seed: Int) {
+test "a character that leaps gets legal routes and true examples" (seed: Int) {
   _ = expect_plain_findings(leaping_world(seed))
 }
 
-test "so do those of a wide character" (seed: Int) {
+test "a wide character gets legal routes and true examples" (seed: Int) {
   set_time_limit(120s)
   found = expect_plain_findings(street_world(6 + (seed / 2).floor_mod(19), seed))
   expect found.hazards.all(listing => (listing.total > 0) == (listing.kind != :leap_out))
 }
 
-test "so do those of a level of many tiles" {
+test "a level of many tiles has legal routes and true examples" {
   set_time_limit(120s)
   expect expect_plain_findings(with_leap(outdoor_world(0), each(0, 12))).has_errors()
 }
 
-test "so do those in a rectangle, whose routes may leave it" (seed: Int) {
+test "a rectangle has true examples, and legal routes that may leave it" (seed: Int) {
   _ = expect_plain_findings(with_rectangle(random_world(seed), seed))
   _ = expect_plain_findings(with_rectangle(leaping_world(seed), seed))
 }
 
-test "so do those in a rectangle of a level of many tiles" {
+test "a rectangle of a level of many tiles has legal routes and true examples" {
   set_time_limit(120s)
   (leap, corners) = each((u8(0), "70,5,330,128"), (u8(12), "127,63,419,100"))
   world = World { ..with_leap(outdoor_world(0), leap), within: Rectangle.read(corners) }
   expect expect_plain_findings(world).has_errors()
 }
 
-test "so do perches that wind around each other and the starts" (seed: Int) {
+test "perches that wind around each other and the starts each get their own route" (seed: Int) {
   var world = leaping_world(seed), rng = random.new(seed)
   density = rng.float()
   world.forbidden = world.floor.map(row => row.map(_ => Int(rng.chance(density))))
@@ -168,7 +168,7 @@ test "hazards that are measured in several batches keep their own routes" {
   expect found.hazards[Int(Hazard.trap)].total > largest_batch
 }
 
-test "so do those whose routes are too long for a full batch" {
+test "hazards whose routes are too long for a full batch keep their own routes" {
   set_time_limit(120s)
 
   // A corridor has a row of pits beside its far end.
@@ -191,7 +191,7 @@ test "a legal trail that leads into another trap is never listed" {
   expect of_all(terrain_of(world), [inspection]) fails Mismatch { kind: :trap, .. }
 }
 
-test "nor is a legal way out that begins elsewhere, or stops short of a start" {
+test "a legal way out that begins elsewhere, or stops short of a start, is never listed" {
   world = with_leap(yard([[9, 9, 0, 9, 9]], [[20, 20, 20, 20, 20]]), 2)
   var inspection = inspection_of(world, limit: 1)
   edit subject = inspection.subjects.last() else panic("the far side needs a leap")
@@ -205,7 +205,7 @@ test "nor is a legal way out that begins elsewhere, or stops short of a start" {
   expect of_all(terrain_of(world), [inspection]) fails Mismatch { kind: :leap_out, .. }
 }
 
-test "nor is a leap through a wall that the survey didn't see" {
+test "a leap through a wall that the survey didn't see is never listed" {
   world = with_leap(yard([[9, 0, 0, 0, 9]], [[20, 20, 20, 20, 20]]), 4)
   inspection = inspection_of(world, limit: 1)
   walled = World { ..world, floor: [[9, 0, 10, 0, 9]] }

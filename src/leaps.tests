@@ -35,7 +35,7 @@ test "the leaps from and to each cell match the cell-by-cell check" (seed: Int) 
   _ = expect_plain_leaps(survey_of(world), world)
 }
 
-test "so do those of each of a cast, in a level of many tiles" {
+test "the leaps of each of a cast match the cell-by-cell check, in a level of many tiles" {
   set_time_limit(120s)
   world = if each(true, false) { outdoor_world(2) } else { wide_outdoor_world(10, 0) }
   cast = [(10, u8(45)), (3, 0), (1, 9), (2, 70)].map(((width, leap)) => Character {
@@ -70,7 +70,7 @@ test "a gorge that's one cell too wide has no leaps" {
   expect survey_of(with_leap(gorge_world(), 254)).moves.leaps is none
 }
 
-test "nor has a character that's wider than the level" {
+test "a character that's wider than the level has no leaps" {
   var world = leaping_world(1)
   world.who.width = 1000
   expect survey_of(world).moves.leaps is none

@@ -43,7 +43,7 @@ test "a mask that's cut has just its cells in the rectangle" (seed: Int) {
     == mask_where(cells.extent, cell => cells.has(cell) and within.has(cell))
 }
 
-test "one that's cropped has those cells, from its top left" (seed: Int) {
+test "a mask that's cropped has its cells in the rectangle, from the top left" (seed: Int) {
   var rng = random.new(seed)
   cells = random_mask(edit rng)
   within = random_rectangle(edit rng, cells.extent)

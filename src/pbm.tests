@@ -14,7 +14,7 @@ test "a file has a bit for each cell, with each row padded to a whole byte" {
   expect file == expected and file.size == file_size(extent)
 }
 
-test "a file of several pieces" {
+test "a file that's encoded in several pieces has every row in its place" {
   extent = Extent { columns: 30_000, rows: 400 }
   var cells = Mask.empty(extent), expected = concat(["P4\n30000 400\n"]), file = List<u8>()
   for edit runs in cells.bands { runs.push(Run(1, 0, 0, 16)) }

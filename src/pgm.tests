@@ -1,4 +1,4 @@
-test "a text file, with comments" {
+test "a text file's comments and line ends are skipped" {
   read = decode("P2 # a ramp\r\n3 2\n900\n0 1 2 # north\n300 400 900\n")
   expect read.extent == Extent { columns: 3, rows: 2 }
   expect read.row(1) == [300, 400, 900]
@@ -94,7 +94,7 @@ test "a header that's cut short isn't taken for a whole one" {
   expect layout(file.bytes[..11], 13)?.start == 11
 }
 
-test "nor is it taken for a damaged one" {
+test "a header that's cut short isn't taken for a damaged one" {
   file = "P5 # two cells\n02 01 0255\nab"
   expect layout(file.bytes[..each(0..file.size - 2)], file.size) is none
   expect layout(file, file.size)?.start == file.size - 2

@@ -89,7 +89,7 @@ test "a picture is the one that's painted a cell at a time" {
   expect_plain_picture(random_world(each(0..16)))
 }
 
-test "so is one with leaps" {
+test "a picture with leaps is the one that's painted a cell at a time" {
   set_time_limit(120s)
   expect_plain_picture(leaping_world(each(0..40)))
 }
@@ -98,7 +98,7 @@ test "a start inside a wall counts toward the range of shades" {
   expect_plain_picture(World { ..yard([[5, 6, 10]], [[50, 50, 0]]), starts: [Cell { x: 2, y: 0 }] })
 }
 
-test "a picture of many tiles is the plain one too" {
+test "a picture of many tiles is the one that's painted a cell at a time" {
   set_time_limit(120s)
   expect_plain_picture(outdoor_world(0))
 }
@@ -109,7 +109,7 @@ test "a rectangle's picture has just its cells, and the parts of routes that cro
   expect_plain_picture(with_rectangle(leaping_world(seed), seed))
 }
 
-test "so does one of many tiles" {
+test "a large rectangle's picture has just its cells, and the parts of routes that cross them" {
   set_time_limit(120s)
   expect_plain_picture(World { ..outdoor_world(0), within: Rectangle.read("70,5,330,133") })
 }

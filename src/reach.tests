@@ -19,7 +19,7 @@ test "the ground that's reached, forward and backward, matches a plain search" (
   expect_plain_reach(leaping_world(seed))
 }
 
-test "so does a level of many tiles" {
+test "the ground that's reached in a level of many tiles matches a plain search" {
   set_time_limit(120s)
   expect_plain_reach(outdoor_world(0))
 }

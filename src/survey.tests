@@ -32,7 +32,7 @@ test "where a body fits and moves matches the cell-by-cell check" (seed: Int) {
   expect_plain_survey(survey_of(world), world)
 }
 
-test "so does a level that has blocks with no ceiling to speak of" {
+test "the survey matches the cell-by-cell check in blocks with no ceiling to speak of" {
   set_time_limit(120s)
   world = outdoor_world(each(0..3))
   expect_plain_survey(survey_of(world), world)
@@ -46,7 +46,7 @@ fn expect_plain_surveys(world: World, widths: [Side]) {
   }
 }
 
-test "so does each of a cast of wide characters" {
+test "the survey of each of a cast of wide characters matches the cell-by-cell check" {
   set_time_limit(120s)
   match each(0..4) {
     0 => expect_plain_surveys(wide_outdoor_world(16, 0), [24, 7, 16])

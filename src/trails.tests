@@ -171,7 +171,7 @@ test "a path with leaps is as short as any with that many, whichever way the lev
   _ = expect_direct_leaps(transposed(leaping_world(seed)))
 }
 
-test "so is one in a level of many tiles" {
+test "a path with leaps is as short as any with that many, in a level of many tiles" {
   set_time_limit(120s)
   expect expect_direct_leaps(with_leap(maze_world(each(0..4)), 9)) > 100
 }
@@ -198,7 +198,7 @@ test "a wave in a zone gives the trail that one in the whole level does" (seed: 
   expect_the_whole_levels_trails(seed)
 }
 
-test "it does so where waves from starts of different colors meet" {
+test "a zone gives the whole level's trail where waves from starts of different colors meet" {
   // This level gets another trail if the rows that they contest are left out of the zone.
   expect_the_whole_levels_trails(60)
 }

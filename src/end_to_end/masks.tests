@@ -58,16 +58,16 @@ test "a level gives the plain check's masks, whatever the format of each file" (
   )
 }
 
-test "so does a level with leaps" (seed: Int, format: Format) with scenarios {
+test "a level with leaps gives the plain check's masks" (seed: Int, format: Format) with scenarios {
   with_tool(() => expect_plain_output(leaping_world(seed), format, format, format))
 }
 
-test "so does a rectangle of a level" (seed: Int, format: Format) with scenarios {
+test "a rectangle gives the plain check's masks" (seed: Int, format: Format) with scenarios {
   world = with_rectangle(leaping_world(seed), seed)
   with_tool(() => expect_plain_output(world, format, format, format))
 }
 
-test "so does a level whose files are read in many blocks and pieces" with scenarios {
+test "a level that's read in many blocks and pieces gives the plain check's masks" with scenarios {
   set_time_limit(120s)
   (format, top) = (each(Format.binary, Format.capped), each(165, 293))
 

@@ -45,7 +45,7 @@ test "a forbidden shelf fails the check only for those who can get onto it" with
   })
 }
 
-test "the report as JSON" with scenarios {
+test "the JSON report has a trap's area and its route" with scenarios {
   with_tool(() => {
     write_corridor()
     ran = run_command("floor ceiling cast --start 1,0 --json")

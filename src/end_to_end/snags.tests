@@ -35,7 +35,7 @@ test "a second bump on a wall doesn't hide the first" with scenarios {
   })
 }
 
-test "nor does a corner" with scenarios {
+test "a corner of the room doesn't hide a bump that's near it" with scenarios {
   expected = """
     brute: can stand on 20 cells, only crouch on 0, and reach 20
       warning: 1 snag on a jutting wall

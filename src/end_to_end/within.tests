@@ -116,7 +116,8 @@ test "a pit whose way out is beyond the rectangle isn't a trap" with scenarios {
   })
 }
 
-test "a trap that's entered from beyond it is found, and may be cut in two" with scenarios {
+test "a trap that's entered from beyond the rectangle is found, and may be cut in two"
+    with scenarios {
   expected = """
     scout: can stand on 2 cells, only crouch on 0, and reach 2
       error: 2 traps
@@ -135,7 +136,7 @@ test "a trap that's entered from beyond it is found, and may be cut in two" with
   })
 }
 
-test "a drop into a trap that's beyond it is still that, and is only a warning" with scenarios {
+test "a drop into a trap beyond the rectangle is still that, and is only a warning" with scenarios {
   with_tool(() => {
     write_corridor()
     ran = run_command("floor ceiling cast --start 2,0 --within 1,0,1,0")

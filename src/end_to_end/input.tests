@@ -1,7 +1,7 @@
 // Which files are read, and which are refused.
 import random
 import system { Fs }
-import server/scenarios { run_command, write_file }
+import server/scenarios { CommandResult, run_command, write_file }
 import /src/pgm
 import /src/plain_files { pgm_file }
 import ./tool {
@@ -32,6 +32,31 @@ test "a second file of forbidden cells is refused, and doesn't hide the first" w
     expect run_command(
       "floor ceiling cast --start 2,0 --start 0,0 --forbidden shelf --forbidden blank"
     ) == refusal("--forbidden was given twice (see --help)")
+  })
+}
+
+test "a second limit is refused" with scenarios {
+  with_tool(() => {
+    write_level("2 1", "5 5", "99 99", [scout])
+    expect run_command("floor ceiling cast --start 0,0 --limit 1 --limit 2")
+      == refusal("--limit was given twice (see --help)")
+  })
+}
+
+test "a ceiling with as many cells as the floor, but another shape, is refused" with scenarios {
+  with_tool(() => {
+    write_level("2 1", "5 5", "99 99", [scout])
+    write_file("turned", "P2 1 2 99  99 99")
+    expect run_command("floor turned cast --start 0,0")
+      == refusal("turned: it's 1 x 2, but the floor is 2 x 1")
+  })
+}
+
+test "characters whose names differ only by case are refused" with scenarios {
+  with_tool(() => {
+    write_level("2 1", "5 5", "99 99", [scout, CastMember { ..scout, name: "Scout" }])
+    expect run_command("floor ceiling cast --start 0,0")
+      == refusal("cast: two characters are named Scout")
   })
 }
 
@@ -68,6 +93,26 @@ test "binary files give the report that text ones do" with scenarios {
     write_file("wordy", concat(["P5 #{"!".repeat(5000)}\n5 1 200\n", [0, 100, 100, 120, 160]]))
     expect run_command("{each("narrow", "wordy")} wide cast --start 2,0")
       == run_command("floor ceiling cast --start 2,0")
+  })
+}
+
+test "a binary grid may have a comment, and samples that look like one" with scenarios {
+  expected = """
+    scout: can stand on 3 cells, only crouch on 0, and reach 3
+      error: 1 trap
+        2 cells from 0,0 to 1,0
+          route from 2,0 to 1,0:
+            at 2,0: drop west 1
+      warning: 1 drop into a trap
+        2 cells from 1,0 to 2,0: going west from 1,0, the floor falls 3
+
+    """
+  with_tool(() => {
+    write_file("floor", "P5 # by hand\n3 1 255\n #A")
+    write_file("ceiling", "P2 3 1 65535  300 300 300")
+    write_cast("cast", [CastMember { ..scout, jump: 2 }])
+    expect run_command("floor ceiling cast --start 2,0")
+      == CommandResult { exit_code: 1, stdout: expected }
   })
 }
 

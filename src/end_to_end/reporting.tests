@@ -1,7 +1,7 @@
 // The report and the exit code, for a whole level.
 import json
 import server/scenarios { CommandResult, read_file, run_command, write_file }
-import ./tool { CastMember, tall_scout, with_tool, write_cast, write_corridor }
+import ./tool { CastMember, scout, tall_scout, with_tool, write_cast, write_corridor, write_level }
 
 test "a trap is reported with its route, and fails the check" with scenarios {
   expected = """
@@ -56,6 +56,42 @@ test "the JSON report has a trap's area and its route" with scenarios {
         + `"area":{"first":"0,0","cells":1,"northwest":"0,0","southeast":"0,0"},`
         + `"route":{"start":"1,0",`
         + `"legs":[{"from":"1,0","action":"drop","direction":"west","cells":1}],"end":"0,0"}}]}`
+  })
+}
+
+test "the JSON report has every kind of hazard, and a drop's example" with scenarios {
+  expected = `[{"character":"scout","standing_cells":2,"crouching_cells":0,"reachable_cells":2,`
+    + `"blocked_starts":[],"missing_ways":[],"hazards":[{"kind":"trap","total":1,"largest":[{`
+    + `"area":{"first":"1,0","cells":1,"northwest":"1,0","southeast":"1,0"},`
+    + `"route":{"start":"0,0",`
+    + `"legs":[{"from":"0,0","action":"drop","direction":"east","cells":1}],"end":"1,0"}}]},`
+    + `{"kind":"perch","total":0,"largest":[]},{"kind":"trap_drop","total":1,"largest":[{`
+    + `"area":{"first":"0,0","cells":1,"northwest":"0,0","southeast":"0,0"},`
+    + `"example":{"from":"0,0","direction":"east","rise":-20,"headroom":79}}]},`
+    + `{"kind":"safe_drop","total":0,"largest":[]},{"kind":"lip","total":0,"largest":[]},`
+    + `{"kind":"low_ceiling","total":0,"largest":[]},{"kind":"jut","total":0,"largest":[]},`
+    + `{"kind":"leap_out","total":0,"largest":[]}]}]`
+  with_tool(() => {
+    write_level("2 1", "20 0", "99 99", [scout])
+    expect run_command("floor ceiling cast --start 0,0 --json")
+      == CommandResult { exit_code: 1, stdout: "{expected}\n" }
+  })
+}
+
+test "large counts have commas, and hazards are counted even if none is listed" with scenarios {
+  expected = """
+    scout: can stand on 1,200 cells, only crouch on 0, and reach 1,200
+      error: 1 trap
+        1 not listed (see --limit)
+      warning: 1 drop into a trap
+        1 not listed (see --limit)
+
+    """
+  with_tool(() => {
+    row = "20 ".repeat(20) + "0 ".repeat(20)
+    write_level("40 30", row.repeat(30), "99 ".repeat(1200), [scout])
+    expect run_command("floor ceiling cast --start 0,0 --limit 0")
+      == CommandResult { exit_code: 1, stdout: expected }
   })
 }
 

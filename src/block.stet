@@ -7,8 +7,8 @@ import cpu/simd512
 import ./extreme { Extreme, squares_cover }
 import ./grid { Cell, Extent, Grid, Side }
 import ./ring { Ring }
-import ./strip {
-  Strip, absorb, lane, lanes_are_within, reduced, stands_for, store, strip_columns, strip_of,
+import ./segment {
+  Segment, absorb, lane, lanes_are_within, reduced, stands_for, store, segment_columns, segment_of,
 }
 
 // Each sample is the extreme of the window whose northwest corner is there. It's only meaningful
@@ -19,7 +19,7 @@ pub type Block {
   pub readonly extreme: Extreme,
   pub readonly width: Side = 1,
 }
-  claim @size.columns % strip_columns == 0
+  claim @size.columns % segment_columns == 0
 
 // Whether each window has the extreme of these heights, for a block that begins at this corner.
 pub spec fn Block.shows(self, heights: Grid, corner: Cell) -> Bool {
@@ -40,9 +40,9 @@ pub spec fn Block.window(self, x: Int, y: Int) -> u16 {
 
 spec fn sample(samples: [u16], i: Int) -> u16 { samples.get(i) else 0 }
 
-// A block has whole strips in each row, so it may have more columns than were asked for.
+// A block has whole segments in each row, so it may have more columns than were asked for.
 pub fn Block.new(least: Extent, extreme: Extreme) -> Block {
-  size = Extent { ..least, columns: least.columns.round_up(strip_columns) }
+  size = Extent { ..least, columns: least.columns.round_up(segment_columns) }
   Block { size, samples: List.filled(size.columns * (size.rows + 1), u16(0)), extreme }
 }
 
@@ -78,7 +78,7 @@ inline fn load_inside(edit samples: [u16], size: Extent, ring: Ring, corner: Cel
     }
   }
 
-  var most = strip_of(_ => 0)
+  var most = segment_of(_ => 0)
   for y in 0..size.rows {
     invariant every heights: Grid {
       if ring.agrees(heights) {
@@ -99,7 +99,7 @@ inline fn load_inside(edit samples: [u16], size: Extent, ring: Ring, corner: Cel
   reduced(most, :highest)
 }
 
-inline fn load_row(edit row: [u16], ring: Ring, west: Size, y: Size, edit most: Strip) {
+inline fn load_row(edit row: [u16], ring: Ring, west: Size, y: Size, edit most: Segment) {
   claim every limit: u16 {
     if lanes_are_within(most, :highest, limit) { lanes_are_within(old most, :highest, limit) }
   }
@@ -118,10 +118,10 @@ inline fn load_row(edit row: [u16], ring: Ring, west: Size, y: Size, edit most: 
       }
     }
 
-    strip = ring.strip(west + x, y)
-    store(strip, edit row, x)
-    absorb(edit most, strip, :highest)
-    x += strip_columns
+    segment = ring.segment(west + x, y)
+    store(segment, edit row, x)
+    absorb(edit most, segment, :highest)
+    x += segment_columns
   }
 }
 
@@ -238,10 +238,10 @@ spec fn is_merged(
 }
 
 inline fn merge(edit samples: [u16], pitch: Side, rows: Size, step: Side, extreme: Extreme) {
-  proved require pitch % strip_columns == 0
+  proved require pitch % segment_columns == 0
   claim every y in 0..rows { is_merged(samples, old samples, y, pitch, step, extreme) }
 
-  if pitch > strip_columns {
+  if pitch > segment_columns {
     merge_wide(edit samples, pitch, rows, step, extreme)
   } else {
     merge_narrow(edit samples, rows, step, extreme)
@@ -265,7 +265,7 @@ inline fn merge_wide(edit samples: [u16], pitch: Size, rows: Size, step: Side, e
     var upper = pairs(samples, at, step, extreme)
     absorb(edit upper, pairs(samples, at + step * pitch, step, extreme), extreme)
     store(upper, edit samples, at)
-    at += strip_columns
+    at += segment_columns
   }
 }
 
@@ -286,34 +286,36 @@ proof fn passes_take_turns(y: Int, step: Side) {
 }
 
 spec fn is_kept(samples: [u16], before: [u16], y: Int) -> Bool {
-  every i in y * strip_columns..(y + 1) * strip_columns { sample(samples, i) == sample(before, i) }
+  every i in y * segment_columns..(y + 1) * segment_columns {
+    sample(samples, i) == sample(before, i)
+  }
 }
 
 // This goes down `step` rows at a time, so each row's pairs serve twice and stay in registers.
 inline fn merge_narrow(edit samples: [u16], rows: Size, step: Side, extreme: Extreme) {
   claim every y in 0..rows {
-    is_merged(samples, old samples, y, strip_columns, step, extreme)
+    is_merged(samples, old samples, y, segment_columns, step, extreme)
   }
 
   for first_row in 0..min(step, rows) {
     invariant every row in 0..rows + step {
       if row < rows and pass_of(row, step) < first_row {
-        is_merged(samples, old samples, row, strip_columns, step, extreme)
+        is_merged(samples, old samples, row, segment_columns, step, extreme)
       } else {
         is_kept(samples, old samples, row)
       }
     }
 
-    var upper = pairs(samples, first_row * strip_columns, step, extreme), y = first_row
+    var upper = pairs(samples, first_row * segment_columns, step, extreme), y = first_row
     while y < rows {
       invariant y >= 0 and pass_of(y, step) == first_row
-      invariant every x in 0..strip_columns - step {
-        lane(upper, x) == paired(old samples, y * strip_columns + x, step, extreme)
+      invariant every x in 0..segment_columns - step {
+        lane(upper, x) == paired(old samples, y * segment_columns + x, step, extreme)
       }
 
       invariant every row in 0..rows + step {
         if row < rows and (pass_of(row, step), row) < (first_row, y) {
-          is_merged(samples, old samples, row, strip_columns, step, extreme)
+          is_merged(samples, old samples, row, segment_columns, step, extreme)
         } else {
           is_kept(samples, old samples, row)
         }
@@ -322,18 +324,18 @@ inline fn merge_narrow(edit samples: [u16], rows: Size, step: Side, extreme: Ext
       // The row below hasn't been written yet, by this pass or by an earlier one.
       proof passes_take_turns(y, step)
       prove is_kept(samples, old samples, y + step)  // So it can still be read.
-      lower = pairs(samples, (y + step) * strip_columns, step, extreme)
+      lower = pairs(samples, (y + step) * segment_columns, step, extreme)
       absorb(edit upper, lower, extreme)
-      store(upper, edit samples, y * strip_columns)
+      store(upper, edit samples, y * segment_columns)
       upper = copy lower
       y += step
     }
   }
 }
 
-inline fn pairs(samples: [u16], at: Size, step: Side, extreme: Extreme) -> Strip {
-  claim every i in 0..strip_columns { lane(result, i) == paired(samples, at + i, step, extreme) }
+inline fn pairs(samples: [u16], at: Size, step: Side, extreme: Extreme) -> Segment {
+  claim every i in 0..segment_columns { lane(result, i) == paired(samples, at + i, step, extreme) }
 
-  (near, far) = (samples[at..][..strip_columns], samples[at + step..][..strip_columns])
-  strip_of(i => extreme.pick(near[i], far[i]))
+  (near, far) = (samples[at..][..segment_columns], samples[at + step..][..segment_columns])
+  segment_of(i => extreme.pick(near[i], far[i]))
 }

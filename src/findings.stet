@@ -17,7 +17,7 @@ import ./route { Route }
 import ./survey { Survey }
 import ./terrain { Terrain }
 import ./trail { Trail }
-import ./trails
+import ./trail_search
 
 pub data Findings {
   character: Text,
@@ -31,10 +31,10 @@ pub data Findings {
 
 pub Findings is Json
 
-pub data Listing { kind: Hazard, total: Int, largest: List<Spot> }
+pub data Listing { kind: Hazard, total: Int, largest: List<Finding> }
 
 // It has either a route or an example.
-pub data Spot { area: Area, route: Route? = none, example: Example? = none }
+pub data Finding { area: Area, route: Route? = none, example: Example? = none }
 
 // One of the moves that a warning is about. A drop's rise is negative.
 pub data Example { from: Cell, direction: Direction, rise: Int, headroom: Int }
@@ -84,8 +84,8 @@ pub fn Inspection.new(
 
   goals = subjects.filter(each => each.kind.is_error).map(each => each.area.first)
   stranded = subjects.filter(each => each.kind is :leap_out).map(each => each.area.first)
-  var ways_in = trails.find(atlas.moves, usable, goals)
-  var ways_out = trails.find_out(atlas.moves, usable, stranded)
+  var ways_in = trail_search.find(atlas.moves, usable, goals)
+  var ways_out = trail_search.find_out(atlas.moves, usable, stranded)
   for edit subject in reverse subjects {
     if subject.kind.is_error {
       subject.trail = ways_in.pop() else panic("each goal has a trail")
@@ -103,13 +103,13 @@ pub fn Inspection.new(
   Inspection { who, starts, blocked_starts, atlas, rankings, subjects }
 }
 
-fn ranking(maps: Atlas, kind: Hazard, starts: [Cell], limit: Size) -> Ranking {
+fn ranking(atlas: Atlas, kind: Hazard, starts: [Cell], limit: Size) -> Ranking {
   // Two pits may touch and have no way between them, and then each needs its own route.
   if kind is :trap {
-    return areas.linked(maps.reach.trapped, maps.within, maps.moves, limit)
+    return areas.linked(atlas.reach.trapped, atlas.within, atlas.moves, limit)
   }
 
-  cells = maps.cells_with(kind)
+  cells = atlas.cells_with(kind)
   areas.touching(cells, limit, pins: starts.filter(start => kind is :perch and cells.has(start)))
 }
 
@@ -118,19 +118,19 @@ fn ranking(maps: Atlas, kind: Hazard, starts: [Cell], limit: Size) -> Ranking {
 pub spec fn have_routes(place: Level, inspections: [Inspection], results: [Findings]) -> Bool {
   results.size == inspections.size and every i, found in results {
     every listing in found.hazards {
-      every spot in listing.largest { inspections[i].has_route(place, listing.kind, spot) }
+      every finding in listing.largest { inspections[i].has_route(place, listing.kind, finding) }
     }
   }
 }
 
-spec fn Inspection.has_route(self, place: Level, kind: Hazard, spot: Spot) -> Bool {
+spec fn Inspection.has_route(self, place: Level, kind: Hazard, finding: Finding) -> Bool {
   opaque
 
   if kind.is_error {
-    spot.route is some(route) and @starts.has(route.start) and route.can_be_followed(place, @who)
+    finding.route is some(route) and @starts.has(route.start) and route.can_be_followed(place, @who)
   } else if kind is :leap_out {
-    spot.route is some(route)
-      and route.start == spot.area.first
+    finding.route is some(route)
+      and route.start == finding.area.first
       and @starts.has(route.end)
       and route.can_be_followed(place, @who)
   } else {
@@ -199,14 +199,14 @@ pub fn of_all(site: Terrain, inspections: [Inspection]) -> List<Findings> {
   for batch in places.chunks(batch_size(inspections)) {
     invariant results.all(found => found.lists_each_kind())
 
-    for n, spot in spots_of(site, inspections, batch) {
+    for n, finding in findings_of(site, inspections, batch) {
       invariant results.all(found => found.lists_each_kind())
       invariant every place: Level {
         if site.holds(place) { have_routes(place, inspections, results) }
       }
 
       (i, k) = batch[n]
-      results[i].hazards[Int(inspections[i].subjects[k].kind)].largest.push(spot)
+      results[i].hazards[Int(inspections[i].subjects[k].kind)].largest.push(finding)
     }
   }
 
@@ -214,7 +214,7 @@ pub fn of_all(site: Terrain, inspections: [Inspection]) -> List<Findings> {
 }
 
 // Each item of `batch` is the number of an inspection, and that of one of its subjects.
-fn spots_of(site: Terrain, inspections: [Inspection], batch: [(Size, Size)]) -> List<Spot> {
+fn findings_of(site: Terrain, inspections: [Inspection], batch: [(Size, Size)]) -> List<Finding> {
   require every (i, k) in batch { i < inspections.size and k < inspections[i].subjects.size }
   claim if succeeds { result.size == batch.size }
   claim every place: Level {
@@ -244,7 +244,7 @@ fn spots_of(site: Terrain, inspections: [Inspection], batch: [(Size, Size)]) -> 
 
   cores.map(List.filled_by(batch.size, n => n), n => {
     (i, k) = batch[n]
-    inspections[i].spot(site, inspections[i].subjects[k], gaps[n])
+    inspections[i].finding(site, inspections[i].subjects[k], gaps[n])
   })
 }
 
@@ -275,7 +275,7 @@ fn Inspection.summary(self) -> Findings {
 }
 
 // `gaps` has those along the subject's trail.
-fn Inspection.spot(self, site: Terrain, subject: Subject, gaps: [Gap]) -> Spot {
+fn Inspection.finding(self, site: Terrain, subject: Subject, gaps: [Gap]) -> Finding {
   claim if succeeds and subject.kind.is_error {
     result.route is some(route) and @starts.has(route.start)
   }
@@ -289,19 +289,19 @@ fn Inspection.spot(self, site: Terrain, subject: Subject, gaps: [Gap]) -> Spot {
   Subject { kind, area, cell, trail } = subject
   if kind.is_error {
     route = @route_into(cell, kind, trail, gaps) else fail @mismatch(subject)
-    return Spot { area, route }
+    return Finding { area, route }
   }
 
   if kind is :leap_out {
     route = @route_out_of(area, trail, gaps) else fail @mismatch(subject)
-    return Spot { area, route }
+    return Finding { area, route }
   }
 
   (behind, neighbors) = site.gaps_around(area.first, @who.width)
   examples =
     Direction.all.filter_map(way => @example(kind, area.first, way, behind, neighbors[Int(way)]))
   example = examples.first() else fail @mismatch(subject)
-  Spot { area, example }
+  Finding { area, example }
 }
 
 fn Inspection.mismatch(self, subject: Subject) -> Mismatch {

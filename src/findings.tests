@@ -52,20 +52,20 @@ fn expect_plain_findings(world: World) -> Findings {
   for Listing { kind, total, largest } in found.hazards {
     hazards = plain.hazards(world, ground, kind)
     expect total == hazards.size
-    expect largest.map(spot => spot.area) == hazards.map(plain_area)
-    for i, spot in largest {
-      expect world.checks(spot.area.northwest) and world.checks(spot.area.southeast)
+    expect largest.map(finding => finding.area) == hazards.map(plain_area)
+    for i, finding in largest {
+      expect world.checks(finding.area.northwest) and world.checks(finding.area.southeast)
       if kind.is_error {
-        route = spot.route else panic("an error has a route")
+        route = finding.route else panic("an error has a route")
         expect world.starts.has(route.start)
         expect replay(plain, route) == route.end and hazards[i].has(route.end)
         expect route.legs.is_empty() == world.starts.any(start => hazards[i].has(start))
       } else if kind is :leap_out {
-        route = spot.route else panic("it has a route out")
-        expect spot.example is none and route.start == spot.area.first
+        route = finding.route else panic("it has a route out")
+        expect finding.example is none and route.start == finding.area.first
         expect replay(plain, route) == route.end and world.starts.has(route.end)
       } else {
-        Example { from, direction, rise, headroom } = spot.example else panic("it's a warning")
+        Example { from, direction, rise, headroom } = finding.example else panic("it's a warning")
         ahead = offsets[Int(direction)]
         expect hazards[i].has(from) and plain.shows(ground, kind, from, ahead)
         expect (rise, headroom) == plain.measure(from, moved(from, ahead))
@@ -125,7 +125,7 @@ test "two pits that touch, with no way between them, each get a route of their o
   }
 
   traps = expect_plain_findings(world).hazards[Int(Hazard.trap)].largest
-  expect traps.filter_map(spot => spot.route?.end.x) == [1, 2]
+  expect traps.filter_map(finding => finding.route?.end.x) == [1, 2]
 }
 
 test "pits that only a leap joins are one trap, whose route stops in the nearer" {
@@ -137,7 +137,7 @@ test "pits that only a leap joins are one trap, whose route stops in the nearer"
   }
 
   traps = expect_plain_findings(world).hazards[Int(Hazard.trap)].largest
-  expect traps.map(spot => (spot.area.cells, spot.route?.end.x)) == [(6, 6)]
+  expect traps.map(finding => (finding.area.cells, finding.route?.end.x)) == [(6, 6)]
 }
 
 test "a route that leaps from one perch to another ends on its own" {
@@ -147,7 +147,7 @@ test "a route that leaps from one perch to another ends on its own" {
   }
 
   perches = expect_plain_findings(world).hazards[Int(Hazard.perch)].largest
-  expect perches.filter_map(spot => spot.route?.end.x) == [1, 3]
+  expect perches.filter_map(finding => finding.route?.end.x) == [1, 3]
 }
 
 test "a route leaps onto a long ledge at its near end" {
@@ -158,7 +158,8 @@ test "a route leaps onto a long ledge at its near end" {
   }
 
   found = expect_plain_findings(if each(true, false) { transposed(canyon) } else { canyon })
-  expect found.hazards[Int(Hazard.perch)].largest.filter_map(spot => spot.route?.legs.size) == [1]
+  expect found.hazards[Int(Hazard.perch)].largest.filter_map(finding => finding.route?.legs.size)
+    == [1]
 }
 
 test "hazards that are measured in several batches keep their own routes" {

@@ -7,7 +7,7 @@ import ./findings { Findings }
 import ./grid { Cell, Extent, Side }
 import ./layer { Layer }
 import ./mask { Mask, stack_count, tile_side }
-import ./png { Color, Stripe }
+import ./png { Color, CompressedRows }
 import ./rectangle { Rectangle }
 import ./relief { Relief }
 import ./route { Leg }
@@ -63,7 +63,11 @@ fn shaded(color: Color, shade: Int) -> Color {
 }
 
 // The pictures of some characters, with the colors and the compressed rows of each.
-pub data Pictures { extent: Extent, palettes: List<List<Color>>, stripes: List<List<Stripe>> }
+pub data Pictures {
+  extent: Extent,
+  palettes: List<List<Color>>,
+  stripes: List<List<CompressedRows>>,
+}
 
 // Rows are painted this many at a time, so that they stay in the cache.
 const sheet_rows = 16
@@ -90,7 +94,7 @@ pub fn draw(
     draw_stripe(site, within, limits, overlays, zoom, north, min(north + stripe_rows, rows))
   })
 
-  var stripes = List.filled(results.size, List<Stripe>())
+  var stripes = List.filled(results.size, List<CompressedRows>())
   for each in take painted {
     for i, stripe in take each { stripes[i].push(stripe) }
   }
@@ -129,7 +133,7 @@ fn draw_stripe(
   zoom: Int,
   north: Size,
   south: Size,
-) -> List<Stripe> {
+) -> List<CompressedRows> {
   columns = within.extent().columns
   var encoders = overlays.map(_ => png.Encoder(columns * zoom))
   var ground = Sheet(within.extent()), sheet = Sheet(within.extent())
@@ -182,8 +186,8 @@ fn Overlay.new(
 ) -> Overlay {
   var legs = List<Leg>()
   for listing in found.hazards {
-    for spot in listing.largest {
-      route = spot.route else continue
+    for finding in listing.largest {
+      route = finding.route else continue
 
       // A route out is traced from its far end, so that every route's last cell is in its hazard.
       for leg in route.legs {

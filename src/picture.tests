@@ -9,28 +9,28 @@ import ./worlds {
 
 // The plain picture, a cell at a time. The whole level is inked, and then the rectangle is shown.
 fn plain_picture(world: World, found: Findings) -> List<u8> {
-  maps =
+  atlas =
     Atlas.of(survey_of(world), world.who, world.starts, part_of(World { ..world, within: none }))
-  (extent, reached) = (maps.fits.extent, maps.maps().reachable)
+  (extent, reached) = (atlas.fits.extent, atlas.maps().reachable)
   var inks = Map<Cell, Ink>(), open_floors = List<Int>()
   for cell in all_cells(extent) {
     is_open = world.floor[cell.y][cell.x] < world.ceiling[cell.y][cell.x]
     if is_open or world.starts.has(cell) { open_floors.push(world.floor[cell.y][cell.x]) }
 
     inks[cell] = if is_open { :no_room } else { :solid }
-    if maps.fits.has(cell) { inks[cell] = :unreached }
+    if atlas.fits.has(cell) { inks[cell] = :unreached }
     if reached.has(cell) {
-      inks[cell] = if maps.crouches.has(cell) { :crouching } else { :standing }
+      inks[cell] = if atlas.crouches.has(cell) { :crouching } else { :standing }
     }
 
-    if Hazard.all.first_where(kind => maps.cells_with(kind).has(cell)) is some(kind) {
+    if Hazard.all.first_where(kind => atlas.cells_with(kind).has(cell)) is some(kind) {
       inks[cell] = ink_for(kind)
     }
   }
 
   for listing in found.hazards {
     first = if listing.kind is :leap_out { 1 } else { 0 }
-    for leg in listing.largest.flat_map(spot => spot.route?.legs else []) {
+    for leg in listing.largest.flat_map(finding => finding.route?.legs else []) {
       for i in first..first + leg.cells {
         inks[Cell { x: leg.from.x + i * leg.direction.dx, y: leg.from.y + i * leg.direction.dy }] =
           :trail
@@ -44,7 +44,7 @@ fn plain_picture(world: World, found: Findings) -> List<u8> {
   (first, last) = (part_of(world).northwest, part_of(world).southeast)
   (columns, rows) = (last.x - first.x + 1, last.y - first.y + 1)
   zoom = max(1024 / max(columns, rows), 1)
-  has_brown = all_cells(extent).any(cell => world.checks(cell) and maps.leap_outs.has(cell))
+  has_brown = all_cells(extent).any(cell => world.checks(cell) and atlas.leap_outs.has(cell))
   plain_encode(
     Extent { columns: columns * zoom, rows: rows * zoom },
     palette[..16 * if has_brown { 13 } else { 12 }],

@@ -83,7 +83,7 @@ fn Sums.then(self, next: Sums) -> Sums {
 }
 
 // `tail` has the bits that don't fill a byte.
-pub type Stripe {
+pub type CompressedRows {
   bytes: List<u8> = [],
   tail: Code = Code { bits: 0, size: 0 },
   sums: Sums = Sums {},
@@ -91,7 +91,7 @@ pub type Stripe {
 
 // Compresses one stripe.
 pub type Encoder {
-  stripe: Stripe = Stripe {},
+  stripe: CompressedRows = CompressedRows {},
   columns: Side,
   above: List<u8>,
   changes: List<u8>,  // Column x is at index x + 64.
@@ -214,26 +214,31 @@ inline fn RowWriter.put_run(edit self, byte: u8, count: Int, edit out: [u8]) {
   }
 }
 
-pub fn Encoder.finish(edit self) -> Stripe {
+pub fn Encoder.finish(edit self) -> CompressedRows {
   @stripe.bytes.shrink_to_fit()
-  replace(edit @stripe, Stripe {})
+  replace(edit @stripe, CompressedRows {})
 }
 
 // Returns the size of the file that `write` gives.
-pub fn file_size(palette: [Color], stripes: [Stripe]) -> Size {
+pub fn file_size(palette: [Color], stripes: [CompressedRows]) -> Size {
   signature.size + 4 * 12 + 13 + 3 * palette.size + stream_size(stripes)
 }
 
 // After zlib's header, this says that the block is the last, and that its codes are the fixed ones.
 const stream_start = Code { bits: 0x03_0178, size: 19 }
 
-fn stream_size(stripes: [Stripe]) -> Size {
+fn stream_size(stripes: [CompressedRows]) -> Size {
   bits = stripes.sum(stripe => 8 * stripe.bytes.size + stripe.tail.size)
   (stream_start.size + bits + symbol_code(end_of_block).size).ceil_div(8) + 4
 }
 
 // Passes the file to `add` in pieces.
-pub fn write<E>(extent: Extent, palette: [Color], stripes: [Stripe], add: fn([u8]) fails E) {
+pub fn write<E>(
+  extent: Extent,
+  palette: [Color],
+  stripes: [CompressedRows],
+  add: fn([u8]) fails E,
+) {
   require 1 <= palette.size <= 256
 
   var header = List<u8>()

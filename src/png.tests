@@ -13,7 +13,7 @@ test "stripes join into the file that the plain encoder gives" (seed: Int) {
     })
   })
 
-  var stripes = List<Stripe>(), encoder = Encoder(extent.columns)
+  var stripes = List<CompressedRows>(), encoder = Encoder(extent.columns)
   for y, row in rows {
     if y > 0 and rng.chance(0.5) {
       stripes.push(encoder.finish())

@@ -25,11 +25,11 @@ pub fn text(found: Findings) -> Text {
 fn add_listing(edit out: Text, listing: Listing) {
   severity = if listing.kind.is_error { "error" } else { "warning" }
   out.add("  {severity}: {listing.total.with_noun(listing.kind.singular, listing.kind.plural)}\n")
-  for spot in listing.largest {
-    out.add("    {area_text(spot.area)}")
-    if spot.example is some(example) { out.add(": {example_text(listing.kind, example)}") }
+  for finding in listing.largest {
+    out.add("    {area_text(finding.area)}")
+    if finding.example is some(example) { out.add(": {example_text(listing.kind, example)}") }
     out.add("\n")
-    if spot.route is some(route) { add_route(edit out, route) }
+    if finding.route is some(route) { add_route(edit out, route) }
   }
 
   left_out = listing.total - listing.largest.size

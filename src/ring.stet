@@ -3,7 +3,7 @@ import cpu/simd512
 import ./extreme { Extreme }
 import ./grid { Cell, Extent, Grid, Side }
 import ./layer { Layer, Reader }
-import ./strip { Strip, absorb, lane, reduced, stands_for, strip_columns, strip_of }
+import ./segment { Segment, absorb, lane, reduced, stands_for, segment_columns, segment_of }
 
 // It has the rows from `first_row` up to `next_row`. The row `lap` is in the first slot, and those
 // before it are in the last ones.
@@ -143,22 +143,22 @@ pub inline fn Ring.at(self, cell: Cell) -> u16 {
   if @layer.layout.sample_size() == 2 { bytes.load_be16(0) } else { bytes[0] }
 }
 
-pub inline fn Ring.strip(self, west: Size, y: Size) -> Strip {
+pub inline fn Ring.segment(self, west: Size, y: Size) -> Segment {
   claim every heights: Grid {
     if @agrees(heights) {
-      every x in west..west + strip_columns {
+      every x in west..west + segment_columns {
         heights.has(x, y) and heights.at(x, y) == lane(result, x - west)
       }
     }
   }
 
-  bytes = @row(west, y, strip_columns)
+  bytes = @row(west, y, segment_columns)
   if @layer.layout.sample_size() == 2 {
-    piece = bytes[..2 * strip_columns]
-    strip_of(i => piece.load_be16(2 * i))
+    piece = bytes[..2 * segment_columns]
+    segment_of(i => piece.load_be16(2 * i))
   } else {
-    piece = bytes[..strip_columns]
-    strip_of(i => u16(piece[i]))
+    piece = bytes[..segment_columns]
+    segment_of(i => u16(piece[i]))
   }
 }
 
@@ -182,7 +182,7 @@ pub fn Ring.has(self, corner: Cell, size: Extent) -> Bool {
   @layer.layout.extent.has_all(corner, size)
 }
 
-// Everything outside the level counts as 0. The rectangle has whole strips in each row.
+// Everything outside the level counts as 0. The rectangle has whole segments in each row.
 pub simd fn Ring.lowest(self, corner: Cell, size: Extent) -> u16 {
   claim every heights: Grid {
     if @agrees(heights) {
@@ -217,7 +217,7 @@ inline fn Ring.extreme_of(self, corner: Cell, size: Extent, extreme: Extreme) ->
     }
   }
 
-  var picked = @strip(corner.x, corner.y)
+  var picked = @segment(corner.x, corner.y)
   for y in 0..size.rows {
     invariant every heights: Grid {
       if @agrees(heights) {
@@ -234,8 +234,8 @@ inline fn Ring.extreme_of(self, corner: Cell, size: Extent, extreme: Extreme) ->
         }
       }
 
-      absorb(edit picked, @strip(corner.x + x, corner.y + y), extreme)
-      x += strip_columns
+      absorb(edit picked, @segment(corner.x + x, corner.y + y), extreme)
+      x += segment_columns
     }
   }
 

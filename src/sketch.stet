@@ -47,26 +47,26 @@ spec fn Sketch.is_open(self, x: Lane64, y: Lane64) -> Bool {
 }
 
 // Half of a tile's row, which begins at its column `west`.
-data Spot { west: West, y: Lane64 }
+data HalfRow { west: West, y: Lane64 }
 
 type West = Int where it == 0 or it == half
 
-// The heights of a spot, and of the cells next to it. `sides` go clockwise from the north.
+// The heights of a half row, and of the cells next to it. `sides` go clockwise from the north.
 type Around { here: [u16], sides: [[u16]; 4] }
 
-inline fn Field.at(self, spot: Spot) -> [u16] {
-  @samples[@first + spot.y * @pitch + spot.west..][..half]
+inline fn Field.at(self, half_row: HalfRow) -> [u16] {
+  @samples[@first + half_row.y * @pitch + half_row.west..][..half]
 }
 
 pub inline fn Field.whole_row(self, y: Int, west: Int = 0) -> [u16] {
   @samples[@first + y * @pitch + west..][..tile_side]
 }
 
-inline fn Field.around(self, spot: Spot) -> Around {
+inline fn Field.around(self, half_row: HalfRow) -> Around {
   claim result.here.size == half
-  claim every x in 0..half { result.here[x] == @height(spot.west + x, spot.y) }
+  claim every x in 0..half { result.here[x] == @height(half_row.west + x, half_row.y) }
 
-  at = @first + spot.y * @pitch + spot.west
+  at = @first + half_row.y * @pitch + half_row.west
   row = @samples[at - 1..][..half + 2]
   (north, south) = (@samples[at - @pitch..][..half], @samples[at + @pitch..][..half])
   Around { here: row[1..][..half], sides: [north, row[2..][..half], south, row[..half]] }
@@ -207,11 +207,11 @@ inline fn shifted_in(word: u64, is_set: Bool) -> u64 {
   (word <<% 1) | u64(is_set)
 }
 
-inline fn each_spot(rows: [u64; 2], visit: fn(Spot)) {
+inline fn each_half_row(rows: [u64; 2], visit: fn(HalfRow)) {
   for side in 0..2 {
     var left = rows[side]
     while left != 0 {
-      visit(Spot { west: side * half, y: masks.first_set_bit(left) })
+      visit(HalfRow { west: side * half, y: masks.first_set_bit(left) })
       left = masks.clear_first_set_bit(left)
     }
   }
@@ -221,14 +221,14 @@ spec fn has_cell(rows: [u64; 2], x: Lane64, y: Lane64) -> Bool {
   has_bit(if x < half { rows[0] } else { rows[1] }, y)
 }
 
-spec fn Spot.has(self, x: Int, y: Int) -> Bool { y == @y and @west <= x < @west + half }
+spec fn HalfRow.has(self, x: Int, y: Int) -> Bool { y == @y and @west <= x < @west + half }
 
-inline fn set_where(edit words: Words, spot: Spot, test: fn(Lane32) -> Bool) {
-  words[spot.y] = with_bits(words[spot.y], bitmask_x32(test), spot.west)
+inline fn set_where(edit words: Words, half_row: HalfRow, test: fn(Lane32) -> Bool) {
+  words[half_row.y] = with_bits(words[half_row.y], bitmask_x32(test), half_row.west)
 }
 
-inline fn keep_where(edit words: Words, spot: Spot, test: fn(Lane32) -> Bool) {
-  words[spot.y] = with_only_bits(words[spot.y], bitmask_x32(test), spot.west)
+inline fn keep_where(edit words: Words, half_row: HalfRow, test: fn(Lane32) -> Bool) {
+  words[half_row.y] = with_only_bits(words[half_row.y], bitmask_x32(test), half_row.west)
 }
 
 inline fn with_bits(word: u64, bits: u32, west: West) -> u64 {
@@ -267,13 +267,13 @@ pub inline fn Sketch.draw_in_the_open(edit self, who: Character, grounds: Field)
   if (steep[0] | steep[1]) == 0 { return false }
 
   @allow_everything()
-  each_spot(steep, spot => {
-    near = grounds.around(spot)
-    keep_where(edit @moves.north, spot, x => climber.can_move(near.here[x], near.sides[0][x]))
-    keep_where(edit @moves.east, spot, x => climber.can_move(near.here[x], near.sides[1][x]))
-    keep_where(edit @moves.south, spot, x => climber.can_move(near.here[x], near.sides[2][x]))
-    keep_where(edit @moves.west, spot, x => climber.can_move(near.here[x], near.sides[3][x]))
-    set_where(edit @lips, spot, x => climber.has_lip(near.here[x], near.neighbors(x)))
+  each_half_row(steep, half_row => {
+    near = grounds.around(half_row)
+    keep_where(edit @moves.north, half_row, x => climber.can_move(near.here[x], near.sides[0][x]))
+    keep_where(edit @moves.east, half_row, x => climber.can_move(near.here[x], near.sides[1][x]))
+    keep_where(edit @moves.south, half_row, x => climber.can_move(near.here[x], near.sides[2][x]))
+    keep_where(edit @moves.west, half_row, x => climber.can_move(near.here[x], near.sides[3][x]))
+    set_where(edit @lips, half_row, x => climber.has_lip(near.here[x], near.neighbors(x)))
   })
 
   true
@@ -318,8 +318,8 @@ pub inline fn Sketch.draw_under_roofs(edit self, who: Character, grounds: Field,
     invariant @is_drawn_except(tight, who, grounds, roofs)
 
     while tight[side] != 0 {
-      spot = Spot { west: side * half, y: masks.first_set_bit(tight[side]) }
-      @draw_spot(who, grounds, roofs, spot)
+      half_row = HalfRow { west: side * half, y: masks.first_set_bit(tight[side]) }
+      @draw_half_row(who, grounds, roofs, half_row)
       tight[side] = masks.clear_first_set_bit(tight[side])
     }
   }
@@ -343,10 +343,16 @@ spec fn Sketch.is_drawn_except(
   }
 }
 
-inline fn Sketch.draw_spot(edit self, who: Character, grounds: Field, roofs: Field, spot: Spot) {
+inline fn Sketch.draw_half_row(
+  edit self,
+  who: Character,
+  grounds: Field,
+  roofs: Field,
+  half_row: HalfRow,
+) {
   claim every y in 0..tile_side {
     every x in 0..tile_side {
-      if spot.has(x, y) {
+      if half_row.has(x, y) {
         if (old self).is_open(x, y) { @shows(who, gap_in(grounds, roofs, x, y), x, y) }
       } else {
         has_bit(@moves.fits[y], x) == has_bit((old self).moves.fits[y], x)
@@ -355,19 +361,27 @@ inline fn Sketch.draw_spot(edit self, who: Character, grounds: Field, roofs: Fie
     }
   }
 
-  near = Gaps { grounds: grounds.around(spot), roofs: roofs.around(spot) }
-  keep_where(edit @moves.fits, spot, x => movement.fits(who, near.here(x)))
-  set_where(edit @crouches, spot, x => movement.must_crouch(who, near.here(x)))
-  keep_where(edit @moves.north, spot, x => movement.can_move(who, near.here(x), near.side(0, x)))
-  keep_where(edit @moves.east, spot, x => movement.can_move(who, near.here(x), near.side(1, x)))
-  keep_where(edit @moves.south, spot, x => movement.can_move(who, near.here(x), near.side(2, x)))
-  keep_where(edit @moves.west, spot, x => movement.can_move(who, near.here(x), near.side(3, x)))
+  near = Gaps { grounds: grounds.around(half_row), roofs: roofs.around(half_row) }
+  keep_where(edit @moves.fits, half_row, x => movement.fits(who, near.here(x)))
+  set_where(edit @crouches, half_row, x => movement.must_crouch(who, near.here(x)))
+  keep_where(
+    edit @moves.north,
+    half_row,
+    x => movement.can_move(who, near.here(x), near.side(0, x)),
+  )
+  keep_where(edit @moves.east, half_row, x => movement.can_move(who, near.here(x), near.side(1, x)))
+  keep_where(
+    edit @moves.south,
+    half_row,
+    x => movement.can_move(who, near.here(x), near.side(2, x)),
+  )
+  keep_where(edit @moves.west, half_row, x => movement.can_move(who, near.here(x), near.side(3, x)))
   if bitmask_x32(x => movement.may_snag(who, near.here(x), near.neighbors(x))) != 0 {
     for way in 0..4 {
-      set_where(edit @lips, spot, x => movement.is_lip(who, near.here(x), near.side(way, x)))
+      set_where(edit @lips, half_row, x => movement.is_lip(who, near.here(x), near.side(way, x)))
       set_where(
         edit @low_ceilings,
-        spot,
+        half_row,
         x => movement.is_low_ceiling(who, near.here(x), near.side(way, x)),
       )
     }
@@ -377,8 +391,8 @@ inline fn Sketch.draw_spot(edit self, who: Character, grounds: Field, roofs: Fie
 // This doesn't ask whether the body fits.
 pub inline fn Sketch.draw_trespasses(edit self, grounds: Field, forbidden_tops: Field) {
   @trespasses = [0; tile_side]
-  each_spot([u64.max_value(); 2], spot => {
-    (feet, tops) = (grounds.at(spot), forbidden_tops.at(spot))
-    set_where(edit @trespasses, spot, x => tops[x] > feet[x])
+  each_half_row([u64.max_value(); 2], half_row => {
+    (feet, tops) = (grounds.at(half_row), forbidden_tops.at(half_row))
+    set_where(edit @trespasses, half_row, x => tops[x] > feet[x])
   })
 }

@@ -13,7 +13,7 @@ import ./terrain { Terrain }
 const stripes_wanted = 32
 
 // Surveys the whole level, for the characters in the plan.
-pub fn survey_stripes(site: Terrain, plan: Plan) -> Stripe {
+pub fn survey_stripes(site: Terrain, plan: Plan) -> SurveyedBands {
   claim if succeeds { result.notes.size == plan.cast.size }
   claim every place: Level {
     if succeeds and site.holds(place) {
@@ -41,14 +41,19 @@ pub fn survey_stripes(site: Terrain, plan: Plan) -> Stripe {
 }
 
 // Each character's notes on some of a level's bands, and the relief of those bands.
-pub data Stripe { notes: List<List<Notes>>, shape: Relief }
+pub data SurveyedBands { notes: List<List<Notes>>, shape: Relief }
 
-fn Stripe.has_size(self, characters: Int, bands: Int) -> Bool {
+fn SurveyedBands.has_size(self, characters: Int, bands: Int) -> Bool {
   @notes.size == characters and @notes.all(own => own.size == bands)
 }
 
 // `cuts` has each stripe's first band, and then the number of bands.
-fn joined(take stripes: List<Stripe>, cuts: [Int], cast: [Character], extent: Extent) -> Stripe {
+fn joined(
+  take stripes: List<SurveyedBands>,
+  cuts: [Int],
+  cast: [Character],
+  extent: Extent,
+) -> SurveyedBands {
   require cuts.size == stripes.size + 1, cuts[0] == 0
   require every n, stripe in stripes { stripe.has_size(cast.size, cuts[n + 1] - cuts[n]) }
   claim result.has_size(cast.size, cuts[cuts.size - 1])
@@ -60,12 +65,12 @@ fn joined(take stripes: List<Stripe>, cuts: [Int], cast: [Character], extent: Ex
     }
   }
 
-  var whole = Stripe {
+  var whole = SurveyedBands {
     notes: List.filled(cast.size, []),
     shape: Relief { solid: Mask { extent, bands: [] } },
   }
 
-  for done, Stripe { notes, shape } in take stripes {
+  for done, SurveyedBands { notes, shape } in take stripes {
     invariant whole.has_size(cast.size, cuts[done])
 
     append_each(edit whole.notes, notes)
@@ -83,7 +88,7 @@ fn append_each(edit notes: [List<Notes>], take more: List<List<Notes>>) {
 }
 
 // Surveys the bands from `top` up to `bottom`.
-fn survey_stripe(site: Terrain, plan: Plan, top: Size, bottom: Size) -> Stripe {
+fn survey_stripe(site: Terrain, plan: Plan, top: Size, bottom: Size) -> SurveyedBands {
   require top < bottom
   claim if succeeds { result.has_size(plan.cast.size, bottom - top) }
 
@@ -121,7 +126,7 @@ fn survey_stripe(site: Terrain, plan: Plan, top: Size, bottom: Size) -> Stripe {
     band += bands
   }
 
-  Stripe { notes, shape }
+  SurveyedBands { notes, shape }
 }
 
 spec fn are_blank(drafts: [List<Notes>]) -> Bool {

@@ -11,7 +11,7 @@ import ./movement
 import ./moves { Band, Moves }
 import ./notes { Notes, blank_suits_a_giant, is_survey_of }
 import ./relief { Relief }
-import ./stripes { Stripe, survey_stripes }
+import ./stripes { SurveyedBands, survey_stripes }
 import ./sweep { Plan }
 import ./terrain { Terrain }
 
@@ -95,7 +95,7 @@ fn survey_all(site: Terrain, cast: [Character], wants_relief: Bool) -> (List<Lis
   extent = site.extent()
   order = narrowest_first(cast, extent)
   plan = Plan(extent, order.map(i => cast[i]), wants_relief)
-  Stripe { notes: found, shape } = survey_stripes(site, plan) catch e {
+  SurveyedBands { notes: found, shape } = survey_stripes(site, plan) catch e {
     site.check_samples()
     fail e
   }

@@ -298,8 +298,9 @@ fn Inspection.finding(self, site: Terrain, subject: Subject, gaps: [Gap]) -> Fin
   }
 
   (behind, neighbors) = site.gaps_around(area.first, @who.width)
-  examples =
-    Direction.all.filter_map(way => @example(kind, area.first, way, behind, neighbors[Int(way)]))
+  examples = Direction.all.filter_map(
+    direction => @example(kind, area.first, direction, behind, neighbors[Int(direction)])
+  )
   example = examples.first() else fail @mismatch(subject)
   Finding { area, example }
 }

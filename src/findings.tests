@@ -200,7 +200,7 @@ test "a legal way out that begins elsewhere, or stops short of a start, is never
     _ = subject.trail.strides.pop()
   } else {
     subject.trail.start.x = 4
-    subject.trail.strides.insert(0, trail.Stride { way: :west, cells: 1 })
+    subject.trail.strides.insert(0, trail.Stride { direction: :west, cells: 1 })
   }
 
   expect of_all(terrain_of(world), [inspection]) fails Mismatch { kind: :leap_out, .. }

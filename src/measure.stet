@@ -182,7 +182,7 @@ fn cut(walks: [Walk], number: Size, edit stretches: List<Stretch>) {
   var cell = walk.trail.start, first = 1
   proof begins_at_its_start(walk.trail)
   stretches.push(Stretch(number, 0, cell, cell, walk.width))
-  for i, Stride { way, cells, is_leap: _ } in walk.trail.strides {
+  for i, Stride { direction, cells, is_leap: _ } in walk.trail.strides {
     invariant every each in stretches { each.is_part_of(walks) }
     invariant first == 1 + length(walk.trail.strides[..i])
     invariant (cell.x, cell.y) == walk.trail.position(first - 1)
@@ -194,15 +194,15 @@ fn cut(walks: [Walk], number: Size, edit stretches: List<Stretch>) {
       invariant left <= cells and first == 1 + length(walk.trail.strides[..i]) + cells - left
       invariant (cell.x, cell.y) == walk.trail.position(first - 1)
 
-      from = cell.toward(way)
-      count = min(left, match way {
+      from = cell.toward(direction)
+      count = min(left, match direction {
         :north => from.y.floor_mod(sector.rows) + 1
         :east => sector.columns - from.x.floor_mod(sector.columns)
         :south => sector.rows - from.y.floor_mod(sector.rows)
         :west => from.x.floor_mod(sector.columns) + 1
       })
 
-      cell = Cell { x: cell.x + count * way.dx, y: cell.y + count * way.dy }
+      cell = Cell { x: cell.x + count * direction.dx, y: cell.y + count * direction.dy }
       stretches.push(Stretch(number, first, from, cell, walk.width))
       (first, left) = (first + count, left - count)
     }
@@ -281,16 +281,16 @@ fn Stretch.gaps_in(self, part: Level, origin: Cell) -> List<Gap> {
 
   corner = Cell { x: @frame.west - origin.x, y: @frame.north - origin.y }
   var gaps = part.gaps_in_line(corner, @frame.extent())
-  spec way = if @from.y != @to.y { Direction.south } else { Direction.east }
+  spec direction = if @from.y != @to.y { Direction.south } else { Direction.east }
   prove every i in 0..gaps.size {
     every place: Level {
       if place.has_part(origin, part) {
-        (west, north) = way.ahead((@frame.west, @frame.north), i)
+        (west, north) = direction.ahead((@frame.west, @frame.north), i)
         gaps[i] == place.gap_from(west, north, @width)
       }
     }
   } by {
-    (x, y) = way.ahead((corner.x, corner.y), i)
+    (x, y) = direction.ahead((corner.x, corner.y), i)
     gap_in_part(place, origin, part, x, y, @width)
   }
 

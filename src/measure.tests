@@ -12,9 +12,9 @@ test "the gaps along trails are those of the plain measure" (seed: Int) {
     width = 1 + rng.below(5)
     var trail = Trail { start, strides: [] }, cell = start
     for _ in 0..12 {
-      var stride = Stride { way: Direction.all[rng.below(4)], cells: 0 }
+      var stride = Stride { direction: Direction.all[rng.below(4)], cells: 0 }
       for _ in 0..rng.below(40) {
-        next = cell.toward(stride.way)
+        next = cell.toward(stride.direction)
         if not site.extent().has(next) or place.gap_at(next, width) == movement.solid { break }
         (cell, stride.cells) = (next, stride.cells + 1)
       }
@@ -32,8 +32,8 @@ test "the gaps along trails are those of the plain measure" (seed: Int) {
 }
 
 test "a long straight trail is read in several stretches" {
-  (way, length) = (each(Direction.all), 2 * sector.columns + 5)
-  extent = if way.dy == 0 {
+  (direction, length) = (each(Direction.all), 2 * sector.columns + 5)
+  extent = if direction.dy == 0 {
     Extent { columns: length, rows: 2 }
   } else {
     Extent { columns: 2, rows: length }
@@ -42,11 +42,11 @@ test "a long straight trail is read in several stretches" {
   floor = Grid { extent, samples: List.filled_by(2 * length, i => u16(i * 37 % 101)) }
   place = Level { floor, ceiling: floor }
   start = Cell {
-    x: if way is :west { length - 2 } else { 0 },
-    y: if way is :north { length - 2 } else { 0 },
+    x: if direction is :west { length - 2 } else { 0 },
+    y: if direction is :north { length - 2 } else { 0 },
   }
 
-  trail = Trail { start, strides: [Stride { way, cells: length - 2 }] }
+  trail = Trail { start, strides: [Stride { direction, cells: length - 2 }] }
   expect gaps_along(Terrain.of(floor, floor), [Walk { trail, width: 2 }])
     == [trail.cells().map(cell => place.gap_at(cell, 2))]
 }

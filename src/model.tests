@@ -236,9 +236,12 @@ fn Model.is_wall(self, from: Cell, cell: Cell) -> Bool {
 // The body comes from the left, and its front corner is at the @.
 fn Model.meets_bump(self, cell: Cell, ahead: (Int, Int), wall: (Int, Int)) -> Bool {
   var corner = cell
-  for way in [ahead, wall] {
-    corner =
-      moved(corner, way, if way.0 + way.1 > 0 { @who.width / 2 } else { (@who.width - 1) / 2 })
+  for offset in [ahead, wall] {
+    corner = moved(
+      corner,
+      offset,
+      if offset.0 + offset.1 > 0 { @who.width / 2 } else { (@who.width - 1) / 2 },
+    )
   }
 
   for n in 1..=@who.width {

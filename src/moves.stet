@@ -132,10 +132,15 @@ pub inline fn Moves.words_in(self, slab: Size) -> (Size, Size) {
 
 // Visits each slab that's next to one, with the first of this one's words that it's beside, and the
 // one after the last.
-pub inline fn Moves.each_beside(self, slab: Size, way: Direction, visit: fn(Size, Size, Size)) {
-  require way is :east | :west
+pub inline fn Moves.each_beside(
+  self,
+  slab: Size,
+  direction: Direction,
+  visit: fn(Size, Size, Size),
+) {
+  require direction is :east | :west
 
-  shift = way.dx * @pitch
+  shift = direction.dx * @pitch
   (top, end) = @words_in(slab)
   var other = @slab_at(top + shift), from = top
   while from < end {
@@ -251,8 +256,8 @@ pub inline fn Moves.entries(self, word: Size) -> Slab {
   }
 }
 
-pub inline fn Slab.toward(self, way: Direction) -> u64 {
-  match way {
+pub inline fn Slab.toward(self, direction: Direction) -> u64 {
+  match direction {
     :north => @north
     :east => @east
     :south => @south
@@ -261,6 +266,6 @@ pub inline fn Slab.toward(self, way: Direction) -> u64 {
 }
 
 // The body has to fit at `from`.
-pub inline fn Moves.allows(self, from: Cell, way: Direction) -> Bool {
-  (@exits(@word_of(from)).toward(way) & bit_of(from)) != 0
+pub inline fn Moves.allows(self, from: Cell, direction: Direction) -> Bool {
+  (@exits(@word_of(from)).toward(direction) & bit_of(from)) != 0
 }

@@ -31,8 +31,8 @@ test "slabs keep the moves that they were given" (seed: Int) {
   moves = Moves.of(extent, List.filled_by(band_count(extent), i => plain_band(plain, extent, i)))
 
   for cell in all_cells(extent).filter(cell => plain.fits(cell)) {
-    for way in Direction.all {
-      expect moves.allows(cell, way) == plain.can_move(cell, cell.toward(way))
+    for direction in Direction.all {
+      expect moves.allows(cell, direction) == plain.can_move(cell, cell.toward(direction))
     }
   }
 }

@@ -207,9 +207,9 @@ fn Overlay.new(
 }
 
 fn turned_back(leg: Leg) -> Leg {
-  way = leg.direction
-  end = Cell { x: leg.from.x + way.dx * leg.cells, y: leg.from.y + way.dy * leg.cells }
-  Leg { ..leg, from: end, direction: way.opposite() }
+  direction = leg.direction
+  end = Cell { x: leg.from.x + direction.dx * leg.cells, y: leg.from.y + direction.dy * leg.cells }
+  Leg { ..leg, from: end, direction: direction.opposite() }
 }
 
 // Some rows of one band. Each pixel is its ink's number times `shades`, plus its shade.
@@ -317,10 +317,10 @@ simd fn Sheet.fill(edit self, cells: Mask, ink: Ink) {
 
 // The last cell is left as it is, since it may be all there is of the hazard.
 inline fn Sheet.trace(edit self, leg: Leg) {
-  (way, steps) = (leg.direction, leg.cells - 1)
+  (direction, steps) = (leg.direction, leg.cells - 1)
   @fill_box(
     leg.from,
-    Cell { x: leg.from.x + way.dx * steps, y: leg.from.y + way.dy * steps },
+    Cell { x: leg.from.x + direction.dx * steps, y: leg.from.y + direction.dy * steps },
     :trail,
   )
 }

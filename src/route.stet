@@ -152,7 +152,7 @@ spec fn is_legal_move(path: [Cell], gaps: [Gap], who: Character, from: Int, to: 
   opaque
 
   0 <= from < to < min(path.size, gaps.size)
-    and (any way: Direction { runs_straight(path, from, to, way) })
+    and (any direction: Direction { runs_straight(path, from, to, direction) })
     and if to == from + 1 {
       movement.can_move(who, gaps[from], gaps[to])
     } else {
@@ -160,9 +160,9 @@ spec fn is_legal_move(path: [Cell], gaps: [Gap], who: Character, from: Int, to: 
     }
 }
 
-spec fn runs_straight(path: [Cell], from: Int, to: Int, way: Direction) -> Bool {
+spec fn runs_straight(path: [Cell], from: Int, to: Int, direction: Direction) -> Bool {
   0 <= from <= to < path.size and every i in from..to + 1 {
-    (path[i].x, path[i].y) == way.ahead((path[from].x, path[from].y), i - from)
+    (path[i].x, path[i].y) == direction.ahead((path[from].x, path[from].y), i - from)
   }
 }
 
@@ -198,10 +198,10 @@ inline fn leg_between(path: [Cell], gaps: [Gap], who: Character, from: Int, to: 
 
 inline fn direction_between(from: Cell, to: Cell) -> Direction? {
   claim (result is not none) == ((to.x - from.x).abs() + (to.y - from.y).abs() == 1)
-  claim if result is some(way) { way.ahead((from.x, from.y), 1) == (to.x, to.y) }
+  claim if result is some(direction) { direction.ahead((from.x, from.y), 1) == (to.x, to.y) }
 
-  for way in Direction.all {
-    if from.toward(way) == to { return way }
+  for direction in Direction.all {
+    if from.toward(direction) == to { return direction }
   }
 
   none

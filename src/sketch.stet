@@ -285,16 +285,16 @@ inline fn Gaps.here(self, x: Lane32) -> Gap {
   Gap { ground: @grounds.here[x], roof: @roofs.here[x] }
 }
 
-inline fn Gaps.side(self, way: Int, x: Lane32) -> Gap {
-  Gap { ground: @grounds.sides[way][x], roof: @roofs.sides[way][x] }
+inline fn Gaps.side(self, direction: Int, x: Lane32) -> Gap {
+  Gap { ground: @grounds.sides[direction][x], roof: @roofs.sides[direction][x] }
 }
 
 inline fn Gaps.neighbors(self, x: Lane32) -> [Gap; 4] {
   [@side(0, x), @side(1, x), @side(2, x), @side(3, x)]
 }
 
-inline fn gap(grounds: [u16; 4], roofs: [u16; 4], way: Int) -> Gap {
-  Gap { ground: grounds[way], roof: roofs[way] }
+inline fn gap(grounds: [u16; 4], roofs: [u16; 4], direction: Int) -> Gap {
+  Gap { ground: grounds[direction], roof: roofs[direction] }
 }
 
 // Draws everything but the trespasses.
@@ -377,12 +377,16 @@ inline fn Sketch.draw_half_row(
   )
   keep_where(edit @moves.west, half_row, x => movement.can_move(who, near.here(x), near.side(3, x)))
   if bitmask_x32(x => movement.may_snag(who, near.here(x), near.neighbors(x))) != 0 {
-    for way in 0..4 {
-      set_where(edit @lips, half_row, x => movement.is_lip(who, near.here(x), near.side(way, x)))
+    for direction in 0..4 {
+      set_where(
+        edit @lips,
+        half_row,
+        x => movement.is_lip(who, near.here(x), near.side(direction, x)),
+      )
       set_where(
         edit @low_ceilings,
         half_row,
-        x => movement.is_low_ceiling(who, near.here(x), near.side(way, x)),
+        x => movement.is_low_ceiling(who, near.here(x), near.side(direction, x)),
       )
     }
   }

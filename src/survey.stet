@@ -187,7 +187,7 @@ fn Survey.of(extent: Extent, who: Character, take bands: List<Notes>) -> Survey 
     low_ceilings: gathered(extent, i => bands[i].low_ceilings.take()),
     bumps: List.filled_by(
       Direction.all.size,
-      way => gathered(extent, i => bands[i].bumps.ahead[way].take()),
+      direction => gathered(extent, i => bands[i].bumps.ahead[direction].take()),
     ),
     moves: Moves.of(extent, slabs, leaps),
   }

@@ -12,17 +12,19 @@ fn expect_plain_survey(found: Survey, world: World) {
   expect found.fits == mask_where(extent, cell => plain.fits(cell))
   expect found.crouches == mask_where(extent, cell => plain.fits(cell) and not plain.stands(cell))
   expect found.lips == mask_where(extent, cell => {
-    plain.fits(cell) and Direction.all.any(way => plain.stubs_toe(cell, cell.toward(way)))
+    plain.fits(cell)
+      and Direction.all.any(direction => plain.stubs_toe(cell, cell.toward(direction)))
   })
 
   expect found.low_ceilings == mask_where(extent, cell => {
-    plain.fits(cell) and Direction.all.any(way => plain.bumps_head(cell, cell.toward(way)))
+    plain.fits(cell)
+      and Direction.all.any(direction => plain.bumps_head(cell, cell.toward(direction)))
   })
 
   for cell in all_cells(extent).filter(cell => plain.fits(cell)) {
     expect found.trespasses.has(cell) == plain.trespasses(cell)
-    for way in Direction.all {
-      expect found.moves.allows(cell, way) == plain.can_move(cell, cell.toward(way))
+    for direction in Direction.all {
+      expect found.moves.allows(cell, direction) == plain.can_move(cell, cell.toward(direction))
     }
   }
 }

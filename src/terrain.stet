@@ -128,9 +128,9 @@ pub fn Terrain.gaps_around(self, center: Cell, width: Side) -> (Gap, List<Gap>) 
   })
 
   here = Cell { x: center.x - corner.x, y: center.y - corner.y }
-  neighbors = Direction.all.map(way => {
-    if place.extent().has(here.toward(way)) {
-      place.gap_at(here.toward(way), width)
+  neighbors = Direction.all.map(direction => {
+    if place.extent().has(here.toward(direction)) {
+      place.gap_at(here.toward(direction), width)
     } else {
       movement.solid
     }

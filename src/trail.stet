@@ -2,12 +2,16 @@
 import ./grid { Cell, Direction }
 
 // The same move, made for some number of cells, or else one leap of that many.
-pub data Stride { way: Direction, cells: Size, is_leap: Bool = false }
+pub data Stride { direction: Direction, cells: Size, is_leap: Bool = false }
 
 pub fn Stride.leap(from: Cell, to: Cell) -> Stride {
   (dx, dy) = (to.x - from.x, to.y - from.y)
-  way = Direction.all.first_where(each => (each.dx, each.dy) == (dx.sign(), dy.sign()))
-  Stride { way: way else panic("a leap is straight"), cells: (dx + dy).abs(), is_leap: true }
+  direction = Direction.all.first_where(each => (each.dx, each.dy) == (dx.sign(), dy.sign()))
+  Stride {
+    direction: direction else panic("a leap is straight"),
+    cells: (dx + dy).abs(),
+    is_leap: true,
+  }
 }
 
 pub data Trail { start: Cell, strides: List<Stride> }
@@ -23,7 +27,7 @@ spec fn position_in(start: Cell, strides: [Stride], moves: Int) -> (Int, Int) {
   last = strides.last() else return (start.x, start.y)
   earlier = strides[..strides.size - 1]
   if moves <= length(earlier) { return position_in(start, earlier, moves) }
-  last.way.ahead(position_in(start, earlier, length(earlier)), moves - length(earlier))
+  last.direction.ahead(position_in(start, earlier, length(earlier)), moves - length(earlier))
 }
 
 pub spec fn length(strides: [Stride]) -> Int { strides.sum(stride => stride.cells) }
@@ -45,7 +49,7 @@ pub fn Trail.cells(self) -> List<Cell> {
       invariant cells.size == 1 + length(@strides[..number]) + done
         and cell == cells[cells.size - 1]
 
-      cell = cell.toward(stride.way)
+      cell = cell.toward(stride.direction)
       cells.push(cell)
     }
   }
@@ -55,10 +59,18 @@ pub fn Trail.cells(self) -> List<Cell> {
 
 // Adds a walk over open ground from the trail's last cell, with as few turns as it can.
 pub fn Trail.walk(edit self, from: Cell, to: Cell) {
-  across = Stride { way: if to.x < from.x { :west } else { :east }, cells: (to.x - from.x).abs() }
-  down = Stride { way: if to.y < from.y { :north } else { :south }, cells: (to.y - from.y).abs() }
-  for stride in if @is_walking(down.way) { [down, across] } else { [across, down] } {
-    if @is_walking(stride.way) {
+  across = Stride {
+    direction: if to.x < from.x { :west } else { :east },
+    cells: (to.x - from.x).abs(),
+  }
+
+  down = Stride {
+    direction: if to.y < from.y { :north } else { :south },
+    cells: (to.y - from.y).abs(),
+  }
+
+  for stride in if @is_walking(down.direction) { [down, across] } else { [across, down] } {
+    if @is_walking(stride.direction) {
       @strides[@strides.size - 1].cells += stride.cells
     } else if stride.cells > 0 {
       @strides.push(stride)
@@ -66,17 +78,18 @@ pub fn Trail.walk(edit self, from: Cell, to: Cell) {
   }
 }
 
-fn Trail.is_walking(self, way: Direction) -> Bool {
-  @strides.last() is some(last) and last.way == way and not last.is_leap
+fn Trail.is_walking(self, direction: Direction) -> Bool {
+  @strides.last() is some(last) and last.direction == direction and not last.is_leap
 }
 
 pub fn Trail.reversed(self) -> Trail {
   Trail {
     start: Cell {
-      x: @start.x + @strides.sum(stride => stride.way.dx * stride.cells),
-      y: @start.y + @strides.sum(stride => stride.way.dy * stride.cells),
+      x: @start.x + @strides.sum(stride => stride.direction.dx * stride.cells),
+      y: @start.y + @strides.sum(stride => stride.direction.dy * stride.cells),
     },
-    strides: @strides.reversed().map(stride => Stride { ..stride, way: stride.way.opposite() }),
+    strides: @strides.reversed()
+      .map(stride => Stride { ..stride, direction: stride.direction.opposite() }),
   }
 }
 
@@ -113,7 +126,7 @@ pub proof fn goes_straight(trail: Trail, number: Int) {
   spec stride = trail.strides[number]
   spec before = length(trail.strides[..number])
   claim every moves in before..before + stride.cells + 1 {
-    trail.position(moves) == stride.way.ahead(trail.position(before), moves - before)
+    trail.position(moves) == stride.direction.ahead(trail.position(before), moves - before)
   } by {
     same_in_prefix(trail.start, trail.strides, number + 1, moves)
   }

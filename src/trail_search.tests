@@ -13,10 +13,10 @@ type Search {
 
 fn word_of(cell: Cell) -> (Int, Int) { (cell.x / 64, cell.y) }
 
-fn Search.pour(edit self, cell: Cell, way: Direction?) {
+fn Search.pour(edit self, cell: Cell, direction: Direction?) {
   if @arrivals.has(cell) { return }
 
-  @arrivals[cell] = way
+  @arrivals[cell] = direction
   if not @fresh.has(word_of(cell)) { @queue.push_back(word_of(cell)) }
   @fresh.get_or_insert(word_of(cell), []).push(cell)
 }
@@ -27,23 +27,23 @@ fn plain_search(can_move: fn(Cell, Direction) -> Bool, starts: [Cell]) -> Search
   while found.queue.pop_front() is some(word) {
     seeds = found.fresh.swap_remove(word) else panic("a queued word has fresh cells")
     var wet = copy seeds
-    for way in [Direction.east, Direction.west] {
+    for direction in [Direction.east, Direction.west] {
       for seed in seeds {
         var cell = seed
-        while can_move(cell, way)
-            and word_of(cell.toward(way)) == word
-            and not found.arrivals.has(cell.toward(way)) {
-          cell = cell.toward(way)
-          found.arrivals[cell] = way
+        while can_move(cell, direction)
+            and word_of(cell.toward(direction)) == word
+            and not found.arrivals.has(cell.toward(direction)) {
+          cell = cell.toward(direction)
+          found.arrivals[cell] = direction
           wet.push(cell)
         }
       }
     }
 
-    for way in [Direction.north, Direction.south, Direction.east, Direction.west] {
+    for direction in [Direction.north, Direction.south, Direction.east, Direction.west] {
       for cell in wet {
-        if can_move(cell, way) and word_of(cell.toward(way)) != word {
-          found.pour(cell.toward(way), way)
+        if can_move(cell, direction) and word_of(cell.toward(direction)) != word {
+          found.pour(cell.toward(direction), direction)
         }
       }
     }
@@ -54,8 +54,8 @@ fn plain_search(can_move: fn(Cell, Direction) -> Bool, starts: [Cell]) -> Search
 
 fn Search.path_to(self, goal: Cell) -> List<Cell> {
   var path: List<Cell> = [goal]
-  while (@arrivals.get(path[path.size - 1]) else panic("it was reached")) is some(way) {
-    path.push(path[path.size - 1].toward(way.opposite()))
+  while (@arrivals.get(path[path.size - 1]) else panic("it was reached")) is some(direction) {
+    path.push(path[path.size - 1].toward(direction.opposite()))
   }
 
   path.reversed()
@@ -68,7 +68,7 @@ test "every cell that's reached has a legal path from a start, which is the plai
   plain = Model(world)
   starts = world.starts.filter(start => plain.fits(start))
   goals = plain.reached_from(starts).keys()
-  expected = plain_search((cell, way) => plain.can_move(cell, cell.toward(way)), starts)
+  expected = plain_search((cell, direction) => plain.can_move(cell, cell.toward(direction)), starts)
 
   for i, trail in find(survey_of(world).moves, starts, goals) {
     path = trail.cells()

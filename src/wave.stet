@@ -175,14 +175,14 @@ inline fn run_round(
     ]
 
     for i in 0..4 {
-      (way, to, to_word, bits) = pours[i]
+      (direction, to, to_word, bits) = pours[i]
       edit target = words[to]
       entered = bits & ~target.taken
       if entered == 0 { continue }
 
       target.taken |= bits
-      if (Int(way) & 1) != 0 { target.low |= entered }
-      if (Int(way) & 2) != 0 { target.high |= entered }
+      if (Int(direction) & 1) != 0 { target.low |= entered }
+      if (Int(direction) & 2) != 0 { target.high |= entered }
       if not replace(edit is_queued[to], true) {
         next[count] = Visit { at: to, word: to_word }
         count += 1
@@ -201,18 +201,17 @@ pub fn Wave.trail_to(self, goal: Cell, is_start: fn(Cell) -> Bool) -> Trail {
   loop {
     // A start was never entered, so its direction reads as north.
     word = @words[@index_of(cell)]
-    way = Direction.all[
-      Int((word.low & bit_of(cell)) != 0) + 2 * Int((word.high & bit_of(cell)) != 0)
-    ]
-    if way is :north and is_start(cell) { break }
+    direction =
+      Direction.all[Int((word.low & bit_of(cell)) != 0) + 2 * Int((word.high & bit_of(cell)) != 0)]
+    if direction is :north and is_start(cell) { break }
 
-    if edit strides.last() is some(last) and last.way == way {
+    if edit strides.last() is some(last) and last.direction == direction {
       last.cells += 1
     } else {
-      strides.push(Stride { way, cells: 1 })
+      strides.push(Stride { direction, cells: 1 })
     }
 
-    cell = cell.toward(way.opposite())
+    cell = cell.toward(direction.opposite())
   }
 
   strides.reverse()

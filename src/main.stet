@@ -5,8 +5,11 @@ import io
 import json
 import system
 import ./character { Character }
-import ./findings { Findings, Inspection }
+import ./confirm
+import ./evidence
+import ./findings { Findings }
 import ./grid { Cell }
+import ./inspection { Inspection }
 import ./layer
 import ./outputs { Outputs }
 import ./rectangle { Rectangle }
@@ -96,7 +99,7 @@ fn check_level(characters: [Character], options: Options) -> List<Findings> {
 
   (inspections, shape) = inspect(site, characters, within, options)
   results =
-    findings.confirmed(site, inspections, () => inspect(site, characters, within, options).0)
+    confirm.with_retry(site, inspections, () => inspect(site, characters, within, options).0)
   drawn: Outputs? = if shape is some(found) {
     Outputs.draw(site, found, options.starts, within, inspections, results)
   } else {
@@ -129,7 +132,7 @@ fn run(options: Options) -> u8 {
     fail match e {
       Failure(failure) => failure
       layer.Error(refusal) => Failure.bad_input(refusal.message)
-      findings.Mismatch(mismatch) => Failure.bug("{mismatch}")
+      evidence.Mismatch(mismatch) => Failure.bug("{mismatch}")
     }
   }
 

@@ -5,8 +5,9 @@ import io
 import parallel
 import system { Disk }
 import ./atlas { Hazard, Maps }
-import ./findings { Findings, Inspection }
+import ./findings { Findings }
 import ./grid { Cell }
+import ./inspection { Inspection }
 import ./mask { Mask }
 import ./pbm
 import ./picture { Pictures }

@@ -1,5 +1,7 @@
 import ./atlas { Atlas }
+import ./confirm
 import ./helpers { all_cells }
+import ./inspection { Inspection }
 import ./model { World }
 import ./plain_png { plain_encode }
 import ./survey
@@ -67,11 +69,11 @@ fn expect_plain_picture(world: World) {
     [world.who],
     wants_relief: true,
     (who, take found) => {
-      findings.Inspection(found, who, world.starts, part_of(world), limit: 3)
+      Inspection(found, who, world.starts, part_of(world), limit: 3)
     },
   )
 
-  found = findings.of_all(site, inspections)[0]
+  found = confirm.once(site, inspections)[0]
   var file = List<u8>()
   draw(
     site,

@@ -2,7 +2,9 @@ import io
 import system { FakeDisk }
 import ./atlas { Hazard }
 import ./character { Character }
-import ./findings { Inspection, Mismatch }
+import ./confirm
+import ./evidence { Mismatch }
+import ./inspection { Inspection }
 import ./rectangle { Rectangle }
 import ./survey
 
@@ -29,7 +31,7 @@ test "heights that aren't what the survey saw are refused, even if the file look
   (before, after) = each(("ccA", "czA"), ("aad", "aaa"), ("ccA", "ccc"))
   inspections = inspect(corridor(before))
   site = corridor(after)
-  expect findings.confirmed(site, inspections, () => inspect(site)) fails layer.Error {
+  expect confirm.with_retry(site, inspections, () => inspect(site)) fails layer.Error {
     message: "floor: the heights changed while they were being read",
   }
 }
@@ -42,6 +44,6 @@ test "a survey that's wrong each time is our bug, and the file isn't blamed" {
   )
 
   wrong = inspect(corridor(imagined))
-  expect findings.confirmed(corridor(real), wrong, () => wrong) fails Mismatch(found)
+  expect confirm.with_retry(corridor(real), wrong, () => wrong) fails Mismatch(found)
     and found == Mismatch { character: "scout", kind, cell: Cell { x, y: 0 } }
 }

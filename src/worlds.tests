@@ -1,9 +1,9 @@
 // Levels for the tests.
 import random { Rng }
 import ./character { Character }
-import ./findings { Inspection }
 import ./grid { Cell, Extent, Grid, Side }
 import ./helpers { random_rectangle }
+import ./inspection { Inspection }
 import ./level { Level }
 import ./model { World }
 import ./rectangle { Rectangle }

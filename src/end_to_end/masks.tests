@@ -2,7 +2,7 @@
 import json
 import server/scenarios { read_file_bytes, run_command }
 import /src/atlas { Hazard }
-import /src/findings
+import /src/confirm
 import /src/grid { Cell, Extent }
 import /src/model { Model, World }
 import /src/plain_files { Format, pbm_file }
@@ -13,11 +13,11 @@ import /src/worlds {
 import ./tool { with_tool, write_world }
 
 // Saves a level as files, and checks what the command makes of them. The masks are compared with
-// the model. The report is compared with that of grids in memory, which findings.tests checks.
+// the model. The report is compared with that of grids in memory, which confirm.tests checks.
 fn expect_plain_output(world: World, floor: Format, ceiling: Format, forbidden: Format) {
   ran = run_command("{write_world(world, floor, ceiling, forbidden)} --json --out maps")
   inspection = inspection_of(world, limit: 10)
-  expect ran.stdout == json.encode(findings.of_all(terrain_of(world), [inspection])) + "\n"
+  expect ran.stdout == json.encode(confirm.once(terrain_of(world), [inspection])) + "\n"
 
   plain = Model(world)
   (ground, name) = (plain.ground(world.starts), world.who.name)

@@ -1,6 +1,13 @@
 import random
+import ./atlas { Hazard }
+import ./character { Character }
+import ./findings { Example, Listing }
+import ./grid { Cell }
 import ./helpers { all_cells }
 import ./model { Model, World, moved, offsets, plain_area }
+import ./rectangle { Rectangle }
+import ./route { Route }
+import ./trail { Stride }
 import ./worlds {
   box, inspection_of, leaping_world, outdoor_world, random_world, street_world, terrain_of,
   transposed, with_leap, with_rectangle, yard,
@@ -32,7 +39,7 @@ fn replay(plain: Model, route: Route) -> Cell {
 // Checks all that's reported against the model, and returns it.
 fn expect_plain_findings(world: World) -> Findings {
   inspection = inspection_of(world, limit: 10_000)
-  found = of_all(terrain_of(world), [inspection])[0]
+  found = once(terrain_of(world), [inspection])[0]
 
   plain = Model(world)
   ground = plain.ground(world.starts)
@@ -177,7 +184,7 @@ test "hazards whose routes are too long for a full batch keep their own routes" 
   pits = List.filled_by(columns, x => if x >= first_pit and x % 2 == 0 { 0 } else { 20 })
   world = yard([List.filled(columns, 9), pits], List.filled(2, List.filled(columns, 20)))
   inspection = inspection_of(world, limit: largest_batch)
-  traps = of_all(terrain_of(world), [inspection])[0].hazards[Int(Hazard.trap)].largest
+  traps = once(terrain_of(world), [inspection])[0].hazards[Int(Hazard.trap)].largest
 
   expect traps.size == 500 and traps.size * first_pit > measure.most_cells
   for i, trap in traps {
@@ -189,7 +196,7 @@ test "a legal trail that leads into another trap is never listed" {
   world = yard([[9, 0], [0, 9]], [[20, 20], [20, 20]])
   var inspection = inspection_of(world, limit: 2)
   inspection.subjects[0].trail = inspection.subjects[1].trail
-  expect of_all(terrain_of(world), [inspection]) fails Mismatch { kind: :trap, .. }
+  expect once(terrain_of(world), [inspection]) fails Mismatch { kind: :trap, .. }
 }
 
 test "a legal way out that begins elsewhere, or stops short of a start, is never listed" {
@@ -200,15 +207,15 @@ test "a legal way out that begins elsewhere, or stops short of a start, is never
     _ = subject.trail.strides.pop()
   } else {
     subject.trail.start.x = 4
-    subject.trail.strides.insert(0, trail.Stride { direction: :west, cells: 1 })
+    subject.trail.strides.insert(0, Stride { direction: :west, cells: 1 })
   }
 
-  expect of_all(terrain_of(world), [inspection]) fails Mismatch { kind: :leap_out, .. }
+  expect once(terrain_of(world), [inspection]) fails Mismatch { kind: :leap_out, .. }
 }
 
 test "a leap through a wall that the survey didn't see is never listed" {
   world = with_leap(yard([[9, 0, 0, 0, 9]], [[20, 20, 20, 20, 20]]), 4)
   inspection = inspection_of(world, limit: 1)
   walled = World { ..world, floor: [[9, 0, 10, 0, 9]] }
-  expect of_all(terrain_of(walled), [inspection]) fails Mismatch { kind: :leap_out, .. }
+  expect once(terrain_of(walled), [inspection]) fails Mismatch { kind: :leap_out, .. }
 }

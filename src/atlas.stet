@@ -8,6 +8,7 @@ import ./mask { Mask }
 import ./moves { Moves, bit_of }
 import ./reach { Reach }
 import ./rectangle { Rectangle }
+import ./starts { Starts }
 import ./survey { Survey }
 
 // An error fails the check, and comes with a route into it. The others are warnings.
@@ -41,10 +42,9 @@ pub data Atlas {
   leap_outs: Mask,
 }
 
-pub fn Atlas.of(take found: Survey, who: Character, starts: [Cell], within: Rectangle) -> Atlas {
+pub fn Atlas.of(take found: Survey, who: Character, starts: Starts, within: Rectangle) -> Atlas {
   Survey { fits, crouches, trespasses, lips, low_ceilings, bumps, moves } = take found
-  usable = starts.filter(start => fits.has(start))
-  reach = Reach.of(moves, usable)
+  reach = Reach.of(moves, starts.usable)
   (falls, caught) = parallel.both_complete(
     () => drops.find(moves, reach),
     () => juts.find(reach.reached, moves, bumps, who.width),
@@ -59,7 +59,7 @@ pub fn Atlas.of(take found: Survey, who: Character, starts: [Cell], within: Rect
     lips: moves.overlap(lips, reach.reached).cut_to(within),
     low_ceilings: moves.overlap(low_ceilings, reach.reached).cut_to(within),
     juts: caught.cut_to(within),
-    leap_outs: reach.leap_outs(moves, usable).cut_to(within),
+    leap_outs: reach.leap_outs(moves, starts.usable).cut_to(within),
     fits: fits.cut_to(within),
     crouches: crouches.cut_to(within),
     bumps,

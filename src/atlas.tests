@@ -1,15 +1,14 @@
 import ./helpers { all_cells, mask_where }
 import ./model { Model, World }
 import ./worlds {
-  leaping_world, outdoor_world, part_of, random_world, street_world, survey_of, wide_outdoor_world,
-  with_leap,
+  atlas_of, leaping_world, outdoor_world, random_world, street_world, wide_outdoor_world, with_leap,
 }
 
 const kinds_on_foot: List<Hazard> = Hazard.all.filter(kind => kind != :leap_out)
 
 // Returns the kinds of hazard that the level has.
 fn expect_plain_hazards(world: World) -> List<Hazard> {
-  found = Atlas.of(survey_of(world), world.who, world.starts, part_of(world))
+  found = atlas_of(world)
 
   plain = Model(world)
   ground = plain.ground(world.starts)
@@ -73,8 +72,8 @@ test "random levels for a character that leaps often have each kind of hazard" {
 test "a leap never hides a trap or a perch" (seed: Int) {
   world = leaping_world(seed)
   grounded = with_leap(world, 0)
-  before = Atlas.of(survey_of(grounded), grounded.who, world.starts, part_of(world))
-  after = Atlas.of(survey_of(world), world.who, world.starts, part_of(world))
+  before = atlas_of(grounded)
+  after = atlas_of(world)
   for cell in all_cells(before.fits.extent) {
     if before.traps.has(cell) { expect after.traps.has(cell) or after.leap_outs.has(cell) }
     if before.perches.has(cell) { expect after.perches.has(cell) }

@@ -22,12 +22,12 @@ pub spec fn has_route(
 
   if kind.is_error {
     finding.route is some(route)
-      and inspection.starts.has(route.start)
+      and inspection.starts.all.has(route.start)
       and route.can_be_followed(place, inspection.who)
   } else if kind is :leap_out {
     finding.route is some(route)
       and route.start == finding.area.first
-      and inspection.starts.has(route.end)
+      and inspection.starts.all.has(route.end)
       and route.can_be_followed(place, inspection.who)
   } else {
     true
@@ -46,7 +46,7 @@ pub Mismatch is Shown {
 // `gaps` has those along the subject's trail.
 pub fn check(inspection: Inspection, site: Terrain, subject: Subject, gaps: [Gap]) -> Finding {
   claim if succeeds and subject.kind.is_error {
-    result.route is some(route) and inspection.starts.has(route.start)
+    result.route is some(route) and inspection.starts.all.has(route.start)
   }
 
   claim every place: Level {
@@ -123,7 +123,7 @@ fn route_into(
   trail: Trail,
   gaps: [Gap],
 ) -> Route? {
-  claim if result is some(route) { inspection.starts.has(route.start) }
+  claim if result is some(route) { inspection.starts.all.has(route.start) }
   claim every place: Level {
     if result is some(route) and measure.are_gaps_of(place, trail, inspection.who.width, gaps) {
       route.can_be_followed(place, inspection.who)
@@ -142,12 +142,12 @@ fn route_into(
   }
 
   // The gaps come from the level's heights, so this doesn't depend on the survey or the wave.
-  Route.along(path[..size], aloft[..size], gaps[..size], inspection.who, inspection.starts)
+  Route.along(path[..size], aloft[..size], gaps[..size], inspection.who, inspection.starts.all)
 }
 
 fn route_out_of(inspection: Inspection, area: Area, trail: Trail, gaps: [Gap]) -> Route? {
   claim if result is some(route) {
-    route.start == area.first and inspection.starts.has(route.end)
+    route.start == area.first and inspection.starts.all.has(route.end)
   }
 
   claim every place: Level {
@@ -157,5 +157,5 @@ fn route_out_of(inspection: Inspection, area: Area, trail: Trail, gaps: [Gap]) -
   }
 
   route = try Route.along(trail.cells(), trail.aloft(), gaps, inspection.who, [area.first])
-  if inspection.starts.has(route.end) { route } else { none }
+  if inspection.starts.all.has(route.end) { route } else { none }
 }

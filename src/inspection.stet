@@ -6,6 +6,7 @@ import ./character { Character }
 import ./findings { Findings, Listing }
 import ./grid { Cell }
 import ./rectangle { Rectangle }
+import ./starts { Starts }
 import ./survey { Survey }
 import ./trail { Trail }
 import ./trail_search
@@ -13,8 +14,7 @@ import ./trail_search
 // An atlas, with what it was made from, and the hazards that are to be listed.
 pub data Inspection {
   who: Character,
-  starts: List<Cell>,
-  blocked_starts: List<Cell>,
+  starts: Starts,
   atlas: Atlas,
   rankings: List<Ranking>,  // There's one for each kind of hazard.
   subjects: List<Subject>,
@@ -32,18 +32,13 @@ fn Subject.at(cell: Cell, kind: Hazard, area: Area) -> Subject {
 pub fn Inspection.new(
   take found: Survey,
   who: Character,
-  starts: [Cell],
+  start_cells: [Cell],
   within: Rectangle,
   limit: Size,
 ) -> Inspection {
-  usable = starts.filter(start => found.fits.has(start))
-
-  // If the character fits at no start then nothing gets checked, so no rectangle may pass.
-  blocked_starts =
-    starts.filter(start => usable.is_empty() or (within.has(start) and not found.fits.has(start)))
-
+  starts = Starts(start_cells, found.fits, within)
   atlas = Atlas.of(found, who, starts, within)
-  rankings = parallel.map(Hazard.all, kind => ranking(atlas, kind, usable, limit))
+  rankings = parallel.map(Hazard.all, kind => ranking(atlas, kind, starts.usable, limit))
 
   var subjects = Hazard.all.flat_map(kind => {
     rankings[Int(kind)].largest.map(area => Subject.at(area.first, kind, area))
@@ -51,8 +46,8 @@ pub fn Inspection.new(
 
   goals = subjects.filter(each => each.kind.is_error).map(each => each.area.first)
   stranded = subjects.filter(each => each.kind is :leap_out).map(each => each.area.first)
-  var ways_in = trail_search.find(atlas.moves, usable, goals)
-  var ways_out = trail_search.find_out(atlas.moves, usable, stranded)
+  var ways_in = trail_search.find(atlas.moves, starts.usable, goals)
+  var ways_out = trail_search.find_out(atlas.moves, starts.usable, stranded)
   for edit subject in reverse subjects {
     if subject.kind.is_error {
       subject.trail = ways_in.pop() else panic("each goal has a trail")
@@ -67,7 +62,7 @@ pub fn Inspection.new(
     }
   }
 
-  Inspection { who, starts, blocked_starts, atlas, rankings, subjects }
+  Inspection { who, starts, atlas, rankings, subjects }
 }
 
 fn ranking(atlas: Atlas, kind: Hazard, starts: [Cell], limit: Size) -> Ranking {
@@ -90,10 +85,8 @@ pub fn Inspection.summary(self) -> Findings {
     standing_cells: @atlas.fits.count() - crouching_cells,
     crouching_cells,
     reachable_cells: @atlas.moves.count(@atlas.reach.reached, @atlas.within),
-    blocked_starts: @blocked_starts,
-    missing_ways: @atlas.reach.missing_ways.filter(
-      way => @atlas.within.has(way.from) or @atlas.within.has(way.to)
-    ),
+    blocked_starts: @starts.blocked,
+    missing_ways: @atlas.reach.missing_ways.filter(way => @starts.warns_of(way)),
     hazards: Hazard.all.map(kind => Listing {
       kind,
       total: @rankings[Int(kind)].total,

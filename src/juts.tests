@@ -1,8 +1,8 @@
 import random
-import ./atlas { Atlas }
 import ./character { Character }
 import ./helpers { all_cells }
-import ./worlds { box, drawn, flat_like, part_of, survey_of, yard }
+import ./model { World }
+import ./worlds { atlas_of, box, drawn, flat_like, part_of, yard }
 
 // A wall's floor is this high, so a ceiling of the same height makes it solid.
 const wall_top = 9
@@ -18,10 +18,8 @@ fn floor_with_walls(columns: Int, rows: Int, is_wall: fn(Cell) -> Bool) -> List<
 // Returns the cells where a body is caught.
 fn caught_on(floor: List<List<Int>>, width: Side, ceiling: Int = wall_top) -> List<Cell> {
   world = yard(floor, flat_like(floor, ceiling), Character { ..box, width })
-  found = survey_of(world)
-  cells = all_cells(found.fits.extent)
-  every_cell = cells.filter(cell => found.fits.has(cell))
-  caught = Atlas.of(found, world.who, every_cell, part_of(world)).juts
+  cells = all_cells(part_of(world).extent())
+  caught = atlas_of(World { ..world, starts: cells }).juts
   cells.filter(cell => caught.has(cell))
 }
 

@@ -1,4 +1,3 @@
-import ./atlas { Atlas }
 import ./confirm
 import ./helpers { all_cells }
 import ./inspection { Inspection }
@@ -6,13 +5,12 @@ import ./model { World }
 import ./plain_png { plain_encode }
 import ./survey
 import ./worlds {
-  leaping_world, outdoor_world, part_of, random_world, survey_of, terrain_of, with_rectangle, yard,
+  atlas_of, leaping_world, outdoor_world, part_of, random_world, terrain_of, with_rectangle, yard,
 }
 
 // The plain picture, a cell at a time. The whole level is inked, and then the rectangle is shown.
 fn plain_picture(world: World, found: Findings) -> List<u8> {
-  atlas =
-    Atlas.of(survey_of(world), world.who, world.starts, part_of(World { ..world, within: none }))
+  atlas = atlas_of(World { ..world, within: none })
   (extent, reached) = (atlas.fits.extent, atlas.maps().reachable)
   var inks = Map<Cell, Ink>(), open_floors = List<Int>()
   for cell in all_cells(extent) {

@@ -1,5 +1,6 @@
 // Levels for the tests.
 import random { Rng }
+import ./atlas { Atlas }
 import ./character { Character }
 import ./grid { Cell, Extent, Grid, Side }
 import ./helpers { random_rectangle }
@@ -7,6 +8,7 @@ import ./inspection { Inspection }
 import ./level { Level }
 import ./model { World }
 import ./rectangle { Rectangle }
+import ./starts { Starts }
 import ./survey { Survey }
 import ./terrain { Terrain }
 
@@ -289,6 +291,12 @@ pub fn surveys_of(site: Terrain, cast: [Character]) -> List<Survey> {
 }
 
 pub fn survey_of(world: World) -> Survey { surveys_of(terrain_of(world), [world.who])[0] }
+
+pub fn atlas_of(world: World) -> Atlas {
+  (found, within) = (survey_of(world), part_of(world))
+  starts = Starts(world.starts, found.fits, within)
+  Atlas.of(found, world.who, starts, within)
+}
 
 pub fn inspection_of(world: World, limit: Size) -> Inspection {
   Inspection(survey_of(world), world.who, world.starts, part_of(world), limit)

@@ -35,8 +35,10 @@ inline fn Area.absorb(edit self, other: Area) {
 pub data Ranking {
   total: Int = 0,
   largest: List<Area> = [],
-  pins: Map<Cell, List<Cell>> = Map(),  // The pins in each area that has any, by its first cell.
+  starts: Map<Cell, List<Cell>> = Map(),  // Those in each area that has any, by its first cell.
 }
+
+pub fn Ranking.starts_in(self, area: Area) -> List<Cell> { @starts.get(area.first) else [] }
 
 fn Ranking.add(edit self, area: Area, limit: Size) {
   @total += 1
@@ -77,16 +79,18 @@ inline fn area_of(patch: Patch, within: Rectangle, legal: Moves) -> Area {
 }
 
 // Joins cells that touch at a side or a corner. It goes a band at a time, and only remembers the
-// areas that reach the bottom of the last one. It also finds which area each of the pins is in.
-pub simd fn touching(cells: Mask, limit: Size, pins: [Cell] = []) -> Ranking {
+// areas that reach the bottom of the last one. So nobody can ask later which area a cell is in, and
+// it finds that for each of `starts` as it goes.
+pub simd fn touching(cells: Mask, limit: Size, starts: [Cell] = []) -> Ranking {
   var found = Ranking {}, forest = Forest {}, spare = Forest {}
   var above = List<Piece>(), below = List<Piece>(), pieces = List<Piece>()
   for band, runs in cells.bands {
     forest.plant(runs, band, edit pieces)
     forest.join_across(above, pieces)
-    for pin in pins {
-      if pin.y / tile_side == band and pieces.first_where(each => each.has(pin)) is some(piece) {
-        forest.pins.push((pin, piece.tree))
+    for start in starts {
+      if start.y / tile_side == band
+          and pieces.first_where(each => each.has(start)) is some(piece) {
+        forest.starts.push((start, piece.tree))
       }
     }
 
@@ -98,13 +102,13 @@ pub simd fn touching(cells: Mask, limit: Size, pins: [Cell] = []) -> Ranking {
       }
     }
 
-    forest.pass_pins(edit spare, edit found)
+    forest.pass_starts(edit spare, edit found)
     forest.fell(area => found.add(area, limit))
     swap(edit forest, edit spare)
     swap(edit above, edit below)
   }
 
-  forest.pass_pins(edit spare, edit found)
+  forest.pass_starts(edit spare, edit found)
   forest.fell(area => found.add(area, limit))
   found.settle(limit)
   found
@@ -122,8 +126,8 @@ inline fn Piece.has(self, cell: Cell) -> Bool {
   @west <= cell.x <= @east and @top <= cell.y % tile_side < @bottom
 }
 
-// A union-find forest, with an area at each root. Each pin comes with its tree.
-data Forest { trees: List<Tree> = [], pins: List<(Cell, Size)> = [] }
+// A union-find forest, with an area at each root. Each start in those comes with its tree.
+data Forest { trees: List<Tree> = [], starts: List<(Cell, Size)> = [] }
 
 data Tree { parent: Size, area: Area, moved_to: Int = -1 }
 
@@ -226,14 +230,14 @@ inline fn Forest.move(edit self, tree: Size, edit to: Forest) -> Size {
   root.moved_to
 }
 
-// Sends each pin after its area if that was moved, and otherwise to the ranking.
-fn Forest.pass_pins(edit self, edit next: Forest, edit found: Ranking) {
-  for (pin, tree) in @pins.take() {
+// Sends each start after its area if that was moved, and otherwise to the ranking.
+fn Forest.pass_starts(edit self, edit next: Forest, edit found: Ranking) {
+  for (start, tree) in @starts.take() {
     root = @trees[@root(tree)]
     if root.moved_to >= 0 {
-      next.pins.push((pin, root.moved_to))
+      next.starts.push((start, root.moved_to))
     } else {
-      found.pins.get_or_insert(root.area.first, []).push(pin)
+      found.starts.get_or_insert(root.area.first, []).push(start)
     }
   }
 }

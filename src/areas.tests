@@ -33,10 +33,10 @@ test "touching areas match a plain search" (seed: Int) {
   plain = groups(all_cells(extent).filter(cell => cells.has(cell)), model.touching)
   for limit in [0, 1, 3, 1 << 56] { expect_ranking(touching(cells, limit), plain, limit) }
 
-  pins = Set.of(all_cells(extent).filter(_ => rng.chance(0.1)))
-  found = touching(cells, limit: 0, pins: pins.keys()).pins
+  starts = Set.of(all_cells(extent).filter(_ => rng.chance(0.1)))
+  found = touching(cells, limit: 0, starts: starts.keys())
   for group in plain {
-    expect Set.of(found.get(plain_area(group).first) else []) == group.intersection(pins)
+    expect Set.of(found.starts_in(plain_area(group))) == group.intersection(starts)
   }
 }
 

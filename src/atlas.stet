@@ -3,6 +3,7 @@ import parallel
 import ./character { Character }
 import ./drops
 import ./grid { Cell }
+import ./hazard { Hazard }
 import ./juts
 import ./mask { Mask }
 import ./moves { Moves, bit_of }
@@ -10,18 +11,6 @@ import ./reach { Reach }
 import ./rectangle { Rectangle }
 import ./starts { Starts }
 import ./survey { Survey }
-
-// An error fails the check, and comes with a route into it. The others are warnings.
-pub table Hazard | is_error: Bool | singular: Str                        | plural: Str {
-  trap           | true           | "trap"                               | "traps"
-  perch          | true           | "forbidden perch"                    | "forbidden perches"
-  trap_drop      | false          | "drop into a trap"                   | "drops into traps"
-  safe_drop      | false          | "one-way drop with a way back"       | "one-way drops with a way back"
-  lip            | false          | "snag on a lip"                      | "snags on lips"
-  low_ceiling    | false          | "snag on a low ceiling"              | "snags on low ceilings"
-  jut            | false          | "snag on a jutting wall"             | "snags on jutting walls"
-  leap_out       | false          | "place that needs a leap to get out" | "places that need a leap to get out"
-}
 
 // The bumps, the moves and the reach are the whole level's, since a player doesn't stop at the
 // rectangle's edge. The other masks only have cells in it.

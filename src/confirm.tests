@@ -1,8 +1,8 @@
 import random
-import ./atlas { Hazard }
 import ./character { Character }
 import ./findings { Example, Listing }
 import ./grid { Cell }
+import ./hazard { Hazard }
 import ./helpers { all_cells }
 import ./model { Model, World, moved, offsets, plain_area }
 import ./rectangle { Rectangle }

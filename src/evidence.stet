@@ -1,8 +1,7 @@
 // Checks one hazard's route or example against the level's own heights.
-import ./areas { Area }
-import ./atlas { Hazard }
 import ./findings { Example, Finding }
 import ./grid { Cell, Direction }
+import ./hazard { Hazard, Obstacle }
 import ./inspection { Inspection, Subject }
 import ./juts
 import ./level { Level }
@@ -10,8 +9,8 @@ import ./measure
 import ./movement { Gap }
 import ./route { Route }
 import ./terrain { Terrain }
-import ./trail { Trail }
 
+// This doesn't go by the table's `evidence` column, so that a slip there can't lose a route.
 pub spec fn has_route(
   inspection: Inspection,
   place: Level,
@@ -55,89 +54,68 @@ pub fn check(inspection: Inspection, site: Terrain, subject: Subject, gaps: [Gap
     }
   }
 
-  Subject { kind, area, cell, trail } = subject
-  if kind.is_error {
-    route = route_into(inspection, cell, kind, trail, gaps) else fail mismatch(inspection, subject)
-    return Finding { area, route }
+  var finding = Finding { area: subject.area }
+  match subject.kind.evidence {
+    :route_in => finding.route = route_in(inspection, subject, gaps)
+    :route_out => finding.route = route_out(inspection, subject, gaps)
+    :example(obstacle) => finding.example = example(inspection, site, subject, obstacle)
   }
 
-  if kind is :leap_out {
-    route = route_out_of(inspection, area, trail, gaps) else fail mismatch(inspection, subject)
-    return Finding { area, route }
+  if finding.route is none and finding.example is none {
+    fail Mismatch { character: inspection.who.name, kind: subject.kind, cell: subject.area.first }
   }
 
-  (behind, neighbors) = site.gaps_around(area.first, inspection.who.width)
-  examples = Direction.all.filter_map(
-    direction => example_of(
-      inspection,
-      kind,
-      area.first,
-      direction,
-      behind,
-      neighbors[Int(direction)],
-    )
-  )
-  example = examples.first() else fail mismatch(inspection, subject)
-  Finding { area, example }
+  finding
 }
 
-fn mismatch(inspection: Inspection, subject: Subject) -> Mismatch {
-  Mismatch { character: inspection.who.name, kind: subject.kind, cell: subject.area.first }
-}
-
-// Describes a move, if it shows this kind of hazard.
-fn example_of(
+// Describes the first move from the subject's cell that meets the obstacle.
+fn example(
   inspection: Inspection,
-  kind: Hazard,
-  from: Cell,
-  direction: Direction,
-  behind: Gap,
-  ahead: Gap,
+  site: Terrain,
+  subject: Subject,
+  obstacle: Obstacle,
 ) -> Example? {
-  to = from.toward(direction)
-  is_one_way = movement.can_move(inspection.who, behind, ahead)
-    and not movement.can_move(inspection.who, ahead, behind)
-  shows_it = match kind {
-    :trap | :perch | :leap_out => false
-    :trap_drop => is_one_way and inspection.atlas.is_trapped(to)
-    :safe_drop => is_one_way and not inspection.atlas.is_trapped(to)
-    :lip => movement.is_lip(inspection.who, behind, ahead)
-    :low_ceiling => movement.is_low_ceiling(inspection.who, behind, ahead)
-    :jut => inspection.atlas.bumps[Int(direction)].has(from)
-      or juts.must_sidestep(inspection.atlas.moves, inspection.who.width, from, direction)
+  Inspection { who, atlas, .. } = inspection
+  from = subject.cell
+  (behind, neighbors) = site.gaps_around(from, who.width)
+  for direction in Direction.all {
+    (to, ahead) = (from.toward(direction), neighbors[Int(direction)])
+    meets_it = match obstacle {
+      :drop => movement.can_move(who, behind, ahead)
+        and not movement.can_move(who, ahead, behind)
+        and atlas.is_trapped(to) == (subject.kind is :trap_drop)
+      :lip => movement.is_lip(who, behind, ahead)
+      :low_ceiling => movement.is_low_ceiling(who, behind, ahead)
+      :jut => atlas.bumps[Int(direction)].has(from)
+        or juts.must_sidestep(atlas.moves, who.width, from, direction)
+    }
+
+    if meets_it and site.extent().has(to) {
+      rise = Int(ahead.ground) - behind.ground
+      return Example { from, direction, rise, headroom: movement.opening(behind, ahead).headroom() }
+    }
   }
 
-  if not shows_it or not inspection.atlas.fits.extent.has(to) { return none }
-  Example {
-    from,
-    direction,
-    rise: Int(ahead.ground) - behind.ground,
-    headroom: movement.opening(behind, ahead).headroom(),
-  }
+  none
 }
 
-fn route_into(
-  inspection: Inspection,
-  goal: Cell,
-  kind: Hazard,
-  trail: Trail,
-  gaps: [Gap],
-) -> Route? {
+fn route_in(inspection: Inspection, subject: Subject, gaps: [Gap]) -> Route? {
   claim if result is some(route) { inspection.starts.all.has(route.start) }
   claim every place: Level {
-    if result is some(route) and measure.are_gaps_of(place, trail, inspection.who.width, gaps) {
+    if result is some(route)
+        and measure.are_gaps_of(place, subject.trail, inspection.who.width, gaps) {
       route.can_be_followed(place, inspection.who)
     }
   }
 
-  (path, aloft) = (trail.cells(), trail.aloft())
-  if path.last() != goal { return none }
+  (path, aloft) = (subject.trail.cells(), subject.trail.aloft())
+  if path.last() != subject.cell { return none }
 
   // The route can stop as soon as it's inside. A leap joins two traps, but not two perches.
   var size = path.size
   while aloft[..size - 1].find_last_where(is_aloft => not is_aloft) is some(stop)
-      and inspection.atlas.cells_with(kind).has(path[stop])
-      and (stop == size - 2 or kind is :trap) {
+      and inspection.atlas.cells_with(subject.kind).has(path[stop])
+      and (stop == size - 2 or subject.kind is :trap) {
     size = stop + 1
   }
 
@@ -145,17 +123,19 @@ fn route_into(
   Route.along(path[..size], aloft[..size], gaps[..size], inspection.who, inspection.starts.all)
 }
 
-fn route_out_of(inspection: Inspection, area: Area, trail: Trail, gaps: [Gap]) -> Route? {
+fn route_out(inspection: Inspection, subject: Subject, gaps: [Gap]) -> Route? {
   claim if result is some(route) {
-    route.start == area.first and inspection.starts.all.has(route.end)
+    route.start == subject.area.first and inspection.starts.all.has(route.end)
   }
 
   claim every place: Level {
-    if result is some(route) and measure.are_gaps_of(place, trail, inspection.who.width, gaps) {
+    if result is some(route)
+        and measure.are_gaps_of(place, subject.trail, inspection.who.width, gaps) {
       route.can_be_followed(place, inspection.who)
     }
   }
 
-  route = try Route.along(trail.cells(), trail.aloft(), gaps, inspection.who, [area.first])
+  (path, aloft) = (subject.trail.cells(), subject.trail.aloft())
+  route = try Route.along(path, aloft, gaps, inspection.who, [subject.area.first])
   if inspection.starts.all.has(route.end) { route } else { none }
 }

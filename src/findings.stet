@@ -1,8 +1,8 @@
 // The report's data, which is what a designer should go and look at. Its fields are the JSON's.
 import json { Json }
 import ./areas { Area }
-import ./atlas { Hazard }
 import ./grid { Cell, Direction }
+import ./hazard { Hazard }
 import ./reach { MissingWay }
 import ./route { Route }
 

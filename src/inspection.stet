@@ -1,10 +1,12 @@
 // Picks the hazards that are to be listed, and finds a trail for each. Nothing is checked yet.
 import parallel
 import ./areas { Area, Ranking }
-import ./atlas { Atlas, Hazard }
+import ./atlas { Atlas }
 import ./character { Character }
 import ./findings { Findings, Listing }
 import ./grid { Cell }
+import ./hazard { Hazard }
+import ./moves { Moves }
 import ./rectangle { Rectangle }
 import ./starts { Starts }
 import ./survey { Survey }
@@ -20,12 +22,20 @@ pub data Inspection {
   subjects: List<Subject>,
 }
 
-// An error's trail leads from a start to `cell`, and a way out leads from there to a start. Any
-// other is at that cell, and has no moves. It's the area's first, unless a perch has a start in it.
+// A hazard that's to be listed. The trail of a route in ends at `cell`, and any other begins there.
+// An example's has no moves.
 pub data Subject { kind: Hazard, area: Area, cell: Cell, trail: Trail }
 
 fn Subject.at(cell: Cell, kind: Hazard, area: Area) -> Subject {
   Subject { kind, area, cell, trail: Trail { start: cell, strides: [] } }
+}
+
+// Players who begin in the area needn't move, so then the trail only chooses among those starts.
+fn Subject.entered_by(self, take trail: Trail, starts_inside: [Cell]) -> Subject {
+  if starts_inside.is_empty() { return Subject { ..self, trail } }
+
+  start = if starts_inside.has(trail.start) { trail.start } else { starts_inside[0] }
+  Subject.at(start, @kind, @area)
 }
 
 // Counts every hazard in the rectangle, and picks up to `limit` of each kind.
@@ -39,29 +49,7 @@ pub fn Inspection.new(
   starts = Starts(start_cells, found.fits, within)
   atlas = Atlas.of(found, who, starts, within)
   rankings = parallel.map(Hazard.all, kind => ranking(atlas, kind, starts.usable, limit))
-
-  var subjects = Hazard.all.flat_map(kind => {
-    rankings[Int(kind)].largest.map(area => Subject.at(area.first, kind, area))
-  })
-
-  goals = subjects.filter(each => each.kind.is_error).map(each => each.area.first)
-  stranded = subjects.filter(each => each.kind is :leap_out).map(each => each.area.first)
-  var ways_in = trail_search.find(atlas.moves, starts.usable, goals)
-  var ways_out = trail_search.find_out(atlas.moves, starts.usable, stranded)
-  for edit subject in reverse subjects {
-    if subject.kind.is_error {
-      subject.trail = ways_in.pop() else panic("each goal has a trail")
-    } else if subject.kind is :leap_out {
-      subject.trail = ways_out.pop() else panic("each goal has a trail")
-    }
-
-    // Players who begin on a perch needn't move.
-    if rankings[Int(subject.kind)].pins.get(subject.area.first) is some(inside) {
-      start = if inside.has(subject.trail.start) { subject.trail.start } else { inside[0] }
-      subject = Subject.at(start, subject.kind, subject.area)
-    }
-  }
-
+  subjects = subjects_of(rankings, atlas.moves, starts.usable)
   Inspection { who, starts, atlas, rankings, subjects }
 }
 
@@ -71,8 +59,36 @@ fn ranking(atlas: Atlas, kind: Hazard, starts: [Cell], limit: Size) -> Ranking {
     return areas.linked(atlas.reach.trapped, atlas.within, atlas.moves, limit)
   }
 
+  // Only a route in depends on which starts its area has, and a trap never has one.
   cells = atlas.cells_with(kind)
-  areas.touching(cells, limit, pins: starts.filter(start => kind is :perch and cells.has(start)))
+  inside = starts.filter(start => kind.evidence is :route_in and cells.has(start))
+  areas.touching(cells, limit, inside)
+}
+
+// All the trails in are searched for together, and so are those out, since they can share the work.
+fn subjects_of(rankings: [Ranking], legal: Moves, starts: [Cell]) -> List<Subject> {
+  var inward = List<Subject>(), examples = List<Subject>(), outward = List<Subject>()
+  for kind in Hazard.all {
+    listed = rankings[Int(kind)].largest.map(area => Subject.at(area.first, kind, area))
+    match kind.evidence {
+      :route_in => inward.append(listed)
+      :example(_) => examples.append(listed)
+      :route_out => outward.append(listed)
+    }
+  }
+
+  var subjects = List<Subject>()
+  for i, trail in take trail_search.find(legal, starts, inward.map(each => each.cell)) {
+    subject = inward[i]
+    subjects.push(subject.entered_by(trail, rankings[Int(subject.kind)].starts_in(subject.area)))
+  }
+
+  subjects.append(examples)
+  for i, trail in take trail_search.find_out(legal, starts, outward.map(each => each.cell)) {
+    subjects.push(Subject { ..outward[i], trail })
+  }
+
+  subjects
 }
 
 // This has the totals, but lists nothing yet.

@@ -1,9 +1,9 @@
 // The plain cell-by-cell check, written from the rules in README.md. It shares only types with the
 // code that it's compared with.
 import ./areas { Area }
-import ./atlas { Hazard }
 import ./character { Character }
 import ./grid { Cell }
+import ./hazard { Hazard }
 import ./rectangle { Rectangle }
 
 // A level as its designer gives it. Each grid is a list of rows.

@@ -4,9 +4,10 @@ import file_changes { SaveOptions }
 import io
 import parallel
 import system { Disk }
-import ./atlas { Hazard, Maps }
+import ./atlas { Maps }
 import ./findings { Findings }
 import ./grid { Cell }
+import ./hazard { Hazard }
 import ./inspection { Inspection }
 import ./mask { Mask }
 import ./pbm

@@ -2,9 +2,10 @@
 import cores
 import parallel
 import cpu/simd512
-import ./atlas { Hazard, Maps }
+import ./atlas { Maps }
 import ./findings { Findings }
 import ./grid { Cell, Extent, Side }
+import ./hazard { Hazard }
 import ./layer { Layer }
 import ./mask { Mask, stack_count, tile_side }
 import ./png { Color, CompressedRows }
@@ -192,7 +193,7 @@ fn Overlay.new(
       // A route out is traced from its far end, so that every route's last cell is in its hazard.
       for leg in route.legs {
         drawn = Leg { ..leg, from: within.local(leg.from) }
-        legs.push(if listing.kind is :leap_out { turned_back(drawn) } else { drawn })
+        legs.push(if listing.kind.evidence is :route_out { turned_back(drawn) } else { drawn })
       }
     }
   }

@@ -1,7 +1,7 @@
 // Findings as text for people.
 import ./areas { Area }
-import ./atlas { Hazard }
 import ./findings { Example, Findings, Listing }
+import ./hazard { Obstacle }
 import ./route { Leg, Route }
 
 const legs_per_line = 4
@@ -27,7 +27,10 @@ fn add_listing(edit out: Text, listing: Listing) {
   out.add("  {severity}: {listing.total.with_noun(listing.kind.singular, listing.kind.plural)}\n")
   for finding in listing.largest {
     out.add("    {area_text(finding.area)}")
-    if finding.example is some(example) { out.add(": {example_text(listing.kind, example)}") }
+    if listing.kind.evidence is :example(obstacle) and finding.example is some(example) {
+      out.add(": {example_text(obstacle, example)}")
+    }
+
     out.add("\n")
     if finding.route is some(route) { add_route(edit out, route) }
   }
@@ -43,16 +46,15 @@ fn area_text(area: Area) -> Text {
   "{area.cells.with_commas()} cells from {area.northwest} to {area.southeast}"
 }
 
-fn example_text(kind: Hazard, example: Example) -> Text {
-  obstacle = match kind {
-    :trap_drop | :safe_drop => "the floor falls {-example.rise}"
+fn example_text(obstacle: Obstacle, example: Example) -> Text {
+  outcome = match obstacle {
+    :drop => "the floor falls {-example.rise}"
     :lip => "the floor rises {example.rise}"
     :low_ceiling => "the headroom is {example.headroom}"
     :jut => "the wall juts out by a cell"
-    :trap | :perch | :leap_out => panic("a hazard with a route has no example")
   }
 
-  "going {example.direction.name} from {example.from}, {obstacle}"
+  "going {example.direction.name} from {example.from}, {outcome}"
 }
 
 fn add_route(edit out: Text, route: Route) {

@@ -1,9 +1,9 @@
 import io
 import system { FakeDisk }
-import ./atlas { Hazard }
 import ./character { Character }
 import ./confirm
 import ./evidence { Mismatch }
+import ./hazard { Hazard }
 import ./inspection { Inspection }
 import ./rectangle { Rectangle }
 import ./survey

@@ -1,9 +1,9 @@
 // The command's masks, report and exit code, against the plain model's.
 import json
 import server/scenarios { read_file_bytes, run_command }
-import /src/atlas { Hazard }
 import /src/confirm
 import /src/grid { Cell, Extent }
+import /src/hazard { Hazard }
 import /src/model { Model, World }
 import /src/plain_files { Format, pbm_file }
 import /src/worlds {

@@ -1,8 +1,8 @@
 // What the tests in this folder share. They run the real main on a simulated machine.
 import json { Json }
 import server/scenarios { CommandResult, read_file_bytes, write_file }
-import /src/atlas { Hazard }
 import /src/character { Character }
+import /src/hazard { Hazard }
 import /src/main
 import /src/model { World }
 import /src/plain_files { Format, pgm_file }

@@ -6,11 +6,10 @@
 //     ##??##    # is wall, . isn't, and ? may be either. The top row may lack one of its ends.
 //     ?@##.?    The body comes from the left, and its front corner is at the @.
 //     ?....?    The bump is no longer than the body is wide.
-import masks
 import ./character { Character }
 import ./grid { Cell, Direction, Side }
 import ./level { overhang }
-import ./mask { Run, add_run, tile_side }
+import ./mask { Run, add_run, bits_where, each_bit, tile_side }
 import ./movement { Gap }
 import ./moves { Slab, TileMoves }
 import ./ring { Ring }
@@ -45,31 +44,31 @@ pub inline fn Bumps.add_tile(
     rows |= u64(corners[y] != 0) << y
   }
 
-  while rows != 0 {
-    y = masks.first_set_bit(rows)
-    rows = masks.clear_first_set_bit(rows)
-    exits = Slab {
-      north: tile.north[y],
-      east: tile.east[y],
-      south: tile.south[y],
-      west: tile.west[y],
-    }
-
+  each_bit(rows, y => {
     for ahead in Direction.all {
-      var caught: u64 = 0
-      for wall in ahead.sides() {
-        var left = corners[y] & ~exits.toward(ahead) & ~exits.toward(wall)
-        while left != 0 {
-          x = masks.first_set_bit(left)
-          center = Cell { x: stack * tile_side + x, y: band * tile_side + y }
-          caught |= u64(cells.has_bump(who, center, gap_at(x, y), ahead, wall)) << x
-          left = masks.clear_first_set_bit(left)
-        }
-      }
+      caught = cornered_where(corners[y], tile.exits(y), ahead, (x, wall) => {
+        center = Cell { x: stack * tile_side + x, y: band * tile_side + y }
+        cells.has_bump(who, center, gap_at(x, y), ahead, wall)
+      })
 
       add_run(edit @ahead[Int(ahead)], Run(caught, stack, y, y + 1))
     }
+  })
+}
+
+// Returns those of a row's cells that have no move ahead, nor to a side for which the test passes.
+inline fn cornered_where(
+  row: u64,
+  exits: Slab,
+  ahead: Direction,
+  test: fn(Int, Direction) -> Bool,
+) -> u64 {
+  var passed: u64 = 0
+  for wall in ahead.sides() {
+    passed |= bits_where(row & ~exits.toward(ahead) & ~exits.toward(wall), x => test(x, wall))
   }
+
+  passed
 }
 
 fn Cells.has_bump(

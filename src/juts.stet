@@ -5,9 +5,8 @@
 //
 // The survey has found the bumps whose cells have that shape. This adds whatever a player can step
 // around as if it had, such as on a slope, or beside a gap in the wall.
-import masks
 import ./grid { Cell, Direction, Side }
-import ./mask { Mask, Run, add_run, tile_side }
+import ./mask { Mask, Run, add_run, bits_where, tile_side }
 import ./moves { Moves }
 
 // Returns the cells where a jut stops the character. `ground` has those to try in each slab.
@@ -37,15 +36,11 @@ pub simd fn find(ground: [u64], legal: Moves, bumps: [Mask], width: Side) -> Mas
 }
 
 inline fn caught_among(corners: u64, origin: Cell, legal: Moves, width: Side) -> u64 {
-  var left = corners, caught: u64 = 0
-  while left != 0 {
-    x = masks.first_set_bit(left)
-    cell = Cell { ..origin, x: origin.x + x }
-    for ahead in Direction.all { caught |= u64(must_sidestep(legal, width, cell, ahead)) << x }
-    left = masks.clear_first_set_bit(left)
-  }
-
-  caught
+  bits_where(corners, x => {
+    Direction.all.any(
+      ahead => must_sidestep(legal, width, Cell { ..origin, x: origin.x + x }, ahead)
+    )
+  })
 }
 
 pub inline fn must_sidestep(legal: Moves, width: Side, cell: Cell, ahead: Direction) -> Bool {

@@ -2,12 +2,11 @@
 //
 // One ledge can have over a hundred landings each way, so the leaps themselves aren't kept. They're
 // worked out from the ledges as they're needed.
-import masks
 import ./character { Character }
 import ./flood { Course }
 import ./grid { Cell, Extent }
 import ./ledges { Ledge, Ledges, each_column }
-import ./mask { band_count, stack_count, tile_side }
+import ./mask { band_count, each_bit, stack_count, tile_side }
 import ./movement { opening }
 import ./moves { bit_of }
 
@@ -93,9 +92,8 @@ pub inline fn Leaps.each_from(
   if words.is_empty() { return }
 
   for i, (in_row, in_column) in words[origin.y % tile_side..][..rows] {
-    var left = bits & (in_row | in_column)
-    while left != 0 {
-      from = Cell { x: origin.x + masks.first_set_bit(left), y: origin.y + i }
+    each_bit(bits & (in_row | in_column), bit => {
+      from = Cell { x: origin.x + bit, y: origin.y + i }
       if (in_row & bit_of(from)) != 0 {
         @each_along(@rows[from.y], from.x, course, x => visit(from, Cell { ..from, x }))
       }
@@ -103,9 +101,7 @@ pub inline fn Leaps.each_from(
       if (in_column & bit_of(from)) != 0 {
         @each_along(@columns[from.x], from.y, course, y => visit(from, Cell { ..from, y }))
       }
-
-      left = masks.clear_first_set_bit(left)
-    }
+    })
   }
 }
 

@@ -5,7 +5,7 @@
 import masks { bitmask_x32 }
 import cpu/simd512
 import ./character { Character }
-import ./mask { tile_side }
+import ./mask { each_bit, tile_side }
 import ./movement { Gap, opening }
 import ./sketch { Field }
 
@@ -93,12 +93,7 @@ inline fn edges(who: Character, grounds: [u16], beside: [u16]) -> u64 {
 
 // Visits each cell of either word, with whether it's in each.
 inline fn each_edge(back: u64, ahead: u64, visit: fn(Int, Bool, Bool)) {
-  var left = back | ahead
-  while left != 0 {
-    x = masks.first_set_bit(left)
-    visit(x, ((back >> x) & 1) != 0, ((ahead >> x) & 1) != 0)
-    left = masks.clear_first_set_bit(left)
-  }
+  each_bit(back | ahead, x => visit(x, ((back >> x) & 1) != 0, ((ahead >> x) & 1) != 0))
 }
 
 // Returns the opening over part of a tile's row. It goes over all of it, which takes no branches.

@@ -145,6 +145,22 @@ pub inline fn mark_rows(edit words: Words, top: Int, bottom: Int, bits: u64) {
   }
 }
 
+// Visits the position of each bit that's set, from the lowest.
+pub inline fn each_bit(word: u64, visit: fn(Lane64)) {
+  var left = word
+  while left != 0 {
+    visit(masks.first_set_bit(left))
+    left = masks.clear_first_set_bit(left)
+  }
+}
+
+// Returns those of a word's bits whose positions pass a test. It only tries the ones that are set.
+pub inline fn bits_where(word: u64, test: fn(Lane64) -> Bool) -> u64 {
+  var passed: u64 = 0
+  each_bit(word, x => { passed |= u64(test(x)) << x })
+  passed
+}
+
 // Cuts a tile's rows above each one that has a bit in `cuts`, and visits the pieces in order.
 pub inline fn each_span(cuts: u64, visit: fn(Int, Int)) {
   var top = 0, left = cuts & ~1

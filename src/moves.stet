@@ -21,6 +21,10 @@ pub data TileMoves {
   west: Words = [0; tile_side],
 }
 
+pub inline fn TileMoves.exits(self, y: Int) -> Slab {
+  Slab { north: @north[y], east: @east[y], south: @south[y], west: @west[y] }
+}
+
 // The slabs of a band's tiles, from the west. Each tile has a bit for each row that begins a slab.
 pub data Band { tops: List<u64> = [], slabs: List<Slab> = [] }
 

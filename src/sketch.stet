@@ -4,7 +4,7 @@
 // that may not be so, and the rules are only applied to those.
 import masks { Lane32, Lane64, bitmask_x32 }
 import ./character { Character }
-import ./mask { Words, tile_side }
+import ./mask { Words, each_bit, tile_side }
 import ./movement { Climber, Gap }
 import ./moves { TileMoves }
 
@@ -209,11 +209,7 @@ inline fn shifted_in(word: u64, is_set: Bool) -> u64 {
 
 inline fn each_half_row(rows: [u64; 2], visit: fn(HalfRow)) {
   for side in 0..2 {
-    var left = rows[side]
-    while left != 0 {
-      visit(HalfRow { west: side * half, y: masks.first_set_bit(left) })
-      left = masks.clear_first_set_bit(left)
-    }
+    each_bit(rows[side], y => visit(HalfRow { west: side * half, y }))
   }
 }
 

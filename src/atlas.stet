@@ -2,9 +2,9 @@
 import parallel
 import ./character { Character }
 import ./drops
-import ./grid { Cell }
+import ./grid { Cell, Direction, Side }
 import ./hazard { Hazard }
-import ./juts
+import ./juts { JutFinder }
 import ./mask { Mask }
 import ./moves { Moves, bit_of }
 import ./reach { Reach }
@@ -12,13 +12,13 @@ import ./rectangle { Rectangle }
 import ./starts { Starts }
 import ./survey { Survey }
 
-// The bumps, the moves and the reach are the whole level's, since a player doesn't stop at the
-// rectangle's edge. The other masks only have cells in it.
+// The juts' shapes, the moves and the reach are the whole level's, since a player doesn't stop at
+// the rectangle's edge. The other masks only have cells in it.
 pub data Atlas {
   within: Rectangle,
   fits: Mask,
   crouches: Mask,
-  bumps: List<Mask>,
+  jut_shapes: List<Mask>,
   moves: Moves,
   reach: Reach,
   traps: Mask,
@@ -32,11 +32,11 @@ pub data Atlas {
 }
 
 pub fn Atlas.of(take found: Survey, who: Character, starts: Starts, within: Rectangle) -> Atlas {
-  Survey { fits, crouches, trespasses, lips, low_ceilings, bumps, moves } = take found
+  Survey { fits, crouches, trespasses, lips, low_ceilings, jut_shapes, moves } = take found
   reach = Reach.of(moves, starts.usable)
   (falls, caught) = parallel.both_complete(
     () => drops.find(moves, reach),
-    () => juts.find(reach.reached, moves, bumps, who.width),
+    () => JutFinder { legal: moves, shapes: jut_shapes, width: who.width }.find(reach.reached),
   )
 
   Atlas {
@@ -51,7 +51,7 @@ pub fn Atlas.of(take found: Survey, who: Character, starts: Starts, within: Rect
     leap_outs: reach.leap_outs(moves, starts.usable).cut_to(within),
     fits: fits.cut_to(within),
     crouches: crouches.cut_to(within),
-    bumps,
+    jut_shapes,
     moves,
     reach,
   }
@@ -60,6 +60,10 @@ pub fn Atlas.of(take found: Survey, who: Character, starts: Starts, within: Rect
 // The cell can be anywhere in the level.
 pub fn Atlas.is_trapped(self, cell: Cell) -> Bool {
   (@reach.trapped[@moves.slab_at(@moves.word_of(cell))] & bit_of(cell)) != 0
+}
+
+pub fn Atlas.has_jut(self, width: Side, cell: Cell, ahead: Direction) -> Bool {
+  JutFinder { legal: @moves, shapes: @jut_shapes, width }.stops(cell, ahead)
 }
 
 // What's saved of an atlas. It takes much less room, since it has no moves. The masks have the

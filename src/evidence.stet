@@ -3,7 +3,6 @@ import ./findings { Example, Finding }
 import ./grid { Cell, Direction }
 import ./hazard { Hazard, Obstacle }
 import ./inspection { Inspection, Subject }
-import ./juts
 import ./level { Level }
 import ./measure
 import ./movement { Gap }
@@ -86,8 +85,7 @@ fn example(
         and atlas.is_trapped(to) == (subject.kind is :trap_drop)
       :lip => movement.is_lip(who, behind, ahead)
       :low_ceiling => movement.is_low_ceiling(who, behind, ahead)
-      :jut => atlas.bumps[Int(direction)].has(from)
-        or juts.must_sidestep(atlas.moves, who.width, from, direction)
+      :jut => atlas.has_jut(who.width, from, direction)
     }
 
     if meets_it and site.extent().has(to) {

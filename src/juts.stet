@@ -3,14 +3,19 @@
 // A jut is one cell deep, and no longer than the character is wide. The wall has to carry on in
 // the same line behind it, or else every step of a diagonal wall would be one.
 //
-// The survey has found the bumps whose cells have that shape. This adds whatever a player can step
-// around as if it had, such as on a slope, or beside a gap in the wall.
+// There are two signs of one, and either will do. jut_shapes looks for a bump in the wall's own
+// cells, which it has to do while the survey has their heights. jut_detours looks at the moves.
 import ./grid { Cell, Direction, Side }
+import ./jut_detours { must_sidestep }
 import ./mask { Mask, Run, add_run, bits_where, tile_side }
-import ./moves { Moves }
+import ./moves { Moves, bit_of }
+
+// `shapes` has the survey's mask for each direction.
+pub data JutFinder { legal: read Moves, shapes: [Mask], width: Side }
 
 // Returns the cells where a jut stops the character. `ground` has those to try in each slab.
-pub simd fn find(ground: [u64], legal: Moves, bumps: [Mask], width: Side) -> Mask {
+pub simd fn JutFinder.find(self, ground: [u64]) -> Mask {
+  legal = @legal
   var caught = Mask.empty(legal.extent)
   legal.each_tile((stack, band, first, end) => {
     for slab in first..end {
@@ -25,8 +30,11 @@ pub simd fn find(ground: [u64], legal: Moves, bumps: [Mask], width: Side) -> Mas
         exits = legal.exits(legal.word_of(origin))
         corners = by_a_wall & ~(exits.north & exits.south)
         var bits: u64 = 0
-        for each in bumps { bits |= corners & each.word(origin) }
-        bits |= caught_among(corners ^ bits, origin, legal, width)
+        for ahead in Direction.all {
+          untried = corners & ~exits.toward(ahead) & ~bits
+          if untried != 0 { bits |= @stopped_among(untried, origin, ahead) }
+        }
+
         add_run(edit caught.bands[band], Run(bits, stack, row, row + 1))
       }
     }
@@ -35,39 +43,16 @@ pub simd fn find(ground: [u64], legal: Moves, bumps: [Mask], width: Side) -> Mas
   caught
 }
 
-inline fn caught_among(corners: u64, origin: Cell, legal: Moves, width: Side) -> u64 {
-  bits_where(corners, x => {
-    Direction.all.any(
-      ahead => must_sidestep(legal, width, Cell { ..origin, x: origin.x + x }, ahead)
-    )
+pub fn JutFinder.stops(self, cell: Cell, ahead: Direction) -> Bool {
+  @stopped_among(bit_of(cell), @legal.origin_of(@legal.word_of(cell)), ahead) != 0
+}
+
+// Returns those of a word's cells that have a jut ahead. `origin` is the word's bit 0.
+inline fn JutFinder.stopped_among(self, cells: u64, origin: Cell, ahead: Direction) -> u64 {
+  by_shape = cells & @shapes[Int(ahead)].word(origin)
+  by_detour = bits_where(cells ^ by_shape, x => {
+    must_sidestep(@legal, @width, Cell { ..origin, x: origin.x + x }, ahead)
   })
-}
 
-pub inline fn must_sidestep(legal: Moves, width: Side, cell: Cell, ahead: Direction) -> Bool {
-  not legal.allows(cell, ahead)
-    and ahead.sides()
-      .any(wall => not legal.allows(cell, wall) and rejoins_wall(legal, width, cell, ahead, wall))
-}
-
-// Steps one cell away from the wall, goes past what's in the way, and steps back.
-inline fn rejoins_wall(
-  legal: Moves,
-  width: Side,
-  cell: Cell,
-  ahead: Direction,
-  wall: Direction,
-) -> Bool {
-  if not legal.allows(cell, wall.opposite()) { return false }
-
-  // A jut that's n cells long is in the body's way for n + width - 1 cells.
-  var here = cell.toward(wall.opposite())
-  for passed in 0..2 * width {
-    if not legal.allows(here, ahead) { return false }
-    here = here.toward(ahead)
-    if legal.allows(here, wall) {
-      return passed > 0 and not legal.allows(here.toward(wall), wall)
-    }
-  }
-
-  false
+  by_shape | by_detour
 }

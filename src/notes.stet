@@ -1,6 +1,6 @@
 // What the survey writes down about each band, and what it means for that to be right.
-import ./bumps { Bumps }
 import ./character { Character }
+import ./jut_shapes { JutShapes }
 import ./ledges { Ledges }
 import ./level { Level, fits_nowhere }
 import ./mask { Run, band_count, covers, stack_count, tile_side }
@@ -14,7 +14,7 @@ pub data Notes {
   trespasses: List<Run> = [],
   lips: List<Run> = [],
   low_ceilings: List<Run> = [],
-  bumps: Bumps = Bumps {},
+  jut_shapes: JutShapes = JutShapes {},
   moves: Band = Band {},
   ledges: Ledges = Ledges {},
 }
@@ -81,7 +81,7 @@ pub fn Notes.clear(edit self) {
   @trespasses.clear()
   @lips.clear()
   @low_ceilings.clear()
-  @bumps = Bumps {}
+  @jut_shapes = JutShapes {}
   @moves.tops.clear()
   @moves.slabs.clear()
   @ledges = Ledges {}

@@ -21,7 +21,7 @@ pub data Survey {
   trespasses: Mask,  // The body rests on a forbidden cell. It means nothing where it doesn't fit.
   lips: Mask,
   low_ceilings: Mask,
-  bumps: List<Mask>,  // A bump on a wall stops the body. There's one for each direction.
+  jut_shapes: List<Mask>,  // A bump on a wall stops the body. There's one for each direction.
   moves: Moves,
 }
 
@@ -185,9 +185,9 @@ fn Survey.of(extent: Extent, who: Character, take bands: List<Notes>) -> Survey 
     trespasses: gathered(extent, i => bands[i].trespasses.take()),
     lips: gathered(extent, i => bands[i].lips.take()),
     low_ceilings: gathered(extent, i => bands[i].low_ceilings.take()),
-    bumps: List.filled_by(
+    jut_shapes: List.filled_by(
       Direction.all.size,
-      direction => gathered(extent, i => bands[i].bumps.ahead[direction].take()),
+      direction => gathered(extent, i => bands[i].jut_shapes.ahead[direction].take()),
     ),
     moves: Moves.of(extent, slabs, leaps),
   }

@@ -2,10 +2,10 @@
 import masks { Lane64 }
 import cpu/simd512
 import ./block { Block }
-import ./bumps { Bumps, Cells }
 import ./character { Character }
 import ./extreme { Extreme, limits, square_within }
 import ./grid { Cell, Extent, Side }
+import ./jut_shapes { Cells, JutShapes }
 import ./level { Level, overhang }
 import ./mask { add_full_tile, add_tile, tile_side }
 import ./movement { Gap }
@@ -50,8 +50,8 @@ pub fn Plan.new(extent: Extent, take cast: List<Character>, wants_relief: Bool) 
   }
 }
 
-// Looking for bumps takes this many more rows of heights, both north and south of a block.
-fn Plan.lookahead(self) -> Size { bumps.lookahead(@widest) }
+// Looking for juts takes this many more rows of heights, both north and south of a block.
+fn Plan.lookahead(self) -> Size { jut_shapes.lookahead(@widest) }
 
 // Most blocks have no ceiling that's low enough to matter, and no forbidden cell.
 pub type Sweep {
@@ -334,7 +334,7 @@ simd fn Sweep.survey_tile(edit self, who: Character, stack: Size, band: Size, ed
   if @has_roofs or @sketch.draw_in_the_open(who, grounds) {
     add_tile(edit notes.lips, level_stack, @sketch.lips)
     notes.moves.add_tile(@sketch.moves)
-    @add_bumps(who, stack, band, edit notes.bumps)
+    @add_jut_shapes(who, stack, band, edit notes.jut_shapes)
   } else {
     notes.moves.add_open_tile()
   }
@@ -351,7 +351,7 @@ simd fn Sweep.survey_tile(edit self, who: Character, stack: Size, band: Size, ed
 }
 
 // The sketch has to have the tile's moves.
-simd fn Sweep.add_bumps(self, who: Character, stack: Size, band: Size, edit found: Bumps) {
+simd fn Sweep.add_jut_shapes(self, who: Character, stack: Size, band: Size, edit found: JutShapes) {
   grounds = @plan.field(@grounds, who.width, stack, band)
   roofs = @plan.field(@roofs, who.width, stack, band)
   cells = Cells { floors: @floors, ceilings: @ceilings }

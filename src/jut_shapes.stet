@@ -1,4 +1,4 @@
-// Finds the bumps on straight walls, from the level's own cells.
+// Finds a jut by its shape, which is a bump on a straight wall, from the level's own cells.
 //
 // Where a body fits doesn't show them all, since two bumps with less than its width between them
 // keep it out just as one long one does. So at each cell where it's cornered, we look for this:
@@ -14,8 +14,8 @@ import ./movement { Gap }
 import ./moves { Slab, TileMoves }
 import ./ring { Ring }
 
-// A band's cells where a bump stops the body, for each way that it may be going.
-pub data Bumps { ahead: [List<Run>; 4] = [[], [], [], []] }
+// A band's cells where a bump stops the body, for each direction that it may be going in.
+pub data JutShapes { ahead: [List<Run>; 4] = [[], [], [], []] }
 
 // Returns how many cells further than a neighbor's footprint we may have to look.
 pub fn lookahead(width: Side) -> Size { width + 1 }
@@ -29,7 +29,7 @@ inline fn Cells.gap(self, cell: Cell) -> Gap {
 }
 
 // Adds a tile after all the others in a band. `gap_at` takes a column and a row of the tile.
-pub inline fn Bumps.add_tile(
+pub inline fn JutShapes.add_tile(
   edit self,
   who: Character,
   tile: TileMoves,

@@ -45,10 +45,8 @@ pub spec fn Direction.ahead(self, from: (Int, Int), cells: Int) -> (Int, Int) {
   }
 }
 
-pub fn Cell.toward(self, direction: Direction) -> Cell {
-  require Int.min_value() < @x < Int.max_value(), Int.min_value() < @y < Int.max_value()
-
-  Cell { x: @x + direction.dx, y: @y + direction.dy }
+pub inline fn Cell.toward(self, direction: Direction, cells: Int = 1) -> Cell {
+  Cell { x: @x + direction.dx * cells, y: @y + direction.dy * cells }
 }
 
 pub type Side = Size where it >= 1

@@ -202,7 +202,7 @@ fn cut(walks: [Walk], number: Size, edit stretches: List<Stretch>) {
         :west => from.x.floor_mod(sector.columns) + 1
       })
 
-      cell = Cell { x: cell.x + count * direction.dx, y: cell.y + count * direction.dy }
+      cell = cell.toward(direction, count)
       stretches.push(Stretch(number, first, from, cell, walk.width))
       (first, left) = (first + count, left - count)
     }

@@ -11,7 +11,6 @@ import ./mask { Mask, stack_count, tile_side }
 import ./png { Color, CompressedRows }
 import ./rectangle { Rectangle }
 import ./relief { Relief }
-import ./route { Leg }
 import ./terrain { Terrain }
 
 table Ink   | color: Color {
@@ -174,7 +173,7 @@ type Overlay {
   solid: read Mask,
   no_room: Mask,
   maps: read Maps,
-  legs: List<Leg>,
+  legs: List<Rectangle>,
   starts: List<Cell>,
 }
 
@@ -185,15 +184,16 @@ fn Overlay.new(
   starts: [Cell],
   within: Rectangle,
 ) -> Overlay {
-  var legs = List<Leg>()
+  var legs = List<Rectangle>()
   for listing in found.hazards {
     for finding in listing.largest {
       route = finding.route else continue
 
-      // A route out is traced from its far end, so that every route's last cell is in its hazard.
+      // The cell at the hazard's end is left as it is, since it may be all there is of the hazard.
+      skipped = if listing.kind.evidence is :route_out { 1 } else { 0 }
       for leg in route.legs {
-        drawn = Leg { ..leg, from: within.local(leg.from) }
-        legs.push(if listing.kind.evidence is :route_out { turned_back(drawn) } else { drawn })
+        first = within.local(leg.from).toward(leg.direction, skipped)
+        legs.push(Rectangle.between(first, first.toward(leg.direction, leg.cells - 1)))
       }
     }
   }
@@ -205,12 +205,6 @@ fn Overlay.new(
     legs,
     starts: starts.map(start => within.local(start)),
   }
-}
-
-fn turned_back(leg: Leg) -> Leg {
-  direction = leg.direction
-  end = Cell { x: leg.from.x + direction.dx * leg.cells, y: leg.from.y + direction.dy * leg.cells }
-  Leg { ..leg, from: end, direction: direction.opposite() }
 }
 
 // Some rows of one band. Each pixel is its ink's number times `shades`, plus its shade.
@@ -286,8 +280,8 @@ fn Sheet.paint(edit self, ground: Sheet, overlay: Overlay) {
   @fill(overlay.maps.unreached, :unreached)
   @fill(overlay.maps.reached_crouching, :crouching)
   for kind in reverse Hazard.all { @fill(overlay.maps.hazards[Int(kind)], ink_for(kind)) }
-  for leg in overlay.legs { @trace(leg) }
-  for start in overlay.starts { @fill_box(start, start, :start) }
+  for leg in overlay.legs { @fill_rectangle(leg, :trail) }
+  for start in overlay.starts { @fill_rectangle(Rectangle.between(start, start), :start) }
 }
 
 simd fn Sheet.fill(edit self, cells: Mask, ink: Ink) {
@@ -316,21 +310,12 @@ simd fn Sheet.fill(edit self, cells: Mask, ink: Ink) {
   }
 }
 
-// The last cell is left as it is, since it may be all there is of the hazard.
-inline fn Sheet.trace(edit self, leg: Leg) {
-  (direction, steps) = (leg.direction, leg.cells - 1)
-  @fill_box(
-    leg.from,
-    Cell { x: leg.from.x + direction.dx * steps, y: leg.from.y + direction.dy * steps },
-    :trail,
-  )
-}
-
-// Paints as much of a box as is on the sheet.
-inline fn Sheet.fill_box(edit self, corner: Cell, opposite: Cell, ink: Ink) {
-  for y in max(min(corner.y, opposite.y), @top)..min(max(corner.y, opposite.y) + 1, @bottom) {
+// Paints as much of it as is on the sheet.
+inline fn Sheet.fill_rectangle(edit self, part: Rectangle, ink: Ink) {
+  (top, bottom) = part.rows_among(@top, @bottom)
+  for y in top..bottom {
     edit row = @pixels.chunk(y - @top, @pitch)
-    for x in max(min(corner.x, opposite.x), 0)..min(max(corner.x, opposite.x) + 1, @columns) {
+    for x in max(part.northwest.x, 0)..min(part.southeast.x + 1, @columns) {
       row[x] = inked(row[x], ink)
     }
   }

@@ -28,6 +28,14 @@ pub fn Rectangle.whole(level: Extent) -> Rectangle {
   }
 }
 
+// The cells may be any two opposite corners.
+pub inline fn Rectangle.between(one: Cell, other: Cell) -> Rectangle {
+  Rectangle {
+    northwest: Cell { x: min(one.x, other.x), y: min(one.y, other.y) },
+    southeast: Cell { x: max(one.x, other.x), y: max(one.y, other.y) },
+  }
+}
+
 pub fn Rectangle.extent(self) -> Extent {
   Extent { columns: @southeast.x - @northwest.x + 1, rows: @southeast.y - @northwest.y + 1 }
 }

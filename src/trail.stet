@@ -83,11 +83,10 @@ fn Trail.is_walking(self, direction: Direction) -> Bool {
 }
 
 pub fn Trail.reversed(self) -> Trail {
+  var end = @start
+  for stride in @strides { end = end.toward(stride.direction, stride.cells) }
   Trail {
-    start: Cell {
-      x: @start.x + @strides.sum(stride => stride.direction.dx * stride.cells),
-      y: @start.y + @strides.sum(stride => stride.direction.dy * stride.cells),
-    },
+    start: end,
     strides: @strides.reversed()
       .map(stride => Stride { ..stride, direction: stride.direction.opposite() }),
   }

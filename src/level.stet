@@ -3,6 +3,7 @@ import ./extreme { Extreme, Split, columns_split, limits, same_in_part }
 import ./grid { Cell, Extent, Grid, Side }
 import ./movement { Gap }
 import ./character { Character }
+import ./rectangle { Rectangle }
 
 // A cell is solid if its ceiling isn't above its floor.
 pub data Level { floor: Grid, ceiling: Grid } where ceiling.extent == floor.extent
@@ -12,6 +13,11 @@ pub fn Level.extent(self) -> Extent { @floor.extent }
 // A footprint is a square that's centered on its cell. This is how far it reaches to the west and
 // to the north. With an even width, it reaches one cell further to the east and the south.
 pub fn overhang(width: Side) -> Size { (width - 1) / 2 }
+
+pub inline fn footprint(center: Cell, width: Side) -> Rectangle {
+  northwest = Cell { x: center.x - overhang(width), y: center.y - overhang(width) }
+  Rectangle.at(northwest, Extent { columns: width, rows: width })
+}
 
 // The space for a body that's centered on a cell, as claims speak of it. The cell can be anywhere.
 pub spec fn Level.gap(self, x: Int, y: Int, width: Int) -> Gap {

@@ -4,8 +4,9 @@
 // close together, so their straight stretches are grouped, and each group is read at once.
 import cores
 import ./grid { Cell, Direction, Extent, Side }
-import ./level { Level, gap_in_part, overhang }
+import ./level { Level, footprint, gap_in_part }
 import ./movement { Gap }
+import ./rectangle { Rectangle }
 import ./terrain { Terrain }
 import ./trail { Stride, Trail, begins_at_its_start, goes_straight, length }
 
@@ -20,42 +21,20 @@ const call_cost = 256
 
 const jobs_wanted = 32
 
-// A rectangle, which doesn't include its east and south edges.
-data Frame { west: Int, north: Int, east: Int, south: Int }
-
-fn Frame.corner(self) -> Cell { Cell { x: @west, y: @north } }
-
-fn Frame.extent(self) -> Extent { Extent { columns: @east - @west, rows: @south - @north } }
-
-fn Frame.is_within(self, extent: Extent) -> Bool {
-  @west >= 0 and @north >= 0 and @east <= extent.columns and @south <= extent.rows
-}
-
-fn Frame.cost(self) -> Int { (@south - @north) * (@east - @west + call_cost) }
-
-fn Frame.hull(self, other: Frame) -> Frame {
-  Frame {
-    west: min(@west, other.west),
-    north: min(@north, other.north),
-    east: max(@east, other.east),
-    south: max(@south, other.south),
-  }
-}
+fn cost_to_read(frame: Rectangle) -> Int { frame.rows() * (frame.columns() + call_cost) }
 
 // Some cells of a walk, which begin at its cell number `first`. `frame` has all their footprints.
-type Stretch { walk: Size, first: Size, from: Cell, to: Cell, width: Side, frame: Frame }
+type Stretch { walk: Size, first: Size, from: Cell, to: Cell, width: Side, frame: Rectangle }
   claim @from.x == @to.x or @from.y == @to.y
-  claim @frame.west == min(@from.x, @to.x) - (@width - 1) / 2
-  claim @frame.north == min(@from.y, @to.y) - (@width - 1) / 2
-  claim @frame.east == @frame.west + (@to.x - @from.x).abs() + @width
-  claim @frame.south == @frame.north + (@to.y - @from.y).abs() + @width
+  claim @frame.northwest.x == min(@from.x, @to.x) - (@width - 1) / 2
+  claim @frame.northwest.y == min(@from.y, @to.y) - (@width - 1) / 2
+  claim @frame.southeast.x == max(@from.x, @to.x) + @width / 2
+  claim @frame.southeast.y == max(@from.y, @to.y) + @width / 2
 
 fn Stretch.new(walk: Size, first: Size, from: Cell, to: Cell, width: Side) -> Stretch {
   require from.x == to.x or from.y == to.y
 
-  (west, north) = (min(from.x, to.x) - overhang(width), min(from.y, to.y) - overhang(width))
-  (east, south) = (west + (to.x - from.x).abs() + width, north + (to.y - from.y).abs() + width)
-  Stretch { walk, first, from, to, width, frame: Frame { west, north, east, south } }
+  Stretch { walk, first, from, to, width, frame: footprint(from, width).hull(footprint(to, width)) }
 }
 
 spec fn Stretch.size(self) -> Int { (@to.x - @from.x).abs() + (@to.y - @from.y).abs() + 1 }
@@ -88,7 +67,7 @@ fn Stretch.family(self) -> (Int, Int, Bool) {
   (@from.y / sector.rows, @from.x / sector.columns, @from.x != @to.x)
 }
 
-data Group { frame: Frame, stretches: List<Stretch> }
+data Group { frame: Rectangle, stretches: List<Stretch> }
 
 spec fn Group.is_part_of(self, walks: [Walk]) -> Bool {
   every each in @stretches { each.is_part_of(walks) }
@@ -121,7 +100,7 @@ pub fn gaps_along(site: Terrain, walks: [Walk]) -> List<List<Gap>> {
   var stretches = List<Stretch>()
   for number in 0..walks.size { cut(walks, number, edit stretches) }
   extent = site.extent()
-  stretches.retain(each => each.frame.is_within(extent))
+  stretches.retain(each => each.frame.is_in(extent))
 
   groups = grouped(stretches)
   jobs = groups.chunks(max(groups.size.ceil_div(jobs_wanted), 1)).list()
@@ -222,7 +201,8 @@ fn grouped(take stretches: List<Stretch>) -> List<Group> {
   for each in stretches {
     if edit groups.last() is some(last)
         and last.stretches[0].family() == each.family()
-        and last.frame.hull(each.frame).cost() <= last.frame.cost() + each.frame.cost() {
+        and cost_to_read(last.frame.hull(each.frame))
+          <= cost_to_read(last.frame) + cost_to_read(each.frame) {
       last.frame = last.frame.hull(each.frame)
       last.stretches.push(each)
     } else {
@@ -260,13 +240,13 @@ fn measure(site: Terrain, groups: [Group]) -> List<Measured> {
       if site.holds(place) { are_from(place, groups, found) }
     }
 
-    part = site.window(group.frame.corner(), group.frame.extent())
+    part = site.window(group.frame.northwest, group.frame.extent())
     for stretch in group.stretches {
       invariant every place: Level {
         if site.holds(place) { are_from(place, groups, found) }
       }
 
-      found.push(Measured { stretch, gaps: stretch.gaps_in(part, group.frame.corner()) })
+      found.push(Measured { stretch, gaps: stretch.gaps_in(part, group.frame.northwest) })
     }
   }
 
@@ -279,13 +259,13 @@ fn Stretch.gaps_in(self, part: Level, origin: Cell) -> List<Gap> {
     if place.has_part(origin, part) { @has_gaps(place, result) }
   }
 
-  corner = Cell { x: @frame.west - origin.x, y: @frame.north - origin.y }
+  corner = Cell { x: @frame.northwest.x - origin.x, y: @frame.northwest.y - origin.y }
   var gaps = part.gaps_in_line(corner, @frame.extent())
   spec direction = if @from.y != @to.y { Direction.south } else { Direction.east }
   prove every i in 0..gaps.size {
     every place: Level {
       if place.has_part(origin, part) {
-        (west, north) = direction.ahead((@frame.west, @frame.north), i)
+        (west, north) = direction.ahead((@frame.northwest.x, @frame.northwest.y), i)
         gaps[i] == place.gap_from(west, north, @width)
       }
     }

@@ -1,7 +1,7 @@
-// The part of a level that's checked.
-import ./grid { Cell, Extent }
+// A rectangle of cells, such as the part of a level that's checked, or a part that's read.
+import ./grid { Cell, Extent, Side }
 
-// Both corners are included.
+// Both corners are included. It needn't lie in the level.
 pub data Rectangle { northwest: Cell, southeast: Cell }
   where northwest.x <= southeast.x and northwest.y <= southeast.y
 
@@ -21,12 +21,14 @@ pub Rectangle is FromText {
   }
 }
 
-pub fn Rectangle.whole(level: Extent) -> Rectangle {
+pub inline fn Rectangle.at(northwest: Cell, size: Extent) -> Rectangle {
   Rectangle {
-    northwest: Cell { x: 0, y: 0 },
-    southeast: Cell { x: level.columns - 1, y: level.rows - 1 },
+    northwest,
+    southeast: Cell { x: northwest.x + size.columns - 1, y: northwest.y + size.rows - 1 },
   }
 }
+
+pub fn Rectangle.whole(level: Extent) -> Rectangle { Rectangle.at(Cell { x: 0, y: 0 }, level) }
 
 // The cells may be any two opposite corners.
 pub inline fn Rectangle.between(one: Cell, other: Cell) -> Rectangle {
@@ -36,8 +38,19 @@ pub inline fn Rectangle.between(one: Cell, other: Cell) -> Rectangle {
   }
 }
 
-pub fn Rectangle.extent(self) -> Extent {
-  Extent { columns: @southeast.x - @northwest.x + 1, rows: @southeast.y - @northwest.y + 1 }
+pub inline fn Rectangle.columns(self) -> Side { @southeast.x - @northwest.x + 1 }
+
+pub inline fn Rectangle.rows(self) -> Side { @southeast.y - @northwest.y + 1 }
+
+pub inline fn Rectangle.extent(self) -> Extent { Extent { columns: @columns(), rows: @rows() } }
+
+// Returns the smallest rectangle that has both.
+pub inline fn Rectangle.hull(self, other: Rectangle) -> Rectangle {
+  (first, last) = (other.northwest, other.southeast)
+  Rectangle {
+    northwest: Cell { x: min(@northwest.x, first.x), y: min(@northwest.y, first.y) },
+    southeast: Cell { x: max(@southeast.x, last.x), y: max(@southeast.y, last.y) },
+  }
 }
 
 // Returns where a cell is in a picture of the rectangle, which it may be outside.
@@ -49,7 +62,7 @@ pub inline fn Rectangle.has(self, cell: Cell) -> Bool {
   @northwest.x <= cell.x <= @southeast.x and @northwest.y <= cell.y <= @southeast.y
 }
 
-pub fn Rectangle.is_in(self, level: Extent) -> Bool {
+pub inline fn Rectangle.is_in(self, level: Extent) -> Bool {
   level.has(@northwest) and level.has(@southeast)
 }
 

@@ -6,6 +6,7 @@
 import cpu/simd512
 import ./extreme { Extreme, squares_cover }
 import ./grid { Cell, Extent, Grid, Side }
+import ./rectangle { Rectangle }
 import ./ring { Ring }
 import ./segment {
   Segment, absorb, lane, lanes_are_within, reduced, stands_for, store, segment_columns, segment_of,
@@ -62,7 +63,9 @@ pub simd fn Block.load(edit self, ring: Ring, corner: Cell, outside: u16) -> u16
   simd512.enable()
 
   @width = 1
-  if ring.has(corner, @size) { return load_inside(edit @samples, @size, ring, corner) }
+  if Rectangle.at(corner, @size).is_in(ring.layer.layout.extent) {
+    return load_inside(edit @samples, @size, ring, corner)
+  }
 
   load_at_edge(edit @samples, @size, ring, corner, outside)
   var most = outside

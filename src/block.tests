@@ -29,8 +29,9 @@ fn expect_plain_answers(
   var ring = Ring(source, size.rows), block = Block(size, extreme)
   for north in 0..=corner.y { ring.cover(north, size.rows) }
   ring.cover(corner.y, size.rows)
-  expect ring.lowest(corner, block.size) == plain_window(heights, corner, block.size, 0).min()
-  expect ring.highest(corner, block.size) == plain_window(heights, corner, block.size, 0).max()
+  part = Rectangle.at(corner, block.size)
+  expect ring.lowest(part) == plain_window(heights, corner, block.size, 0).min()
+  expect ring.highest(part) == plain_window(heights, corner, block.size, 0).max()
   expect block.load(ring, corner, outside)
     == plain_window(heights, corner, block.size, outside).max()
 

@@ -1,6 +1,7 @@
 // The highest floor or the lowest ceiling in a rectangle. The fast ways to find those are all
 // proved to give what's defined here.
 import ./grid { Cell, Extent, Grid, Side }
+import ./rectangle { Rectangle }
 
 // Everything outside a level is solid, so its floor is as high as can be, and its ceiling as low.
 pub table Extreme | outside: u16 {
@@ -122,6 +123,11 @@ pub spec fn Extreme.are_within(
   every y in north..north + rows {
     every x in west..west + columns { @is_within(@at(heights, x, y), limit) }
   }
+}
+
+pub spec fn Extreme.is_limit_of(self, heights: Grid, part: Rectangle, limit: u16) -> Bool {
+  (first, last) = (part.northwest, part.southeast)
+  @are_within(heights, first.x, first.y, last.x - first.x + 1, last.y - first.y + 1, limit)
 }
 
 proof fn row_limits(extreme: Extreme, heights: Grid, west: Int, y: Int, columns: Int, limit: u16) {

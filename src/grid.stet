@@ -59,10 +59,6 @@ pub Extent is Shown {
 
 pub fn Extent.has(self, cell: Cell) -> Bool { 0 <= cell.x < @columns and 0 <= cell.y < @rows }
 
-pub fn Extent.has_all(self, northwest: Cell, size: Extent) -> Bool {
-  @has(northwest) and size.columns <= @columns - northwest.x and size.rows <= @rows - northwest.y
-}
-
 // The samples are stored row by row, from the north.
 pub data Grid { extent: Extent, samples: List<u16> }
   where samples.size == extent.columns * extent.rows

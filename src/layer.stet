@@ -3,6 +3,7 @@ import cli
 import io
 import ./grid { Cell, Extent, Grid, Side }
 import ./pgm { Layout }
+import ./rectangle { Rectangle }
 
 // The message begins with the file's name.
 pub data Error { message: Text }
@@ -135,7 +136,7 @@ pub fn Layer.check(self, bytes: [u8]) {
 
 pub fn Layer.check_samples(self) {
   if @layout.is_capped() {
-    @each_row(Cell { x: 0, y: 0 }, @layout.extent, (_, bytes) => @check(bytes))
+    @each_row(Rectangle.whole(@layout.extent), (_, bytes) => @check(bytes))
   }
 }
 
@@ -153,14 +154,9 @@ const short_row = 2048
 pub fn Layer.has_short_rows(self) -> Bool { @row_size() <= short_row }
 
 // Visits each row of a rectangle with its number there, and its samples as they're stored.
-pub fn Layer.each_row<E>(
-  self,
-  northwest: Cell,
-  extent: Extent,
-  visit: fn(Int, [u8]) fails E | Error,
-) {
-  var rows = Reader(self, northwest, extent)
-  for y in 0..extent.rows {
+pub fn Layer.each_row<E>(self, part: Rectangle, visit: fn(Int, [u8]) fails E | Error) {
+  var rows = Reader(self, part)
+  for y in 0..part.rows() {
     rows.seek(y)
     visit(y, rows.row(y))
   }
@@ -170,26 +166,25 @@ pub fn Layer.each_row<E>(
 // to `bottom`, as far apart as they are in the file.
 pub type Reader {
   pub readonly layer: read Layer,
-  pub readonly corner: Cell,
-  pub readonly size: Extent,
+  pub readonly part: Rectangle,
   rows_at_once: Side,
   top: Size = 0,
   bottom: Size = 0,
   bytes: List<u8>,
-} where layer.layout.extent.has_all(corner, size)
+} where part.is_in(layer.layout.extent)
 
-pub fn Reader.new(layer: read Layer, corner: Cell, size: Extent) -> Reader {
-  claim identical(result.layer, layer), result.corner == corner, result.size == size
+pub fn Reader.new(layer: read Layer, part: Rectangle) -> Reader {
+  claim identical(result.layer, layer), result.part == part
   claim every heights: Grid { result.agrees(heights) }
 
   rows_at_once = if layer.has_short_rows() {
-    min(piece_size / layer.row_size(), size.rows)
+    min(piece_size / layer.row_size(), part.rows())
   } else {
     1
   }
 
-  bytes = List.filled(layer.span(size.columns, rows_at_once), u8(0))
-  Reader { layer, corner, size, rows_at_once, bytes }
+  bytes = List.filled(layer.span(part.columns(), rows_at_once), u8(0))
+  Reader { layer, part, rows_at_once, bytes }
 }
 
 // Returns how many bytes it is from a rectangle's start to its end.
@@ -203,19 +198,19 @@ pub spec fn Reader.agrees(self, heights: Grid) -> Bool {
 }
 
 pub spec fn Reader.has_row(self, heights: Grid, y: Int) -> Bool {
-  every x in 0..@size.columns {
-    heights.has(@corner.x + x, @corner.y + y)
+  every x in 0..@part.columns() {
+    heights.has(@part.northwest.x + x, @part.northwest.y + y)
       and @layer.layout.has_sample(
         @bytes,
         (y - @top) * @layer.layout.extent.columns + x,
-        heights.at(@corner.x + x, @corner.y + y),
+        heights.at(@part.northwest.x + x, @part.northwest.y + y),
       )
   }
 }
 
 // Reads a row, unless it already has it.
 pub fn Reader.seek(edit self, y: Size) {
-  require y < @size.rows
+  require y < @part.rows()
   claim every heights: Grid {
     if succeeds and @layer.holds(heights) and (old self).agrees(heights) {
       @agrees(heights) and @has_row(heights, y)
@@ -224,36 +219,43 @@ pub fn Reader.seek(edit self, y: Size) {
 
   if @top <= y < @bottom { return }
 
-  (@top, @bottom) = (y, min(y + @rows_at_once, @size.rows))
+  (@top, @bottom) = (y, min(y + @rows_at_once, @part.rows()))
   @layer.read(
-    Cell { ..@corner, y: @corner.y + y },
-    edit @bytes[..@layer.span(@size.columns, @bottom - y)],
+    @part.northwest.toward(:south, y),
+    edit @bytes[..@layer.span(@part.columns(), @bottom - y)],
   )
 }
 
 pub inline fn Reader.row(self, y: Size) -> [u8] {
   require @top <= y < @bottom
-  claim result.size == @size.columns * @layer.layout.sample_size()
+  claim result.size == @part.columns() * @layer.layout.sample_size()
   claim every heights: Grid {
     if @has_row(heights, y) {
-      @layer.layout.has_row(result, heights, @corner.x, @corner.y + y, @size.columns)
+      @layer.layout.has_row(
+        result,
+        heights,
+        @part.northwest.x,
+        @part.northwest.y + y,
+        @part.columns(),
+      )
     }
   }
 
   layout = @layer.layout
-  @bytes[(y - @top) * layout.extent.columns * layout.sample_size()..][..@size.columns
+  @bytes[(y - @top) * layout.extent.columns * layout.sample_size()..][..@part.columns()
     * layout.sample_size()]
 }
 
 // Reads a rectangle of cells.
-pub fn Layer.window(self, northwest: Cell, extent: Extent) -> Grid {
-  claim if succeeds { result.extent == extent }
+pub fn Layer.window(self, part: Rectangle) -> Grid {
+  claim if succeeds { result.extent == part.extent() }
   claim every heights: Grid {
-    if succeeds and @holds(heights) { heights.has_part(northwest, result) }
+    if succeeds and @holds(heights) { heights.has_part(part.northwest, result) }
   }
 
+  (northwest, extent) = (part.northwest, part.extent())
   var samples = List.filled(extent.columns * extent.rows, u16(0))
-  var rows = Reader(self, northwest, extent)
+  var rows = Reader(self, part)
   for y in 0..extent.rows {
     invariant every heights: Grid {
       if @holds(heights) {

@@ -2,7 +2,7 @@ import system { FakeDisk }
 
 with Fs, Disk, FileInfo, FileControl = FakeDisk.new()
 
-const both_cells = Extent { columns: 2, rows: 1 }
+const both_cells = Rectangle.whole(Extent { columns: 2, rows: 1 })
 
 fn opened_floor() -> Layer {
   io.save("floor", "P5 2 1 255 ab")
@@ -13,7 +13,7 @@ test "a file that's cut short while it's open is refused" {
   floor = opened_floor()
   floor.check_unchanged()
   io.open_to_write("floor").resize(12)
-  expect floor.window(Cell { x: 0, y: 0 }, both_cells) fails Error {
+  expect floor.window(both_cells) fails Error {
     message: "floor: the file changed while it was being read",
   }
 
@@ -25,6 +25,6 @@ test "a file that's replaced while it's open still gives what it had" {
   expect floor.reopened() is not none
   io.save("floor", "P5 2 1 255 cd")
   expect floor.reopened() is none
-  expect floor.window(Cell { x: 0, y: 0 }, both_cells).samples == [97, 98]
+  expect floor.window(both_cells).samples == [97, 98]
   floor.check_unchanged()
 }

@@ -78,54 +78,56 @@ pub fn Level.gap_at(self, center: Cell, width: Side) -> Gap {
 
 // Returns the gap of each footprint that's as wide as a rectangle's shorter side, from the west or
 // the north.
-pub simd fn Level.gaps_in_line(self, corner: Cell, size: Extent) -> List<Gap> {
-  require @extent().has_all(corner, size)
+pub simd fn Level.gaps_in_line(self, line: Rectangle) -> List<Gap> {
+  require line.is_in(@extent())
 
-  spec width = min(size.columns, size.rows)
-  claim result.size == max(size.columns, size.rows) - width + 1
+  spec width = min(line.columns(), line.rows())
+  claim result.size == max(line.columns(), line.rows()) - width + 1
   claim every i in 0..result.size {
     result[i]
-      == if size.rows > width {
-        @gap_from(corner.x, corner.y + i, width)
+      == if line.rows() > width {
+        @gap_from(line.northwest.x, line.northwest.y + i, width)
       } else {
-        @gap_from(corner.x + i, corner.y, width)
+        @gap_from(line.northwest.x + i, line.northwest.y, width)
       }
   }
 
-  grounds = picks_in_line(@floor, corner, size, :highest)
-  roofs = picks_in_line(@ceiling, corner, size, :lowest)
+  grounds = picks_in_line(@floor, line, :highest)
+  roofs = picks_in_line(@ceiling, line, :lowest)
   List.filled_by(grounds.size, i => Gap { ground: grounds[i], roof: roofs[i] })
 }
 
-inline fn picks_in_line(heights: Grid, corner: Cell, size: Extent, extreme: Extreme) -> List<u16> {
-  if size.rows > size.columns {
-    picks_southward(heights, corner, size, extreme)
+inline fn picks_in_line(heights: Grid, line: Rectangle, extreme: Extreme) -> List<u16> {
+  if line.rows() > line.columns() {
+    picks_southward(heights, line, extreme)
   } else {
-    picks_eastward(heights, corner, size, extreme)
+    picks_eastward(heights, line, extreme)
   }
 }
 
 // Both of these pick across the line first, and then along it.
-inline fn picks_southward(
-  heights: Grid,
-  corner: Cell,
-  size: Extent,
-  extreme: Extreme,
-) -> List<u16> {
-  require heights.extent.has_all(corner, size), size.columns <= size.rows
-  claim result.size == size.rows - size.columns + 1
+inline fn picks_southward(heights: Grid, line: Rectangle, extreme: Extreme) -> List<u16> {
+  require line.is_in(heights.extent), line.columns() <= line.rows()
+  claim result.size == line.rows() - line.columns() + 1
   claim every i in 0..result.size {
-    result[i] == extreme.over(heights, corner.x, corner.y + i, size.columns, size.columns)
+    result[i] == extreme.over(
+      heights,
+      line.northwest.x,
+      line.northwest.y + i,
+      line.columns(),
+      line.columns(),
+    )
   }
 
+  corner = line.northwest
   var across = List<u16>()
-  for y in 0..size.rows {
+  for y in 0..line.rows() {
     invariant across.size == y
     invariant every i in 0..y {
-      across[i] == extreme.in_row(heights, corner.x, corner.y + i, size.columns)
+      across[i] == extreme.in_row(heights, corner.x, corner.y + i, line.columns())
     }
 
-    row = heights.row(corner.y + y)[corner.x..corner.x + size.columns]
+    row = heights.row(corner.y + y)[corner.x..corner.x + line.columns()]
     var picked = row[0]
     for x, height in row {
       invariant picked == extreme.in_row(heights, corner.x, corner.y + y, x)
@@ -136,10 +138,10 @@ inline fn picks_southward(
     across.push(picked)
   }
 
-  var along = copy across[..size.rows - size.columns + 1]
-  for rows in 1..size.columns {
+  var along = copy across[..line.rows() - line.columns() + 1]
+  for rows in 1..line.columns() {
     invariant every i in 0..along.size {
-      along[i] == extreme.over(heights, corner.x, corner.y + i, size.columns, rows)
+      along[i] == extreme.over(heights, corner.x, corner.y + i, line.columns(), rows)
     }
 
     absorb(edit along, across[rows..], extreme)
@@ -148,15 +150,17 @@ inline fn picks_southward(
   along
 }
 
-inline fn picks_eastward(heights: Grid, corner: Cell, size: Extent, extreme: Extreme) -> List<u16> {
-  require heights.extent.has_all(corner, size), size.rows <= size.columns
-  claim result.size == size.columns - size.rows + 1
+inline fn picks_eastward(heights: Grid, line: Rectangle, extreme: Extreme) -> List<u16> {
+  require line.is_in(heights.extent), line.rows() <= line.columns()
+  claim result.size == line.columns() - line.rows() + 1
   claim every i in 0..result.size {
-    result[i] == extreme.over(heights, corner.x + i, corner.y, size.rows, size.rows)
+    result[i]
+      == extreme.over(heights, line.northwest.x + i, line.northwest.y, line.rows(), line.rows())
   }
 
-  var across = copy heights.row(corner.y)[corner.x..corner.x + size.columns]
-  for y in 1..size.rows {
+  corner = line.northwest
+  var across = copy heights.row(corner.y)[corner.x..corner.x + line.columns()]
+  for y in 1..line.rows() {
     invariant every i in 0..across.size {
       across[i] == extreme.over(heights, corner.x + i, corner.y, 1, y)
     }
@@ -164,18 +168,18 @@ inline fn picks_eastward(heights: Grid, corner: Cell, size: Extent, extreme: Ext
     absorb(edit across, heights.row(corner.y + y)[corner.x..], extreme)
   }
 
-  var along = copy across[..size.columns - size.rows + 1]
-  for columns in 1..size.rows {
+  var along = copy across[..line.columns() - line.rows() + 1]
+  for columns in 1..line.rows() {
     invariant every i in 0..along.size {
-      along[i] == extreme.over(heights, corner.x + i, corner.y, columns, size.rows)
+      along[i] == extreme.over(heights, corner.x + i, corner.y, columns, line.rows())
     }
 
     absorb(edit along, across[columns..], extreme)
     prove every i in 0..along.size {
-      along[i] == extreme.over(heights, corner.x + i, corner.y, columns + 1, size.rows)
+      along[i] == extreme.over(heights, corner.x + i, corner.y, columns + 1, line.rows())
     } by {
       cut = Split { whole: columns + 1, first: columns, step: columns }
-      columns_split(extreme, heights, corner.x + i, corner.y, cut, size.rows)
+      columns_split(extreme, heights, corner.x + i, corner.y, cut, line.rows())
     }
   }
 

@@ -240,7 +240,7 @@ fn measure(site: Terrain, groups: [Group]) -> List<Measured> {
       if site.holds(place) { are_from(place, groups, found) }
     }
 
-    part = site.window(group.frame.northwest, group.frame.extent())
+    part = site.window(group.frame)
     for stretch in group.stretches {
       invariant every place: Level {
         if site.holds(place) { are_from(place, groups, found) }
@@ -260,7 +260,7 @@ fn Stretch.gaps_in(self, part: Level, origin: Cell) -> List<Gap> {
   }
 
   corner = Cell { x: @frame.northwest.x - origin.x, y: @frame.northwest.y - origin.y }
-  var gaps = part.gaps_in_line(corner, @frame.extent())
+  var gaps = part.gaps_in_line(Rectangle.at(corner, @frame.extent()))
   spec direction = if @from.y != @to.y { Direction.south } else { Direction.east }
   prove every i in 0..gaps.size {
     every place: Level {

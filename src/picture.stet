@@ -118,7 +118,7 @@ pub fn Pictures.write<E>(self, number: Int, add: fn([u8]) fails E) {
 fn shaded_range(site: Terrain, shape: Relief, starts: [Cell]) -> (u16, u16) {
   var lowest = shape.lowest, highest = shape.highest
   for start in starts {
-    floor = site.floor().window(start, Extent { columns: 1, rows: 1 }).samples[0]
+    floor = site.floor().window(Rectangle.between(start, start)).samples[0]
     (lowest, highest) = (min(lowest, floor), max(highest, floor))
   }
 
@@ -227,14 +227,11 @@ fn Sheet.row(self, y: Int) -> [u8] { @pixels.chunk(y - @top, @pitch) }
 fn Sheet.shade(edit self, floor: Layer, corner: Cell, limits: Limits, top: Size, bottom: Size) {
   (@top, @bottom) = (top, bottom)
   var heights = List.filled(@pitch, u16(0))
-  floor.each_row(
-    Cell { ..corner, y: corner.y + top },
-    Extent { columns: @columns, rows: bottom - top },
-    (y, bytes) => {
-      floor.unpack(bytes, edit heights[..@columns])
-      shade_row(heights, limits, edit @pixels.chunk(y, @pitch))
-    },
-  )
+  part = Rectangle.at(corner.toward(:south, top), Extent { columns: @columns, rows: bottom - top })
+  floor.each_row(part, (y, bytes) => {
+    floor.unpack(bytes, edit heights[..@columns])
+    shade_row(heights, limits, edit @pixels.chunk(y, @pitch))
+  })
 }
 
 // The highest floor in each shade.

@@ -53,7 +53,16 @@ pub inline fn Rectangle.hull(self, other: Rectangle) -> Rectangle {
   }
 }
 
-// Returns where a cell is in a picture of the rectangle, which it may be outside.
+// They have to have a cell in common.
+pub fn Rectangle.overlap(self, other: Rectangle) -> Rectangle {
+  (first, last) = (other.northwest, other.southeast)
+  Rectangle {
+    northwest: Cell { x: max(@northwest.x, first.x), y: max(@northwest.y, first.y) },
+    southeast: Cell { x: min(@southeast.x, last.x), y: min(@southeast.y, last.y) },
+  }
+}
+
+// Returns where a cell is in a copy of the rectangle, which it may be outside.
 pub inline fn Rectangle.local(self, cell: Cell) -> Cell {
   Cell { x: cell.x - @northwest.x, y: cell.y - @northwest.y }
 }

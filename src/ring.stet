@@ -3,6 +3,7 @@ import cpu/simd512
 import ./extreme { Extreme }
 import ./grid { Cell, Extent, Grid, Side }
 import ./layer { Layer, Reader }
+import ./rectangle { Rectangle }
 import ./segment { Segment, absorb, lane, reduced, stands_for, segment_columns, segment_of }
 
 // It has the rows from `first_row` up to `next_row`. The row `lap` is in the first slot, and those
@@ -61,7 +62,8 @@ pub fn Ring.cover(edit self, north: Int, rows: Side) {
 
   if first > @next_row { (@first_row, @next_row, @lap) = (first, first, first) }
   if source.has_short_rows() {
-    var reader = Reader(source, Cell { x: 0, y: first }, Extent { ..size, rows: end - first })
+    unread = Rectangle.at(Cell { x: 0, y: first }, Extent { ..size, rows: end - first })
+    var reader = Reader(source, unread)
     for y in 0..end - first {
       invariant @next_row == first + y
       invariant every heights: Grid {
@@ -178,45 +180,39 @@ pub inline fn Ring.unpack(self, west: Int, y: Int, outside: u16, edit row: [u16]
   }
 }
 
-pub fn Ring.has(self, corner: Cell, size: Extent) -> Bool {
-  @layer.layout.extent.has_all(corner, size)
-}
-
 // Everything outside the level counts as 0. The rectangle has whole segments in each row.
-pub simd fn Ring.lowest(self, corner: Cell, size: Extent) -> u16 {
+pub simd fn Ring.lowest(self, part: Rectangle) -> u16 {
   claim every heights: Grid {
-    if @agrees(heights) {
-      Extreme.lowest.are_within(heights, corner.x, corner.y, size.columns, size.rows, result)
-    }
+    if @agrees(heights) { Extreme.lowest.is_limit_of(heights, part, result) }
   }
 
   simd512.enable()
-  if not @has(corner, size) { return 0 }
+  if not part.is_in(@layer.layout.extent) { return 0 }
 
-  @extreme_of(corner, size, :lowest)
+  @extreme_of(part, :lowest)
 }
 
 // Returns the highest of a rectangle's samples that are in the level.
-pub simd fn Ring.highest(self, corner: Cell, size: Extent) -> u16 {
+pub simd fn Ring.highest(self, part: Rectangle) -> u16 {
   simd512.enable()
-  if @has(corner, size) { return @extreme_of(corner, size, :highest) }
+  if part.is_in(@layer.layout.extent) { return @extreme_of(part, :highest) }
 
-  var row = List.filled(size.columns, u16(0)), most: u16 = 0
-  for y in max(corner.y, 0)..min(corner.y + size.rows, @layer.layout.extent.rows) {
-    @unpack(corner.x, y, outside: 0, edit row)
+  (top, bottom) = part.rows_among(0, @layer.layout.extent.rows)
+  var row = List.filled(part.columns(), u16(0)), most: u16 = 0
+  for y in top..bottom {
+    @unpack(part.northwest.x, y, outside: 0, edit row)
     for sample in row { most = max(most, sample) }
   }
 
   most
 }
 
-inline fn Ring.extreme_of(self, corner: Cell, size: Extent, extreme: Extreme) -> u16 {
+inline fn Ring.extreme_of(self, part: Rectangle, extreme: Extreme) -> u16 {
   claim every heights: Grid {
-    if @agrees(heights) {
-      extreme.are_within(heights, corner.x, corner.y, size.columns, size.rows, result)
-    }
+    if @agrees(heights) { extreme.is_limit_of(heights, part, result) }
   }
 
+  (corner, size) = (part.northwest, part.extent())
   var picked = @segment(corner.x, corner.y)
   for y in 0..size.rows {
     invariant every heights: Grid {

@@ -10,6 +10,7 @@ import ./level { Level, overhang }
 import ./mask { add_full_tile, add_tile, tile_side }
 import ./movement { Gap }
 import ./notes { Notes, are_all_right, bands_are_right, gap_in_tile }
+import ./rectangle { Rectangle }
 import ./relief { Relief }
 import ./ring { Ring }
 import ./sketch { Field, Sketch }
@@ -142,7 +143,7 @@ pub simd fn Sweep.load_block(edit self, first_stack: Size, first_band: Size) {
 
   (@first_stack, @first_band, @corner) = (first_stack, first_band, corner)
   highest_floor = @grounds.load(@floors, corner, movement.solid.ground)
-  lowest_ceiling = @ceilings.lowest(corner, @roofs.size)
+  lowest_ceiling = @ceilings.lowest(Rectangle.at(corner, @roofs.size))
   @has_roofs = lowest_ceiling < highest_floor + @plan.tallest
   if @needs_roofs() { _ = @roofs.load(@ceilings, corner, movement.solid.roof) }
 
@@ -155,7 +156,7 @@ pub simd fn Sweep.load_block(edit self, first_stack: Size, first_band: Size) {
   }
 
   marks = @marks else return
-  @has_forbidden = marks.highest(corner, @forbidden_tops.size) > 0
+  @has_forbidden = marks.highest(Rectangle.at(corner, @forbidden_tops.size)) > 0
   if not @has_forbidden { return }
 
   // A floor that's too high to add one to is solid, so nobody rests on it.

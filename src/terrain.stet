@@ -7,8 +7,9 @@ import cli
 import cores
 import ./grid { Cell, Direction, Extent, Grid, Side }
 import ./layer { Layer }
-import ./level { Level, overhang }
+import ./level { Level, footprint }
 import ./movement { Gap }
+import ./rectangle { Rectangle }
 
 // The floor, the ceiling, and perhaps the forbidden marks. They're all of one size.
 pub type Terrain { layers: List<Layer> }
@@ -102,32 +103,22 @@ pub fn Terrain.reopened(self) -> Terrain? {
   Terrain { layers: [try @floor().reopened(), try @ceiling().reopened()] }
 }
 
-pub fn Terrain.has(self, northwest: Cell, size: Extent) -> Bool {
-  @extent().has_all(northwest, size)
-}
-
 // Reads a rectangle of cells.
-pub fn Terrain.window(self, northwest: Cell, size: Extent) -> Level {
-  require @has(northwest, size)
+pub fn Terrain.window(self, part: Rectangle) -> Level {
+  require part.is_in(@extent())
   claim never uses files except [files.read]
-  claim if succeeds { result.extent() == size }
+  claim if succeeds { result.extent() == part.extent() }
   claim every place: Level {
-    if succeeds and @holds(place) { place.has_part(northwest, result) }
+    if succeeds and @holds(place) { place.has_part(part.northwest, result) }
   }
 
-  Level { floor: @floor().window(northwest, size), ceiling: @ceiling().window(northwest, size) }
+  Level { floor: @floor().window(part), ceiling: @ceiling().window(part) }
 }
 
 // Returns the gap at a cell, and the one next to it in each direction.
 pub fn Terrain.gaps_around(self, center: Cell, width: Side) -> (Gap, List<Gap>) {
-  (west, north) = (center.x - overhang(width) - 1, center.y - overhang(width) - 1)
-  corner = Cell { x: max(west, 0), y: max(north, 0) }
-  place = @window(corner, Extent {
-    columns: min(west + width + 2, @extent().columns) - corner.x,
-    rows: min(north + width + 2, @extent().rows) - corner.y,
-  })
-
-  here = Cell { x: center.x - corner.x, y: center.y - corner.y }
+  part = footprint(center, width + 2).overlap(Rectangle.whole(@extent()))
+  (place, here) = (@window(part), part.local(center))
   neighbors = Direction.all.map(direction => {
     if place.extent().has(here.toward(direction)) {
       place.gap_at(here.toward(direction), width)

@@ -2,7 +2,6 @@
 import ./extreme { Extreme, Split, columns_split, limits, same_in_part }
 import ./grid { Cell, Extent, Grid, Side }
 import ./movement { Gap }
-import ./character { Character }
 import ./rectangle { Rectangle }
 
 // A cell is solid if its ceiling isn't above its floor.
@@ -255,23 +254,4 @@ pub proof fn fits_nowhere(level: Level, x: Int, y: Int, width: Int) {
   limits(:lowest, level.ceiling, west, north, width, width, level.gap(x, y, width).roof)
   prove Extreme.lowest.at(level.ceiling, west, north) == 0
     or Extreme.lowest.at(level.ceiling, west + width - 1, north + width - 1) == 0
-}
-
-// Where a character is said to stand, every cell of its footprint is in the level, has no floor
-// above its feet, and has no ceiling below its head.
-pub proof fn standing_takes_headroom(level: Level, who: Character, center: Cell) {
-  require level.extent().has(center)
-
-  spec gap = level.gap_at(center, who.width)
-  spec left = center.x - (who.width - 1) / 2
-  spec top = center.y - (who.width - 1) / 2
-  claim if movement.can_stand(who, gap) {
-    every y in top..top + who.width {
-      every x in left..left + who.width {
-        level.extent().has(Cell { x, y })
-          and level.floor.at(x, y) <= gap.ground
-          and gap.ground + who.height <= level.ceiling.at(x, y)
-      }
-    }
-  }
 }

@@ -68,7 +68,7 @@ pub type Moves {
   tiles: List<Tile>,
 }
 
-// `bands` is empty for a character that fits nowhere.
+// `bands` has all of the level's, from the north.
 pub simd fn Moves.of(extent: Extent, bands: [Band], take leaps: Leaps? = none) -> Moves {
   // With an odd number of tiles in a stack, the words in a row don't all share a cache set.
   (stacks, tiles_down) = (stack_count(extent) + 2, (band_count(extent) + 1) | 1)

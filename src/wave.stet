@@ -63,7 +63,8 @@ data Word { taken: u64 = 0, low: u64 = 0, high: u64 = 0 }
 // A word's index in the zone, and its number in the level.
 data Visit { at: Size, word: Size }
 
-// The zone's words go down each stack in turn, with a border around them that's already taken.
+// The zone's words go down each stack in turn, with a border around them. The border is marked as
+// queued from the start, so that it's never visited.
 pub type Wave {
   legal: read Moves,
   course: Course,

@@ -15,7 +15,7 @@ import outdoors
 EXPECTED = {
     "*.pgm": "e7b0d54b3a74ed1a",
     "report.txt": "4f795cf49337f829",
-    "maps/*.pbm": "b2ded3c8350e302b",
+    "maps/*.pbm": "8779b1ce849f31cd",
     "maps/*.png": "22aefc3c120ee2bd",
 }
 
@@ -23,12 +23,6 @@ outdoors.write(".", side=2100)
 arguments = open("arguments").read().split() + ["--limit", "1000", "--out", "maps"]
 with open("report.txt", "wb") as report:
     assert subprocess.run([os.environ["PROGRAM"], *arguments], stdout=report).returncode == 1
-
-# These masks are newer than the digests. Nobody here leaps, so they're blank.
-for who in outdoors.CAST:
-    path = f"maps/{who['name']}.leap_out.pbm"
-    assert open(path, "rb").read() == b"P4\n2100 2100\n" + bytes(263 * 2100), path
-    os.remove(path)
 
 for pattern, expected in EXPECTED.items():
     contents = b"".join(open(path, "rb").read() for path in sorted(glob.glob(pattern)))

@@ -45,7 +45,10 @@ pub spec fn Direction.ahead(self, from: (Int, Int), cells: Int) -> (Int, Int) {
   }
 }
 
-pub inline fn Cell.toward(self, direction: Direction, cells: Int = 1) -> Cell {
+pub inline fn Cell.toward(self, direction: Direction, cells: Size = 1) -> Cell {
+  require Int.min_value() + cells <= @x <= Int.max_value() - cells
+  require Int.min_value() + cells <= @y <= Int.max_value() - cells
+
   Cell { x: @x + direction.dx * cells, y: @y + direction.dy * cells }
 }
 

@@ -85,7 +85,10 @@ fn Cells.has_bump(
   }
 
   is_bump(who.width, (along, out) => {
-    movement.is_wall(who, body, @gap(corner.toward(ahead, along).toward(wall, -out)))
+    movement.is_wall(who, body, @gap(Cell {
+      x: corner.x + along * ahead.dx - out * wall.dx,
+      y: corner.y + along * ahead.dy - out * wall.dy,
+    }))
   })
 }
 

@@ -198,7 +198,7 @@ pub spec fn Reader.agrees(self, heights: Grid) -> Bool {
 }
 
 pub spec fn Reader.has_row(self, heights: Grid, y: Int) -> Bool {
-  every x in 0..@part.columns() {
+  every x in 0..@part.southeast.x - @part.northwest.x + 1 {
     heights.has(@part.northwest.x + x, @part.northwest.y + y)
       and @layer.layout.has_sample(
         @bytes,
